@@ -1,0 +1,106 @@
+// The power network: a tree of lines, fuses and transformers, with the customers as its leaves.
+import csv
+
+// A position in `Network.places`.
+pub type Id = Size
+
+pub type Kind = line | fuse | transformer | customer
+
+// A device or a customer. What it feeds comes straight after it in the network, and stops before
+// `end`. When a customer is blamed, that stands for the wire to their house.
+pub data Place { name: Text, kind: Kind, parent: Id?, end: Id }
+
+pub type Network { pub readonly places: List<Place>, ids: Map<Text, Id> }
+  claim parents_come_first(@places)
+
+pub spec fn parents_come_first(places: [Place]) -> Bool {
+  every id, place in places {
+    if place.parent is some(parent) { parent < id }
+  }
+}
+
+pub data InvalidNetwork { reason: Text }
+
+data Row { id: Text, kind: Kind, parent: Text? }
+Row is csv.Csv
+
+// Reads CSV with the columns id, kind and parent. The rows may be in any order.
+pub fn Network.parse(text: Str) -> Network {
+  rows = csv.decode<Row>(text, ',', csv.RecordOptions { trim_cells: true }) catch e {
+    fail InvalidNetwork { reason: "{e}" }
+  }
+
+  var places = depth_first(rows, find_children(rows))
+  set_ends(edit places)
+  var ids = Map<Text, Id>()
+  for id, place in places { ids[place.name] = id }
+  if rows.first_where(row => not ids.has(row.id)) is some(row) {
+    fail InvalidNetwork { reason: "{row.id} is in a loop, or is fed by one" }
+  }
+
+  Network { places, ids }
+}
+
+// Returns the rows that each row feeds directly.
+fn find_children(rows: [Row]) -> List<List<Size>> {
+  var indexes = Map<Text, Size>()
+  for index, row in rows {
+    if row.id.is_empty() { fail InvalidNetwork { reason: "a row has no id" } }
+    if indexes.has(row.id) { fail InvalidNetwork { reason: "{row.id} is listed twice" } }
+    indexes[row.id] = index
+  }
+
+  var children = List.filled(rows.size, List<Size>())
+  for index, row in rows {
+    name = row.parent else {
+      if row.kind is :customer { fail InvalidNetwork { reason: "nothing feeds {row.id}" } }
+      continue
+    }
+
+    parent = indexes.get(name)
+      else fail InvalidNetwork { reason: "{row.id} is fed by {name}, which isn't listed" }
+    if rows[parent].kind is :customer {
+      fail InvalidNetwork { reason: "{row.id} is fed by {name}, which is a customer" }
+    }
+
+    children[parent].push(index)
+  }
+
+  children
+}
+
+// Lists the rows that can be reached from a root, each followed by all that it feeds.
+fn depth_first(rows: [Row], children: [List<Size>]) -> List<Place> {
+  claim parents_come_first(result)
+
+  var places = List<Place>(), to_visit = List<(Size, Id?)>()
+  for index, row in reverse rows {
+    if row.parent is none { to_visit.push((index, none)) }
+  }
+
+  while to_visit.pop() is some((index, parent)) {
+    id = places.size
+    places.push(Place { name: rows[index].id, kind: rows[index].kind, parent, end: id + 1 })
+    for child in reverse children[index] { to_visit.push((child, id)) }
+  }
+
+  places
+}
+
+fn set_ends(edit places: [Place]) {
+  proved require parents_come_first(places)
+  claim parents_come_first(places)
+
+  for id in reverse 0..places.size {
+    parent = places[id].parent else continue
+    places[parent].end = max(places[parent].end, places[id].end)
+  }
+}
+
+pub fn Network.size(self) -> Size { @places.size }
+pub fn Network.find(self, name: Str) -> Id? { @ids.get(name) }
+pub fn Network.name(self, place: Id) -> Str { @places[place].name }
+pub fn Network.is_customer(self, place: Id) -> Bool { @places[place].kind is :customer }
+
+// Whether `place` is `device` or is below it.
+pub fn Network.covers(self, device: Id, place: Id) -> Bool { device <= place < @places[device].end }

@@ -1,0 +1,33 @@
+// A small network and a clock, for the other tests.
+import ./network { Id, Network }
+
+//   L1 ┬ F1 ┬ T1: ana ben cora
+//      │    └ T2: dan eva fe
+//      └ F2 ┬ T3: gil hugo ines
+//           └ T4: jun
+pub const village_csv = """
+  id,kind,parent
+  L1,line,
+  F1,fuse,L1
+  F2,fuse,L1
+  T1,transformer,F1
+  T2,transformer,F1
+  T3,transformer,F2
+  T4,transformer,F2
+  ana,customer,T1
+  ben,customer,T1
+  cora,customer,T1
+  dan,customer,T2
+  eva,customer,T2
+  fe,customer,T2
+  gil,customer,T3
+  hugo,customer,T3
+  ines,customer,T3
+  jun,customer,T4
+  """
+
+pub fn village() -> Network {
+  Network.parse(village_csv) catch _ { panic("the sample is valid") }
+}
+
+pub fn id(name: Str) -> Id { village().find(name) else panic("{name} is in the sample") }
