@@ -104,3 +104,14 @@ pub fn Network.is_customer(self, place: Id) -> Bool { @places[place].kind is :cu
 
 // Whether `place` is `device` or is below it.
 pub fn Network.covers(self, device: Id, place: Id) -> Bool { device <= place < @places[device].end }
+
+// The same by the parent links alone, for claims.
+pub spec fn Network.feeds(self, device: Int, place: Int) -> Bool {
+  claim if result { device <= place }
+  decreases max(place, 0)
+
+  if place == device { return true }
+  if not 0 <= place < @places.size { return false }
+  parent = @places[place].parent else return false
+  @feeds(device, parent)
+}

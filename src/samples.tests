@@ -31,3 +31,6 @@ pub fn village() -> Network {
 }
 
 pub fn id(name: Str) -> Id { village().find(name) else panic("{name} is in the sample") }
+
+// That many minutes after midnight on 1 November 2026.
+pub fn minute(count: Int) -> Moment { Moment.from_seconds(1_793_491_200) + 1m * count }

@@ -1,0 +1,72 @@
+// Where and when power has been reported. Power at a place shows that every device above it worked
+// at that moment.
+import ./network { Id, Network }
+
+pub data Report { place: Id, at: Moment }
+
+// `freshest` has, for each place, the latest report from there or from below it.
+pub type Power {
+  pub readonly grid: Frozen<Network>,
+  pub readonly reports: Set<Report>,
+  freshest: List<Report?>,
+}
+  claim @freshest.size == @grid.size()
+  claim every report in @reports {
+    every device, known in @freshest {
+      if @grid.feeds(device, report.place) { is_as_fresh(known, report) }
+    }
+  }
+  claim every device, known in @freshest {
+    if known is some(report) { @reports.has(report) and @grid.feeds(device, report.place) }
+  }
+
+fn is_as_fresh(known: Report?, report: Report) -> Bool {
+  known is some(other) and other.at >= report.at
+}
+
+pub fn Power.new(take grid: Network) -> Power {
+  claim result.reports.is_empty()
+
+  freshest = List<Report?>.filled(grid.size(), none)
+  Power { grid: Frozen.of(grid), reports: Set(), freshest }
+}
+
+pub fn Power.record(edit self, report: Report) {
+  require report.place < @grid.size()
+  claim identical(@grid, old @grid)
+  claim every other: Report {
+    @reports.has(other) == (other == report or (old @reports).has(other))
+  }
+
+  @reports.add(report)
+  pass_up(@grid, edit @freshest, report)
+}
+
+fn pass_up(grid: Network, edit freshest: [Report?], report: Report) {
+  proved require report.place < freshest.size == grid.size()
+  claim every device, known in freshest {
+    is_news = grid.feeds(device, report.place) and not is_as_fresh((old freshest)[device], report)
+    known == if is_news { report } else { (old freshest)[device] }
+  }
+
+  var next: Id? = report.place
+  while next is some(place) {
+    invariant if next is some(at) { at < freshest.size }
+    invariant every device, known in freshest {
+      is_to_come = next is some(at) and grid.feeds(device, at)
+      is_fed = grid.feeds(device, report.place)
+      is_news = is_fed and not is_to_come and not is_as_fresh((old freshest)[device], report)
+      (is_fed or not is_to_come) and known == if is_news { report } else { (old freshest)[device] }
+    }
+
+    if not is_as_fresh(freshest[place], report) { freshest[place] = report }
+    next = grid.places[place].parent
+  }
+}
+
+// Whether power was reported at or below `device` later than `time`.
+pub fn Power.is_seen_after(self, device: Id, time: Moment) -> Bool {
+  claim result == any report in @reports { @grid.feeds(device, report.place) and report.at > time }
+
+  @freshest[device] is some(report) and report.at > time
+}
