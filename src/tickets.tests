@@ -1,0 +1,54 @@
+import ./samples { id, village }
+
+// Revises the board with leads such as "ana:T1 ben:T1", and describes what changed.
+fn Board.follow(edit self, blamed: Str) -> List<Text> {
+  grid = village()
+  var leads = List<Lead?>.filled(grid.size(), none)
+  for word in blamed.words() {
+    (place, some(device)) = word.cut(':') else panic("a lead has a colon")
+    leads[id(place)] = Lead { cause: Cause { device: id(device) } }
+  }
+
+  changes = @revise(grid, leads)
+  changes.opened.map(ticket => "opened {label(ticket)}")
+    + changes.revised.map(revision => "revised {label(revision.after)}")
+    + changes.closed.map(end => "{end.outcome.name} {label(end.ticket)} {end.successors}")
+}
+
+fn label(ticket: Ticket) -> Text {
+  crew = ticket.crew.map(name => " with {name}") else ""
+  "#{ticket.number} {village().name(ticket.cause.device)}{crew}"
+}
+
+test "a ticket follows its callers up and down the tree" {
+  var board = Board.new()
+  expect board.follow("ana:ana") == ["opened #1 ana"]
+  expect board.follow("ana:ana") == []
+  expect board.follow("ana:F1 dan:F1 eva:F1") == ["revised #1 F1"]
+  expect board.follow("ana:ana dan:T2 eva:T2") == ["opened #2 ana", "revised #1 T2"]
+  expect board.follow("ana:ana") == ["restored #1 T2 []"]
+  expect board.follow("ana:ana jun:jun") == ["opened #3 jun"]
+}
+
+test "a ticket with a crew outlives an older one that it merges with" {
+  var board = Board.new()
+  _ = board.follow("ana:ana dan:dan")
+  expect board.assign(2, "Alpha") is not none
+  expect board.follow("ana:F1 dan:F1") == ["revised #2 F1 with Alpha", "merged #1 ana [2]"]
+}
+
+test "when two crews' tickets merge, the second crew is told where its ticket went" {
+  var board = Board.new()
+  _ = board.follow("ana:ana dan:dan")
+  _ = board.assign(1, "Alpha")
+  _ = board.assign(2, "Bravo")
+  expect board.follow("ana:F1 dan:F1")
+    == ["revised #1 F1 with Alpha", "merged #2 dan with Bravo [1]"]
+  expect board.assign(2, "Bravo") is none
+}
+
+test "a ticket isn't restored while a smaller one is open below it" {
+  var board = Board.new()
+  _ = board.follow("ana:ana dan:F1 ben:F1")
+  expect board.follow("ana:ana") == ["narrowed #2 F1 [1]"]
+}
