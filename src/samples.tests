@@ -1,4 +1,5 @@
 // A small network and a clock, for the other tests.
+import json
 import ./network { Id, Network }
 
 //   L1 ┬ F1 ┬ T1: ana ben cora
@@ -34,3 +35,13 @@ pub fn id(name: Str) -> Id { village().find(name) else panic("{name} is in the s
 
 // That many minutes after midnight on 1 November 2026.
 pub fn minute(count: Int) -> Moment { Moment.from_seconds(1_793_491_200) + 1m * count }
+
+// The input line for a customer's message or a crew's report, such as `event("off", "ana", t)`.
+pub fn event(kind: Str, name: Str, at: Moment) -> Text {
+  field = if kind == "off" or kind == "on" { "customer" } else { "device" }
+  json.object().put("type", kind).put(field, name).put("at", at).finish() + "\n"
+}
+
+pub fn assign(ticket: Int, crew: Str) -> Text {
+  json.object().put("type", "assign").put("ticket", ticket).put("crew", crew).finish() + "\n"
+}

@@ -1,0 +1,23 @@
+// What the worker is told, as one JSON object on each line.
+import json { Json }
+
+pub type Event =
+  | off(Message)
+  | on(Message)
+  | live(FieldReport)  // A crew has measured power on the customers' side of a device.
+  | assign(Assignment)
+  | list
+
+// `at` is when the customer sent it, which after a storm may be hours before it arrives.
+pub data Message { customer: Text, at: Moment }
+pub data FieldReport { device: Text, at: Moment }
+pub data Assignment { ticket: Int, crew: Crew }
+pub type Crew = Text where not it.is_blank(), "can't be blank"
+
+pub Event is Json { tag = :member("type") }
+
+pub data Refusal { reason: Text }
+
+pub fn parse(line: [u8]) -> Event {
+  json.decode<Event>(line) catch e { fail Refusal { reason: "{e}" } }
+}

@@ -1,0 +1,94 @@
+// What the worker says, as one JSON object on each line.
+import format
+import json { Json }
+import ./network { Kind, Network }
+import ./tickets { Closure, Number, Outcome, Revision, Ticket }
+
+pub type Notice =
+  | opened(Summary)
+  | revised(Summary)
+  | assigned(Summary)
+  | closed(Ending)
+  | listed(Listing)
+  | refused(RefusedLine)
+
+pub data Summary {
+  ticket: Number,
+  device: Text,
+  kind: Kind,
+  callers: Int,
+  customers: Int,
+  crew: Text?,
+  previous_device: Text? = none,
+  previous_crew: Text? = none,
+  caller_ids: List<Text>? = none,
+}
+
+pub data Ending { ticket: Number, device: Text, crew: Text?, outcome: Outcome, see: List<Number> }
+pub data Listing { tickets: List<Summary> }
+pub data RefusedLine { line: Int, reason: Text }
+
+pub Notice is Json { tag = :member("type") }
+
+data Line { seq: Int, notice: format.Flat<Notice> }
+Line is Json
+
+pub fn line(seq: Int, notice: Notice) -> Text {
+  json.encode(Line { seq, notice: format.Flat(notice) }) + "\n"
+}
+
+pub fn summary(grid: Network, ticket: Ticket) -> Summary {
+  device = grid.places[ticket.cause.device]
+  Summary {
+    ticket: ticket.number,
+    device: device.name,
+    kind: device.kind,
+    callers: ticket.group.callers.size,
+    customers: ticket.group.customers,
+    crew: ticket.crew,
+  }
+}
+
+pub fn revision(grid: Network, change: Revision) -> Summary {
+  Revision { before, after } = change
+  var result = summary(grid, after)
+  if before.cause.device != after.cause.device {
+    result.previous_device = grid.name(before.cause.device)
+  }
+
+  if before.crew != after.crew { result.previous_crew = before.crew }
+  result
+}
+
+pub fn ending(grid: Network, closure: Closure) -> Ending {
+  Ending {
+    ticket: closure.ticket.number,
+    device: grid.name(closure.ticket.cause.device),
+    crew: closure.ticket.crew,
+    outcome: closure.outcome,
+    see: closure.successors,
+  }
+}
+
+pub fn listing(grid: Network, open: [Ticket]) -> Listing {
+  Listing {
+    tickets: open.map(ticket => Summary {
+      ..summary(grid, ticket),
+      caller_ids: ticket.group.callers.map(caller => copy grid.name(caller)),
+    }),
+  }
+}
+
+// The notices that haven't been printed yet. `delivered` counts all those before them.
+pub data Outbox { delivered: Int = 0, waiting: List<Notice> = [] }
+
+pub fn Outbox.text(self) -> Text {
+  var text = ""
+  for index, notice in @waiting { text.add(line(@delivered + index + 1, notice)) }
+  text
+}
+
+pub fn Outbox.mark_delivered(edit self, count: Size) {
+  @waiting.remove_range(0, count)
+  @delivered += count
+}

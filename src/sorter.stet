@@ -1,0 +1,99 @@
+// All that the worker knows, and how each event changes it. It uses no ports.
+import ./blame { FaultWeight }
+import ./events { Event, Refusal }
+import ./evidence { Evidence }
+import ./network { Id, Network }
+import ./notices { Outbox, RefusedLine }
+import ./tickets { Board }
+
+// How far ahead of ours a sender's clock may be. A report from further in the future would outrank
+// every true one until then.
+const max_clock_skew = 1m
+
+pub data Policy { fault_weight: FaultWeight }
+
+pub type Sorter {
+  policy: Policy,
+  known: Evidence,
+  board: Board,
+  pub readonly outbox: Outbox,
+  is_stale: Bool,  // Whether the evidence has changed since the tickets were revised.
+}
+
+pub fn Sorter.new(take grid: Network, policy: Policy) -> Sorter {
+  Sorter {
+    policy,
+    known: Evidence.new(grid),
+    board: Board.new(),
+    outbox: Outbox {},
+    is_stale: false,
+  }
+}
+
+// Returns false if the line is refused, which changes nothing but the outbox.
+pub fn Sorter.read_line(edit self, line: [u8], line_number: Int, now: Moment) -> Bool {
+  if line.trim().is_empty() { return true }
+  @apply(events.parse(line), now) catch refusal {
+    @outbox.waiting.push(:refused(RefusedLine { line: line_number, reason: refusal.reason }))
+    return false
+  }
+
+  true
+}
+
+// A report only adds to the evidence, so that a flood of them costs one revision.
+fn Sorter.apply(edit self, event: Event, now: Moment) {
+  match event {
+    :off(message) => {
+      @known.report_outage(@customer(message.customer), not_in_future(message.at, now))
+      @is_stale = true
+    }
+    :on(message) => {
+      @known.report_power(@customer(message.customer), not_in_future(message.at, now))
+      @is_stale = true
+    }
+    :live(report) => {
+      @known.report_power(@device(report.device), not_in_future(report.at, now))
+      @is_stale = true
+    }
+    :assign(assignment) => {
+      @revise_tickets()
+      change = @board.assign(assignment.ticket, assignment.crew)
+        else fail Refusal { reason: "ticket {assignment.ticket} isn't open" }
+      @outbox.waiting.push(:assigned(notices.revision(@known.power.grid, change)))
+    }
+    :list => {
+      @revise_tickets()
+      @outbox.waiting.push(:listed(notices.listing(@known.power.grid, @board.tickets.values())))
+    }
+  }
+}
+
+fn Sorter.customer(self, name: Str) -> Id {
+  grid = @known.power.grid
+  if grid.find(name) is some(place) and grid.is_customer(place) { return place }
+  fail Refusal { reason: "the network has no customer {name}" }
+}
+
+// A customer's id will do, for the wire to their house.
+fn Sorter.device(self, name: Str) -> Id {
+  @known.power.grid.find(name) else fail Refusal { reason: "the network has no device {name}" }
+}
+
+fn not_in_future(at: Moment, now: Moment) -> Moment {
+  if at > now + max_clock_skew { fail Refusal { reason: "{at} is in the future" } }
+  at
+}
+
+// Brings the tickets up to date with the evidence.
+pub fn Sorter.revise_tickets(edit self) {
+  if not @is_stale { return }
+  grid = @known.power.grid
+  changes = @board.revise(grid, @known.leads(@policy.fault_weight))
+  @outbox.waiting.append(changes.opened.map(ticket => :opened(notices.summary(grid, ticket))))
+  @outbox.waiting.append(changes.revised.map(change => :revised(notices.revision(grid, change))))
+  @outbox.waiting.append(changes.closed.map(closure => :closed(notices.ending(grid, closure))))
+  @is_stale = false
+}
+
+pub fn Sorter.mark_delivered(edit self, count: Size) { @outbox.mark_delivered(count) }
