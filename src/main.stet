@@ -3,10 +3,15 @@
 // Reads outage calls and crews' reports on standard input, and prints what happens to the tickets.
 import cli
 import io
+import sockets
 import system
 import ./blame { FaultWeight }
 import ./network { InvalidNetwork, Network }
 import ./sorter { Policy, Sorter }
+import ./worker
+
+// How long the worker has to finish after a signal.
+const stopping_time = 10s
 
 // Sorts outage calls into repair tickets.
 data Options {
@@ -20,18 +25,6 @@ fn report_error(exit_code: u8, message: Str) -> u8 {
   io.report(exit_code, "outages: {system.unquoted_line(message)}")
 }
 
-fn run(take desk: Sorter) -> u8 {
-  var line_number = 0, exit_code: u8 = 0
-  io.each_stdin_line(line => {
-    line_number += 1
-    if not desk.read_line(line, line_number, Clock.now()) { exit_code = 1 }
-  })
-
-  desk.revise_tickets()
-  io.write_stdout(desk.outbox.text())
-  exit_code
-}
-
 fn main() -> u8 {
   options = cli.read<Options>("outages") catch e { return cli.report(e) }
   grid = Network.parse(io.read_text(options.network.path())) catch e {
@@ -41,7 +34,12 @@ fn main() -> u8 {
     }
   }
 
-  run(Sorter.new(grid, Policy { fault_weight: options.fault_weight })) catch e {
-    report_error(3, "{e}")
-  }
+  desk = Sorter.new(grid, Policy { fault_weight: options.fault_weight })
+  (exit_code, received) = sockets.until_signal([:int, :term, :hup], stopping_time, () => {
+    lines_refused = worker.run(desk) catch e { return report_error(3, "{e}") }
+    if lines_refused > 0 { 1 } else { 0 }
+  })
+
+  if received is some(signal) { Signals.exit_with_signal(signal) }
+  exit_code
 }

@@ -1,5 +1,7 @@
 // These tests run the real main on a simulated machine.
-import server/scenarios { CommandResult, run_command, write_file }
+import server/scenarios {
+  CommandResult, becomes_true, run_command, start_command, wait, write_file,
+}
 import ./samples { assign, event, minute, village_csv }
 
 const command = "village.csv"
@@ -72,5 +74,27 @@ test "it doesn't start without a good network" with scenarios {
       == CommandResult { exit_code: 2, stderr: "outages: village.csv: nothing feeds ana\n" }
     expect run_command(command.replace("village", "town"))
       == CommandResult { exit_code: 2, stderr: "outages: \"town.csv\": no such file or folder\n" }
+  })
+}
+
+test "tickets are printed as the calls come in, and a signal finishes the work" with scenarios {
+  with_tool(() => {
+    process = start_command(command)
+    process.type_text(event("off", "ana", minute(1)))
+    expect becomes_true(1s, () => process.stdout().contains(`"device":"ana"`))
+    process.type_text(event("off", "ben", minute(2)))
+    wait(20ms)
+    process.signal(:term)
+    expect process.wait_for_exit(1s) == 143
+    expect process.stdout().contains(`"type":"revised","seq":2,"ticket":1,"device":"T1"`)
+  })
+}
+
+test "it stops when nobody is left to read the notices" with scenarios {
+  with_tool(() => {
+    process = start_command(command)
+    process.close_output()
+    process.type_text(event("off", "ana", minute(1)))
+    expect process.wait_for_exit(1s) == 3
   })
 }

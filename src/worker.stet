@@ -1,0 +1,118 @@
+// Three tasks run side by side: one reads the input, one owns the state and sorts, and one prints.
+// So calls are still taken in while whoever reads the notices is slow.
+import io
+import queue
+import tasks
+import ./sorter { Sorter }
+
+const inbox_capacity = 20_000
+
+// The pause after a round that took input. In a flood, each revision then covers many calls.
+const gathering_time = 100ms
+
+// What the other two tasks tell the one that sorts.
+type News = line(List<u8>) | input_ended(io.Error?) | printed(Size) | output_failed(io.Error)
+
+// Notices on their way to be printed.
+data Batch { text: Text, count: Size }
+
+shared port Inbox = queue.Queue<News> { handle }
+shared port Outgoing = queue.Queue<Batch> { handle }
+
+fn inbox(take request: queue.Request<News>) -> queue.Response<News> { Inbox.handle(request) }
+
+fn outgoing(take request: queue.Request<Batch>) -> queue.Response<Batch> {
+  Outgoing.handle(request)
+}
+
+type Worker {
+  desk: Sorter,
+  lines_read: Int = 0,
+  lines_refused: Int = 0,
+  is_reading: Bool = true,
+  is_printing: Bool = false,
+  input_error: io.Error? = none,
+  output_error: io.Error? = none,
+}
+
+// Works until the input ends or the task is canceled, and then finishes with the lines that it has
+// read. Returns how many it refused.
+pub fn run(take desk: Sorter) -> Int {
+  var worker = Worker { desk }
+  with Inbox = queue.Queue<News>.new(inbox_capacity), Outgoing = queue.Queue<Batch>.new(1) {
+    _ = tasks.all(
+      () => tasks.uncanceled(forever, () => tasks.cancel_when(() => worker.sort(), print_batches)),
+      read_lines,
+    )
+  }
+
+  if worker.input_error is some(error) { fail error }
+  worker.lines_refused
+}
+
+fn read_lines() {
+  io.each_stdin_line(line => tell(:line(copy line))) catch e {
+    return tell(:input_ended(if tasks.is_canceled() { none } else { e }))
+  }
+
+  tell(:input_ended(none))
+}
+
+fn print_batches() {
+  while queue.pop(outgoing) is :ok(batch) {
+    io.write_stdout(batch.text) catch e {
+      tell(:output_failed(e))
+      continue
+    }
+
+    tell(:printed(batch.count))
+  }
+}
+
+// A line that has been read can't be read again, so a cancel mustn't drop it. This only fails if
+// the sorting has failed, and that's reported.
+fn tell(take news: News) { _ = tasks.uncanceled(forever, () => queue.put(inbox, news)) }
+
+fn Worker.sort(edit self) {
+  while @is_reading or @is_printing {
+    @run_round() catch e {
+      queue.close(inbox)
+      fail e
+    }
+  }
+}
+
+fn Worker.run_round(edit self) {
+  _ = queue.wait_for_item(inbox)
+  lines_before = @lines_read
+  for news in take queue.drain(inbox) { @hear(news) }
+  @desk.revise_tickets()
+  if @output_error is some(error) { fail error }
+  @start_printing()
+  if @lines_read > lines_before { _ = tasks.sleep(gathering_time) }
+}
+
+fn Worker.hear(edit self, take news: News) {
+  match take news {
+    :line(line) => {
+      @lines_read += 1
+      if not @desk.read_line(line, @lines_read, Clock.now()) { @lines_refused += 1 }
+    }
+    :input_ended(error) => {
+      @is_reading = false
+      @input_error = error
+    }
+    :printed(count) => {
+      @is_printing = false
+      @desk.mark_delivered(count)
+    }
+    :output_failed(error) => @output_error = error
+  }
+}
+
+fn Worker.start_printing(edit self) {
+  if @is_printing or @desk.outbox.waiting.is_empty() { return }
+  batch = Batch { text: @desk.outbox.text(), count: @desk.outbox.waiting.size }
+  if not queue.try_put(outgoing, batch) { panic("only one batch is out at a time") }
+  @is_printing = true
+}
