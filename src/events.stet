@@ -4,7 +4,8 @@ import json { Json }
 pub type Event =
   | off(Message)
   | on(Message)
-  | live(FieldReport)  // A crew has measured power on the customers' side of a device.
+  | live(FieldReport)      // A crew has measured power on the customers' side of a device.
+  | repaired(FieldReport)  // `at` is when the device was switched back on.
   | assign(Assignment)
   | list
 

@@ -2,15 +2,17 @@ import ./samples { id, minute, village }
 
 fn Evidence.off(edit self, name: Str, at: Int) { @report_outage(id(name), minute(at)) }
 fn Evidence.on(edit self, name: Str, at: Int) { @report_power(id(name), minute(at)) }
+fn Evidence.repair(edit self, name: Str, at: Int) { @report_repair(id(name), minute(at)) }
 
-// Lists each place that has a lead, and the device that it's put down to.
-fn Evidence.summary(self) -> Text {
-  grid = @power.grid
-  var parts = List<Text>()
+// Lists the callers who have been let go, as in "-ana", and then each place that has a lead with
+// the device that it's put down to. A + marks a device that has been repaired.
+fn Evidence.summary(edit self) -> Text {
+  grid = village()
+  var parts = @settle().values().flat_map(callers => callers.map(caller => "-{grid.name(caller)}"))
   for place, found in @leads(40) {
-    if found is some(lead) {
-      parts.push("{grid.name(place)}:{grid.name(lead.cause.device)}")
-    }
+    cause = found?.cause else continue
+    mark = if cause.is_repair() { "+" } else { "" }
+    parts.push("{grid.name(place)}:{mark}{grid.name(cause.device)}")
   }
 
   parts.join(" ")
@@ -43,4 +45,80 @@ test "calling again renews a call" {
   expect known.summary() == "ana:ana ben:ben"
   for name in ["ana", "ben"] { known.off(name, 3) }
   expect known.summary() == "ana:T1 ben:T1"
+}
+
+// F1 has blown, ana and dan have called at minute 10, and it's repaired at minute 20.
+fn after_repair() -> Evidence {
+  var known = Evidence.new(village())
+  for name in ["ana", "dan"] { known.off(name, 10) }
+  known.repair("F1", 20)
+  known
+}
+
+test "a repair waits for a report of power from each branch, sent since the repair" {
+  var known = after_repair()
+  known.on("ben", 5)
+  expect known.summary() == "T1:+F1 ana:+F1 T2:+F1 dan:+F1"
+  known.on("ben", 21)
+  expect known.summary() == "-ana T2:+F1 dan:+F1"
+  known.on("dan", 20)
+  expect known.summary() == ""
+}
+
+test "one customer who is still out is a fault at their house, and two are one on their branch" {
+  var known = after_repair()
+  known.on("ana", 21)
+  known.off("eva", 22)
+  expect known.summary() == "T2:+F1 dan:+F1 eva:eva"
+  known.off("fe", 22)
+  expect known.summary() == "T2:T2 dan:T2 eva:T2 fe:T2"
+  known.on("dan", 23)
+  expect known.summary() == "eva:eva fe:fe"
+}
+
+test "a call from before the repair that arrives after it opens nothing" {
+  var known = after_repair()
+  known.off("ben", 11)
+  known.on("dan", 21)
+  expect known.summary() == "T1:+F1 ana:+F1 ben:+F1"
+  known.off("eva", 11)
+  expect known.summary() == "-eva T1:+F1 ana:+F1 ben:+F1"
+  known.off("eva", 11)
+  known.repair("F1", 20)
+  expect known.summary() == "T1:+F1 ana:+F1 ben:+F1"
+}
+
+test "answers may arrive before the crew's report" {
+  var known = Evidence.new(village())
+  for name in ["ana", "dan"] { known.off(name, 10) }
+  known.on("ben", 21)
+  expect known.summary() == "ana:ana dan:dan"
+  known.repair("F1", 20)
+  expect known.summary() == "-ana T2:+F1 dan:+F1"
+}
+
+test "a repair doesn't answer for someone who was out while the device still worked" {
+  var known = Evidence.new(village())
+  for name in ["ana", "ben"] { known.off(name, 1) }
+  known.on("cora", 2)
+  for name in ["ben", "cora"] { known.off(name, 10) }
+  known.repair("T1", 20)
+  known.on("cora", 21)
+  expect known.summary() == "ana:ana ben:+T1"
+}
+
+test "a later repair takes over the branches of an earlier one" {
+  var known = after_repair()
+  known.repair("T2", 30)
+  known.repair("T1", 15)
+  known.on("eva", 25)
+  expect known.summary() == "T1:+F1 ana:+F1 T2:+T2 dan:+T2"
+}
+
+test "a neighbor can't answer for a caller whose own wire was repaired as well" {
+  var known = after_repair()
+  known.repair("ana", 25)
+  expect known.summary() == "T1:+F1 ana:+ana T2:+F1 dan:+F1"
+  known.on("ben", 26)
+  expect known.summary() == "ana:+ana T2:+F1 dan:+F1"
 }

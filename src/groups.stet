@@ -4,14 +4,17 @@ import ./network { Id, Network }
 
 pub data Group {
   callers: List<Id> = [],
-  customers: Int = 0,  // All who are taken to be without power, callers included.
+  branches: List<Id> = [],  // Those that haven't reported power since a repair.
+  customers: Int = 0,       // All who are taken to be without power, callers included.
 }
 
 pub fn gather(grid: Network, leads: [Lead?]) -> Map<Cause, Group> {
   var groups = Map<Cause, Group>()
   for place, found in leads {
     lead = found else continue
-    groups.get_or_insert(lead.cause, Group {}).callers.push(place)
+    edit group = groups.get_or_insert(lead.cause, Group {})
+    if lead.is_caller { group.callers.push(place) }
+    if lead.is_branch { group.branches.push(place) }
   }
 
   for place, counted in counted_under(grid, leads) {
@@ -28,7 +31,7 @@ pub fn gather(grid: Network, leads: [Lead?]) -> Map<Cause, Group> {
 fn counted_under(grid: Network, leads: [Lead?]) -> List<Cause?> {
   var is_blamed = List.filled(leads.size, false)
   for found in leads {
-    if found is some(lead) { is_blamed[lead.cause.device] = true }
+    if found is some(lead) and not lead.cause.is_repair() { is_blamed[lead.cause.device] = true }
   }
 
   var causes = List<Cause?>()

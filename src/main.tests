@@ -28,11 +28,11 @@ test "calls become a ticket, which a crew gets and a report of power moves" with
     result = run_command(command, input: input.join(""))
     expect result.exit_code == 0 and result.stderr == ""
     expect result.stdout.lines() == [
-      `{"type":"opened","seq":1,"ticket":1,"device":"F1","kind":"fuse","callers":3,"customers":6}`,
-      `{"type":"assigned","seq":2,"ticket":1,"device":"F1","kind":"fuse","callers":3,"customers":6,"crew":"Alpha"}`,
-      `{"type":"assigned","seq":3,"ticket":1,"device":"F1","kind":"fuse","callers":3,"customers":6,"crew":"Bravo","previous_crew":"Alpha"}`,
-      `{"type":"revised","seq":4,"ticket":1,"device":"T1","kind":"transformer","callers":2,"customers":3,"crew":"Bravo","previous_device":"F1"}`,
-      `{"type":"listed","seq":5,"tickets":[{"ticket":1,"device":"T1","kind":"transformer","callers":2,"customers":3,"crew":"Bravo","caller_ids":["ana","ben"]}]}`,
+      `{"type":"opened","seq":1,"ticket":1,"device":"F1","kind":"fuse","status":"out","callers":3,"customers":6}`,
+      `{"type":"assigned","seq":2,"ticket":1,"device":"F1","kind":"fuse","status":"out","callers":3,"customers":6,"crew":"Alpha"}`,
+      `{"type":"assigned","seq":3,"ticket":1,"device":"F1","kind":"fuse","status":"out","callers":3,"customers":6,"crew":"Bravo","previous_crew":"Alpha"}`,
+      `{"type":"revised","seq":4,"ticket":1,"device":"T1","kind":"transformer","status":"out","callers":2,"customers":3,"crew":"Bravo","previous_device":"F1"}`,
+      `{"type":"listed","seq":5,"tickets":[{"ticket":1,"device":"T1","kind":"transformer","status":"out","callers":2,"customers":3,"crew":"Bravo","caller_ids":["ana","ben"]}]}`,
       `{"type":"closed","seq":6,"ticket":1,"device":"T1","crew":"Bravo","outcome":"restored","see":[]}`,
     ]
   })
@@ -62,7 +62,7 @@ test "a bad line is refused aloud, and the rest still count" with scenarios {
       `{"type":"refused","seq":5,"line":6,"reason":"ticket 7 isn't open"}`,
       `{"type":"refused","seq":6,"line":7,"reason":"\"crew\": can't be blank"}`,
       `{"type":"refused","seq":7,"line":8,"reason":"\"at\": is needed"}`,
-      `{"type":"opened","seq":8,"ticket":1,"device":"ana","kind":"customer","callers":1,"customers":1}`,
+      `{"type":"opened","seq":8,"ticket":1,"device":"ana","kind":"customer","status":"out","callers":1,"customers":1}`,
     ]
   })
 }

@@ -102,6 +102,26 @@ pub fn Network.find(self, name: Str) -> Id? { @ids.get(name) }
 pub fn Network.name(self, place: Id) -> Str { @places[place].name }
 pub fn Network.is_customer(self, place: Id) -> Bool { @places[place].kind is :customer }
 
+// The customers who hang directly on `branch`. A customer's own wire is a branch with just them.
+pub fn Network.customers_on(self, branch: Id) -> List<Id> {
+  if @is_customer(branch) { return [branch] }
+  var customers = List<Id>(), child = branch + 1
+  while child < @places[branch].end {
+    if @is_customer(child) { customers.push(child) }
+    child = @places[child].end
+  }
+
+  customers
+}
+
+// The branches that `device` feeds: the devices with customers on them, usually transformers.
+pub fn Network.branches(self, device: Id) -> List<Id> {
+  if @is_customer(device) { return [device] }
+  below = @places[device..@places[device].end]
+  Set.of(below.filter_map(place => if place.kind is :customer { place.parent } else { none }))
+    .keys()
+}
+
 // Whether `place` is `device` or is below it.
 pub fn Network.covers(self, device: Id, place: Id) -> Bool { device <= place < @places[device].end }
 

@@ -1,7 +1,7 @@
 // What the worker says, as one JSON object on each line.
 import format
 import json { Json }
-import ./network { Kind, Network }
+import ./network { Id, Kind, Network }
 import ./tickets { Closure, Number, Outcome, Revision, Ticket }
 
 pub type Notice =
@@ -9,15 +9,20 @@ pub type Notice =
   | revised(Summary)
   | assigned(Summary)
   | closed(Ending)
+  | unheard(Unheard)
   | listed(Listing)
   | refused(RefusedLine)
+
+pub type Status = out | checking
 
 pub data Summary {
   ticket: Number,
   device: Text,
   kind: Kind,
+  status: Status,
   callers: Int,
   customers: Int,
+  unconfirmed_branches: Int?,
   crew: Text?,
   previous_device: Text? = none,
   previous_crew: Text? = none,
@@ -25,6 +30,7 @@ pub data Summary {
 }
 
 pub data Ending { ticket: Number, device: Text, crew: Text?, outcome: Outcome, see: List<Number> }
+pub data Unheard { branch: Text, customers: List<Text> }
 pub data Listing { tickets: List<Summary> }
 pub data RefusedLine { line: Int, reason: Text }
 
@@ -39,12 +45,15 @@ pub fn line(seq: Int, notice: Notice) -> Text {
 
 pub fn summary(grid: Network, ticket: Ticket) -> Summary {
   device = grid.places[ticket.cause.device]
+  branches = ticket.group.branches
   Summary {
     ticket: ticket.number,
     device: device.name,
     kind: device.kind,
+    status: if ticket.cause.is_repair() { :checking } else { :out },
     callers: ticket.group.callers.size,
     customers: ticket.group.customers,
+    unconfirmed_branches: if branches.is_empty() { none } else { branches.size },
     crew: ticket.crew,
   }
 }
@@ -70,11 +79,17 @@ pub fn ending(grid: Network, closure: Closure) -> Ending {
   }
 }
 
+pub fn unheard(grid: Network, branch: Id, callers: [Id]) -> Unheard {
+  Unheard { branch: grid.name(branch), customers: names(grid, callers) }
+}
+
+fn names(grid: Network, places: [Id]) -> List<Text> { places.map(place => copy grid.name(place)) }
+
 pub fn listing(grid: Network, open: [Ticket]) -> Listing {
   Listing {
     tickets: open.map(ticket => Summary {
       ..summary(grid, ticket),
-      caller_ids: ticket.group.callers.map(caller => copy grid.name(caller)),
+      caller_ids: names(grid, ticket.group.callers),
     }),
   }
 }

@@ -70,3 +70,21 @@ pub fn Power.is_seen_after(self, device: Id, time: Moment) -> Bool {
 
   @freshest[device] is some(report) and report.at > time
 }
+
+// The same, but a report from that very instant counts.
+pub fn Power.is_seen_since(self, device: Id, time: Moment) -> Bool {
+  claim result == any report in @reports { @grid.feeds(device, report.place) and report.at >= time }
+
+  @freshest[device] is some(report) and report.at >= time
+}
+
+// Returns the last moment before `time` at which `device` is known to have worked.
+pub fn Power.last_seen_before(self, device: Id, time: Moment) -> Moment? {
+  @reports
+    .filter_map(report => if report.at < time and @grid.covers(device, report.place) {
+      report.at
+    } else {
+      none
+    })
+    .max()
+}

@@ -56,6 +56,10 @@ fn Sorter.apply(edit self, event: Event, now: Moment) {
       @known.report_power(@device(report.device), not_in_future(report.at, now))
       @is_stale = true
     }
+    :repaired(report) => {
+      @known.report_repair(@device(report.device), not_in_future(report.at, now))
+      @is_stale = true
+    }
     :assign(assignment) => {
       @revise_tickets()
       change = @board.assign(assignment.ticket, assignment.crew)
@@ -89,6 +93,10 @@ fn not_in_future(at: Moment, now: Moment) -> Moment {
 pub fn Sorter.revise_tickets(edit self) {
   if not @is_stale { return }
   grid = @known.power.grid
+  for branch, callers in @known.settle() {
+    @outbox.waiting.push(:unheard(notices.unheard(grid, branch, callers)))
+  }
+
   changes = @board.revise(grid, @known.leads(@policy.fault_weight))
   @outbox.waiting.append(changes.opened.map(ticket => :opened(notices.summary(grid, ticket))))
   @outbox.waiting.append(changes.revised.map(change => :revised(notices.revision(grid, change))))

@@ -53,12 +53,13 @@ pub fn Board.revise(edit self, grid: Network, leads: [Lead?]) -> Changes {
 fn looks_same(a: Ticket, b: Ticket) -> Bool {
   a.cause == b.cause
     and a.group.callers.size == b.group.callers.size
+    and a.group.branches.size == b.group.branches.size
     and a.group.customers == b.group.customers
 }
 
-// Proposes the cause that each ticket goes on with. A ticket stays on its device if it can, and
-// otherwise follows most of its callers. Where two want the same cause, the earlier one with a crew
-// gets it, or else the earlier one.
+// Proposes the cause that each ticket goes on with. A ticket keeps its cause if it can, or else its
+// device, and otherwise follows most of its leads. Where two want the same cause, the earlier one
+// with a crew gets it, or else the earlier one.
 fn choose_heirs(
   tickets: [Ticket],
   wanted: Map<Cause, Group>,
@@ -69,19 +70,33 @@ fn choose_heirs(
     if wanted.has(ticket.cause) and taken.add(ticket.cause) { heirs[ticket.number] = ticket.cause }
   }
 
-  for ticket in tickets.sorted_by(ticket => (ticket.crew is none, ticket.number)) {
-    if heirs.has(ticket.number) { continue }
-    var shares = Map<Cause, Int>()
-    for place in ticket.group.callers {
-      if leads[place] is some(lead) and not taken.has(lead.cause) { shares.increment(lead.cause) }
-    }
+  displaced = tickets
+    .filter(ticket => not heirs.has(ticket.number))
+    .sorted_by(ticket => (ticket.crew is none, ticket.number))
+  for may_move in [false, true] {
+    for ticket in displaced {
+      // What's found below a repair is a new fault, and gets a new ticket.
+      if heirs.has(ticket.number) or (may_move and ticket.cause.is_repair()) { continue }
+      heir = causes_by_share(ticket.group, leads).first_where(cause => {
+        not taken.has(cause) and (may_move or cause.device == ticket.cause.device)
+      }) else continue
 
-    heir = copy (shares.entry_list().max_by(share => share.value) else continue).key
-    taken.add(heir)
-    heirs[ticket.number] = heir
+      heirs[ticket.number] = heir
+      taken.add(heir)
+    }
   }
 
   heirs
+}
+
+// Returns the causes that the group's places have now, commonest first.
+fn causes_by_share(group: Group, leads: [Lead?]) -> List<Cause> {
+  var shares = Map<Cause, Int>()
+  for place in group.callers + group.branches {
+    if leads[place] is some(lead) { shares.increment(lead.cause) }
+  }
+
+  shares.keys().sorted_by(cause => -shares[cause])
 }
 
 // Says what has become of the area of a ticket that's no longer on the board.

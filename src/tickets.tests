@@ -1,12 +1,15 @@
-import ./samples { id, village }
+import ./samples { id, minute, village }
 
-// Revises the board with leads such as "ana:T1 ben:T1", and describes what changed.
+// Revises the board with leads such as "ana:T1 ben:T1", and describes what changed. "ana:+T1"
+// means that T1 has been repaired.
 fn Board.follow(edit self, blamed: Str) -> List<Text> {
   grid = village()
   var leads = List<Lead?>.filled(grid.size(), none)
   for word in blamed.words() {
     (place, some(device)) = word.cut(':') else panic("a lead has a colon")
-    leads[id(place)] = Lead { cause: Cause { device: id(device) } }
+    repaired_at = device.strip_prefix("+").map(_ => minute(0))
+    cause = Cause { device: id(device.trim_prefix("+")), repaired_at }
+    leads[id(place)] = Lead { cause, is_caller: true, is_branch: false }
   }
 
   changes = @revise(grid, leads)
@@ -51,4 +54,13 @@ test "a ticket isn't restored while a smaller one is open below it" {
   var board = Board.new()
   _ = board.follow("ana:ana dan:F1 ben:F1")
   expect board.follow("ana:ana") == ["narrowed #2 F1 [1]"]
+}
+
+test "a repaired ticket reopens on its own device, and leaves a smaller fault to a new ticket" {
+  var board = Board.new()
+  _ = board.follow("ana:F1 dan:F1")
+  expect board.follow("ana:+F1 dan:+F1") == ["revised #1 F1"]
+  expect board.follow("ana:F1 dan:F1") == ["revised #1 F1"]
+  expect board.follow("ana:+F1 dan:+F1") == ["revised #1 F1"]
+  expect board.follow("dan:T2") == ["opened #2 T2", "narrowed #1 F1 [2]"]
 }
