@@ -1,0 +1,60 @@
+import ./samples { id, minute, village }
+
+const pairs = Sampling { size: 2, rounds: 2, patience: 10m }
+
+// ben and fe called, and then the device was repaired.
+fn repaired(device: Str) -> Evidence {
+  var known = Evidence.new(village())
+  for name in ["ben", "fe"] { known.report_outage(id(name), minute(1)) }
+  known.report_repair(id(device), minute(2))
+  known
+}
+
+// Sends all that's due, and lists who was asked. "T1?" is a branch that has had all its rounds.
+fn Checks.turn(edit self, known: Evidence, now: Duration, sampling: Sampling = pairs) -> Text {
+  grid = village()
+  var names = @review(known, sampling, now).map(branch => "{grid.name(branch)}?")
+  while @send_next(now) is some(check) { names.push(grid.name(check.customer)) }
+  names.join(" ")
+}
+
+test "branches take turns, callers go first, and silence brings a fresh sample" {
+  known = repaired("F1")
+  var checks = Checks {}
+  expect checks.turn(known, 0s) == "ben fe ana dan"
+  expect checks.next_deadline(pairs) == 10m
+  expect checks.turn(known, 9m) == ""
+  expect checks.turn(known, 10m) == "cora eva ben fe"
+  expect checks.turn(known, 20m) == "T1? T2?"
+}
+
+test "a branch that reports power isn't asked again" {
+  var known = repaired("F1"), checks = Checks {}
+  _ = checks.review(known, pairs, 0s)
+  known.report_power(id("cora"), minute(3))
+  _ = known.settle()
+  expect checks.turn(known, 0s) == "fe dan"
+}
+
+test "a round doesn't time out before its messages have gone" {
+  known = repaired("T1")
+  var checks = Checks {}
+  _ = checks.review(known, pairs, 0s)
+  expect checks.turn(known, 5h) == "ben ana"
+  expect checks.next_deadline(pairs) == 5h + 10m
+}
+
+test "when all who were asked are still out, the next round starts at once" {
+  singles = Sampling { ..pairs, size: 1 }
+  var known = repaired("T1"), checks = Checks {}
+  expect checks.turn(known, 0s, singles) == "ben"
+  known.report_outage(id("ben"), minute(3))
+  expect checks.turn(known, 1m, singles) == "ana"
+}
+
+test "a second repair starts the rounds again" {
+  var known = repaired("T4"), checks = Checks {}
+  expect checks.turn(known, 0s) == "jun" and checks.turn(known, 10m) == "jun"
+  known.report_repair(id("F2"), minute(15))
+  expect checks.turn(known, 20m) == "gil jun hugo"
+}
