@@ -6,6 +6,7 @@ import io
 import sockets
 import system
 import ./blame { FaultWeight }
+import ./checks { Count, Sampling }
 import ./network { InvalidNetwork, Network }
 import ./sorter { Policy, Sorter }
 import ./worker
@@ -17,9 +18,23 @@ const stopping_time = 10s
 data Options {
   network: cli.File,               // CSV with the columns id, kind and parent
   fault_weight: FaultWeight = 40,  // how many silent customers are as unlikely as one more fault
+  sample: Count = 2,               // how many customers on each branch to ask in a round
+  rounds: Count = 3,               // how many rounds a silent branch gets
+  wait: Interval = 15m,            // how long a round waits for answers
+  pace: Interval = 1s,             // the least time between two check messages
 }
 
+type Interval = Duration where it > 0s, "must be more than 0s"
+
 Options is cli.Cli { network as "NETWORK" }
+
+fn Options.policy(self) -> Policy {
+  Policy {
+    fault_weight: @fault_weight,
+    sampling: Sampling { size: @sample, rounds: @rounds, patience: @wait },
+    pace: @pace,
+  }
+}
 
 fn report_error(exit_code: u8, message: Str) -> u8 {
   io.report(exit_code, "outages: {system.unquoted_line(message)}")
@@ -34,7 +49,7 @@ fn main() -> u8 {
     }
   }
 
-  desk = Sorter.new(grid, Policy { fault_weight: options.fault_weight })
+  desk = Sorter.new(grid, options.policy())
   (exit_code, received) = sockets.until_signal([:int, :term, :hup], stopping_time, () => {
     lines_refused = worker.run(desk) catch e { return report_error(3, "{e}") }
     if lines_refused > 0 { 1 } else { 0 }

@@ -1,6 +1,7 @@
 // These tests run the real main on a simulated machine.
+import json
 import server/scenarios {
-  CommandResult, becomes_true, run_command, start_command, wait, write_file,
+  CommandResult, HostProcess, becomes_true, run_command, start_command, wait, write_file,
 }
 import ./samples { assign, event, minute, village_csv }
 
@@ -96,5 +97,106 @@ test "it stops when nobody is left to read the notices" with scenarios {
     process.close_output()
     process.type_text(event("off", "ana", minute(1)))
     expect process.wait_for_exit(1s) == 3
+  })
+}
+
+// The notices so far, each cut down to the values of its main fields.
+fn gist(output: Str) -> List<Text> {
+  output.lines().map(line => {
+    notice = json.parse(line) catch e { panic("a notice isn't JSON: {e}") }
+    ["type", "ticket", "device", "branch", "status", "customer", "crew", "outcome", "see"]
+      .filter(field => line.contains("\"{field}\":"))
+      .map(field => "{notice.at(field).json()}".replace("\"", ""))
+      .join(" ")
+  })
+}
+
+// Starts a worker where Alpha has just repaired F1, which ana and dan called about.
+fn start_repaired(options: Str = "") -> HostProcess {
+  process = start_command("{command} {options}")
+  process.type_text(event("off", "ana", minute(1)) + event("off", "dan", minute(1)))
+  process.type_text(assign(1, "Alpha") + event("repaired", "F1", minute(30)))
+  process
+}
+
+test "an answer from each branch closes a repaired ticket" with scenarios {
+  with_tool(() => {
+    process = start_repaired()
+    wait(2500ms)
+    process.type_text(event("on", "ana", minute(31)) + event("on", "eva", minute(31)))
+    wait(1h)
+    expect gist(process.stdout()) == [
+      "opened 1 F1 out",
+      "assigned 1 F1 out Alpha",
+      "revised 1 F1 checking Alpha",
+      "check 1 ana",
+      "check 1 dan",
+      "unheard T2",
+      "closed 1 F1 Alpha restored []",
+    ]
+  })
+}
+
+test "checks uncover a transformer that was hidden behind the fuse" with scenarios {
+  with_tool(() => {
+    process = start_repaired()
+    wait(4500ms)
+    for (answer, name) in [("on", "ana"), ("off", "dan"), ("off", "eva")] {
+      process.type_text(event(answer, name, minute(31)))
+      wait(1s)
+    }
+
+    expect gist(process.stdout())[3..] == [
+      "check 1 ana",
+      "check 1 dan",
+      "check 1 ben",
+      "check 1 eva",
+      "revised 1 F1 checking Alpha",
+      "opened 2 dan out",
+      "revised 1 F1 checking Alpha",
+      "revised 2 T2 out",
+      "closed 1 F1 Alpha narrowed [2]",
+    ]
+  })
+}
+
+test "silence brings more checks, and then a ticket that only word of power closes" with scenarios {
+  with_tool(() => {
+    process = start_repaired("--sample 1 --wait 1m")
+    wait(5s)
+    process.type_text(event("on", "ana", minute(31)))
+    wait(170s)
+    expect gist(process.stdout())[3..]
+      == ["check 1 ana", "check 1 dan", "revised 1 F1 checking Alpha", "check 1 eva", "check 1 fe"]
+    wait(48h)
+    expect gist(process.stdout())[8..] == ["opened 2 T2 out", "closed 1 F1 Alpha narrowed [2]"]
+    process.type_text(event("live", "T2", minute(90)))
+    wait(1s)
+    expect gist(process.stdout())[10..] == ["unheard T2", "closed 2 T2 restored []"]
+  })
+}
+
+test "if nobody at all answers, the ticket reopens with its crew" with scenarios {
+  with_tool(() => {
+    process = start_repaired("--rounds 1 --wait 1m")
+    wait(5m)
+    expect gist(process.stdout())[7..] == [
+      "opened 2 T1 out",
+      "revised 1 F1 checking Alpha",
+      "revised 1 F1 out Alpha",
+      "closed 2 T1 merged [1]",
+    ]
+  })
+}
+
+test "two repairs share one pace" with scenarios {
+  with_tool(() => {
+    process = start_repaired("--pace 10s")
+    process.type_text(event("repaired", "F2", minute(30)))
+    wait(5s)
+    for sent in 0..=7 {
+      expect process.stdout().count(`"type":"check"`) == sent
+      wait(10s)
+    }
   })
 }

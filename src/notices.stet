@@ -9,6 +9,7 @@ pub type Notice =
   | revised(Summary)
   | assigned(Summary)
   | closed(Ending)
+  | check(Question)
   | unheard(Unheard)
   | listed(Listing)
   | refused(RefusedLine)
@@ -30,6 +31,7 @@ pub data Summary {
 }
 
 pub data Ending { ticket: Number, device: Text, crew: Text?, outcome: Outcome, see: List<Number> }
+pub data Question { ticket: Number, customer: Text }
 pub data Unheard { branch: Text, customers: List<Text> }
 pub data Listing { tickets: List<Summary> }
 pub data RefusedLine { line: Int, reason: Text }

@@ -1,33 +1,36 @@
 // All that the worker knows, and how each event changes it. It uses no ports.
 import ./blame { FaultWeight }
+import ./checks { Checks, Sampling }
 import ./events { Event, Refusal }
-import ./evidence { Evidence }
+import ./evidence { Cause, Evidence }
 import ./network { Id, Network }
-import ./notices { Outbox, RefusedLine }
+import ./notices { Outbox, Question, RefusedLine }
 import ./tickets { Board }
 
 // How far ahead of ours a sender's clock may be. A report from further in the future would outrank
 // every true one until then.
 const max_clock_skew = 1m
 
-pub data Policy { fault_weight: FaultWeight }
+pub data Policy {
+  fault_weight: FaultWeight,
+  sampling: Sampling,
+  pace: Duration,  // The least time between two check messages.
+}
 
+// A Duration called `uptime` is how long the worker has been running.
 pub type Sorter {
   policy: Policy,
   known: Evidence,
-  board: Board,
-  pub readonly outbox: Outbox,
-  is_stale: Bool,  // Whether the evidence has changed since the tickets were revised.
+  board: Board = Board.new(),
+  surveys: Checks = Checks {},
+  pub readonly outbox: Outbox = Outbox {},
+  is_stale: Bool = false,  // Whether the evidence has changed since the tickets were revised.
+  // When the last check was printed. An earlier run may have printed one just before this began.
+  last_check: Duration = 0s,
 }
 
 pub fn Sorter.new(take grid: Network, policy: Policy) -> Sorter {
-  Sorter {
-    policy,
-    known: Evidence.new(grid),
-    board: Board.new(),
-    outbox: Outbox {},
-    is_stale: false,
-  }
+  Sorter { policy, known: Evidence.new(grid) }
 }
 
 // Returns false if the line is refused, which changes nothing but the outbox.
@@ -104,4 +107,40 @@ pub fn Sorter.revise_tickets(edit self) {
   @is_stale = false
 }
 
-pub fn Sorter.mark_delivered(edit self, count: Size) { @outbox.mark_delivered(count) }
+// Gives up on the branches that have stayed silent, and sends a check if one is due.
+pub fn Sorter.check_branches(edit self, uptime: Duration) {
+  @revise_tickets()
+  for branch in @surveys.review(@known, @policy.sampling, uptime) {
+    @known.give_up(branch)
+    @is_stale = true
+  }
+
+  @revise_tickets()
+  if @next_turn() is some(turn) and uptime >= turn { @send_check(uptime) }
+}
+
+// The pace counts from when a check was printed, so that none pile up behind a slow reader.
+fn Sorter.next_turn(self) -> Duration? {
+  if @outbox.waiting.any(notice => notice is :check(_)) { none } else { @last_check + @policy.pace }
+}
+
+fn Sorter.send_check(edit self, uptime: Duration) {
+  check = @surveys.send_next(uptime) else return
+  repair = @known.doubts[check.branch].repair
+  ticket = @board.tickets[Cause { device: repair.device, repaired_at: repair.at }].number
+  @outbox.waiting.push(:check(Question {
+    ticket,
+    customer: @known.power.grid.name(check.customer),
+  }))
+}
+
+// Returns the uptime at which `check_branches` will next have something to do.
+pub fn Sorter.next_due(self) -> Duration? {
+  turn = if @surveys.has_message() { @next_turn() } else { none }
+  [turn, @surveys.next_deadline(@policy.sampling)].filter_map(due => due).min()
+}
+
+pub fn Sorter.mark_delivered(edit self, count: Size, uptime: Duration) {
+  if @outbox.waiting[..count].any(notice => notice is :check(_)) { @last_check = uptime }
+  @outbox.mark_delivered(count)
+}

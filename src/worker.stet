@@ -1,5 +1,6 @@
 // Three tasks run side by side: one reads the input, one owns the state and sorts, and one prints.
 // So calls are still taken in while whoever reads the notices is slow.
+import clock
 import io
 import queue
 import tasks
@@ -27,6 +28,7 @@ fn outgoing(take request: queue.Request<Batch>) -> queue.Response<Batch> {
 
 type Worker {
   desk: Sorter,
+  started: MonotonicTime,
   lines_read: Int = 0,
   lines_refused: Int = 0,
   is_reading: Bool = true,
@@ -38,7 +40,7 @@ type Worker {
 // Works until the input ends or the task is canceled, and then finishes with the lines that it has
 // read. Returns how many it refused.
 pub fn run(take desk: Sorter) -> Int {
-  var worker = Worker { desk }
+  var worker = Worker { desk, started: Clock.monotonic() }
   with Inbox = queue.Queue<News>.new(inbox_capacity), Outgoing = queue.Queue<Batch>.new(1) {
     _ = tasks.all(
       () => tasks.uncanceled(forever, () => tasks.cancel_when(() => worker.sort(), print_batches)),
@@ -83,14 +85,24 @@ fn Worker.sort(edit self) {
 }
 
 fn Worker.run_round(edit self) {
-  _ = queue.wait_for_item(inbox)
+  @wait_for_work()
   lines_before = @lines_read
   for news in take queue.drain(inbox) { @hear(news) }
   @desk.revise_tickets()
+
+  // With the input closed nobody could answer, so nobody is asked and no silence is counted.
+  if @is_reading { @desk.check_branches(@uptime()) }
   if @output_error is some(error) { fail error }
   @start_printing()
   if @lines_read > lines_before { _ = tasks.sleep(gathering_time) }
 }
+
+fn Worker.wait_for_work(self) {
+  timeout = if @is_reading and @desk.next_due() is some(due) { due - @uptime() } else { forever }
+  _ = tasks.limit_waits(timeout, () => queue.wait_for_item(inbox))
+}
+
+fn Worker.uptime(self) -> Duration { clock.since(@started) }
 
 fn Worker.hear(edit self, take news: News) {
   match take news {
@@ -104,7 +116,7 @@ fn Worker.hear(edit self, take news: News) {
     }
     :printed(count) => {
       @is_printing = false
-      @desk.mark_delivered(count)
+      @desk.mark_delivered(count, @uptime())
     }
     :output_failed(error) => @output_error = error
   }
