@@ -1,5 +1,6 @@
 // Decides whom to ask whether their power is back, and when to stop asking. Times here are how long
 // the worker has been running, since nobody's answer can reach it while it's down.
+import bytes { Bytes }
 import ./evidence { Evidence }
 import ./network { Id }
 
@@ -20,6 +21,9 @@ pub data Survey {
   asked: List<Id> = [],
   waiting_since: Duration = 0s,
 }
+
+// After a restart, a round has its whole wait again.
+pub Survey is Bytes { skip waiting_since }
 
 pub data Check { branch: Id, customer: Id }
 

@@ -39,6 +39,24 @@ pub type Evidence {
 
 pub fn Evidence.new(take grid: Network) -> Evidence { Evidence { power: Power.new(grid) } }
 
+// The evidence without the network, for saving.
+pub data Facts {
+  reports: List<Report> = [],
+  calls: Map<Id, Call> = Map(),
+  doubts: Map<Id, Doubt> = Map(),
+  repairs: List<Repair> = [],
+}
+
+pub fn Evidence.facts(self) -> Facts {
+  Facts { reports: @power.reports.keys(), calls: @calls, doubts: @doubts, repairs: @repairs }
+}
+
+pub fn Evidence.restore(take grid: Network, take facts: Facts) -> Evidence {
+  var seen = Power.new(grid)
+  for report in facts.reports { seen.record(report) }
+  Evidence { power: seen, calls: facts.calls, doubts: facts.doubts, repairs: facts.repairs }
+}
+
 pub fn Evidence.report_outage(edit self, customer: Id, at: Moment) {
   if @power.is_seen_after(customer, at) { return }
   var call = Call { first: at, latest: at }

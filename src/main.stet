@@ -1,4 +1,4 @@
-// outages NETWORK
+// outages NETWORK FOLDER
 //
 // Reads outage calls and crews' reports on standard input, and prints what happens to the tickets.
 import cli
@@ -9,6 +9,7 @@ import ./blame { FaultWeight }
 import ./checks { Count, Sampling }
 import ./network { InvalidNetwork, Network }
 import ./sorter { Policy, Sorter }
+import ./storage { Storage, Unusable }
 import ./worker
 
 // How long the worker has to finish after a signal.
@@ -17,6 +18,7 @@ const stopping_time = 10s
 // Sorts outage calls into repair tickets.
 data Options {
   network: cli.File,               // CSV with the columns id, kind and parent
+  folder: cli.File,                // where to keep the tickets from one run to the next
   fault_weight: FaultWeight = 40,  // how many silent customers are as unlikely as one more fault
   sample: Count = 2,               // how many customers on each branch to ask in a round
   rounds: Count = 3,               // how many rounds a silent branch gets
@@ -26,7 +28,7 @@ data Options {
 
 type Interval = Duration where it > 0s, "must be more than 0s"
 
-Options is cli.Cli { network as "NETWORK" }
+Options is cli.Cli { network as "NETWORK", folder as "FOLDER" }
 
 fn Options.policy(self) -> Policy {
   Policy {
@@ -40,19 +42,24 @@ fn report_error(exit_code: u8, message: Str) -> u8 {
   io.report(exit_code, "outages: {system.unquoted_line(message)}")
 }
 
+fn run(options: Options) -> u8 {
+  grid = Network.parse(io.read_text(options.network.path()))
+  store = Storage.open(options.folder.path(), grid)
+  desk = Sorter.new(grid, options.policy(), store.load())
+  lines_refused = worker.run(desk, store) catch e { return report_error(3, "{e}") }
+  if lines_refused > 0 { 1 } else { 0 }
+}
+
 fn main() -> u8 {
   options = cli.read<Options>("outages") catch e { return cli.report(e) }
-  grid = Network.parse(io.read_text(options.network.path())) catch e {
-    return match e {
-      io.Error(error) => report_error(2, "{error}")
-      InvalidNetwork(invalid) => report_error(2, "{options.network}: {invalid.reason}")
-    }
-  }
-
-  desk = Sorter.new(grid, options.policy())
   (exit_code, received) = sockets.until_signal([:int, :term, :hup], stopping_time, () => {
-    lines_refused = worker.run(desk) catch e { return report_error(3, "{e}") }
-    if lines_refused > 0 { 1 } else { 0 }
+    run(options) catch e {
+      match e {
+        io.Error(error) => report_error(2, "{error}")
+        InvalidNetwork(invalid) => report_error(2, "{options.network}: {invalid.reason}")
+        Unusable(problem) => report_error(2, "{options.folder}: {problem.message}")
+      }
+    }
   })
 
   if received is some(signal) { Signals.exit_with_signal(signal) }

@@ -1,11 +1,13 @@
 // These tests run the real main on a simulated machine.
 import json
 import server/scenarios {
-  CommandResult, HostProcess, becomes_true, run_command, start_command, wait, write_file,
+  CommandResult, HostProcess, becomes_true, read_file_bytes, run_command, start_command, wait,
+  write_file,
 }
 import ./samples { assign, event, minute, village_csv }
 
-const command = "village.csv"
+const command = "village.csv desk"
+const list = `{"type":"list"}` + "\n"
 
 fn with_tool(scene: fn()) {
   scenarios.run(main, autostart: false, files: [("village.csv", village_csv)], scene)
@@ -19,7 +21,7 @@ test "calls become a ticket, which a crew gets and a report of power moves" with
     assign(1, "Alpha"),
     assign(1, "Bravo"),
     event("on", "dan", minute(3)),
-    `{"type":"list"}` + "\n",
+    list,
     event("live", "T1", minute(4)),
     event("on", "ana", minute(5)),
     event("on", "ben", minute(5)),
@@ -198,5 +200,89 @@ test "two repairs share one pace" with scenarios {
       expect process.stdout().count(`"type":"check"`) == sent
       wait(10s)
     }
+  })
+}
+
+fn crewed_ticket(number: Int, name: Str, crew: Str) -> Text {
+  event("off", name, minute(1)) + assign(number, crew)
+}
+
+test "the next run carries on, and repeats nothing" with scenarios {
+  with_tool(() => {
+    _ = run_command(
+      command,
+      input: event("on", "jun", minute(5)) + crewed_ticket(1, "ana", "Alpha"),
+    )
+    expect run_command(command) == CommandResult {}
+    output = run_command(
+      command,
+      input: event("off", "gil", minute(2)) + event("off", "ben", minute(2)),
+    ).stdout
+    expect gist(output) == ["opened 2 gil out", "revised 1 T1 out Alpha"]
+    expect output.contains(`"seq":3`)
+  })
+}
+
+test "time that the worker was down isn't taken for silence" with scenarios {
+  with_tool(() => {
+    first = start_repaired("--sample 1 --wait 2m")
+    wait(90s)
+    first.signal(:term)
+    wait(5h)
+    second = start_command("{command} --sample 1 --wait 2m")
+    wait(110s)
+    expect second.stdout() == ""
+    wait(15s)
+    expect gist(second.stdout()) == ["check 1 ben", "check 1 eva"]
+  })
+}
+
+test "a notice that couldn't be printed comes out in the next run" with scenarios {
+  with_tool(() => {
+    _ = run_command(command, input: crewed_ticket(1, "ana", "Alpha"))
+    process = start_command(command)
+    process.close_output()
+    process.type_text(event("on", "ana", minute(2)))
+    expect process.wait_for_exit(1s) == 3
+    expect gist(run_command(command).stdout) == ["closed 1 ana Alpha restored []"]
+  })
+}
+
+test "whatever fails, a crew hears that its ticket has closed" with scenarios {
+  with_tool(() => {
+    _ = run_command(command, input: crewed_ticket(1, "ana", "Alpha"))
+    input = event("on", "ana", minute(2))
+    interrupted = simulate(() => run_command(command, input: input))
+    next = run_command(command, input: list)
+    expect next.exit_code == 0
+    was_told = (interrupted.stdout + next.stdout).contains(
+      `{"type":"closed","seq":3,"ticket":1,"device":"ana","crew":"Alpha"`
+    )
+    is_open = not next.stdout.contains(`"tickets":[]`)
+    expect was_told != is_open
+  })
+}
+
+test "a folder that's in use, damaged or for another network is left alone" with scenarios {
+  with_tool(() => {
+    process = start_repaired()
+    wait(1s)
+    expect run_command(command)
+      == CommandResult { exit_code: 2, stderr: "outages: desk: another worker is using it\n" }
+    process.close_input()
+    expect process.wait_for_exit(1s) == 0
+
+    write_file("town.csv", village_csv.replace("jun,customer,T4", "jun,customer,T3"))
+    expect run_command("town.csv desk") == CommandResult {
+      exit_code: 2,
+      stderr: "outages: desk: its state was saved for a different network\n",
+    }
+
+    saved = read_file_bytes("desk/state") else panic("it has saved")
+    damaged = saved.replace("Alpha", "Alphx")
+    write_file("desk/state", damaged)
+    expect run_command(command)
+      == CommandResult { exit_code: 2, stderr: "outages: desk: its state is damaged\n" }
+    expect read_file_bytes("desk/state") == damaged
   })
 }

@@ -2,7 +2,7 @@
 import ./blame { FaultWeight }
 import ./checks { Checks, Sampling }
 import ./events { Event, Refusal }
-import ./evidence { Cause, Evidence }
+import ./evidence { Cause, Evidence, Facts }
 import ./network { Id, Network }
 import ./notices { Outbox, Question, RefusedLine }
 import ./tickets { Board }
@@ -21,16 +21,29 @@ pub data Policy {
 pub type Sorter {
   policy: Policy,
   known: Evidence,
-  board: Board = Board.new(),
-  surveys: Checks = Checks {},
-  pub readonly outbox: Outbox = Outbox {},
-  is_stale: Bool = false,  // Whether the evidence has changed since the tickets were revised.
+  board: Board,
+  surveys: Checks,
+  pub readonly outbox: Outbox,
+  is_stale: Bool = true,  // Whether the evidence may have changed since the tickets were revised.
   // When the last check was printed. An earlier run may have printed one just before this began.
   last_check: Duration = 0s,
 }
 
-pub fn Sorter.new(take grid: Network, policy: Policy) -> Sorter {
-  Sorter { policy, known: Evidence.new(grid) }
+// What one run leaves for the next. The default is for a first run.
+pub data Snapshot {
+  facts: Facts = Facts {},
+  board: Board = Board.new(),
+  surveys: Checks = Checks {},
+  outbox: Outbox = Outbox {},
+}
+
+pub fn Sorter.new(take grid: Network, policy: Policy, take snapshot: Snapshot) -> Sorter {
+  Snapshot { facts, board, surveys, outbox } = take snapshot
+  Sorter { policy, known: Evidence.restore(grid, facts), board, surveys, outbox }
+}
+
+pub fn Sorter.snapshot(self) -> Snapshot {
+  Snapshot { facts: @known.facts(), board: @board, surveys: @surveys, outbox: @outbox }
 }
 
 // Returns false if the line is refused, which changes nothing but the outbox.

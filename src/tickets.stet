@@ -1,5 +1,6 @@
 // The open tickets. The causes are worked out afresh whenever the evidence changes, and the board
 // carries each ticket's number and crew over to the cause that takes its place.
+import bytes { Bytes }
 import ./evidence { Cause, Lead }
 import ./groups { Group }
 import ./network { Id, Network }
@@ -18,6 +19,8 @@ pub data Closure { ticket: Ticket, outcome: Outcome, successors: List<Number> }
 pub data Changes { opened: List<Ticket>, revised: List<Revision>, closed: List<Closure> }
 
 pub type Board { pub readonly tickets: Map<Cause, Ticket> = Map(), last_number: Number = 0 }
+
+pub Board is Bytes
 
 pub fn Board.new() -> Board { Board {} }
 

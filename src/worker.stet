@@ -5,6 +5,7 @@ import io
 import queue
 import tasks
 import ./sorter { Sorter }
+import ./storage { Storage }
 
 const inbox_capacity = 20_000
 
@@ -28,6 +29,7 @@ fn outgoing(take request: queue.Request<Batch>) -> queue.Response<Batch> {
 
 type Worker {
   desk: Sorter,
+  store: Storage,
   started: MonotonicTime,
   lines_read: Int = 0,
   lines_refused: Int = 0,
@@ -39,8 +41,8 @@ type Worker {
 
 // Works until the input ends or the task is canceled, and then finishes with the lines that it has
 // read. Returns how many it refused.
-pub fn run(take desk: Sorter) -> Int {
-  var worker = Worker { desk, started: Clock.monotonic() }
+pub fn run(take desk: Sorter, take store: Storage) -> Int {
+  var worker = Worker { desk, store, started: Clock.monotonic() }
   with Inbox = queue.Queue<News>.new(inbox_capacity), Outgoing = queue.Queue<Batch>.new(1) {
     _ = tasks.all(
       () => tasks.uncanceled(forever, () => tasks.cancel_when(() => worker.sort(), print_batches)),
@@ -76,26 +78,41 @@ fn print_batches() {
 fn tell(take news: News) { _ = tasks.uncanceled(forever, () => queue.put(inbox, news)) }
 
 fn Worker.sort(edit self) {
-  while @is_reading or @is_printing {
-    @run_round() catch e {
-      queue.close(inbox)
-      fail e
-    }
+  @run_rounds() catch e {
+    queue.close(inbox)
+    fail e
   }
 }
 
+fn Worker.run_rounds(edit self) {
+  @run_round()
+  while @is_reading or @is_printing {
+    @wait_for_work()
+    @run_round()
+  }
+
+  // This records that all was printed, so that the next run repeats nothing.
+  @save()
+}
+
 fn Worker.run_round(edit self) {
-  @wait_for_work()
   lines_before = @lines_read
   for news in take queue.drain(inbox) { @hear(news) }
   @desk.revise_tickets()
 
   // With the input closed nobody could answer, so nobody is asked and no silence is counted.
   if @is_reading { @desk.check_branches(@uptime()) }
+
+  // Nothing is announced until it's saved, so a crash can't take back what a crew has been told.
+  has_new_input = @lines_read > lines_before
+  has_new_batch = not @is_printing and not @desk.outbox.waiting.is_empty()
+  if has_new_input or has_new_batch { @save() }
   if @output_error is some(error) { fail error }
-  @start_printing()
-  if @lines_read > lines_before { _ = tasks.sleep(gathering_time) }
+  if has_new_batch { @start_printing() }
+  if has_new_input { _ = tasks.sleep(gathering_time) }
 }
+
+fn Worker.save(self) { @store.save(@desk.snapshot()) }
 
 fn Worker.wait_for_work(self) {
   timeout = if @is_reading and @desk.next_due() is some(due) { due - @uptime() } else { forever }
@@ -123,7 +140,6 @@ fn Worker.hear(edit self, take news: News) {
 }
 
 fn Worker.start_printing(edit self) {
-  if @is_printing or @desk.outbox.waiting.is_empty() { return }
   batch = Batch { text: @desk.outbox.text(), count: @desk.outbox.waiting.size }
   if not queue.try_put(outgoing, batch) { panic("only one batch is out at a time") }
   @is_printing = true
