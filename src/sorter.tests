@@ -1,0 +1,192 @@
+// Plays random storms, and holds the notices to the rules in NOTES.md. The watcher knows only what
+// went in and what came out, and has its own picture of the village.
+import bytes { Bytes }
+import ./notices { Notice, Summary }
+import ./samples { assign, event, minute, village }
+
+table Spot | path: Str {
+  line     | "/L1/"
+  fuse_1   | "/L1/F1/"
+  fuse_2   | "/L1/F2/"
+  tx_1     | "/L1/F1/T1/"
+  tx_2     | "/L1/F1/T2/"
+  tx_3     | "/L1/F2/T3/"
+  tx_4     | "/L1/F2/T4/"
+  ana      | "/L1/F1/T1/ana/"
+  ben      | "/L1/F1/T1/ben/"
+  cora     | "/L1/F1/T1/cora/"
+  dan      | "/L1/F1/T2/dan/"
+  eva      | "/L1/F1/T2/eva/"
+  fe       | "/L1/F1/T2/fe/"
+  gil      | "/L1/F2/T3/gil/"
+  hugo     | "/L1/F2/T3/hugo/"
+  ines     | "/L1/F2/T3/ines/"
+  jun      | "/L1/F2/T4/jun/"
+}
+
+fn Spot.id(self) -> Str {
+  @path.trim_suffix("/").cut_last('/').1 else panic("a path has slashes")
+}
+
+fn Spot.depth(self) -> Int { @path.count("/") - 1 }
+fn Spot.is_above(self, other: Spot) -> Bool { other.path.starts_with(@path) }
+
+fn spot(name: Str) -> Spot {
+  Spot.all.first_where(spot => spot.id() == name) else panic("no {name}")
+}
+
+type House = Spot where it.depth() == 4
+type Delay = u8 where it <= 6  // How many minutes ago a message was sent.
+
+type Step = off(House, Delay) | on(Spot, Delay) | repair(Spot, Delay) | assign(u8) | wait | restart
+
+type Watcher {
+  calls: Map<Spot, Int> = Map(),
+  power: List<(Spot, Int)> = [],
+  repairs: List<(Spot, Int)> = [],
+  unheard: Set<Spot> = Set(),
+  open: Map<Int, Summary> = Map(),
+  numbers: Set<Int> = Set(),
+}
+
+fn Watcher.has_power(self, place: Spot, from: Int) -> Bool {
+  @power.any(((source, at)) => place.is_above(source) and at >= from)
+}
+
+fn Watcher.read(edit self, notice: Notice) {
+  match notice {
+    :opened(ticket) => {
+      expect @numbers.add(ticket.ticket)
+      @open[ticket.ticket] = ticket
+    }
+    :revised(ticket) => {
+      expect @open[ticket.ticket].crew == ticket.crew
+      @open[ticket.ticket] = ticket
+    }
+    :assigned(ticket) => @open[ticket.ticket].crew = ticket.crew
+    :closed(ending) => {
+      expect @open.swap_remove(ending.ticket)?.crew == ending.crew
+      expect ending.see.all(number => @open.has(number))
+      expect ending.see.is_empty() == (ending.outcome is :restored)
+    }
+    :check(question) => {
+      ticket = @open[question.ticket]
+      expect ticket.status is :checking and spot(ticket.device).is_above(spot(question.customer))
+    }
+    :unheard(left) => for name in left.customers {
+      expect spot(left.branch).depth() == 3 and spot(left.branch).is_above(spot(name))
+      expect @has_power(spot(left.branch), @calls[spot(name)] + 1)
+      @unheard.add(spot(name))
+    }
+    :listed(listing) => @audit(listing.tickets)
+    :refused(_) => panic("every line is valid")
+  }
+}
+
+fn Watcher.audit(self, tickets: [Summary]) {
+  // No ticket has come, gone or changed without notice.
+  expect Map.of(tickets, ticket => (ticket.ticket, Summary { ..ticket, caller_ids: none }))
+    == Map.of(
+      @open.values(),
+      ticket => (ticket.ticket, Summary { ..ticket, previous_device: none }),
+    )
+
+  // Nobody counts twice.
+  callers = tickets.flat_map(ticket => (ticket.caller_ids else []).map(name => spot(name)))
+  covered = Spot.all.filter(place => tickets.any(ticket => spot(ticket.device).is_above(place)))
+  expect Set.of(callers).size == callers.size
+  expect tickets.sum(ticket => ticket.customers) <= covered.count(place => place.depth() == 4)
+
+  for ticket in tickets {
+    device = spot(ticket.device)
+    for name in ticket.caller_ids else [] {
+      // A caller who has been waiting since a repair is known to be out as of that repair.
+      repaired = @repairs.filter(((place, _)) => place.is_above(spot(name))).map(((_, at)) => at)
+      out_as_of = max(@calls[spot(name)], repaired.max() else Int.min_value())
+      expect device.is_above(spot(name))
+      expect ticket.status is :checking or not @has_power(device, out_as_of + 1)
+    }
+  }
+
+  for house, at in @calls {
+    expect callers.has(house) == not (@has_power(house, at + 1) or @unheard.has(house))
+  }
+
+  // Whatever a repair should have lit is in a ticket until it reports power.
+  for (device, at) in @repairs {
+    for branch in Spot.all.filter(place => place.depth() == max(3, device.depth())) {
+      expect not device.is_above(branch) or @has_power(branch, at) or covered.has(branch)
+    }
+  }
+}
+
+data Saved { snapshot: Snapshot }
+Saved is Bytes
+
+type SmallWeight = u8 where it <= 8
+
+test "no storm breaks a rule" (steps: List<Step>, fault_weight: SmallWeight, takes_two: Bool) {
+  sampling = Sampling { size: if takes_two { 2 } else { 1 }, rounds: 2, patience: 1m }
+  policy = Policy { fault_weight, sampling, pace: 1s }
+  var desk = Sorter.new(village(), policy, Snapshot {}), watcher = Watcher {}, uptime = 0s
+  for now, step in steps {
+    var line = ""
+    match step {
+      :off(house, delay) => {
+        at = now - delay
+        line = event("off", house.id(), minute(at))
+        if at > (watcher.calls.get(house) else Int.min_value()) {
+          watcher.calls[house] = at
+          watcher.unheard.swap_remove(house)
+        }
+      }
+      :on(place, delay) => {
+        line =
+          event(if place.depth() == 4 { "on" } else { "live" }, place.id(), minute(now - delay))
+        watcher.power.push((place, now - delay))
+      }
+      :repair(place, delay) => {
+        line = event("repaired", place.id(), minute(now - delay))
+        watcher.repairs.push((place, now - delay))
+      }
+      :assign(pick) => if not watcher.open.is_empty() {
+        line = assign(watcher.open.keys()[Int(pick) % watcher.open.size], "crew {now}")
+      }
+      :wait => for _ in 0..6 {
+        uptime += 40s
+        desk.check_branches(uptime)
+        desk.hand_over(edit watcher, uptime)
+      }
+      :restart => {
+        saved = bytes.try_decode<Saved>(bytes.encode(Saved { snapshot: desk.snapshot() }))
+          else panic("it reads back")
+        (desk, uptime) = (Sorter.new(village(), policy, saved.snapshot), 0s)
+      }
+    }
+
+    expect desk.read_line(line, now, minute(now))
+    desk.check_branches(uptime)
+    expect desk.read_line(`{"type":"list"}`, now, minute(now))
+    desk.hand_over(edit watcher, uptime)
+  }
+}
+
+fn Sorter.hand_over(edit self, edit watcher: Watcher, uptime: Duration) {
+  for notice in @outbox.waiting { watcher.read(notice) }
+  @mark_delivered(@outbox.waiting.size, uptime)
+}
+
+test "a damaged line is refused or read, and never a panic" (position: u8, new_byte: u8?) {
+  policy = Policy {
+    fault_weight: 40,
+    sampling: Sampling { size: 2, rounds: 3, patience: 1m },
+    pace: 1s,
+  }
+
+  var desk = Sorter.new(village(), policy, Snapshot {})
+  var line = copy event("off", "ana", minute(1)).bytes
+  index = Int(position) % line.size
+  if new_byte is some(byte) { line[index] = byte } else { line.truncate(index) }
+  is_read = desk.read_line(line, 1, minute(2))
+  expect desk.outbox.text().contains("refused") == not is_read
+}
