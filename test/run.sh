@@ -1,10 +1,46 @@
 #!/bin/sh
-# Runs the built program, $PROGRAM, in an empty folder.
+# Floods the built program, $PROGRAM, with 100,000 calls from a network of 300,000 customers.
 set -eu
 
-printf 'id,kind,parent\nT1,transformer,\nana,customer,T1\nben,customer,T1\n' > network.csv
-"$PROGRAM" network.csv desk > out <<'END'
-{"type":"off","customer":"ana","at":"2020-11-01T08:00:00+08:00"}
-{"type":"off","customer":"ben","at":"2020-11-01T08:01:00+08:00"}
-END
-grep -q '"type":"opened","seq":1,"ticket":1,"device":"T1"' out
+# Each of 10 feeders is a chain of 100 lines. Each line has a fuse, with 10 transformers of 30.
+awk 'BEGIN {
+  print "id,kind,parent"
+  for (l = 0; l < 1000; l++) {
+    print "L" l ",line," (l % 100 ? "L" (l - 1) : "")
+    print "F" l ",fuse,L" l
+  }
+  for (t = 0; t < 10000; t++) print "T" t ",transformer,F" int(t / 10)
+  for (c = 0; c < 300000; c++) print "C" c ",customer,T" int(c / 30)
+}' > network.csv
+awk 'BEGIN {
+  for (n = 0; n < 100000; n++) {
+    printf "{\"type\":\"off\",\"customer\":\"C%d\",", n * 7919 % 100000 * 3
+    print "\"at\":\"2020-11-01T08:00:00+08:00\"}"
+  }
+  print "{\"type\":\"list\"}"
+}' > calls
+
+# Nothing reads the notices until all the calls have been written.
+mkfifo fed
+{ cat calls; echo > fed; } | "$PROGRAM" network.csv desk | { cat fed > /dev/null; cat > out; }
+
+# It ends with one ticket at the head of each feeder.
+tail -n 1 out | tr '{' '\n' | grep '^"ticket"' > tickets
+test "$(wc -l < tickets)" -eq 10
+test "$(grep -cE '"device":"L(0|[1-9]00)".*"callers":10000,"customers":30000,' tickets)" -eq 10
+
+# A repair's checks begin, and SIGTERM ends the worker while its input is still open.
+mkfifo input output
+"$PROGRAM" network.csv desk --pace 10ms < input > output &
+worker=$!
+exec 3> input 4< output
+echo '{"type":"repaired","device":"L0","at":"2020-11-02T08:00:00+08:00"}' >&3
+read -r notice <&4
+echo "$notice" | grep -q '"status":"checking".*"unconfirmed_branches":1000'
+read -r notice <&4
+echo "$notice" | grep -q '"type":"check".*"customer":"C0"'
+kill -TERM $worker
+cat <&4 > /dev/null
+code=0
+wait $worker || code=$?
+test $code -eq 143
