@@ -36,6 +36,17 @@ pub type Evidence {
   pub readonly doubts: Map<Id, Doubt> = Map(),
   pub readonly repairs: List<Repair> = [],
 }
+  // Silence never counts as restored power: a doubt ends only by a report from since the repair.
+  claim every method {
+    every branch, doubt in old @doubts {
+      @doubts.get(branch) is some(still) and still.repair.at >= doubt.repair.at
+        or has_reported(@power, branch, doubt.repair.at)
+    }
+  }
+
+spec fn has_reported(seen: Power, device: Int, since: Moment) -> Bool {
+  any report in seen.reports { seen.grid.feeds(device, report.place) and report.at >= since }
+}
 
 pub fn Evidence.new(take grid: Network) -> Evidence { Evidence { power: Power.new(grid) } }
 
@@ -58,6 +69,12 @@ pub fn Evidence.restore(take grid: Network, take facts: Facts) -> Evidence {
 }
 
 pub fn Evidence.report_outage(edit self, customer: Id, at: Moment) {
+  // A customer's newest word is never passed over.
+  claim if old (not @power.is_seen_after(customer, at)
+      and (@calls.get(customer) is none or @calls[customer].latest < at)) {
+    @calls.get(customer) is some(made) and made.latest == at and made.state is not :let_go
+  }
+
   if @power.is_seen_after(customer, at) { return }
   var call = Call { first: at, latest: at }
   if @calls.get(customer) is some(earlier) {
@@ -74,6 +91,8 @@ pub fn Evidence.report_outage(edit self, customer: Id, at: Moment) {
 
 // `place` is a customer, or a device that a crew has found live.
 pub fn Evidence.report_power(edit self, place: Id, at: Moment) {
+  claim @power.reports.has(Report { place, at })
+
   @power.record(Report { place, at })
   edit call = @calls.get(place) else return
   if at > call.latest {
@@ -157,6 +176,22 @@ pub fn Evidence.unexplained_call(self, customer: Id) -> Moment? {
 
 // Returns the lead at each place in the network that has one. Call `settle` first.
 pub fn Evidence.leads(self, fault_weight: FaultWeight) -> List<Lead?> {
+  claim result.size == @power.grid.size()
+
+  // Every outstanding call and every doubt has a lead.
+  claim every place, lead in result {
+    is_outstanding = @calls.get(place) is some(call) and call.state is not :let_go
+    (lead is some(found) and found.is_caller) == is_outstanding
+      and (lead is some(found) and found.is_branch) == @doubts.has(place)
+  }
+
+  // A device is never blamed while a fresher report shows power below it.
+  claim every place, lead in result {
+    if lead is some(found) and found.cause.repaired_at is none {
+      @supports(found.cause.device, place)
+    }
+  }
+
   size = @power.grid.size()
   blamed = blame.blame(@power, List.filled_by(size, place => @dark_since(place)), fault_weight)
   List.filled_by(size, place => {
@@ -167,6 +202,29 @@ pub fn Evidence.leads(self, fault_weight: FaultWeight) -> List<Lead?> {
     source = if not is_branch and state is some(:waiting(branch)) { branch } else { place }
     Lead { cause: @cause_at(source, blamed), is_caller, is_branch }
   })
+}
+
+// A caller who waits for word from a branch goes wherever that branch does.
+pub spec fn Evidence.supports(self, device: Int, place: Id) -> Bool {
+  if not @doubts.has(place) and @calls.get(place) is some(call) and call.state is :waiting(branch) {
+    @is_explained_by(device, branch)
+  } else {
+    @is_explained_by(device, place)
+  }
+}
+
+// The place has called or has been given up on, and no report of power below the device is fresher
+// than that call, or than the repair that the place never confirmed.
+spec fn Evidence.is_explained_by(self, device: Int, place: Id) -> Bool {
+  call = @calls.get(place)
+  doubt = @doubts.get(place)
+  (call?.state is some(:unexplained) or doubt?.is_given_up == true)
+    and (if call is some(made) and made.state is :unexplained {
+      blame.can_explain(@power, device, place, made.latest)
+    })
+    and (if doubt is some(left) and left.is_given_up {
+      blame.can_explain(@power, device, place, left.repair.at)
+    })
 }
 
 fn Evidence.dark_since(self, place: Id) -> Moment? {

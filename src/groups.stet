@@ -9,6 +9,22 @@ pub data Group {
 }
 
 pub fn gather(grid: Network, leads: [Lead?]) -> Map<Cause, Group> {
+  claim is_sorting_of(result, leads)
+
+  // Each customer adds to the count of one group at most.
+  claim every cause, group in result {
+    group.customers == counted_under(grid, leads).count(counted => counted == cause)
+  }
+
+  var groups = list_members(leads)
+  counts = tally(counted_under(grid, leads))
+  for cause, edit group in groups { group.customers = counts.get(cause) else 0 }
+  groups
+}
+
+fn list_members(leads: [Lead?]) -> Map<Cause, Group> {
+  claim is_sorting_of(result, leads)
+
   var groups = Map<Cause, Group>()
   for place, found in leads {
     lead = found else continue
@@ -17,18 +33,45 @@ pub fn gather(grid: Network, leads: [Lead?]) -> Map<Cause, Group> {
     if lead.is_branch { group.branches.push(place) }
   }
 
-  for place, counted in counted_under(grid, leads) {
-    if grid.is_customer(place) and counted is some(cause) {
-      groups.get_or_insert(cause, Group {}).customers += 1
-    }
-  }
-
   groups
 }
 
-// Returns the one cause that each place counts under. That's its own lead's, or else the nearest
-// above it, so a large fault doesn't count the customers of a small one inside it.
+fn tally(causes: [Cause?]) -> Map<Cause, Int> {
+  claim every cause: Cause {
+    (result.get(cause) else 0) == causes.count(counted => counted == cause)
+  }
+
+  var counts = Map<Cause, Int>()
+  for counted in causes {
+    if counted is some(cause) { counts.increment(cause) }
+  }
+
+  counts
+}
+
+// Each caller is in the group of their own cause, and in no other.
+pub spec fn is_sorting_of(groups: Map<Cause, Group>, leads: [Lead?]) -> Bool {
+  (every cause, group in groups {
+    every caller in group.callers {
+      leads.get(caller) is some(some(lead)) and lead.cause == cause
+    }
+  })
+    and every place, found in leads {
+      if found is some(lead) {
+        groups.get(lead.cause) is some(group) and (group.callers.has(place) or not lead.is_caller)
+      }
+    }
+}
+
+// Returns the one cause that each customer counts under, and none for a device. It's their own
+// lead's, or else the nearest above them, so a large fault doesn't count the customers of a small
+// one.
 fn counted_under(grid: Network, leads: [Lead?]) -> List<Cause?> {
+  claim result.size == leads.size
+  claim every place, found in leads {
+    if found is some(lead) and grid.is_customer(place) { result[place] == lead.cause }
+  }
+
   var is_blamed = List.filled(leads.size, false)
   for found in leads {
     if found is some(lead) and not lead.cause.is_repair() { is_blamed[lead.cause.device] = true }
@@ -49,5 +92,5 @@ fn counted_under(grid: Network, leads: [Lead?]) -> List<Cause?> {
     )
   }
 
-  causes
+  List.filled_by(causes.size, place => if grid.is_customer(place) { causes[place] } else { none })
 }

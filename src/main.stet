@@ -10,10 +10,16 @@ import ./checks { Count, Sampling }
 import ./network { InvalidNetwork, Network }
 import ./sorter { Policy, Sorter }
 import ./storage { Storage, Unusable }
+import ./tickets
 import ./worker
 
 // How long the worker has to finish after a signal.
 const stopping_time = 10s
+
+// The claims about ending a ticket and sending a check are on these functions, so nothing may go
+// around them.
+claim never uses tickets.Board.revise except [Sorter.revise_tickets]
+claim never uses Sorter.send_check except [Sorter.check_branches]
 
 // Sorts outage calls into repair tickets.
 data Options {

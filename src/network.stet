@@ -12,11 +12,18 @@ pub data Place { name: Text, kind: Kind, parent: Id?, end: Id }
 
 pub type Network { pub readonly places: List<Place>, ids: Map<Text, Id> }
   claim parents_come_first(@places)
+  claim every id, _ in @places { is_nested(@places, id) }
 
 pub spec fn parents_come_first(places: [Place]) -> Bool {
   every id, place in places {
     if place.parent is some(parent) { parent < id }
   }
+}
+
+spec fn is_nested(places: [Place], id: Int) -> Bool {
+  place = places.get(id) else return false
+  id < place.end
+    and if place.parent is some(parent) { parent < id and place.end <= places[parent].end }
 }
 
 pub data InvalidNetwork { reason: Text }
@@ -80,7 +87,7 @@ fn depth_first(rows: [Row], children: [List<Size>]) -> List<Place> {
 
   while to_visit.pop() is some((index, parent)) {
     id = places.size
-    places.push(Place { name: rows[index].id, kind: rows[index].kind, parent, end: id + 1 })
+    places.push(Place { name: rows[index].id, kind: rows[index].kind, parent, end: 0 })
     for child in reverse children[index] { to_visit.push((child, id)) }
   }
 
@@ -90,8 +97,13 @@ fn depth_first(rows: [Row], children: [List<Size>]) -> List<Place> {
 fn set_ends(edit places: [Place]) {
   proved require parents_come_first(places)
   claim parents_come_first(places)
+  claim every id, _ in places { is_nested(places, id) }
 
   for id in reverse 0..places.size {
+    invariant parents_come_first(places)
+    invariant every done in id..places.size { is_nested(places, done) }
+
+    places[id].end = max(places[id].end, id + 1)
     parent = places[id].parent else continue
     places[parent].end = max(places[parent].end, places[id].end)
   }
@@ -128,6 +140,10 @@ pub fn Network.covers(self, device: Id, place: Id) -> Bool { device <= place < @
 // The same by the parent links alone, for claims.
 pub spec fn Network.feeds(self, device: Int, place: Int) -> Bool {
   claim if result { device <= place }
+  claim if result and 0 <= device and place < @places.size {
+    @places[place].end <= @places[device].end
+  }
+
   decreases max(place, 0)
 
   if place == device { return true }

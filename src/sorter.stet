@@ -4,8 +4,8 @@ import ./checks { Checks, Sampling }
 import ./events { Event, Refusal }
 import ./evidence { Cause, Evidence, Facts }
 import ./network { Id, Network }
-import ./notices { Outbox, Question, RefusedLine }
-import ./tickets { Board }
+import ./notices { Notice, Outbox, Question, RefusedLine }
+import ./tickets { Board, Ticket }
 
 // How far ahead of ours a sender's clock may be. A report from further in the future would outrank
 // every true one until then.
@@ -107,6 +107,11 @@ fn not_in_future(at: Moment, now: Moment) -> Moment {
 
 // Brings the tickets up to date with the evidence.
 pub fn Sorter.revise_tickets(edit self) {
+  // A ticket keeps its number and its crew, or else a notice names both as it closes.
+  claim every _, before in old @board.tickets {
+    tickets.lives_on(before, @board.tickets) or is_announced_closed(before, @outbox.waiting)
+  }
+
   if not @is_stale { return }
   grid = @known.power.grid
   for branch, callers in @known.settle() {
@@ -120,8 +125,20 @@ pub fn Sorter.revise_tickets(edit self) {
   @is_stale = false
 }
 
+spec fn is_announced_closed(ticket: Ticket, waiting: [Notice]) -> Bool {
+  any notice in waiting {
+    notice is :closed(ending) and ending.ticket == ticket.number and ending.crew == ticket.crew
+  }
+}
+
 // Gives up on the branches that have stayed silent, and sends a check if one is due.
 pub fn Sorter.check_branches(edit self, uptime: Duration) {
+  // A check is sent only when the last one has been printed, at least a pace ago.
+  claim before Sorter.send_check(desk, _) {
+    uptime >= desk.last_check + desk.policy.pace
+      and not desk.outbox.waiting.any(notice => notice is :check(_))
+  }
+
   @revise_tickets()
   for branch in @surveys.review(@known, @policy.sampling, uptime) {
     @known.give_up(branch)

@@ -26,30 +26,85 @@ pub fn Board.new() -> Board { Board {} }
 
 // Leaves one ticket for each cause that the leads name.
 pub fn Board.revise(edit self, grid: Network, leads: [Lead?]) -> Changes {
+  // A ticket keeps its number and its crew, or else it's among those that are announced as closed.
+  claim every _, before in old @tickets {
+    lives_on(before, @tickets) or any closure in result.closed { closure.ticket == before }
+  }
+
+  // The tickets say what the groups do.
+  claim follows(@tickets, groups.gather(grid, leads))
+  claim every cause, _ in groups.gather(grid, leads) { @tickets.has(cause) }
+
+  // Nothing at or below a restored ticket's device is outstanding.
+  claim every closure in result.closed {
+    if closure.outcome is :restored { is_clear(grid, leads, closure.ticket.cause.device) }
+  }
+
   wanted = groups.gather(grid, leads)
-  heirs = choose_heirs(@tickets.values(), wanted, leads)
-  var next = Map<Cause, Ticket>(), revised = List<Revision>(), ended = List<Ticket>()
-  for _, before in @tickets {
-    if heirs.get(before.number) is some(cause) and not next.has(cause) {
+  before = @tickets.values()
+  Handover { kept, revised, ended } = hand_over(before, choose_heirs(before, wanted, leads), wanted)
+  @tickets = kept
+  opened = @open_missing(wanted)
+  Changes { opened, revised, closed: ended.map(ticket => @closure(grid, leads, ticket)) }
+}
+
+pub spec fn lives_on(before: Ticket, tickets: Map<Cause, Ticket>) -> Bool {
+  any _, ticket in tickets {
+    ticket.number == before.number and ticket.crew == before.crew
+  }
+}
+
+spec fn is_clear(grid: Network, leads: [Lead?], device: Id) -> Bool {
+  every place, lead in leads {
+    if place < grid.size() and grid.feeds(device, place) { lead is none }
+  }
+}
+
+spec fn follows(tickets: Map<Cause, Ticket>, wanted: Map<Cause, Group>) -> Bool {
+  every cause, ticket in tickets { ticket.cause == cause and wanted.get(cause) == ticket.group }
+}
+
+data Handover {
+  kept: Map<Cause, Ticket> = Map(),
+  revised: List<Revision> = [],
+  ended: List<Ticket> = [],
+}
+
+// Moves each ticket to its heir, or ends it if it has none.
+fn hand_over(tickets: [Ticket], heirs: Map<Number, Cause>, wanted: Map<Cause, Group>) -> Handover {
+  claim every before in tickets { lives_on(before, result.kept) or result.ended.has(before) }
+  claim follows(result.kept, wanted)
+
+  var done = Handover {}
+  for before in tickets {
+    if heirs.get(before.number) is some(cause) and not done.kept.has(cause) {
       after = Ticket { ..before, cause, group: wanted[cause] }
-      if not looks_same(before, after) { revised.push(Revision { before, after }) }
-      next[cause] = after
+      if not looks_same(before, after) { done.revised.push(Revision { before, after }) }
+      done.kept[cause] = after
     } else {
-      ended.push(before)
+      done.ended.push(before)
     }
   }
 
+  done
+}
+
+fn Board.open_missing(edit self, wanted: Map<Cause, Group>) -> List<Ticket> {
+  proved require follows(@tickets, wanted)
+  claim follows(@tickets, wanted)
+  claim every cause, _ in wanted { @tickets.has(cause) }
+  claim every cause, ticket in old @tickets { @tickets.get(cause) == ticket }
+
   var opened = List<Ticket>()
   for cause, group in wanted {
-    if next.has(cause) { continue }
+    if @tickets.has(cause) { continue }
     @last_number += 1
     ticket = Ticket { number: @last_number, cause, group }
     opened.push(ticket)
-    next[cause] = ticket
+    @tickets[cause] = ticket
   }
 
-  @tickets = next
-  Changes { opened, revised, closed: ended.map(ticket => @closure(grid, leads, ticket)) }
+  opened
 }
 
 // Whether a notice would say the same of both.
@@ -104,6 +159,9 @@ fn causes_by_share(group: Group, leads: [Lead?]) -> List<Cause> {
 
 // Says what has become of the area of a ticket that's no longer on the board.
 fn Board.closure(self, grid: Network, leads: [Lead?], ticket: Ticket) -> Closure {
+  claim result.ticket == ticket
+  claim if result.outcome is :restored { is_clear(grid, leads, ticket.cause.device) }
+
   device = ticket.cause.device
   causes = Set.of(leads[device..grid.places[device].end].filter_map(lead => lead?.cause))
   outcome: Outcome = if causes.is_empty() {

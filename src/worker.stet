@@ -96,6 +96,11 @@ fn Worker.run_rounds(edit self) {
 }
 
 fn Worker.run_round(edit self) {
+  // Nothing is announced until it's saved, so a crash can't take back what a crew has been told.
+  claim before Worker.start_printing(worker) {
+    last Storage.save(_, saved) returned _ and saved.outbox == worker.desk.outbox
+  }
+
   lines_before = @lines_read
   for news in take queue.drain(inbox) { @hear(news) }
   @desk.revise_tickets()
@@ -103,7 +108,6 @@ fn Worker.run_round(edit self) {
   // With the input closed nobody could answer, so nobody is asked and no silence is counted.
   if @is_reading { @desk.check_branches(@uptime()) }
 
-  // Nothing is announced until it's saved, so a crash can't take back what a crew has been told.
   has_new_input = @lines_read > lines_before
   has_new_batch = not @is_printing and not @desk.outbox.waiting.is_empty()
   if has_new_input or has_new_batch { @save() }
