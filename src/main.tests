@@ -1,8 +1,9 @@
 // These tests run the real main on a simulated machine.
 import json
+import tasks
 import server/scenarios {
-  CommandResult, HostProcess, becomes_true, read_file_bytes, run_command, start_command, wait,
-  write_file,
+  CommandResult, HostProcess, becomes_true, read_file_bytes, run_command, set_disk_fault,
+  start_command, wait, write_file,
 }
 import ./samples { assign, event, minute, village_csv }
 
@@ -284,5 +285,42 @@ test "a folder that's in use, damaged or for another network is left alone" with
     expect run_command(command)
       == CommandResult { exit_code: 2, stderr: "outages: desk: its state is damaged\n" }
     expect read_file_bytes("desk/state") == damaged
+  })
+}
+
+test "when calls, checks and failures overlap, the notices have no gap and never differ"
+    with scenarios {
+  with_tool(() => {
+    interrupted = simulate(() => {
+      process = start_repaired("--pace 100ms")
+      _ = tasks.map(["ana", "eva", "gil"], name => {
+        wait(200ms)
+        process.type_text(event("off", name, minute(31)))
+      })
+
+      process.close_input()
+      _ = process.wait_for_exit(1m)
+      process.stdout()
+    })
+
+    // A kill may cut the last line short.
+    whole_lines = interrupted.cut_last('\n')
+    earlier = if whole_lines.1 is not none { whole_lines.0 } else { "" }
+    next = run_command(command, input: list)
+    expect next.exit_code == 0
+    for index, line in Set.of(earlier.lines() + next.stdout.lines()).keys() {
+      expect json.parse(line).at("seq").int() == index + 1
+    }
+  })
+}
+
+test "with a full disk it stops, and announces nothing that it couldn't save" with scenarios {
+  with_tool(() => {
+    process = start_command(command)
+    wait(1s)
+    set_disk_fault(:full)
+    process.type_text(crewed_ticket(1, "ana", "Alpha"))
+    expect process.wait_for_exit(1s) == 3
+    expect process.stdout() == "" and process.stderr().contains("desk/state")
   })
 }
