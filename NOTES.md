@@ -8,11 +8,37 @@
    up. The stricter reading would leave a ticket open for every caller with a flat phone.
 2. **"Fresher" than what?** Here, fresher than any one of the calls that the blame rests on, by when
    the messages were sent and not by when they arrived. A report from the same instant isn't fresher.
+3. **May the network change during a storm?** Here it may not: a state folder is refused with any
+   other network, even the same rows with siblings in another order. So a customer who is missing
+   from the file has their calls refused until the next folder.
 
 ## Rules that must always hold
 1. A device is never blamed while a fresher report shows power below it.
 2. Each customer counts in at most one open ticket.
 3. Silence never counts as restored power.
 4. A ticket with a crew assigned never vanishes without notice, even if the worker is killed.
-5. No outage call is lost: it's in an open ticket until there's word of power, or it's refused aloud.
+5. No outage call is lost: it's in an open ticket until there's word of power from the caller, or from
+   their branch after a repair, or else it's refused aloud.
 6. Check messages never go out faster than the pace that was set.
+
+## Other rules
+- A customer's latest call is the one that counts. If they say both at the same instant, they're out.
+- A report dated more than a minute ahead of the worker's clock is refused.
+- Where two stories are equally likely, the lower devices are blamed. Kinds of device weigh the same.
+- A fault that began while a device above it still worked keeps its own ticket if that device fails.
+- A ticket stays on its device if it can, and otherwise follows most of its callers. When several
+  move to one device, the earliest with a crew goes on, or else the earliest. The others close.
+- A ticket that's `checking` blames nothing. If its own device turns out to be dark, it goes back to
+  `out` with its crew, unless another ticket got there first. Smaller faults get new tickets.
+- A repair accounts for the calls sent before it, back to the last report of power below the device.
+  That includes calls that arrive later. So a repair dated after the first answers accounts for none.
+- Power at the very instant of a repair confirms it, and a call at that instant is a new one.
+- No neighbor answers for a caller whose own wire was repaired, or who first called while the device
+  still worked and again later. They're checked as a branch of their own.
+- A branch with only one customer is dark when that customer says so.
+- A branch is checked for its latest repair only, and is checked even if a ticket is open above it.
+- A branch that reports power gets no more checks. A later "off" from it is an ordinary call.
+- Nobody is asked, and no silence is counted, while the worker is down or its input is closed. After
+  a restart, a round has its whole wait again.
+- Reports that arrive together are sorted together, so the notices on the way, and the ticket
+  numbers, depend on how the input was timed.
