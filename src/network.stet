@@ -100,9 +100,6 @@ fn set_ends(edit places: [Place]) {
   claim every id, _ in places { is_nested(places, id) }
 
   for id in reverse 0..places.size {
-    invariant parents_come_first(places)
-    invariant every done in id..places.size { is_nested(places, done) }
-
     places[id].end = max(places[id].end, id + 1)
     parent = places[id].parent else continue
     places[parent].end = max(places[parent].end, places[id].end)

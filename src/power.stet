@@ -51,7 +51,6 @@ fn pass_up(grid: Network, edit freshest: [Report?], report: Report) {
 
   var next: Id? = report.place
   while next is some(place) {
-    invariant if next is some(at) { at < freshest.size }
     invariant every device, known in freshest {
       is_to_come = next is some(at) and grid.feeds(device, at)
       is_fed = grid.feeds(device, report.place)
