@@ -74,12 +74,13 @@ with 1 if it refused a line, 2 if it couldn't start, and 3 if reading, saving or
 NOTES.md has the finer rules.
 
 ## What's proved
-These hold for any call that returns. The program isn't proved free of panics.
+These hold each time the tickets are revised. That they're revised after every report, and that the
+notices describe them rightly, is only tested. The program isn't proved free of panics.
 - **Blame.** The device that's blamed for a call feeds that caller, and no report of power below it
-  is fresher than their latest call. For a branch that was given up on after a repair, and the callers
-  who wait on it, no such report is fresher than the repair.
-- **Counting.** When the tickets are revised, every outstanding caller is in exactly one, and each
-  customer adds to the `customers` of at most one.
+  is fresher than their latest call. The exception is a call that a repair should have answered: it
+  goes with its branch. If that's blamed on a device, no such report is fresher than the repair.
+- **Counting.** Every outstanding caller is in exactly one ticket, and each customer adds to the
+  `customers` of at most one.
 - **Silence.** A branch that's in doubt after a repair stays so until power is reported at or below
   it, from the time of the repair or later. A ticket closes as `restored` only if no outstanding call
   and no such branch is at or below its device. That a repair puts all its branches in doubt, and
