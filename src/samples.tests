@@ -33,6 +33,40 @@ pub fn village() -> Network {
 
 pub fn id(name: Str) -> Id { village().find(name) else panic("{name} is in the sample") }
 
+// The village again, for the models, which mustn't rely on the code that they check.
+pub table Spot | path: Str {
+  line         | "/L1/"
+  fuse_1       | "/L1/F1/"
+  fuse_2       | "/L1/F2/"
+  tx_1         | "/L1/F1/T1/"
+  tx_2         | "/L1/F1/T2/"
+  tx_3         | "/L1/F2/T3/"
+  tx_4         | "/L1/F2/T4/"
+  ana          | "/L1/F1/T1/ana/"
+  ben          | "/L1/F1/T1/ben/"
+  cora         | "/L1/F1/T1/cora/"
+  dan          | "/L1/F1/T2/dan/"
+  eva          | "/L1/F1/T2/eva/"
+  fe           | "/L1/F1/T2/fe/"
+  gil          | "/L1/F2/T3/gil/"
+  hugo         | "/L1/F2/T3/hugo/"
+  ines         | "/L1/F2/T3/ines/"
+  jun          | "/L1/F2/T4/jun/"
+}
+
+pub fn Spot.id(self) -> Str {
+  @path.trim_suffix("/").cut_last('/').1 else panic("a path has slashes")
+}
+
+pub fn Spot.depth(self) -> Int { @path.count("/") - 1 }
+pub fn Spot.is_above(self, other: Spot) -> Bool { other.path.starts_with(@path) }
+
+pub fn spot(name: Str) -> Spot {
+  Spot.all.first_where(spot => spot.id() == name) else panic("no {name}")
+}
+
+pub type House = Spot where it.depth() == 4
+
 // That many minutes after midnight on 1 November 2026.
 pub fn minute(count: Int) -> Moment { Moment.from_seconds(1_793_491_200) + 1m * count }
 

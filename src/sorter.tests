@@ -2,40 +2,8 @@
 // went in and what came out, and has its own picture of the village.
 import bytes { Bytes }
 import ./notices { Notice, Summary }
-import ./samples { assign, event, minute, village }
+import ./samples { House, Spot, assign, event, minute, spot, village }
 
-table Spot | path: Str {
-  line     | "/L1/"
-  fuse_1   | "/L1/F1/"
-  fuse_2   | "/L1/F2/"
-  tx_1     | "/L1/F1/T1/"
-  tx_2     | "/L1/F1/T2/"
-  tx_3     | "/L1/F2/T3/"
-  tx_4     | "/L1/F2/T4/"
-  ana      | "/L1/F1/T1/ana/"
-  ben      | "/L1/F1/T1/ben/"
-  cora     | "/L1/F1/T1/cora/"
-  dan      | "/L1/F1/T2/dan/"
-  eva      | "/L1/F1/T2/eva/"
-  fe       | "/L1/F1/T2/fe/"
-  gil      | "/L1/F2/T3/gil/"
-  hugo     | "/L1/F2/T3/hugo/"
-  ines     | "/L1/F2/T3/ines/"
-  jun      | "/L1/F2/T4/jun/"
-}
-
-fn Spot.id(self) -> Str {
-  @path.trim_suffix("/").cut_last('/').1 else panic("a path has slashes")
-}
-
-fn Spot.depth(self) -> Int { @path.count("/") - 1 }
-fn Spot.is_above(self, other: Spot) -> Bool { other.path.starts_with(@path) }
-
-fn spot(name: Str) -> Spot {
-  Spot.all.first_where(spot => spot.id() == name) else panic("no {name}")
-}
-
-type House = Spot where it.depth() == 4
 type Delay = u8 where it <= 6  // How many minutes ago a message was sent.
 
 type Step = off(House, Delay) | on(Spot, Delay) | repair(Spot, Delay) | assign(u8) | wait | restart

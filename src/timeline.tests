@@ -1,0 +1,188 @@
+// A plain model of the rules in NOTES.md. It lives through a storm minute by minute, so it never
+// has to deal with a late report. It shares only `blame` with the real code, and that has its own
+// model.
+import random
+import ./blame
+import ./evidence { Cause, Evidence, Lead }
+import ./power { Power, Report }
+import ./samples { Spot, minute, village }
+
+type Word = repaired | off | on
+data Message { at: Int, word: Word, place: Spot }
+
+data Caller { first: Int, latest: Int, waits_for: Spot? = none, is_let_go: Bool = false }
+data Branch { repaired: Spot, at: Int, is_dark: Bool = false }
+
+type Timeline {
+  power: List<Message> = [],
+  callers: Map<Spot, Caller> = Map(),
+  in_doubt: Map<Spot, Branch> = Map(),
+}
+
+fn houses_on(branch: Spot) -> List<Spot> {
+  Spot.all.filter(place => place.depth() == 4 and branch.is_above(place))
+}
+
+fn transformer_of(house: Spot) -> Spot {
+  Spot.all.first_where(place => place.depth() == 3 and place.is_above(house))
+    else panic("every house has one")
+}
+
+fn Timeline.worked_after(self, device: Spot, time: Int) -> Bool {
+  @power.any(report => device.is_above(report.place) and report.at > time)
+}
+
+fn Timeline.unexplained(self, house: Spot) -> Int? {
+  caller = try @callers.get(house)
+  if caller.waits_for is none { caller.latest } else { none }
+}
+
+fn Timeline.hear(edit self, message: Message) {
+  Message { at, word, place } = message
+  match word {
+    :repaired => @repair(place, at)
+    :off => {
+      first = if @callers.get(place) is some(caller) and not caller.is_let_go {
+        caller.first
+      } else {
+        at
+      }
+
+      @callers[place] = Caller { first, latest: at }
+    }
+    :on => {
+      @power.push(message)
+      @in_doubt.retain((branch, _) => not branch.is_above(place))
+      if @callers.swap_remove(place)?.latest == at {
+        @callers[place] = Caller { first: at, latest: at }
+      }
+    }
+  }
+}
+
+fn Timeline.repair(edit self, device: Spot, at: Int) {
+  var branches = Spot.all.filter(place => {
+    device.is_above(place) and place.depth() == max(3, device.depth())
+  })
+
+  for house in houses_on(device) {
+    called = @unexplained(house) else continue
+    if @worked_after(device, called) { continue }
+    is_alone = device == house or @worked_after(device, @callers[house].first)
+    @callers[house].waits_for = if is_alone { house } else { transformer_of(house) }
+    if is_alone { branches.push(house) }
+  }
+
+  for branch in branches {
+    if @in_doubt.get(branch)?.at != at { @in_doubt[branch] = Branch { repaired: device, at } }
+  }
+}
+
+fn Timeline.end_minute(edit self) {
+  for house, edit caller in @callers {
+    if caller.waits_for is some(branch) and not @in_doubt.has(branch) and not @in_doubt.has(house) {
+      caller.is_let_go = true
+    }
+  }
+
+  for branch in @in_doubt.keys() {
+    still_out = houses_on(branch).count(house => {
+      @unexplained(house) is some(at) and not @worked_after(branch, at)
+    })
+
+    if still_out >= min(2, houses_on(branch).size) { @in_doubt[branch].is_dark = true }
+  }
+}
+
+fn Timeline.leads(self) -> List<Lead?> {
+  var seen = Power.new(grid), dark_since = List<Moment?>.filled(grid.size(), none)
+  for report in @power {
+    seen.record(Report { place: report.place.index(), at: minute(report.at) })
+  }
+
+  for place in Spot.all {
+    doubted: Int? = if @in_doubt.get(place) is some(it) and it.is_dark { it.at } else { none }
+    since = [doubted, @unexplained(place)].filter_map(time => time).min()
+    dark_since[place.index()] = since.map(time => minute(time))
+  }
+
+  blamed = blame.blame(seen, dark_since, fault_weight)
+  var leads = List<Lead?>.filled(grid.size(), none)
+  for place in Spot.all {
+    is_caller = @callers.get(place)?.is_let_go == false
+    is_branch = @in_doubt.has(place)
+    if not is_caller and not is_branch { continue }
+    source = if is_branch { place } else { @callers[place].waits_for else place }
+    cause = if blamed[source.index()] is some(device) {
+      Cause { device }
+    } else {
+      branch = @in_doubt[source]
+      Cause { device: branch.repaired.index(), repaired_at: minute(branch.at) }
+    }
+
+    leads[place.index()] = Lead { cause, is_caller, is_branch }
+  }
+
+  leads
+}
+
+const grid = village()
+const fault_weight = 40
+const storm_minutes = 12
+
+fn Spot.index(self) -> Size { grid.find(@id()) else panic("it's in the village") }
+
+// Within a minute, repairs come first, from the top down, and then calls.
+fn sent_in(messages: [Message], at: Int) -> List<Message> {
+  messages
+    .filter(message => message.at == at)
+    .sorted_by(message => (Int(message.word), message.place.depth()))
+}
+
+fn tell(edit known: Evidence, message: Message) {
+  (place, at) = (message.place.index(), minute(message.at))
+  match message.word {
+    :repaired => known.report_repair(place, at)
+    :off => known.report_outage(place, at)
+    :on => known.report_power(place, at)
+  }
+}
+
+// The hard cases need several reports about one caller, so most of them are about ana and her
+// branch.
+fn draw_storm(edit rng: random.Rng) -> List<Message> {
+  List.filled_by(4 + rng.below(12), _ => {
+    word = Word.all[rng.below(3)]
+    places: List<Spot> = match word {
+      :repaired => [:line, :fuse_1, :fuse_1, :tx_1, :tx_1, :tx_4, :ana, :ben, :jun]
+      :off => [:ana, :ana, :ana, :ana, :ben, :ben, :dan, :jun]
+      :on => [:fuse_1, :tx_1, :ana, :ben, :cora, :cora, :dan, :dan, :gil]
+    }
+
+    Message { at: rng.below(storm_minutes), word, place: places[rng.below(places.size)] }
+  })
+}
+
+test "reports that arrive on time are sorted as the model says" (seed: u64) {
+  var rng = random.new(seed)
+  for _ in 0..20 {
+    messages = draw_storm(edit rng)
+    var known = Evidence.new(grid), model = Timeline {}
+    for now in 0..storm_minutes {
+      for message in sent_in(messages, now) {
+        tell(edit known, message)
+        model.hear(message)
+      }
+
+      _ = known.settle()
+      model.end_minute()
+      expect known.leads(fault_weight) == model.leads()
+
+      // Now and then, a branch has stayed silent through all its rounds.
+      if rng.below(6) == 0 and rng.choice(model.in_doubt.keys()) is some(branch) {
+        known.give_up(branch.index())
+        model.in_doubt[branch].is_dark = true
+      }
+    }
+  }
+}
