@@ -4,13 +4,15 @@ import ./network { Id, Network }
 
 pub data Report { place: Id, at: Moment }
 
-// `freshest` has, for each place, the latest report from there or from below it.
+// For each place, `freshest` has the latest report from there or from below it, and `times` says
+// when power was reported at the place itself.
 pub type Power {
   pub readonly grid: Frozen<Network>,
   pub readonly reports: Set<Report>,
   freshest: List<Report?>,
+  times: List<List<Moment>>,
 }
-  claim @freshest.size == @grid.size()
+  claim @freshest.size == @times.size == @grid.size()
   claim every report in @reports {
     every device, known in @freshest {
       if @grid.feeds(device, report.place) { is_as_fresh(known, report) }
@@ -28,7 +30,8 @@ pub fn Power.new(take grid: Network) -> Power {
   claim result.reports.is_empty()
 
   freshest = List<Report?>.filled(grid.size(), none)
-  Power { grid: Frozen.of(grid), reports: Set(), freshest }
+  times = List.filled(grid.size(), List<Moment>())
+  Power { grid: Frozen.of(grid), reports: Set(), freshest, times }
 }
 
 pub fn Power.record(edit self, report: Report) {
@@ -38,7 +41,7 @@ pub fn Power.record(edit self, report: Report) {
     @reports.has(other) == (other == report or (old @reports).has(other))
   }
 
-  @reports.add(report)
+  if @reports.add(report) { @times[report.place].push(report.at) }
   pass_up(@grid, edit @freshest, report)
 }
 
@@ -75,6 +78,12 @@ pub fn Power.is_seen_since(self, device: Id, time: Moment) -> Bool {
   claim result == any report in @reports { @grid.feeds(device, report.place) and report.at >= time }
 
   @freshest[device] is some(report) and report.at >= time
+}
+
+// The same, but only until `end`, if there is one. A report from that instant is too late.
+pub fn Power.is_seen_between(self, device: Id, start: Moment, end: Moment?) -> Bool {
+  limit = end else return @is_seen_since(device, start)
+  @times[device..@grid.places[device].end].any(times => times.any(at => start <= at < limit))
 }
 
 // Returns the last moment before `time` at which `device` is known to have worked.

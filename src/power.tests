@@ -20,3 +20,12 @@ test "an old report that arrives late doesn't hide a fresh one" {
   expect power.is_seen_after(id("F1"), minute(8))
   expect power.is_seen_after(id("T1"), minute(1)) and not power.is_seen_after(id("T1"), minute(2))
 }
+
+test "a span of time has its start and not its end, even when there are fresher reports" {
+  var power = Power.new(village())
+  for at in [9, 5] { power.record(Report { place: id("dan"), at: minute(at) }) }
+  expect power.is_seen_between(id("F1"), minute(5), minute(6))
+  expect not power.is_seen_between(id("F1"), minute(6), minute(9))
+  expect not power.is_seen_between(id("T1"), minute(0), minute(10))
+  expect power.is_seen_between(id("T2"), minute(9), none)
+}
