@@ -34,13 +34,13 @@ pub data Checks { surveys: Map<Id, Survey> = Map() }
 pub fn Checks.review(edit self, known: Evidence, sampling: Sampling, now: Duration) -> List<Id> {
   @surveys.retain((branch, survey) => {
     known.doubts.get(branch) is some(doubt)
-      and not doubt.is_given_up
+      and not doubt.is_dark()
       and doubt.repair.at == survey.repaired_at
   })
 
   var silent = List<Id>()
   for branch, doubt in known.doubts {
-    if doubt.is_given_up { continue }
+    if doubt.is_dark() { continue }
     edit survey = @surveys.get_or_insert(branch, Survey { repaired_at: doubt.repair.at })
     survey.to_ask.retain(customer => known.unexplained_call(customer) is none)
     if not survey.is_round_over(known, sampling, now) { continue }

@@ -7,6 +7,7 @@ fn repaired(device: Str) -> Evidence {
   var known = Evidence.new(village())
   for name in ["ben", "fe"] { known.report_outage(id(name), minute(1)) }
   known.report_repair(id(device), minute(2))
+  _ = known.settle()
   known
 }
 
@@ -56,5 +57,6 @@ test "a second repair starts the rounds again" {
   var known = repaired("T4"), checks = Checks {}
   expect checks.turn(known, 0s) == "jun" and checks.turn(known, 10m) == "jun"
   known.report_repair(id("F2"), minute(15))
+  _ = known.settle()
   expect checks.turn(known, 20m) == "gil jun hugo"
 }

@@ -1,8 +1,10 @@
 // What has been reported, and what each outstanding report is put down to. Reports count by when
 // they were sent, so they may arrive late, out of order or twice.
 import ./blame { FaultWeight }
+import ./calls { Call }
 import ./network { Id, Network }
 import ./power { Power, Report }
+import ./repairs { Repair, Repairs }
 
 // One customer who is still out after a repair may have a broken wire. This many point to their
 // branch.
@@ -16,28 +18,25 @@ pub fn Cause.is_repair(self) -> Bool { @repaired_at is not none }
 // Why a place is in a ticket.
 pub data Lead { cause: Cause, is_caller: Bool, is_branch: Bool }
 
-// A customer's calls since they last reported power.
-pub data Call { first: Moment, latest: Moment, state: CallState = :unexplained }
+// A branch that hasn't reported power since a repair.
+pub data Doubt {
+  repair: Repair,
+  is_given_up: Bool = false,       // It has been silent through all its checks.
+  is_reported_dark: Bool = false,  // Enough of its customers have said that they're still out.
+}
 
-pub type CallState =
-  | unexplained  // It counts toward blaming a device.
-  | waiting(Id)  // A repair may have answered it, but this branch hasn't reported power yet.
-  | let_go       // That branch has reported power, though the caller hasn't.
+pub fn Doubt.is_dark(self) -> Bool { @is_given_up or @is_reported_dark }
 
-// The device is known to have worked at `worked_at`, so its failure explains no call before that.
-pub data Repair { device: Id, worked_at: Moment?, at: Moment }
-
-// A branch that hasn't reported power since a repair. Once it's given up on, it's taken for dark.
-pub data Doubt { repair: Repair, is_given_up: Bool = false }
-
+// A report is only recorded as it arrives. `settle` works out the doubts and the state of each call
+// afresh from all the reports, so a late one can undo what was concluded without it.
 pub type Evidence {
   pub readonly power: Power,
   pub readonly calls: Map<Id, Call> = Map(),
   pub readonly doubts: Map<Id, Doubt> = Map(),
-  pub readonly repairs: List<Repair> = [],
+  pub readonly repairs: Repairs = Repairs.new(),
 }
   // Silence never counts as restored power: a doubt ends only by a report from since the repair.
-  claim every method {
+  claim every method except [settle] {
     every branch, doubt in old @doubts {
       @doubts.get(branch) is some(still) and still.repair.at >= doubt.repair.at
         or has_reported(@power, branch, doubt.repair.at)
@@ -59,13 +58,15 @@ pub data Facts {
 }
 
 pub fn Evidence.facts(self) -> Facts {
-  Facts { reports: @power.reports.keys(), calls: @calls, doubts: @doubts, repairs: @repairs }
+  Facts { reports: @power.reports.keys(), calls: @calls, doubts: @doubts, repairs: @repairs.all }
 }
 
 pub fn Evidence.restore(take grid: Network, take facts: Facts) -> Evidence {
   var seen = Power.new(grid)
   for report in facts.reports { seen.record(report) }
-  Evidence { power: seen, calls: facts.calls, doubts: facts.doubts, repairs: facts.repairs }
+  var repaired = Repairs.new()
+  for repair in facts.repairs { repaired.add(seen, repair.device, repair.at) }
+  Evidence { power: seen, calls: facts.calls, doubts: facts.doubts, repairs: repaired }
 }
 
 pub fn Evidence.report_outage(edit self, customer: Id, at: Moment) {
@@ -76,16 +77,12 @@ pub fn Evidence.report_outage(edit self, customer: Id, at: Moment) {
   }
 
   if @power.is_seen_after(customer, at) { return }
-  var call = Call { first: at, latest: at }
-  if @calls.get(customer) is some(earlier) {
-    if earlier.first <= at <= earlier.latest { return }
-    call.latest = max(at, earlier.latest)
-    if earlier.state is not :let_go { call.first = min(at, earlier.first) }
-  }
-
-  @calls[customer] = call
-  if @repairs.last_where(repair => repair.explains(@power.grid, customer, call)) is some(repair) {
-    @hold(customer, repair)
+  edit call = @calls.get_or_insert(customer, Call { latest: at })
+  if at > call.latest {
+    call.earlier.push(replace(edit call.latest, at))
+    call.state = :unexplained
+  } else if at < call.latest {
+    call.earlier.push_unique(at)
   }
 }
 
@@ -94,78 +91,85 @@ pub fn Evidence.report_power(edit self, place: Id, at: Moment) {
   claim @power.reports.has(Report { place, at })
 
   @power.record(Report { place, at })
+  @repairs.note_power(@power, Report { place, at })
   edit call = @calls.get(place) else return
-  if at > call.latest {
-    @calls.swap_remove(place)
-  } else if at > call.first {
-    call.first = call.latest
-  }
+  call.earlier.retain(called_at => called_at >= at)
+  if at > call.latest { @calls.swap_remove(place) }
 }
 
 pub fn Evidence.report_repair(edit self, device: Id, at: Moment) {
-  if @repairs.any(repair => repair.device == device and repair.at == at) { return }
-  repair = Repair { device, worked_at: @power.last_seen_before(device, at), at }
-  @repairs.push(repair)
-  for branch in @power.grid.branches(device) { @doubt(branch, repair) }
-  explained = @calls.filter_map((customer, call) => {
-    is_explained = call.state is :unexplained and repair.explains(@power.grid, customer, call)
-    if is_explained { customer } else { none }
-  })
-
-  for customer in explained { @hold(customer, repair) }
-}
-
-fn Repair.explains(self, grid: Network, customer: Id, call: Call) -> Bool {
-  grid.covers(@device, customer) and @is_in_outage(call.latest)
-}
-
-fn Repair.is_in_outage(self, time: Moment) -> Bool { (@worked_at else time) <= time < @at }
-
-// Has a call wait for word from its branch. If the caller was out before the device failed, or it
-// was their own wire that was repaired, no neighbor can answer for them.
-fn Evidence.hold(edit self, customer: Id, repair: Repair) {
-  is_alone = repair.device == customer or not repair.is_in_outage(@calls[customer].first)
-  parent = @power.grid.places[customer].parent else panic("something feeds every customer")
-  branch = if is_alone { customer } else { parent }
-  @doubt(branch, repair)
-  @calls[customer].state = :waiting(branch)
-}
-
-// A branch is checked for its latest repair.
-fn Evidence.doubt(edit self, branch: Id, repair: Repair) {
-  if @doubts.get(branch) is some(doubt) and doubt.repair.at >= repair.at { return }
-  @doubts[branch] = Doubt { repair }
+  @repairs.add(@power, device, at)
 }
 
 // Stops checking a branch. It stays in doubt, and so in a ticket, until it reports power.
 pub fn Evidence.give_up(edit self, branch: Id) { @doubts[branch].is_given_up = true }
 
-// Draws the conclusions about the branches in doubt. Returns the callers who are let go on the word
-// of others, by branch.
+// Works out where each call stands, and which branches are in doubt. Returns the callers who have
+// just been let go on the word of others, by branch.
 pub fn Evidence.settle(edit self) -> Map<Id, List<Id>> {
-  @doubts.retain((branch, doubt) => not @power.is_seen_since(branch, doubt.repair.at))
-  var unheard = Map<Id, List<Id>>()
+  var unconfirmed = @repairs.unconfirmed(@power), unheard = Map<Id, List<Id>>()
   for customer, edit call in @calls {
-    if call.state is :waiting(branch) and not @doubts.has(branch) and not @doubts.has(customer) {
-      unheard.get_or_insert(branch, []).push(customer)
-      call.state = :let_go
+    now = calls.standing(@power, @repairs, customer, call)
+    if now.own_check is some(repair) { repairs.keep_latest(edit unconfirmed, customer, repair) }
+    if now.state is :let_go and call.state is not :let_go {
+      unheard.get_or_insert(@power.grid.branch_of(customer), []).push(customer)
     }
+
+    call.state = now.state
   }
 
-  for branch in @doubts.keys() {
-    if @is_reported_dark(branch) { @give_up(branch) }
-  }
-
+  var doubts = Map<Id, Doubt>()
+  for branch, repair in unconfirmed { doubts[branch] = @doubt(branch, repair) }
+  @doubts = doubts
   unheard
 }
 
-fn Evidence.is_reported_dark(self, branch: Id) -> Bool {
+// Silence isn't a report, so it's carried over for as long as it's about the same repair.
+fn Evidence.doubt(self, branch: Id, repair: Repair) -> Doubt {
+  is_given_up = @doubts.get(branch) is some(was) and was.is_given_up and was.repair.at == repair.at
+  Doubt { repair, is_given_up, is_reported_dark: @is_reported_dark(branch, repair) }
+}
+
+// Whether enough customers have been out together at some time since the repair. Only a later
+// repair, such as of one caller's wire, lowers their number, so they're counted before each of
+// those too.
+fn Evidence.is_reported_dark(self, branch: Id, repair: Repair) -> Bool {
   customers = @power.grid.customers_on(branch)
-  calls = customers.count(customer => {
-    @unexplained_call(customer) is some(at) and not @power.is_seen_after(branch, at)
+  callers = customers.filter(customer => {
+    @calls.get(customer) is some(call) and @is_open_after(customer, call.latest, repair.at)
   })
 
-  calls >= min(calls_for_dark_branch, customers.size)
+  var count_before: Set<Moment?> = Set.of([none])
+  for caller in callers {
+    for at in @calls[caller].times() {
+      if @repairs.first_for(@power.grid, caller, at) is some(later) and later.at > repair.at {
+        count_before.add(later.at)
+      }
+    }
+  }
+
+  count_before.any(end => {
+    still_out = callers.count(caller => @is_out_before(caller, branch, end))
+    still_out >= min(calls_for_dark_branch, customers.size)
+  })
+}
+
+// Whether no repair had accounted for the call by then.
+fn Evidence.is_open_after(self, caller: Id, called_at: Moment, time: Moment) -> Bool {
+  repair = @repairs.first_for(@power.grid, caller, called_at) else return true
+  repair.at > time
+}
+
+// Whether the caller had a call that counts against the branch just before `end`, or else has now.
+fn Evidence.is_out_before(self, caller: Id, branch: Id, end: Moment?) -> Bool {
+  called_at = @calls[caller].times().filter(at => is_before(at, end)).max() else return false
+  if @power.is_seen_after(branch, called_at) { return false }
+  repair = @repairs.first_for(@power.grid, caller, called_at) else return true
+  not is_before(repair.at, end)
+}
+
+fn is_before(time: Moment, end: Moment?) -> Bool {
+  if end is some(limit) { time < limit } else { true }
 }
 
 // Returns when the customer called, if no repair accounts for it.
@@ -213,23 +217,23 @@ pub spec fn Evidence.supports(self, device: Int, place: Id) -> Bool {
   }
 }
 
-// The place has called or has been given up on, and no report of power below the device is fresher
+// The place has called or is taken for dark, and no report of power below the device is fresher
 // than that call, or than the repair that the place never confirmed.
 spec fn Evidence.is_explained_by(self, device: Int, place: Id) -> Bool {
   call = @calls.get(place)
   doubt = @doubts.get(place)
-  (call?.state is some(:unexplained) or doubt?.is_given_up == true)
+  (call?.state is some(:unexplained) or doubt is some(dark) and dark.is_dark())
     and (if call is some(made) and made.state is :unexplained {
       blame.can_explain(@power, device, place, made.latest)
     })
-    and (if doubt is some(left) and left.is_given_up {
+    and (if doubt is some(left) and left.is_dark() {
       blame.can_explain(@power, device, place, left.repair.at)
     })
 }
 
 fn Evidence.dark_since(self, place: Id) -> Moment? {
   called = @unexplained_call(place)
-  if @doubts.get(place) is some(doubt) and doubt.is_given_up {
+  if @doubts.get(place) is some(doubt) and doubt.is_dark() {
     return min(doubt.repair.at, called else doubt.repair.at)
   }
 

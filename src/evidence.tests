@@ -111,8 +111,11 @@ test "a later repair takes over the branches of an earlier one" {
   var known = after_repair()
   known.repair("T2", 30)
   known.repair("T1", 15)
-  known.on("eva", 25)
   expect known.summary() == "T1:+F1 ana:+F1 T2:+T2 dan:+T2"
+
+  // This confirms the first repair, which dan was waiting for, but not the second.
+  known.on("eva", 25)
+  expect known.summary() == "-dan T1:+F1 ana:+F1 T2:+T2"
 }
 
 test "a neighbor can't answer for a caller whose own wire was repaired as well" {
@@ -121,4 +124,57 @@ test "a neighbor can't answer for a caller whose own wire was repaired as well" 
   expect known.summary() == "T1:+F1 ana:+ana T2:+F1 dan:+F1"
   known.on("ben", 26)
   expect known.summary() == "ana:+ana T2:+F1 dan:+F1"
+}
+
+test "a late report of power brings back a caller whom the repair turns out not to account for" {
+  var known = Evidence.new(village())
+  for (name, at) in [("ana", 360), ("dan", 420), ("eva", 421)] { known.off(name, at) }
+  known.repair("F1", 540)
+  for name in ["ben", "dan"] { known.on(name, 545) }
+  expect known.summary() == "-ana -eva"
+  known.on("ben", 390)
+  expect known.summary() == "ana:ana"
+}
+
+test "a late report of power shows that no neighbor can answer for a caller" {
+  var known = Evidence.new(village())
+  for at in [1, 10] { known.off("ana", at) }
+  known.repair("T1", 20)
+  known.on("cora", 21)
+  expect known.summary() == "-ana"
+  known.on("cora", 2)
+  expect known.summary() == "ana:+T1"
+}
+
+test "a late report takes back a branch that was taken for dark on two old calls" {
+  var known = Evidence.new(village())
+  for name in ["ana", "ben"] { known.off(name, 1) }
+  known.on("dan", 2)
+  known.repair("F1", 20)
+  expect known.summary() == "T1:T1 ana:T1 ben:T1 T2:+F1"
+  known.on("ana", 3)
+  expect known.summary() == "T1:+F1 ben:ben T2:+F1"
+}
+
+test "a caller who was let go starts afresh in a second outage, even if the first is told late" {
+  var known = Evidence.new(village())
+  for at in [10, 100] { known.off("ana", at) }
+  known.repair("T1", 120)
+  for at in [21, 121] { known.on("ben", at) }
+  expect known.summary() == "ana:+T1"
+  known.repair("T1", 20)
+  expect known.summary() == "-ana"
+}
+
+test "of two repairs at the same instant, the higher one is checked" {
+  var known = Evidence.new(village()), devices = each(["T1", "F1"], ["F1", "T1"])
+  for device in devices { known.repair(device, 20) }
+  expect known.summary() == "T1:+F1 T2:+F1"
+}
+
+test "a dark branch stays dark when one caller's wire is repaired" {
+  var known = after_repair()
+  for name in ["ana", "ben"] { known.off(name, 21) }
+  known.repair("ana", 25)
+  expect known.summary() == "T1:T1 ana:+ana ben:T1 T2:+F1 dan:+F1"
 }

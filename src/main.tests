@@ -1,4 +1,5 @@
 // These tests run the real main on a simulated machine.
+import codec
 import json
 import tasks
 import server/scenarios {
@@ -322,5 +323,53 @@ test "with a full disk it stops, and announces nothing that it couldn't save" wi
     process.type_text(crewed_ticket(1, "ana", "Alpha"))
     expect process.wait_for_exit(1s) == 3
     expect process.stdout() == "" and process.stderr().contains("desk/state")
+  })
+}
+
+test "a report of power leaves the same tickets, wherever it comes in the input" with scenarios {
+  var input = [
+    event("off", "ana", minute(360)),
+    event("off", "dan", minute(420)),
+    event("off", "eva", minute(421)),
+    event("repaired", "F1", minute(540)),
+    event("on", "ben", minute(545)),
+    event("on", "dan", minute(545)),
+  ].map(line => line + list)
+
+  input.insert(each(0..=6), event("on", "ben", minute(390)) + list)
+  with_tool(() => {
+    tickets = run_command(command, input: input.join("")).stdout.cut_last('\n').0.cut_last('\n').1
+    expect tickets?.count(`"ticket"`) == 1
+    expect tickets?.contains(`"device":"ana","kind":"customer","status":"out","callers":1`) == true
+  })
+}
+
+// Saved when a call had only its first and latest times. L1 has been repaired, and gil is being
+// checked on his own. ana and eva have been let go, ana wrongly, as a report of power came late.
+const first_format_state = """
+  916509f14aa979c3642be5f441d278b3bc54ffa16133b20dbc3b9c9750877d54822ea1ddd484b9118687ac8c189d826d
+  0f7f106282842a83a61e00041341335f0600848e1a3541766b31e082842a83a61e00041341335f06008306074d849c9e
+  410c01410c0145416c7068610181868760841a3c6d59fbd22ceb6603833603c74ac0901e001858bd305f06c0474e1e00
+  1858bd305f060c833603c74ac0901e008e35ff315f06c172e80c1e0074c4e62f5f0608833603c74ac0901e00437f9731
+  5f06c0474e1e00437f97315f06a103ad4283a6d8ec1e00041341335f06001e00460e52305f06a602ad422afa1e00460e
+  52305f06101e00eaa128315f06041e00a7f452335f06041e00a7f452335f06071e00a7f452335f060d1e00a7f452335f
+  0610620c82e62250c983ad4283a6d8ec1e00041341335f06001e00460e52305f06008253e472e80660582075467c2672
+  351fcee947a8f5223487cb5ba5b8bfc159ae6865718aad72586a21
+  """
+
+test "it carries on from a state in the first format, and finds the call that was lost"
+    with scenarios {
+  with_tool(() => {
+    _ = run_command(command)
+    write_file(
+      "desk/state",
+      codec.from_hex(first_format_state.replace("\n", "")) else panic("it's hex"),
+    )
+    result = run_command(command, input: list)
+    expect result.exit_code == 0
+    [opened, listed] = result.stdout.lines() else panic("it prints two notices")
+    expect gist(opened) == ["opened 2 ana out"]
+    expect listed.contains(`"unconfirmed_branches":1,"crew":"Alpha","caller_ids":["gil"]`)
+    expect listed.count(`"ticket"`) == 2
   })
 }

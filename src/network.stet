@@ -111,6 +111,10 @@ pub fn Network.find(self, name: Str) -> Id? { @ids.get(name) }
 pub fn Network.name(self, place: Id) -> Str { @places[place].name }
 pub fn Network.is_customer(self, place: Id) -> Bool { @places[place].kind is :customer }
 
+pub fn Network.branch_of(self, customer: Id) -> Id {
+  @places[customer].parent else panic("something feeds every customer")
+}
+
 // The customers who hang directly on `branch`. A customer's own wire is a branch with just them.
 pub fn Network.customers_on(self, branch: Id) -> List<Id> {
   if @is_customer(branch) { return [branch] }

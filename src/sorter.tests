@@ -3,12 +3,14 @@
 import bytes { Bytes }
 import ./notices { Notice, Summary }
 import ./samples { House, Spot, assign, event, minute, spot, village }
+import ./timeline { Message }
 
 type Delay = u8 where it <= 6  // How many minutes ago a message was sent.
 
 type Step = off(House, Delay) | on(Spot, Delay) | repair(Spot, Delay) | assign(u8) | wait | restart
 
 type Watcher {
+  messages: List<Message> = [],
   calls: Map<Spot, Int> = Map(),
   power: List<(Spot, Int)> = [],
   repairs: List<(Spot, Int)> = [],
@@ -51,7 +53,7 @@ fn Watcher.read(edit self, notice: Notice) {
   }
 }
 
-fn Watcher.audit(self, tickets: [Summary]) {
+fn Watcher.audit(edit self, tickets: [Summary]) {
   // No ticket has come, gone or changed without notice.
   expect Map.of(tickets, ticket => (ticket.ticket, Summary { ..ticket, caller_ids: none }))
     == Map.of(
@@ -76,6 +78,11 @@ fn Watcher.audit(self, tickets: [Summary]) {
     }
   }
 
+  // A late report may bring back a caller who had been let go, and they're named again if they
+  // leave.
+  outstanding = timeline.outstanding_callers(@messages)
+  expect Set.of(callers) == outstanding
+  @unheard = @unheard.difference(outstanding)
   for house, at in @calls {
     expect callers.has(house) == not (@has_power(house, at + 1) or @unheard.has(house))
   }
@@ -103,6 +110,7 @@ test "no storm breaks a rule" (steps: List<Step>, fault_weight: SmallWeight, tak
       :off(house, delay) => {
         at = now - delay
         line = event("off", house.id(), minute(at))
+        watcher.messages.push(Message { at, word: :off, place: house })
         if at > (watcher.calls.get(house) else Int.min_value()) {
           watcher.calls[house] = at
           watcher.unheard.swap_remove(house)
@@ -111,10 +119,12 @@ test "no storm breaks a rule" (steps: List<Step>, fault_weight: SmallWeight, tak
       :on(place, delay) => {
         line =
           event(if place.depth() == 4 { "on" } else { "live" }, place.id(), minute(now - delay))
+        watcher.messages.push(Message { at: now - delay, word: :on, place })
         watcher.power.push((place, now - delay))
       }
       :repair(place, delay) => {
         line = event("repaired", place.id(), minute(now - delay))
+        watcher.messages.push(Message { at: now - delay, word: :repaired, place })
         watcher.repairs.push((place, now - delay))
       }
       :assign(pick) => if not watcher.open.is_empty() {

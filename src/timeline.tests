@@ -7,8 +7,8 @@ import ./evidence { Cause, Evidence, Lead }
 import ./power { Power, Report }
 import ./samples { Spot, minute, village }
 
-type Word = repaired | off | on
-data Message { at: Int, word: Word, place: Spot }
+pub type Word = repaired | off | on
+pub data Message { at: Int, word: Word, place: Spot }
 
 data Caller { first: Int, latest: Int, waits_for: Spot? = none, is_let_go: Bool = false }
 data Branch { repaired: Spot, at: Int, is_dark: Bool = false }
@@ -139,6 +139,22 @@ fn sent_in(messages: [Message], at: Int) -> List<Message> {
     .sorted_by(message => (Int(message.word), message.place.depth()))
 }
 
+fn replay(messages: [Message]) -> Timeline {
+  var model = Timeline {}
+  for now in Set.of(messages.map(message => message.at)).keys().sorted() {
+    for message in sent_in(messages, now) { model.hear(message) }
+    model.end_minute()
+  }
+
+  model
+}
+
+// Who would be a caller in some ticket if every message had arrived on time.
+pub fn outstanding_callers(messages: [Message]) -> Set<Spot> {
+  Set.of(replay(messages).callers
+    .filter_map((house, caller) => if caller.is_let_go { none } else { house }))
+}
+
 fn tell(edit known: Evidence, message: Message) {
   (place, at) = (message.place.index(), minute(message.at))
   match message.word {
@@ -184,5 +200,22 @@ test "reports that arrive on time are sorted as the model says" (seed: u64) {
         model.in_doubt[branch].is_dark = true
       }
     }
+  }
+}
+
+test "reports that arrive in any order, or twice, are sorted the same" (seed: u64) {
+  var rng = random.new(seed)
+  for _ in 0..20 {
+    messages = draw_storm(edit rng)
+    var known = Evidence.new(grid), arrivals = messages + messages.filter(_ => rng.below(3) == 0)
+    rng.shuffle(edit arrivals)
+    for message in arrivals {
+      tell(edit known, message)
+      if rng.below(2) == 0 { _ = known.settle() }
+      if rng.below(8) == 0 { known = Evidence.restore(grid, known.facts()) }
+    }
+
+    _ = known.settle()
+    expect known.leads(fault_weight) == replay(messages).leads()
   }
 }
