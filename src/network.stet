@@ -13,6 +13,7 @@ pub data Place { name: Text, kind: Kind, parent: Id?, end: Id }
 pub type Network { pub readonly places: List<Place>, ids: Map<Text, Id> }
   claim parents_come_first(@places)
   claim every id, _ in @places { is_nested(@places, id) }
+  claim has_no_strangers(@places)
 
 pub spec fn parents_come_first(places: [Place]) -> Bool {
   every id, place in places {
@@ -24,6 +25,23 @@ spec fn is_nested(places: [Place], id: Int) -> Bool {
   place = places.get(id) else return false
   id < place.end
     and if place.parent is some(parent) { parent < id and place.end <= places[parent].end }
+}
+
+// Whatever lies between a device and its `end` hangs on it, or on something else in there.
+spec fn has_no_strangers(places: [Place]) -> Bool {
+  every id, place in places { hangs_within(places, id, place.end) }
+}
+
+spec fn hangs_within(places: [Place], device: Int, end: Int) -> Bool {
+  every id, place in places {
+    if device < id < end { place.parent is some(parent) and parent >= device }
+  }
+}
+
+spec fn is_depth_first(places: [Place]) -> Bool {
+  every id, place in places {
+    if place.parent is some(parent) { hangs_within(places, parent, id) }
+  }
 }
 
 pub data InvalidNetwork { reason: Text }
@@ -78,7 +96,8 @@ fn find_children(rows: [Row]) -> List<List<Size>> {
 
 // Lists the rows that can be reached from a root, each followed by all that it feeds.
 fn depth_first(rows: [Row], children: [List<Size>]) -> List<Place> {
-  claim parents_come_first(result)
+  claim parents_come_first(result) and is_depth_first(result)
+  claim every place in result { place.end == 0 }
 
   var places = List<Place>(), to_visit = List<(Size, Id?)>()
   for index, row in reverse rows {
@@ -86,6 +105,18 @@ fn depth_first(rows: [Row], children: [List<Size>]) -> List<Place> {
   }
 
   while to_visit.pop() is some((index, parent)) {
+    invariant parents_come_first(places) and is_depth_first(places)
+    invariant every place in places { place.end == 0 }
+    invariant every (_, above) in to_visit {
+      if above is some(device) {
+        device < places.size and hangs_within(places, device, places.size)
+      }
+    }
+
+    invariant every i in 0..to_visit.size {
+      every j in i..to_visit.size { (to_visit[i].1 else -1) <= (to_visit[j].1 else -1) }
+    }
+
     id = places.size
     places.push(Place { name: rows[index].id, kind: rows[index].kind, parent, end: 0 })
     for child in reverse children[index] { to_visit.push((child, id)) }
@@ -95,11 +126,14 @@ fn depth_first(rows: [Row], children: [List<Size>]) -> List<Place> {
 }
 
 fn set_ends(edit places: [Place]) {
-  proved require parents_come_first(places)
-  claim parents_come_first(places)
+  proved require parents_come_first(places) and is_depth_first(places)
+  proved require every place in places { place.end == 0 }
+  claim parents_come_first(places) and has_no_strangers(places)
   claim every id, _ in places { is_nested(places, id) }
 
   for id in reverse 0..places.size {
+    invariant parents_come_first(places) and is_depth_first(places) and has_no_strangers(places)
+
     places[id].end = max(places[id].end, id + 1)
     parent = places[id].parent else continue
     places[parent].end = max(places[parent].end, places[id].end)
@@ -129,14 +163,41 @@ pub fn Network.customers_on(self, branch: Id) -> List<Id> {
 
 // The branches that `device` feeds: the devices with customers on them, usually transformers.
 pub fn Network.branches(self, device: Id) -> List<Id> {
+  claim every branch: Id { result.has(branch) == @lights(device, branch) }
+
   if @is_customer(device) { return [device] }
+  prove every id, _ in @places { @feeds(device, id) == (device <= id < @places[device].end) } by {
+    range_is_fed(self, device, id)
+  }
+
   below = @places[device..@places[device].end]
   Set.of(below.filter_map(place => if place.kind is :customer { place.parent } else { none }))
     .keys()
 }
 
 // Whether `place` is `device` or is below it.
-pub fn Network.covers(self, device: Id, place: Id) -> Bool { device <= place < @places[device].end }
+pub fn Network.covers(self, device: Id, place: Id) -> Bool {
+  claim if device < @places.size and place < @places.size { result == @feeds(device, place) } by {
+    range_is_fed(self, device, place)
+  }
+
+  device <= place < @places[device].end
+}
+
+pub proof fn range_is_fed(grid: Network, device: Int, place: Int) {
+  require 0 <= device < grid.places.size and 0 <= place < grid.places.size
+  claim grid.feeds(device, place) == (device <= place < grid.places[device].end)
+  decreases place
+
+  if grid.places[place].parent is some(parent) { range_is_fed(grid, device, parent) }
+}
+
+// A repair of the device should bring power to this branch.
+pub spec fn Network.lights(self, device: Int, branch: Int) -> Bool {
+  if @places.get(device)?.kind is some(:customer) { return branch == device }
+  @feeds(device, branch)
+    and any place in @places { place.kind is :customer and place.parent == branch }
+}
 
 // The same by the parent links alone, for claims.
 pub spec fn Network.feeds(self, device: Int, place: Int) -> Bool {

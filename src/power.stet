@@ -21,6 +21,10 @@ pub type Power {
   claim every device, known in @freshest {
     if known is some(report) { @reports.has(report) and @grid.feeds(device, report.place) }
   }
+  claim every place, times in @times {
+    every at: Moment { times.has(at) == @reports.has(Report { place, at }) }
+  }
+  claim every report in @reports { report.place < @grid.size() }
 
 fn is_as_fresh(known: Report?, report: Report) -> Bool {
   known is some(other) and other.at >= report.at
@@ -82,12 +86,25 @@ pub fn Power.is_seen_since(self, device: Id, time: Moment) -> Bool {
 
 // The same, but only until `end`, if there is one. A report from that instant is too late.
 pub fn Power.is_seen_between(self, device: Id, start: Moment, end: Moment?) -> Bool {
+  claim result == any report in @reports {
+    @grid.feeds(device, report.place)
+      and report.at >= start
+      and if end is some(limit) { report.at < limit }
+  }
+
   limit = end else return @is_seen_since(device, start)
+  prove if device < @grid.size() {
+    every place, _ in @times { @grid.feeds(device, place) == @grid.covers(device, place) }
+  }
+
   @times[device..@grid.places[device].end].any(times => times.any(at => start <= at < limit))
 }
 
 // Returns the last moment before `time` at which `device` is known to have worked.
 pub fn Power.last_seen_before(self, device: Id, time: Moment) -> Moment? {
+  require device < @grid.size()
+  claim @is_last_seen_before(device, time, result)
+
   @reports
     .filter_map(report => if report.at < time and @grid.covers(device, report.place) {
       report.at
@@ -95,4 +112,15 @@ pub fn Power.last_seen_before(self, device: Id, time: Moment) -> Moment? {
       none
     })
     .max()
+}
+
+pub spec fn Power.is_last_seen_before(self, device: Int, time: Moment, last: Moment?) -> Bool {
+  (every report in @reports {
+    if @grid.feeds(device, report.place) and report.at < time {
+      last is some(at) and report.at <= at
+    }
+  })
+    and if last is some(at) {
+      at < time and any report in @reports { @grid.feeds(device, report.place) and report.at == at }
+    }
 }
