@@ -34,6 +34,8 @@ data Step { out_since: Moment, at: Moment, next: Moment? }
 
 // Goes through the calls in the order that they were sent.
 pub fn standing(seen: Power, repairs: Repairs, customer: Id, call: Call) -> Standing {
+  proved require repairs.agrees_with(seen)
+
   earlier = call.earlier.sorted()
   var current = Standing {}, out_since = earlier.first() else call.latest
   for index, at in earlier {
@@ -53,6 +55,8 @@ pub fn standing(seen: Power, repairs: Repairs, customer: Id, call: Call) -> Stan
 
 // Returns what has become of a call by the time of the next one, or else by now.
 fn follow(seen: Power, repairs: Repairs, customer: Id, step: Step, own_check: Repair?) -> Standing {
+  proved require repairs.agrees_with(seen)
+
   repair = repairs.first_for(seen.grid, customer, step.at) else return Standing { own_check }
   if step.next is some(next) and next < repair.at { return Standing { own_check } }
 

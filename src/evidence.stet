@@ -35,16 +35,25 @@ pub type Evidence {
   pub readonly doubts: Map<Id, Doubt> = Map(),
   pub readonly repairs: Repairs = Repairs.new(),
 }
+  claim @repairs.agrees_with(@power)
+
   // Silence never counts as restored power: a doubt ends only by a report from since the repair.
   claim every method except [settle] {
     every branch, doubt in old @doubts {
       @doubts.get(branch) is some(still) and still.repair.at >= doubt.repair.at
-        or has_reported(@power, branch, doubt.repair.at)
+        or @power.has_reported(branch, doubt.repair.at)
     }
   }
 
-spec fn has_reported(seen: Power, device: Int, since: Moment) -> Bool {
-  any report in seen.reports { seen.grid.feeds(device, report.place) and report.at >= since }
+// Every branch that a repair should have lit is in doubt, until it reports power.
+pub spec fn Evidence.doubts_are_complete(self) -> Bool {
+  every repair in @repairs.all {
+    every branch: Id {
+      if @power.grid.lights(repair.device, branch) and not @power.has_reported(branch, repair.at) {
+        @doubts.get(branch) is some(doubt) and doubt.repair.at >= repair.at
+      }
+    }
+  }
 }
 
 pub fn Evidence.new(take grid: Network) -> Evidence { Evidence { power: Power.new(grid) } }
@@ -98,6 +107,8 @@ pub fn Evidence.report_power(edit self, place: Id, at: Moment) {
 }
 
 pub fn Evidence.report_repair(edit self, device: Id, at: Moment) {
+  claim @repairs.has(device, at)
+
   @repairs.add(@power, device, at)
 }
 
@@ -107,8 +118,24 @@ pub fn Evidence.give_up(edit self, branch: Id) { @doubts[branch].is_given_up = t
 // Works out where each call stands, and which branches are in doubt. Returns the callers who have
 // just been let go on the word of others, by branch.
 pub fn Evidence.settle(edit self) -> Map<Id, List<Id>> {
+  claim @doubts_are_complete()
+
+  // Only a caller is checked without a repair that their branch has left unconfirmed.
+  claim every branch, doubt in @doubts {
+    @calls.has(branch) or not @power.has_reported(branch, doubt.repair.at)
+  }
+
   var unconfirmed = @repairs.unconfirmed(@power), unheard = Map<Id, List<Id>>()
+  spec after_repairs = unconfirmed
   for customer, edit call in @calls {
+    invariant every branch, repair in after_repairs {
+      unconfirmed.get(branch) is some(latest) and latest.at >= repair.at
+    }
+
+    invariant every branch, repair in unconfirmed {
+      (old @calls).has(branch) or after_repairs.get(branch) == repair
+    }
+
     now = calls.standing(@power, @repairs, customer, call)
     if now.own_check is some(repair) { repairs.keep_latest(edit unconfirmed, customer, repair) }
     if now.state is :let_go and call.state is not :let_go {
@@ -118,14 +145,22 @@ pub fn Evidence.settle(edit self) -> Map<Id, List<Id>> {
     call.state = now.state
   }
 
+  @doubts = @doubts_about(unconfirmed)
+  unheard
+}
+
+fn Evidence.doubts_about(self, unconfirmed: Map<Id, Repair>) -> Map<Id, Doubt> {
+  claim every branch: Id { result.get(branch)?.repair == unconfirmed.get(branch) }
+
   var doubts = Map<Id, Doubt>()
   for branch, repair in unconfirmed { doubts[branch] = @doubt(branch, repair) }
-  @doubts = doubts
-  unheard
+  doubts
 }
 
 // Silence isn't a report, so it's carried over for as long as it's about the same repair.
 fn Evidence.doubt(self, branch: Id, repair: Repair) -> Doubt {
+  claim result.repair == repair
+
   is_given_up = @doubts.get(branch) is some(was) and was.is_given_up and was.repair.at == repair.at
   Doubt { repair, is_given_up, is_reported_dark: @is_reported_dark(branch, repair) }
 }

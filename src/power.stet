@@ -79,7 +79,7 @@ pub fn Power.is_seen_after(self, device: Id, time: Moment) -> Bool {
 
 // The same, but a report from that very instant counts.
 pub fn Power.is_seen_since(self, device: Id, time: Moment) -> Bool {
-  claim result == any report in @reports { @grid.feeds(device, report.place) and report.at >= time }
+  claim result == @has_reported(device, time)
 
   @freshest[device] is some(report) and report.at >= time
 }
@@ -123,4 +123,8 @@ pub spec fn Power.is_last_seen_before(self, device: Int, time: Moment, last: Mom
     and if last is some(at) {
       at < time and any report in @reports { @grid.feeds(device, report.place) and report.at == at }
     }
+}
+
+pub spec fn Power.has_reported(self, device: Int, since: Moment) -> Bool {
+  any report in @reports { @grid.feeds(device, report.place) and report.at >= since }
 }

@@ -15,12 +15,72 @@ pub fn Repair.replaces(self, other: Repair) -> Bool {
 // `by_branch` has the positions in `all` of the repairs that should have lit each branch.
 pub type Repairs { pub readonly all: List<Repair> = [], by_branch: Map<Id, List<Size>> = Map() }
 
+// The index is right, and each `worked_at` takes all the reports of power into account.
+pub spec fn Repairs.agrees_with(self, seen: Power) -> Bool {
+  @is_indexed(seen.grid) and every repair in @all {
+    seen.is_last_seen_before(repair.device, repair.at, repair.worked_at)
+  }
+}
+
+pub spec fn Repairs.is_indexed(self, grid: Network) -> Bool {
+  (every repair in @all { repair.device < grid.size() }) and every branch: Id {
+    every position: Size {
+      is_listed(@by_branch, branch, position)
+        == (position < @all.size and grid.lights(@all[position].device, branch))
+    }
+  }
+}
+
+spec fn is_listed(by_branch: Map<Id, List<Size>>, branch: Id, position: Size) -> Bool {
+  by_branch.get(branch) is some(positions) and positions.has(position)
+}
+
+pub spec fn Repairs.has(self, device: Id, at: Moment) -> Bool {
+  any repair in @all { repair.device == device and repair.at == at }
+}
+
+// The device feeds the customer, and isn't known to have worked between their call and its repair.
+pub spec fn Repair.accounts_for(self, seen: Power, customer: Id, called_at: Moment) -> Bool {
+  seen.grid.feeds(@device, customer) and called_at < @at and every report in seen.reports {
+    if seen.grid.feeds(@device, report.place) { not called_at < report.at < @at }
+  }
+}
+
+// Each branch that a repair should have lit has reported power since, or else it's in `waiting`,
+// for that repair or a later one.
+pub spec fn Repairs.are_followed_up(self, seen: Power, waiting: Map<Id, Repair>) -> Bool {
+  every repair in @all {
+    every branch: Id {
+      if seen.grid.lights(repair.device, branch) and not seen.has_reported(branch, repair.at) {
+        waiting.get(branch) is some(latest) and latest.at >= repair.at
+      }
+    }
+  }
+}
+
 pub fn Repairs.new() -> Repairs { Repairs {} }
 
 pub fn Repairs.add(edit self, seen: Power, device: Id, at: Moment) {
+  require device < seen.grid.size()
+  proved require @agrees_with(seen)
+  claim @agrees_with(seen)
+  claim @has(device, at) and (old @all).is_prefix_of(@all)
+
   if @all.any(repair => repair.device == device and repair.at == at) { return }
-  for branch in seen.grid.branches(device) { @by_branch.get_or_insert(branch, []).push(@all.size) }
+  list_under(edit @by_branch, seen.grid.branches(device), @all.size)
   @all.push(Repair { device, worked_at: seen.last_seen_before(device, at), at })
+}
+
+fn list_under(edit by_branch: Map<Id, List<Size>>, branches: [Id], added: Size) {
+  claim every branch: Id {
+    every position: Size {
+      is_listed(by_branch, branch, position)
+        == (is_listed(old by_branch, branch, position)
+          or position == added and branches.has(branch))
+    }
+  }
+
+  for branch in branches { by_branch.get_or_insert(branch, []).push(added) }
 }
 
 // A report of power may arrive after a repair, and show that the device failed later than it
@@ -44,34 +104,109 @@ pub fn Repairs.rewired_at(self, seen: Power, customer: Id) -> Moment? {
 
 // Returns the first repair that accounts for the customer's call. Of two at once, it's the higher.
 pub fn Repairs.first_for(self, grid: Network, customer: Id, called_at: Moment) -> Repair? {
-  if @all.is_empty() { return none }  // This saves time in the first flood of calls.
-  var first: Repair? = none
-  for branch in [grid.branch_of(customer), customer] {
-    positions = @by_branch.get(branch) else continue
-    for position in positions {
-      repair = @all[position]
-      if first is some(other) and (other.at, other.device) <= (repair.at, repair.device) {
-        continue
-      }
+  proved require @is_indexed(grid)
+  claim if result is some(repair) {
+    @all.has(repair) and grid.feeds(repair.device, customer) and repair.is_in_outage(called_at)
+  }
 
-      if repair.is_in_outage(called_at) { first = repair }
+  claim every repair in @all {
+    if grid.places.get(customer)?.parent is some(branch)
+        and grid.lights(repair.device, branch)
+        and repair.is_in_outage(called_at) {
+      result is some(first) and first.at <= repair.at
     }
+  }
+
+  if @all.is_empty() { return none }  // This saves time in the first flood of calls.
+  shared_repair = @first_on(grid, grid.branch_of(customer), called_at)
+  sooner(shared_repair, @first_on(grid, customer, called_at))
+}
+
+fn Repairs.first_on(self, grid: Network, branch: Id, called_at: Moment) -> Repair? {
+  proved require @is_indexed(grid)
+  claim if result is some(repair) {
+    @all.has(repair) and grid.lights(repair.device, branch) and repair.is_in_outage(called_at)
+  }
+
+  claim every repair in @all {
+    if grid.lights(repair.device, branch) and repair.is_in_outage(called_at) {
+      result is some(first) and first.at <= repair.at
+    }
+  }
+
+  prove every position, repair in @all {
+    is_listed(@by_branch, branch, position) == grid.lights(repair.device, branch)
+  }
+
+  positions = try @by_branch.get(branch)
+  prove every position in positions { is_listed(@by_branch, branch, position) }
+  var first: Repair? = none
+  for index, position in positions {
+    invariant every done in positions[..index] {
+      if @all[done].is_in_outage(called_at) { first is some(repair) and repair.at <= @all[done].at }
+    }
+
+    if @all[position].is_in_outage(called_at) { first = sooner(first, @all[position]) }
   }
 
   first
 }
 
+fn sooner(a: Repair?, b: Repair?) -> Repair? {
+  first = a else return b
+  second = b else return a
+  if (first.at, first.device) <= (second.at, second.device) { first } else { second }
+}
+
 // Returns the latest repair of each branch that hasn't reported power since.
 pub fn Repairs.unconfirmed(self, seen: Power) -> Map<Id, Repair> {
+  proved require @is_indexed(seen.grid)
+  claim @are_followed_up(seen, result)
+  claim every branch, repair in result {
+    @all.has(repair)
+      and seen.grid.lights(repair.device, branch)
+      and not seen.has_reported(branch, repair.at)
+  }
+
   var latest = Map<Id, Repair>()
   for branch, positions in @by_branch {
-    for position in positions {
+    invariant every other, done in @by_branch {
+      _rest.has(other) or every position in done { @is_followed_up(seen, latest, other, position) }
+    }
+
+    prove every position in positions { is_listed(@by_branch, branch, position) }
+    spec before = latest
+    for index, position in positions {
+      invariant every other, repair in before {
+        latest.get(other) is some(now) and now.at >= repair.at
+      }
+
+      invariant every done in positions[..index] { @is_followed_up(seen, latest, branch, done) }
+
       repair = @all[position]
       if not seen.is_seen_since(branch, repair.at) { keep_latest(edit latest, branch, repair) }
     }
   }
 
+  prove every position, repair in @all {
+    every branch: Id {
+      is_listed(@by_branch, branch, position) == seen.grid.lights(repair.device, branch)
+    }
+  }
+
   latest
+}
+
+spec fn Repairs.is_followed_up(
+  self,
+  seen: Power,
+  waiting: Map<Id, Repair>,
+  branch: Id,
+  position: Size,
+) -> Bool {
+  repair = @all.get(position) else return true
+  seen.has_reported(branch, repair.at)
+    or waiting.get(branch) is some(latest) and latest.at >= repair.at
 }
 
 // A branch is checked for its latest repair.
