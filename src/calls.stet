@@ -26,6 +26,43 @@ pub CallV1 is Bytes
 
 pub fn Call.times(self) -> List<Moment> { @earlier + [@latest] }
 
+pub spec fn Call.has(self, at: Moment) -> Bool {
+  at == @latest or at < @latest and @earlier.has(at)
+}
+
+// What a call's state has to mean, in terms of the reports alone.
+pub spec fn is_justified(
+  seen: Power,
+  repairs: Repairs,
+  customer: Id,
+  call: Call,
+  state: CallState,
+) -> Bool {
+  is_accounted_for = any repair in repairs.all { repair.accounts_for(seen, customer, call.latest) }
+
+  // For someone who called once, and whose wire hasn't been touched, an answer is enough.
+  is_plainly_answered = call.earlier.is_empty()
+    and not repairs.has_rewired(customer)
+    and is_answered(seen, repairs, customer, call.latest)
+  match state {
+    :unexplained => not is_accounted_for
+    :waiting(branch) =>
+      is_accounted_for and seen.grid.feeds(branch, customer) and not is_plainly_answered
+    :let_go => every at: Moment { not call.has(at) or is_answered(seen, repairs, customer, at) }
+  }
+}
+
+// A repair of something other than the customer's own wire accounts for the call, and their branch
+// has reported power since that repair.
+spec fn is_answered(seen: Power, repairs: Repairs, customer: Id, called_at: Moment) -> Bool {
+  branch = seen.grid.places.get(customer)?.parent else return false
+  any repair in repairs.all {
+    repair.device != customer
+      and repair.accounts_for(seen, customer, called_at)
+      and seen.has_reported(branch, repair.at)
+  }
+}
+
 // `own_check` is a repair that no neighbor can confirm for this caller.
 pub data Standing { state: CallState = :unexplained, own_check: Repair? = none }
 
@@ -35,27 +72,52 @@ data Step { out_since: Moment, at: Moment, next: Moment? }
 // Goes through the calls in the order that they were sent.
 pub fn standing(seen: Power, repairs: Repairs, customer: Id, call: Call) -> Standing {
   proved require repairs.agrees_with(seen)
+  claim is_justified(seen, repairs, customer, call, result.state)
 
   earlier = call.earlier.sorted()
   var current = Standing {}, out_since = earlier.first() else call.latest
   for index, at in earlier {
+    invariant every time in earlier {
+      time >= out_since or is_answered(seen, repairs, customer, time)
+    }
+
+    invariant if index == 0 {
+      current.own_check is none and out_since == (earlier.first() else call.latest)
+    }
+
     next = earlier.get(index + 1) else call.latest
     current = follow(seen, repairs, customer, Step { out_since, at, next }, current.own_check)
     if current.state is :let_go { out_since = next }
   }
 
-  follow(
-    seen,
-    repairs,
-    customer,
-    Step { out_since, at: call.latest, next: none },
-    current.own_check,
-  )
+  prove every time in call.earlier { earlier.has(time) }
+
+  last = Step { out_since, at: call.latest, next: none }
+  follow(seen, repairs, customer, last, current.own_check)
 }
 
 // Returns what has become of a call by the time of the next one, or else by now.
 fn follow(seen: Power, repairs: Repairs, customer: Id, step: Step, own_check: Repair?) -> Standing {
   proved require repairs.agrees_with(seen)
+  claim if result.state is :let_go {
+    every at: Moment {
+      if step.out_since <= at <= step.at { is_answered(seen, repairs, customer, at) }
+    }
+  }
+
+  claim if step.out_since == step.at
+      and step.next is none
+      and own_check is none
+      and not repairs.has_rewired(customer)
+      and is_answered(seen, repairs, customer, step.at) {
+    result.state is :let_go
+  }
+
+  claim if result.state is :waiting(branch) { seen.grid.feeds(branch, customer) }
+  claim if step.next is none {
+    (result.state is not :unexplained)
+      == any repair in repairs.all { repair.accounts_for(seen, customer, step.at) }
+  }
 
   repair = repairs.first_for(seen.grid, customer, step.at) else return Standing { own_check }
   if step.next is some(next) and next < repair.at { return Standing { own_check } }
@@ -67,13 +129,9 @@ fn follow(seen: Power, repairs: Repairs, customer: Id, step: Step, own_check: Re
   }
 
   branch = seen.grid.branch_of(customer)
-  is_answered = own_check is none
-    and seen.is_seen_between(
-      branch,
-      repair.at,
-      sooner(step.next, repairs.rewired_at(seen, customer)),
-    )
-  Standing { state: if is_answered { :let_go } else { :waiting(branch) }, own_check }
+  deadline = sooner(step.next, repairs.rewired_at(seen, customer))
+  is_let_go = own_check is none and seen.is_seen_between(branch, repair.at, deadline)
+  Standing { state: if is_let_go { :let_go } else { :waiting(branch) }, own_check }
 }
 
 fn sooner(a: Moment?, b: Moment?) -> Moment? {

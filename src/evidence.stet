@@ -37,6 +37,18 @@ pub type Evidence {
 }
   claim @repairs.agrees_with(@power)
 
+  // No report is forgotten, except for a call once the caller has reported power.
+  claim every method {
+    identical(@power.grid, old @power.grid)
+      and (every report in old @power.reports { @power.reports.has(report) })
+      and (every repair in old @repairs.all { @repairs.has(repair.device, repair.at) })
+      and every customer, call in old @calls {
+        every at: Moment {
+          if call.has(at) { @has_heard(customer, at) }
+        }
+      }
+  }
+
   // Silence never counts as restored power: a doubt ends only by a report from since the repair.
   claim every method except [settle] {
     every branch, doubt in old @doubts {
@@ -45,8 +57,21 @@ pub type Evidence {
     }
   }
 
+// The call is on record, or the customer has reported power since.
+pub spec fn Evidence.has_heard(self, customer: Id, called_at: Moment) -> Bool {
+  @calls.get(customer) is some(call) and call.has(called_at) or any report in @power.reports {
+    @power.grid.feeds(customer, report.place) and report.at > called_at
+  }
+}
+
+pub spec fn Evidence.is_settled(self) -> Bool {
+  @doubts_are_complete() and every customer, call in @calls {
+    calls.is_justified(@power, @repairs, customer, call, call.state)
+  }
+}
+
 // Every branch that a repair should have lit is in doubt, until it reports power.
-pub spec fn Evidence.doubts_are_complete(self) -> Bool {
+spec fn Evidence.doubts_are_complete(self) -> Bool {
   every repair in @repairs.all {
     every branch: Id {
       if @power.grid.lights(repair.device, branch) and not @power.has_reported(branch, repair.at) {
@@ -79,6 +104,8 @@ pub fn Evidence.restore(take grid: Network, take facts: Facts) -> Evidence {
 }
 
 pub fn Evidence.report_outage(edit self, customer: Id, at: Moment) {
+  claim @has_heard(customer, at)
+
   // A customer's newest word is never passed over.
   claim if old (not @power.is_seen_after(customer, at)
       and (@calls.get(customer) is none or @calls[customer].latest < at)) {
@@ -118,7 +145,14 @@ pub fn Evidence.give_up(edit self, branch: Id) { @doubts[branch].is_given_up = t
 // Works out where each call stands, and which branches are in doubt. Returns the callers who have
 // just been let go on the word of others, by branch.
 pub fn Evidence.settle(edit self) -> Map<Id, List<Id>> {
-  claim @doubts_are_complete()
+  claim @is_settled()
+
+  // Nobody is let go without being named.
+  claim every customer, call in @calls {
+    if call.state is :let_go and (old @calls).get(customer)?.state is not some(:let_go) {
+      any _, callers in result { callers.has(customer) }
+    }
+  }
 
   // Only a caller is checked without a repair that their branch has left unconfirmed.
   claim every branch, doubt in @doubts {

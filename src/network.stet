@@ -14,6 +14,7 @@ pub type Network { pub readonly places: List<Place>, ids: Map<Text, Id> }
   claim parents_come_first(@places)
   claim every id, _ in @places { is_nested(@places, id) }
   claim has_no_strangers(@places)
+  claim customers_feed_nothing(@places)
 
 pub spec fn parents_come_first(places: [Place]) -> Bool {
   every id, place in places {
@@ -25,6 +26,14 @@ spec fn is_nested(places: [Place], id: Int) -> Bool {
   place = places.get(id) else return false
   id < place.end
     and if place.parent is some(parent) { parent < id and place.end <= places[parent].end }
+}
+
+spec fn customers_feed_nothing(places: [Place]) -> Bool {
+  every place in places {
+    if place.parent is some(parent) {
+      places.get(parent)?.kind is some(:line | :fuse | :transformer)
+    }
+  }
 }
 
 // Whatever lies between a device and its `end` hangs on it, or on something else in there.
@@ -68,6 +77,8 @@ pub fn Network.parse(text: Str) -> Network {
 
 // Returns the rows that each row feeds directly.
 fn find_children(rows: [Row]) -> List<List<Size>> {
+  claim if succeeds { only_devices_have(rows, result) }
+
   var indexes = Map<Text, Size>()
   for index, row in rows {
     if row.id.is_empty() { fail InvalidNetwork { reason: "a row has no id" } }
@@ -94,9 +105,16 @@ fn find_children(rows: [Row]) -> List<List<Size>> {
   children
 }
 
+spec fn only_devices_have(rows: [Row], children: [List<Size>]) -> Bool {
+  every index, fed in children {
+    fed.is_empty() or rows.get(index)?.kind is not some(:customer)
+  }
+}
+
 // Lists the rows that can be reached from a root, each followed by all that it feeds.
 fn depth_first(rows: [Row], children: [List<Size>]) -> List<Place> {
-  claim parents_come_first(result) and is_depth_first(result)
+  proved require only_devices_have(rows, children)
+  claim parents_come_first(result) and is_depth_first(result) and customers_feed_nothing(result)
   claim every place in result { place.end == 0 }
 
   var places = List<Place>(), to_visit = List<(Size, Id?)>()
@@ -107,6 +125,13 @@ fn depth_first(rows: [Row], children: [List<Size>]) -> List<Place> {
   while to_visit.pop() is some((index, parent)) {
     invariant parents_come_first(places) and is_depth_first(places)
     invariant every place in places { place.end == 0 }
+    invariant customers_feed_nothing(places)
+    invariant every (_, above) in to_visit {
+      if above is some(device) {
+        device < places.size and places[device].kind is not :customer
+      }
+    }
+
     invariant every (_, above) in to_visit {
       if above is some(device) {
         device < places.size and hangs_within(places, device, places.size)
@@ -128,7 +153,8 @@ fn depth_first(rows: [Row], children: [List<Size>]) -> List<Place> {
 fn set_ends(edit places: [Place]) {
   proved require parents_come_first(places) and is_depth_first(places)
   proved require every place in places { place.end == 0 }
-  claim parents_come_first(places) and has_no_strangers(places)
+  proved require customers_feed_nothing(places)
+  claim parents_come_first(places) and has_no_strangers(places) and customers_feed_nothing(places)
   claim every id, _ in places { is_nested(places, id) }
 
   for id in reverse 0..places.size {
@@ -190,6 +216,27 @@ pub proof fn range_is_fed(grid: Network, device: Int, place: Int) {
   decreases place
 
   if grid.places[place].parent is some(parent) { range_is_fed(grid, device, parent) }
+}
+
+// A repair reaches a customer by way of their branch, unless it's of their own wire.
+pub proof fn reaches_customer(grid: Network, device: Int, customer: Id) {
+  require customer < grid.places.size and grid.places[customer].kind is :customer
+  claim grid.lights(device, customer) == (device == customer)
+  claim if grid.places[customer].parent is some(branch) {
+    grid.lights(device, branch) == (device != customer and grid.feeds(device, customer))
+  }
+
+  if grid.places[customer].parent is some(branch) { feeder_is_a_device(grid, device, branch) }
+}
+
+proof fn feeder_is_a_device(grid: Network, device: Int, place: Int) {
+  claim if grid.feeds(device, place) and device != place {
+    grid.places.get(device)?.kind is not some(:customer)
+  }
+
+  decreases max(place, 0)
+
+  if grid.places.get(place)?.parent is some(parent) { feeder_is_a_device(grid, device, parent) }
 }
 
 // A repair of the device should bring power to this branch.

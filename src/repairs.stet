@@ -39,6 +39,10 @@ pub spec fn Repairs.has(self, device: Id, at: Moment) -> Bool {
   any repair in @all { repair.device == device and repair.at == at }
 }
 
+pub spec fn Repairs.has_rewired(self, customer: Id) -> Bool {
+  any repair in @all { repair.device == customer }
+}
+
 // The device feeds the customer, and isn't known to have worked between their call and its repair.
 pub spec fn Repair.accounts_for(self, seen: Power, customer: Id, called_at: Moment) -> Bool {
   seen.grid.feeds(@device, customer) and called_at < @at and every report in seen.reports {
@@ -95,7 +99,18 @@ pub fn Repairs.note_power(edit self, seen: Power, report: Report) {
 
 // Returns when the customer's own wire was first repaired since they last reported power.
 pub fn Repairs.rewired_at(self, seen: Power, customer: Id) -> Moment? {
+  proved require @is_indexed(seen.grid)
+  require seen.grid.is_customer(customer)
+  claim result is none or @has_rewired(customer)
+
+  prove every repair in @all {
+    seen.grid.lights(repair.device, customer) == (repair.device == customer)
+  } by {
+    network.reaches_customer(seen.grid, repair.device, customer)
+  }
+
   positions = try @by_branch.get(customer)
+  prove every position in positions { is_listed(@by_branch, customer, position) }
   positions
     .map(position => @all[position].at)
     .filter(at => not seen.is_seen_since(customer, at))
@@ -105,21 +120,27 @@ pub fn Repairs.rewired_at(self, seen: Power, customer: Id) -> Moment? {
 // Returns the first repair that accounts for the customer's call. Of two at once, it's the higher.
 pub fn Repairs.first_for(self, grid: Network, customer: Id, called_at: Moment) -> Repair? {
   proved require @is_indexed(grid)
+  require grid.is_customer(customer)
   claim if result is some(repair) {
     @all.has(repair) and grid.feeds(repair.device, customer) and repair.is_in_outage(called_at)
   }
 
   claim every repair in @all {
-    if grid.places.get(customer)?.parent is some(branch)
-        and grid.lights(repair.device, branch)
-        and repair.is_in_outage(called_at) {
+    if grid.feeds(repair.device, customer) and repair.is_in_outage(called_at) {
       result is some(first) and first.at <= repair.at
     }
   }
 
   if @all.is_empty() { return none }  // This saves time in the first flood of calls.
-  shared_repair = @first_on(grid, grid.branch_of(customer), called_at)
-  sooner(shared_repair, @first_on(grid, customer, called_at))
+  branch = grid.branch_of(customer)
+  prove every repair in @all {
+    grid.feeds(repair.device, customer)
+      == (grid.lights(repair.device, branch) or grid.lights(repair.device, customer))
+  } by {
+    network.reaches_customer(grid, repair.device, customer)
+  }
+
+  sooner(@first_on(grid, branch, called_at), @first_on(grid, customer, called_at))
 }
 
 fn Repairs.first_on(self, grid: Network, branch: Id, called_at: Moment) -> Repair? {
