@@ -19,6 +19,50 @@ pub data Closure { ticket: Ticket, outcome: Outcome, successors: List<Number> }
 pub data Changes { opened: List<Ticket>, revised: List<Revision>, closed: List<Closure> }
 
 pub type Board { pub readonly tickets: Map<Cause, Ticket> = Map(), last_number: Number = 0 }
+  // The tickets are kept in the order of their numbers, so no two share one.
+  claim are_rising(@tickets.values(), @last_number)
+
+  // A number is never used again: a ticket has one that was open before, or else a new one.
+  claim every method {
+    @last_number >= old @last_number and every _, ticket in @tickets {
+      ticket.number > old @last_number or has_number(old @tickets, ticket.number)
+    }
+  }
+
+// This takes one pass, since it's also tested whenever a board is read back.
+spec fn are_rising(tickets: [Ticket], last_number: Number) -> Bool {
+  every index, ticket in tickets {
+    ticket.number <= last_number and (index == 0 or tickets[index - 1].number < ticket.number)
+  }
+}
+
+spec fn are_in_order(tickets: [Ticket]) -> Bool {
+  every i in 0..tickets.size {
+    every j in i + 1..tickets.size { tickets[i].number < tickets[j].number }
+  }
+}
+
+spec fn has_number(tickets: Map<Cause, Ticket>, number: Number) -> Bool {
+  any _, ticket in tickets { ticket.number == number }
+}
+
+pub proof fn numbers_are_never_shared(board: Board) {
+  claim every cause, ticket in board.tickets {
+    every other_cause, other in board.tickets {
+      cause == other_cause or ticket.number != other.number
+    }
+  }
+
+  all_rise(board.tickets.values(), board.last_number)
+}
+
+proof fn all_rise(tickets: [Ticket], last_number: Number) {
+  require are_rising(tickets, last_number)
+  claim are_in_order(tickets)
+  decreases tickets.size
+
+  if tickets.size > 1 { all_rise(tickets[..tickets.size - 1], last_number) }
+}
 
 pub Board is Bytes
 
@@ -31,6 +75,13 @@ pub fn Board.revise(edit self, grid: Network, leads: [Lead?]) -> Changes {
     lives_on(before, @tickets) or any closure in result.closed { closure.ticket == before }
   }
 
+  // A new ticket is announced, has no crew, and has a number that no ticket has had.
+  claim every ticket in result.opened { ticket.number > old @last_number and ticket.crew is none }
+  claim every _, ticket in @tickets { lives_on(ticket, old @tickets) or result.opened.has(ticket) }
+
+  // A ticket that's announced as closed is gone.
+  claim every closure in result.closed { not has_number(@tickets, closure.ticket.number) }
+
   // The tickets say what the groups do.
   claim follows(@tickets, groups.gather(grid, leads))
   claim every cause, _ in groups.gather(grid, leads) { @tickets.has(cause) }
@@ -42,6 +93,7 @@ pub fn Board.revise(edit self, grid: Network, leads: [Lead?]) -> Changes {
 
   wanted = groups.gather(grid, leads)
   before = @tickets.values()
+  proof all_rise(before, @last_number)
   Handover { kept, revised, ended } = hand_over(before, choose_heirs(before, wanted, leads), wanted)
   @tickets = kept
   opened = @open_missing(wanted)
@@ -72,11 +124,32 @@ data Handover {
 
 // Moves each ticket to its heir, or ends it if it has none.
 fn hand_over(tickets: [Ticket], heirs: Map<Number, Cause>, wanted: Map<Cause, Group>) -> Handover {
+  proved require are_in_order(tickets)
+  claim are_in_order(result.kept.values())
+  claim every _, after in result.kept {
+    any before in tickets { before.number == after.number and before.crew == after.crew }
+  }
+
+  claim every ticket in result.ended {
+    tickets.has(ticket) and not has_number(result.kept, ticket.number)
+  }
+
   claim every before in tickets { lives_on(before, result.kept) or result.ended.has(before) }
   claim follows(result.kept, wanted)
 
   var done = Handover {}
-  for before in tickets {
+  for index, before in tickets {
+    invariant are_in_order(done.kept.values())
+    invariant every _, after in done.kept {
+      any earlier in tickets[..index] {
+        earlier.number == after.number and earlier.crew == after.crew
+      }
+    }
+
+    invariant every ticket in done.ended {
+      tickets[..index].has(ticket) and not has_number(done.kept, ticket.number)
+    }
+
     if heirs.get(before.number) is some(cause) and not done.kept.has(cause) {
       after = Ticket { ..before, cause, group: wanted[cause] }
       if not looks_same(before, after) { done.revised.push(Revision { before, after }) }
@@ -94,6 +167,8 @@ fn Board.open_missing(edit self, wanted: Map<Cause, Group>) -> List<Ticket> {
   claim follows(@tickets, wanted)
   claim every cause, _ in wanted { @tickets.has(cause) }
   claim every cause, ticket in old @tickets { @tickets.get(cause) == ticket }
+  claim every cause, ticket in @tickets { (old @tickets).has(cause) or result.has(ticket) }
+  claim every ticket in result { ticket.number > old @last_number and ticket.crew is none }
 
   var opened = List<Ticket>()
   for cause, group in wanted {
@@ -177,6 +252,20 @@ fn Board.closure(self, grid: Network, leads: [Lead?], ticket: Ticket) -> Closure
 
 // Returns the ticket as it was and as it is, or none if no open ticket has that number.
 pub fn Board.assign(edit self, number: Number, crew: Str) -> Revision? {
+  claim (result is not none) == has_number(old @tickets, number)
+  claim if result is some(change) {
+    change.before.number == number
+      and (old @tickets).values().has(change.before)
+      and change.after == Ticket { ..change.before, crew }
+  }
+
+  // That ticket gets the crew, and nothing else changes.
+  claim @tickets.keys() == (old @tickets).keys() and @last_number == old @last_number
+  claim every cause, before in old @tickets {
+    @tickets.get(cause) == if before.number == number { Ticket { ..before, crew } } else { before }
+  }
+
+  proof numbers_are_never_shared(self)
   for _, edit ticket in @tickets {
     if ticket.number != number { continue }
     before = copy ticket

@@ -64,3 +64,13 @@ test "a repaired ticket reopens on its own device, and leaves a smaller fault to
   expect board.follow("ana:+F1 dan:+F1") == ["revised #1 F1"]
   expect board.follow("dan:T2") == ["opened #2 T2", "narrowed #1 F1 [2]"]
 }
+
+test "an assignment changes one ticket, and a closed ticket's number isn't used again" {
+  var board = Board.new()
+  _ = board.follow("ana:ana dan:dan gil:gil")
+  _ = board.assign(2, "Alpha")
+  expect board.tickets.values().map(ticket => label(ticket))
+    == ["#1 ana", "#2 dan with Alpha", "#3 gil"]
+  expect board.follow("").size == 3
+  expect board.follow("ana:ana") == ["opened #4 ana"]
+}
