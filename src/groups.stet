@@ -49,16 +49,21 @@ fn tally(causes: [Cause?]) -> Map<Cause, Int> {
   counts
 }
 
-// Each caller is in the group of their own cause, and in no other.
+// Each caller and each branch is in the group of its own cause, and in no other.
 pub spec fn is_sorting_of(groups: Map<Cause, Group>, leads: [Lead?]) -> Bool {
   (every cause, group in groups {
-    every caller in group.callers {
-      leads.get(caller) is some(some(lead)) and lead.cause == cause
-    }
+    (every caller in group.callers {
+      leads.get(caller) is some(some(lead)) and lead.cause == cause and lead.is_caller
+    })
+      and every branch in group.branches {
+        leads.get(branch) is some(some(lead)) and lead.cause == cause and lead.is_branch
+      }
   })
     and every place, found in leads {
       if found is some(lead) {
-        groups.get(lead.cause) is some(group) and (group.callers.has(place) or not lead.is_caller)
+        groups.get(lead.cause) is some(group)
+          and (group.callers.has(place) or not lead.is_caller)
+          and (group.branches.has(place) or not lead.is_branch)
       }
     }
 }

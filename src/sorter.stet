@@ -5,6 +5,7 @@ import ./events { Event, Refusal }
 import ./evidence { Cause, Evidence, Facts }
 import ./network { Id, Network }
 import ./notices { Notice, Outbox, Question, RefusedLine }
+import ./power { Report }
 import ./tickets { Board, Ticket }
 
 // How far ahead of ours a sender's clock may be. A report from further in the future would outrank
@@ -24,9 +25,44 @@ pub type Sorter {
   board: Board,
   surveys: Checks,
   pub readonly outbox: Outbox,
-  is_stale: Bool = true,  // Whether the evidence may have changed since the tickets were revised.
+  // Whether the evidence may have changed since the tickets were revised.
+  pub readonly is_stale: Bool = true,
   // When the last check was printed. An earlier run may have printed one just before this began.
   last_check: Duration = 0s,
+}
+  claim @is_stale or @known.is_settled()
+  claim @is_stale or misses_nothing(@board, @known)
+  claim @is_stale or blames_fairly(@board, @known)
+  claim @is_stale or lists_nobody_twice(@board)
+
+// Every caller who hasn't been let go is in a ticket, and so is every branch that's in doubt.
+spec fn misses_nothing(board: Board, known: Evidence) -> Bool {
+  every place: Id {
+    if place < known.power.grid.size() {
+      is_outstanding = known.calls.get(place) is some(call) and call.state is not :let_go
+      is_outstanding == (any _, ticket in board.tickets { ticket.group.callers.has(place) })
+        and known.doubts.has(place)
+          == any _, ticket in board.tickets { ticket.group.branches.has(place) }
+    }
+  }
+}
+
+spec fn blames_fairly(board: Board, known: Evidence) -> Bool {
+  every _, ticket in board.tickets {
+    if ticket.cause.repaired_at is none {
+      (every caller in ticket.group.callers { known.supports(ticket.cause.device, caller) })
+        and every branch in ticket.group.branches { known.supports(ticket.cause.device, branch) }
+    }
+  }
+}
+
+spec fn lists_nobody_twice(board: Board) -> Bool {
+  every cause, ticket in board.tickets {
+    every other_cause, other in board.tickets {
+      cause == other_cause
+        or every caller in ticket.group.callers { not other.group.callers.has(caller) }
+    }
+  }
 }
 
 // What one run leaves for the next. The default is for a first run.
@@ -59,6 +95,8 @@ pub fn Sorter.read_line(edit self, line: [u8], line_number: Int, now: Moment) ->
 
 // A report only adds to the evidence, so that a flood of them costs one revision.
 fn Sorter.apply(edit self, event: Event, now: Moment) {
+  claim if succeeds { is_recorded(@known, event) }
+
   match event {
     :off(message) => {
       @known.report_outage(@customer(message.customer), not_in_future(message.at, now))
@@ -89,6 +127,21 @@ fn Sorter.apply(edit self, event: Event, now: Moment) {
   }
 }
 
+spec fn is_recorded(known: Evidence, event: Event) -> Bool {
+  grid = known.power.grid
+  match event {
+    :off(message) =>
+      grid.find(message.customer) is some(place) and known.has_heard(place, message.at)
+    :on(message) => grid.find(message.customer) is some(place)
+      and known.power.reports.has(Report { place, at: message.at })
+    :live(report) => grid.find(report.device) is some(place)
+      and known.power.reports.has(Report { place, at: report.at })
+    :repaired(report) =>
+      grid.find(report.device) is some(place) and known.repairs.has(place, report.at)
+    :assign(_) | :list => true
+  }
+}
+
 fn Sorter.customer(self, name: Str) -> Id {
   grid = @known.power.grid
   if grid.find(name) is some(place) and grid.is_customer(place) { return place }
@@ -111,6 +164,8 @@ pub fn Sorter.revise_tickets(edit self) {
   claim every _, before in old @board.tickets {
     tickets.lives_on(before, @board.tickets) or is_announced_closed(before, @outbox.waiting)
   }
+
+  claim not @is_stale
 
   if not @is_stale { return }
   grid = @known.power.grid

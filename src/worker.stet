@@ -101,6 +101,9 @@ fn Worker.run_round(edit self) {
     last Storage.save(_, saved) returned _ and saved.outbox == worker.desk.outbox
   }
 
+  // Every round leaves the tickets up to date with all the reports that it has read.
+  claim if succeeds { not @desk.is_stale }
+
   lines_before = @lines_read
   for news in take queue.drain(inbox) { @hear(news) }
   @desk.revise_tickets()
