@@ -35,6 +35,19 @@ pub type Sorter {
   claim @is_stale or blames_fairly(@board, @known)
   claim @is_stale or lists_nobody_twice(@board)
 
+  // Whatever happens to a ticket's number or its crew is announced, and a notice only leaves the
+  // outbox by being delivered.
+  claim every method except [mark_delivered] {
+    (old @outbox.waiting).is_prefix_of(@outbox.waiting)
+      and @outbox.delivered == old @outbox.delivered
+      and @last_check == old @last_check
+      and every _, before in old @board.tickets {
+        tickets.lives_on(before, @board.tickets)
+          or is_announced_closed(before, @outbox.waiting)
+          or is_announced_reassigned(before, @outbox.waiting[(old @outbox.waiting).size..])
+      }
+  }
+
 // Every caller who hasn't been let go is in a ticket, and so is every branch that's in doubt.
 spec fn misses_nothing(board: Board, known: Evidence) -> Bool {
   every place: Id {
@@ -84,6 +97,8 @@ pub fn Sorter.snapshot(self) -> Snapshot {
 
 // Returns false if the line is refused, which changes nothing but the outbox.
 pub fn Sorter.read_line(edit self, line: [u8], line_number: Int, now: Moment) -> Bool {
+  claim result or @outbox.waiting.last() is some(:refused(refusal)) and refusal.line == line_number
+
   if line.trim().is_empty() { return true }
   @apply(events.parse(line), now) catch refusal {
     @outbox.waiting.push(:refused(RefusedLine { line: line_number, reason: refusal.reason }))
@@ -165,14 +180,18 @@ pub fn Sorter.revise_tickets(edit self) {
     tickets.lives_on(before, @board.tickets) or is_announced_closed(before, @outbox.waiting)
   }
 
+  // Nobody is let go without a notice that names them.
+  claim every customer, call in @known.calls {
+    if call.state is :let_go and (old @known.calls).get(customer)?.state is not some(:let_go) {
+      is_announced_unheard(@known.power.grid, customer, @outbox.waiting)
+    }
+  }
+
   claim not @is_stale
 
   if not @is_stale { return }
   grid = @known.power.grid
-  for branch, callers in @known.settle() {
-    @outbox.waiting.push(:unheard(notices.unheard(grid, branch, callers)))
-  }
-
+  announce_unheard(edit @outbox.waiting, grid, @known.settle())
   changes = @board.revise(grid, @known.leads(@policy.fault_weight))
   @outbox.waiting.append(changes.opened.map(ticket => :opened(notices.summary(grid, ticket))))
   @outbox.waiting.append(changes.revised.map(change => :revised(notices.revision(grid, change))))
@@ -180,9 +199,33 @@ pub fn Sorter.revise_tickets(edit self) {
   @is_stale = false
 }
 
+fn announce_unheard(edit waiting: List<Notice>, grid: Network, unheard: Map<Id, List<Id>>) {
+  claim (old waiting).is_prefix_of(waiting)
+  claim every _, callers in unheard {
+    every caller in callers { is_announced_unheard(grid, caller, waiting) }
+  }
+
+  for branch, callers in unheard {
+    waiting.push(:unheard(notices.unheard(grid, branch, callers)))
+  }
+}
+
+spec fn is_announced_unheard(grid: Network, customer: Id, waiting: [Notice]) -> Bool {
+  place = grid.places.get(customer) else return false
+  any notice in waiting { notice is :unheard(left) and left.customers.has(place.name) }
+}
+
 spec fn is_announced_closed(ticket: Ticket, waiting: [Notice]) -> Bool {
   any notice in waiting {
     notice is :closed(ending) and ending.ticket == ticket.number and ending.crew == ticket.crew
+  }
+}
+
+spec fn is_announced_reassigned(ticket: Ticket, waiting: [Notice]) -> Bool {
+  any notice in waiting {
+    notice is :assigned(summary)
+      and summary.ticket == ticket.number
+      and summary.previous_crew == ticket.crew
   }
 }
 
@@ -226,6 +269,18 @@ pub fn Sorter.next_due(self) -> Duration? {
 }
 
 pub fn Sorter.mark_delivered(edit self, count: Size, uptime: Duration) {
+  claim @outbox.waiting == (old @outbox.waiting)[count..]
+  claim @outbox.delivered == old @outbox.delivered + count
+  claim identical(@board, old @board)
+
+  // The pace counts from now if a check was among them.
+  claim @last_check
+    == if (old @outbox.waiting)[..count].any(notice => notice is :check(_)) {
+      uptime
+    } else {
+      old @last_check
+    }
+
   if @outbox.waiting[..count].any(notice => notice is :check(_)) { @last_check = uptime }
   @outbox.mark_delivered(count)
 }
