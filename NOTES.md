@@ -11,6 +11,9 @@
 3. **May the network change during a storm?** Here it may not: a state folder is refused with any
    other network, even the same rows with siblings in another order. So a customer who is missing
    from the file has their calls refused until the next folder.
+4. **What's "likeliest" when one fault hides an earlier one?** Here a silent customer counts against
+   the earlier fault, even though the later one has since left them dark anyway. Otherwise a line's
+   failure would merge the earlier tickets below it, with no new evidence about them.
 
 ## Rules that must always hold
 1. A device is never blamed while a fresher report shows power below it.

@@ -1,5 +1,6 @@
+import random
 import ./power { Report }
-import ./samples { id, minute, village }
+import ./samples { Spot, id, minute, spot, village }
 
 // Takes names with the minute of each report, and says what's blamed for each call.
 fn blamed(off: [(Str, Int)], on: [(Str, Int)] = [], fault_weight: FaultWeight = 40) -> Text {
@@ -79,4 +80,86 @@ test "no other set of faults is cheaper" (calling: [Bool; 10], fault_weight: Sma
 
     expect least <= cost(failed, callers, fault_weight)
   }
+}
+
+// Since when each place seems dark, and when power was reported where.
+data Scene { dark: Map<Spot, Int>, power: List<(Spot, Int)>, fault_weight: Int }
+
+fn Scene.explains(self, device: Spot, place: Spot) -> Bool {
+  device.is_above(place)
+    and not @power.any(((source, at)) => device.is_above(source) and at > @dark[place])
+}
+
+fn Scene.is_dark(self, place: Spot) -> Bool { @dark.has(place) and @explains(place, place) }
+
+// Adds a fault at each dark place that none of the failed devices explains.
+fn Scene.complete(self, devices: [Spot]) -> List<Spot> {
+  var failed = copy devices
+  for place in Spot.all {
+    if @is_dark(place) and not failed.any(device => @explains(device, place)) { failed.push(place) }
+  }
+
+  failed
+}
+
+// A fault below another began while the upper one still worked, so its customers' silence counts
+// against it even though they're dark now. That's not held against the `kept` faults, since those
+// keep their tickets.
+fn Scene.cost(self, failed: [Spot], kept: [Spot]) -> Int {
+  var total = failed.size * @fault_weight
+  for house in Spot.all.filter(place => place.depth() == 4 and not @is_dark(place)) {
+    above = failed.filter(device => device.is_above(house)).sorted_by(device => device.depth())
+    if not above.is_empty() {
+      total += 1 + above[1..].count(device => not kept.has(device))
+    }
+  }
+
+  total
+}
+
+fn draw_scene(edit rng: random.Rng) -> Scene {
+  var dark = Map<Spot, Int>()
+  for place in Spot.all {
+    if rng.below(if place.depth() == 4 { 2 } else { 16 }) == 0 { dark[place] = rng.below(4) }
+  }
+
+  power = List.filled_by(rng.below(4), _ => (Spot.all[rng.below(Spot.all.size)], rng.below(4)))
+  Scene { dark, power, fault_weight: rng.below(7) }
+}
+
+// Returns the devices that the real code blames.
+fn Scene.blamed(self) -> List<Spot> {
+  var seen = Power.new(village())
+  for (place, at) in @power {
+    seen.record(Report { place: id(place.id()), at: minute(at) })
+  }
+
+  dark_since = seen.grid.places.map(place => @dark.get(spot(place.name)).map(at => minute(at)))
+  devices = blame(seen, dark_since, FaultWeight(@fault_weight)).filter_map(device => device)
+  Set.of(devices.map(device => spot(seen.grid.name(device)))).keys()
+}
+
+test "with times and reports of power too, no other set of faults is likelier" (seed: u64) {
+  var rng = random.new(seed)
+  scene = draw_scene(edit rng)
+  chosen = scene.blamed()
+  expect scene.complete(chosen) == chosen
+  least = scene.cost(chosen, chosen)
+  devices = Spot.all.filter(place => place.depth() < 4)
+  for bits in 0..(1 << devices.size) {
+    other = scene.complete(devices.filter(device => ((bits >> Int(device)) & 1) == 1))
+    other_cost = scene.cost(other, chosen)
+    expect least <= other_cost
+
+    // In a tie, the lower devices are blamed.
+    expect least < other_cost or chosen.all(place => other.any(device => device.is_above(place)))
+  }
+}
+
+test "later calls elsewhere don't turn two earlier faults into one" {
+  earlier = [("dan", 1), ("fe", 1)]
+  later = [("ana", 3), ("ben", 3), ("cora", 3), ("gil", 3), ("hugo", 3), ("ines", 3), ("jun", 3)]
+  expect blamed(earlier, on: [("T1", 2)], fault_weight: 1) == "dan fe"
+  expect blamed(earlier[..] + later, on: [("T1", 2)], fault_weight: 1)
+    == "dan fe T1 T1 T1 F2 F2 F2 F2"
 }
