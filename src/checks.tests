@@ -60,3 +60,19 @@ test "a second repair starts the rounds again" {
   _ = known.settle()
   expect checks.turn(known, 20m) == "gil jun hugo"
 }
+
+test "nobody is asked who has said that they're still out, even while their message was waiting" {
+  var known = repaired("T1"), checks = Checks {}
+  _ = checks.review(known, pairs, 0s)
+  known.report_outage(id("ben"), minute(3))
+  _ = known.settle()
+  expect checks.turn(known, 0s) == "ana"
+  expect checks.turn(known, 10m) == "cora ana"
+}
+
+test "someone who is being asked about their own wire isn't asked for their branch too" {
+  var known = repaired("T1"), checks = Checks {}
+  known.report_repair(id("ben"), minute(2))
+  _ = known.settle()
+  expect checks.turn(known, 0s) == "ana ben cora"
+}

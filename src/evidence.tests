@@ -178,3 +178,14 @@ test "a dark branch stays dark when one caller's wire is repaired" {
   known.repair("ana", 25)
   expect known.summary() == "T1:T1 ana:+ana ben:T1 T2:+F1 dan:+F1"
 }
+
+test "a caller who is being checked alone isn't let go by a neighbor after the next repair" {
+  var known = Evidence.new(village())
+  for at in [10, 40, 55] { known.off("ana", at) }
+  known.on("dan", 30)
+  known.repair("F1", 50)
+  known.repair("T1", 70)
+  for name in ["ben", "dan"] { known.on(name, 71) }
+  expect known.summary() == "ana:ana"
+  expect known.leads(40)[id("ana")]?.is_caller == true
+}

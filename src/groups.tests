@@ -12,3 +12,28 @@ test "a large fault doesn't count the customers of a small one inside it" {
     (Cause { device: id("L1") }, Group { callers: [id("dan"), id("jun")], customers: 7 }),
   ])
 }
+
+test "a repair counts the customers of its unconfirmed branches, and leaves the rest to a new fault" {
+  var known = Evidence.new(village())
+  known.report_outage(id("dan"), minute(1))
+  known.report_repair(id("F1"), minute(2))
+  known.report_power(id("ana"), minute(3))
+  for name in ["gil", "jun", "ben"] { known.report_outage(id(name), minute(4)) }
+  _ = known.settle()
+
+  groups = gather(village(), known.leads(40))
+  expect groups[Cause { device: id("F1"), repaired_at: minute(2) }]
+    == Group { callers: [id("dan")], branches: [id("T2")], customers: 3 }
+  expect groups[Cause { device: id("L1") }].customers == 7
+
+  // With ben's call gone, the new fault is below the line, and T1's customers count nowhere.
+  known.report_power(id("ben"), minute(5))
+  _ = known.settle()
+  expect gather(village(), known.leads(40)).map((_, group) => group.customers) == [3, 4]
+}
+
+test "a blamed device counts all its customers, even if none of them called" {
+  var leads = List<Lead?>.filled(village().size(), none)
+  leads[id("T1")] = Lead { cause: Cause { device: id("F1") }, is_caller: false, is_branch: true }
+  expect gather(village(), leads).values() == [Group { branches: [id("T1")], customers: 6 }]
+}

@@ -154,14 +154,21 @@ fn Sorter.hand_over(edit self, edit watcher: Watcher, uptime: Duration) {
   @mark_delivered(@outbox.waiting.size, uptime)
 }
 
-test "a damaged line is refused or read, and never a panic" (position: u8, new_byte: u8?) {
-  policy = Policy {
-    fault_weight: 40,
-    sampling: Sampling { size: 2, rounds: 3, patience: 1m },
-    pace: 1s,
-  }
+fn new_desk() -> Sorter {
+  sampling = Sampling { size: 2, rounds: 3, patience: 1m }
+  Sorter.new(village(), Policy { fault_weight: 40, sampling, pace: 1s }, Snapshot {})
+}
 
-  var desk = Sorter.new(village(), policy, Snapshot {})
+test "any report may be a minute ahead of the clock, and no more" {
+  kind = each("off", "on", "live", "repaired")
+  var desk = new_desk()
+  expect not desk.read_line(event(kind, "ana", minute(1) + 1ms), 1, minute(0))
+  expect desk.known.facts() == Facts {}
+  expect desk.read_line(event(kind, "ana", minute(1)), 2, minute(0))
+}
+
+test "a damaged line is refused or read, and never a panic" (position: u8, new_byte: u8?) {
+  var desk = new_desk()
   var line = copy event("off", "ana", minute(1)).bytes
   index = Int(position) % line.size
   if new_byte is some(byte) { line[index] = byte } else { line.truncate(index) }

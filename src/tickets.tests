@@ -9,7 +9,8 @@ fn Board.follow(edit self, blamed: Str) -> List<Text> {
     (place, some(device)) = word.cut(':') else panic("a lead has a colon")
     repaired_at = device.strip_prefix("+").map(_ => minute(0))
     cause = Cause { device: id(device.trim_prefix("+")), repaired_at }
-    leads[id(place)] = Lead { cause, is_caller: true, is_branch: false }
+    is_caller = grid.is_customer(id(place))
+    leads[id(place)] = Lead { cause, is_caller, is_branch: not is_caller }
   }
 
   changes = @revise(grid, leads)
@@ -73,4 +74,12 @@ test "an assignment changes one ticket, and a closed ticket's number isn't used 
     == ["#1 ana", "#2 dan with Alpha", "#3 gil"]
   expect board.follow("").size == 3
   expect board.follow("ana:ana") == ["opened #4 ana"]
+}
+
+test "a ticket with no callers follows its branches, and keeps its crew" {
+  var board = Board.new()
+  _ = board.follow("T2:T2")
+  _ = board.assign(1, "Alpha")
+  expect board.follow("T1:F1 T2:F1") == ["revised #1 F1 with Alpha"]
+  expect board.follow("T1:+F1 T2:+F1") == ["revised #1 F1 with Alpha"]
 }
