@@ -239,6 +239,44 @@ test "time that the worker was down isn't taken for silence" with scenarios {
   })
 }
 
+test "a restart forgets no branch that stayed silent, and names no caller twice" with scenarios {
+  with_tool(() => {
+    first = start_repaired("--rounds 1 --wait 1m")
+    first.type_text(event("on", "ben", minute(31)))
+    wait(5m)
+    expect first.stdout().contains(`"branch":"T1","customers":["ana"]`)
+    first.signal(:kill)
+    wait(1s)
+    expect run_command(command, input: list).stdout.cut_text(`"tickets":`).1
+      == `[{"ticket":2,"device":"T2","kind":"transformer","status":"out","callers":1,"customers":3,"unconfirmed_branches":1,"caller_ids":["dan"]}]}`
+        + "\n"
+    expect gist(run_command(command, input: event("on", "fe", minute(40))).stdout)
+      == ["unheard T2", "closed 2 T2 restored []"]
+  })
+}
+
+test "a report that changes no ticket is still saved before a kill" with scenarios {
+  with_tool(() => {
+    process = start_command(command)
+    process.type_text(event("on", "cora", minute(5)))
+    wait(1s)
+    process.signal(:kill)
+    wait(1s)
+    input = event("off", "ana", minute(1)) + event("off", "ben", minute(1))
+    expect gist(run_command(command, input: input).stdout)
+      == ["opened 1 ana out", "opened 2 ben out"]
+  })
+}
+
+test "nobody is asked once the input is closed" with scenarios {
+  with_tool(() => {
+    process = start_repaired("--pace 50ms")
+    process.close_input()
+    expect process.wait_for_exit(1s) == 0
+    expect gist(process.stdout())[2..] == ["revised 1 F1 checking Alpha"]
+  })
+}
+
 test "a notice that couldn't be printed comes out in the next run" with scenarios {
   with_tool(() => {
     _ = run_command(command, input: crewed_ticket(1, "ana", "Alpha"))
@@ -286,6 +324,10 @@ test "a folder that's in use, damaged or for another network is left alone" with
     expect run_command(command)
       == CommandResult { exit_code: 2, stderr: "outages: desk: its state is damaged\n" }
     expect read_file_bytes("desk/state") == damaged
+
+    write_file("desk/state", saved[..10])
+    expect run_command(command)
+      == CommandResult { exit_code: 2, stderr: "outages: desk: its state is damaged\n" }
   })
 }
 

@@ -44,3 +44,8 @@ cat <&4 > /dev/null
 code=0
 wait $worker || code=$?
 test $code -eq 143
+
+# Input that can't be read isn't taken for its end.
+code=0
+"$PROGRAM" network.csv desk < . > /dev/null 2>&1 || code=$?
+test $code -eq 3
