@@ -1,6 +1,8 @@
 // Plays random storms, and holds the notices to the rules in NOTES.md. The watcher knows only what
 // went in and what came out, and has its own picture of the village.
 import bytes { Bytes }
+import random
+import ./groups { Group }
 import ./notices { Notice, Summary }
 import ./samples { House, Spot, assign, event, minute, spot, village }
 import ./timeline { Message }
@@ -152,6 +154,51 @@ test "no storm breaks a rule" (steps: List<Step>, fault_weight: SmallWeight, tak
 fn Sorter.hand_over(edit self, edit watcher: Watcher, uptime: Duration) {
   for notice in @outbox.waiting { watcher.read(notice) }
   @mark_delivered(@outbox.waiting.size, uptime)
+}
+
+// Unlike the village, this may have several feeders, and devices that feed both customers and
+// devices.
+fn draw_network(edit rng: random.Rng) -> Network {
+  var text = "id,kind,parent\n"
+  for device in 0..4 {
+    parent = rng.below(device + 1)
+    text.add(if parent == device { "d{device},line,\n" } else { "d{device},line,d{parent}\n" })
+  }
+
+  for customer in 0..5 { text.add("c{customer},customer,d{rng.below(4)}\n") }
+  Network.parse(text) catch e { panic("{e.reason}") }
+}
+
+fn draw_line(edit rng: random.Rng) -> Text {
+  kind = ["off", "off", "on", "live", "repaired", "repaired"][rng.below(6)]
+  is_customer = kind == "off" or kind == "on" or rng.below(5) == 0
+  name = if is_customer { "c{rng.below(5)}" } else { "d{rng.below(4)}" }
+  event(kind, name, minute(rng.below(10)))
+}
+
+// Checks go out along the way, but no branch runs out of rounds.
+fn tickets_after(grid: Network, lines: [Text], edit rng: random.Rng) -> Map<Cause, Group> {
+  sampling = Sampling { size: 1, rounds: 1000, patience: 1s }
+  var desk = Sorter.new(grid, Policy { fault_weight: 2, sampling, pace: 1s }, Snapshot {})
+  for index, line in lines {
+    expect desk.read_line(line, index, minute(10))
+    if rng.below(2) == 0 { desk.check_branches(1s * index) }
+    desk.mark_delivered(desk.outbox.waiting.size, 1s * index)
+  }
+
+  desk.revise_tickets()
+  Map.of(desk.board.tickets.values(), ticket => (ticket.cause, ticket.group))
+}
+
+test "on any network, the same reports in another order leave the same tickets" (seed: u64) {
+  var rng = random.new(seed)
+  for _ in 0..5 {
+    grid = draw_network(edit rng)
+    lines = List.filled_by(4 + rng.below(14), _ => draw_line(edit rng))
+    var shuffled = lines + lines.filter(_ => rng.below(3) == 0)
+    rng.shuffle(edit shuffled)
+    expect tickets_after(grid, shuffled, edit rng) == tickets_after(grid, lines, edit rng)
+  }
 }
 
 fn new_desk() -> Sorter {

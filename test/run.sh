@@ -45,6 +45,15 @@ code=0
 wait $worker || code=$?
 test $code -eq 143
 
+# A late report shows that L0 still worked after its 10,000 calls, so its repair accounts for none.
+# They go to the two devices that it feeds.
+{
+  echo '{"type":"live","device":"L0","at":"2020-11-01T09:00:00+08:00"}'
+  echo '{"type":"list"}'
+} | "$PROGRAM" network.csv desk | tail -n 1 | tr '{' '\n' > tickets
+grep -q '"device":"F0".*"status":"out","callers":100,' tickets
+grep -q '"device":"L1".*"status":"out","callers":9900,' tickets
+
 # Input that can't be read isn't taken for its end.
 code=0
 "$PROGRAM" network.csv desk < . > /dev/null 2>&1 || code=$?
