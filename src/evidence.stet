@@ -50,6 +50,7 @@ pub type Evidence {
   }
 
   // Silence never counts as restored power: a doubt ends only by a report from since the repair.
+  // `settle` has its own claims, as a late report may take back the check on a single caller.
   claim every method except [settle] {
     every branch, doubt in old @doubts {
       @doubts.get(branch) is some(still) and still.repair.at >= doubt.repair.at

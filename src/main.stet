@@ -7,6 +7,7 @@ import sockets
 import system
 import ./blame { FaultWeight }
 import ./checks { Count, Sampling }
+import ./evidence
 import ./network { InvalidNetwork, Network }
 import ./sorter { Policy, Sorter }
 import ./storage { Storage, Unusable }
@@ -16,8 +17,9 @@ import ./worker
 // How long the worker has to finish after a signal.
 const stopping_time = 10s
 
-// The claims about ending a ticket and sending a check are on these functions, so nothing may go
-// around them.
+// The claims about ending a ticket, letting a caller go and sending a check are on these functions,
+// so nothing may go around them.
+claim never uses evidence.Evidence.settle except [Sorter.revise_tickets]
 claim never uses tickets.Board.revise except [Sorter.revise_tickets]
 claim never uses Sorter.send_check except [Sorter.check_branches]
 
