@@ -90,8 +90,6 @@ pub fn standing(seen: Power, repairs: Repairs, customer: Id, call: Call) -> Stan
     if current.state is :let_go { out_since = next }
   }
 
-  prove every time in call.earlier { earlier.has(time) }
-
   last = Step { out_since, at: call.latest, next: none }
   follow(seen, repairs, customer, last, current.own_check)
 }

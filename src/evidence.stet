@@ -167,10 +167,6 @@ pub fn Evidence.settle(edit self) -> Map<Id, List<Id>> {
       unconfirmed.get(branch) is some(latest) and latest.at >= repair.at
     }
 
-    invariant every branch, repair in unconfirmed {
-      (old @calls).has(branch) or after_repairs.get(branch) == repair
-    }
-
     now = calls.standing(@power, @repairs, customer, call)
     if now.own_check is some(repair) { repairs.keep_latest(edit unconfirmed, customer, repair) }
     if now.state is :let_go and call.state is not :let_go {

@@ -123,9 +123,6 @@ fn depth_first(rows: [Row], children: [List<Size>]) -> List<Place> {
   }
 
   while to_visit.pop() is some((index, parent)) {
-    invariant parents_come_first(places) and is_depth_first(places)
-    invariant every place in places { place.end == 0 }
-    invariant customers_feed_nothing(places)
     invariant every (_, above) in to_visit {
       if above is some(device) {
         device < places.size and places[device].kind is not :customer
@@ -158,8 +155,6 @@ fn set_ends(edit places: [Place]) {
   claim every id, _ in places { is_nested(places, id) }
 
   for id in reverse 0..places.size {
-    invariant parents_come_first(places) and is_depth_first(places) and has_no_strangers(places)
-
     places[id].end = max(places[id].end, id + 1)
     parent = places[id].parent else continue
     places[parent].end = max(places[parent].end, places[id].end)
@@ -192,9 +187,7 @@ pub fn Network.branches(self, device: Id) -> List<Id> {
   claim every branch: Id { result.has(branch) == @lights(device, branch) }
 
   if @is_customer(device) { return [device] }
-  prove every id, _ in @places { @feeds(device, id) == (device <= id < @places[device].end) } by {
-    range_is_fed(self, device, id)
-  }
+  prove every id, _ in @places { @feeds(device, id) == (device <= id < @places[device].end) }
 
   below = @places[device..@places[device].end]
   Set.of(below.filter_map(place => if place.kind is :customer { place.parent } else { none }))

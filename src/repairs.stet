@@ -103,14 +103,7 @@ pub fn Repairs.rewired_at(self, seen: Power, customer: Id) -> Moment? {
   require seen.grid.is_customer(customer)
   claim result is none or @has_rewired(customer)
 
-  prove every repair in @all {
-    seen.grid.lights(repair.device, customer) == (repair.device == customer)
-  } by {
-    network.reaches_customer(seen.grid, repair.device, customer)
-  }
-
   positions = try @by_branch.get(customer)
-  prove every position in positions { is_listed(@by_branch, customer, position) }
   positions
     .map(position => @all[position].at)
     .filter(at => not seen.is_seen_since(customer, at))

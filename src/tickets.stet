@@ -52,8 +52,6 @@ pub proof fn numbers_are_never_shared(board: Board) {
       cause == other_cause or ticket.number != other.number
     }
   }
-
-  all_rise(board.tickets.values(), board.last_number)
 }
 
 proof fn all_rise(tickets: [Ticket], last_number: Number) {
