@@ -73,6 +73,7 @@ data Step { out_since: Moment, at: Moment, next: Moment? }
 pub fn standing(seen: Power, repairs: Repairs, customer: Id, call: Call) -> Standing {
   proved require repairs.agrees_with(seen)
   claim is_justified(seen, repairs, customer, call, result.state)
+  claim if result.own_check is some(repair) { repairs.has_above(seen.grid, customer, repair) }
 
   earlier = call.earlier.sorted()
   var current = Standing {}, out_since = earlier.first() else call.latest
@@ -111,6 +112,8 @@ fn follow(seen: Power, repairs: Repairs, customer: Id, step: Step, own_check: Re
     result.state is :let_go
   }
 
+  claim result.own_check == own_check
+    or result.own_check is some(repair) and repairs.has_above(seen.grid, customer, repair)
   claim if result.state is :waiting(branch) { seen.grid.feeds(branch, customer) }
   claim if step.next is none {
     (result.state is not :unexplained)

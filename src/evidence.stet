@@ -66,9 +66,11 @@ pub spec fn Evidence.has_heard(self, customer: Id, called_at: Moment) -> Bool {
 }
 
 pub spec fn Evidence.is_settled(self) -> Bool {
-  @doubts_are_complete() and every customer, call in @calls {
-    calls.is_justified(@power, @repairs, customer, call, call.state)
-  }
+  @doubts_are_complete()
+    and (every branch, doubt in @doubts { @repairs.has_above(@power.grid, branch, doubt.repair) })
+    and every customer, call in @calls {
+      calls.is_justified(@power, @repairs, customer, call, call.state)
+    }
 }
 
 // Every branch that a repair should have lit is in doubt, until it reports power.
@@ -165,6 +167,10 @@ pub fn Evidence.settle(edit self) -> Map<Id, List<Id>> {
   for customer, edit call in @calls {
     invariant every branch, repair in after_repairs {
       unconfirmed.get(branch) is some(latest) and latest.at >= repair.at
+    }
+
+    invariant every branch, repair in unconfirmed {
+      @repairs.has_above(@power.grid, branch, repair)
     }
 
     now = calls.standing(@power, @repairs, customer, call)

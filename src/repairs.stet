@@ -39,6 +39,10 @@ pub spec fn Repairs.has(self, device: Id, at: Moment) -> Bool {
   any repair in @all { repair.device == device and repair.at == at }
 }
 
+pub spec fn Repairs.has_above(self, grid: Network, place: Id, repair: Repair) -> Bool {
+  @all.has(repair) and grid.feeds(repair.device, place)
+}
+
 pub spec fn Repairs.has_rewired(self, customer: Id) -> Bool {
   any repair in @all { repair.device == customer }
 }
