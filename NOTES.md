@@ -26,9 +26,10 @@
 
 ## Other rules
 - A customer's latest call is the one that counts. If they say both at the same instant, they're out.
-- The tickets' devices, statuses and callers depend on when the reports were sent, and not on the order
-  in which they arrived. So a late report can bring back a caller whom an `unheard` notice has named,
-  or put a branch that was taken for dark back to being checked.
+- The tickets' devices, statuses and callers depend on when the reports were sent, and not on the
+  order in which they arrived. So a late report can bring back a caller whom an `unheard` notice has
+  named, or put a branch that was taken for dark back to being checked. Only running out of checks
+  depends on when things arrived, and it stands until the branch reports power or is repaired again.
 - A report dated more than a minute ahead of the worker's clock is refused.
 - Where two stories are equally likely, the lower devices are blamed. Kinds of device weigh the same.
 - A fault that began while a device above it still worked keeps its own ticket if that device fails.
@@ -42,11 +43,11 @@
 - No neighbor answers for a caller whose own wire was repaired, or who first called while the device
   still worked and again later. They're checked as a branch of their own. A caller who was let go
   starts afresh with their next call.
-- A caller waits for the first repair that accounts for their call, so power on their branch lets them
-  go even if the branch has been repaired again since.
+- A caller waits for the first repair that accounts for their call, so power on their branch lets
+  them go even if the branch has been repaired again since.
 - A branch with only one customer is dark when that customer says so.
-- A branch is checked for its latest repair only, and is checked even if a ticket is open above it. Of
-  two repairs at the same instant, the higher one counts.
+- A branch is checked for its latest repair only, and is checked even if a ticket is open above it.
+  Of two repairs at the same instant, the higher one counts.
 - A branch that reports power gets no more checks. A later "off" from it is an ordinary call.
 - Nobody is asked, and no silence is counted, while the worker is down or its input is closed. After
   a restart, a round has its whole wait again.

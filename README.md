@@ -37,7 +37,9 @@ your dispatch desk, and keep its input open.
 
 ### Input
 Each line is a JSON object. `at` is when it happened, in RFC 3339. Reports may arrive late, out of
-order or twice, so after a crash, send the recent ones again.
+order or twice, so after a crash, send the recent ones again. The same reports leave the same
+devices and callers in tickets, in whatever order they come. Only the notices on the way, the ticket
+numbers and which branches have run out of checks can differ.
 
 | `type` | Fields | Meaning |
 |-|-|-|
@@ -56,7 +58,7 @@ same numbers, so skip those that you've seen.
 | `opened`, `revised`, `assigned` | A ticket as it now is. Its `status` is `out`, or `checking` after a repair. `customers` is how many are taken to be without power. A `kind` of `customer` means the wire to their house. |
 | `closed` | Its `outcome` is `restored`, `merged` into another ticket, or `narrowed` to smaller ones. `see` lists those. |
 | `check` | Ask this customer whether their power is back. |
-| `unheard` | These callers never answered, and have left their ticket because their branch reported power. |
+| `unheard` | These callers never answered, and have left their ticket because their branch reported power. A late report can bring one back. |
 | `listed` | The answer to `list`. |
 | `refused` | That line of input was ignored, and why. |
 
@@ -74,26 +76,42 @@ with 1 if it refused a line, 2 if it couldn't start, and 3 if reading, saving or
 NOTES.md has the finer rules.
 
 ## What's proved
-These hold each time the tickets are revised. That they're revised after every report, and that the
-notices describe them rightly, is only tested. The program isn't proved free of panics.
+Every round of the worker ends with the tickets up to date, and these then hold of all the reports
+that it has accepted. Turning lines into reports and notices into lines is only tested, and so is
+reading the state back after a restart. The program isn't proved free of panics.
+- **Calls.** A call stays on record until its caller reports power later. Until then the caller is
+  in a ticket, unless they've been let go. That takes a repair above them for each of their calls,
+  with no report of power below that device between the call and the repair, and then power on their
+  branch. An `unheard` notice names them. For someone who called once, and whose own wire was never
+  repaired, that's also enough. When other callers have to answer for themselves is only tested.
 - **Blame.** The device that's blamed for a call feeds that caller, and no report of power below it
-  is fresher than their latest call. The exception is a call that a repair should have answered: it
-  goes with its branch. If that's blamed on a device, no such report is fresher than the repair.
+  is fresher than their latest call. The exception is a call that a repair accounts for: it goes
+  with its branch. If that's blamed on a device, no such report is fresher than the branch's repair.
 - **Counting.** Every outstanding caller is in exactly one ticket, and each customer adds to the
-  `customers` of at most one.
-- **Silence.** A branch that's in doubt after a repair stays so until power is reported at or below
-  it, from the time of the repair or later. A ticket closes as `restored` only if no outstanding call
-  and no such branch is at or below its device. That a repair puts all its branches in doubt, and
-  when a caller stops being outstanding, are only tested.
-- **Crews.** Each revision leaves a ticket with its number and its crew, or queues a `closed` notice
-  that names both. Notices are handed to the printer only after they've been saved. That they're
-  then printed, and that the state reads back after a crash, is only tested.
+  `customers` of at most one. Which ticket counts a customer who hasn't called is only tested.
+- **Silence.** After a repair, every branch below it is in a ticket until power is reported at or
+  below that branch, from the time of the repair or later. A ticket closes as `restored` only if no
+  outstanding call and no such branch is at or below its device.
+- **Crews.** Each step leaves a ticket with its number and its crew, or queues a `closed` notice
+  that names both, or an `assigned` notice that names the crew it had. No two open tickets share a
+  number, none is used again, and an assignment changes only its own ticket. A notice stays queued
+  until it's marked as printed, and is handed to the printer only after it's been saved. That it's
+  really printed is only tested.
 - **Pace.** A check is queued only if no other is waiting to be printed, and a whole pace has passed
-  since the time noted for the last one. Noting that time is only tested.
+  since the last was marked as printed. That the worker reads its clock rightly for that is only
+  tested.
+
+A saved state is checked as it's read, for its digest, its network and its ticket numbers.
 
 ## What's only tested
-- That the blamed devices are the likeliest, against a search of every choice on a small network.
-- Which ticket keeps its number, whom to ask and when, and the two formats.
+- That the order of the reports doesn't matter, and when a branch is taken for dark. Random storms
+  are compared with a plain model (src/timeline.tests), and shuffled on random networks
+  (src/sorter.tests).
+- That the blamed devices are the likeliest, against a search of every choice on a small network,
+  with random times and reports of power. NOTES.md says how it weighs a fault that's hidden behind
+  another.
+- Which ticket keeps its number, whom to ask and when, the rest of what the notices say, and the two
+  formats.
 - The rules from end to end, on random storms (src/sorter.tests), and kills, power cuts and disk
   failures (src/main.tests).
 - The built program: a typhoon with hidden faults (test/storm.py), and 100,000 calls from 300,000
