@@ -231,6 +231,8 @@ spec fn is_announced_reassigned(ticket: Ticket, waiting: [Notice]) -> Bool {
 
 // Gives up on the branches that have stayed silent, and sends a check if one is due.
 pub fn Sorter.check_branches(edit self, uptime: Duration) {
+  claim not @is_stale
+
   // A check is sent only when the last one has been printed, at least a pace ago.
   claim before Sorter.send_check(desk, _) {
     uptime >= desk.last_check + desk.policy.pace

@@ -111,6 +111,9 @@ fn Worker.run_round(edit self) {
   // With the input closed nobody could answer, so nobody is asked and no silence is counted.
   if @is_reading { @desk.check_branches(@uptime()) }
 
+  // Without this step, the claim above takes a long search.
+  prove not @desk.is_stale
+
   has_new_input = @lines_read > lines_before
   has_new_batch = not @is_printing and not @desk.outbox.waiting.is_empty()
   if has_new_input or has_new_batch { @save() }
