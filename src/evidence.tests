@@ -189,3 +189,35 @@ test "a caller who is being checked alone isn't let go by a neighbor after the n
   expect known.summary() == "ana:ana"
   expect known.leads(40)[id("ana")]?.is_caller == true
 }
+
+fn Evidence.run_out_of_checks(edit self) {
+  _ = @settle()
+  for branch in @doubts.keys() { @give_up(branch) }
+}
+
+test "silence after repairs doesn't blame a device that has worked since the calls" {
+  var known = Evidence.new(village())
+  for name in ["ana", "ben"] { known.off(name, 10) }
+  known.on("cora", 15)
+  for name in ["ana", "ben"] { known.repair(name, 20) }
+  known.run_out_of_checks()
+  expect known.summary() == "ana:ana ben:ben"
+}
+
+test "a silent branch whose caller was out before the line failed stays a separate fault" {
+  var known = Evidence.new(village())
+  known.off("ana", 10)
+  known.on("gil", 15)
+  known.repair("T1", 20)
+  for name in ["dan", "jun"] { known.off(name, 30) }
+  known.run_out_of_checks()
+  expect known.summary() == "T1:T1 ana:T1 dan:L1 jun:L1"
+}
+
+test "silence doesn't blame a device that was found live at the instant of its repair" {
+  var known = Evidence.new(village())
+  known.repair("F1", 20)
+  known.on("F1", 20)
+  known.run_out_of_checks()
+  expect known.summary() == "T1:T1 T2:T2"
+}
