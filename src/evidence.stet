@@ -264,7 +264,7 @@ pub fn Evidence.leads(self, fault_weight: FaultWeight) -> List<Lead?> {
   // A device is never blamed while a fresher report shows power below it.
   claim every place, lead in result {
     if lead is some(found) and found.cause.repaired_at is none {
-      @supports(found.cause.device, place)
+      @supports(found.cause.device, place) and not @refutes(found.cause.device, place)
     }
   }
 
@@ -278,6 +278,16 @@ pub fn Evidence.leads(self, fault_weight: FaultWeight) -> List<Lead?> {
     source = if not is_branch and state is some(:waiting(branch)) { branch } else { place }
     Lead { cause: @cause_at(source, blamed), is_caller, is_branch }
   })
+}
+
+// The device has had power since the place's latest call, or since the repair that it hasn't
+// confirmed.
+pub spec fn Evidence.refutes(self, device: Int, place: Id) -> Bool {
+  any report in @power.reports {
+    @power.grid.feeds(device, report.place)
+      and (@calls.get(place) is some(call) and call.state is not :let_go and report.at > call.latest
+        or @doubts.get(place) is some(doubt) and doubt.is_dark() and report.at >= doubt.repair.at)
+  }
 }
 
 // A caller who waits for word from a branch goes wherever that branch does.

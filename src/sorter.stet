@@ -63,8 +63,12 @@ spec fn misses_nothing(board: Board, known: Evidence) -> Bool {
 spec fn blames_fairly(board: Board, known: Evidence) -> Bool {
   every _, ticket in board.tickets {
     if ticket.cause.repaired_at is none {
-      (every caller in ticket.group.callers { known.supports(ticket.cause.device, caller) })
-        and every branch in ticket.group.branches { known.supports(ticket.cause.device, branch) }
+      every place: Id {
+        if ticket.group.callers.has(place) or ticket.group.branches.has(place) {
+          known.supports(ticket.cause.device, place)
+            and not known.refutes(ticket.cause.device, place)
+        }
+      }
     }
   }
 }

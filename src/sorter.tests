@@ -72,11 +72,8 @@ fn Watcher.audit(edit self, tickets: [Summary]) {
   for ticket in tickets {
     device = spot(ticket.device)
     for name in ticket.caller_ids else [] {
-      // A caller who has been waiting since a repair is known to be out as of that repair.
-      repaired = @repairs.filter(((place, _)) => place.is_above(spot(name))).map(((_, at)) => at)
-      out_as_of = max(@calls[spot(name)], repaired.max() else Int.min_value())
       expect device.is_above(spot(name))
-      expect ticket.status is :checking or not @has_power(device, out_as_of + 1)
+      expect ticket.status is :checking or not @has_power(device, @calls[spot(name)] + 1)
     }
   }
 
