@@ -45,6 +45,8 @@
   starts afresh with their next call.
 - A caller waits for the first repair that accounts for their call, so power on their branch lets
   them go even if the branch has been repaired again since.
+- A repair doesn't renew a call. A branch that stays dark is taken to have been out since before
+  the repair, and for as long as any caller who still waits for it.
 - A branch with only one customer is dark when that customer says so.
 - A branch is checked for its latest repair only, and is checked even if a ticket is open above it.
   Of two repairs at the same instant, the higher one counts.

@@ -85,8 +85,8 @@ reading the state back after a restart. The program isn't proved free of panics.
   branch. An `unheard` notice names them. For someone who called once, and whose own wire was never
   repaired, that's also enough. When other callers have to answer for themselves is only tested.
 - **Blame.** The device that's blamed for a call feeds that caller, and no report of power below it
-  is fresher than their latest call. The exception is a call that a repair accounts for: it goes
-  with its branch. If that's blamed on a device, no such report is fresher than the branch's repair.
+  is fresher than their latest call, even after a repair. A device that's blamed for a dark branch
+  has no report of power below it from the time of that branch's repair or later.
 - **Counting.** Every outstanding caller is in exactly one ticket, and each customer adds to the
   `customers` of at most one. Which ticket counts a customer who hasn't called is only tested.
 - **Silence.** After a repair, every branch below it is in a ticket until power is reported at or

@@ -268,25 +268,25 @@ pub fn Evidence.leads(self, fault_weight: FaultWeight) -> List<Lead?> {
     }
   }
 
-  size = @power.grid.size()
-  blamed = blame.blame(@power, List.filled_by(size, place => @dark_since(place)), fault_weight)
-  List.filled_by(size, place => {
+  blamed = blame.blame(@power, @outage_starts(), fault_weight)
+  List.filled_by(@power.grid.size(), place => {
     state = @calls.get(place)?.state
     is_caller = state is some(:unexplained | :waiting(_))
     is_branch = @doubts.has(place)
     if not is_caller and not is_branch { return none }
-    source = if not is_branch and state is some(:waiting(branch)) { branch } else { place }
-    Lead { cause: @cause_at(source, blamed), is_caller, is_branch }
+    Lead { cause: @cause_at(@source_of(place), blamed), is_caller, is_branch }
   })
 }
 
-// The device has had power since the place's latest call, or since the repair that it hasn't
-// confirmed.
+// The device has had power since the place's latest call, or since the last moment before the
+// repair that left it dark.
 pub spec fn Evidence.refutes(self, device: Int, place: Id) -> Bool {
+  call = @calls.get(place)
+  doubt = @doubts.get(place)
   any report in @power.reports {
-    @power.grid.feeds(device, report.place)
-      and (@calls.get(place) is some(call) and call.state is not :let_go and report.at > call.latest
-        or @doubts.get(place) is some(doubt) and doubt.is_dark() and report.at >= doubt.repair.at)
+    is_after_call = call is some(made) and made.state is not :let_go and report.at > made.latest
+    is_since_repair = doubt is some(left) and left.is_dark() and report.at > left.repair.at - 1us
+    @power.grid.feeds(device, report.place) and (is_after_call or is_since_repair)
   }
 }
 
@@ -313,10 +313,42 @@ spec fn Evidence.is_explained_by(self, device: Int, place: Id) -> Bool {
     })
 }
 
+// Returns the branch that a caller waits for, or else the place itself.
+fn Evidence.source_of(self, place: Id) -> Id {
+  if @doubts.has(place) { return place }
+  if @calls.get(place)?.state is some(:waiting(branch)) { branch } else { place }
+}
+
+// Returns since when each place seems to have been without power. A repair doesn't renew a call, so
+// a dark branch has been out for as long as any caller who waits for it.
+fn Evidence.outage_starts(self) -> List<Moment?> {
+  claim result.size == @power.grid.size()
+  claim every place, start in result {
+    if @dark_since(place) is some(since) { start is some(at) and at <= since }
+  }
+
+  claim every caller, call in @calls {
+    if call.state is not :let_go and result.get(@source_of(caller)) is some(some(start)) {
+      start <= call.latest
+    }
+  }
+
+  var starts = List.filled_by(@power.grid.size(), place => @dark_since(place))
+  for caller, call in @calls {
+    if call.state is :let_go { continue }
+    source = @source_of(caller)
+    if starts[source] is some(since) { starts[source] = min(since, call.latest) }
+  }
+
+  starts
+}
+
 fn Evidence.dark_since(self, place: Id) -> Moment? {
   called = @unexplained_call(place)
   if @doubts.get(place) is some(doubt) and doubt.is_dark() {
-    return min(doubt.repair.at, called else doubt.repair.at)
+    // It was out before the repair, so power from the very instant of the repair is fresher.
+    before_repair = doubt.repair.at - 1us
+    return min(before_repair, called else before_repair)
   }
 
   called

@@ -211,6 +211,8 @@ test "a silent branch whose caller was out before the line failed stays a separa
   known.repair("T1", 20)
   for name in ["dan", "jun"] { known.off(name, 30) }
   known.run_out_of_checks()
+  expect known.summary() == "T1:F1 ana:F1 dan:F1 jun:jun"
+  known.on("eva", 15)
   expect known.summary() == "T1:T1 ana:T1 dan:L1 jun:L1"
 }
 

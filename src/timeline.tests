@@ -94,17 +94,28 @@ fn Timeline.end_minute(edit self) {
   }
 }
 
+// The moments at which the place is taken to have been without power.
+fn Timeline.times_out(self, place: Spot) -> List<Moment> {
+  var times = List<Moment>()
+  if @unexplained(place) is some(at) { times.push(minute(at)) }
+  if @in_doubt.get(place) is some(branch) and branch.is_dark {
+    times.push(minute(branch.at) - 1s)
+    for house, caller in @callers {
+      awaited = if @in_doubt.has(house) { house } else { caller.waits_for else house }
+      if awaited == place and not caller.is_let_go { times.push(minute(caller.latest)) }
+    }
+  }
+
+  times
+}
+
 fn Timeline.leads(self) -> List<Lead?> {
   var seen = Power.new(grid), dark_since = List<Moment?>.filled(grid.size(), none)
   for report in @power {
     seen.record(Report { place: report.place.index(), at: minute(report.at) })
   }
 
-  for place in Spot.all {
-    doubted: Int? = if @in_doubt.get(place) is some(it) and it.is_dark { it.at } else { none }
-    since = [doubted, @unexplained(place)].filter_map(time => time).min()
-    dark_since[place.index()] = since.map(time => minute(time))
-  }
+  for place in Spot.all { dark_since[place.index()] = @times_out(place).min() }
 
   blamed = blame.blame(seen, dark_since, fault_weight)
   var leads = List<Lead?>.filled(grid.size(), none)
