@@ -4,7 +4,7 @@ import bytes { Bytes }
 import random
 import ./groups { Group }
 import ./notices { Notice, Summary }
-import ./samples { House, Spot, assign, event, minute, spot, village }
+import ./samples { House, Spot, assign, event, id, minute, spot, village }
 import ./timeline { Message }
 
 type Delay = u8 where it <= 6  // How many minutes ago a message was sent.
@@ -198,8 +198,7 @@ test "on any network, the same reports in another order leave the same tickets" 
   }
 }
 
-fn new_desk() -> Sorter {
-  sampling = Sampling { size: 2, rounds: 3, patience: 1m }
+fn new_desk(sampling: Sampling = Sampling { size: 2, rounds: 3, patience: 1m }) -> Sorter {
   Sorter.new(village(), Policy { fault_weight: 40, sampling, pace: 1s }, Snapshot {})
 }
 
@@ -218,4 +217,65 @@ test "a damaged line is refused or read, and never a panic" (position: u8, new_b
   if new_byte is some(byte) { line[index] = byte } else { line.truncate(index) }
   is_read = desk.read_line(line, 1, minute(2))
   expect desk.outbox.text().contains("refused") == not is_read
+}
+
+// Takes reports such as "off ana 1, repaired T1 2".
+fn Sorter.tell(edit self, reports: Str) {
+  for report in reports.split(',') {
+    [kind, name, at] = report.words().list() else panic("a report has three words")
+    sent = minute(at.to_int() else panic("it ends with a minute"))
+    expect @read_line(event(kind, name, sent), 1, sent)
+  }
+}
+
+// Prints the notices, and returns who was asked.
+fn Sorter.print(edit self, uptime: Duration) -> List<Text> {
+  var asked = List<Text>()
+  for notice in @outbox.waiting {
+    if notice is :check(question) { asked.push(question.customer) }
+  }
+
+  @mark_delivered(@outbox.waiting.size, uptime)
+  asked
+}
+
+// Works and prints at each of these times, and lists who was asked.
+fn Sorter.work(edit self, uptimes: [Duration]) -> Text {
+  var asked = List<Text>()
+  for uptime in uptimes {
+    @check_branches(uptime)
+    asked.append(@print(uptime))
+  }
+
+  asked.join(" ")
+}
+
+fn Sorter.blames(self, device: Str) -> Bool { @board.tickets.has(Cause { device: id(device) }) }
+
+test "a branch is checked even if all its customers have tickets from before its repair" {
+  var desk = new_desk()
+  desk.tell(each("off jun 10, repaired jun 20, off jun 21", "off jun 10, live T4 11"))
+  desk.tell("repaired T4 30")
+  expect desk.work([1m, 2m, 3m]) == "jun jun jun" and not desk.blames("T4")
+  expect desk.work([4m]) == "" and desk.blames("T4")
+}
+
+const one_question = Sampling { size: 1, rounds: 1, patience: 1m }
+
+test "a round that was answered isn't a silent one" {
+  var desk = new_desk(one_question)
+  desk.tell("repaired T1 30")
+  expect desk.work([1s]) == "ana"
+  desk.tell("off ana 31")
+  expect desk.work([2s, 61s]) == "ben" and not desk.blames("T1")
+  expect desk.work([62s]) == "" and desk.blames("T1")
+}
+
+test "the wait for an answer begins when the check is printed" {
+  var desk = new_desk(one_question)
+  desk.tell("repaired T1 30")
+  for uptime in [1s, 10m] { desk.check_branches(uptime) }
+  expect desk.print(20m) == ["ana"]
+  expect desk.work([20m + 59s]) == "" and not desk.blames("T1")
+  expect desk.work([21m]) == "" and desk.blames("T1")
 }
