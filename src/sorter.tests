@@ -279,3 +279,65 @@ test "the wait for an answer begins when the check is printed" {
   expect desk.work([20m + 59s]) == "" and not desk.blames("T1")
   expect desk.work([21m]) == "" and desk.blames("T1")
 }
+
+// The customers' side of the checks: when each one reached them, and who has answered.
+type Phones { received: List<(Id, Duration)> = [], answered: Set<Id> = Set() }
+
+// Works once, and holds each branch that runs out of checks to what its customers have seen.
+fn Phones.watch(self, edit desk: Sorter, uptime: Duration) {
+  before = copy desk.known.doubts
+  desk.check_branches(uptime)
+  sampling = desk.policy.sampling
+  for branch, doubt in desk.known.doubts {
+    if not doubt.is_given_up or before.get(branch)?.is_given_up == true { continue }
+    overdue = @received.filter(((customer, at)) => {
+      (customer == branch or desk.known.power.grid.places[customer].parent == branch)
+        and at + sampling.patience <= uptime
+    })
+
+    expect overdue.size >= sampling.rounds
+    expect overdue.any(((customer, _)) => not @answered.has(customer))
+  }
+}
+
+// Some of those who are asked say that they're still out.
+fn Phones.receive(edit self, edit desk: Sorter, uptime: Duration, edit rng: random.Rng) {
+  for name in desk.print(uptime) {
+    customer = desk.customer(name)
+    expect not @answered.has(customer)
+    @received.push((customer, uptime))
+    if rng.below(4) == 0 {
+      @answered.add(customer)
+      desk.tell("off {name} 10")
+    }
+  }
+}
+
+test "on any network, checks end, and only those that went unanswered count as silence" (
+  seed: u64,
+) {
+  var rng = random.new(seed), phones = Phones {}, uptime = 0s
+  sampling = Sampling { size: 1 + rng.below(2), rounds: 1 + rng.below(2), patience: 1m }
+  policy = Policy { fault_weight: 2, sampling, pace: 1s }
+  var desk = Sorter.new(draw_network(edit rng), policy, Snapshot {})
+  for index in 0..30 {
+    if rng.below(3) == 0 {
+      expect desk.read_line(draw_line(edit rng), index, minute(10))
+    }
+
+    uptime += 20s * rng.below(5)
+    phones.watch(edit desk, uptime)
+    if rng.below(3) > 0 { phones.receive(edit desk, uptime, edit rng) }
+  }
+
+  // From here on it's woken only when it asks to be, as in the worker.
+  for _ in 0..100 {
+    phones.receive(edit desk, uptime, edit rng)
+    phones.watch(edit desk, uptime)
+    uptime = max(uptime, desk.next_due() else break)
+    phones.watch(edit desk, uptime)
+  }
+
+  expect desk.next_due() is none
+  expect not desk.board.tickets.any((cause, _) => cause.is_repair())
+}
