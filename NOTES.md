@@ -50,6 +50,10 @@
 - A branch with only one customer is dark when that customer says so.
 - A branch is checked for its latest repair only, and is checked even if a ticket is open above it.
   Of two repairs at the same instant, the higher one counts.
+- A round only counts if someone who was asked stays silent for the whole wait, which begins when
+  the round's last check is printed.
+- A customer who may have a fault of their own is asked about their branch only if nobody else can
+  be, and never while they're being asked about their own wire.
 - A branch that reports power gets no more checks. A later "off" from it is an ordinary call.
 - Nobody is asked, and no silence is counted, while the worker is down or its input is closed. After
   a restart, a round has its whole wait again.

@@ -41,18 +41,24 @@ pub fn Checks.review(edit self, known: Evidence, sampling: Sampling, now: Durati
   var silent = List<Id>()
   for branch, doubt in known.doubts {
     if doubt.is_dark() { continue }
-    edit survey = @surveys.get_or_insert(branch, Survey { repaired_at: doubt.repair.at })
-    survey.to_ask.retain(customer => known.unexplained_call(customer) is none)
-    if not survey.is_round_over(known, sampling, now) { continue }
-    if survey.round >= sampling.rounds {
-      silent.push(branch)
-      continue
+    repaired_at = doubt.repair.at
+    edit survey = @surveys.get_or_insert(branch, Survey { repaired_at, round: 1 })
+    survey.to_ask.retain(customer => not has_answered(known, customer, repaired_at))
+    if not survey.to_ask.is_empty() { continue }
+
+    // A round only counts if someone who was asked stays silent for the whole wait.
+    if survey.asked_this_round.any(customer => not has_answered(known, customer, repaired_at)) {
+      if now < survey.deadline(sampling) { continue }
+      if survey.round >= sampling.rounds {
+        silent.push(branch)
+        continue
+      }
+
+      survey.round += 1
     }
 
-    survey.round += 1
-    survey.to_ask = choose_sample(known, branch, survey.asked, sampling.size)
+    survey.to_ask = survey.choose_sample(known, branch, sampling.size)
     survey.asked_this_round = []
-    survey.waiting_since = now
   }
 
   for branch in silent { @surveys.swap_remove(branch) }
@@ -60,30 +66,33 @@ pub fn Checks.review(edit self, known: Evidence, sampling: Sampling, now: Durati
 }
 
 // An answer of "on" ends the whole survey, so the only answers to look for are new calls.
-fn Survey.is_round_over(self, known: Evidence, sampling: Sampling, now: Duration) -> Bool {
-  if @round == 0 { return true }
-  deadline = @deadline(sampling) else return false
-  have_all_answered = not @asked_this_round.is_empty()
-    and @asked_this_round.all(customer => known.unexplained_call(customer) is not none)
-  have_all_answered or now >= deadline
+fn has_answered(known: Evidence, customer: Id, repaired_at: Moment) -> Bool {
+  known.unexplained_call(customer) is some(called_at) and called_at >= repaired_at
 }
 
-// A round has no deadline until all its messages have gone out.
-fn Survey.deadline(self, sampling: Sampling) -> Duration? {
-  if @to_ask.is_empty() { @waiting_since + sampling.patience } else { none }
-}
+// Whether the round has sent its messages, and has no more to send.
+fn Survey.is_waiting(self) -> Bool { @to_ask.is_empty() and not @asked_this_round.is_empty() }
+
+fn Survey.deadline(self, sampling: Sampling) -> Duration { @waiting_since + sampling.patience }
 
 // Prefers those who have been asked least, and then those who called, as their phones work. It
 // leaves out anyone who has said that they're still out, or who is being asked about their own
 // wire.
-fn choose_sample(known: Evidence, branch: Id, asked: [Id], size: Count) -> List<Id> {
-  var sample = known.power.grid.customers_on(branch).filter(customer => {
-    known.unexplained_call(customer) is none
-      and (customer == branch or not known.doubts.has(customer))
+fn Survey.choose_sample(self, known: Evidence, branch: Id, size: Count) -> List<Id> {
+  candidates = known.power.grid.customers_on(branch).filter(customer => {
+    is_asked_alone =
+      customer != branch and known.doubts.get(customer) is some(own) and not own.is_dark()
+    not is_asked_alone and not has_answered(known, customer, @repaired_at)
   })
 
+  // Those who may have a fault of their own say little about the branch, so they're a last resort.
+  var sample = candidates.filter(customer => {
+    known.unexplained_call(customer) is none and not known.doubts.has(customer)
+  })
+
+  if sample.is_empty() { sample = candidates }
   sample.sort_by(
-    customer => (asked.count(other => other == customer), not known.calls.has(customer))
+    customer => (@asked.count(other => other == customer), not known.calls.has(customer))
   )
   sample.truncate(size)
   sample
@@ -105,10 +114,19 @@ pub fn Checks.send_next(edit self, now: Duration) -> Check? {
   Check { branch, customer }
 }
 
+// Begins the wait again for each round that has asked this customer.
+pub fn Checks.restart_wait(edit self, customer: Id, now: Duration) {
+  for _, edit survey in @surveys {
+    if survey.asked_this_round.has(customer) { survey.waiting_since = now }
+  }
+}
+
 pub fn Checks.has_message(self) -> Bool {
   @surveys.any((_, survey) => not survey.to_ask.is_empty())
 }
 
 pub fn Checks.next_deadline(self, sampling: Sampling) -> Duration? {
-  @surveys.filter_map((_, survey) => survey.deadline(sampling)).min()
+  @surveys
+    .filter_map((_, survey) => if survey.is_waiting() { survey.deadline(sampling) } else { none })
+    .min()
 }

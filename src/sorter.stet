@@ -244,6 +244,7 @@ pub fn Sorter.check_branches(edit self, uptime: Duration) {
   }
 
   @revise_tickets()
+  restart_waits(edit @surveys, @known.power.grid, @outbox.waiting, uptime)
   for branch in @surveys.review(@known, @policy.sampling, uptime) {
     @known.give_up(branch)
     @is_stale = true
@@ -251,6 +252,15 @@ pub fn Sorter.check_branches(edit self, uptime: Duration) {
 
   @revise_tickets()
   if @next_turn() is some(turn) and uptime >= turn { @send_check(uptime) }
+}
+
+// Nobody can answer a check before it's printed, so that time isn't silence.
+fn restart_waits(edit surveys: Checks, grid: Network, unprinted: [Notice], uptime: Duration) {
+  for notice in unprinted {
+    :check(question) = notice else continue
+    customer = grid.find(question.customer) else panic("a check names a customer")
+    surveys.restart_wait(customer, uptime)
+  }
 }
 
 // The pace counts from when a check was printed, so that none pile up behind a slow reader.
@@ -288,5 +298,6 @@ pub fn Sorter.mark_delivered(edit self, count: Size, uptime: Duration) {
     }
 
   if @outbox.waiting[..count].any(notice => notice is :check(_)) { @last_check = uptime }
+  restart_waits(edit @surveys, @known.power.grid, @outbox.waiting[..count], uptime)
   @outbox.mark_delivered(count)
 }
