@@ -262,11 +262,19 @@ test "a branch is checked even if all its customers have tickets from before its
 
 const one_question = Sampling { size: 1, rounds: 1, patience: 1m }
 
+test "a branch waits its turn while its only customer is asked about their own wire" {
+  var desk = new_desk(one_question)
+  desk.tell("repaired jun 30, repaired T4 30")
+  expect desk.work([1s, 2s]) == "jun"
+  expect desk.work([61s, 62s]) == "jun" and desk.blames("jun")
+  expect desk.work([122s]) == "" and desk.blames("T4")
+}
+
 test "a round that was answered isn't a silent one" {
   var desk = new_desk(one_question)
   desk.tell("repaired T1 30")
   expect desk.work([1s]) == "ana"
-  desk.tell("off ana 31")
+  desk.tell("off ana {each(30, 31)}")
   expect desk.work([2s, 61s]) == "ben" and not desk.blames("T1")
   expect desk.work([62s]) == "" and desk.blames("T1")
 }
@@ -327,6 +335,7 @@ test "on any network, checks end, and only those that went unanswered count as s
 
     uptime += 20s * rng.below(5)
     phones.watch(edit desk, uptime)
+    uptime += 20s * rng.below(3)
     if rng.below(3) > 0 { phones.receive(edit desk, uptime, edit rng) }
   }
 
