@@ -77,8 +77,9 @@ NOTES.md has the finer rules.
 
 ## What's proved
 Every round of the worker ends with the tickets up to date, and these then hold of all the reports
-that it has accepted. Turning lines into reports and notices into lines is only tested, and so is
-reading the state back after a restart. The program isn't proved free of panics.
+that it has accepted. A line that reaches the sorter and isn't blank is either acted on or refused
+aloud. Reading and parsing lines and turning notices into lines is only tested, and so is reading
+the state back after a restart. The program isn't proved free of panics.
 - **Calls.** A call stays on record until its caller reports power later. Until then the caller is
   in a ticket, unless they've been let go. That takes a repair above them for each of their calls,
   with no report of power below that device between the call and the repair, and then power on their
@@ -93,10 +94,11 @@ reading the state back after a restart. The program isn't proved free of panics.
   below that branch, from the time of the repair or later. A ticket closes as `restored` only if no
   outstanding call and no such branch is at or below its device.
 - **Crews.** Each step leaves a ticket with its number and its crew, or queues a `closed` notice
-  that names both, or an `assigned` notice that names the crew it had. No two open tickets share a
-  number, none is used again, and an assignment changes only its own ticket. A notice stays queued
-  until it's marked as printed, and is handed to the printer only after it's been saved. That it's
-  really printed is only tested.
+  that names both, or an `assigned` notice that names the crew it had. If a ticket moves to another
+  device, a `revised` notice names it. No two open tickets share a number, none is used again, and
+  an assignment changes only its own ticket. A notice stays queued until it's marked as printed, and
+  is handed to the printer only after a save that includes it has returned. That it really reaches
+  the disk, and is really printed, is only tested.
 - **Pace.** A check is queued only if no other is waiting to be printed, and a whole pace has passed
   since the last was marked as printed. That the worker reads its clock rightly for that is only
   tested.

@@ -103,6 +103,9 @@ pub fn Sorter.snapshot(self) -> Snapshot {
 pub fn Sorter.read_line(edit self, line: [u8], line_number: Int, now: Moment) -> Bool {
   claim result or @outbox.waiting.last() is some(:refused(refusal)) and refusal.line == line_number
 
+  // No line is dropped quietly.
+  claim if result and not line.trim().is_empty() { Sorter.apply returned _ }
+
   if line.trim().is_empty() { return true }
   @apply(events.parse(line), now) catch refusal {
     @outbox.waiting.push(:refused(RefusedLine { line: line_number, reason: refusal.reason }))
@@ -184,6 +187,15 @@ pub fn Sorter.revise_tickets(edit self) {
     tickets.lives_on(before, @board.tickets) or is_announced_closed(before, @outbox.waiting)
   }
 
+  // A crew isn't left at a device that its ticket has moved away from.
+  claim every _, before in old @board.tickets {
+    every _, after in @board.tickets {
+      if tickets.has_moved(before, after) {
+        is_announced_moved(@known.power.grid, after, @outbox.waiting[(old @outbox.waiting).size..])
+      }
+    }
+  }
+
   // Nobody is let go without a notice that names them.
   claim every customer, call in @known.calls {
     if call.state is :let_go and (old @known.calls).get(customer)?.state is not some(:let_go) {
@@ -222,6 +234,13 @@ spec fn is_announced_unheard(grid: Network, customer: Id, waiting: [Notice]) -> 
 spec fn is_announced_closed(ticket: Ticket, waiting: [Notice]) -> Bool {
   any notice in waiting {
     notice is :closed(ending) and ending.ticket == ticket.number and ending.crew == ticket.crew
+  }
+}
+
+spec fn is_announced_moved(grid: Network, ticket: Ticket, waiting: [Notice]) -> Bool {
+  place = grid.places.get(ticket.cause.device) else return false
+  any notice in waiting {
+    notice is :revised(summary) and summary.ticket == ticket.number and summary.device == place.name
   }
 }
 

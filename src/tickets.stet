@@ -73,6 +73,9 @@ pub fn Board.revise(edit self, grid: Network, leads: [Lead?]) -> Changes {
     lives_on(before, @tickets) or any closure in result.closed { closure.ticket == before }
   }
 
+  // A ticket that moves to another device is announced as revised.
+  claim every _, before in old @tickets { lists_move(result.revised, before, @tickets) }
+
   // A new ticket is announced, has no crew, and has a number that no ticket has had.
   claim every ticket in result.opened { ticket.number > old @last_number and ticket.crew is none }
   claim every _, ticket in @tickets { lives_on(ticket, old @tickets) or result.opened.has(ticket) }
@@ -101,6 +104,16 @@ pub fn Board.revise(edit self, grid: Network, leads: [Lead?]) -> Changes {
 pub spec fn lives_on(before: Ticket, tickets: Map<Cause, Ticket>) -> Bool {
   any _, ticket in tickets {
     ticket.number == before.number and ticket.crew == before.crew
+  }
+}
+
+pub spec fn has_moved(before: Ticket, after: Ticket) -> Bool {
+  before.number == after.number and before.cause.device != after.cause.device
+}
+
+spec fn lists_move(revised: [Revision], before: Ticket, tickets: Map<Cause, Ticket>) -> Bool {
+  every _, after in tickets {
+    if has_moved(before, after) { revised.has(Revision { before, after }) }
   }
 }
 
@@ -133,6 +146,7 @@ fn hand_over(tickets: [Ticket], heirs: Map<Number, Cause>, wanted: Map<Cause, Gr
   }
 
   claim every before in tickets { lives_on(before, result.kept) or result.ended.has(before) }
+  claim every before in tickets { lists_move(result.revised, before, result.kept) }
   claim follows(result.kept, wanted)
 
   var done = Handover {}
