@@ -264,8 +264,12 @@ pub fn Sorter.check_branches(edit self, uptime: Duration) {
 
   @revise_tickets()
   restart_waits(edit @surveys, @known.power.grid, @outbox.waiting, uptime)
-  for branch in @surveys.review(@known, @policy.sampling, uptime) {
-    @known.give_up(branch)
+
+  // Giving up on a customer's wire frees them to be asked about their branch.
+  loop {
+    silent = @surveys.review(@known, @policy.sampling, uptime)
+    if silent.is_empty() { break }
+    for branch in silent { @known.give_up(branch) }
     @is_stale = true
   }
 

@@ -266,8 +266,8 @@ test "a branch waits its turn while its only customer is asked about their own w
   var desk = new_desk(one_question)
   desk.tell("repaired jun 30, repaired T4 30")
   expect desk.work([1s, 2s]) == "jun"
-  expect desk.work([61s, 62s]) == "jun" and desk.blames("jun")
-  expect desk.work([122s]) == "" and desk.blames("T4")
+  expect desk.work([61s]) == "jun" and desk.blames("jun")
+  expect desk.work([121s]) == "" and desk.blames("T4")
 }
 
 test "a round that was answered isn't a silent one" {
@@ -339,11 +339,10 @@ test "on any network, checks end, and only those that went unanswered count as s
     if rng.below(3) > 0 { phones.receive(edit desk, uptime, edit rng) }
   }
 
-  // From here on it's woken only when it asks to be, as in the worker.
+  // From here on it's woken only by the printer, or when it asks to be, as in the worker.
   for _ in 0..100 {
+    if desk.outbox.waiting.is_empty() { uptime = max(uptime, desk.next_due() else break) }
     phones.receive(edit desk, uptime, edit rng)
-    phones.watch(edit desk, uptime)
-    uptime = max(uptime, desk.next_due() else break)
     phones.watch(edit desk, uptime)
   }
 
