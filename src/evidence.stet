@@ -328,14 +328,14 @@ fn Evidence.outage_starts(self) -> List<Moment?> {
   }
 
   claim every caller, call in @calls {
-    if call.state is not :let_go and result.get(@source_of(caller)) is some(some(start)) {
+    if call.state is :waiting(_) and result.get(@source_of(caller)) is some(some(start)) {
       start <= call.latest
     }
   }
 
   var starts = List.filled_by(@power.grid.size(), place => @dark_since(place))
   for caller, call in @calls {
-    if call.state is :let_go { continue }
+    if call.state is not :waiting(_) { continue }
     source = @source_of(caller)
     if starts[source] is some(since) { starts[source] = min(since, call.latest) }
   }
