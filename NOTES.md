@@ -5,15 +5,31 @@
    customers on each branch", and also says that silence never counts as restored power. Here a
    branch needs one real report of power since the repair. Its other callers then leave the ticket,
    but they're never recorded as having power, and a notice names them so that someone can follow
-   up. The stricter reading would leave a ticket open for every caller with a flat phone.
+   up. That can close a crew's ticket for one house's wire as `restored`, after a later repair above
+   it. The stricter reading would leave a ticket open for every caller with a flat phone.
 2. **"Fresher" than what?** Here, fresher than any one of the calls that the blame rests on, by when
    the messages were sent and not by when they arrived. A report from the same instant isn't fresher.
+   A dark branch with no caller is dated by its repair, so two silent ones can point to a device
+   that last reported power before their repairs. The stricter reading would need a call for that.
 3. **May the network change during a storm?** Here it may not: a state folder is refused with any
    other network, even the same rows with siblings in another order. So a customer who is missing
    from the file has their calls refused until the next folder.
 4. **What's "likeliest" when one fault hides an earlier one?** Here a silent customer counts against
    the earlier fault, even though the later one has since left them dark anyway. Otherwise a line's
    failure would merge the earlier tickets below it, with no new evidence about them.
+5. **What if a repair is dated a little late?** Here its time is taken as exact. If power was
+   reported below the device a minute before it, it accounts for no earlier call, and each branch
+   with two such calls gets a ticket without being checked. The alternative is to allow some slack,
+   which could mistake an older fault for the one that was repaired.
+6. **What if a repaired device works, and fails again before its branches have answered?** Here
+   those branches are taken never to have had power, so their new calls make smaller tickets. The
+   alternative is to blame the device again, which would also happen when they're hidden faults.
+7. **Should stopping wait for a backlog?** Here a signal allows 10 s, and then acts as a crash. At
+   100,000 callers, each `assign` or `list` that follows a report takes about 35 ms, so a burst of
+   300 outlasts that, and has to be sent again. The alternative is a stop with no time limit.
+8. **Should a restart begin with an empty line?** A crash can cut the last notice short, and in the
+   same pipe or file the next run's first notice is then joined to it. Here the reader has to part
+   them, since an empty line would trip a reader that expects JSON on every line.
 
 ## Rules that must always hold
 1. A device is never blamed while a fresher report shows power below it.

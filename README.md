@@ -51,7 +51,8 @@ numbers and which branches have run out of checks can differ.
 
 ### Output
 Each line is a JSON object, numbered by `seq`. After a crash the last few may come again, with the
-same numbers, so skip those that you've seen.
+same numbers, so skip those that you've seen. A crash can also cut the last line short, so drop an
+unfinished line before you read the next run's output.
 
 | `type` | Meaning |
 |-|-|
@@ -62,8 +63,9 @@ same numbers, so skip those that you've seen.
 | `listed` | The answer to `list`. |
 | `refused` | That line of input was ignored, and why. |
 
-It stops at the end of its input or at a signal, once it has dealt with what it has read. It exits
-with 1 if it refused a line, 2 if it couldn't start, and 3 if reading, saving or printing failed.
+It stops at the end of its input or at a signal, once it has dealt with what it has read. A signal
+allows 10 s for that, and then acts as a crash. It exits with 1 if it refused a line, 2 if it
+couldn't start, and 3 if reading, saving or printing failed.
 
 ### How it decides
 - Two calls point to the device that they share, unless so many others below it are silent that
@@ -112,6 +114,8 @@ A saved state is checked as it's read, for its digest, its network and its ticke
 - That the blamed devices are the likeliest, against a search of every choice on a small network,
   with random times and reports of power. NOTES.md says how it weighs a fault that's hidden behind
   another.
+- That a branch is only taken for silent after printed checks have gone unanswered for a whole wait,
+  and that its checks do end (src/sorter.tests).
 - Which ticket keeps its number, whom to ask and when, the rest of what the notices say, and the two
   formats.
 - The rules from end to end, on random storms (src/sorter.tests), and kills, power cuts and disk
