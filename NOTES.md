@@ -1,44 +1,22 @@
 # Notes
 
 ## Open questions about the spec
-1. **Does a neighbor's answer speak for a caller who stays silent?** The spec checks "a sample of
-   customers on each branch", and also says that silence never counts as restored power. Here a
-   branch needs one real report of power since the repair. Its other callers then leave the ticket,
-   but they're never recorded as having power, and a notice names them so that someone can follow
-   up. That can close a crew's ticket for one house's wire as `restored`, after a later repair above
-   it. The stricter reading would leave a ticket open for every caller with a flat phone.
-2. **"Fresher" than what?** Here, fresher than any one of the calls that the blame rests on, by when
-   the messages were sent and not by when they arrived. A report from the same instant isn't fresher.
-   A dark branch with no caller is dated by its repair, so two silent ones can point to a device
-   that last reported power before their repairs. The stricter reading would need a call for that.
-3. **May the network change during a storm?** Here it may not: a state folder is refused with any
-   other network, even the same rows with siblings in another order. So a customer who is missing
-   from the file has their calls refused until the next folder.
-4. **What's "likeliest" when one fault hides an earlier one?** Here a silent customer counts against
-   the earlier fault, even though the later one has since left them dark anyway. Otherwise a line's
-   failure would merge the earlier tickets below it, with no new evidence about them.
-5. **What if a repair is dated a little late?** Here its time is taken as exact. If power was
-   reported below the device a minute before it, it accounts for no earlier call, and each branch
-   with two such calls gets a ticket without being checked. The alternative is to allow some slack,
-   which could mistake an older fault for the one that was repaired.
-6. **What if a repaired device works, and fails again before its branches have answered?** Here
-   those branches are taken never to have had power, so their new calls make smaller tickets. The
-   alternative is to blame the device again, which would also happen when they're hidden faults.
-7. **Should stopping wait for a backlog?** Here a signal allows 10 s, and then acts as a crash. At
-   100,000 callers, each `assign` or `list` that follows a report takes about 35 ms, so a burst of
-   300 outlasts that, and has to be sent again. The alternative is a stop with no time limit.
-8. **Should a restart begin with an empty line?** A crash can cut the last notice short, and in the
-   same pipe or file the next run's first notice is then joined to it. Here the reader has to part
-   them, since an empty line would trip a reader that expects JSON on every line.
+1. **Does power in a repair's last 15 minutes show that the device "still worked" at a first call?**
+   Say ana calls at 06:00 and 09:25, dan on another branch says `on` at 09:20, and F1 is repaired at
+   09:30. Here it doesn't: the repair accounts for both her calls, so a neighbor can answer for her.
+   The stricter reading would check her alone, as she called again after the fuse had power.
 
 ## Rules that must always hold
-1. A device is never blamed while a fresher report shows power below it.
+1. A device is never blamed while a fresher report shows power below it, even one from the 15
+   minutes before a repair.
 2. Each customer counts in at most one open ticket.
 3. Silence never counts as restored power.
 4. A ticket with a crew assigned never vanishes without notice, even if the worker is killed.
 5. No outage call is lost: it's in an open ticket until there's word of power from the caller, or from
    their branch after a repair, or else it's refused aloud.
 6. Check messages never go out faster than the pace that was set.
+7. A caller who has to answer for themselves is never let go on anyone else's word.
+8. The same reports leave the same devices and callers in tickets, in whatever order they arrive.
 
 ## Other rules
 - A customer's latest call is the one that counts. If they say both at the same instant, they're out.
@@ -46,23 +24,40 @@
   order in which they arrived. So a late report can bring back a caller whom an `unheard` notice has
   named, or put a branch that was taken for dark back to being checked. Only running out of checks
   depends on when things arrived, and it stands until the branch reports power or is repaired again.
+- A report is fresher if it was sent later than any one of the calls that the blame rests on. One
+  from the same instant isn't. A dark branch with no caller is dated by its repair, so two silent
+  ones can point to a device that last reported power before their repairs.
 - A report dated more than a minute ahead of the worker's clock is refused.
 - Where two stories are equally likely, the lower devices are blamed. Kinds of device weigh the same.
 - A fault that began while a device above it still worked keeps its own ticket if that device fails.
+  A silent customer counts against the earlier fault, even if the later one has left them dark.
 - A ticket stays on its device if it can, and otherwise follows most of its callers. When several
   move to one device, the earliest with a crew goes on, or else the earliest. The others close.
 - A ticket that's `checking` blames nothing. If its own device turns out to be dark, it goes back to
   `out` with its crew, unless another ticket got there first. Smaller faults get new tickets.
-- A repair accounts for the calls sent before it, back to the last report of power below the device.
-  That includes calls that arrive later. So a repair dated after the first answers accounts for none.
+- A repair accounts for the calls sent before it, back to the last report of power below the device
+  that's more than 15 minutes before the repair. That includes calls that arrive later.
+- A report within those 15 minutes ends its sender's earlier call and clears the devices above it,
+  but confirms no branch for that repair and lets nobody go.
 - Power at the very instant of a repair confirms it, and a call at that instant is a new one.
-- No neighbor answers for a caller whose own wire was repaired, or who first called while the device
-  still worked and again later. They're checked as a branch of their own. A caller who was let go
-  starts afresh with their next call.
+- Power on a branch, from the time of a repair or later, lets go the callers who wait for it. They're
+  named in an `unheard` notice, aren't recorded as having power, and start afresh if they call again.
+- A caller answers for themselves instead, and is checked as a branch of their own, if:
+  - their own wire was repaired; or
+  - they first called while the device still worked, so that its repair doesn't account for that
+    call, and again later; or
+  - anyone, even they, reported power at or below their branch within 15 minutes of a call of theirs,
+    before or after it, and earlier than the first repair that accounts for that call. Exactly 15
+    minutes is within. Any call counts since they last reported power or were let go, so they're
+    checked afresh if they call again and another repair accounts for that.
 - A caller waits for the first repair that accounts for their call, so power on their branch lets
   them go even if the branch has been repaired again since.
 - A repair doesn't renew a call. A branch that stays dark is taken to have been out since before
   the repair, and for as long as any caller who still waits for it.
+- A waiting caller whose branch has reported power since their latest call doesn't date it. While
+  it's taken for dark they have an `out` ticket for their own wire, and they're let go like any other.
+- If a repaired device works and fails again before its branches have answered, they're taken never
+  to have had power, so their new calls make smaller tickets.
 - A branch with only one customer is dark when that customer says so.
 - A branch is checked for its latest repair only, and is checked even if a ticket is open above it.
   Of two repairs at the same instant, the higher one counts.
@@ -75,3 +70,8 @@
   a restart, a round has its whole wait again.
 - Reports that arrive together are sorted together, so the notices on the way, and the ticket
   numbers, depend on how the input was timed.
+- The network may not change during a storm. A state folder is refused with any other, even the same
+  rows with siblings in another order, so a missing customer's calls are refused until the next one.
+- A signal allows 10 s and then acts as a crash, even with a backlog, which has to be sent again.
+- A restart doesn't begin with an empty line. If a crash cut the last notice short, the reader has to
+  part it from the next run's first.
