@@ -415,3 +415,113 @@ test "it carries on from a state in the first format, and finds the call that wa
     expect listed.count(`"ticket"`) == 2
   })
 }
+
+fn time_of_day(hours: Int, minutes: Int) -> Moment { minute(60 * hours + minutes) }
+
+fn expect_notices(input: [Text], notices: [Str]) {
+  with_tool(() => {
+    result = run_command(command, input: input.join(""))
+    expect result.exit_code == 0 and result.stderr == ""
+    expect result.stdout.lines() == notices
+  })
+}
+
+test "a repair dated a minute after the fuse was found live accounts for its calls" with scenarios {
+  input = [
+    event("off", "ana", time_of_day(6, 0)) + assign(1, "Alpha"),
+    event("off", "dan", time_of_day(6, 2)) + list,
+    event("live", "F1", time_of_day(9, 29)) + list,
+    event("repaired", "F1", time_of_day(9, 30)) + list,
+    event("on", "ana", time_of_day(9, 33)) + list,
+    event("on", "eva", time_of_day(9, 34)),
+  ]
+
+  expect_notices(input, [
+    `{"type":"opened","seq":1,"ticket":1,"device":"ana","kind":"customer","status":"out","callers":1,"customers":1}`,
+    `{"type":"assigned","seq":2,"ticket":1,"device":"ana","kind":"customer","status":"out","callers":1,"customers":1,"crew":"Alpha"}`,
+    `{"type":"revised","seq":3,"ticket":1,"device":"F1","kind":"fuse","status":"out","callers":2,"customers":6,"crew":"Alpha","previous_device":"ana"}`,
+    `{"type":"listed","seq":4,"tickets":[{"ticket":1,"device":"F1","kind":"fuse","status":"out","callers":2,"customers":6,"crew":"Alpha","caller_ids":["ana","dan"]}]}`,
+    `{"type":"opened","seq":5,"ticket":2,"device":"dan","kind":"customer","status":"out","callers":1,"customers":1}`,
+    `{"type":"revised","seq":6,"ticket":1,"device":"ana","kind":"customer","status":"out","callers":1,"customers":1,"crew":"Alpha","previous_device":"F1"}`,
+    `{"type":"listed","seq":7,"tickets":[{"ticket":1,"device":"ana","kind":"customer","status":"out","callers":1,"customers":1,"crew":"Alpha","caller_ids":["ana"]},{"ticket":2,"device":"dan","kind":"customer","status":"out","callers":1,"customers":1,"caller_ids":["dan"]}]}`,
+    `{"type":"revised","seq":8,"ticket":1,"device":"F1","kind":"fuse","status":"checking","callers":2,"customers":6,"unconfirmed_branches":2,"crew":"Alpha","previous_device":"ana"}`,
+    `{"type":"closed","seq":9,"ticket":2,"device":"dan","outcome":"merged","see":[1]}`,
+    `{"type":"listed","seq":10,"tickets":[{"ticket":1,"device":"F1","kind":"fuse","status":"checking","callers":2,"customers":6,"unconfirmed_branches":2,"crew":"Alpha","caller_ids":["ana","dan"]}]}`,
+    `{"type":"revised","seq":11,"ticket":1,"device":"F1","kind":"fuse","status":"checking","callers":1,"customers":3,"unconfirmed_branches":1,"crew":"Alpha"}`,
+    `{"type":"listed","seq":12,"tickets":[{"ticket":1,"device":"F1","kind":"fuse","status":"checking","callers":1,"customers":3,"unconfirmed_branches":1,"crew":"Alpha","caller_ids":["dan"]}]}`,
+    `{"type":"unheard","seq":13,"branch":"T2","customers":["dan"]}`,
+    `{"type":"closed","seq":14,"ticket":1,"device":"F1","crew":"Alpha","outcome":"restored","see":[]}`,
+  ])
+}
+
+test "a repair may be dated 15 minutes after a report of power, and no more" with scenarios {
+  input = [
+    event("off", "ana", time_of_day(6, 0)) + assign(1, "Alpha"),
+    event("off", "dan", time_of_day(6, 2)) + list,
+    event("repaired", "F1", time_of_day(9, 30)) + list,
+    event("live", "F1", time_of_day(9, 15)) + list,
+    event("live", "F1", time_of_day(9, 14) + 59s) + list,
+  ]
+
+  expect_notices(input, [
+    `{"type":"opened","seq":1,"ticket":1,"device":"ana","kind":"customer","status":"out","callers":1,"customers":1}`,
+    `{"type":"assigned","seq":2,"ticket":1,"device":"ana","kind":"customer","status":"out","callers":1,"customers":1,"crew":"Alpha"}`,
+    `{"type":"revised","seq":3,"ticket":1,"device":"F1","kind":"fuse","status":"out","callers":2,"customers":6,"crew":"Alpha","previous_device":"ana"}`,
+    `{"type":"listed","seq":4,"tickets":[{"ticket":1,"device":"F1","kind":"fuse","status":"out","callers":2,"customers":6,"crew":"Alpha","caller_ids":["ana","dan"]}]}`,
+    `{"type":"revised","seq":5,"ticket":1,"device":"F1","kind":"fuse","status":"checking","callers":2,"customers":6,"unconfirmed_branches":2,"crew":"Alpha"}`,
+    `{"type":"listed","seq":6,"tickets":[{"ticket":1,"device":"F1","kind":"fuse","status":"checking","callers":2,"customers":6,"unconfirmed_branches":2,"crew":"Alpha","caller_ids":["ana","dan"]}]}`,
+    `{"type":"listed","seq":7,"tickets":[{"ticket":1,"device":"F1","kind":"fuse","status":"checking","callers":2,"customers":6,"unconfirmed_branches":2,"crew":"Alpha","caller_ids":["ana","dan"]}]}`,
+    `{"type":"opened","seq":8,"ticket":2,"device":"ana","kind":"customer","status":"out","callers":1,"customers":1}`,
+    `{"type":"opened","seq":9,"ticket":3,"device":"dan","kind":"customer","status":"out","callers":1,"customers":1}`,
+    `{"type":"revised","seq":10,"ticket":1,"device":"F1","kind":"fuse","status":"checking","callers":0,"customers":4,"unconfirmed_branches":2,"crew":"Alpha"}`,
+    `{"type":"listed","seq":11,"tickets":[{"ticket":1,"device":"F1","kind":"fuse","status":"checking","callers":0,"customers":4,"unconfirmed_branches":2,"crew":"Alpha","caller_ids":[]},{"ticket":2,"device":"ana","kind":"customer","status":"out","callers":1,"customers":1,"caller_ids":["ana"]},{"ticket":3,"device":"dan","kind":"customer","status":"out","callers":1,"customers":1,"caller_ids":["dan"]}]}`,
+  ])
+}
+
+test "power just before a repair ends its sender's call, and lets nobody else go" with scenarios {
+  input = [
+    event("off", "ana", time_of_day(6, 0)) + assign(1, "Alpha"),
+    event("off", "ben", time_of_day(6, 1)) + list,
+    event("repaired", "T1", time_of_day(9, 30)) + list,
+    event("on", "ana", time_of_day(9, 28)) + list,
+    event("on", "cora", time_of_day(9, 35)),
+  ]
+
+  expect_notices(input, [
+    `{"type":"opened","seq":1,"ticket":1,"device":"ana","kind":"customer","status":"out","callers":1,"customers":1}`,
+    `{"type":"assigned","seq":2,"ticket":1,"device":"ana","kind":"customer","status":"out","callers":1,"customers":1,"crew":"Alpha"}`,
+    `{"type":"revised","seq":3,"ticket":1,"device":"T1","kind":"transformer","status":"out","callers":2,"customers":3,"crew":"Alpha","previous_device":"ana"}`,
+    `{"type":"listed","seq":4,"tickets":[{"ticket":1,"device":"T1","kind":"transformer","status":"out","callers":2,"customers":3,"crew":"Alpha","caller_ids":["ana","ben"]}]}`,
+    `{"type":"revised","seq":5,"ticket":1,"device":"T1","kind":"transformer","status":"checking","callers":2,"customers":3,"unconfirmed_branches":1,"crew":"Alpha"}`,
+    `{"type":"listed","seq":6,"tickets":[{"ticket":1,"device":"T1","kind":"transformer","status":"checking","callers":2,"customers":3,"unconfirmed_branches":1,"crew":"Alpha","caller_ids":["ana","ben"]}]}`,
+    `{"type":"revised","seq":7,"ticket":1,"device":"T1","kind":"transformer","status":"checking","callers":1,"customers":3,"unconfirmed_branches":1,"crew":"Alpha"}`,
+    `{"type":"listed","seq":8,"tickets":[{"ticket":1,"device":"T1","kind":"transformer","status":"checking","callers":1,"customers":3,"unconfirmed_branches":1,"crew":"Alpha","caller_ids":["ben"]}]}`,
+    `{"type":"unheard","seq":9,"branch":"T1","customers":["ben"]}`,
+    `{"type":"closed","seq":10,"ticket":1,"device":"T1","crew":"Alpha","outcome":"restored","see":[]}`,
+  ])
+}
+
+test "a dark branch isn't blamed for a caller if it has had power since their call" with scenarios {
+  input = [
+    event("off", "ben", time_of_day(6, 0)) + assign(1, "Alpha"),
+    event("repaired", "T1", time_of_day(9, 30)) + list,
+    event("live", "T1", time_of_day(9, 29)) + list,
+    event("off", "ana", time_of_day(9, 35)) + list,
+    event("off", "cora", time_of_day(9, 36)) + list,
+  ]
+
+  expect_notices(input, [
+    `{"type":"opened","seq":1,"ticket":1,"device":"ben","kind":"customer","status":"out","callers":1,"customers":1}`,
+    `{"type":"assigned","seq":2,"ticket":1,"device":"ben","kind":"customer","status":"out","callers":1,"customers":1,"crew":"Alpha"}`,
+    `{"type":"revised","seq":3,"ticket":1,"device":"T1","kind":"transformer","status":"checking","callers":1,"customers":3,"unconfirmed_branches":1,"crew":"Alpha","previous_device":"ben"}`,
+    `{"type":"listed","seq":4,"tickets":[{"ticket":1,"device":"T1","kind":"transformer","status":"checking","callers":1,"customers":3,"unconfirmed_branches":1,"crew":"Alpha","caller_ids":["ben"]}]}`,
+    `{"type":"listed","seq":5,"tickets":[{"ticket":1,"device":"T1","kind":"transformer","status":"checking","callers":1,"customers":3,"unconfirmed_branches":1,"crew":"Alpha","caller_ids":["ben"]}]}`,
+    `{"type":"opened","seq":6,"ticket":2,"device":"ana","kind":"customer","status":"out","callers":1,"customers":1}`,
+    `{"type":"revised","seq":7,"ticket":1,"device":"T1","kind":"transformer","status":"checking","callers":1,"customers":2,"unconfirmed_branches":1,"crew":"Alpha"}`,
+    `{"type":"listed","seq":8,"tickets":[{"ticket":1,"device":"T1","kind":"transformer","status":"checking","callers":1,"customers":2,"unconfirmed_branches":1,"crew":"Alpha","caller_ids":["ben"]},{"ticket":2,"device":"ana","kind":"customer","status":"out","callers":1,"customers":1,"caller_ids":["ana"]}]}`,
+    `{"type":"opened","seq":9,"ticket":3,"device":"ben","kind":"customer","status":"out","callers":1,"customers":1}`,
+    `{"type":"revised","seq":10,"ticket":1,"device":"T1","kind":"transformer","status":"out","callers":2,"customers":2,"unconfirmed_branches":1,"crew":"Alpha"}`,
+    `{"type":"closed","seq":11,"ticket":2,"device":"ana","outcome":"merged","see":[1]}`,
+    `{"type":"listed","seq":12,"tickets":[{"ticket":1,"device":"T1","kind":"transformer","status":"out","callers":2,"customers":2,"unconfirmed_branches":1,"crew":"Alpha","caller_ids":["ana","cora"]},{"ticket":3,"device":"ben","kind":"customer","status":"out","callers":1,"customers":1,"caller_ids":["ben"]}]}`,
+  ])
+}
