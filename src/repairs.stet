@@ -47,10 +47,11 @@ pub spec fn Repairs.has_rewired(self, customer: Id) -> Bool {
   any repair in @all { repair.device == customer }
 }
 
-// The device feeds the customer, and isn't known to have worked between their call and its repair.
+// The device feeds the customer, and isn't known to have worked between their call and the last 15
+// minutes before its repair.
 pub spec fn Repair.accounts_for(self, seen: Power, customer: Id, called_at: Moment) -> Bool {
   seen.grid.feeds(@device, customer) and called_at < @at and every report in seen.reports {
-    if seen.grid.feeds(@device, report.place) { not called_at < report.at < @at }
+    if seen.grid.feeds(@device, report.place) { not called_at < report.at < @at - 15m }
   }
 }
 

@@ -1,5 +1,6 @@
 // A small network and a clock, for the other tests.
 import json
+import random
 import ./network { Id, Network }
 
 //   L1 ┬ F1 ┬ T1: ana ben cora
@@ -69,6 +70,18 @@ pub type House = Spot where it.depth() == 4
 
 // That many minutes after midnight on 1 November 2026.
 pub fn minute(count: Int) -> Moment { Moment.from_seconds(1_793_491_200) + 1m * count }
+
+// How far apart a random storm's reports may be. They have to fall inside the rules' 15 minutes,
+// right on their edge, and outside them.
+pub table Tick | minutes: Int {
+  least        | 1
+  brief        | 2
+  third        | 5
+  edge         | 15
+  beyond       | 16
+}
+
+pub fn Tick.draw(edit rng: random.Rng) -> Tick { Tick.all[rng.below(Tick.all.size)] }
 
 // The input line for a customer's message or a crew's report, such as `event("off", "ana", t)`.
 pub fn event(kind: Str, name: Str, at: Moment) -> Text {

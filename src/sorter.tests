@@ -4,10 +4,10 @@ import bytes { Bytes }
 import random
 import ./groups { Group }
 import ./notices { Notice, Summary }
-import ./samples { House, Spot, assign, event, id, minute, spot, village }
+import ./samples { House, Spot, Tick, assign, event, id, minute, spot, village }
 import ./timeline { Message }
 
-type Delay = u8 where it <= 6  // How many minutes ago a message was sent.
+type Delay = u8 where it <= 6  // How many ticks ago a message was sent.
 
 type Step = off(House, Delay) | on(Spot, Delay) | repair(Spot, Delay) | assign(u8) | wait | restart
 
@@ -99,15 +99,21 @@ Saved is Bytes
 
 type SmallWeight = u8 where it <= 8
 
-test "no storm breaks a rule" (steps: List<Step>, fault_weight: SmallWeight, takes_two: Bool) {
+test "no storm breaks a rule" (
+  steps: List<Step>,
+  fault_weight: SmallWeight,
+  takes_two: Bool,
+  tick: Tick,
+) {
   sampling = Sampling { size: if takes_two { 2 } else { 1 }, rounds: 2, patience: 1m }
   policy = Policy { fault_weight, sampling, pace: 1s }
   var desk = Sorter.new(village(), policy, Snapshot {}), watcher = Watcher {}, uptime = 0s
-  for now, step in steps {
+  for index, step in steps {
+    now = index * tick.minutes
     var line = ""
     match step {
       :off(house, delay) => {
-        at = now - delay
+        at = now - delay * tick.minutes
         line = event("off", house.id(), minute(at))
         watcher.messages.push(Message { at, word: :off, place: house })
         if at > (watcher.calls.get(house) else Int.min_value()) {
@@ -116,15 +122,16 @@ test "no storm breaks a rule" (steps: List<Step>, fault_weight: SmallWeight, tak
         }
       }
       :on(place, delay) => {
-        line =
-          event(if place.depth() == 4 { "on" } else { "live" }, place.id(), minute(now - delay))
-        watcher.messages.push(Message { at: now - delay, word: :on, place })
-        watcher.power.push((place, now - delay))
+        at = now - delay * tick.minutes
+        line = event(if place.depth() == 4 { "on" } else { "live" }, place.id(), minute(at))
+        watcher.messages.push(Message { at, word: :on, place })
+        watcher.power.push((place, at))
       }
       :repair(place, delay) => {
-        line = event("repaired", place.id(), minute(now - delay))
-        watcher.messages.push(Message { at: now - delay, word: :repaired, place })
-        watcher.repairs.push((place, now - delay))
+        at = now - delay * tick.minutes
+        line = event("repaired", place.id(), minute(at))
+        watcher.messages.push(Message { at, word: :repaired, place })
+        watcher.repairs.push((place, at))
       }
       :assign(pick) => if not watcher.open.is_empty() {
         line = assign(watcher.open.keys()[Int(pick) % watcher.open.size], "crew {now}")
@@ -141,9 +148,9 @@ test "no storm breaks a rule" (steps: List<Step>, fault_weight: SmallWeight, tak
       }
     }
 
-    expect desk.read_line(line, now, minute(now))
+    expect desk.read_line(line, index, minute(now))
     desk.check_branches(uptime)
-    expect desk.read_line(`{"type":"list"}`, now, minute(now))
+    expect desk.read_line(`{"type":"list"}`, index, minute(now))
     desk.hand_over(edit watcher, uptime)
   }
 }
@@ -166,11 +173,13 @@ fn draw_network(edit rng: random.Rng) -> Network {
   Network.parse(text) catch e { panic("{e.reason}") }
 }
 
-fn draw_line(edit rng: random.Rng) -> Text {
+const storm_end = 160  // Every drawn line is sent before this minute.
+
+fn draw_line(edit rng: random.Rng, tick: Tick) -> Text {
   kind = ["off", "off", "on", "live", "repaired", "repaired"][rng.below(6)]
   is_customer = kind == "off" or kind == "on" or rng.below(5) == 0
   name = if is_customer { "c{rng.below(5)}" } else { "d{rng.below(4)}" }
-  event(kind, name, minute(rng.below(10)))
+  event(kind, name, minute(rng.below(10) * tick.minutes))
 }
 
 // Checks go out along the way, but no branch runs out of rounds.
@@ -178,7 +187,7 @@ fn tickets_after(grid: Network, lines: [Text], edit rng: random.Rng) -> Map<Caus
   sampling = Sampling { size: 1, rounds: 1000, patience: 1s }
   var desk = Sorter.new(grid, Policy { fault_weight: 2, sampling, pace: 1s }, Snapshot {})
   for index, line in lines {
-    expect desk.read_line(line, index, minute(10))
+    expect desk.read_line(line, index, minute(storm_end))
     if rng.below(2) == 0 { desk.check_branches(1s * index) }
     desk.mark_delivered(desk.outbox.waiting.size, 1s * index)
   }
@@ -191,7 +200,8 @@ test "on any network, the same reports in another order leave the same tickets" 
   var rng = random.new(seed)
   for _ in 0..5 {
     grid = draw_network(edit rng)
-    lines = List.filled_by(4 + rng.below(14), _ => draw_line(edit rng))
+    tick = Tick.draw(edit rng)
+    lines = List.filled_by(4 + rng.below(14), _ => draw_line(edit rng, tick))
     var shuffled = lines + lines.filter(_ => rng.below(3) == 0)
     rng.shuffle(edit shuffled)
     expect tickets_after(grid, shuffled, edit rng) == tickets_after(grid, lines, edit rng)
@@ -316,7 +326,7 @@ fn Phones.receive(edit self, edit desk: Sorter, uptime: Duration, edit rng: rand
     @received.push((customer, uptime))
     if rng.below(4) == 0 {
       @answered.add(customer)
-      desk.tell("off {name} 10")
+      desk.tell("off {name} {storm_end}")
     }
   }
 }
@@ -328,9 +338,10 @@ test "on any network, checks end, and only those that went unanswered count as s
   sampling = Sampling { size: 1 + rng.below(2), rounds: 1 + rng.below(2), patience: 1m }
   policy = Policy { fault_weight: 2, sampling, pace: 1s }
   var desk = Sorter.new(draw_network(edit rng), policy, Snapshot {})
+  tick = Tick.draw(edit rng)
   for index in 0..30 {
     if rng.below(3) == 0 {
-      expect desk.read_line(draw_line(edit rng), index, minute(10))
+      expect desk.read_line(draw_line(edit rng, tick), index, minute(storm_end))
     }
 
     uptime += 20s * rng.below(5)

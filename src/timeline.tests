@@ -5,7 +5,7 @@ import random
 import ./blame
 import ./evidence { Cause, Evidence, Lead }
 import ./power { Power, Report }
-import ./samples { Spot, minute, village }
+import ./samples { Spot, Tick, minute, village }
 
 pub type Word = repaired | off | on
 pub data Message { at: Int, word: Word, place: Spot }
@@ -30,6 +30,13 @@ fn transformer_of(house: Spot) -> Spot {
 
 fn Timeline.worked_after(self, device: Spot, time: Int) -> Bool {
   @power.any(report => device.is_above(report.place) and report.at > time)
+}
+
+// Power in the last 15 minutes may come from the repair itself.
+fn Timeline.failed_after(self, device: Spot, time: Int, repaired_at: Int) -> Bool {
+  @power.any(report => {
+    device.is_above(report.place) and report.at > time and repaired_at - report.at > 15
+  })
 }
 
 fn Timeline.unexplained(self, house: Spot) -> Int? {
@@ -67,8 +74,8 @@ fn Timeline.repair(edit self, device: Spot, at: Int) {
 
   for house in houses_on(device) {
     called = @unexplained(house) else continue
-    if @worked_after(device, called) { continue }
-    is_alone = device == house or @worked_after(device, @callers[house].first)
+    if @failed_after(device, called, at) { continue }
+    is_alone = device == house or @failed_after(device, @callers[house].first, at)
     @callers[house].waits_for = if is_alone { house } else { transformer_of(house) }
     if is_alone { branches.push(house) }
   }
@@ -98,12 +105,12 @@ fn Timeline.end_minute(edit self) {
 fn Timeline.times_out(self, place: Spot) -> List<Moment> {
   var times = List<Moment>()
   if @unexplained(place) is some(at) { times.push(minute(at)) }
-  if @in_doubt.get(place) is some(branch) and branch.is_dark {
-    times.push(minute(branch.at) - 1s)
-    for house, caller in @callers {
-      awaited = if @in_doubt.has(house) { house } else { caller.waits_for else house }
-      if awaited == place and not caller.is_let_go { times.push(minute(caller.latest)) }
-    }
+  if @in_doubt.get(place) is some(branch) and branch.is_dark { times.push(minute(branch.at) - 1s) }
+  for house, caller in @callers {
+    awaited = if @in_doubt.has(house) { house } else { caller.waits_for else house }
+    if caller.is_let_go or @in_doubt.get(awaited)?.is_dark != true { continue }
+    out = if @worked_after(awaited, caller.latest) { house } else { awaited }
+    if out == place { times.push(minute(caller.latest)) }
   }
 
   times
@@ -124,7 +131,7 @@ fn Timeline.leads(self) -> List<Lead?> {
     is_branch = @in_doubt.has(place)
     if not is_caller and not is_branch { continue }
     source = if is_branch { place } else { @callers[place].waits_for else place }
-    cause = if blamed[source.index()] is some(device) {
+    cause = if (blamed[place.index()] else blamed[source.index()]) is some(device) {
       Cause { device }
     } else {
       branch = @in_doubt[source]
@@ -139,7 +146,7 @@ fn Timeline.leads(self) -> List<Lead?> {
 
 const grid = village()
 const fault_weight = 40
-const storm_minutes = 12
+const storm_ticks = 12
 
 fn Spot.index(self) -> Size { grid.find(@id()) else panic("it's in the village") }
 
@@ -177,7 +184,7 @@ fn tell(edit known: Evidence, message: Message) {
 
 // The hard cases need several reports about one caller, so most of them are about ana and her
 // branch.
-fn draw_storm(edit rng: random.Rng) -> List<Message> {
+fn draw_storm(edit rng: random.Rng, tick: Tick) -> List<Message> {
   List.filled_by(4 + rng.below(12), _ => {
     word = Word.all[rng.below(3)]
     places: List<Spot> = match word {
@@ -186,17 +193,19 @@ fn draw_storm(edit rng: random.Rng) -> List<Message> {
       :on => [:fuse_1, :tx_1, :ana, :ben, :cora, :cora, :dan, :dan, :gil]
     }
 
-    Message { at: rng.below(storm_minutes), word, place: places[rng.below(places.size)] }
+    at = rng.below(storm_ticks) * tick.minutes
+    Message { at, word, place: places[rng.below(places.size)] }
   })
 }
 
 test "reports that arrive on time are sorted as the model says" (seed: u64) {
   var rng = random.new(seed)
-  for _ in 0..20 {
-    messages = draw_storm(edit rng)
+  for _ in 0..40 {
+    tick = Tick.draw(edit rng)
+    messages = draw_storm(edit rng, tick)
     var known = Evidence.new(grid), model = Timeline {}
-    for now in 0..storm_minutes {
-      for message in sent_in(messages, now) {
+    for ticks in 0..storm_ticks {
+      for message in sent_in(messages, ticks * tick.minutes) {
         tell(edit known, message)
         model.hear(message)
       }
@@ -216,8 +225,9 @@ test "reports that arrive on time are sorted as the model says" (seed: u64) {
 
 test "reports that arrive in any order, or twice, are sorted the same" (seed: u64) {
   var rng = random.new(seed)
-  for _ in 0..20 {
-    messages = draw_storm(edit rng)
+  for _ in 0..40 {
+    tick = Tick.draw(edit rng)
+    messages = draw_storm(edit rng, tick)
     var known = Evidence.new(grid), arrivals = messages + messages.filter(_ => rng.below(3) == 0)
     rng.shuffle(edit arrivals)
     for message in arrivals {
