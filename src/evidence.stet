@@ -290,12 +290,27 @@ pub spec fn Evidence.refutes(self, device: Int, place: Id) -> Bool {
   }
 }
 
-// A caller who waits for word from a branch goes wherever that branch does.
+// A caller who waits for word from a branch goes wherever that branch does, unless they're
+// stranded.
 pub spec fn Evidence.supports(self, device: Int, place: Id) -> Bool {
-  if not @doubts.has(place) and @calls.get(place) is some(call) and call.state is :waiting(branch) {
+  if @awaited_by(place) is some(branch) and not @is_stranded(place) {
     @is_explained_by(device, branch)
   } else {
     @is_explained_by(device, place)
+  }
+}
+
+spec fn Evidence.awaited_by(self, caller: Id) -> Id? {
+  if @doubts.has(caller) { return none }
+  if @calls.get(caller)?.state is some(:waiting(branch)) { branch } else { none }
+}
+
+// The caller waits for a branch that's taken for dark, but has reported power since their call.
+spec fn Evidence.is_stranded(self, caller: Id) -> Bool {
+  branch = @awaited_by(caller) else return false
+  call = @calls.get(caller) else return false
+  @doubts.get(branch) is some(doubt) and doubt.is_dark() and any report in @power.reports {
+    @power.grid.feeds(branch, report.place) and report.at > call.latest
   }
 }
 
@@ -304,8 +319,9 @@ pub spec fn Evidence.supports(self, device: Int, place: Id) -> Bool {
 spec fn Evidence.is_explained_by(self, device: Int, place: Id) -> Bool {
   call = @calls.get(place)
   doubt = @doubts.get(place)
-  (call?.state is some(:unexplained) or doubt is some(dark) and dark.is_dark())
-    and (if call is some(made) and made.state is :unexplained {
+  is_ordinary = call?.state is some(:unexplained) or @is_stranded(place)
+  (is_ordinary or doubt is some(dark) and dark.is_dark())
+    and (if call is some(made) and is_ordinary {
       blame.can_explain(@power, device, place, made.latest)
     })
     and (if doubt is some(left) and left.is_dark() {
@@ -313,14 +329,23 @@ spec fn Evidence.is_explained_by(self, device: Int, place: Id) -> Bool {
     })
 }
 
-// Returns the branch that a caller waits for, or else the place itself.
+// Returns when the customer called, if they wait for a dark branch that has had power since. The
+// branch can't be blamed for that call, which leaves their own wire.
+fn Evidence.stranded_call(self, customer: Id) -> Moment? {
+  call = try @calls.get(customer)
+  :waiting(branch) = call.state else return none
+  if @doubts.has(customer) or not @power.is_seen_after(branch, call.latest) { return none }
+  if @doubts.get(branch) is some(doubt) and doubt.is_dark() { call.latest } else { none }
+}
+
+// Returns the branch whose ticket a waiting caller shares, or else the place itself.
 fn Evidence.source_of(self, place: Id) -> Id {
-  if @doubts.has(place) { return place }
+  if @doubts.has(place) or @stranded_call(place) is not none { return place }
   if @calls.get(place)?.state is some(:waiting(branch)) { branch } else { place }
 }
 
 // Returns since when each place seems to have been without power. A repair doesn't renew a call, so
-// a dark branch has been out for as long as any caller who waits for it.
+// a dark branch has been out for as long as any caller who shares its ticket.
 fn Evidence.outage_starts(self) -> List<Moment?> {
   claim result.size == @power.grid.size()
   claim every place, start in result {
@@ -344,7 +369,7 @@ fn Evidence.outage_starts(self) -> List<Moment?> {
 }
 
 fn Evidence.dark_since(self, place: Id) -> Moment? {
-  called = @unexplained_call(place)
+  called = @unexplained_call(place) else @stranded_call(place)
   if @doubts.get(place) is some(doubt) and doubt.is_dark() {
     // It was out before the repair, so power from the very instant of the repair is fresher.
     before_repair = doubt.repair.at - 1us

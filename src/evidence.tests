@@ -223,3 +223,15 @@ test "silence doesn't blame a device that was found live at the instant of its r
   known.run_out_of_checks()
   expect known.summary() == "T1:T1 T2:T2"
 }
+
+test "a caller whose dark branch has had power doesn't date it, and is let go like any other" {
+  var known = Evidence.new(village())
+  for name in ["ana", "dan"] { known.off(name, 10) }
+  for name in ["T1", "T2"] { known.on(name, 59) }
+  known.repair("F1", 60)
+  expect known.summary() == "T1:+F1 ana:+F1 T2:+F1 dan:+F1"
+  known.run_out_of_checks()
+  expect known.summary() == "T1:F1 ana:ana T2:F1 dan:dan"
+  known.on("ben", 120)
+  expect known.summary() == "-ana T2:T2 dan:dan"
+}

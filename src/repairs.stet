@@ -2,7 +2,10 @@
 import ./network { Id, Network }
 import ./power { Power, Report }
 
-// The device is known to have worked at `worked_at`, so its failure explains no call before that.
+// How late a crew may date a repair. Power in that time may come from the repair itself.
+const max_lateness = 15m
+
+// The device still worked at `worked_at`, so its failure explains no call before that.
 pub data Repair { device: Id, worked_at: Moment?, at: Moment }
 
 pub fn Repair.is_in_outage(self, time: Moment) -> Bool { (@worked_at else time) <= time < @at }
@@ -18,7 +21,7 @@ pub type Repairs { pub readonly all: List<Repair> = [], by_branch: Map<Id, List<
 // The index is right, and each `worked_at` takes all the reports of power into account.
 pub spec fn Repairs.agrees_with(self, seen: Power) -> Bool {
   @is_indexed(seen.grid) and every repair in @all {
-    seen.is_last_seen_before(repair.device, repair.at, repair.worked_at)
+    seen.is_last_seen_before(repair.device, repair.at - max_lateness, repair.worked_at)
   }
 }
 
@@ -77,7 +80,7 @@ pub fn Repairs.add(edit self, seen: Power, device: Id, at: Moment) {
 
   if @all.any(repair => repair.device == device and repair.at == at) { return }
   list_under(edit @by_branch, seen.grid.branches(device), @all.size)
-  @all.push(Repair { device, worked_at: seen.last_seen_before(device, at), at })
+  @all.push(Repair { device, worked_at: seen.last_seen_before(device, at - max_lateness), at })
 }
 
 fn list_under(edit by_branch: Map<Id, List<Size>>, branches: [Id], added: Size) {
@@ -96,7 +99,9 @@ fn list_under(edit by_branch: Map<Id, List<Size>>, branches: [Id], added: Size) 
 // seemed.
 pub fn Repairs.note_power(edit self, seen: Power, report: Report) {
   for edit repair in @all {
-    if repair.is_in_outage(report.at) and seen.grid.covers(repair.device, report.place) {
+    if repair.is_in_outage(report.at)
+        and report.at < repair.at - max_lateness
+        and seen.grid.covers(repair.device, report.place) {
       repair.worked_at = report.at
     }
   }
