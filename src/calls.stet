@@ -43,23 +43,70 @@ pub spec fn is_justified(
   // For someone who called once, and whose wire hasn't been touched, an answer is enough.
   is_plainly_answered = call.earlier.is_empty()
     and not repairs.has_rewired(customer)
-    and is_answered(seen, repairs, customer, call.latest)
+    and is_answered(seen, repairs, customer, call.latest, none)
   match state {
     :unexplained => not is_accounted_for
     :waiting(branch) =>
       is_accounted_for and seen.grid.feeds(branch, customer) and not is_plainly_answered
-    :let_go => every at: Moment { not call.has(at) or is_answered(seen, repairs, customer, at) }
+    :let_go => not must_answer(seen, repairs, customer, call) and every at: Moment {
+      not call.has(at) or is_answered(seen, repairs, customer, at, none)
+    }
   }
 }
 
+// On these reports, nobody else can answer for the caller.
+pub spec fn must_answer(seen: Power, repairs: Repairs, customer: Id, call: Call) -> Bool {
+  is_rewired(seen, repairs, customer, call.latest)
+    or suggests_own_fault(seen, repairs, customer, call)
+}
+
+// They haven't confirmed a repair of their own wire, and no neighbor had answered for them by then.
+spec fn is_rewired(seen: Power, repairs: Repairs, customer: Id, called_at: Moment) -> Bool {
+  any repair in repairs.all {
+    repair.device == customer
+      and not seen.has_reported(customer, repair.at)
+      and not is_answered(seen, repairs, customer, called_at, repair.at)
+  }
+}
+
+spec fn suggests_own_fault(seen: Power, repairs: Repairs, customer: Id, call: Call) -> Bool {
+  any at: Moment {
+    call.has(at)
+      and any first in call.earlier { was_out_already(seen, repairs, customer, first, at) }
+  }
+}
+
+// They called at `first` and `again`, and no neighbor answered in between. The device that was then
+// repaired had still worked after the first call.
+spec fn was_out_already(
+  seen: Power,
+  repairs: Repairs,
+  customer: Id,
+  first: Moment,
+  again: Moment,
+) -> Bool {
+  first < again
+    and not is_answered(seen, repairs, customer, first, again)
+    and any repair in repairs.all {
+      repairs.is_first_for(seen, repair, customer, again)
+        and not repair.accounts_for(seen, customer, first)
+    }
+}
+
 // A repair of something other than the customer's own wire accounts for the call, and their branch
-// has reported power since that repair.
-spec fn is_answered(seen: Power, repairs: Repairs, customer: Id, called_at: Moment) -> Bool {
+// has reported power since that repair, and before `end` if there is one.
+spec fn is_answered(
+  seen: Power,
+  repairs: Repairs,
+  customer: Id,
+  called_at: Moment,
+  end: Moment?,
+) -> Bool {
   branch = seen.grid.places.get(customer)?.parent else return false
   any repair in repairs.all {
     repair.device != customer
       and repair.accounts_for(seen, customer, called_at)
-      and seen.has_reported(branch, repair.at)
+      and seen.has_reported_between(branch, repair.at, end)
   }
 }
 
@@ -71,15 +118,40 @@ data Step { out_since: Moment, at: Moment, next: Moment? }
 
 // Goes through the calls in the order that they were sent.
 pub fn standing(seen: Power, repairs: Repairs, customer: Id, call: Call) -> Standing {
+  require seen.grid.is_customer(customer)
+  require call.earlier.all(at => at < call.latest)
   proved require repairs.agrees_with(seen)
   claim is_justified(seen, repairs, customer, call, result.state)
   claim if result.own_check is some(repair) { repairs.has_above(seen.grid, customer, repair) }
+  claim if result.state is not :unexplained and suggests_own_fault(seen, repairs, customer, call) {
+    result.own_check is not none
+  }
 
   earlier = call.earlier.sorted()
   var current = Standing {}, out_since = earlier.first() else call.latest
   for index, at in earlier {
     invariant every time in earlier {
-      time >= out_since or is_answered(seen, repairs, customer, time)
+      time >= out_since or is_answered(seen, repairs, customer, time, out_since)
+    }
+
+    invariant every again in earlier {
+      again >= out_since
+        or every first in earlier { not was_out_already(seen, repairs, customer, first, again) }
+    }
+
+    invariant out_since <= (earlier.get(index) else call.latest)
+    invariant if current.own_check is none {
+      every time in earlier[..index] {
+        time < out_since
+          or is_one_outage(
+            seen,
+            repairs,
+            customer,
+            out_since,
+            time,
+            earlier.get(index) else call.latest,
+          )
+      }
     }
 
     invariant if index == 0 {
@@ -95,12 +167,38 @@ pub fn standing(seen: Power, repairs: Repairs, customer: Id, call: Call) -> Stan
   follow(seen, repairs, customer, last, current.own_check)
 }
 
+// The first repair for the call at `at` reaches back to `since`, unless it comes after `until`.
+spec fn is_one_outage(
+  seen: Power,
+  repairs: Repairs,
+  customer: Id,
+  since: Moment,
+  at: Moment,
+  until: Moment?,
+) -> Bool {
+  every repair in repairs.all {
+    if repairs.is_first_for(seen, repair, customer, at) {
+      repair.accounts_for(seen, customer, since) or until is some(limit) and limit < repair.at
+    }
+  }
+}
+
 // Returns what has become of a call by the time of the next one, or else by now.
 fn follow(seen: Power, repairs: Repairs, customer: Id, step: Step, own_check: Repair?) -> Standing {
   proved require repairs.agrees_with(seen)
   claim if result.state is :let_go {
+    result.own_check is none and every at: Moment {
+      if step.out_since <= at <= step.at { is_answered(seen, repairs, customer, at, step.next) }
+    }
+  }
+
+  claim if result.state is :let_go { not is_rewired(seen, repairs, customer, step.at) }
+  claim if result.own_check is none {
     every at: Moment {
-      if step.out_since <= at <= step.at { is_answered(seen, repairs, customer, at) }
+      if step.out_since <= at <= step.at
+          and is_one_outage(seen, repairs, customer, step.out_since, at, step.at) {
+        is_one_outage(seen, repairs, customer, step.out_since, at, step.next)
+      }
     }
   }
 
@@ -108,7 +206,7 @@ fn follow(seen: Power, repairs: Repairs, customer: Id, step: Step, own_check: Re
       and step.next is none
       and own_check is none
       and not repairs.has_rewired(customer)
-      and is_answered(seen, repairs, customer, step.at) {
+      and is_answered(seen, repairs, customer, step.at, none) {
     result.state is :let_go
   }
 

@@ -50,7 +50,8 @@ pub type Evidence {
   }
 
   // Silence never counts as restored power: a doubt ends only by a report from since the repair.
-  // `settle` has its own claims, as a late report may take back the check on a single caller.
+  // `settle` claims `is_settled` instead, as a late report may show that a caller never had to
+  // answer for themselves.
   claim every method except [settle] {
     every branch, doubt in old @doubts {
       @doubts.get(branch) is some(still) and still.repair.at >= doubt.repair.at
@@ -67,10 +68,21 @@ pub spec fn Evidence.has_heard(self, customer: Id, called_at: Moment) -> Bool {
 
 pub spec fn Evidence.is_settled(self) -> Bool {
   @doubts_are_complete()
+    and @own_checks_are_complete()
     and (every branch, doubt in @doubts { @repairs.has_above(@power.grid, branch, doubt.repair) })
     and every customer, call in @calls {
       calls.is_justified(@power, @repairs, customer, call, call.state)
     }
+}
+
+// Whoever has to answer for themselves has a check of their own, unless no repair accounts for
+// their latest call.
+spec fn Evidence.own_checks_are_complete(self) -> Bool {
+  every customer, call in @calls {
+    if calls.must_answer(@power, @repairs, customer, call) {
+      call.state is :unexplained or @doubts.has(customer)
+    }
+  }
 }
 
 // Every branch that a repair should have lit is in doubt, until it reports power.
@@ -171,6 +183,16 @@ pub fn Evidence.settle(edit self) -> Map<Id, List<Id>> {
 
     invariant every branch, repair in unconfirmed {
       @repairs.has_above(@power.grid, branch, repair)
+    }
+
+    invariant every branch, repair in unconfirmed {
+      @calls.has(branch) or after_repairs.get(branch) == repair
+    }
+
+    invariant every caller, done in @calls {
+      if not _rest.has(caller) and calls.must_answer(@power, @repairs, caller, done) {
+        done.state is :unexplained or unconfirmed.has(caller)
+      }
     }
 
     now = calls.standing(@power, @repairs, customer, call)

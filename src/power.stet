@@ -86,11 +86,7 @@ pub fn Power.is_seen_since(self, device: Id, time: Moment) -> Bool {
 
 // The same, but only until `end`, if there is one. A report from that instant is too late.
 pub fn Power.is_seen_between(self, device: Id, start: Moment, end: Moment?) -> Bool {
-  claim result == any report in @reports {
-    @grid.feeds(device, report.place)
-      and report.at >= start
-      and if end is some(limit) { report.at < limit }
-  }
+  claim result == @has_reported_between(device, start, end)
 
   limit = end else return @is_seen_since(device, start)
   prove if device < @grid.size() {
@@ -127,4 +123,12 @@ pub spec fn Power.is_last_seen_before(self, device: Int, time: Moment, last: Mom
 
 pub spec fn Power.has_reported(self, device: Int, since: Moment) -> Bool {
   any report in @reports { @grid.feeds(device, report.place) and report.at >= since }
+}
+
+pub spec fn Power.has_reported_between(self, device: Int, start: Moment, end: Moment?) -> Bool {
+  any report in @reports {
+    @grid.feeds(device, report.place)
+      and report.at >= start
+      and if end is some(limit) { report.at < limit }
+  }
 }

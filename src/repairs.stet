@@ -58,6 +58,23 @@ pub spec fn Repair.accounts_for(self, seen: Power, customer: Id, called_at: Mome
   }
 }
 
+// No other repair accounts for the call sooner, or at the same instant and higher up.
+pub spec fn Repairs.is_first_for(
+  self,
+  seen: Power,
+  repair: Repair,
+  customer: Id,
+  called_at: Moment,
+) -> Bool {
+  repair.accounts_for(seen, customer, called_at) and every other in @all {
+    if other.accounts_for(seen, customer, called_at) { repair.is_no_later_than(other) }
+  }
+}
+
+pub spec fn Repair.is_no_later_than(self, other: Repair) -> Bool {
+  @at < other.at or @at == other.at and @device <= other.device
+}
+
 // Each branch that a repair should have lit has reported power since, or else it's in `waiting`,
 // for that repair or a later one.
 pub spec fn Repairs.are_followed_up(self, seen: Power, waiting: Map<Id, Repair>) -> Bool {
@@ -112,6 +129,15 @@ pub fn Repairs.rewired_at(self, seen: Power, customer: Id) -> Moment? {
   proved require @is_indexed(seen.grid)
   require seen.grid.is_customer(customer)
   claim result is none or @has_rewired(customer)
+  claim every repair in @all {
+    if repair.device == customer and not seen.has_reported(customer, repair.at) {
+      result is some(first) and first <= repair.at
+    }
+  }
+
+  prove every position, repair in @all {
+    if repair.device == customer { is_listed(@by_branch, customer, position) }
+  }
 
   positions = try @by_branch.get(customer)
   positions
@@ -130,7 +156,7 @@ pub fn Repairs.first_for(self, grid: Network, customer: Id, called_at: Moment) -
 
   claim every repair in @all {
     if grid.feeds(repair.device, customer) and repair.is_in_outage(called_at) {
-      result is some(first) and first.at <= repair.at
+      result is some(first) and first.is_no_later_than(repair)
     }
   }
 
@@ -154,7 +180,7 @@ fn Repairs.first_on(self, grid: Network, branch: Id, called_at: Moment) -> Repai
 
   claim every repair in @all {
     if grid.lights(repair.device, branch) and repair.is_in_outage(called_at) {
-      result is some(first) and first.at <= repair.at
+      result is some(first) and first.is_no_later_than(repair)
     }
   }
 
@@ -167,7 +193,9 @@ fn Repairs.first_on(self, grid: Network, branch: Id, called_at: Moment) -> Repai
   var first: Repair? = none
   for index, position in positions {
     invariant every done in positions[..index] {
-      if @all[done].is_in_outage(called_at) { first is some(repair) and repair.at <= @all[done].at }
+      if @all[done].is_in_outage(called_at) {
+        first is some(repair) and repair.is_no_later_than(@all[done])
+      }
     }
 
     if @all[position].is_in_outage(called_at) { first = sooner(first, @all[position]) }

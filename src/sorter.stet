@@ -1,5 +1,6 @@
 // All that the worker knows, and how each event changes it. It uses no ports.
 import ./blame { FaultWeight }
+import ./calls
 import ./checks { Checks, Sampling }
 import ./events { Event, Refusal }
 import ./evidence { Cause, Evidence, Facts }
@@ -57,6 +58,15 @@ spec fn misses_nothing(board: Board, known: Evidence) -> Bool {
         and known.doubts.has(place)
           == any _, ticket in board.tickets { ticket.group.branches.has(place) }
     }
+  }
+}
+
+// A call stays on record until its caller reports power, so nobody else's word lets these go.
+pub proof fn keeps_those_who_must_answer(desk: Sorter, customer: Id) {
+  require not desk.is_stale and customer < desk.known.power.grid.size()
+  claim if desk.known.calls.get(customer) is some(call)
+      and calls.must_answer(desk.known.power, desk.known.repairs, customer, call) {
+    any _, ticket in desk.board.tickets { ticket.group.callers.has(customer) }
   }
 }
 
