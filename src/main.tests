@@ -525,3 +525,75 @@ test "a dark branch isn't blamed for a caller if it has had power since their ca
     `{"type":"listed","seq":12,"tickets":[{"ticket":1,"device":"T1","kind":"transformer","status":"out","callers":2,"customers":2,"unconfirmed_branches":1,"crew":"Alpha","caller_ids":["ana","cora"]},{"ticket":3,"device":"ben","kind":"customer","status":"out","callers":1,"customers":1,"caller_ids":["ben"]}]}`,
   ])
 }
+
+test "a caller whose neighbor just had power stays in a ticket until they answer" with scenarios {
+  input = [
+    event("on", "ben", time_of_day(9, 32)) + list,
+    event("off", "ana", time_of_day(9, 33)) + assign(1, "Alpha"),
+    event("repaired", "T1", time_of_day(12, 0)) + list,
+    event("on", "ben", time_of_day(12, 5)) + list,
+    event("on", "ana", time_of_day(12, 10)),
+  ]
+
+  expect_notices(input, [
+    `{"type":"listed","seq":1,"tickets":[]}`,
+    `{"type":"opened","seq":2,"ticket":1,"device":"ana","kind":"customer","status":"out","callers":1,"customers":1}`,
+    `{"type":"assigned","seq":3,"ticket":1,"device":"ana","kind":"customer","status":"out","callers":1,"customers":1,"crew":"Alpha"}`,
+    `{"type":"revised","seq":4,"ticket":1,"device":"T1","kind":"transformer","status":"checking","callers":1,"customers":3,"unconfirmed_branches":2,"crew":"Alpha","previous_device":"ana"}`,
+    `{"type":"listed","seq":5,"tickets":[{"ticket":1,"device":"T1","kind":"transformer","status":"checking","callers":1,"customers":3,"unconfirmed_branches":2,"crew":"Alpha","caller_ids":["ana"]}]}`,
+    `{"type":"revised","seq":6,"ticket":1,"device":"T1","kind":"transformer","status":"checking","callers":1,"customers":1,"unconfirmed_branches":1,"crew":"Alpha"}`,
+    `{"type":"listed","seq":7,"tickets":[{"ticket":1,"device":"T1","kind":"transformer","status":"checking","callers":1,"customers":1,"unconfirmed_branches":1,"crew":"Alpha","caller_ids":["ana"]}]}`,
+    `{"type":"closed","seq":8,"ticket":1,"device":"T1","crew":"Alpha","outcome":"restored","see":[]}`,
+  ])
+}
+
+test "power 15 minutes from a call singles the caller out, and a second more doesn't"
+    with scenarios {
+  input = [
+    event("on", "ben", time_of_day(9, 0)),
+    event("on", "eva", time_of_day(9, 0)),
+    event("off", "ana", time_of_day(9, 15)) + assign(1, "Alpha"),
+    event("off", "dan", time_of_day(9, 15) + 1s) + list,
+    event("repaired", "F1", time_of_day(12, 0)) + list,
+    event("on", "ben", time_of_day(12, 5)) + list,
+    event("on", "eva", time_of_day(12, 6)) + list,
+  ]
+
+  expect_notices(input, [
+    `{"type":"opened","seq":1,"ticket":1,"device":"ana","kind":"customer","status":"out","callers":1,"customers":1}`,
+    `{"type":"assigned","seq":2,"ticket":1,"device":"ana","kind":"customer","status":"out","callers":1,"customers":1,"crew":"Alpha"}`,
+    `{"type":"revised","seq":3,"ticket":1,"device":"F1","kind":"fuse","status":"out","callers":2,"customers":6,"crew":"Alpha","previous_device":"ana"}`,
+    `{"type":"listed","seq":4,"tickets":[{"ticket":1,"device":"F1","kind":"fuse","status":"out","callers":2,"customers":6,"crew":"Alpha","caller_ids":["ana","dan"]}]}`,
+    `{"type":"revised","seq":5,"ticket":1,"device":"F1","kind":"fuse","status":"checking","callers":2,"customers":6,"unconfirmed_branches":3,"crew":"Alpha"}`,
+    `{"type":"listed","seq":6,"tickets":[{"ticket":1,"device":"F1","kind":"fuse","status":"checking","callers":2,"customers":6,"unconfirmed_branches":3,"crew":"Alpha","caller_ids":["ana","dan"]}]}`,
+    `{"type":"revised","seq":7,"ticket":1,"device":"F1","kind":"fuse","status":"checking","callers":2,"customers":4,"unconfirmed_branches":2,"crew":"Alpha"}`,
+    `{"type":"listed","seq":8,"tickets":[{"ticket":1,"device":"F1","kind":"fuse","status":"checking","callers":2,"customers":4,"unconfirmed_branches":2,"crew":"Alpha","caller_ids":["ana","dan"]}]}`,
+    `{"type":"unheard","seq":9,"branch":"T2","customers":["dan"]}`,
+    `{"type":"revised","seq":10,"ticket":1,"device":"F1","kind":"fuse","status":"checking","callers":1,"customers":1,"unconfirmed_branches":1,"crew":"Alpha"}`,
+    `{"type":"listed","seq":11,"tickets":[{"ticket":1,"device":"F1","kind":"fuse","status":"checking","callers":1,"customers":1,"unconfirmed_branches":1,"crew":"Alpha","caller_ids":["ana"]}]}`,
+  ])
+}
+
+test "a broken wire isn't taken for a repair that came just after a neighbor had power"
+    with scenarios {
+  input = [
+    event("off", "ana", time_of_day(9, 21)) + assign(1, "Alpha"),
+    event("on", "ben", time_of_day(9, 22)) + list,
+    event("repaired", "T1", time_of_day(9, 30)) + list,
+    event("on", "ben", time_of_day(9, 31)) + list,
+    event("off", "ana", time_of_day(9, 40)) + list,
+  ]
+
+  expect_notices(input, [
+    `{"type":"opened","seq":1,"ticket":1,"device":"ana","kind":"customer","status":"out","callers":1,"customers":1}`,
+    `{"type":"assigned","seq":2,"ticket":1,"device":"ana","kind":"customer","status":"out","callers":1,"customers":1,"crew":"Alpha"}`,
+    `{"type":"listed","seq":3,"tickets":[{"ticket":1,"device":"ana","kind":"customer","status":"out","callers":1,"customers":1,"crew":"Alpha","caller_ids":["ana"]}]}`,
+    `{"type":"revised","seq":4,"ticket":1,"device":"T1","kind":"transformer","status":"checking","callers":1,"customers":3,"unconfirmed_branches":2,"crew":"Alpha","previous_device":"ana"}`,
+    `{"type":"listed","seq":5,"tickets":[{"ticket":1,"device":"T1","kind":"transformer","status":"checking","callers":1,"customers":3,"unconfirmed_branches":2,"crew":"Alpha","caller_ids":["ana"]}]}`,
+    `{"type":"revised","seq":6,"ticket":1,"device":"T1","kind":"transformer","status":"checking","callers":1,"customers":1,"unconfirmed_branches":1,"crew":"Alpha"}`,
+    `{"type":"listed","seq":7,"tickets":[{"ticket":1,"device":"T1","kind":"transformer","status":"checking","callers":1,"customers":1,"unconfirmed_branches":1,"crew":"Alpha","caller_ids":["ana"]}]}`,
+    `{"type":"opened","seq":8,"ticket":2,"device":"ana","kind":"customer","status":"out","callers":1,"customers":1,"unconfirmed_branches":1}`,
+    `{"type":"closed","seq":9,"ticket":1,"device":"T1","crew":"Alpha","outcome":"narrowed","see":[2]}`,
+    `{"type":"listed","seq":10,"tickets":[{"ticket":2,"device":"ana","kind":"customer","status":"out","callers":1,"customers":1,"unconfirmed_branches":1,"caller_ids":["ana"]}]}`,
+  ])
+}
