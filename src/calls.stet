@@ -40,9 +40,10 @@ pub spec fn is_justified(
 ) -> Bool {
   is_accounted_for = any repair in repairs.all { repair.accounts_for(seen, customer, call.latest) }
 
-  // For someone who called once, and whose wire hasn't been touched, an answer is enough.
+  // An answer is enough for someone who called once, with no power nearby and their wire untouched.
   is_plainly_answered = call.earlier.is_empty()
     and not repairs.has_rewired(customer)
+    and not had_power_nearby(seen, repairs, customer, call.latest)
     and is_answered(seen, repairs, customer, call.latest, none)
   match state {
     :unexplained => not is_accounted_for
@@ -72,7 +73,21 @@ spec fn is_rewired(seen: Power, repairs: Repairs, customer: Id, called_at: Momen
 spec fn suggests_own_fault(seen: Power, repairs: Repairs, customer: Id, call: Call) -> Bool {
   any at: Moment {
     call.has(at)
-      and any first in call.earlier { was_out_already(seen, repairs, customer, first, at) }
+      and (had_power_nearby(seen, repairs, customer, at)
+        or any first in call.earlier { was_out_already(seen, repairs, customer, first, at) })
+  }
+}
+
+// Their branch reported power within 15 minutes of the call, and before the repair that accounts
+// for it.
+spec fn had_power_nearby(seen: Power, repairs: Repairs, customer: Id, called_at: Moment) -> Bool {
+  branch = seen.grid.places.get(customer)?.parent else return false
+  any repair in repairs.all {
+    repairs.is_first_for(seen, repair, customer, called_at) and any report in seen.reports {
+      seen.grid.feeds(branch, report.place)
+        and called_at - 15m <= report.at <= called_at + 15m
+        and report.at < repair.at
+    }
   }
 }
 

@@ -10,7 +10,15 @@ import ./samples { Spot, Tick, minute, village }
 pub type Word = repaired | off | on
 pub data Message { at: Int, word: Word, place: Spot }
 
-data Caller { first: Int, latest: Int, waits_for: Spot? = none, is_let_go: Bool = false }
+data Caller {
+  first: Int,
+  latest: Int,
+  unrepaired: List<Int> = [],  // The calls that no repair has accounted for yet.
+  had_power_nearby: Bool = false,
+  waits_for: Spot? = none,
+  is_let_go: Bool = false,
+}
+
 data Branch { repaired: Spot, at: Int, is_dark: Bool = false }
 
 type Timeline {
@@ -48,23 +56,37 @@ fn Timeline.hear(edit self, message: Message) {
   Message { at, word, place } = message
   match word {
     :repaired => @repair(place, at)
-    :off => {
-      first = if @callers.get(place) is some(caller) and not caller.is_let_go {
-        caller.first
-      } else {
-        at
-      }
-
-      @callers[place] = Caller { first, latest: at }
-    }
+    :off => @call(place, at)
     :on => {
       @power.push(message)
       @in_doubt.retain((branch, _) => not branch.is_above(place))
-      if @callers.swap_remove(place)?.latest == at {
-        @callers[place] = Caller { first: at, latest: at }
+      if @callers.swap_remove(place)?.latest == at { @call(place, at) }
+    }
+  }
+}
+
+fn Timeline.call(edit self, house: Spot, at: Int) {
+  if @callers.get(house)?.is_let_go != false { @callers[house] = Caller { first: at, latest: at } }
+  edit caller = @callers[house]
+  caller.latest = at
+  caller.unrepaired.push(at)
+  caller.waits_for = none
+}
+
+// All the power that has been heard of so far is earlier than this repair.
+fn Timeline.account_for_calls(edit self, house: Spot, device: Spot, at: Int) {
+  var caller = @callers.get(house) else return
+  for called in copy caller.unrepaired {
+    if @failed_after(device, called, at) { continue }
+    caller.unrepaired.retain(other => other != called)
+    for report in @power {
+      if transformer_of(house).is_above(report.place) and (report.at - called).abs() <= 15 {
+        caller.had_power_nearby = true
       }
     }
   }
+
+  @callers[house] = caller
 }
 
 fn Timeline.repair(edit self, device: Spot, at: Int) {
@@ -73,9 +95,12 @@ fn Timeline.repair(edit self, device: Spot, at: Int) {
   })
 
   for house in houses_on(device) {
+    @account_for_calls(house, device, at)
     called = @unexplained(house) else continue
     if @failed_after(device, called, at) { continue }
-    is_alone = device == house or @failed_after(device, @callers[house].first, at)
+    is_alone = device == house
+      or @callers[house].had_power_nearby
+      or @failed_after(device, @callers[house].first, at)
     @callers[house].waits_for = if is_alone { house } else { transformer_of(house) }
     if is_alone { branches.push(house) }
   }
