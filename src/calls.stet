@@ -5,6 +5,9 @@ import ./network { Id }
 import ./power { Power }
 import ./repairs { Repair, Repairs }
 
+// Power on a branch this close to a call suggests that the fault is in the caller's own wire.
+const nearby_span = 15m
+
 // A customer's calls since they last reported power.
 pub data Call { earlier: List<Moment> = [], latest: Moment, state: CallState = :unexplained }
 
@@ -128,8 +131,9 @@ spec fn is_answered(
 // `own_check` is a repair that no neighbor can confirm for this caller.
 pub data Standing { state: CallState = :unexplained, own_check: Repair? = none }
 
-// A call, with the one that began its outage and the one that came after it.
-data Step { out_since: Moment, at: Moment, next: Moment? }
+// A call, with the one that began its outage and the one that came after it. The caller is singled
+// out if their branch had power near this call or an earlier one.
+data Step { out_since: Moment, at: Moment, next: Moment?, is_singled_out: Bool }
 
 // Goes through the calls in the order that they were sent.
 pub fn standing(seen: Power, repairs: Repairs, customer: Id, call: Call) -> Standing {
@@ -143,7 +147,7 @@ pub fn standing(seen: Power, repairs: Repairs, customer: Id, call: Call) -> Stan
   }
 
   earlier = call.earlier.sorted()
-  var current = Standing {}, out_since = earlier.first() else call.latest
+  var current = Standing {}, out_since = earlier.first() else call.latest, is_singled_out = false
   for index, at in earlier {
     invariant every time in earlier {
       time >= out_since or is_answered(seen, repairs, customer, time, out_since)
@@ -169,17 +173,52 @@ pub fn standing(seen: Power, repairs: Repairs, customer: Id, call: Call) -> Stan
       }
     }
 
+    invariant is_singled_out
+      == any time in earlier[..index] { had_power_nearby(seen, repairs, customer, time) }
+
     invariant if index == 0 {
       current.own_check is none and out_since == (earlier.first() else call.latest)
     }
 
     next = earlier.get(index + 1) else call.latest
-    current = follow(seen, repairs, customer, Step { out_since, at, next }, current.own_check)
+    is_singled_out = is_singled_out or singles_out(seen, repairs, customer, at)
+    step = Step { out_since, at, next, is_singled_out }
+    current = follow(seen, repairs, customer, step, current.own_check)
     if current.state is :let_go { out_since = next }
   }
 
-  last = Step { out_since, at: call.latest, next: none }
-  follow(seen, repairs, customer, last, current.own_check)
+  is_singled_out = is_singled_out or singles_out(seen, repairs, customer, call.latest)
+  last = Step { out_since, at: call.latest, next: none, is_singled_out }
+  current = follow(seen, repairs, customer, last, current.own_check)
+  prove if current.own_check is none {
+    every time in earlier {
+      time < out_since or is_one_outage(seen, repairs, customer, out_since, time, none)
+    }
+  }
+
+  prove if current.own_check is none {
+    is_one_outage(seen, repairs, customer, out_since, call.latest, none)
+  }
+
+  prove if current.own_check is none {
+    every first in earlier {
+      not was_out_already(seen, repairs, customer, first, call.latest)
+        and every again in earlier { not was_out_already(seen, repairs, customer, first, again) }
+    }
+  }
+
+  prove is_singled_out
+    or every time in call.earlier { not had_power_nearby(seen, repairs, customer, time) }
+  current
+}
+
+fn singles_out(seen: Power, repairs: Repairs, customer: Id, called_at: Moment) -> Bool {
+  proved require repairs.agrees_with(seen)
+  claim result == had_power_nearby(seen, repairs, customer, called_at)
+
+  repair = repairs.first_for(seen.grid, customer, called_at) else return false
+  end = min(called_at + nearby_span + 1us, repair.at)  // The span's last instant is within it.
+  seen.is_seen_between(seen.grid.branch_of(customer), called_at - nearby_span, end)
 }
 
 // The first repair for the call at `at` reaches back to `since`, unless it comes after `until`.
@@ -220,11 +259,13 @@ fn follow(seen: Power, repairs: Repairs, customer: Id, step: Step, own_check: Re
   claim if step.out_since == step.at
       and step.next is none
       and own_check is none
+      and not step.is_singled_out
       and not repairs.has_rewired(customer)
       and is_answered(seen, repairs, customer, step.at, none) {
     result.state is :let_go
   }
 
+  claim if step.is_singled_out and result.state is not :unexplained { result.own_check is not none }
   claim result.own_check == own_check
     or result.own_check is some(repair) and repairs.has_above(seen.grid, customer, repair)
   claim if result.state is :waiting(branch) { seen.grid.feeds(branch, customer) }
@@ -236,9 +277,9 @@ fn follow(seen: Power, repairs: Repairs, customer: Id, step: Step, own_check: Re
   repair = repairs.first_for(seen.grid, customer, step.at) else return Standing { own_check }
   if step.next is some(next) and next < repair.at { return Standing { own_check } }
 
-  // If the caller was out before the device failed, or it was their own wire that was repaired, no
-  // neighbor can answer for them.
-  if repair.device == customer or not repair.is_in_outage(step.out_since) {
+  // No neighbor can answer for a caller who is singled out, whose own wire was repaired, or who was
+  // out before the device failed.
+  if step.is_singled_out or repair.device == customer or not repair.is_in_outage(step.out_since) {
     return Standing { state: :waiting(customer), own_check: repair }
   }
 

@@ -57,7 +57,7 @@ fn after_repair() -> Evidence {
 
 test "a repair waits for a report of power from each branch, sent since the repair" {
   var known = after_repair()
-  known.on("ben", 5)
+  known.on("ben", -10)
   expect known.summary() == "T1:+F1 ana:+F1 T2:+F1 dan:+F1"
   known.on("ben", 21)
   expect known.summary() == "-ana T2:+F1 dan:+F1"
@@ -234,4 +234,39 @@ test "a caller whose dark branch has had power doesn't date it, and is let go li
   expect known.summary() == "T1:F1 ana:ana T2:F1 dan:dan"
   known.on("ben", 120)
   expect known.summary() == "-ana T2:T2 dan:dan"
+}
+
+test "power on a caller's branch singles them out up to 15 minutes either side of their call" {
+  (gap, expected) = each((15m, "ana:+T1"), (15m + 1us, "-ana"))
+  var known = Evidence.new(village())
+  known.off("ana", 100)
+  known.report_power(id(each("ben", "T1")), each(minute(100) - gap, minute(100) + gap))
+  known.repair("T1", 120)
+  known.on("cora", 121)
+  expect known.summary() == expected
+}
+
+test "a caller's own report singles them out, but not another branch's or one since the repair" {
+  (name, at, expected) = each(("ana", 99, "ana:+T1"), ("dan", 99, "-ana"), ("ben", 105, "-ana"))
+  var known = Evidence.new(village())
+  known.off("ana", 100)
+  known.on(name, at)
+  known.repair("T1", 105)
+  known.on("cora", 106)
+  expect known.summary() == expected
+}
+
+test "a caller stays singled out through later calls and repairs, until they report power" {
+  var known = Evidence.new(village())
+  known.on("ben", 0)
+  for at in [1, 50] { known.off("ana", at) }
+  known.repair("T1", 100)
+  expect known.summary() == "T1:+T1 ana:+T1" and known.doubts.has(id("ana"))
+  known.off("ana", 150)
+  expect known.summary() == "T1:+T1 ana:ana"
+  known.repair("T1", 200)
+  known.on("ben", 201)
+  expect known.summary() == "ana:+T1"
+  known.on("ana", 120)
+  expect known.summary() == "-ana"
 }
