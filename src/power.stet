@@ -4,15 +4,15 @@ import ./network { Id, Network }
 
 pub data Report { place: Id, at: Moment }
 
-// For each place, `freshest` has the latest report from there or from below it, and `times` says
-// when power was reported at the place itself.
+// For each place, `freshest` has the latest report from there or from below it. For each device
+// with customers on it, `times` has the times of all those reports, in order.
 pub type Power {
   pub readonly grid: Frozen<Network>,
   pub readonly reports: Set<Report>,
   freshest: List<Report?>,
-  times: List<List<Moment>>,
+  times: Map<Id, List<Moment>>,
 }
-  claim @freshest.size == @times.size == @grid.size()
+  claim @freshest.size == @grid.size()
   claim every report in @reports {
     every device, known in @freshest {
       if @grid.feeds(device, report.place) { is_as_fresh(known, report) }
@@ -21,8 +21,12 @@ pub type Power {
   claim every device, known in @freshest {
     if known is some(report) { @reports.has(report) and @grid.feeds(device, report.place) }
   }
-  claim every place, times in @times {
-    every at: Moment { times.has(at) == @reports.has(Report { place, at }) }
+  claim every _, times in @times { times.is_sorted() }
+  claim every branch, times in @times {
+    every at: Moment {
+      times.has(at)
+        == any report in @reports { @grid.feeds(branch, report.place) and report.at == at }
+    }
   }
   claim every report in @reports { report.place < @grid.size() }
 
@@ -34,7 +38,11 @@ pub fn Power.new(take grid: Network) -> Power {
   claim result.reports.is_empty()
 
   freshest = List<Report?>.filled(grid.size(), none)
-  times = List.filled(grid.size(), List<Moment>())
+  var times = Map<Id, List<Moment>>()
+  for id, place in grid.places {
+    if place.kind is :customer { times[grid.branch_of(id)] = [] }
+  }
+
   Power { grid: Frozen.of(grid), reports: Set(), freshest, times }
 }
 
@@ -45,8 +53,43 @@ pub fn Power.record(edit self, report: Report) {
     @reports.has(other) == (other == report or (old @reports).has(other))
   }
 
-  if @reports.add(report) { @times[report.place].push(report.at) }
+  if @reports.add(report) { list_above(@grid, edit @times, report) }
   pass_up(@grid, edit @freshest, report)
+}
+
+fn list_above(grid: Network, edit times: Map<Id, List<Moment>>, report: Report) {
+  proved require report.place < grid.size() and every _, listed in times { listed.is_sorted() }
+  claim every branch, listed in times {
+    (old times).get(branch) is some(before) and listed.is_sorted() and every at: Moment {
+      listed.has(at) == (before.has(at) or at == report.at and grid.feeds(branch, report.place))
+    }
+  }
+
+  var next: Id? = report.place
+  while next is some(place) {
+    invariant every branch, listed in times {
+      is_to_come = next is some(above) and grid.feeds(branch, above)
+      is_fed = grid.feeds(branch, report.place)
+      (is_fed or not is_to_come)
+        and (old times).get(branch) is some(before)
+        and listed.is_sorted()
+        and every at: Moment {
+          listed.has(at) == (before.has(at) or at == report.at and is_fed and not is_to_come)
+        }
+    }
+
+    if edit times.get(place) is some(listed) { add_in_order(edit listed, report.at) }
+    next = grid.places[place].parent
+  }
+}
+
+fn add_in_order(edit times: List<Moment>, added: Moment) {
+  proved require times.is_sorted()
+  claim times.is_sorted()
+  claim every at: Moment { times.has(at) == (at == added or (old times).has(at)) }
+
+  position = times.partition_point(at => at < added)
+  if times.get(position) != added { times.insert(position, added) }
 }
 
 fn pass_up(grid: Network, edit freshest: [Report?], report: Report) {
@@ -84,16 +127,14 @@ pub fn Power.is_seen_since(self, device: Id, time: Moment) -> Bool {
   @freshest[device] is some(report) and report.at >= time
 }
 
-// The same, but only until `end`, if there is one. A report from that instant is too late.
-pub fn Power.is_seen_between(self, device: Id, start: Moment, end: Moment?) -> Bool {
-  claim result == @has_reported_between(device, start, end)
+// The same for a device with customers on it, but only until `end`, if there is one. A report from
+// that instant is too late.
+pub fn Power.is_seen_between(self, branch: Id, start: Moment, end: Moment?) -> Bool {
+  claim result == @has_reported_between(branch, start, end)
 
-  limit = end else return @is_seen_since(device, start)
-  prove if device < @grid.size() {
-    every place, _ in @times { @grid.feeds(device, place) == @grid.covers(device, place) }
-  }
-
-  @times[device..@grid.places[device].end].any(times => times.any(at => start <= at < limit))
+  limit = end else return @is_seen_since(branch, start)
+  times = @times[branch]
+  times.get(times.partition_point(at => at < start)) is some(first) and first < limit
 }
 
 // Returns the last moment before `time` at which `device` is known to have worked.

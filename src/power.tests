@@ -24,8 +24,19 @@ test "an old report that arrives late doesn't hide a fresh one" {
 test "a span of time has its start and not its end, even when there are fresher reports" {
   var power = Power.new(village())
   for at in [9, 5] { power.record(Report { place: id("dan"), at: minute(at) }) }
-  expect power.is_seen_between(id("F1"), minute(5), minute(6))
-  expect not power.is_seen_between(id("F1"), minute(6), minute(9))
+  expect power.is_seen_between(id("T2"), minute(5), minute(6))
+  expect not power.is_seen_between(id("T2"), minute(6), minute(9))
   expect not power.is_seen_between(id("T1"), minute(0), minute(10))
   expect power.is_seen_between(id("T2"), minute(9), none)
+}
+
+test "a branch's reports include those from the branches below it" {
+  grid = Network.parse("id,kind,parent\nL,line,\nana,customer,L\nT,transformer,L\nben,customer,T")
+  (line, ana, transformer, ben) = (0, 1, 2, 3)
+  var power = Power.new(grid)
+  power.record(Report { place: ana, at: minute(9) })
+  power.record(Report { place: ben, at: minute(5) })
+  expect power.is_seen_between(line, minute(5), minute(6))
+  expect not power.is_seen_between(line, minute(6), minute(9))
+  expect not power.is_seen_between(transformer, minute(6), minute(10))
 }

@@ -54,6 +54,19 @@ test $code -eq 143
 grep -q '"device":"F0".*"status":"out","callers":100,' tickets
 grep -q '"device":"L1".*"status":"out","callers":9900,' tickets
 
+# With everyone on one transformer, looking for power near each call mustn't take a pass over them
+# all. One answer lets go every caller but C1, who called five minutes after C2 had power.
+sed 's/,customer,.*/,customer,T0/' network.csv > wide.csv
+{
+  cat calls
+  echo '{"type":"on","customer":"C2","at":"2020-11-01T07:00:00+08:00"}'
+  echo '{"type":"off","customer":"C1","at":"2020-11-01T07:05:00+08:00"}'
+  echo '{"type":"repaired","device":"T0","at":"2020-11-02T08:00:00+08:00"}'
+  echo '{"type":"on","customer":"C2","at":"2020-11-02T08:05:00+08:00"}'
+  echo '{"type":"list"}'
+} | timeout -s KILL 30 "$PROGRAM" wide.csv wide_desk | tail -n 1 > tickets
+grep -q '"status":"checking","callers":1,.*"caller_ids":\["C1"\]' tickets
+
 # Input that can't be read isn't taken for its end.
 code=0
 "$PROGRAM" network.csv desk < . > /dev/null 2>&1 || code=$?
