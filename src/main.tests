@@ -597,3 +597,36 @@ test "a broken wire isn't taken for a repair that came just after a neighbor had
     `{"type":"listed","seq":10,"tickets":[{"ticket":2,"device":"ana","kind":"customer","status":"out","callers":1,"customers":1,"unconfirmed_branches":1,"caller_ids":["ana"]}]}`,
   ])
 }
+
+// Saved before the two 15-minute rules. gil and jun have wire tickets, as F2 was found live a
+// minute before its repair. ana has been let go, though ben had power a minute before her call.
+const state_without_spans = """
+  9334164a5d3d2116381c81e7ed2395d5e3c0d70ca80d6d5c70d00364b65a64fe822ea1ddd484b9118687ac8c189d826d
+  0f7f106682842a83a61e00d65cac335f060a848e1a3541766b31e082842a83a61e00d65cac335f060a8306074d849c9e
+  410b024001e082842a83a6e00c848e1a3541766b31e082842a83a6e00c8306074d849c9e4001410c0245416c70686182
+  842a83a6e00f848e1a3541766b31e082842a83a6e00f8306074d849c9e410f01411003e00381868760841a3c6d59fbd2
+  2ceb660c8400003603c74aeaa0021e001858bd305f06c0bde240108400003603c74aeaa0021e00267fc4305f06c0bde2
+  40038400003603c74aeaa0021e006b17b7335f06c0474e40a203ad4283a6d8ec1e00d65cac335f060a1e004fc9a8335f
+  061e00f0cdc4355f06021e00e483b3335f06a302ad422afa1e004fc9a8335f060a1e00e483b3335f06041e0093afd635
+  5f0604640b83e622b7bd50c983ad4283a6d8ec1e00d65cac335f060a1e004fc9a8335f0600000f83e622b7bd50c983ad
+  4283a6d8ec1e00d65cac335f060a1e004fc9a8335f0601008253e472e80560582075467c2672351fcee947a8f5223487
+  cb5ba5b8bfc159ae6865718aad72586a21
+  """
+
+test "the reports in an older state are sorted by today's rules" with scenarios {
+  with_tool(() => {
+    _ = run_command(command)
+    write_file(
+      "desk/state",
+      codec.from_hex(state_without_spans.replace("\n", "")) else panic("it's hex"),
+    )
+    result = run_command(command)
+    expect result.exit_code == 0
+    expect gist(result.stdout) == [
+      "opened 4 T1 checking",
+      "revised 1 F2 checking",
+      "closed 2 gil Alpha merged [1]",
+      "closed 3 T4 merged [1]",
+    ]
+  })
+}
