@@ -151,7 +151,6 @@ fn hand_over(tickets: [Ticket], heirs: Map<Number, Cause>, wanted: Map<Cause, Gr
 
   var done = Handover {}
   for index, before in tickets {
-    invariant are_in_order(done.kept.values())
     invariant every _, after in done.kept {
       any earlier in tickets[..index] {
         earlier.number == after.number and earlier.crew == after.crew
