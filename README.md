@@ -74,6 +74,18 @@ couldn't start, and 3 if reading, saving or printing failed.
   asked first, and silence brings another sample.
 - One customer who is still out gets a ticket for their wire. Two, or silence in every round, put
   the branch in a ticket, which stays open until it reports power.
+- A repair may be dated up to **15 minutes** late. It accounts for the calls before it, back to the
+  last report of power below the device that's more than 15 minutes before it.
+- A neighbor's answer usually speaks for a silent caller. But if their branch reported power within
+  **15 minutes** of their call, either side of it and before the repair, they answer for themselves.
+
+Both spans are fixed, go by the times sent, and include exactly 15 minutes. They're guesses, so:
+- A repair dated more than 15 minutes after a report of power accounts for no call before that report.
+- An older fault can be taken for the repaired one.
+- A caller who's let go may still be dark.
+
+A state folder from before these two rules still opens. Its reports are sorted again by them, which
+can merge tickets or bring back a caller who had been let go.
 
 NOTES.md has the finer rules.
 
@@ -84,12 +96,21 @@ aloud. Reading and parsing lines and turning notices into lines is only tested, 
 the state back after a restart. The program isn't proved free of panics.
 - **Calls.** A call stays on record until its caller reports power later. Until then the caller is
   in a ticket, unless they've been let go. That takes a repair above them for each of their calls,
-  with no report of power below that device between the call and the repair, and then power on their
-  branch. An `unheard` notice names them. For someone who called once, and whose own wire was never
-  repaired, that's also enough. When other callers have to answer for themselves is only tested.
+  with no report of power below that device after the call and more than 15 minutes before the
+  repair, and then power on their branch from the repair's time or later. An `unheard` notice names
+  them. That's also enough for someone who called once, whose own wire was never repaired, and who
+  had no power near their call, as below. That it's enough for other callers is only tested.
+- **Answering for themselves.** While the reports show one of these, a caller stays in a ticket until
+  they report power, and is a branch of their own once a repair accounts for their latest call:
+  - Their branch reported power within 15 minutes of any call of theirs that's on record, and before
+    the first repair that accounts for that call.
+  - They called twice with no neighbor answering for them in between, and the first repair that
+    accounts for the later call doesn't account for the earlier one.
+  - Their own wire was repaired before any neighbor had answered for their latest call, and they
+    haven't reported power since.
 - **Blame.** The device that's blamed for a call feeds that caller, and no report of power below it
-  is fresher than their latest call, even after a repair. A device that's blamed for a dark branch
-  has no report of power below it from the time of that branch's repair or later.
+  is fresher than their latest call, even one from just before a repair. A device that's blamed for
+  a dark branch has no report of power below it from the time of that branch's repair or later.
 - **Counting.** Every outstanding caller is in exactly one ticket, and each customer adds to the
   `customers` of at most one. Which ticket counts a customer who hasn't called is only tested.
 - **Silence.** After a repair, every branch below it is in a ticket until power is reported at or
