@@ -598,7 +598,7 @@ test "a broken wire isn't taken for a repair that came just after a neighbor had
   ])
 }
 
-// Saved before the two 15-minute rules. gil and jun have wire tickets, as F2 was found live a
+// Saved before the two 15-minute rules. gil and jun are in `out` tickets, as F2 was found live a
 // minute before its repair. ana has been let go, though ben had power a minute before her call.
 const state_without_spans = """
   9334164a5d3d2116381c81e7ed2395d5e3c0d70ca80d6d5c70d00364b65a64fe822ea1ddd484b9118687ac8c189d826d
