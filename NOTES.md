@@ -1,12 +1,16 @@
 # Notes
 
 ## Open questions about the spec
-1. **Does power in a repair's last 15 minutes show that the device "still worked" at a first call?**
-   Say ana calls at 06:00 and 09:25, dan on another branch says `on` at 09:20, and F1 is repaired at
-   09:30. Here it doesn't: the repair accounts for both her calls, so a neighbor can answer for her.
-   The stricter reading would check her alone, as she called again after the fuse had power.
+1. **Should `why` explain a ticket that has no callers?** It goes by calls alone, so for a branch that
+   only stayed silent it names nothing, even if a mistaken `on` keeps that branch from a larger ticket.
+2. **Is a branch "back in doubt" when a withdrawn call leaves too few to take it for dark?** Here it
+   is, and gets all its rounds afresh, unless it had also run out of checks.
+3. **May the refusal of an unknown `type` name the two new ones?** It lists the types that are
+   allowed, so here it does. That's the one notice that changed for input without `why` or `withdraw`.
 
 ## Rules that must always hold
+Every rule on this page speaks only of reports that aren't withdrawn.
+
 1. A device is never blamed while a fresher report shows power below it, even one from the 15
    minutes before a repair.
 2. Each customer counts in at most one open ticket.
@@ -17,13 +21,18 @@
 6. Check messages never go out faster than the pace that was set.
 7. A caller who has to answer for themselves is never let go on anyone else's word.
 8. The same reports leave the same devices and callers in tickets, in whatever order they arrive.
+9. A withdrawn report leaves the same devices, statuses and callers in tickets as if it had never been
+   sent, whatever the order of arrival, however often it's resent, and across restarts. Only which
+   branches have run out of checks may differ.
+10. A withdrawal never closes a ticket as `restored`, and never loses any other report.
 
 ## Other rules
 - A customer's latest call is the one that counts. If they say both at the same instant, they're out.
 - The tickets' devices, statuses and callers depend on when the reports were sent, and not on the
   order in which they arrived. So a late report can bring back a caller whom an `unheard` notice has
   named, or put a branch that was taken for dark back to being checked. Only running out of checks
-  depends on when things arrived, and it stands until the branch reports power or is repaired again.
+  depends on when things arrived, and it stands until the branch reports power or is repaired again,
+  or that repair is withdrawn.
 - A report is fresher if it was sent later than any one of the calls that the blame rests on. One
   from the same instant isn't. A dark branch with no caller is dated by its repair, so two silent
   ones can point to a device that last reported power before their repairs.
@@ -39,6 +48,9 @@
   that's more than 15 minutes before the repair. That includes calls that arrive later.
 - A report within those 15 minutes ends its sender's earlier call and clears the devices above it,
   but confirms no branch for that repair and lets nobody go.
+- Nor does such a report show that the device still worked at a first call. If ana calls at 06:00 and
+  09:25, dan on another branch says `on` at 09:20, and F1 is repaired at 09:30, the repair accounts
+  for both her calls, so a neighbor can answer for her.
 - Power at the very instant of a repair confirms it, and a call at that instant is a new one.
 - Power on a branch, from the time of a repair or later, lets go the callers who wait for it. They're
   named in an `unheard` notice, aren't recorded as having power, and start afresh if they call again.
@@ -68,6 +80,14 @@
 - A branch that reports power gets no more checks. A later "off" from it is an ordinary call.
 - Nobody is asked, and no silence is counted, while the worker is down or its input is closed. After
   a restart, a round has its whole wait again.
+- Withdrawing an `on` brings back all the calls that only it ended, even those that arrived after it,
+  and whoever it let go. Withdrawing a call leaves that customer's other calls. Withdrawing a repair
+  stops its checks.
+- After a withdrawal, a branch that's back in doubt, or is now checked for a repair of another time,
+  gets all its rounds afresh. Other branches keep their rounds, and stay dark if they'd run out.
+- A withdrawal can let a caller go, if a neighbor has answered for the calls that it leaves or brings
+  back. An `unheard` notice then names them, even if an earlier one did.
+- Times are kept to the microsecond, so two that differ only in later digits are the same instant.
 - Reports that arrive together are sorted together, so the notices on the way, and the ticket
   numbers, depend on how the input was timed.
 - The network may not change during a storm. A state folder is refused with any other, even the same
