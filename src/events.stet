@@ -8,14 +8,20 @@ pub type Event =
   | repaired(FieldReport)  // `at` is when the device was switched back on.
   | assign(Assignment)
   | list
+  | why(Inquiry)
+
+// One report, as the dispatcher sees it.
+pub type Citation = off(Message) | on(Message) | live(FieldReport) | repaired(FieldReport)
 
 // `at` is when the customer sent it, which after a storm may be hours before it arrives.
 pub data Message { customer: Text, at: Moment }
 pub data FieldReport { device: Text, at: Moment }
 pub data Assignment { ticket: Int, crew: Crew }
+pub data Inquiry { ticket: Int }
 pub type Crew = Text where not it.is_blank(), "can't be blank"
 
 pub Event is Json { tag = :member("type") }
+pub Citation is Json { tag = :member("report") }
 
 pub data Refusal { reason: Text }
 

@@ -272,6 +272,16 @@ pub fn Evidence.unexplained_call(self, customer: Id) -> Moment? {
   if call.state is :unexplained { call.latest } else { none }
 }
 
+// A device that can't be blamed for some calls, and the reports of power that rule it out.
+pub data Clearance { device: Id, reports: Set<Report> }
+
+// Finds the nearest device above `blamed` that has had power since any one caller's latest call.
+pub fn Evidence.clearance(self, blamed: Id, callers: [Id]) -> Clearance? {
+  since = try callers.map(caller => @calls[caller].latest).min()
+  device = try @power.nearest_seen_above(blamed, since)
+  Clearance { device, reports: @power.reports_after(device, since) }
+}
+
 // Returns the lead at each place in the network that has one. Call `settle` first.
 pub fn Evidence.leads(self, fault_weight: FaultWeight) -> List<Lead?> {
   claim result.size == @power.grid.size()

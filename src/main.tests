@@ -630,3 +630,41 @@ test "the reports in an older state are sorted by today's rules" with scenarios 
     ]
   })
 }
+
+fn expect_run(input: [Str], notices: [Str], exit_code: Int = 0) {
+  result = run_command(command, input: input.join("\n") + "\n")
+  expect result.exit_code == exit_code and result.stderr == ""
+  expect result.stdout.lines() == notices
+}
+
+test "why names the nearest cleared device, and its ten oldest reports" with scenarios {
+  input = [
+    `{"type":"off","customer":"ana","at":"2026-11-01T06:00:00+08:00"}`,
+    `{"type":"list"}`,
+    `{"type":"on","customer":"jun","at":"2026-11-01T06:00:00+08:00"}`,
+    `{"type":"on","customer":"jun","at":"2026-11-01T07:00:00+08:00"}`,
+    `{"type":"on","customer":"ines","at":"2026-11-01T06:50:00+08:00"}`,
+    `{"type":"on","customer":"hugo","at":"2026-11-01T06:50:00+08:00"}`,
+    `{"type":"live","device":"T4","at":"2026-11-01T06:50:00+08:00"}`,
+    `{"type":"live","device":"gil","at":"2026-11-01T06:40:00+08:00"}`,
+    `{"type":"live","device":"F2","at":"2026-11-01T06:30:00.250000+08:00"}`,
+    `{"type":"on","customer":"jun","at":"2026-11-01T06:20:00+08:00"}`,
+    `{"type":"on","customer":"jun","at":"2026-11-01T06:20:00+08:00"}`,
+    `{"type":"on","customer":"jun","at":"2026-11-01T07:01:00+08:00"}`,
+    `{"type":"on","customer":"jun","at":"2026-11-01T07:02:00+08:00"}`,
+    `{"type":"on","customer":"jun","at":"2026-11-01T07:03:00+08:00"}`,
+    `{"type":"live","device":"L1","at":"2026-11-01T07:04:00+08:00"}`,
+    `{"type":"why","ticket":1}`,
+    `{"type":"on","customer":"eva","at":"2026-11-01T08:00:00+08:00"}`,
+    `{"type":"why","ticket":1}`,
+  ]
+
+  notices = [
+    `{"type":"opened","seq":1,"ticket":1,"device":"ana","kind":"customer","status":"out","callers":1,"customers":1}`,
+    `{"type":"listed","seq":2,"tickets":[{"ticket":1,"device":"ana","kind":"customer","status":"out","callers":1,"customers":1,"caller_ids":["ana"]}]}`,
+    `{"type":"explained","seq":3,"ticket":1,"cleared":"L1","total":11,"reports":[{"report":"on","customer":"jun","at":"2026-10-31T22:20:00.000Z"},{"report":"live","device":"F2","at":"2026-10-31T22:30:00.250Z"},{"report":"on","customer":"gil","at":"2026-10-31T22:40:00.000Z"},{"report":"live","device":"T4","at":"2026-10-31T22:50:00.000Z"},{"report":"on","customer":"hugo","at":"2026-10-31T22:50:00.000Z"},{"report":"on","customer":"ines","at":"2026-10-31T22:50:00.000Z"},{"report":"on","customer":"jun","at":"2026-10-31T23:00:00.000Z"},{"report":"on","customer":"jun","at":"2026-10-31T23:01:00.000Z"},{"report":"on","customer":"jun","at":"2026-10-31T23:02:00.000Z"},{"report":"on","customer":"jun","at":"2026-10-31T23:03:00.000Z"}]}`,
+    `{"type":"explained","seq":4,"ticket":1,"cleared":"F1","total":1,"reports":[{"report":"on","customer":"eva","at":"2026-11-01T00:00:00.000Z"}]}`,
+  ]
+
+  with_tool(() => expect_run(input, notices))
+}

@@ -1,8 +1,12 @@
 // What the worker says, as one JSON object on each line.
 import format
 import json { Json }
+import ./events { Citation, FieldReport, Message }
+import ./evidence { Clearance }
 import ./network { Id, Kind, Network }
 import ./tickets { Closure, Number, Outcome, Revision, Ticket }
+
+const max_reports_shown = 10
 
 pub type Notice =
   | opened(Summary)
@@ -13,6 +17,7 @@ pub type Notice =
   | unheard(Unheard)
   | listed(Listing)
   | refused(RefusedLine)
+  | explained(Explanation)
 
 pub type Status = out | checking
 
@@ -35,6 +40,7 @@ pub data Question { ticket: Number, customer: Text }
 pub data Unheard { branch: Text, customers: List<Text> }
 pub data Listing { tickets: List<Summary> }
 pub data RefusedLine { line: Int, reason: Text }
+pub data Explanation { ticket: Number, cleared: Text?, total: Int, reports: List<Citation> }
 
 pub Notice is Json { tag = :member("type") }
 
@@ -93,6 +99,27 @@ pub fn listing(grid: Network, open: [Ticket]) -> Listing {
       ..summary(grid, ticket),
       caller_ids: names(grid, ticket.group.callers),
     }),
+  }
+}
+
+pub fn explanation(grid: Network, ticket: Number, clearance: Clearance?) -> Explanation {
+  found = clearance else return Explanation { ticket, cleared: none, total: 0, reports: [] }
+  reports = found.reports.keys().sorted_by(report => (report.at, grid.name(report.place)))
+  Explanation {
+    ticket,
+    cleared: grid.name(found.device),
+    total: reports.size,
+    reports: reports.first_items(max_reports_shown)
+      .map(report => cite_power(grid, report.place, report.at)),
+  }
+}
+
+// `live` for a customer's wire is the same report as their `on`.
+fn cite_power(grid: Network, place: Id, at: Moment) -> Citation {
+  if grid.is_customer(place) {
+    :on(Message { customer: grid.name(place), at })
+  } else {
+    :live(FieldReport { device: grid.name(place), at })
   }
 }
 

@@ -137,6 +137,28 @@ pub fn Power.is_seen_between(self, branch: Id, start: Moment, end: Moment?) -> B
   times.get(times.partition_point(at => at < start)) is some(first) and first < limit
 }
 
+// Returns the reports from at or below `device` that are later than `time`.
+pub fn Power.reports_after(self, device: Id, time: Moment) -> Set<Report> {
+  require device < @grid.size()
+  claim every report: Report {
+    result.has(report)
+      == (@reports.has(report) and @grid.feeds(device, report.place) and report.at > time)
+  }
+
+  @reports.filter(report => report.at > time and @grid.covers(device, report.place))
+}
+
+// Returns the nearest device above `device` that has reported power later than `time`.
+pub fn Power.nearest_seen_above(self, device: Id, time: Moment) -> Id? {
+  var next = @grid.places[device].parent
+  while next is some(above) {
+    if @is_seen_after(above, time) { return above }
+    next = @grid.places[above].parent
+  }
+
+  none
+}
+
 // Returns the last moment before `time` at which `device` is known to have worked.
 pub fn Power.last_seen_before(self, device: Id, time: Moment) -> Moment? {
   require device < @grid.size()

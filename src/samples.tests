@@ -92,3 +92,7 @@ pub fn event(kind: Str, name: Str, at: Moment) -> Text {
 pub fn assign(ticket: Int, crew: Str) -> Text {
   json.object().put("type", "assign").put("ticket", ticket).put("crew", crew).finish() + "\n"
 }
+
+pub fn why(ticket: Int) -> Text {
+  json.object().put("type", "why").put("ticket", ticket).finish() + "\n"
+}

@@ -7,7 +7,7 @@ import ./evidence { Cause, Evidence, Facts }
 import ./network { Id, Network }
 import ./notices { Notice, Outbox, Question, RefusedLine }
 import ./power { Report }
-import ./tickets { Board, Ticket }
+import ./tickets { Board, Number, Ticket }
 
 // How far ahead of ours a sender's clock may be. A report from further in the future would outrank
 // every true one until then.
@@ -148,15 +148,31 @@ fn Sorter.apply(edit self, event: Event, now: Moment) {
     }
     :assign(assignment) => {
       @revise_tickets()
-      change = @board.assign(assignment.ticket, assignment.crew)
-        else fail Refusal { reason: "ticket {assignment.ticket} isn't open" }
+      change =
+        @board.assign(assignment.ticket, assignment.crew) else fail not_open(assignment.ticket)
       @outbox.waiting.push(:assigned(notices.revision(@known.power.grid, change)))
     }
     :list => {
       @revise_tickets()
       @outbox.waiting.push(:listed(notices.listing(@known.power.grid, @board.tickets.values())))
     }
+    :why(inquiry) => @explain(inquiry.ticket)
   }
+}
+
+fn not_open(number: Number) -> Refusal { Refusal { reason: "ticket {number} isn't open" } }
+
+// Says why nothing above a ticket's device is blamed.
+fn Sorter.explain(edit self, number: Number) {
+  @revise_tickets()
+  ticket = @board.find(number) else fail not_open(number)
+  clearance = if ticket.cause.is_repair() {
+    none
+  } else {
+    @known.clearance(ticket.cause.device, ticket.group.callers)
+  }
+
+  @outbox.waiting.push(:explained(notices.explanation(@known.power.grid, number, clearance)))
 }
 
 spec fn is_recorded(known: Evidence, event: Event) -> Bool {
@@ -170,7 +186,7 @@ spec fn is_recorded(known: Evidence, event: Event) -> Bool {
       and known.power.reports.has(Report { place, at: report.at })
     :repaired(report) =>
       grid.find(report.device) is some(place) and known.repairs.has(place, report.at)
-    :assign(_) | :list => true
+    :assign(_) | :list | :why(_) => true
   }
 }
 

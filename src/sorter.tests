@@ -1,10 +1,11 @@
 // Plays random storms, and holds the notices to the rules in NOTES.md. The watcher knows only what
 // went in and what came out, and has its own picture of the village.
 import bytes { Bytes }
+import json
 import random
 import ./groups { Group }
-import ./notices { Notice, Summary }
-import ./samples { House, Spot, Tick, assign, event, id, minute, spot, village }
+import ./notices { Explanation, Notice, Summary }
+import ./samples { House, Spot, Tick, assign, event, id, minute, spot, village, why }
 import ./timeline { Message }
 
 type Delay = u8 where it <= 6  // How many ticks ago a message was sent.
@@ -19,6 +20,7 @@ type Watcher {
   unheard: Set<Spot> = Set(),
   open: Map<Int, Summary> = Map(),
   numbers: Set<Int> = Set(),
+  listed: List<Summary> = [],
 }
 
 fn Watcher.has_power(self, place: Spot, from: Int) -> Bool {
@@ -51,11 +53,14 @@ fn Watcher.read(edit self, notice: Notice) {
       @unheard.add(spot(name))
     }
     :listed(listing) => @audit(listing.tickets)
+    :explained(answer) => @audit_explanation(answer)
     :refused(_) => panic("every line is valid")
   }
 }
 
 fn Watcher.audit(edit self, tickets: [Summary]) {
+  @listed = copy tickets
+
   // No ticket has come, gone or changed without notice.
   expect Map.of(tickets, ticket => (ticket.ticket, Summary { ..ticket, caller_ids: none }))
     == Map.of(
@@ -92,6 +97,32 @@ fn Watcher.audit(edit self, tickets: [Summary]) {
       expect not device.is_above(branch) or @has_power(branch, at) or covered.has(branch)
     }
   }
+}
+
+// Works out the answer to `why` from the last listing, and the reports that were sent.
+fn Watcher.audit_explanation(self, answer: Explanation) {
+  ticket = @listed.first_where(open => open.ticket == answer.ticket) else panic("it was listed")
+  own = spot(ticket.device)
+  fresher = Set.of(@power).keys().filter(((_, at)) => {
+    ticket.status is :out and (ticket.caller_ids else []).any(name => at > @calls[spot(name)])
+  })
+
+  cleared = Spot.all
+    .filter(device => device != own and device.is_above(own))
+    .filter(device => fresher.any(((source, _)) => device.is_above(source)))
+    .max_by(device => device.depth())
+  reports = fresher
+    .filter(((source, _)) => cleared is some(device) and device.is_above(source))
+    .sorted_by(((source, at)) => (at, source.id()))
+    .map(((source, at)) => input_line(Message { at, word: :on, place: source }))
+  expect answer.cleared == cleared.map(device => copy device.id()) and answer.total == reports.size
+  expect answer.reports.map(report => json.encode(report).replace("report", "type") + "\n")
+    == reports.first_items(10)
+}
+
+fn input_line(message: Message) -> Text {
+  kind = if message.word is :on and message.place.depth() < 4 { "live" } else { message.word.name }
+  event(kind, message.place.id(), minute(message.at))
 }
 
 data Saved { snapshot: Snapshot }
@@ -151,6 +182,10 @@ test "no storm breaks a rule" (
     expect desk.read_line(line, index, minute(now))
     desk.check_branches(uptime)
     expect desk.read_line(`{"type":"list"}`, index, minute(now))
+    for _, ticket in copy desk.board.tickets {
+      expect desk.read_line(why(ticket.number), index, minute(now))
+    }
+
     desk.hand_over(edit watcher, uptime)
   }
 }

@@ -261,6 +261,14 @@ fn Board.closure(self, grid: Network, leads: [Lead?], ticket: Ticket) -> Closure
   Closure { ticket, outcome, successors: causes.map(cause => @tickets[cause].number).sorted() }
 }
 
+pub fn Board.find(self, number: Number) -> Ticket? {
+  for _, ticket in @tickets {
+    if ticket.number == number { return ticket }
+  }
+
+  none
+}
+
 // Returns the ticket as it was and as it is, or none if no open ticket has that number.
 pub fn Board.assign(edit self, number: Number, crew: Str) -> Revision? {
   claim (result is not none) == has_number(old @tickets, number)
