@@ -29,6 +29,16 @@ pub CallV1 is Bytes
 
 pub fn Call.times(self) -> List<Moment> { @earlier + [@latest] }
 
+pub fn record(edit open: Map<Id, Call>, customer: Id, at: Moment) {
+  edit call = open.get_or_insert(customer, Call { latest: at })
+  if at > call.latest {
+    call.earlier.push(replace(edit call.latest, at))
+    call.state = :unexplained
+  } else if at < call.latest {
+    call.earlier.push_unique(at)
+  }
+}
+
 pub spec fn Call.has(self, at: Moment) -> Bool {
   at == @latest or at < @latest and @earlier.has(at)
 }

@@ -34,6 +34,8 @@ pub type Evidence {
   pub readonly calls: Map<Id, Call> = Map(),
   pub readonly doubts: Map<Id, Doubt> = Map(),
   pub readonly repairs: Repairs = Repairs.new(),
+  // The calls whose senders have reported power since. They count again if that's withdrawn.
+  ended_calls: Set<Report> = Set(),
 }
   claim @repairs.agrees_with(@power)
 
@@ -104,10 +106,17 @@ pub data Facts {
   calls: Map<Id, Call> = Map(),
   doubts: Map<Id, Doubt> = Map(),
   repairs: List<Repair> = [],
+  ended_calls: List<Report> = [],
 }
 
 pub fn Evidence.facts(self) -> Facts {
-  Facts { reports: @power.reports.keys(), calls: @calls, doubts: @doubts, repairs: @repairs.all }
+  Facts {
+    reports: @power.reports.keys(),
+    calls: @calls,
+    doubts: @doubts,
+    repairs: @repairs.all,
+    ended_calls: @ended_calls.keys(),
+  }
 }
 
 pub fn Evidence.restore(take grid: Network, take facts: Facts) -> Evidence {
@@ -115,7 +124,9 @@ pub fn Evidence.restore(take grid: Network, take facts: Facts) -> Evidence {
   for report in facts.reports { seen.record(report) }
   var repaired = Repairs.new()
   for repair in facts.repairs { repaired.add(seen, repair.device, repair.at) }
-  Evidence { power: seen, calls: facts.calls, doubts: facts.doubts, repairs: repaired }
+  var known = Evidence { power: seen, calls: facts.calls, doubts: facts.doubts, repairs: repaired }
+  for call in facts.ended_calls { known.report_outage(call.place, call.at) }
+  known
 }
 
 pub fn Evidence.report_outage(edit self, customer: Id, at: Moment) {
@@ -127,13 +138,10 @@ pub fn Evidence.report_outage(edit self, customer: Id, at: Moment) {
     @calls.get(customer) is some(made) and made.latest == at and made.state is not :let_go
   }
 
-  if @power.is_seen_after(customer, at) { return }
-  edit call = @calls.get_or_insert(customer, Call { latest: at })
-  if at > call.latest {
-    call.earlier.push(replace(edit call.latest, at))
-    call.state = :unexplained
-  } else if at < call.latest {
-    call.earlier.push_unique(at)
+  if @power.is_seen_after(customer, at) {
+    @ended_calls.add(Report { place: customer, at })
+  } else {
+    calls.record(edit @calls, customer, at)
   }
 }
 
@@ -144,6 +152,10 @@ pub fn Evidence.report_power(edit self, place: Id, at: Moment) {
   @power.record(Report { place, at })
   @repairs.note_power(@power, Report { place, at })
   edit call = @calls.get(place) else return
+  for called_at in call.times() {
+    if called_at < at { @ended_calls.add(Report { place, at: called_at }) }
+  }
+
   call.earlier.retain(called_at => called_at >= at)
   if at > call.latest { @calls.swap_remove(place) }
 }

@@ -270,3 +270,13 @@ test "a caller stays singled out through later calls and repairs, until they rep
   known.on("ana", 120)
   expect known.summary() == "-ana"
 }
+
+test "the calls that a report of power ends are kept, whichever arrives first" {
+  var known = Evidence.new(village())
+  for at in [1, 2, 5] { known.off("ana", at) }
+  known.on("ana", 5)
+  for at in [3, 2] { known.off("ana", at) }
+  facts = Evidence.restore(village(), known.facts()).facts()
+  expect facts.ended_calls == [1, 2, 3].map(at => Report { place: id("ana"), at: minute(at) })
+  expect facts.calls[id("ana")].times() == [minute(5)]
+}
