@@ -39,6 +39,17 @@ pub fn record(edit open: Map<Id, Call>, customer: Id, at: Moment) {
   }
 }
 
+// Leaves the customer's other calls, and their state, so that nobody is let go twice in a row.
+pub fn forget(edit open: Map<Id, Call>, customer: Id, at: Moment) {
+  edit call = open.get(customer) else return
+  others = call.times().filter(time => time != at)
+  if others.max() is some(latest) {
+    call = Call { ..call, earlier: others.filter(time => time < latest), latest }
+  } else {
+    open.swap_remove(customer)
+  }
+}
+
 pub spec fn Call.has(self, at: Moment) -> Bool {
   at == @latest or at < @latest and @earlier.has(at)
 }

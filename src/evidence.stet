@@ -27,6 +27,16 @@ pub data Doubt {
 
 pub fn Doubt.is_dark(self) -> Bool { @is_given_up or @is_reported_dark }
 
+pub type ReportKind = outage | power | repair
+
+// Two reports with the same key are the same report.
+pub data ReportKey { kind: ReportKind, place: Id, at: Moment }
+
+pub type WithdrawalStatus =
+  | done
+  | pending   // The report hasn't arrived.
+  | repeated  // It was withdrawn before.
+
 // A report is only recorded as it arrives. `settle` works out the doubts and the state of each call
 // afresh from all the reports, so a late one can undo what was concluded without it.
 pub type Evidence {
@@ -36,6 +46,8 @@ pub type Evidence {
   pub readonly repairs: Repairs = Repairs.new(),
   // The calls whose senders have reported power since. They count again if that's withdrawn.
   ended_calls: Set<Report> = Set(),
+  // These are kept out of all the other fields, so no rule has to know about them.
+  pub readonly withdrawn: Set<ReportKey> = Set(),
 }
   claim @repairs.agrees_with(@power)
 
@@ -107,6 +119,7 @@ pub data Facts {
   doubts: Map<Id, Doubt> = Map(),
   repairs: List<Repair> = [],
   ended_calls: List<Report> = [],
+  withdrawn: List<ReportKey> = [],
 }
 
 pub fn Evidence.facts(self) -> Facts {
@@ -116,6 +129,7 @@ pub fn Evidence.facts(self) -> Facts {
     doubts: @doubts,
     repairs: @repairs.all,
     ended_calls: @ended_calls.keys(),
+    withdrawn: @withdrawn.keys(),
   }
 }
 
@@ -124,7 +138,14 @@ pub fn Evidence.restore(take grid: Network, take facts: Facts) -> Evidence {
   for report in facts.reports { seen.record(report) }
   var repaired = Repairs.new()
   for repair in facts.repairs { repaired.add(seen, repair.device, repair.at) }
-  var known = Evidence { power: seen, calls: facts.calls, doubts: facts.doubts, repairs: repaired }
+  var known = Evidence {
+    power: seen,
+    calls: facts.calls,
+    doubts: facts.doubts,
+    repairs: repaired,
+    withdrawn: Set.of(facts.withdrawn),
+  }
+
   for call in facts.ended_calls { known.report_outage(call.place, call.at) }
   known
 }
@@ -138,6 +159,7 @@ pub fn Evidence.report_outage(edit self, customer: Id, at: Moment) {
     @calls.get(customer) is some(made) and made.latest == at and made.state is not :let_go
   }
 
+  if @withdrawn.has(ReportKey { kind: :outage, place: customer, at }) { return }
   if @power.is_seen_after(customer, at) {
     @ended_calls.add(Report { place: customer, at })
   } else {
@@ -149,6 +171,7 @@ pub fn Evidence.report_outage(edit self, customer: Id, at: Moment) {
 pub fn Evidence.report_power(edit self, place: Id, at: Moment) {
   claim @power.reports.has(Report { place, at })
 
+  if @withdrawn.has(ReportKey { kind: :power, place, at }) { return }
   @power.record(Report { place, at })
   @repairs.note_power(@power, Report { place, at })
   edit call = @calls.get(place) else return
@@ -163,7 +186,49 @@ pub fn Evidence.report_power(edit self, place: Id, at: Moment) {
 pub fn Evidence.report_repair(edit self, device: Id, at: Moment) {
   claim @repairs.has(device, at)
 
+  if @withdrawn.has(ReportKey { kind: :repair, place: device, at }) { return }
   @repairs.add(@power, device, at)
+}
+
+// Takes a report back for good, whether or not it has arrived.
+pub fn Evidence.withdraw(edit self, key: ReportKey) -> WithdrawalStatus {
+  if @withdrawn.has(key) { return :repeated }
+  has_arrived = @has_arrived(key)
+  @withdrawn.add(key)
+  if not has_arrived { return :pending }
+
+  ReportKey { kind, place, at } = key
+  match kind {
+    :outage => {
+      @ended_calls.swap_remove(Report { place, at })
+      calls.forget(edit @calls, place, at)
+    }
+    :power => {
+      @power.forget(Report { place, at })
+      @repairs.forget_power(@power, Report { place, at })
+      bring_back(@power, edit @ended_calls, edit @calls)
+    }
+    :repair => @repairs.forget(@power.grid, place, at)
+  }
+
+  :done
+}
+
+fn Evidence.has_arrived(self, key: ReportKey) -> Bool {
+  ReportKey { kind, place, at } = key
+  match kind {
+    :outage => @ended_calls.has(Report { place, at })
+      or @calls.get(place) is some(call) and call.times().has(at)
+    :power => @power.reports.has(Report { place, at })
+    :repair => @repairs.contains(place, at)
+  }
+}
+
+// Opens the calls that no report of power ends any more.
+fn bring_back(seen: Power, edit ended: Set<Report>, edit open: Map<Id, Call>) {
+  revived = ended.filter(call => not seen.is_seen_after(call.place, call.at))
+  ended.remove_all(revived)
+  for call in revived { calls.record(edit open, call.place, call.at) }
 }
 
 // Stops checking a branch. It stays in doubt, and so in a ticket, until it reports power.

@@ -113,6 +113,30 @@ fn pass_up(grid: Network, edit freshest: [Report?], report: Report) {
   }
 }
 
+pub fn Power.forget(edit self, report: Report) {
+  if not @reports.swap_remove(report) { return }
+  for device, edit known in @freshest {
+    if known == report { known = freshest_below(@grid, @reports, device) }
+  }
+
+  simultaneous = @reports.filter(other => other.at == report.at)
+  for branch, edit listed in @times {
+    if @grid.covers(branch, report.place)
+        and not simultaneous.any(other => @grid.covers(branch, other.place)) {
+      listed.retain(at => at != report.at)
+    }
+  }
+}
+
+fn freshest_below(grid: Network, reports: Set<Report>, device: Id) -> Report? {
+  var freshest: Report? = none
+  for report in reports {
+    if grid.covers(device, report.place) and not is_as_fresh(freshest, report) { freshest = report }
+  }
+
+  freshest
+}
+
 // Whether power was reported at or below `device` later than `time`.
 pub fn Power.is_seen_after(self, device: Id, time: Moment) -> Bool {
   claim result == any report in @reports { @grid.feeds(device, report.place) and report.at > time }

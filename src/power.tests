@@ -40,3 +40,16 @@ test "a branch's reports include those from the branches below it" {
   expect not power.is_seen_between(line, minute(6), minute(9))
   expect not power.is_seen_between(transformer, minute(6), minute(10))
 }
+
+test "a forgotten report leaves another from the same instant" {
+  var power = Power.new(village())
+  (dan, eva) =
+    (Report { place: id("dan"), at: minute(5) }, Report { place: id("eva"), at: minute(5) })
+  for report in [dan, eva] { power.record(report) }
+  power.forget(dan)
+  expect power.is_seen_between(id("T2"), minute(5), minute(6))
+  expect power.is_seen_after(id("L1"), minute(4)) and not power.is_seen_after(id("dan"), minute(4))
+  power.forget(eva)
+  expect not power.is_seen_between(id("T2"), minute(5), minute(6))
+  expect not power.is_seen_after(id("L1"), minute(4))
+}

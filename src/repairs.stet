@@ -89,15 +89,27 @@ pub spec fn Repairs.are_followed_up(self, seen: Power, waiting: Map<Id, Repair>)
 
 pub fn Repairs.new() -> Repairs { Repairs {} }
 
+pub fn Repairs.contains(self, device: Id, at: Moment) -> Bool {
+  @all.any(repair => repair.device == device and repair.at == at)
+}
+
 pub fn Repairs.add(edit self, seen: Power, device: Id, at: Moment) {
   require device < seen.grid.size()
   proved require @agrees_with(seen)
   claim @agrees_with(seen)
   claim @has(device, at) and (old @all).is_prefix_of(@all)
 
-  if @all.any(repair => repair.device == device and repair.at == at) { return }
+  if @contains(device, at) { return }
   list_under(edit @by_branch, seen.grid.branches(device), @all.size)
   @all.push(Repair { device, worked_at: seen.last_seen_before(device, at - max_lateness), at })
+}
+
+pub fn Repairs.forget(edit self, grid: Network, device: Id, at: Moment) {
+  @all.retain(repair => repair.device != device or repair.at != at)
+  @by_branch.clear()
+  for position, repair in @all {
+    list_under(edit @by_branch, grid.branches(repair.device), position)
+  }
 }
 
 fn list_under(edit by_branch: Map<Id, List<Size>>, branches: [Id], added: Size) {
@@ -120,6 +132,15 @@ pub fn Repairs.note_power(edit self, seen: Power, report: Report) {
         and report.at < repair.at - max_lateness
         and seen.grid.covers(repair.device, report.place) {
       repair.worked_at = report.at
+    }
+  }
+}
+
+// With a report gone from `seen`, a device may have failed earlier than it seemed.
+pub fn Repairs.forget_power(edit self, seen: Power, report: Report) {
+  for edit repair in @all {
+    if repair.worked_at == report.at and seen.grid.covers(repair.device, report.place) {
+      repair.worked_at = seen.last_seen_before(repair.device, repair.at - max_lateness)
     }
   }
 }

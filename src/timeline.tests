@@ -3,7 +3,7 @@
 // model.
 import random
 import ./blame
-import ./evidence { Cause, Evidence, Lead }
+import ./evidence { Cause, Evidence, Lead, ReportKey, ReportKind, WithdrawalStatus }
 import ./power { Power, Report }
 import ./samples { Spot, Tick, minute, village }
 
@@ -263,5 +263,48 @@ test "reports that arrive in any order, or twice, are sorted the same" (seed: u6
 
     _ = known.settle()
     expect known.leads(fault_weight) == replay(messages).leads()
+  }
+}
+
+fn Message.key(self) -> ReportKey {
+  kind: ReportKind = match @word {
+    :repaired => :repair
+    :off => :outage
+    :on => :power
+  }
+
+  ReportKey { kind, place: @place.index(), at: minute(@at) }
+}
+
+test "a withdrawn report might never have been sent, whenever and however often it comes" (
+  seed: u64,
+) {
+  var rng = random.new(seed)
+  for _ in 0..10 {
+    tick = Tick.draw(edit rng)
+    messages = draw_storm(edit rng, tick) + draw_storm(edit rng, tick)
+    var lines = List<(Message, Bool)>()
+    for message in messages {
+      lines.grow_by(1 + rng.below(2), (message, false))
+      if rng.below(3) == 0 { lines.grow_by(1 + rng.below(2), (message, true)) }
+    }
+
+    rng.shuffle(edit lines)
+    var known = Evidence.new(grid), sent = Set<Message>(), withdrawn = Set<Message>()
+    for (message, is_withdrawal) in lines {
+      if is_withdrawal {
+        first_status: WithdrawalStatus = if sent.has(message) { :done } else { :pending }
+        status = known.withdraw(message.key())
+        expect status == if withdrawn.add(message) { first_status } else { :repeated }
+      } else {
+        tell(edit known, message)
+        sent.add(message)
+      }
+
+      if rng.below(8) == 0 { known = Evidence.restore(grid, known.facts()) }
+      if rng.below(2) == 0 { continue }
+      _ = known.settle()
+      expect known.leads(fault_weight) == replay(sent.difference(withdrawn).keys()).leads()
+    }
   }
 }
