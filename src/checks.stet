@@ -32,12 +32,7 @@ pub data Checks { surveys: Map<Id, Survey> = Map() }
 // Keeps a survey for each branch that's being checked, and starts the rounds that are due. Returns
 // the branches that have had all their rounds.
 pub fn Checks.review(edit self, known: Evidence, sampling: Sampling, now: Duration) -> List<Id> {
-  @surveys.retain((branch, survey) => {
-    known.doubts.get(branch) is some(doubt)
-      and not doubt.is_dark()
-      and doubt.repair.at == survey.repaired_at
-  })
-
+  @drop_ended(known)
   var silent = List<Id>()
   for branch, doubt in known.doubts {
     if doubt.is_dark() { continue }
@@ -63,6 +58,15 @@ pub fn Checks.review(edit self, known: Evidence, sampling: Sampling, now: Durati
 
   for branch in silent { @surveys.swap_remove(branch) }
   silent
+}
+
+// Forgets the rounds of each branch that's no longer being checked for the same repair.
+pub fn Checks.drop_ended(edit self, known: Evidence) {
+  @surveys.retain((branch, survey) => {
+    known.doubts.get(branch) is some(doubt)
+      and not doubt.is_dark()
+      and doubt.repair.at == survey.repaired_at
+  })
 }
 
 // An answer of "on" ends the whole survey, so the only answers to look for are new calls.

@@ -1,4 +1,5 @@
 // What the worker is told, as one JSON object on each line.
+import format
 import json { Json }
 
 pub type Event =
@@ -9,8 +10,9 @@ pub type Event =
   | assign(Assignment)
   | list
   | why(Inquiry)
+  | withdraw(Withdrawal)
 
-// One report, as the dispatcher sees it.
+// The report that a withdrawal takes back.
 pub type Citation = off(Message) | on(Message) | live(FieldReport) | repaired(FieldReport)
 
 // `at` is when the customer sent it, which after a storm may be hours before it arrives.
@@ -18,6 +20,7 @@ pub data Message { customer: Text, at: Moment }
 pub data FieldReport { device: Text, at: Moment }
 pub data Assignment { ticket: Int, crew: Crew }
 pub data Inquiry { ticket: Int }
+pub data Withdrawal { report: format.Flat<Citation> }
 pub type Crew = Text where not it.is_blank(), "can't be blank"
 
 pub Event is Json { tag = :member("type") }

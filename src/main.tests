@@ -668,3 +668,224 @@ test "why names the nearest cleared device, and its ten oldest reports" with sce
 
   with_tool(() => expect_run(input, notices))
 }
+
+test "withdrawing a mistaken report of power puts a shattered ticket back together" with scenarios {
+  input = [
+    `{"type":"off","customer":"ana","at":"2026-11-01T06:00:00+08:00"}`,
+    `{"type":"assign","ticket":1,"crew":"Alpha"}`,
+    `{"type":"off","customer":"ben","at":"2026-11-01T06:01:00+08:00"}`,
+    `{"type":"why","ticket":1}`,
+    `{"type":"off","customer":"dan","at":"2026-11-01T06:02:00+08:00"}`,
+    `{"type":"list"}`,
+    `{"type":"on","customer":"cora","at":"2026-11-01T06:10:00+08:00"}`,
+    `{"type":"why","ticket":1}`,
+    `{"type":"why","ticket":3}`,
+    `{"type":"assign","ticket":3,"crew":"Bravo"}`,
+    `{"type":"withdraw","report":"on","customer":"cora","at":"2026-11-01T06:10:00+08:00"}`,
+    `{"type":"list"}`,
+  ]
+
+  notices = [
+    `{"type":"opened","seq":1,"ticket":1,"device":"ana","kind":"customer","status":"out","callers":1,"customers":1}`,
+    `{"type":"assigned","seq":2,"ticket":1,"device":"ana","kind":"customer","status":"out","callers":1,"customers":1,"crew":"Alpha"}`,
+    `{"type":"revised","seq":3,"ticket":1,"device":"T1","kind":"transformer","status":"out","callers":2,"customers":3,"crew":"Alpha","previous_device":"ana"}`,
+    `{"type":"explained","seq":4,"ticket":1,"total":0,"reports":[]}`,
+    `{"type":"revised","seq":5,"ticket":1,"device":"F1","kind":"fuse","status":"out","callers":3,"customers":6,"crew":"Alpha","previous_device":"T1"}`,
+    `{"type":"listed","seq":6,"tickets":[{"ticket":1,"device":"F1","kind":"fuse","status":"out","callers":3,"customers":6,"crew":"Alpha","caller_ids":["ana","ben","dan"]}]}`,
+    `{"type":"opened","seq":7,"ticket":2,"device":"ben","kind":"customer","status":"out","callers":1,"customers":1}`,
+    `{"type":"opened","seq":8,"ticket":3,"device":"dan","kind":"customer","status":"out","callers":1,"customers":1}`,
+    `{"type":"revised","seq":9,"ticket":1,"device":"ana","kind":"customer","status":"out","callers":1,"customers":1,"crew":"Alpha","previous_device":"F1"}`,
+    `{"type":"explained","seq":10,"ticket":1,"cleared":"T1","total":1,"reports":[{"report":"on","customer":"cora","at":"2026-10-31T22:10:00.000Z"}]}`,
+    `{"type":"explained","seq":11,"ticket":3,"cleared":"F1","total":1,"reports":[{"report":"on","customer":"cora","at":"2026-10-31T22:10:00.000Z"}]}`,
+    `{"type":"assigned","seq":12,"ticket":3,"device":"dan","kind":"customer","status":"out","callers":1,"customers":1,"crew":"Bravo"}`,
+    `{"type":"withdrawn","seq":13,"report":"on","customer":"cora","at":"2026-10-31T22:10:00.000Z","status":"done"}`,
+    `{"type":"revised","seq":14,"ticket":1,"device":"F1","kind":"fuse","status":"out","callers":3,"customers":6,"crew":"Alpha","previous_device":"ana"}`,
+    `{"type":"closed","seq":15,"ticket":2,"device":"ben","outcome":"merged","see":[1]}`,
+    `{"type":"closed","seq":16,"ticket":3,"device":"dan","crew":"Bravo","outcome":"merged","see":[1]}`,
+    `{"type":"listed","seq":17,"tickets":[{"ticket":1,"device":"F1","kind":"fuse","status":"out","callers":3,"customers":6,"crew":"Alpha","caller_ids":["ana","ben","dan"]}]}`,
+  ]
+
+  with_tool(() => expect_run(input, notices))
+}
+
+test "ended calls and withdrawals outlast a restart" with scenarios {
+  first_input = [
+    `{"type":"off","customer":"ana","at":"2026-11-01T06:00:00+08:00"}`,
+    `{"type":"assign","ticket":1,"crew":"Alpha"}`,
+    `{"type":"on","customer":"ana","at":"2026-11-01T07:00:00+08:00"}`,
+    `{"type":"withdraw","report":"off","customer":"jun","at":"2026-11-01T08:00:00+08:00"}`,
+    `{"type":"off","customer":"ana","at":"2026-11-01T06:30:00+08:00"}`,
+    `{"type":"list"}`,
+  ]
+
+  first_notices = [
+    `{"type":"opened","seq":1,"ticket":1,"device":"ana","kind":"customer","status":"out","callers":1,"customers":1}`,
+    `{"type":"assigned","seq":2,"ticket":1,"device":"ana","kind":"customer","status":"out","callers":1,"customers":1,"crew":"Alpha"}`,
+    `{"type":"closed","seq":3,"ticket":1,"device":"ana","crew":"Alpha","outcome":"restored","see":[]}`,
+    `{"type":"withdrawn","seq":4,"report":"off","customer":"jun","at":"2026-11-01T00:00:00.000Z","status":"pending"}`,
+    `{"type":"listed","seq":5,"tickets":[]}`,
+  ]
+
+  next_input = [
+    `{"type":"off","customer":"jun","at":"2026-11-01T08:00:00+08:00"}`,
+    `{"type":"list"}`,
+    `{"type":"withdraw","report":"live","device":"ana","at":"2026-10-31T23:00:00.000Z"}`,
+    `{"type":"on","customer":"ana","at":"2026-11-01T07:00:00+08:00"}`,
+    `{"type":"withdraw","report":"on","customer":"ana","at":"2026-11-01T07:00:00+08:00"}`,
+    `{"type":"withdraw","report":"off","customer":"ana","at":"2026-11-01T06:00:00+08:00"}`,
+    `{"type":"list"}`,
+    `{"type":"withdraw","report":"off","customer":"ana","at":"2026-11-01T06:30:00+08:00"}`,
+    `{"type":"withdraw","report":"off","customer":"jun","at":"2026-11-01T08:00:00+08:00"}`,
+  ]
+
+  next_notices = [
+    `{"type":"listed","seq":6,"tickets":[]}`,
+    `{"type":"withdrawn","seq":7,"report":"on","customer":"ana","at":"2026-10-31T23:00:00.000Z","status":"done"}`,
+    `{"type":"opened","seq":8,"ticket":2,"device":"ana","kind":"customer","status":"out","callers":1,"customers":1}`,
+    `{"type":"withdrawn","seq":9,"report":"on","customer":"ana","at":"2026-10-31T23:00:00.000Z","status":"repeated"}`,
+    `{"type":"withdrawn","seq":10,"report":"off","customer":"ana","at":"2026-10-31T22:00:00.000Z","status":"done"}`,
+    `{"type":"listed","seq":11,"tickets":[{"ticket":2,"device":"ana","kind":"customer","status":"out","callers":1,"customers":1,"caller_ids":["ana"]}]}`,
+    `{"type":"withdrawn","seq":12,"report":"off","customer":"ana","at":"2026-10-31T22:30:00.000Z","status":"done"}`,
+    `{"type":"closed","seq":13,"ticket":2,"device":"ana","outcome":"withdrawn","see":[]}`,
+    `{"type":"withdrawn","seq":14,"report":"off","customer":"jun","at":"2026-11-01T00:00:00.000Z","status":"repeated"}`,
+  ]
+
+  with_tool(() => {
+    expect_run(first_input, first_notices)
+    expect_run(next_input, next_notices)
+  })
+}
+
+test "withdrawing a call leaves the customer's other calls" with scenarios {
+  input = [
+    `{"type":"off","customer":"gil","at":"2026-11-01T06:00:00+08:00"}`,
+    `{"type":"assign","ticket":1,"crew":"Bravo"}`,
+    `{"type":"on","customer":"hugo","at":"2026-11-01T06:30:00+08:00"}`,
+    `{"type":"off","customer":"gil","at":"2026-11-01T07:00:00+08:00"}`,
+    `{"type":"why","ticket":1}`,
+    `{"type":"off","customer":"ines","at":"2026-11-01T07:01:00+08:00"}`,
+    `{"type":"list"}`,
+    `{"type":"withdraw","report":"off","customer":"gil","at":"2026-11-01T07:00:01+08:00"}`,
+    `{"type":"withdraw","report":"off","customer":"gil","at":"2026-11-01T07:00:00+08:00"}`,
+    `{"type":"why","ticket":1}`,
+    `{"type":"withdraw","report":"off","customer":"gil","at":"2026-11-01T06:00:00+08:00"}`,
+    `{"type":"list"}`,
+  ]
+
+  notices = [
+    `{"type":"opened","seq":1,"ticket":1,"device":"gil","kind":"customer","status":"out","callers":1,"customers":1}`,
+    `{"type":"assigned","seq":2,"ticket":1,"device":"gil","kind":"customer","status":"out","callers":1,"customers":1,"crew":"Bravo"}`,
+    `{"type":"explained","seq":3,"ticket":1,"total":0,"reports":[]}`,
+    `{"type":"revised","seq":4,"ticket":1,"device":"T3","kind":"transformer","status":"out","callers":2,"customers":3,"crew":"Bravo","previous_device":"gil"}`,
+    `{"type":"listed","seq":5,"tickets":[{"ticket":1,"device":"T3","kind":"transformer","status":"out","callers":2,"customers":3,"crew":"Bravo","caller_ids":["gil","ines"]}]}`,
+    `{"type":"withdrawn","seq":6,"report":"off","customer":"gil","at":"2026-10-31T23:00:01.000Z","status":"pending"}`,
+    `{"type":"withdrawn","seq":7,"report":"off","customer":"gil","at":"2026-10-31T23:00:00.000Z","status":"done"}`,
+    `{"type":"opened","seq":8,"ticket":2,"device":"ines","kind":"customer","status":"out","callers":1,"customers":1}`,
+    `{"type":"revised","seq":9,"ticket":1,"device":"gil","kind":"customer","status":"out","callers":1,"customers":1,"crew":"Bravo","previous_device":"T3"}`,
+    `{"type":"explained","seq":10,"ticket":1,"cleared":"T3","total":1,"reports":[{"report":"on","customer":"hugo","at":"2026-10-31T22:30:00.000Z"}]}`,
+    `{"type":"withdrawn","seq":11,"report":"off","customer":"gil","at":"2026-10-31T22:00:00.000Z","status":"done"}`,
+    `{"type":"closed","seq":12,"ticket":1,"device":"gil","crew":"Bravo","outcome":"withdrawn","see":[]}`,
+    `{"type":"listed","seq":13,"tickets":[{"ticket":2,"device":"ines","kind":"customer","status":"out","callers":1,"customers":1,"caller_ids":["ines"]}]}`,
+  ]
+
+  with_tool(() => expect_run(input, notices))
+}
+
+test "withdrawing a repair puts its ticket back, or closes it as withdrawn" with scenarios {
+  input = [
+    `{"type":"off","customer":"ana","at":"2026-11-01T06:00:00+08:00"}`,
+    `{"type":"assign","ticket":1,"crew":"Alpha"}`,
+    `{"type":"off","customer":"dan","at":"2026-11-01T06:02:00+08:00"}`,
+    `{"type":"list"}`,
+    `{"type":"repaired","device":"F1","at":"2026-11-01T09:00:00+08:00"}`,
+    `{"type":"list"}`,
+    `{"type":"live","device":"L1","at":"2026-11-01T08:00:00+08:00"}`,
+    `{"type":"why","ticket":1}`,
+    `{"type":"repaired","device":"F2","at":"2026-11-01T09:10:00+08:00"}`,
+    `{"type":"list"}`,
+    `{"type":"withdraw","report":"repaired","device":"F1","at":"2026-11-01T09:00:00+08:00"}`,
+    `{"type":"withdraw","report":"repaired","device":"F2","at":"2026-11-01T09:10:00+08:00"}`,
+    `{"type":"why","ticket":1}`,
+    `{"type":"list"}`,
+  ]
+
+  notices = [
+    `{"type":"opened","seq":1,"ticket":1,"device":"ana","kind":"customer","status":"out","callers":1,"customers":1}`,
+    `{"type":"assigned","seq":2,"ticket":1,"device":"ana","kind":"customer","status":"out","callers":1,"customers":1,"crew":"Alpha"}`,
+    `{"type":"revised","seq":3,"ticket":1,"device":"F1","kind":"fuse","status":"out","callers":2,"customers":6,"crew":"Alpha","previous_device":"ana"}`,
+    `{"type":"listed","seq":4,"tickets":[{"ticket":1,"device":"F1","kind":"fuse","status":"out","callers":2,"customers":6,"crew":"Alpha","caller_ids":["ana","dan"]}]}`,
+    `{"type":"revised","seq":5,"ticket":1,"device":"F1","kind":"fuse","status":"checking","callers":2,"customers":6,"unconfirmed_branches":2,"crew":"Alpha"}`,
+    `{"type":"listed","seq":6,"tickets":[{"ticket":1,"device":"F1","kind":"fuse","status":"checking","callers":2,"customers":6,"unconfirmed_branches":2,"crew":"Alpha","caller_ids":["ana","dan"]}]}`,
+    `{"type":"explained","seq":7,"ticket":1,"total":0,"reports":[]}`,
+    `{"type":"opened","seq":8,"ticket":2,"device":"F2","kind":"fuse","status":"checking","callers":0,"customers":4,"unconfirmed_branches":2}`,
+    `{"type":"listed","seq":9,"tickets":[{"ticket":1,"device":"F1","kind":"fuse","status":"checking","callers":2,"customers":6,"unconfirmed_branches":2,"crew":"Alpha","caller_ids":["ana","dan"]},{"ticket":2,"device":"F2","kind":"fuse","status":"checking","callers":0,"customers":4,"unconfirmed_branches":2,"caller_ids":[]}]}`,
+    `{"type":"withdrawn","seq":10,"report":"repaired","device":"F1","at":"2026-11-01T01:00:00.000Z","status":"done"}`,
+    `{"type":"revised","seq":11,"ticket":1,"device":"F1","kind":"fuse","status":"out","callers":2,"customers":6,"crew":"Alpha"}`,
+    `{"type":"withdrawn","seq":12,"report":"repaired","device":"F2","at":"2026-11-01T01:10:00.000Z","status":"done"}`,
+    `{"type":"closed","seq":13,"ticket":2,"device":"F2","outcome":"withdrawn","see":[]}`,
+    `{"type":"explained","seq":14,"ticket":1,"cleared":"L1","total":1,"reports":[{"report":"live","device":"L1","at":"2026-11-01T00:00:00.000Z"}]}`,
+    `{"type":"listed","seq":15,"tickets":[{"ticket":1,"device":"F1","kind":"fuse","status":"out","callers":2,"customers":6,"crew":"Alpha","caller_ids":["ana","dan"]}]}`,
+  ]
+
+  with_tool(() => expect_run(input, notices))
+}
+
+test "withdrawing an answer brings back whoever it let go, in a new ticket" with scenarios {
+  input = [
+    `{"type":"off","customer":"ana","at":"2026-11-01T06:00:00+08:00"}`,
+    `{"type":"assign","ticket":1,"crew":"Alpha"}`,
+    `{"type":"off","customer":"ben","at":"2026-11-01T06:01:00+08:00"}`,
+    `{"type":"list"}`,
+    `{"type":"repaired","device":"T1","at":"2026-11-01T09:00:00+08:00"}`,
+    `{"type":"list"}`,
+    `{"type":"on","customer":"cora","at":"2026-11-01T09:05:00+08:00"}`,
+    `{"type":"list"}`,
+    `{"type":"withdraw","report":"on","customer":"cora","at":"2026-11-01T09:05:00+08:00"}`,
+    `{"type":"on","customer":"cora","at":"2026-11-01T09:05:00+08:00"}`,
+    `{"type":"list"}`,
+    `{"type":"on","customer":"ben","at":"2026-11-01T09:20:00+08:00"}`,
+    `{"type":"list"}`,
+  ]
+
+  notices = [
+    `{"type":"opened","seq":1,"ticket":1,"device":"ana","kind":"customer","status":"out","callers":1,"customers":1}`,
+    `{"type":"assigned","seq":2,"ticket":1,"device":"ana","kind":"customer","status":"out","callers":1,"customers":1,"crew":"Alpha"}`,
+    `{"type":"revised","seq":3,"ticket":1,"device":"T1","kind":"transformer","status":"out","callers":2,"customers":3,"crew":"Alpha","previous_device":"ana"}`,
+    `{"type":"listed","seq":4,"tickets":[{"ticket":1,"device":"T1","kind":"transformer","status":"out","callers":2,"customers":3,"crew":"Alpha","caller_ids":["ana","ben"]}]}`,
+    `{"type":"revised","seq":5,"ticket":1,"device":"T1","kind":"transformer","status":"checking","callers":2,"customers":3,"unconfirmed_branches":1,"crew":"Alpha"}`,
+    `{"type":"listed","seq":6,"tickets":[{"ticket":1,"device":"T1","kind":"transformer","status":"checking","callers":2,"customers":3,"unconfirmed_branches":1,"crew":"Alpha","caller_ids":["ana","ben"]}]}`,
+    `{"type":"unheard","seq":7,"branch":"T1","customers":["ana","ben"]}`,
+    `{"type":"closed","seq":8,"ticket":1,"device":"T1","crew":"Alpha","outcome":"restored","see":[]}`,
+    `{"type":"listed","seq":9,"tickets":[]}`,
+    `{"type":"withdrawn","seq":10,"report":"on","customer":"cora","at":"2026-11-01T01:05:00.000Z","status":"done"}`,
+    `{"type":"opened","seq":11,"ticket":2,"device":"T1","kind":"transformer","status":"checking","callers":2,"customers":3,"unconfirmed_branches":1}`,
+    `{"type":"listed","seq":12,"tickets":[{"ticket":2,"device":"T1","kind":"transformer","status":"checking","callers":2,"customers":3,"unconfirmed_branches":1,"caller_ids":["ana","ben"]}]}`,
+    `{"type":"unheard","seq":13,"branch":"T1","customers":["ana"]}`,
+    `{"type":"closed","seq":14,"ticket":2,"device":"T1","outcome":"restored","see":[]}`,
+    `{"type":"listed","seq":15,"tickets":[]}`,
+  ]
+
+  with_tool(() => expect_run(input, notices))
+}
+
+test "why is refused like an assignment, and a withdrawal like its report" with scenarios {
+  input = [
+    `{"type":"off","customer":"ana","at":"2026-11-01T06:00:00+08:00"}`,
+    `{"type":"why","ticket":2}`,
+    `{"type":"withdraw","report":"off","customer":"T1","at":"2026-11-01T06:00:00+08:00"}`,
+    `{"type":"withdraw","report":"repaired","device":"F9","at":"2026-11-01T06:00:00+08:00"}`,
+    `{"type":"withdraw","report":"off","customer":"ana","at":"2999-11-01T06:00:00+08:00"}`,
+    `{"type":"list"}`,
+  ]
+
+  notices = [
+    `{"type":"opened","seq":1,"ticket":1,"device":"ana","kind":"customer","status":"out","callers":1,"customers":1}`,
+    `{"type":"refused","seq":2,"line":2,"reason":"ticket 2 isn't open"}`,
+    `{"type":"refused","seq":3,"line":3,"reason":"the network has no customer T1"}`,
+    `{"type":"refused","seq":4,"line":4,"reason":"the network has no device F9"}`,
+    `{"type":"refused","seq":5,"line":5,"reason":"2999-10-31T22:00:00.000Z is in the future"}`,
+    `{"type":"listed","seq":6,"tickets":[{"ticket":1,"device":"ana","kind":"customer","status":"out","callers":1,"customers":1,"caller_ids":["ana"]}]}`,
+  ]
+
+  with_tool(() => expect_run(input, notices, exit_code: 1))
+}

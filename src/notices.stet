@@ -1,8 +1,7 @@
 // What the worker says, as one JSON object on each line.
 import format
 import json { Json }
-import ./events { Citation, FieldReport, Message }
-import ./evidence { Clearance }
+import ./evidence { Clearance, ReportKey, WithdrawalStatus }
 import ./network { Id, Kind, Network }
 import ./tickets { Closure, Number, Outcome, Revision, Ticket }
 
@@ -18,6 +17,7 @@ pub type Notice =
   | listed(Listing)
   | refused(RefusedLine)
   | explained(Explanation)
+  | withdrawn(ShownReport)
 
 pub type Status = out | checking
 
@@ -40,7 +40,17 @@ pub data Question { ticket: Number, customer: Text }
 pub data Unheard { branch: Text, customers: List<Text> }
 pub data Listing { tickets: List<Summary> }
 pub data RefusedLine { line: Int, reason: Text }
-pub data Explanation { ticket: Number, cleared: Text?, total: Int, reports: List<Citation> }
+pub data Explanation { ticket: Number, cleared: Text?, total: Int, reports: List<ShownReport> }
+
+pub type ReportType = off | on | live | repaired
+
+pub data ShownReport {
+  report: ReportType,
+  customer: Text? = none,
+  device: Text? = none,
+  at: Moment,
+  status: WithdrawalStatus? = none,
+}
 
 pub Notice is Json { tag = :member("type") }
 
@@ -110,16 +120,26 @@ pub fn explanation(grid: Network, ticket: Number, clearance: Clearance?) -> Expl
     cleared: grid.name(found.device),
     total: reports.size,
     reports: reports.first_items(max_reports_shown)
-      .map(report => cite_power(grid, report.place, report.at)),
+      .map(report => show_power(grid, report.place, report.at)),
   }
 }
 
+pub fn receipt(grid: Network, key: ReportKey, status: WithdrawalStatus) -> ShownReport {
+  shown = match key.kind {
+    :outage => ShownReport { report: :off, customer: grid.name(key.place), at: key.at }
+    :power => show_power(grid, key.place, key.at)
+    :repair => ShownReport { report: :repaired, device: grid.name(key.place), at: key.at }
+  }
+
+  ShownReport { ..shown, status }
+}
+
 // `live` for a customer's wire is the same report as their `on`.
-fn cite_power(grid: Network, place: Id, at: Moment) -> Citation {
+fn show_power(grid: Network, place: Id, at: Moment) -> ShownReport {
   if grid.is_customer(place) {
-    :on(Message { customer: grid.name(place), at })
+    ShownReport { report: :on, customer: grid.name(place), at }
   } else {
-    :live(FieldReport { device: grid.name(place), at })
+    ShownReport { report: :live, device: grid.name(place), at }
   }
 }
 

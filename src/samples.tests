@@ -96,3 +96,6 @@ pub fn assign(ticket: Int, crew: Str) -> Text {
 pub fn why(ticket: Int) -> Text {
   json.object().put("type", "why").put("ticket", ticket).finish() + "\n"
 }
+
+// The line that withdraws the report in another.
+pub fn withdraw(report: Str) -> Text { report.replace(`"type"`, `"type":"withdraw","report"`) }

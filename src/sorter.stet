@@ -2,12 +2,12 @@
 import ./blame { FaultWeight }
 import ./calls
 import ./checks { Checks, Sampling }
-import ./events { Event, Refusal }
-import ./evidence { Cause, Evidence, Facts }
+import ./events { Citation, Event, Refusal }
+import ./evidence { Cause, Evidence, Facts, ReportKey, ReportKind }
 import ./network { Id, Network }
 import ./notices { Notice, Outbox, Question, RefusedLine }
 import ./power { Report }
-import ./tickets { Board, Number, Ticket }
+import ./tickets { Board, Number, Occasion, Ticket }
 
 // How far ahead of ours a sender's clock may be. A report from further in the future would outrank
 // every true one until then.
@@ -157,6 +157,7 @@ fn Sorter.apply(edit self, event: Event, now: Moment) {
       @outbox.waiting.push(:listed(notices.listing(@known.power.grid, @board.tickets.values())))
     }
     :why(inquiry) => @explain(inquiry.ticket)
+    :withdraw(withdrawal) => @withdraw(@identify(withdrawal.report.value, now))
   }
 }
 
@@ -175,6 +176,34 @@ fn Sorter.explain(edit self, number: Number) {
   @outbox.waiting.push(:explained(notices.explanation(@known.power.grid, number, clearance)))
 }
 
+// The revisions before and after it keep what the withdrawal causes apart from any other news.
+fn Sorter.withdraw(edit self, key: ReportKey) {
+  @revise_tickets()
+
+  // A report in this same batch may have ended a survey. Withdrawing it mustn't resume those
+  // rounds.
+  @surveys.drop_ended(@known)
+  status = @known.withdraw(key)
+  @outbox.waiting.push(:withdrawn(notices.receipt(@known.power.grid, key, status)))
+  if status is :done {
+    @is_stale = true
+    @revise_tickets(:withdrawal)
+    @surveys.drop_ended(@known)
+  }
+}
+
+// This refuses whatever would be refused as a report.
+fn Sorter.identify(self, cited: Citation, now: Moment) -> ReportKey {
+  (kind, place, at) = match cited {
+    :off(message) => (ReportKind.outage, @customer(message.customer), message.at)
+    :on(message) => (ReportKind.power, @customer(message.customer), message.at)
+    :live(report) => (ReportKind.power, @device(report.device), report.at)
+    :repaired(report) => (ReportKind.repair, @device(report.device), report.at)
+  }
+
+  ReportKey { kind, place, at: not_in_future(at, now) }
+}
+
 spec fn is_recorded(known: Evidence, event: Event) -> Bool {
   grid = known.power.grid
   match event {
@@ -186,7 +215,7 @@ spec fn is_recorded(known: Evidence, event: Event) -> Bool {
       and known.power.reports.has(Report { place, at: report.at })
     :repaired(report) =>
       grid.find(report.device) is some(place) and known.repairs.has(place, report.at)
-    :assign(_) | :list | :why(_) => true
+    :assign(_) | :list | :why(_) | :withdraw(_) => true
   }
 }
 
@@ -207,7 +236,7 @@ fn not_in_future(at: Moment, now: Moment) -> Moment {
 }
 
 // Brings the tickets up to date with the evidence.
-pub fn Sorter.revise_tickets(edit self) {
+pub fn Sorter.revise_tickets(edit self, occasion: Occasion = :news) {
   // A ticket keeps its number and its crew, or else a notice names both as it closes.
   claim every _, before in old @board.tickets {
     tickets.lives_on(before, @board.tickets) or is_announced_closed(before, @outbox.waiting)
@@ -234,7 +263,7 @@ pub fn Sorter.revise_tickets(edit self) {
   if not @is_stale { return }
   grid = @known.power.grid
   announce_unheard(edit @outbox.waiting, grid, @known.settle())
-  changes = @board.revise(grid, @known.leads(@policy.fault_weight))
+  changes = @board.revise(grid, @known.leads(@policy.fault_weight), occasion)
   @outbox.waiting.append(changes.opened.map(ticket => :opened(notices.summary(grid, ticket))))
   @outbox.waiting.append(changes.revised.map(change => :revised(notices.revision(grid, change))))
   @outbox.waiting.append(changes.closed.map(closure => :closed(notices.ending(grid, closure))))

@@ -1,16 +1,23 @@
 // Plays random storms, and holds the notices to the rules in NOTES.md. The watcher knows only what
 // went in and what came out, and has its own picture of the village.
 import bytes { Bytes }
-import json
 import random
 import ./groups { Group }
 import ./notices { Explanation, Notice, Summary }
-import ./samples { House, Spot, Tick, assign, event, id, minute, spot, village, why }
+import ./samples { House, Spot, Tick, assign, event, id, minute, spot, village, why, withdraw }
 import ./timeline { Message }
 
 type Delay = u8 where it <= 6  // How many ticks ago a message was sent.
 
-type Step = off(House, Delay) | on(Spot, Delay) | repair(Spot, Delay) | assign(u8) | wait | restart
+type Step =
+  | off(House, Delay)
+  | on(Spot, Delay)
+  | repair(Spot, Delay)
+  | withdraw(u8)
+  | resend(u8)  // A withdrawn report comes again.
+  | assign(u8)
+  | wait
+  | restart
 
 type Watcher {
   messages: List<Message> = [],
@@ -21,6 +28,42 @@ type Watcher {
   open: Map<Int, Summary> = Map(),
   numbers: Set<Int> = Set(),
   listed: List<Summary> = [],
+  withdrawn: List<Message> = [],
+  is_withdrawing: Bool = false,  // The notices since the last listing follow a withdrawal.
+}
+
+// Returns the line to send.
+fn Watcher.send(edit self, message: Message) -> Text {
+  if not @withdrawn.has(message) {
+    if message.word is :off and message.at > (@calls.get(message.place) else Int.min_value()) {
+      @unheard.swap_remove(message.place)
+    }
+
+    @remember(message)
+  }
+
+  input_line(message)
+}
+
+fn Watcher.remember(edit self, message: Message) {
+  Message { at, word, place } = message
+  @messages.push(message)
+  match word {
+    :off => @calls[place] = max(at, @calls.get(place) else at)
+    :on => @power.push((place, at))
+    :repaired => @repairs.push((place, at))
+  }
+}
+
+// Goes on as if the message had never been sent, and returns the line that withdraws it.
+fn Watcher.withdraw(edit self, message: Message) -> Text {
+  @withdrawn.push(message)
+  (@calls, @power, @repairs) = (Map(), [], [])
+  for other in replace(edit @messages, []) {
+    if other != message { @remember(other) }
+  }
+
+  withdraw(input_line(message))
 }
 
 fn Watcher.has_power(self, place: Spot, from: Int) -> Bool {
@@ -41,7 +84,8 @@ fn Watcher.read(edit self, notice: Notice) {
     :closed(ending) => {
       expect @open.swap_remove(ending.ticket)?.crew == ending.crew
       expect ending.see.all(number => @open.has(number))
-      expect ending.see.is_empty() == (ending.outcome is :restored)
+      expect (ending.outcome is :restored) == (ending.see.is_empty() and not @is_withdrawing)
+      expect (ending.outcome is :withdrawn) == (ending.see.is_empty() and @is_withdrawing)
     }
     :check(question) => {
       ticket = @open[question.ticket]
@@ -54,12 +98,17 @@ fn Watcher.read(edit self, notice: Notice) {
     }
     :listed(listing) => @audit(listing.tickets)
     :explained(answer) => @audit_explanation(answer)
+    :withdrawn(receipt) => {
+      expect receipt.status is some(:done)
+      @is_withdrawing = true
+    }
     :refused(_) => panic("every line is valid")
   }
 }
 
 fn Watcher.audit(edit self, tickets: [Summary]) {
   @listed = copy tickets
+  @is_withdrawing = false
 
   // No ticket has come, gone or changed without notice.
   expect Map.of(tickets, ticket => (ticket.ticket, Summary { ..ticket, caller_ids: none }))
@@ -116,8 +165,9 @@ fn Watcher.audit_explanation(self, answer: Explanation) {
     .sorted_by(((source, at)) => (at, source.id()))
     .map(((source, at)) => input_line(Message { at, word: :on, place: source }))
   expect answer.cleared == cleared.map(device => copy device.id()) and answer.total == reports.size
-  expect answer.reports.map(report => json.encode(report).replace("report", "type") + "\n")
-    == reports.first_items(10)
+  expect reports.first_items(10) == answer.reports.map(shown => {
+    event(shown.report.name, shown.customer else shown.device else panic("it has an id"), shown.at)
+  })
 }
 
 fn input_line(message: Message) -> Text {
@@ -143,26 +193,17 @@ test "no storm breaks a rule" (
     now = index * tick.minutes
     var line = ""
     match step {
-      :off(house, delay) => {
-        at = now - delay * tick.minutes
-        line = event("off", house.id(), minute(at))
-        watcher.messages.push(Message { at, word: :off, place: house })
-        if at > (watcher.calls.get(house) else Int.min_value()) {
-          watcher.calls[house] = at
-          watcher.unheard.swap_remove(house)
-        }
+      :off(house, delay) =>
+        line = watcher.send(Message { at: now - delay * tick.minutes, word: :off, place: house })
+      :on(place, delay) =>
+        line = watcher.send(Message { at: now - delay * tick.minutes, word: :on, place })
+      :repair(place, delay) =>
+        line = watcher.send(Message { at: now - delay * tick.minutes, word: :repaired, place })
+      :withdraw(pick) => if not watcher.messages.is_empty() {
+        line = watcher.withdraw(watcher.messages[Int(pick) % watcher.messages.size])
       }
-      :on(place, delay) => {
-        at = now - delay * tick.minutes
-        line = event(if place.depth() == 4 { "on" } else { "live" }, place.id(), minute(at))
-        watcher.messages.push(Message { at, word: :on, place })
-        watcher.power.push((place, at))
-      }
-      :repair(place, delay) => {
-        at = now - delay * tick.minutes
-        line = event("repaired", place.id(), minute(at))
-        watcher.messages.push(Message { at, word: :repaired, place })
-        watcher.repairs.push((place, at))
+      :resend(pick) => if not watcher.withdrawn.is_empty() {
+        line = watcher.send(watcher.withdrawn[Int(pick) % watcher.withdrawn.size])
       }
       :assign(pick) => if not watcher.open.is_empty() {
         line = assign(watcher.open.keys()[Int(pick) % watcher.open.size], "crew {now}")
@@ -255,6 +296,39 @@ test "any report may be a minute ahead of the clock, and no more" {
   expect desk.read_line(event(kind, "ana", minute(1)), 2, minute(0))
 }
 
+test "a withdrawal that's refused withdraws nothing" {
+  line = each(
+    withdraw(event(each("off", "on", "live", "repaired"), "ana", minute(1) + 1ms)),
+    withdraw(event("on", "T1", minute(0))),
+    withdraw(event("on", "ana", minute(0))).replace("customer", "device"),
+    withdraw(event("live", "ana", minute(0))).replace("device", "customer"),
+    withdraw(assign(1, "Alpha")),
+    `{"type":"withdraw"}`,
+  )
+
+  var desk = new_desk()
+  expect not desk.read_line(line, 1, minute(0))
+  expect desk.known.facts() == Facts {}
+}
+
+test "a report is shown to the microsecond, and only that instant withdraws it" {
+  var desk = new_desk()
+  at = minute(2) + 1us
+  lines = [
+    event("off", "ana", minute(1)),
+    event("on", "ben", at),
+    why(1),
+    withdraw(event("on", "ben", minute(2))),
+    withdraw(event("on", "ben", at)),
+  ]
+
+  for line in lines { expect desk.read_line(line, 1, at) }
+  output = desk.outbox.text()
+  expect output.contains(`"at":"2026-11-01T00:02:00.000001Z"}]`)
+  expect output.contains(`"at":"2026-11-01T00:02:00.000Z","status":"pending"`)
+  expect output.contains(`"at":"2026-11-01T00:02:00.000001Z","status":"done"`)
+}
+
 test "a damaged line is refused or read, and never a panic" (position: u8, new_byte: u8?) {
   var desk = new_desk()
   var line = copy event("off", "ana", minute(1)).bytes
@@ -264,12 +338,13 @@ test "a damaged line is refused or read, and never a panic" (position: u8, new_b
   expect desk.outbox.text().contains("refused") == not is_read
 }
 
-// Takes reports such as "off ana 1, repaired T1 2".
+// Takes reports such as "off ana 1, repaired T1 2". One that begins with a minus is withdrawn.
 fn Sorter.tell(edit self, reports: Str) {
   for report in reports.split(',') {
     [kind, name, at] = report.words().list() else panic("a report has three words")
     sent = minute(at.to_int() else panic("it ends with a minute"))
-    expect @read_line(event(kind, name, sent), 1, sent)
+    line = event(kind.trim_prefix("-"), name, sent)
+    expect @read_line(if kind.starts_with("-") { withdraw(line) } else { line }, 1, sent)
   }
 }
 
@@ -331,6 +406,66 @@ test "the wait for an answer begins when the check is printed" {
   expect desk.print(20m) == ["ana"]
   expect desk.work([20m + 59s]) == "" and not desk.blames("T1")
   expect desk.work([21m]) == "" and desk.blames("T1")
+}
+
+const two_questions = Sampling { size: 1, rounds: 2, patience: 1m }
+
+// The lines arrive together, with no turn at the checks between them.
+test "a branch that's back in doubt, or has a repair of another time, gets all its rounds afresh" {
+  var desk = new_desk(two_questions)
+  desk.tell("repaired T1 30")
+  expect desk.work([1s, 61s, each(62s, 121s)]) == "ana ben"
+  desk.tell(
+    each(
+      "on cora 31, -on cora 31",
+      "repaired T1 40, -repaired T1 40",
+      "repaired T1 20, -repaired T1 30",
+    )
+  )
+
+  expect desk.work([200s, 260s, 319s]) == "ana ben" and not desk.blames("T1")
+  expect desk.work([320s]) == "" and desk.blames("T1")
+}
+
+test "a branch that was dark by a withdrawn call gets all its rounds afresh" {
+  var desk = new_desk(two_questions)
+  desk.tell("repaired T4 30")
+  expect desk.work([1s, 61s]) == "jun jun"
+  desk.tell("off jun 31, -off jun 31")
+  expect desk.work([200s, 260s, 319s]) == "jun jun" and not desk.blames("T4")
+}
+
+test "a withdrawal leaves other branches their rounds, and dark if they'd run out" {
+  var desk = new_desk(two_questions)
+  desk.tell("repaired T1 30, repaired F1 30, on cora 5, on dan 31")
+  expect desk.work([1s]) == "ana"
+  desk.tell("-repaired F1 30, -on ana 31")
+  expect desk.work([2s, 61s, 120s]) == "ben" and not desk.blames("T1")
+  expect desk.work([121s]) == "" and desk.blames("T1")
+  desk.tell("-on cora 5, -on dan 31, off ana 32, off ben 32, -off ana 32")
+  expect desk.work([200s]) == "" and desk.blames("T1")
+}
+
+test "withdrawing a repair stops its checks, and the next repair doesn't inherit them" {
+  var desk = new_desk(two_questions)
+  desk.tell("repaired T1 30, on dan 31")
+  expect desk.work([1s, 61s]) == "ana ben"
+  desk.tell("-repaired T1 30")
+  expect desk.next_due() is none
+  if each(false, true) {
+    expect desk.work([121s]) == "" and desk.board.tickets.is_empty()
+  }
+
+  desk.tell("repaired F1 30")
+  expect desk.work([200s, 260s, 319s]) == "ana ben" and not desk.blames("T1")
+}
+
+test "a withdrawal names a caller whom it lets go, and not one who stays let go" {
+  var desk = new_desk()
+  desk.tell("off ana 1, off ana 2, repaired T1 30, on ben 31, -off ana 2")
+  expect desk.outbox.text().count("unheard") == 1
+  desk.tell(each("off ana 40, -off ana 40", "on ana 40, -on ana 40"))
+  expect desk.outbox.text().count("unheard") == 2 and desk.board.tickets.is_empty()
 }
 
 // The customers' side of the checks: when each one reached them, and who has answered.

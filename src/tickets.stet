@@ -10,9 +10,13 @@ pub type Number = Int
 pub data Ticket { number: Number, crew: Text? = none, cause: Cause, group: Group }
 
 pub type Outcome =
-  | restored  // Nothing at or below its device is outstanding.
-  | merged    // Another ticket covers its device.
-  | narrowed  // What's left is in smaller tickets.
+  | restored   // Nothing at or below its device is outstanding.
+  | merged     // Another ticket covers its device.
+  | narrowed   // What's left is in smaller tickets.
+  | withdrawn  // A withdrawal has left nothing outstanding there, though nobody has reported power.
+
+// Why the board is being revised.
+pub type Occasion = news | withdrawal
 
 pub data Revision { before: Ticket, after: Ticket }
 pub data Closure { ticket: Ticket, outcome: Outcome, successors: List<Number> }
@@ -67,7 +71,7 @@ pub Board is Bytes
 pub fn Board.new() -> Board { Board {} }
 
 // Leaves one ticket for each cause that the leads name.
-pub fn Board.revise(edit self, grid: Network, leads: [Lead?]) -> Changes {
+pub fn Board.revise(edit self, grid: Network, leads: [Lead?], occasion: Occasion) -> Changes {
   // A ticket keeps its number and its crew, or else it's among those that are announced as closed.
   claim every _, before in old @tickets {
     lives_on(before, @tickets) or any closure in result.closed { closure.ticket == before }
@@ -98,7 +102,7 @@ pub fn Board.revise(edit self, grid: Network, leads: [Lead?]) -> Changes {
   Handover { kept, revised, ended } = hand_over(before, choose_heirs(before, wanted, leads), wanted)
   @tickets = kept
   opened = @open_missing(wanted)
-  Changes { opened, revised, closed: ended.map(ticket => @closure(grid, leads, ticket)) }
+  Changes { opened, revised, closed: ended.map(ticket => @closure(grid, leads, ticket, occasion)) }
 }
 
 pub spec fn lives_on(before: Ticket, tickets: Map<Cause, Ticket>) -> Bool {
@@ -244,14 +248,20 @@ fn causes_by_share(group: Group, leads: [Lead?]) -> List<Cause> {
 }
 
 // Says what has become of the area of a ticket that's no longer on the board.
-fn Board.closure(self, grid: Network, leads: [Lead?], ticket: Ticket) -> Closure {
+fn Board.closure(
+  self,
+  grid: Network,
+  leads: [Lead?],
+  ticket: Ticket,
+  occasion: Occasion,
+) -> Closure {
   claim result.ticket == ticket
   claim if result.outcome is :restored { is_clear(grid, leads, ticket.cause.device) }
 
   device = ticket.cause.device
   causes = Set.of(leads[device..grid.places[device].end].filter_map(lead => lead?.cause))
   outcome: Outcome = if causes.is_empty() {
-    :restored
+    if occasion is :withdrawal { :withdrawn } else { :restored }
   } else if causes.any(cause => grid.covers(cause.device, device)) {
     :merged
   } else {

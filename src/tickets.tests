@@ -13,7 +13,7 @@ fn Board.follow(edit self, blamed: Str) -> List<Text> {
     leads[id(place)] = Lead { cause, is_caller, is_branch: not is_caller }
   }
 
-  changes = @revise(grid, leads)
+  changes = @revise(grid, leads, :news)
   changes.opened.map(ticket => "opened {label(ticket)}")
     + changes.revised.map(revision => "revised {label(revision.after)}")
     + changes.closed.map(end => "{end.outcome.name} {label(end.ticket)} {end.successors}")
