@@ -6,7 +6,7 @@ import server/scenarios {
   CommandResult, HostProcess, becomes_true, read_file_bytes, run_command, set_disk_fault,
   start_command, wait, write_file,
 }
-import ./samples { assign, event, minute, village_csv }
+import ./samples { assign, event, minute, village_csv, why, withdraw }
 
 const command = "village.csv desk"
 const list = `{"type":"list"}` + "\n"
@@ -888,4 +888,42 @@ test "why is refused like an assignment, and a withdrawal like its report" with 
   ]
 
   with_tool(() => expect_run(input, notices, exit_code: 1))
+}
+
+// Saved before ended calls were kept. ana called at minute 1, and had power at minute 5.
+const state_without_ended_calls = """
+  824f63ece0180c6be45362e3431659544b33e6906bc62966cf6a681bff5f5193822ea1ddd484b9118687ac8c189d826d
+  0f7f10600081868760841a3c6d59fbd22ceb6060a102ad422afa1e00e3c3c72b5f0603608253e472e80060582075467c
+  2672351fcee947a8f5223487cb5ba5b8bfc159ae6865718aad72586a21
+  """
+
+test "a call that an older state had dropped comes back only if it's sent again" with scenarios {
+  with_tool(() => {
+    _ = run_command(command)
+    write_file(
+      "desk/state",
+      codec.from_hex(state_without_ended_calls.replace("\n", "")) else panic("it's hex"),
+    )
+    expect gist(run_command(command, input: withdraw(event("on", "ana", minute(5)))).stdout)
+      == ["withdrawn done ana"]
+    expect gist(run_command(command, input: event("off", "ana", minute(1))).stdout)
+      == ["opened 1 ana out"]
+  })
+}
+
+test "whatever fails, a withdrawal is either announced and for good, or didn't happen"
+    with scenarios {
+  with_tool(() => {
+    _ = run_command(command, input: crewed_ticket(1, "ana", "Alpha"))
+    call = event("off", "ana", minute(1))
+    input = event("on", "ben", minute(2)) + why(1) + withdraw(call)
+    interrupted = simulate(() => run_command(command, input: input))
+    next = run_command(command, input: call + list)
+    expect next.exit_code == 0
+    output = interrupted.stdout + next.stdout
+    is_closed = next.stdout.contains(`"tickets":[]`)
+    expect output.contains(`"status":"done"`) == is_closed
+    expect output.contains(`"crew":"Alpha","outcome":"withdrawn"`) == is_closed
+    expect not output.contains("restored")
+  })
 }

@@ -54,6 +54,27 @@ test $code -eq 143
 grep -q '"device":"F0".*"status":"out","callers":100,' tickets
 grep -q '"device":"L1".*"status":"out","callers":9900,' tickets
 
+# Withdrawing that report and the repair puts the feeder back in one ticket.
+{
+  echo '{"type":"withdraw","report":"live","device":"L0","at":"2020-11-01T01:00:00Z"}'
+  echo '{"type":"withdraw","report":"repaired","device":"L0","at":"2020-11-02T00:00:00Z"}'
+  echo '{"type":"list"}'
+} | "$PROGRAM" network.csv desk | tail -n 1 | tr '{' '\n' | grep '^"ticket"' > tickets
+test "$(wc -l < tickets)" -eq 10
+grep -q '"device":"L0".*"status":"out","callers":10000,' tickets
+
+# A caller with a generator, at the far end, shatters it. `why` finds the report to withdraw.
+echo '{"type":"on","customer":"C29997","at":"2020-11-01T09:00:00+08:00"}' \
+  | "$PROGRAM" network.csv desk > out
+test "$(grep -c '"type":"opened"' out)" -gt 100
+sed -n '1s/.*\("ticket":[0-9]*\).*/{"type":"why",\1}/p' out | "$PROGRAM" network.csv desk > answer
+{
+  sed 's/.*"total":1,"reports":\[{\(.*\)}\]}/{"type":"withdraw",\1}/' answer
+  echo '{"type":"list"}'
+} | "$PROGRAM" network.csv desk | tail -n 1 | tr '{' '\n' | grep '^"ticket"' > tickets
+test "$(wc -l < tickets)" -eq 10
+grep -q '"device":"L0".*"status":"out","callers":10000,' tickets
+
 # With everyone on one transformer, looking for power near each call mustn't take a pass over them
 # all. One answer lets go every caller but C1, who called five minutes after C2 had power.
 sed 's/,customer,.*/,customer,T0/' network.csv > wide.csv
