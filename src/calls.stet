@@ -30,6 +30,15 @@ pub CallV1 is Bytes
 pub fn Call.times(self) -> List<Moment> { @earlier + [@latest] }
 
 pub fn record(edit open: Map<Id, Call>, customer: Id, at: Moment) {
+  proved require every _, call in open { call.is_in_order() }
+  claim every _, call in open { call.is_in_order() }
+  claim every caller: Id {
+    every time: Moment {
+      is_open(open, caller, time)
+        == (is_open(old open, caller, time) or caller == customer and time == at)
+    }
+  }
+
   edit call = open.get_or_insert(customer, Call { latest: at })
   if at > call.latest {
     call.earlier.push(replace(edit call.latest, at))
@@ -41,6 +50,15 @@ pub fn record(edit open: Map<Id, Call>, customer: Id, at: Moment) {
 
 // Leaves the customer's other calls, and their state, so that nobody is let go twice in a row.
 pub fn forget(edit open: Map<Id, Call>, customer: Id, at: Moment) {
+  proved require every _, call in open { call.is_in_order() }
+  claim every _, call in open { call.is_in_order() }
+  claim every caller: Id {
+    every time: Moment {
+      is_open(open, caller, time)
+        == (is_open(old open, caller, time) and (caller != customer or time != at))
+    }
+  }
+
   edit call = open.get(customer) else return
   others = call.times().filter(time => time != at)
   if others.max() is some(latest) {
@@ -52,6 +70,14 @@ pub fn forget(edit open: Map<Id, Call>, customer: Id, at: Moment) {
 
 pub spec fn Call.has(self, at: Moment) -> Bool {
   at == @latest or at < @latest and @earlier.has(at)
+}
+
+pub spec fn Call.is_in_order(self) -> Bool {
+  every at in @earlier { at < @latest }
+}
+
+pub spec fn is_open(open: Map<Id, Call>, customer: Id, at: Moment) -> Bool {
+  open.get(customer) is some(call) and call.has(at)
 }
 
 // What a call's state has to mean, in terms of the reports alone.

@@ -50,10 +50,17 @@ pub type Evidence {
   pub readonly withdrawn: Set<ReportKey> = Set(),
 }
   claim @repairs.agrees_with(@power)
+  claim every _, call in @calls { call.is_in_order() }
 
-  // No report is forgotten, except for a call once the caller has reported power.
-  claim every method {
+  // A withdrawn report is never on record, and only a report that's on record ends a call.
+  claim every key in @withdrawn { not @holds(key) }
+  claim every call in @ended_calls { is_ended(@power, call.place, call.at) }
+
+  // Only a withdrawal takes a report off the record, and nothing undoes one.
+  claim every method except [withdraw] {
     identical(@power.grid, old @power.grid)
+      and identical(@withdrawn, old @withdrawn)
+      and (every call in old @ended_calls { @ended_calls.has(call) })
       and (every report in old @power.reports { @power.reports.has(report) })
       and (every repair in old @repairs.all { @repairs.has(repair.device, repair.at) })
       and every customer, call in old @calls {
@@ -73,10 +80,28 @@ pub type Evidence {
     }
   }
 
-// The call is on record, or the customer has reported power since.
-pub spec fn Evidence.has_heard(self, customer: Id, called_at: Moment) -> Bool {
-  @calls.get(customer) is some(call) and call.has(called_at) or any report in @power.reports {
-    @power.grid.feeds(customer, report.place) and report.at > called_at
+// The report is on record.
+pub spec fn Evidence.holds(self, key: ReportKey) -> Bool {
+  match key.kind {
+    :outage => @has_heard(key.place, key.at)
+    :power => @power.reports.has(Report { place: key.place, at: key.at })
+    :repair => @repairs.has(key.place, key.at)
+  }
+}
+
+pub spec fn Evidence.has_heard(self, customer: Id, at: Moment) -> Bool {
+  calls.is_open(@calls, customer, at) or @ended_calls.has(Report { place: customer, at })
+}
+
+pub spec fn Evidence.has_taken(self, kind: ReportKind, place: Id, at: Moment) -> Bool {
+  key = ReportKey { kind, place, at }
+  @holds(key) or @withdrawn.has(key)
+}
+
+// The customer has reported power since the call.
+spec fn is_ended(seen: Power, customer: Id, called_at: Moment) -> Bool {
+  any report in seen.reports {
+    seen.grid.feeds(customer, report.place) and report.at > called_at
   }
 }
 
@@ -134,27 +159,25 @@ pub fn Evidence.facts(self) -> Facts {
 }
 
 pub fn Evidence.restore(take grid: Network, take facts: Facts) -> Evidence {
+  require facts.calls.all((_, call) => call.earlier.all(at => at < call.latest))
+
   var seen = Power.new(grid)
   for report in facts.reports { seen.record(report) }
   var repaired = Repairs.new()
   for repair in facts.repairs { repaired.add(seen, repair.device, repair.at) }
-  var known = Evidence {
-    power: seen,
-    calls: facts.calls,
-    doubts: facts.doubts,
-    repairs: repaired,
-    withdrawn: Set.of(facts.withdrawn),
-  }
+  var known = Evidence { power: seen, calls: facts.calls, doubts: facts.doubts, repairs: repaired }
 
   for call in facts.ended_calls { known.report_outage(call.place, call.at) }
+  for key in facts.withdrawn { _ = known.withdraw(key) }
   known
 }
 
 pub fn Evidence.report_outage(edit self, customer: Id, at: Moment) {
-  claim @has_heard(customer, at)
+  claim @has_taken(:outage, customer, at)
 
   // A customer's newest word is never passed over.
-  claim if old (not @power.is_seen_after(customer, at)
+  claim if old (not is_ended(@power, customer, at)
+      and not @withdrawn.has(ReportKey { kind: :outage, place: customer, at })
       and (@calls.get(customer) is none or @calls[customer].latest < at)) {
     @calls.get(customer) is some(made) and made.latest == at and made.state is not :let_go
   }
@@ -169,22 +192,39 @@ pub fn Evidence.report_outage(edit self, customer: Id, at: Moment) {
 
 // `place` is a customer, or a device that a crew has found live.
 pub fn Evidence.report_power(edit self, place: Id, at: Moment) {
-  claim @power.reports.has(Report { place, at })
+  claim @has_taken(:power, place, at)
 
   if @withdrawn.has(ReportKey { kind: :power, place, at }) { return }
   @power.record(Report { place, at })
   @repairs.note_power(@power, Report { place, at })
-  edit call = @calls.get(place) else return
-  for called_at in call.times() {
-    if called_at < at { @ended_calls.add(Report { place, at: called_at }) }
+  end_calls(edit @calls, edit @ended_calls, place, at)
+}
+
+// Ends the customer's calls from before `time`.
+fn end_calls(edit open: Map<Id, Call>, edit ended: Set<Report>, customer: Id, time: Moment) {
+  proved require every _, call in open { call.is_in_order() }
+  claim every _, call in open { call.is_in_order() }
+  claim every call: Report {
+    is_due =
+      call.place == customer and call.at < time and calls.is_open(old open, customer, call.at)
+    ended.has(call) == (is_due or (old ended).has(call))
   }
 
-  call.earlier.retain(called_at => called_at >= at)
-  if at > call.latest { @calls.swap_remove(place) }
+  claim every place: Id {
+    every at: Moment {
+      calls.is_open(open, place, at)
+        == (calls.is_open(old open, place, at) and (place != customer or at >= time))
+    }
+  }
+
+  edit call = open.get(customer) else return
+  ended.extend(call.times().filter(at => at < time).map(at => Report { place: customer, at }))
+  call.earlier.retain(at => at >= time)
+  if call.latest < time { open.swap_remove(customer) }
 }
 
 pub fn Evidence.report_repair(edit self, device: Id, at: Moment) {
-  claim @repairs.has(device, at)
+  claim @has_taken(:repair, device, at)
 
   if @withdrawn.has(ReportKey { kind: :repair, place: device, at }) { return }
   @repairs.add(@power, device, at)
@@ -192,6 +232,17 @@ pub fn Evidence.report_repair(edit self, device: Id, at: Moment) {
 
 // Takes a report back for good, whether or not it has arrived.
 pub fn Evidence.withdraw(edit self, key: ReportKey) -> WithdrawalStatus {
+  claim (result is :repeated) == (old @withdrawn).has(key)
+  claim (result is :done) == (old self).holds(key)
+  claim identical(@power.grid, old @power.grid)
+  claim result is :done or identical(self, Evidence { ..old self, withdrawn: @withdrawn })
+
+  // No other report is lost or made up.
+  claim every other: ReportKey { @holds(other) == (other != key and (old self).holds(other)) }
+  claim every other: ReportKey {
+    @withdrawn.has(other) == (other == key or (old @withdrawn).has(other))
+  }
+
   if @withdrawn.has(key) { return :repeated }
   has_arrived = @has_arrived(key)
   @withdrawn.add(key)
@@ -215,6 +266,8 @@ pub fn Evidence.withdraw(edit self, key: ReportKey) -> WithdrawalStatus {
 }
 
 fn Evidence.has_arrived(self, key: ReportKey) -> Bool {
+  claim result == @holds(key)
+
   ReportKey { kind, place, at } = key
   match kind {
     :outage => @ended_calls.has(Report { place, at })
@@ -226,9 +279,31 @@ fn Evidence.has_arrived(self, key: ReportKey) -> Bool {
 
 // Opens the calls that no report of power ends any more.
 fn bring_back(seen: Power, edit ended: Set<Report>, edit open: Map<Id, Call>) {
+  proved require every _, call in open { call.is_in_order() }
+  claim every _, call in open { call.is_in_order() }
+  claim every call: Report {
+    ended.has(call) == ((old ended).has(call) and is_ended(seen, call.place, call.at))
+  }
+
+  claim every place: Id {
+    every at: Moment {
+      is_revived = (old ended).has(Report { place, at }) and not ended.has(Report { place, at })
+      calls.is_open(open, place, at) == (is_revived or calls.is_open(old open, place, at))
+    }
+  }
+
   revived = ended.filter(call => not seen.is_seen_after(call.place, call.at))
-  ended.remove_all(revived)
-  for call in revived { calls.record(edit open, call.place, call.at) }
+  ended.retain(call => seen.is_seen_after(call.place, call.at))
+  for call in revived {
+    invariant every place: Id {
+      every at: Moment {
+        is_done = revived.has(Report { place, at }) and not _rest.has(Report { place, at })
+        calls.is_open(open, place, at) == (is_done or calls.is_open(old open, place, at))
+      }
+    }
+
+    calls.record(edit open, call.place, call.at)
+  }
 }
 
 // Stops checking a branch. It stays in doubt, and so in a ticket, until it reports power.

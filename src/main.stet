@@ -17,10 +17,11 @@ import ./worker
 // How long the worker has to finish after a signal.
 const stopping_time = 10s
 
-// The claims about ending a ticket, letting a caller go and sending a check are on these functions,
-// so nothing may go around them.
+// The claims about ending a ticket, letting a caller go, withdrawing a report and sending a check
+// are on these functions, so nothing may go around them.
 claim never uses evidence.Evidence.settle except [Sorter.revise_tickets]
 claim never uses tickets.Board.revise except [Sorter.revise_tickets]
+claim never uses evidence.Evidence.withdraw except [Sorter.withdraw, evidence.Evidence.restore]
 claim never uses Sorter.send_check except [Sorter.check_branches]
 
 // Sorts outage calls into repair tickets.

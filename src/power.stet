@@ -114,21 +114,58 @@ fn pass_up(grid: Network, edit freshest: [Report?], report: Report) {
 }
 
 pub fn Power.forget(edit self, report: Report) {
+  claim identical(@grid, old @grid)
+  claim every other: Report {
+    @reports.has(other) == (other != report and (old @reports).has(other))
+  }
+
   if not @reports.swap_remove(report) { return }
   for device, edit known in @freshest {
     if known == report { known = freshest_below(@grid, @reports, device) }
   }
 
-  simultaneous = @reports.filter(other => other.at == report.at)
-  for branch, edit listed in @times {
-    if @grid.covers(branch, report.place)
-        and not simultaneous.any(other => @grid.covers(branch, other.place)) {
-      listed.retain(at => at != report.at)
+  unlist_above(@grid, edit @times, report, @reports.filter(other => other.at == report.at))
+}
+
+// A branch keeps the report's time if one of `others`, from the same instant, is below it too.
+fn unlist_above(
+  grid: Network,
+  edit times: Map<Id, List<Moment>>,
+  report: Report,
+  others: Set<Report>,
+) {
+  proved require report.place < grid.size() and every other in others { other.place < grid.size() }
+  proved require every _, listed in times { listed.is_sorted() }
+  claim every branch, listed in times {
+    is_gone = grid.feeds(branch, report.place)
+      and not any other in others { grid.feeds(branch, other.place) }
+    (old times).get(branch) is some(before) and listed.is_sorted() and every at: Moment {
+      listed.has(at) == (before.has(at) and not (at == report.at and is_gone))
+    }
+  }
+
+  for branch, edit listed in times {
+    if grid.covers(branch, report.place) and freshest_below(grid, others, branch) is none {
+      remove_in_order(edit listed, report.at)
     }
   }
 }
 
+fn remove_in_order(edit times: List<Moment>, removed: Moment) {
+  proved require times.is_sorted()
+  claim times.is_sorted()
+  claim every at: Moment { times.has(at) == (at != removed and (old times).has(at)) }
+
+  times.retain(at => at != removed)
+}
+
 fn freshest_below(grid: Network, reports: Set<Report>, device: Id) -> Report? {
+  proved require device < grid.size() and every report in reports { report.place < grid.size() }
+  claim if result is some(report) { reports.has(report) and grid.feeds(device, report.place) }
+  claim every report in reports {
+    if grid.feeds(device, report.place) { is_as_fresh(result, report) }
+  }
+
   var freshest: Report? = none
   for report in reports {
     if grid.covers(device, report.place) and not is_as_fresh(freshest, report) { freshest = report }

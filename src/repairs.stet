@@ -105,6 +105,12 @@ pub fn Repairs.add(edit self, seen: Power, device: Id, at: Moment) {
 }
 
 pub fn Repairs.forget(edit self, grid: Network, device: Id, at: Moment) {
+  proved require @is_indexed(grid)
+  claim @is_indexed(grid)
+  claim every repair: Repair {
+    @all.has(repair) == ((old @all).has(repair) and (repair.device != device or repair.at != at))
+  }
+
   @all.retain(repair => repair.device != device or repair.at != at)
   @by_branch.clear()
   for position, repair in @all {

@@ -157,7 +157,11 @@ fn Sorter.apply(edit self, event: Event, now: Moment) {
       @outbox.waiting.push(:listed(notices.listing(@known.power.grid, @board.tickets.values())))
     }
     :why(inquiry) => @explain(inquiry.ticket)
-    :withdraw(withdrawal) => @withdraw(@identify(withdrawal.report.value, now))
+    :withdraw(withdrawal) => {
+      key = @identify(withdrawal.report.value, now)
+      @revise_tickets()
+      @withdraw(key)
+    }
   }
 }
 
@@ -176,9 +180,12 @@ fn Sorter.explain(edit self, number: Number) {
   @outbox.waiting.push(:explained(notices.explanation(@known.power.grid, number, clearance)))
 }
 
-// The revisions before and after it keep what the withdrawal causes apart from any other news.
+// The tickets are up to date before and after, so what it causes is kept apart from other news.
 fn Sorter.withdraw(edit self, key: ReportKey) {
-  @revise_tickets()
+  proved require not @is_stale
+  claim not @is_stale and @known.withdrawn.has(key)
+  claim restores_nothing(@outbox.waiting[(old @outbox.waiting).size..])
+  claim (old @known).holds(key) or identical(@board, old @board)
 
   // A report in this same batch may have ended a survey. Withdrawing it mustn't resume those
   // rounds.
@@ -208,14 +215,30 @@ spec fn is_recorded(known: Evidence, event: Event) -> Bool {
   grid = known.power.grid
   match event {
     :off(message) =>
-      grid.find(message.customer) is some(place) and known.has_heard(place, message.at)
-    :on(message) => grid.find(message.customer) is some(place)
-      and known.power.reports.has(Report { place, at: message.at })
-    :live(report) => grid.find(report.device) is some(place)
-      and known.power.reports.has(Report { place, at: report.at })
+      grid.find(message.customer) is some(place) and known.has_taken(:outage, place, message.at)
+    :on(message) =>
+      grid.find(message.customer) is some(place) and known.has_taken(:power, place, message.at)
+    :live(report) =>
+      grid.find(report.device) is some(place) and known.has_taken(:power, place, report.at)
     :repaired(report) =>
-      grid.find(report.device) is some(place) and known.repairs.has(place, report.at)
-    :assign(_) | :list | :why(_) | :withdraw(_) => true
+      grid.find(report.device) is some(place) and known.has_taken(:repair, place, report.at)
+    :withdraw(withdrawal) => any key in known.withdrawn {
+      cites(grid, withdrawal.report.value, key)
+    }
+    :assign(_) | :list | :why(_) => true
+  }
+}
+
+spec fn cites(grid: Network, cited: Citation, key: ReportKey) -> Bool {
+  match cited {
+    :off(message) =>
+      key.kind is :outage and grid.find(message.customer) == key.place and message.at == key.at
+    :on(message) =>
+      key.kind is :power and grid.find(message.customer) == key.place and message.at == key.at
+    :live(report) =>
+      key.kind is :power and grid.find(report.device) == key.place and report.at == key.at
+    :repaired(report) =>
+      key.kind is :repair and grid.find(report.device) == key.place and report.at == key.at
   }
 }
 
@@ -258,6 +281,7 @@ pub fn Sorter.revise_tickets(edit self, occasion: Occasion = :news) {
     }
   }
 
+  claim occasion is :news or restores_nothing(@outbox.waiting[(old @outbox.waiting).size..])
   claim not @is_stale
 
   if not @is_stale { return }
@@ -271,13 +295,19 @@ pub fn Sorter.revise_tickets(edit self, occasion: Occasion = :news) {
 }
 
 fn announce_unheard(edit waiting: List<Notice>, grid: Network, unheard: Map<Id, List<Id>>) {
-  claim (old waiting).is_prefix_of(waiting)
+  claim (old waiting).is_prefix_of(waiting) and restores_nothing(waiting[(old waiting).size..])
   claim every _, callers in unheard {
     every caller in callers { is_announced_unheard(grid, caller, waiting) }
   }
 
   for branch, callers in unheard {
     waiting.push(:unheard(notices.unheard(grid, branch, callers)))
+  }
+}
+
+spec fn restores_nothing(waiting: [Notice]) -> Bool {
+  every notice in waiting {
+    not (notice is :closed(ending) and ending.outcome is :restored)
   }
 }
 

@@ -91,10 +91,14 @@ pub fn Board.revise(edit self, grid: Network, leads: [Lead?], occasion: Occasion
   claim follows(@tickets, groups.gather(grid, leads))
   claim every cause, _ in groups.gather(grid, leads) { @tickets.has(cause) }
 
-  // Nothing at or below a restored ticket's device is outstanding.
+  // Nothing at or below a restored or withdrawn ticket's device is outstanding.
   claim every closure in result.closed {
-    if closure.outcome is :restored { is_clear(grid, leads, closure.ticket.cause.device) }
+    if closure.outcome is :restored | :withdrawn {
+      is_clear(grid, leads, closure.ticket.cause.device)
+    }
   }
+
+  claim every closure in result.closed { occasion is :news or closure.outcome is not :restored }
 
   wanted = groups.gather(grid, leads)
   before = @tickets.values()
@@ -256,7 +260,8 @@ fn Board.closure(
   occasion: Occasion,
 ) -> Closure {
   claim result.ticket == ticket
-  claim if result.outcome is :restored { is_clear(grid, leads, ticket.cause.device) }
+  claim if result.outcome is :restored | :withdrawn { is_clear(grid, leads, ticket.cause.device) }
+  claim occasion is :news or result.outcome is not :restored
 
   device = ticket.cause.device
   causes = Set.of(leads[device..grid.places[device].end].filter_map(lead => lead?.cause))
