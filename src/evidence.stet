@@ -54,7 +54,7 @@ pub type Evidence {
 
   // A withdrawn report is never on record, and only a report that's on record ends a call.
   claim every key in @withdrawn { not @holds(key) }
-  claim every call in @ended_calls { is_ended(@power, call.place, call.at) }
+  claim every call in @ended_calls { @power.has_reported_after(call.place, call.at) }
 
   // Only a withdrawal takes a report off the record, and nothing undoes one.
   claim every method except [withdraw] {
@@ -96,13 +96,6 @@ pub spec fn Evidence.has_heard(self, customer: Id, at: Moment) -> Bool {
 pub spec fn Evidence.has_taken(self, kind: ReportKind, place: Id, at: Moment) -> Bool {
   key = ReportKey { kind, place, at }
   @holds(key) or @withdrawn.has(key)
-}
-
-// The customer has reported power since the call.
-spec fn is_ended(seen: Power, customer: Id, called_at: Moment) -> Bool {
-  any report in seen.reports {
-    seen.grid.feeds(customer, report.place) and report.at > called_at
-  }
 }
 
 pub spec fn Evidence.is_settled(self) -> Bool {
@@ -176,7 +169,7 @@ pub fn Evidence.report_outage(edit self, customer: Id, at: Moment) {
   claim @has_taken(:outage, customer, at)
 
   // A customer's newest word is never passed over.
-  claim if old (not is_ended(@power, customer, at)
+  claim if old (not @power.has_reported_after(customer, at)
       and not @withdrawn.has(ReportKey { kind: :outage, place: customer, at })
       and (@calls.get(customer) is none or @calls[customer].latest < at)) {
     @calls.get(customer) is some(made) and made.latest == at and made.state is not :let_go
@@ -282,7 +275,7 @@ fn bring_back(seen: Power, edit ended: Set<Report>, edit open: Map<Id, Call>) {
   proved require every _, call in open { call.is_in_order() }
   claim every _, call in open { call.is_in_order() }
   claim every call: Report {
-    ended.has(call) == ((old ended).has(call) and is_ended(seen, call.place, call.at))
+    ended.has(call) == ((old ended).has(call) and seen.has_reported_after(call.place, call.at))
   }
 
   claim every place: Id {
@@ -429,9 +422,35 @@ pub data Clearance { device: Id, reports: Set<Report> }
 
 // Finds the nearest device above `blamed` that has had power since any one caller's latest call.
 pub fn Evidence.clearance(self, blamed: Id, callers: [Id]) -> Clearance? {
+  claim if result is some(found) {
+    found.device != blamed
+      and @power.grid.feeds(found.device, blamed)
+      and not found.reports.is_empty()
+      and every report: Report {
+        found.reports.has(report) == @clears(report, found.device, callers)
+      }
+  }
+
+  // No nearer device is passed over.
+  claim every device: Id {
+    every report in @power.reports {
+      if device != blamed
+          and @power.grid.feeds(device, blamed)
+          and @clears(report, device, callers) {
+        result is some(found) and @power.grid.feeds(device, found.device)
+      }
+    }
+  }
+
   since = try callers.map(caller => @calls[caller].latest).min()
   device = try @power.nearest_seen_above(blamed, since)
   Clearance { device, reports: @power.reports_after(device, since) }
+}
+
+spec fn Evidence.clears(self, report: Report, device: Id, callers: [Id]) -> Bool {
+  @power.reports.has(report)
+    and @power.grid.feeds(device, report.place)
+    and any caller in callers { @calls.get(caller) is some(call) and report.at > call.latest }
 }
 
 // Returns the lead at each place in the network that has one. Call `settle` first.

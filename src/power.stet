@@ -211,8 +211,27 @@ pub fn Power.reports_after(self, device: Id, time: Moment) -> Set<Report> {
 
 // Returns the nearest device above `device` that has reported power later than `time`.
 pub fn Power.nearest_seen_above(self, device: Id, time: Moment) -> Id? {
+  require device < @grid.size()
+  claim if result is some(found) {
+    found != device and @grid.feeds(found, device) and @has_reported_after(found, time)
+  }
+
+  claim every other: Id {
+    if other != device and @grid.feeds(other, device) and @has_reported_after(other, time) {
+      result is some(found) and @grid.feeds(other, found)
+    }
+  }
+
   var next = @grid.places[device].parent
   while next is some(above) {
+    invariant if next is some(place) { place < device < @grid.places[place].end }
+    invariant every other: Id {
+      if other != device and @grid.feeds(other, device) and @has_reported_after(other, time) {
+        next is some(place) and @grid.feeds(other, place)
+      }
+    }
+
+    proof network.range_is_fed(@grid, above, device)
     if @is_seen_after(above, time) { return above }
     next = @grid.places[above].parent
   }
@@ -247,6 +266,10 @@ pub spec fn Power.is_last_seen_before(self, device: Int, time: Moment, last: Mom
 
 pub spec fn Power.has_reported(self, device: Int, since: Moment) -> Bool {
   any report in @reports { @grid.feeds(device, report.place) and report.at >= since }
+}
+
+pub spec fn Power.has_reported_after(self, device: Int, time: Moment) -> Bool {
+  any report in @reports { @grid.feeds(device, report.place) and report.at > time }
 }
 
 pub spec fn Power.has_reported_between(self, device: Int, start: Moment, end: Moment?) -> Bool {
