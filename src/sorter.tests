@@ -284,6 +284,27 @@ test "on any network, the same reports in another order leave the same tickets" 
   }
 }
 
+test "on any network, withdrawn reports leave the same tickets as if they were never sent" (
+  seed: u64,
+) {
+  var rng = random.new(seed)
+  for _ in 0..5 {
+    grid = draw_network(edit rng)
+    tick = Tick.draw(edit rng)
+
+    // `live` for a customer is written as `on`, so that one report has one line.
+    lines = List.filled_by(6 + rng.below(16), _ => {
+      draw_line(edit rng, tick).replace(`"live","device":"c`, `"on","customer":"c`)
+    })
+
+    mistakes = lines.filter(_ => rng.below(3) == 0)
+    var shuffled = lines + mistakes + mistakes.map(line => withdraw(line))
+    rng.shuffle(edit shuffled)
+    expect tickets_after(grid, shuffled, edit rng)
+      == tickets_after(grid, lines.filter(line => not mistakes.has(line)), edit rng)
+  }
+}
+
 fn new_desk(sampling: Sampling = Sampling { size: 2, rounds: 3, patience: 1m }) -> Sorter {
   Sorter.new(village(), Policy { fault_weight: 40, sampling, pace: 1s }, Snapshot {})
 }
