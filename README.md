@@ -48,6 +48,8 @@ numbers and which branches have run out of checks can differ.
 | `repaired` | `device`, `at` | It was switched back on at that time. It needn't be the device that was blamed. |
 | `assign` | `ticket`, `crew` | Gives a ticket to a crew, in place of any that it had. |
 | `list` | | Asks for the open tickets, with their callers. |
+| `why` | `ticket` | Asks why nothing above an open ticket's device is blamed. |
+| `withdraw` | `report`, `customer` or `device`, `at` | Takes back one `off`, `on`, `live` or `repaired`. It's refused if that report would be. |
 
 ### Output
 Each line is a JSON object, numbered by `seq`. After a crash the last few may come again, with the
@@ -57,15 +59,42 @@ unfinished line before you read the next run's output.
 | `type` | Meaning |
 |-|-|
 | `opened`, `revised`, `assigned` | A ticket as it now is. Its `status` is `out`, or `checking` after a repair. `customers` is how many are taken to be without power. A `kind` of `customer` means the wire to their house. |
-| `closed` | Its `outcome` is `restored`, `merged` into another ticket, or `narrowed` to smaller ones. `see` lists those. |
+| `closed` | Its `outcome` is `restored`, `merged` into another ticket, or `narrowed` to smaller ones. `see` lists those. If a withdrawal closes it, it's `withdrawn` in place of `restored`. |
 | `check` | Ask this customer whether their power is back. |
-| `unheard` | These callers never answered, and have left their ticket because their branch reported power. A late report can bring one back. |
+| `unheard` | These callers never answered, and have left their ticket because their branch reported power. A late report or a withdrawal can bring one back. |
 | `listed` | The answer to `list`. |
+| `explained` | The answer to `why`, with `cleared`, `total` and `reports`. |
+| `withdrawn` | The answer to `withdraw`. Its `status` is `repeated` if the report was withdrawn before, else `done` if it has arrived, else `pending`. Only `done` changes tickets, and those notices follow at once. |
 | `refused` | That line of input was ignored, and why. |
 
 It stops at the end of its input or at a signal, once it has dealt with what it has read. A signal
 allows 10 s for that, and then acts as a crash. It exits with 1 if it refused a line, 2 if it
 couldn't start, and 3 if reading, saving or printing failed.
+
+### Finding a mistaken report, and withdrawing it
+One customer on a generator who says `on` can shatter a line's ticket. Ask `why` of one of the pieces,
+ring the sender, and withdraw the report:
+
+```
+{"type":"why","ticket":3}
+{"type":"explained","seq":11,"ticket":3,"cleared":"F1","total":1,"reports":[{"report":"on","customer":"cora","at":"2026-10-31T22:10:00.000Z"}]}
+{"type":"withdraw","report":"on","customer":"cora","at":"2026-10-31T22:10:00.000Z"}
+{"type":"withdrawn","seq":12,"report":"on","customer":"cora","at":"2026-10-31T22:10:00.000Z","status":"done"}
+```
+
+- `cleared` is the nearest device above the ticket's own with a report of power, at or below it,
+  that's later than the latest call of any one of the ticket's callers. `total` counts those reports,
+  and `reports` has the oldest ten, with ties in byte order of id. If there's no such device, as for
+  a ticket with no callers, or the ticket is `checking`, there's no `cleared` and there are no reports.
+- A withdrawal matches by the instant, to the microsecond, in any time zone. `live` for a customer's
+  wire is the same report as their `on`. Both notices show it as `on`, and give times in UTC.
+- A withdrawal is for good. If the report arrives afterwards, or again, it's accepted and has no
+  effect. The tickets have the devices, statuses and callers that they'd have had without it, apart
+  from which branches have run out of checks. A closed ticket never reopens, so a caller who's
+  brought back may get a new one.
+- A state folder from before withdrawals still opens. But the older program dropped a call once its
+  caller had reported power, and **such a call only comes back if it's sent again**. Until then it
+  counts as not having arrived. The older program can't open a folder that this one has saved.
 
 ### How it decides
 - Two calls point to the device that they share, unless so many others below it are silent that
@@ -91,10 +120,10 @@ NOTES.md has the finer rules.
 
 ## What's proved
 Every round of the worker ends with the tickets up to date, and these then hold of all the reports
-that it has accepted. A line that reaches the sorter and isn't blank is either acted on or refused
-aloud. Reading and parsing lines and turning notices into lines is only tested, and so is reading
-the state back after a restart. The program isn't proved free of panics.
-- **Calls.** A call stays on record until its caller reports power later. Until then the caller is
+that it has accepted and that aren't withdrawn. A line that reaches the sorter and isn't blank is
+either acted on or refused aloud. Reading and parsing lines and turning notices into lines is only
+tested, and so is reading the state back after a restart. The program isn't proved free of panics.
+- **Calls.** A call stays open until its caller reports power later. Until then the caller is
   in a ticket, unless they've been let go. That takes a repair above them for each of their calls,
   with no report of power below that device after the call and more than 15 minutes before the
   repair, and then power on their branch from the repair's time or later. An `unheard` notice names
@@ -102,7 +131,7 @@ the state back after a restart. The program isn't proved free of panics.
   had no power near their call, as below. That it's enough for other callers is only tested.
 - **Answering for themselves.** While the reports show one of these, a caller stays in a ticket until
   they report power, and is a branch of their own once a repair accounts for their latest call:
-  - Their branch reported power within 15 minutes of any call of theirs that's on record, and before
+  - Their branch reported power within 15 minutes of any call of theirs that's open, and before
     the first repair that accounts for that call.
   - They called twice with no neighbor answering for them in between, and the first repair that
     accounts for the later call doesn't account for the earlier one.
@@ -116,6 +145,13 @@ the state back after a restart. The program isn't proved free of panics.
 - **Silence.** After a repair, every branch below it is in a ticket until power is reported at or
   below that branch, from the time of the repair or later. A ticket closes as `restored` only if no
   outstanding call and no such branch is at or below its device.
+- **Withdrawals.** A withdrawal takes the report that it names off the record, and no other, and that
+  report never gets back on, however often it's sent. A call that no remaining report ends is open
+  again. A withdrawal closes no ticket as `restored`, and changes none unless its report was on
+  record. That the tickets are then the very same as if it had never been sent is only tested.
+- **Why.** Given a device and its callers, the search finds the nearest device above it with a report
+  that's fresher than one caller's latest call, and exactly those reports. Looking up the ticket, and
+  counting, ordering and showing the reports, is only tested.
 - **Crews.** Each step leaves a ticket with its number and its crew, or queues a `closed` notice
   that names both, or an `assigned` notice that names the crew it had. If a ticket moves to another
   device, a `revised` notice names it. No two open tickets share a number, none is used again, and
@@ -129,9 +165,10 @@ the state back after a restart. The program isn't proved free of panics.
 A saved state is checked as it's read, for its digest, its network and its ticket numbers.
 
 ## What's only tested
-- That the order of the reports doesn't matter, and when a branch is taken for dark. Random storms
-  are compared with a plain model (src/timeline.tests), and shuffled on random networks
+- That the order of reports and withdrawals doesn't matter, and when a branch is taken for dark.
+  Random storms are compared with a plain model (src/timeline.tests), and shuffled on random networks
   (src/sorter.tests).
+- Which branches get their rounds afresh after a withdrawal (src/sorter.tests).
 - That the blamed devices are the likeliest, against a search of every choice on a small network,
   with random times and reports of power. NOTES.md says how it weighs a fault that's hidden behind
   another.
@@ -143,4 +180,5 @@ A saved state is checked as it's read, for its digest, its network and its ticke
   failures (src/main.tests).
 - The built program: a typhoon with hidden faults (test/storm.py), and 100,000 calls from 300,000
   customers (test/run.sh), which took 1.5 s and 100 MB. At that size it sent about 50 checks a
-  second at most, since it saves its whole state before each.
+  second at most, since it saves its whole state before each. A withdrawal that's `done` revises
+  all the tickets, which took about 0.1 s there.

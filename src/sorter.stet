@@ -61,7 +61,7 @@ spec fn misses_nothing(board: Board, known: Evidence) -> Bool {
   }
 }
 
-// A call stays on record until its caller reports power, so nobody else's word lets these go.
+// A call stays open until its caller reports power, so nobody else's word lets these go.
 pub proof fn keeps_those_who_must_answer(desk: Sorter, customer: Id) {
   require not desk.is_stale and customer < desk.known.power.grid.size()
   claim if desk.known.calls.get(customer) is some(call)
