@@ -1,12 +1,9 @@
 # Notes
 
 ## Open questions about the spec
-1. **Should `why` explain a ticket that has no callers?** It goes by calls alone, so for a branch that
-   only stayed silent it names nothing, even if a mistaken `on` keeps that branch from a larger ticket.
-2. **Is a branch "back in doubt" when a withdrawn call leaves too few to take it for dark?** Here it
-   is, and gets all its rounds afresh, unless it had also run out of checks.
-3. **May the refusal of an unknown `type` name the two new ones?** It lists the types that are
-   allowed, so here it does. That's the one notice that changed for input without `why` or `withdraw`.
+1. **Should the checks for an `ask` keep to the pace?** They "don't wait for a round", but rule 6 says
+   that no check goes out faster than the pace, so here they do. At the default pace, 339 names take
+   about 6 minutes, and routine checks wait behind them, which can put off taking a branch for dark.
 
 ## Rules that must always hold
 Every rule on this page speaks only of reports that aren't withdrawn.
@@ -18,13 +15,15 @@ Every rule on this page speaks only of reports that aren't withdrawn.
 4. A ticket with a crew assigned never vanishes without notice, even if the worker is killed.
 5. No outage call is lost: it's in an open ticket until there's word of power from the caller, or from
    their branch after a repair, or else it's refused aloud.
-6. Check messages never go out faster than the pace that was set.
+6. Check messages, routine and requested together, never go out faster than the pace that was set.
 7. A caller who has to answer for themselves is never let go on anyone else's word.
 8. The same reports leave the same devices and callers in tickets, in whatever order they arrive.
 9. A withdrawn report leaves the same devices, statuses and callers in tickets as if it had never been
    sent, whatever the order of arrival, however often it's resent, and across restarts. Only which
    branches have run out of checks may differ.
 10. A withdrawal never closes a ticket as `restored`, and never loses any other report.
+11. Everyone named in an accepted `ask` gets their check, even across a restart.
+12. Neither asking someone nor their failing to answer changes any ticket.
 
 ## Other rules
 - A customer's latest call is the one that counts. If they say both at the same instant, they're out.
@@ -74,17 +73,26 @@ Every rule on this page speaks only of reports that aren't withdrawn.
 - A branch is checked for its latest repair only, and is checked even if a ticket is open above it.
   Of two repairs at the same instant, the higher one counts.
 - A round only counts if someone who was asked stays silent for the whole wait, which begins when
-  the round's last check is printed.
+  the round's last check is printed. A requested check belongs to no round, so it neither uses one up
+  nor restarts its wait, and that customer may get a routine check too.
 - A customer who may have a fault of their own is asked about their branch only if nobody else can
   be, and never while they're being asked about their own wire.
-- A branch that reports power gets no more checks. A later "off" from it is an ordinary call.
-- Nobody is asked, and no silence is counted, while the worker is down or its input is closed. After
-  a restart, a round has its whole wait again.
+- A branch that reports power gets no more routine checks. A later "off" from it is an ordinary call.
+- No routine check goes out, and no silence is counted, while the worker is down or its input is
+  closed. After a restart, a round has its whole wait again.
+- Requested checks go out in the order named, ahead of routine ones, even once the input is closed.
+  Each goes out even if its customer has reported since, and a name in two `ask` lines gets two.
+- An `ask` that's refused texts nobody and, like a refused `off`, doesn't bring the tickets up to date.
+- `why` goes by calls alone. For a ticket with no callers it names nothing, even if a mistaken `on`
+  keeps that branch from a larger ticket.
+- The refusal of an unknown `type` lists all the types that are allowed.
 - Withdrawing an `on` brings back all the calls that only it ended, even those that arrived after it,
   and whoever it let go. Withdrawing a call leaves that customer's other calls. Withdrawing a repair
-  stops its checks.
+  stops its routine checks.
 - After a withdrawal, a branch that's back in doubt, or is now checked for a repair of another time,
   gets all its rounds afresh. Other branches keep their rounds, and stay dark if they'd run out.
+- A branch is back in doubt when a withdrawn call leaves too few to take it for dark, unless it had
+  also run out of checks.
 - A withdrawal can let a caller go, if a neighbor has answered for the calls that it leaves or brings
   back. An `unheard` notice then names them, even if an earlier one did.
 - Times are kept to the microsecond, so two that differ only in later digits are the same instant.
@@ -93,5 +101,6 @@ Every rule on this page speaks only of reports that aren't withdrawn.
 - The network may not change during a storm. A state folder is refused with any other, even the same
   rows with siblings in another order, so a missing customer's calls are refused until the next one.
 - A signal allows 10 s and then acts as a crash, even with a backlog, which has to be sent again.
+  Requested checks that are still waiting then go out in the next run.
 - A restart doesn't begin with an empty line. If a crash cut the last notice short, the reader has to
   part it from the next run's first.
