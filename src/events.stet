@@ -11,6 +11,7 @@ pub type Event =
   | list
   | why(Inquiry)
   | withdraw(Withdrawal)
+  | ask(Request)
 
 // The report that a withdrawal takes back.
 pub type Citation = off(Message) | on(Message) | live(FieldReport) | repaired(FieldReport)
@@ -21,6 +22,7 @@ pub data FieldReport { device: Text, at: Moment }
 pub data Assignment { ticket: Int, crew: Crew }
 pub data Inquiry { ticket: Int }
 pub data Withdrawal { report: format.Flat<Citation> }
+pub data Request { customers: List<Text> }
 pub type Crew = Text where not it.is_blank(), "can't be blank"
 
 pub Event is Json { tag = :member("type") }

@@ -927,3 +927,25 @@ test "whatever fails, a withdrawal is either announced and for good, or didn't h
     expect not output.contains("restored")
   })
 }
+
+// Saved before `ask`, with a check for jun that couldn't be printed.
+const state_without_requests = """
+  91ce42a4dbf59e5d043d149e322059a34620cad67b9bfd7c0cc5fecdca770929822ea1ddd484b9118687ac8c189d826d
+  0f7f106282842a83a61e00122c212c5f060f848e1a3541766b31e082842a83a61e00122c212c5f060f8306074d849c9e
+  410f014001e001818687620f855c20842a30ade5b721c241101e00122c212c5f0601404110861a3c6d5996618f7cfbd2
+  2ceb60a103ad4283a6d8ec1e00122c212c5f060fe0606060620f83e622b7bd50c983ad4283a6d8ec1e00122c212c5f06
+  0fe000008253e472e80161c136af82a40ef2d6436a756e01582075467c2672351fcee947a8f5223487cb5ba5b8bfc159
+  ae6865718aad72586a21
+  """
+
+test "a check that an older state was holding comes out as it would have" with scenarios {
+  with_tool(() => {
+    _ = run_command(command)
+    write_file(
+      "desk/state",
+      codec.from_hex(state_without_requests.replace("\n", "")) else panic("it's hex"),
+    )
+    expect run_command(command).stdout.lines()
+      == [`{"type":"check","seq":2,"ticket":1,"customer":"jun"}`]
+  })
+}

@@ -36,7 +36,7 @@ pub data Summary {
 }
 
 pub data Ending { ticket: Number, device: Text, crew: Text?, outcome: Outcome, see: List<Number> }
-pub data Question { ticket: Number, customer: Text }
+pub data Question { ticket: Number?, customer: Text, requested: Bool? = none }
 pub data Unheard { branch: Text, customers: List<Text> }
 pub data Listing { tickets: List<Summary> }
 pub data RefusedLine { line: Int, reason: Text }

@@ -97,5 +97,11 @@ pub fn why(ticket: Int) -> Text {
   json.object().put("type", "why").put("ticket", ticket).finish() + "\n"
 }
 
+// Takes names such as "ana ben".
+pub fn ask(names: Str) -> Text {
+  customers = names.words().map(name => "\"{name}\"").join(",")
+  `{"type":"ask","customers":[` + customers + "]}\n"
+}
+
 // The line that withdraws the report in another.
 pub fn withdraw(report: Str) -> Text { report.replace(`"type"`, `"type":"withdraw","report"`) }

@@ -25,6 +25,7 @@ pub type Sorter {
   known: Evidence,
   board: Board,
   surveys: Checks,
+  requests: List<Id>,  // Those whom the dispatcher has named, and whose checks are still to send.
   pub readonly outbox: Outbox,
   // Whether the evidence may have changed since the tickets were revised.
   pub readonly is_stale: Bool = true,
@@ -98,15 +99,22 @@ pub data Snapshot {
   board: Board = Board.new(),
   surveys: Checks = Checks {},
   outbox: Outbox = Outbox {},
+  requests: List<Id> = [],
 }
 
 pub fn Sorter.new(take grid: Network, policy: Policy, take snapshot: Snapshot) -> Sorter {
-  Snapshot { facts, board, surveys, outbox } = take snapshot
-  Sorter { policy, known: Evidence.restore(grid, facts), board, surveys, outbox }
+  Snapshot { facts, board, surveys, outbox, requests } = take snapshot
+  Sorter { policy, known: Evidence.restore(grid, facts), board, surveys, requests, outbox }
 }
 
 pub fn Sorter.snapshot(self) -> Snapshot {
-  Snapshot { facts: @known.facts(), board: @board, surveys: @surveys, outbox: @outbox }
+  Snapshot {
+    facts: @known.facts(),
+    board: @board,
+    surveys: @surveys,
+    outbox: @outbox,
+    requests: @requests,
+  }
 }
 
 // Returns false if the line is refused, which changes nothing but the outbox.
@@ -162,6 +170,7 @@ fn Sorter.apply(edit self, event: Event, now: Moment) {
       @revise_tickets()
       @withdraw(key)
     }
+    :ask(request) => @ask(request.customers)
   }
 }
 
@@ -199,6 +208,14 @@ fn Sorter.withdraw(edit self, key: ReportKey) {
   }
 }
 
+// The checks only join a queue here, since they have to keep to the pace like any others.
+fn Sorter.ask(edit self, names: [Text]) {
+  if names.is_empty() { fail Refusal { reason: "nobody to ask" } }
+  customers = names.map(name => @customer(name))
+  @revise_tickets()
+  @requests.append(Set.of(customers).keys())
+}
+
 // This refuses whatever would be refused as a report.
 fn Sorter.identify(self, cited: Citation, now: Moment) -> ReportKey {
   (kind, place, at) = match cited {
@@ -225,7 +242,7 @@ spec fn is_recorded(known: Evidence, event: Event) -> Bool {
     :withdraw(withdrawal) => any key in known.withdrawn {
       cites(grid, withdrawal.report.value, key)
     }
-    :assign(_) | :list | :why(_) => true
+    :assign(_) | :list | :why(_) | :ask(_) => true
   }
 }
 
@@ -362,10 +379,12 @@ pub fn Sorter.check_branches(edit self, uptime: Duration) {
   if @next_turn() is some(turn) and uptime >= turn { @send_check(uptime) }
 }
 
-// Nobody can answer a check before it's printed, so that time isn't silence.
+// Nobody can answer a check before it's printed, so that time isn't silence. A requested check
+// belongs to no round.
 fn restart_waits(edit surveys: Checks, grid: Network, unprinted: [Notice], uptime: Duration) {
   for notice in unprinted {
     :check(question) = notice else continue
+    if question.requested == true { continue }
     customer = grid.find(question.customer) else panic("a check names a customer")
     surveys.restart_wait(customer, uptime)
   }
@@ -377,6 +396,19 @@ fn Sorter.next_turn(self) -> Duration? {
 }
 
 fn Sorter.send_check(edit self, uptime: Duration) {
+  if @requests.is_empty() { @send_routine_check(uptime) } else { @send_requested_check() }
+}
+
+fn Sorter.send_requested_check(edit self) {
+  customer = @requests.remove(0)
+  @outbox.waiting.push(:check(Question {
+    ticket: @board.ticket_of(customer),
+    customer: @known.power.grid.name(customer),
+    requested: true,
+  }))
+}
+
+fn Sorter.send_routine_check(edit self, uptime: Duration) {
   check = @surveys.send_next(uptime) else return
   repair = @known.doubts[check.branch].repair
   ticket = @board.tickets[Cause { device: repair.device, repaired_at: repair.at }].number
@@ -388,7 +420,7 @@ fn Sorter.send_check(edit self, uptime: Duration) {
 
 // Returns the uptime at which `check_branches` will next have something to do.
 pub fn Sorter.next_due(self) -> Duration? {
-  turn = if @surveys.has_message() { @next_turn() } else { none }
+  turn = if @surveys.has_message() or not @requests.is_empty() { @next_turn() } else { none }
   [turn, @surveys.next_deadline(@policy.sampling)].filter_map(due => due).min()
 }
 

@@ -4,7 +4,7 @@ import bytes { Bytes }
 import random
 import ./groups { Group }
 import ./notices { Explanation, Notice, Summary }
-import ./samples { House, Spot, Tick, assign, event, id, minute, spot, village, why, withdraw }
+import ./samples { House, Spot, Tick, ask, assign, event, id, minute, spot, village, why, withdraw }
 import ./timeline { Message }
 
 type Delay = u8 where it <= 6  // How many ticks ago a message was sent.
@@ -88,7 +88,7 @@ fn Watcher.read(edit self, notice: Notice) {
       expect (ending.outcome is :withdrawn) == (ending.see.is_empty() and @is_withdrawing)
     }
     :check(question) => {
-      ticket = @open[question.ticket]
+      ticket = @open[question.ticket else panic("a routine check has a ticket")]
       expect ticket.status is :checking and spot(ticket.device).is_above(spot(question.customer))
     }
     :unheard(left) => for name in left.customers {
@@ -487,6 +487,69 @@ test "a withdrawal names a caller whom it lets go, and not one who stays let go"
   expect desk.outbox.text().count("unheard") == 1
   desk.tell(each("off ana 40, -off ana 40", "on ana 40, -on ana 40"))
   expect desk.outbox.text().count("unheard") == 2 and desk.board.tickets.is_empty()
+}
+
+fn Sorter.request(edit self, names: Str) { expect @read_line(ask(names), 1, minute(0)) }
+
+test "requested checks go in the order named, at the pace, and ahead of routine ones" {
+  var desk = new_desk()
+  desk.tell("repaired T1 30")
+  expect desk.work([1s]) == "ana"
+  desk.request("jun ben jun dan")
+  desk.request("jun")
+  expect desk.work([1999ms]) == "" and desk.next_due() == 2s
+  expect desk.work([2s, 2s, 2999ms]) == "jun"
+  expect desk.work([3s, 4s, 5s, 6s, 7s]) == "ben dan jun ben"
+}
+
+fn Sorter.question_at(edit self, uptime: Duration) -> Question {
+  @check_branches(uptime)
+  some(:check(question)) = copy @outbox.waiting.last() else panic("a check is due")
+  _ = @print(uptime)
+  question
+}
+
+test "a requested check names the ticket that lists the caller when it goes out" {
+  var desk = new_desk()
+  desk.tell("off ana 1")
+  desk.request("ana jun cora")
+  desk.tell("on ana 2, off jun 2, repaired T1 3")
+
+  // Ticket 2 is T1's. It counts ana and cora, but neither is its caller.
+  expect desk.question_at(1s) == Question { ticket: none, customer: "ana", requested: true }
+  expect desk.question_at(2s) == Question { ticket: 3, customer: "jun", requested: true }
+  expect desk.question_at(3s) == Question { ticket: none, customer: "cora", requested: true }
+}
+
+test "a requested check neither uses up a round nor restarts its wait" {
+  var desk = new_desk(two_questions)
+  desk.tell("repaired T1 30")
+  expect desk.work([1s]) == "ana"
+  desk.request("ana ben")
+  expect desk.work([30s, 60s]) == "ana ben"
+  expect desk.work([61s]) == "ben"
+
+  // Nor does one that a slow reader hasn't taken yet.
+  desk.request("ben")
+  for uptime in [100s, 120s] { desk.check_branches(uptime) }
+  expect not desk.blames("T1")
+  desk.check_branches(121s)
+  expect desk.blames("T1") and desk.print(122s) == ["ben"]
+}
+
+test "an ask that's refused asks nobody, and revises no ticket" {
+  (line, reason) = each(
+    (ask("ana zed T1"), "the network has no customer zed"),
+    (ask("ana T1 zed"), "the network has no customer T1"),
+    (ask(""), "nobody to ask"),
+    (`{"type":"ask"}` + "\n", `"customers": is needed`),
+  )
+
+  var desk = new_desk()
+  desk.tell("off ana 1")
+  expect not desk.read_line(line, 2, minute(1))
+  expect desk.outbox.waiting == [:refused(RefusedLine { line: 2, reason })]
+  expect desk.work([1s, 2s]) == ""
 }
 
 // The customers' side of the checks: when each one reached them, and who has answered.

@@ -284,6 +284,15 @@ pub fn Board.find(self, number: Number) -> Ticket? {
   none
 }
 
+// Returns the number of the open ticket that lists this customer as a caller.
+pub fn Board.ticket_of(self, customer: Id) -> Number? {
+  for _, ticket in @tickets {
+    if ticket.group.callers.has(customer) { return ticket.number }
+  }
+
+  none
+}
+
 // Returns the ticket as it was and as it is, or none if no open ticket has that number.
 pub fn Board.assign(edit self, number: Number, crew: Str) -> Revision? {
   claim (result is not none) == has_number(old @tickets, number)
