@@ -22,7 +22,7 @@ const stopping_time = 10s
 claim never uses evidence.Evidence.settle except [Sorter.revise_tickets]
 claim never uses tickets.Board.revise except [Sorter.revise_tickets]
 claim never uses evidence.Evidence.withdraw except [Sorter.withdraw, evidence.Evidence.restore]
-claim never uses Sorter.send_check except [Sorter.check_branches]
+claim never uses Sorter.send_check except [Sorter.take_turn]
 claim never uses Sorter.send_requested_check except [Sorter.send_check]
 claim never uses Sorter.send_routine_check except [Sorter.send_check]
 

@@ -6,7 +6,7 @@ import server/scenarios {
   CommandResult, HostProcess, becomes_true, read_file_bytes, run_command, set_disk_fault,
   start_command, wait, write_file,
 }
-import ./samples { assign, event, minute, village_csv, why, withdraw }
+import ./samples { ask, assign, event, minute, village_csv, why, withdraw }
 
 const command = "village.csv desk"
 const list = `{"type":"list"}` + "\n"
@@ -268,7 +268,7 @@ test "a report that changes no ticket is still saved before a kill" with scenari
   })
 }
 
-test "nobody is asked once the input is closed" with scenarios {
+test "no routine check goes out once the input is closed" with scenarios {
   with_tool(() => {
     process = start_repaired("--pace 50ms")
     process.close_input()
@@ -947,5 +947,154 @@ test "a check that an older state was holding comes out as it would have" with s
     )
     expect run_command(command).stdout.lines()
       == [`{"type":"check","seq":2,"ticket":1,"customer":"jun"}`]
+  })
+}
+
+test "a caller is asked even if the input ends straight after the line" with scenarios {
+  input = [
+    `{"type":"off","customer":"ana","at":"2026-11-01T06:00:00+08:00"}`,
+    `{"type":"ask","customers":["ana"]}`,
+  ]
+
+  notices = [
+    `{"type":"opened","seq":1,"ticket":1,"device":"ana","kind":"customer","status":"out","callers":1,"customers":1}`,
+    `{"type":"check","seq":2,"ticket":1,"customer":"ana","requested":true}`,
+  ]
+
+  with_tool(() => expect_run(input, notices))
+}
+
+test "a caller who was let go can be asked, and their answer is an ordinary call" with scenarios {
+  input = [
+    `{"type":"repaired","device":"T1","at":"2026-11-01T09:00:00+08:00"}`,
+    `{"type":"list"}`,
+    `{"type":"off","customer":"ana","at":"2026-11-01T06:00:00+08:00"}`,
+    `{"type":"list"}`,
+    `{"type":"on","customer":"ben","at":"2026-11-01T09:05:00+08:00"}`,
+    `{"type":"ask","customers":["ana"]}`,
+  ]
+
+  notices = [
+    `{"type":"opened","seq":1,"ticket":1,"device":"T1","kind":"transformer","status":"checking","callers":0,"customers":3,"unconfirmed_branches":1}`,
+    `{"type":"listed","seq":2,"tickets":[{"ticket":1,"device":"T1","kind":"transformer","status":"checking","callers":0,"customers":3,"unconfirmed_branches":1,"caller_ids":[]}]}`,
+    `{"type":"revised","seq":3,"ticket":1,"device":"T1","kind":"transformer","status":"checking","callers":1,"customers":3,"unconfirmed_branches":1}`,
+    `{"type":"listed","seq":4,"tickets":[{"ticket":1,"device":"T1","kind":"transformer","status":"checking","callers":1,"customers":3,"unconfirmed_branches":1,"caller_ids":["ana"]}]}`,
+    `{"type":"unheard","seq":5,"branch":"T1","customers":["ana"]}`,
+    `{"type":"closed","seq":6,"ticket":1,"device":"T1","outcome":"restored","see":[]}`,
+    `{"type":"check","seq":7,"customer":"ana","requested":true}`,
+  ]
+
+  next_input = [
+    `{"type":"off","customer":"ana","at":"2026-11-01T09:20:00+08:00"}`,
+    `{"type":"list"}`,
+  ]
+
+  next_notices = [
+    `{"type":"opened","seq":8,"ticket":2,"device":"ana","kind":"customer","status":"out","callers":1,"customers":1}`,
+    `{"type":"listed","seq":9,"tickets":[{"ticket":2,"device":"ana","kind":"customer","status":"out","callers":1,"customers":1,"caller_ids":["ana"]}]}`,
+  ]
+
+  with_tool(() => {
+    expect_run(input, notices)
+    expect_run(next_input, next_notices)
+  })
+}
+
+test "someone who never called is asked with no ticket, and once for two mentions" with scenarios {
+  input = [
+    `{"type":"off","customer":"ana","at":"2026-11-01T06:00:00+08:00"}`,
+    `{"type":"list"}`,
+    `{"type":"off","customer":"dan","at":"2026-11-01T06:02:00+08:00"}`,
+    `{"type":"assign","ticket":1,"crew":"Alpha"}`,
+    `{"type":"ask","customers":["ben","ben"]}`,
+  ]
+
+  notices = [
+    `{"type":"opened","seq":1,"ticket":1,"device":"ana","kind":"customer","status":"out","callers":1,"customers":1}`,
+    `{"type":"listed","seq":2,"tickets":[{"ticket":1,"device":"ana","kind":"customer","status":"out","callers":1,"customers":1,"caller_ids":["ana"]}]}`,
+    `{"type":"revised","seq":3,"ticket":1,"device":"F1","kind":"fuse","status":"out","callers":2,"customers":6,"previous_device":"ana"}`,
+    `{"type":"assigned","seq":4,"ticket":1,"device":"F1","kind":"fuse","status":"out","callers":2,"customers":6,"crew":"Alpha"}`,
+    `{"type":"check","seq":5,"customer":"ben","requested":true}`,
+  ]
+
+  with_tool(() => expect_run(input, notices))
+}
+
+test "asking a caller in a repaired ticket leaves it as it was" with scenarios {
+  input = [
+    `{"type":"repaired","device":"T1","at":"2026-11-01T09:00:00+08:00"}`,
+    `{"type":"list"}`,
+    `{"type":"off","customer":"ana","at":"2026-11-01T06:00:00+08:00"}`,
+    `{"type":"ask","customers":["ana"]}`,
+  ]
+
+  notices = [
+    `{"type":"opened","seq":1,"ticket":1,"device":"T1","kind":"transformer","status":"checking","callers":0,"customers":3,"unconfirmed_branches":1}`,
+    `{"type":"listed","seq":2,"tickets":[{"ticket":1,"device":"T1","kind":"transformer","status":"checking","callers":0,"customers":3,"unconfirmed_branches":1,"caller_ids":[]}]}`,
+    `{"type":"revised","seq":3,"ticket":1,"device":"T1","kind":"transformer","status":"checking","callers":1,"customers":3,"unconfirmed_branches":1}`,
+    `{"type":"check","seq":4,"ticket":1,"customer":"ana","requested":true}`,
+  ]
+
+  next_input = [`{"type":"list"}`]
+
+  next_notices = [
+    `{"type":"listed","seq":5,"tickets":[{"ticket":1,"device":"T1","kind":"transformer","status":"checking","callers":1,"customers":3,"unconfirmed_branches":1,"caller_ids":["ana"]}]}`,
+  ]
+
+  with_tool(() => {
+    expect_run(input, notices)
+    expect_run(next_input, next_notices)
+  })
+}
+
+test "a sender whom why names can be asked" with scenarios {
+  input = [
+    `{"type":"off","customer":"ana","at":"2026-11-01T06:00:00+08:00"}`,
+    `{"type":"list"}`,
+    `{"type":"on","customer":"cora","at":"2026-11-01T06:10:00+08:00"}`,
+    `{"type":"why","ticket":1}`,
+    `{"type":"ask","customers":["cora"]}`,
+  ]
+
+  notices = [
+    `{"type":"opened","seq":1,"ticket":1,"device":"ana","kind":"customer","status":"out","callers":1,"customers":1}`,
+    `{"type":"listed","seq":2,"tickets":[{"ticket":1,"device":"ana","kind":"customer","status":"out","callers":1,"customers":1,"caller_ids":["ana"]}]}`,
+    `{"type":"explained","seq":3,"ticket":1,"cleared":"T1","total":1,"reports":[{"report":"on","customer":"cora","at":"2026-10-31T22:10:00.000Z"}]}`,
+    `{"type":"check","seq":4,"customer":"cora","requested":true}`,
+  ]
+
+  with_tool(() => expect_run(input, notices))
+}
+
+test "an ask is refused for its first unknown name, or for having none" with scenarios {
+  input = [
+    `{"type":"ask","customers":["ana","T1","zed"]}`,
+    `{"type":"ask","customers":[]}`,
+    `{"type":"list"}`,
+  ]
+
+  notices = [
+    `{"type":"refused","seq":1,"line":1,"reason":"the network has no customer T1"}`,
+    `{"type":"refused","seq":2,"line":2,"reason":"nobody to ask"}`,
+    `{"type":"listed","seq":3,"tickets":[]}`,
+  ]
+
+  with_tool(() => expect_run(input, notices, exit_code: 1))
+}
+
+test "with the input closed, requested checks keep to the pace, and the rounds stand still"
+    with scenarios {
+  with_tool(() => {
+    process = start_repaired("--sample 1 --rounds 1 --wait 15s --pace 10s")
+    wait(15s)
+    process.type_text(ask("jun dan gil"))
+    process.close_input()
+    for sent in 1..=3 {
+      expect process.stdout().count(`"type":"check"`) == sent
+      wait(if sent < 3 { 10s } else { 6s })
+    }
+
+    expect process.wait_for_exit(1s) == 0
+    expect gist(process.stdout())[3..] == ["check 1 ana", "check jun", "check 1 dan", "check gil"]
   })
 }

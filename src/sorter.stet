@@ -358,12 +358,6 @@ spec fn is_announced_reassigned(ticket: Ticket, waiting: [Notice]) -> Bool {
 pub fn Sorter.check_branches(edit self, uptime: Duration) {
   claim not @is_stale
 
-  // A check is sent only when the last one has been printed, at least a pace ago.
-  claim before Sorter.send_check(desk, _) {
-    uptime >= desk.last_check + desk.policy.pace
-      and not desk.outbox.waiting.any(notice => notice is :check(_))
-  }
-
   @revise_tickets()
   restart_waits(edit @surveys, @known.power.grid, @outbox.waiting, uptime)
 
@@ -376,6 +370,26 @@ pub fn Sorter.check_branches(edit self, uptime: Duration) {
   }
 
   @revise_tickets()
+  @take_turn(uptime)
+}
+
+// Sends a requested check if one is due, and leaves the rounds as they are.
+pub fn Sorter.check_requests(edit self, uptime: Duration) {
+  claim not @is_stale
+
+  @revise_tickets()
+  if @has_requests() { @take_turn(uptime) }
+}
+
+pub fn Sorter.has_requests(self) -> Bool { not @requests.is_empty() }
+
+fn Sorter.take_turn(edit self, uptime: Duration) {
+  // A check is sent only when the last one has been printed, at least a pace ago.
+  claim before Sorter.send_check(desk, _) {
+    uptime >= desk.last_check + desk.policy.pace
+      and not desk.outbox.waiting.any(notice => notice is :check(_))
+  }
+
   if @next_turn() is some(turn) and uptime >= turn { @send_check(uptime) }
 }
 
@@ -396,7 +410,7 @@ fn Sorter.next_turn(self) -> Duration? {
 }
 
 fn Sorter.send_check(edit self, uptime: Duration) {
-  if @requests.is_empty() { @send_routine_check(uptime) } else { @send_requested_check() }
+  if @has_requests() { @send_requested_check() } else { @send_routine_check(uptime) }
 }
 
 fn Sorter.send_requested_check(edit self) {
@@ -420,8 +434,13 @@ fn Sorter.send_routine_check(edit self, uptime: Duration) {
 
 // Returns the uptime at which `check_branches` will next have something to do.
 pub fn Sorter.next_due(self) -> Duration? {
-  turn = if @surveys.has_message() or not @requests.is_empty() { @next_turn() } else { none }
+  turn = if @surveys.has_message() or @has_requests() { @next_turn() } else { none }
   [turn, @surveys.next_deadline(@policy.sampling)].filter_map(due => due).min()
+}
+
+// The same for `check_requests`.
+pub fn Sorter.next_request_due(self) -> Duration? {
+  if @has_requests() { @next_turn() } else { none }
 }
 
 pub fn Sorter.mark_delivered(edit self, count: Size, uptime: Duration) {

@@ -40,7 +40,7 @@ type Worker {
 }
 
 // Works until the input ends or the task is canceled, and then finishes with the lines that it has
-// read. Returns how many it refused.
+// read, and the checks that they request. Returns how many it refused.
 pub fn run(take desk: Sorter, take store: Storage) -> Int {
   var worker = Worker { desk, store, started: Clock.monotonic() }
   with Inbox = queue.Queue<News>.new(inbox_capacity), Outgoing = queue.Queue<Batch>.new(1) {
@@ -86,7 +86,7 @@ fn Worker.sort(edit self) {
 
 fn Worker.run_rounds(edit self) {
   @run_round()
-  while @is_reading or @is_printing {
+  while @is_reading or @is_printing or @desk.has_requests() {
     @wait_for_work()
     @run_round()
   }
@@ -108,8 +108,8 @@ fn Worker.run_round(edit self) {
   for news in take queue.drain(inbox) { @hear(news) }
   @desk.revise_tickets()
 
-  // With the input closed nobody could answer, so nobody is asked and no silence is counted.
-  if @is_reading { @desk.check_branches(@uptime()) }
+  // With the input closed nobody could answer, so the rounds stand still and no silence is counted.
+  if @is_reading { @desk.check_branches(@uptime()) } else { @desk.check_requests(@uptime()) }
 
   // Without this step, the claim above takes a long search.
   prove not @desk.is_stale
@@ -125,7 +125,8 @@ fn Worker.run_round(edit self) {
 fn Worker.save(self) { @store.save(@desk.snapshot()) }
 
 fn Worker.wait_for_work(self) {
-  timeout = if @is_reading and @desk.next_due() is some(due) { due - @uptime() } else { forever }
+  next_due = if @is_reading { @desk.next_due() } else { @desk.next_request_due() }
+  timeout = if next_due is some(due) { due - @uptime() } else { forever }
   _ = tasks.limit_waits(timeout, () => queue.wait_for_item(inbox))
 }
 
