@@ -82,6 +82,7 @@ Every rule on this page speaks only of reports that aren't withdrawn.
   closed. After a restart, a round has its whole wait again.
 - Requested checks go out in the order named, ahead of routine ones, even once the input is closed.
   Each goes out even if its customer has reported since, and a name in two `ask` lines gets two.
+- If reading the input fails, the worker stops at once, and leaves requested checks for the next run.
 - An `ask` that's refused texts nobody and, like a refused `off`, doesn't bring the tickets up to date.
 - `why` goes by calls alone. For a ticket with no callers it names nothing, even if a mistaken `on`
   keeps that branch from a larger ticket.

@@ -331,6 +331,13 @@ test "a folder that's in use, damaged or for another network is left alone" with
   })
 }
 
+// The notices of two runs, as a reader takes them: none twice, and none that a kill cut short.
+fn without_repeats(interrupted: Str, next: Str) -> Text {
+  whole_lines = interrupted.cut_last('\n')
+  earlier = if whole_lines.1 is not none { whole_lines.0 } else { "" }
+  Set.of(earlier.lines() + next.lines()).keys().join("\n")
+}
+
 test "when calls, checks and failures overlap, the notices have no gap and never differ"
     with scenarios {
   with_tool(() => {
@@ -346,12 +353,9 @@ test "when calls, checks and failures overlap, the notices have no gap and never
       process.stdout()
     })
 
-    // A kill may cut the last line short.
-    whole_lines = interrupted.cut_last('\n')
-    earlier = if whole_lines.1 is not none { whole_lines.0 } else { "" }
     next = run_command(command, input: list)
     expect next.exit_code == 0
-    for index, line in Set.of(earlier.lines() + next.stdout.lines()).keys() {
+    for index, line in without_repeats(interrupted, next.stdout).lines() {
       expect json.parse(line).at("seq").int() == index + 1
     }
   })
@@ -1096,5 +1100,45 @@ test "with the input closed, requested checks keep to the pace, and the rounds s
 
     expect process.wait_for_exit(1s) == 0
     expect gist(process.stdout())[3..] == ["check 1 ana", "check jun", "check 1 dan", "check gil"]
+  })
+}
+
+test "the next run sends the requested checks that a signal left, ahead of newer ones"
+    with scenarios {
+  with_tool(() => {
+    first = start_command("{command} --pace 8s")
+    first.type_text(ask("jun dan gil ana"))
+    wait(9s)
+    first.signal(each(:term, :kill))
+    wait(11s)
+    expect first.stdout().contains("jun") and not first.stdout().contains("gil")
+    next = run_command(command, input: event("off", "gil", minute(1)) + ask("ben"))
+    expect next.exit_code == 0
+    expect gist(without_repeats(first.stdout(), next.stdout))
+        .filter(line => line != "opened 1 gil out")
+      == ["check jun", "check dan", "check 1 gil", "check ana", "check ben"]
+  })
+}
+
+test "requested checks that couldn't be printed come out in the next run" with scenarios {
+  with_tool(() => {
+    process = start_command(command)
+    process.close_output()
+    process.type_text(ask("jun dan"))
+    expect process.wait_for_exit(2s) == 3
+    expect gist(run_command(command).stdout) == ["check jun", "check dan"]
+  })
+}
+
+test "whatever fails, everyone in an ask that was taken gets one check" with scenarios {
+  with_tool(() => {
+    // An ask prints no answer, so the listing is what shows that it was taken.
+    input = ask("jun dan jun gil") + list
+    interrupted = simulate(() => run_command(command, input: input))
+    next = run_command(command)
+    expect next.exit_code == 0
+    notices = gist(without_repeats(interrupted.stdout, next.stdout))
+    expect notices.filter(line => line != "listed") == ["check jun", "check dan", "check gil"]
+      or notices.is_empty() and interrupted.exit_code != 0
   })
 }

@@ -405,7 +405,7 @@ fn restart_waits(edit surveys: Checks, grid: Network, unprinted: [Notice], uptim
 }
 
 // The pace counts from when a check was printed, so that none pile up behind a slow reader.
-fn Sorter.next_turn(self) -> Duration? {
+pub fn Sorter.next_turn(self) -> Duration? {
   if @outbox.waiting.any(notice => notice is :check(_)) { none } else { @last_check + @policy.pace }
 }
 
@@ -436,11 +436,6 @@ fn Sorter.send_routine_check(edit self, uptime: Duration) {
 pub fn Sorter.next_due(self) -> Duration? {
   turn = if @surveys.has_message() or @has_requests() { @next_turn() } else { none }
   [turn, @surveys.next_deadline(@policy.sampling)].filter_map(due => due).min()
-}
-
-// The same for `check_requests`.
-pub fn Sorter.next_request_due(self) -> Duration? {
-  if @has_requests() { @next_turn() } else { none }
 }
 
 pub fn Sorter.mark_delivered(edit self, count: Size, uptime: Duration) {

@@ -16,6 +16,7 @@ type Step =
   | withdraw(u8)
   | resend(u8)  // A withdrawn report comes again.
   | assign(u8)
+  | ask(House, House)
   | wait
   | restart
 
@@ -30,6 +31,8 @@ type Watcher {
   listed: List<Summary> = [],
   withdrawn: List<Message> = [],
   is_withdrawing: Bool = false,  // The notices since the last listing follow a withdrawal.
+  owed: List<Spot> = [],         // Those who were named in an `ask`, and haven't had their check.
+  requested: Question? = none,   // A check whose ticket the next listing has to bear out.
 }
 
 // Returns the line to send.
@@ -87,7 +90,12 @@ fn Watcher.read(edit self, notice: Notice) {
       expect (ending.outcome is :restored) == (ending.see.is_empty() and not @is_withdrawing)
       expect (ending.outcome is :withdrawn) == (ending.see.is_empty() and @is_withdrawing)
     }
+    :check(question) if question.requested == true => {
+      expect @owed.remove(0) == spot(question.customer) and @requested is none
+      @requested = question
+    }
     :check(question) => {
+      expect @owed.is_empty() and question.requested is none
       ticket = @open[question.ticket else panic("a routine check has a ticket")]
       expect ticket.status is :checking and spot(ticket.device).is_above(spot(question.customer))
     }
@@ -109,6 +117,11 @@ fn Watcher.read(edit self, notice: Notice) {
 fn Watcher.audit(edit self, tickets: [Summary]) {
   @listed = copy tickets
   @is_withdrawing = false
+
+  if @requested.take() is some(question) {
+    listing = tickets.first_where(ticket => (ticket.caller_ids else []).has(question.customer))
+    expect question.ticket == listing?.ticket
+  }
 
   // No ticket has come, gone or changed without notice.
   expect Map.of(tickets, ticket => (ticket.ticket, Summary { ..ticket, caller_ids: none }))
@@ -178,6 +191,8 @@ fn input_line(message: Message) -> Text {
 data Saved { snapshot: Snapshot }
 Saved is Bytes
 
+const list = `{"type":"list"}`
+
 type SmallWeight = u8 where it <= 8
 
 test "no storm breaks a rule" (
@@ -208,9 +223,14 @@ test "no storm breaks a rule" (
       :assign(pick) => if not watcher.open.is_empty() {
         line = assign(watcher.open.keys()[Int(pick) % watcher.open.size], "crew {now}")
       }
+      :ask(first, second) => {
+        line = ask("{first.id()} {second.id()} {first.id()}")
+        watcher.owed.append(if first == second { [first] } else { [first, second] })
+      }
       :wait => for _ in 0..6 {
         uptime += 40s
         desk.check_branches(uptime)
+        if not watcher.owed.is_empty() { expect desk.read_line(list, index, minute(now)) }
         desk.hand_over(edit watcher, uptime)
       }
       :restart => {
@@ -222,13 +242,23 @@ test "no storm breaks a rule" (
 
     expect desk.read_line(line, index, minute(now))
     desk.check_branches(uptime)
-    expect desk.read_line(`{"type":"list"}`, index, minute(now))
+    expect desk.read_line(list, index, minute(now))
     for _, ticket in copy desk.board.tickets {
       expect desk.read_line(why(ticket.number), index, minute(now))
     }
 
     desk.hand_over(edit watcher, uptime)
   }
+
+  // The input ends, and each pace brings one of the checks that are still owed.
+  for _ in 0..watcher.owed.size {
+    uptime += policy.pace
+    desk.check_requests(uptime)
+    expect desk.read_line(list, 0, minute(0))
+    desk.hand_over(edit watcher, uptime)
+  }
+
+  expect watcher.owed.is_empty() and not desk.has_requests()
 }
 
 fn Sorter.hand_over(edit self, edit watcher: Watcher, uptime: Duration) {
@@ -550,6 +580,44 @@ test "an ask that's refused asks nobody, and revises no ticket" {
   expect not desk.read_line(line, 2, minute(1))
   expect desk.outbox.waiting == [:refused(RefusedLine { line: 2, reason })]
   expect desk.work([1s, 2s]) == ""
+}
+
+// Sends all the checks that are due, and returns the notices that no `ask` or `list` called for.
+fn Sorter.unrequested_notices(edit self, uptime: Duration) -> List<Notice> {
+  var notices = List<Notice>()
+  loop {
+    @check_branches(uptime)
+    if @outbox.waiting.is_empty() { return notices }
+    notices.append(@outbox.waiting.filter(notice => {
+      notice is not :listed(_) and not (notice is :check(question) and question.requested == true)
+    }))
+
+    _ = @print(uptime)
+  }
+}
+
+// There's no pace here, so that a requested check doesn't put off a routine one.
+test "on any network, asking changes no ticket and no round, any more than a list does" (
+  seed: u64,
+) {
+  var rng = random.new(seed), uptime = 0s
+  sampling = Sampling { size: 1 + rng.below(2), rounds: 1 + rng.below(2), patience: 1m }
+  policy = Policy { fault_weight: 2, sampling, pace: 0s }
+  var asking = Sorter.new(draw_network(edit rng), policy, Snapshot {})
+  var listing = copy asking
+  tick = Tick.draw(edit rng)
+  for index in 0..40 {
+    line = if rng.below(3) == 0 { draw_line(edit rng, tick) } else { "" }
+    expect asking.read_line(line, index, minute(storm_end))
+    expect listing.read_line(line, index, minute(storm_end))
+    if rng.below(2) == 0 {
+      asking.request("c{rng.below(5)} c{rng.below(5)}")
+      expect listing.read_line(list, index, minute(storm_end))
+    }
+
+    uptime += 20s * rng.below(3)
+    expect asking.unrequested_notices(uptime) == listing.unrequested_notices(uptime)
+  }
 }
 
 // The customers' side of the checks: when each one reached them, and who has answered.

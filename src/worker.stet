@@ -86,13 +86,19 @@ fn Worker.sort(edit self) {
 
 fn Worker.run_rounds(edit self) {
   @run_round()
-  while @is_reading or @is_printing or @desk.has_requests() {
+  while @is_reading or @is_printing or @is_finishing_requests() {
     @wait_for_work()
     @run_round()
   }
 
   // This records that all was printed, so that the next run repeats nothing.
   @save()
+}
+
+// Requested checks outlast the input. But a failure to read it is reported at once, and leaves them
+// for the next run.
+fn Worker.is_finishing_requests(self) -> Bool {
+  not @is_reading and @input_error is none and @desk.has_requests()
 }
 
 fn Worker.run_round(edit self) {
@@ -109,7 +115,8 @@ fn Worker.run_round(edit self) {
   @desk.revise_tickets()
 
   // With the input closed nobody could answer, so the rounds stand still and no silence is counted.
-  if @is_reading { @desk.check_branches(@uptime()) } else { @desk.check_requests(@uptime()) }
+  if @is_reading { @desk.check_branches(@uptime()) }
+  if @is_finishing_requests() { @desk.check_requests(@uptime()) }
 
   // Without this step, the claim above takes a long search.
   prove not @desk.is_stale
@@ -125,9 +132,13 @@ fn Worker.run_round(edit self) {
 fn Worker.save(self) { @store.save(@desk.snapshot()) }
 
 fn Worker.wait_for_work(self) {
-  next_due = if @is_reading { @desk.next_due() } else { @desk.next_request_due() }
-  timeout = if next_due is some(due) { due - @uptime() } else { forever }
+  timeout = if @next_due() is some(due) { due - @uptime() } else { forever }
   _ = tasks.limit_waits(timeout, () => queue.wait_for_item(inbox))
+}
+
+fn Worker.next_due(self) -> Duration? {
+  if @is_reading { return @desk.next_due() }
+  if @is_finishing_requests() { @desk.next_turn() } else { none }
 }
 
 fn Worker.uptime(self) -> Duration { clock.since(@started) }

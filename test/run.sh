@@ -88,7 +88,29 @@ sed 's/,customer,.*/,customer,T0/' network.csv > wide.csv
 } | timeout -s KILL 30 "$PROGRAM" wide.csv wide_desk | tail -n 1 > tickets
 grep -q '"status":"checking","callers":1,.*"caller_ids":\["C1"\]' tickets
 
-# Input that can't be read isn't taken for its end.
+# An ask names every customer twice, last first. A kill leaves the rest of them for the next run.
+awk 'BEGIN {
+  printf "{\"type\":\"ask\",\"customers\":[\"C299999\""
+  for (n = 599999; n >= 0; n--) printf ",\"C%d\"", n % 300000
+  print "]}"
+}' > request
+for input in request /dev/null; do
+  "$PROGRAM" network.csv desk --pace 1ms < $input > output &
+  worker=$!
+  exec 4< output
+  for _ in $(seq 20); do read -r notice <&4 && echo "$notice"; done
+  kill -KILL $worker
+  cat <&4
+  wait $worker || true
+done | uniq > asked
+test "$(wc -l < asked)" -ge 38
+awk '{
+  customer = 300000 - NR
+  ticket = customer % 3 ? "" : "\"ticket\":[0-9]+,"
+  if ($0 !~ "\"seq\":[0-9]+," ticket "\"customer\":\"C" customer "\",\"requested\":true") exit 1
+}' asked
+
+# Input that can't be read isn't taken for its end, and is reported though checks are still owed.
 code=0
-"$PROGRAM" network.csv desk < . > /dev/null 2>&1 || code=$?
+timeout -s KILL 30 "$PROGRAM" network.csv desk < . > /dev/null 2>&1 || code=$?
 test $code -eq 3
