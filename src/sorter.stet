@@ -25,7 +25,8 @@ pub type Sorter {
   known: Evidence,
   board: Board,
   surveys: Checks,
-  requests: List<Id>,  // Those whom the dispatcher has named, and whose checks are still to send.
+  // Those whom the dispatcher has named, and whose checks are still to send.
+  pub readonly requests: List<Id>,
   pub readonly outbox: Outbox,
   // Whether the evidence may have changed since the tickets were revised.
   pub readonly is_stale: Bool = true,
@@ -49,6 +50,24 @@ pub type Sorter {
           or is_announced_reassigned(before, @outbox.waiting[(old @outbox.waiting).size..])
       }
   }
+
+  // A request only leaves the queue from its front, and only as its check joins the outbox.
+  claim every method {
+    (old @requests).is_prefix_of(@requests)
+      or (old @requests).first() is some(customer)
+        and @requests == (old @requests)[1..]
+        and @outbox.waiting.size > (old @outbox.waiting).size
+        and is_requested_check(@known.power.grid, @board, customer, @outbox.waiting.last())
+  }
+
+// It names the customer, and the ticket that lists them as a caller if there is one.
+spec fn is_requested_check(grid: Network, board: Board, customer: Id, notice: Notice?) -> Bool {
+  place = grid.places.get(customer) else return false
+  some(:check(question)) = notice else return false
+  question.requested == true
+    and question.customer == place.name
+    and board.is_ticket_of(customer, question.ticket)
+}
 
 // Every caller who hasn't been let go is in a ticket, and so is every branch that's in doubt.
 spec fn misses_nothing(board: Board, known: Evidence) -> Bool {
@@ -136,6 +155,11 @@ pub fn Sorter.read_line(edit self, line: [u8], line_number: Int, now: Moment) ->
 // A report only adds to the evidence, so that a flood of them costs one revision.
 fn Sorter.apply(edit self, event: Event, now: Moment) {
   claim if succeeds { is_recorded(@known, event) }
+  claim if succeeds and event is :ask(request) {
+    every name in request.customers {
+      @known.power.grid.find(name) is some(place) and @requests.has(place)
+    }
+  }
 
   match event {
     :off(message) => {
@@ -210,10 +234,44 @@ fn Sorter.withdraw(edit self, key: ReportKey) {
 
 // The checks only join a queue here, since they have to keep to the pace like any others.
 fn Sorter.ask(edit self, names: [Text]) {
+  spec grid = (old @known).power.grid
+  claim succeeds == (not names.is_empty() and every name in names { is_customer(grid, name) })
+  claim if fails { identical(self, old self) } else { not @is_stale }
+
+  // Those who are named join the queue, once each, and nobody else does.
+  claim if succeeds {
+    (old @requests).is_prefix_of(@requests)
+      and are_named(grid, names, @requests[(old @requests).size..])
+  }
+
+  // Once the tickets are up to date, asking changes nothing else.
+  claim old @is_stale or identical(self, Sorter { ..old self, requests: @requests })
+
   if names.is_empty() { fail Refusal { reason: "nobody to ask" } }
-  customers = names.map(name => @customer(name))
+  customers = @distinct_customers(names)
   @revise_tickets()
-  @requests.append(Set.of(customers).keys())
+  @requests.append(customers)
+}
+
+fn Sorter.distinct_customers(self, names: [Text]) -> List<Id> {
+  claim succeeds == every name in names { is_customer(@known.power.grid, name) }
+  claim if succeeds { are_named(@known.power.grid, names, result) }
+
+  var customers = Set<Id>()
+  for name in names { customers.add(@customer(name)) }
+  customers.keys()
+}
+
+spec fn is_customer(grid: Network, name: Str) -> Bool {
+  grid.find(name) is some(place) and grid.is_customer(place)
+}
+
+spec fn are_named(grid: Network, names: [Text], customers: [Id]) -> Bool {
+  customers.all_distinct(customer => customer)
+    and (every name in names { grid.find(name) is some(place) and customers.has(place) })
+    and every customer in customers {
+      any name in names { grid.find(name) == customer }
+    }
 }
 
 // This refuses whatever would be refused as a report.
@@ -390,12 +448,30 @@ fn Sorter.take_turn(edit self, uptime: Duration) {
       and not desk.outbox.waiting.any(notice => notice is :check(_))
   }
 
+  // When it's time for a check, it goes to whoever has been waiting in the queue the longest.
+  claim if (old self).has_requests()
+      and uptime >= @last_check + @policy.pace
+      and not (old @outbox.waiting).any(notice => notice is :check(_)) {
+    @requests == (old @requests)[1..]
+  }
+
+  // No routine check goes ahead of it, and it changes no ticket, report or round.
+  claim if (old self).has_requests() {
+    identical(self, Sorter { ..old self, requests: @requests, outbox: @outbox })
+  }
+
   if @next_turn() is some(turn) and uptime >= turn { @send_check(uptime) }
 }
 
 // Nobody can answer a check before it's printed, so that time isn't silence. A requested check
 // belongs to no round.
 fn restart_waits(edit surveys: Checks, grid: Network, unprinted: [Notice], uptime: Duration) {
+  claim if every notice in unprinted {
+    not (notice is :check(question) and question.requested != true)
+  } {
+    identical(surveys, old surveys)
+  }
+
   for notice in unprinted {
     :check(question) = notice else continue
     if question.requested == true { continue }

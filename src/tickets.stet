@@ -286,11 +286,23 @@ pub fn Board.find(self, number: Number) -> Ticket? {
 
 // Returns the number of the open ticket that lists this customer as a caller.
 pub fn Board.ticket_of(self, customer: Id) -> Number? {
+  claim @is_ticket_of(customer, result)
+
   for _, ticket in @tickets {
     if ticket.group.callers.has(customer) { return ticket.number }
   }
 
   none
+}
+
+pub spec fn Board.is_ticket_of(self, customer: Id, number: Number?) -> Bool {
+  if number is none {
+    every _, ticket in @tickets { not ticket.group.callers.has(customer) }
+  } else {
+    any _, ticket in @tickets {
+      number == ticket.number and ticket.group.callers.has(customer)
+    }
+  }
 }
 
 // Returns the ticket as it was and as it is, or none if no open ticket has that number.

@@ -85,6 +85,9 @@ fn Worker.sort(edit self) {
 }
 
 fn Worker.run_rounds(edit self) {
+  // It doesn't finish while it owes anyone a check, unless its input failed.
+  claim if succeeds { not @desk.has_requests() or @input_error is not none }
+
   @run_round()
   while @is_reading or @is_printing or @is_finishing_requests() {
     @wait_for_work()
@@ -104,7 +107,9 @@ fn Worker.is_finishing_requests(self) -> Bool {
 fn Worker.run_round(edit self) {
   // Nothing is announced until it's saved, so a crash can't take back what a crew has been told.
   claim before Worker.start_printing(worker) {
-    last Storage.save(_, saved) returned _ and saved.outbox == worker.desk.outbox
+    last Storage.save(_, saved) returned _
+      and saved.outbox == worker.desk.outbox
+      and saved.requests == worker.desk.requests
   }
 
   // Every round leaves the tickets up to date with all the reports that it has read.
