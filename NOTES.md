@@ -82,7 +82,8 @@ Every rule on this page speaks only of reports that aren't withdrawn.
   closed. After a restart, a round has its whole wait again.
 - Requested checks go out in the order named, ahead of routine ones, even once the input is closed.
   Each goes out even if its customer has reported since, and a name in two `ask` lines gets two.
-- If reading the input fails, the worker stops at once, and leaves requested checks for the next run.
+- After a signal or a failure to read, the worker doesn't wait for requested checks. The next run
+  sends them, ahead of newer ones.
 - An `ask` that's refused texts nobody and, like a refused `off`, doesn't bring the tickets up to date.
 - `why` goes by calls alone. For a ticket with no callers it names nothing, even if a mistaken `on`
   keeps that branch from a larger ticket.
@@ -102,6 +103,5 @@ Every rule on this page speaks only of reports that aren't withdrawn.
 - The network may not change during a storm. A state folder is refused with any other, even the same
   rows with siblings in another order, so a missing customer's calls are refused until the next one.
 - A signal allows 10 s and then acts as a crash, even with a backlog, which has to be sent again.
-  Requested checks that are still waiting then go out in the next run.
 - A restart doesn't begin with an empty line. If a crash cut the last notice short, the reader has to
   part it from the next run's first.

@@ -1120,6 +1120,19 @@ test "the next run sends the requested checks that a signal left, ahead of newer
   })
 }
 
+test "a signal doesn't wait for requested checks, and the next run repeats none" with scenarios {
+  with_tool(() => {
+    first = start_command("{command} --pace 8s")
+    first.type_text(ask("jun dan gil"))
+    if each(false, true) { first.close_input() }
+    wait(9s)
+    first.signal(:term)
+    expect first.wait_for_exit(1s) == 143
+    expect gist(first.stdout()) == ["check jun"] and first.stderr() == ""
+    expect gist(run_command(command).stdout) == ["check dan", "check gil"]
+  })
+}
+
 test "requested checks that couldn't be printed come out in the next run" with scenarios {
   with_tool(() => {
     process = start_command(command)

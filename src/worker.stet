@@ -13,7 +13,12 @@ const inbox_capacity = 20_000
 const gathering_time = 100ms
 
 // What the other two tasks tell the one that sorts.
-type News = line(List<u8>) | input_ended(io.Error?) | printed(Size) | output_failed(io.Error)
+type News =
+  | line(List<u8>)
+  | input_ended(io.Error?)
+  | canceled
+  | printed(Size)
+  | output_failed(io.Error)
 
 // Notices on their way to be printed.
 data Batch { text: Text, count: Size }
@@ -35,23 +40,31 @@ type Worker {
   lines_refused: Int = 0,
   is_reading: Bool = true,
   is_printing: Bool = false,
+  is_canceled: Bool = false,
   input_error: io.Error? = none,
   output_error: io.Error? = none,
 }
 
 // Works until the input ends or the task is canceled, and then finishes with the lines that it has
-// read, and the checks that they request. Returns how many it refused.
+// read, and at the input's end with the checks that they request. Returns how many it refused.
 pub fn run(take desk: Sorter, take store: Storage) -> Int {
   var worker = Worker { desk, store, started: Clock.monotonic() }
   with Inbox = queue.Queue<News>.new(inbox_capacity), Outgoing = queue.Queue<Batch>.new(1) {
-    _ = tasks.all(
+    tasks.cancel_when(
       () => tasks.uncanceled(forever, () => tasks.cancel_when(() => worker.sort(), print_batches)),
-      read_lines,
+      listen,
     )
   }
 
   if worker.input_error is some(error) { fail error }
   worker.lines_refused
+}
+
+// A cancel may come after the input has ended, while requested checks are still going out.
+fn listen() {
+  read_lines()
+  _ = tasks.sleep(forever)
+  tell(:canceled)
 }
 
 fn read_lines() {
@@ -85,8 +98,10 @@ fn Worker.sort(edit self) {
 }
 
 fn Worker.run_rounds(edit self) {
-  // It doesn't finish while it owes anyone a check, unless its input failed.
-  claim if succeeds { not @desk.has_requests() or @input_error is not none }
+  // It doesn't finish while it owes anyone a check, unless it was canceled or its input failed.
+  claim if succeeds {
+    not @desk.has_requests() or @is_canceled or @input_error is not none
+  }
 
   @run_round()
   while @is_reading or @is_printing or @is_finishing_requests() {
@@ -98,10 +113,10 @@ fn Worker.run_rounds(edit self) {
   @save()
 }
 
-// Requested checks outlast the input. But a failure to read it is reported at once, and leaves them
-// for the next run.
+// Requested checks outlast the input. But they may take minutes, so a cancel or a failure to read
+// leaves them for the next run.
 fn Worker.is_finishing_requests(self) -> Bool {
-  not @is_reading and @input_error is none and @desk.has_requests()
+  not @is_reading and not @is_canceled and @input_error is none and @desk.has_requests()
 }
 
 fn Worker.run_round(edit self) {
@@ -158,6 +173,7 @@ fn Worker.hear(edit self, take news: News) {
       @is_reading = false
       @input_error = error
     }
+    :canceled => @is_canceled = true
     :printed(count) => {
       @is_printing = false
       @desk.mark_delivered(count, @uptime())
