@@ -33,7 +33,7 @@ your dispatch desk, and keep its input open.
 | `--sample N` | 2 | How many customers on each branch are asked in a round. |
 | `--rounds N` | 3 | How many rounds a silent branch gets. |
 | `--wait TIME` | 15m | How long a round waits for answers. |
-| `--pace TIME` | 1s | The least time between two check messages, over all tickets. |
+| `--pace TIME` | 1s | The least time between two check messages, over all tickets, routine or requested. |
 
 ### Input
 Each line is a JSON object. `at` is when it happened, in RFC 3339. Reports may arrive late, out of
@@ -50,6 +50,7 @@ numbers and which branches have run out of checks can differ.
 | `list` | | Asks for the open tickets, with their callers. |
 | `why` | `ticket` | Asks why nothing above an open ticket's device is blamed. |
 | `withdraw` | `report`, `customer` or `device`, `at` | Takes back one `off`, `on`, `live` or `repaired`. It's refused if that report would be. |
+| `ask` | `customers` | Sends each of them a check. |
 
 ### Output
 Each line is a JSON object, numbered by `seq`. After a crash the last few may come again, with the
@@ -60,7 +61,7 @@ unfinished line before you read the next run's output.
 |-|-|
 | `opened`, `revised`, `assigned` | A ticket as it now is. Its `status` is `out`, or `checking` after a repair. `customers` is how many are taken to be without power. A `kind` of `customer` means the wire to their house. |
 | `closed` | Its `outcome` is `restored`, `merged` into another ticket, or `narrowed` to smaller ones. `see` lists those. If a withdrawal closes it, it's `withdrawn` in place of `restored`. |
-| `check` | Ask this customer whether their power is back. |
+| `check` | Ask this customer whether their power is back. One that comes of an `ask` has `"requested":true`, and may have no `ticket`. |
 | `unheard` | These callers never answered, and have left their ticket because their branch reported power. A late report or a withdrawal can bring one back. |
 | `listed` | The answer to `list`. |
 | `explained` | The answer to `why`, with `cleared`, `total` and `reports`. |
@@ -70,6 +71,29 @@ unfinished line before you read the next run's output.
 It stops at the end of its input or at a signal, once it has dealt with what it has read. A signal
 allows 10 s for that, and then acts as a crash. It exits with 1 if it refused a line, 2 if it
 couldn't start, and 3 if reading, saving or printing failed.
+
+### Texting customers yourself
+To find out who's still dark, paste the names from an `unheard` notice, or a sender's from `why`:
+
+```
+{"type":"ask","customers":["ana","ben"]}
+{"type":"check","seq":7,"ticket":1,"customer":"ana","requested":true}
+{"type":"check","seq":8,"customer":"ben","requested":true}
+```
+
+- It brings the tickets up to date, like `list`, and prints no answer but the checks. `ticket` is the
+  open ticket that lists the customer as a caller when their check goes out, if there is one.
+- The checks go out in the order named, ahead of routine ones, and **at the pace**. So 339 names take
+  about 6 minutes by default, and routine checks wait that long.
+- If the input ends, the worker stays until they've all gone. A signal, a crash or a failure leaves
+  the rest for the next run.
+- A name that's twice in one line gets one check. But every line counts, so **an `ask` that's sent
+  again after a crash may text people twice**.
+- They belong to no round, and silence after one counts for nothing. Answers are ordinary `on` and
+  `off` lines.
+- The whole line is refused if any name isn't a customer, or if there are none.
+- A state folder from before `ask` still opens. Don't go back to the older program afterwards, as it
+  may refuse the folder.
 
 ### Finding a mistaken report, and withdrawing it
 One customer on a generator who says `on` can shatter a line's ticket. Ask `why` of one of the pieces,
@@ -158,9 +182,17 @@ tested, and so is reading the state back after a restart. The program isn't prov
   an assignment changes only its own ticket. A notice stays queued until it's marked as printed, and
   is handed to the printer only after a save that includes it has returned. That it really reaches
   the disk, and is really printed, is only tested.
-- **Pace.** A check is queued only if no other is waiting to be printed, and a whole pace has passed
-  since the last was marked as printed. That the worker reads its clock rightly for that is only
-  tested.
+- **Asking.** An `ask` that can be parsed is refused just if it's empty or names someone who isn't a
+  customer. Otherwise those it names, and nobody else, join the back of a queue, once each. They only
+  leave from its front, as a requested check is queued that names them and the ticket that lists
+  them, if any. When a check is due, it's theirs and not a routine one. The worker doesn't finish
+  while anyone is waiting, except at a signal or a failure. Once the tickets are up to date, neither
+  taking the line nor queuing its checks changes a ticket, a report or a round. The order within one
+  line, that printing a requested check or getting no answer leaves the rounds alone, that the worker
+  wakes when one is due, and that the queue survives a restart, are only tested.
+- **Pace.** A check, routine or requested, is queued only if no other is waiting to be printed, and
+  a whole pace has passed since the last was marked as printed. That the worker reads its clock
+  rightly for that is only tested.
 
 A saved state is checked as it's read, for its digest, its network and its ticket numbers.
 
@@ -174,6 +206,8 @@ A saved state is checked as it's read, for its digest, its network and its ticke
   another.
 - That a branch is only taken for silent after printed checks have gone unanswered for a whole wait,
   and that its checks do end (src/sorter.tests).
+- That an `ask` leads to the same tickets and routine checks as a `list` in its place, if there's no
+  pace to share (src/sorter.tests).
 - Which ticket keeps its number, whom to ask and when, the rest of what the notices say, and the two
   formats.
 - The rules from end to end, on random storms (src/sorter.tests), and kills, power cuts and disk
@@ -181,4 +215,5 @@ A saved state is checked as it's read, for its digest, its network and its ticke
 - The built program: a typhoon with hidden faults (test/storm.py), and 100,000 calls from 300,000
   customers (test/run.sh), which took 1.5 s and 100 MB. At that size it sent about 50 checks a
   second at most, since it saves its whole state before each. A withdrawal that's `done` revises
-  all the tickets, which took about 0.1 s there.
+  all the tickets, which took about 0.1 s there. An `ask` that named every customer twice had its
+  first check out in 0.3 s.
