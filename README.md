@@ -143,32 +143,42 @@ can merge tickets or bring back a caller who had been let go.
 NOTES.md has the finer rules.
 
 ## What's proved
-Every round of the worker ends with the tickets up to date, and these then hold of all the reports
-that it has accepted and that aren't withdrawn. A line that reaches the sorter and isn't blank is
-either acted on or refused aloud. Reading and parsing lines and turning notices into lines is only
-tested, and so is reading the state back after a restart. The program isn't proved free of panics.
-- **Calls.** A call stays open until its caller reports power later. Until then the caller is
-  in a ticket, unless they've been let go. That takes a repair above them for each of their calls,
-  with no report of power below that device after the call and more than 15 minutes before the
-  repair, and then power on their branch from the repair's time or later. An `unheard` notice names
-  them. That's also enough for someone who called once, whose own wire was never repaired, and who
-  had no power near their call, as below. That it's enough for other callers is only tested.
-- **Answering for themselves.** While the reports show one of these, a caller stays in a ticket until
-  they report power, and is a branch of their own once a repair accounts for their latest call:
-  - Their branch reported power within 15 minutes of any call of theirs that's open, and before
-    the first repair that accounts for that call.
+These rules hold each time the worker has dealt with its input, of all the reports that it has
+accepted and that aren't withdrawn. They're proved of the sorting itself, so for all of them:
+- Reading the network and the input, looking up names, and turning notices into lines are only
+  tested. A line that reaches the sorter and isn't blank is either acted on or refused aloud, but
+  that a good report is accepted is only tested.
+- That a save holds all the tickets and reports, that it reaches the disk and is read back after a
+  restart, and that a notice is really printed, are only tested.
+- Whether a ticket is `out` or `checking`, and who gets a routine check, are only tested.
+  **REVIEWS.md has a bug there:** a repaired device can stay `out`, with its callers not checked.
+- The program isn't proved free of panics.
+
+The rules:
+- **Calls.** A caller stays in a ticket until they report power later than their call, or are let go.
+  An `unheard` notice names everyone who's let go.
+- **Letting go.** A caller is only let go if, for each of their open calls, a later repair above them
+  accounts for it, and their branch has reported power from the time of that repair or later. A repair
+  accounts for a call unless there was power below its device after the call and more than 15 minutes
+  before the repair. Someone who called once is then always let go, unless their own wire was ever
+  repaired or their branch had power near their call. For other callers, that's only tested.
+- **Answering for themselves.** A neighbor's answer never lets a caller go while one of these is so.
+  Once a repair accounts for their latest call, they count as an unconfirmed branch of their own.
+  - Their branch reported power within 15 minutes of any open call of theirs, and before the first
+    repair that accounts for that call.
   - They called twice with no neighbor answering for them in between, and the first repair that
     accounts for the later call doesn't account for the earlier one.
   - Their own wire was repaired before any neighbor had answered for their latest call, and they
     haven't reported power since.
-- **Blame.** The device that's blamed for a call feeds that caller, and no report of power below it
-  is fresher than their latest call, even one from just before a repair. A device that's blamed for
-  a dark branch has no report of power below it from the time of that branch's repair or later.
-- **Counting.** Every outstanding caller is in exactly one ticket, and each customer adds to the
-  `customers` of at most one. Which ticket counts a customer who hasn't called is only tested.
+- **Blame.** An `out` ticket's device feeds each of its callers, and no report of power below it is
+  fresher than any caller's latest call. If it's blamed for a dark branch, there's no report of power
+  below it from the time of that branch's repair or later.
+- **Counting.** No caller is in two tickets, and each customer adds to the `customers` of at most one.
+  Which ticket counts a customer who hasn't called is only tested.
 - **Silence.** After a repair, every branch below it is in a ticket until power is reported at or
   below that branch, from the time of the repair or later. A ticket closes as `restored` only if no
-  outstanding call and no such branch is at or below its device.
+  caller or branch at or below its device is still in a ticket. Callers who were let go don't count,
+  so `restored` doesn't mean that they have power.
 - **Withdrawals.** A withdrawal takes the report that it names off the record, and no other, and that
   report never gets back on, however often it's sent. A call that no remaining report ends is open
   again. A withdrawal closes no ticket as `restored`, and changes none unless its report was on
@@ -176,23 +186,23 @@ tested, and so is reading the state back after a restart. The program isn't prov
 - **Why.** Given a device and its callers, the search finds the nearest device above it with a report
   that's fresher than one caller's latest call, and exactly those reports. Looking up the ticket, and
   counting, ordering and showing the reports, is only tested.
-- **Crews.** Each step leaves a ticket with its number and its crew, or queues a `closed` notice
-  that names both, or an `assigned` notice that names the crew it had. If a ticket moves to another
-  device, a `revised` notice names it. No two open tickets share a number, none is used again, and
-  an assignment changes only its own ticket. A notice stays queued until it's marked as printed, and
-  is handed to the printer only after a save that includes it has returned. That it really reaches
-  the disk, and is really printed, is only tested.
+- **Crews.** A ticket keeps its number and its crew, unless a `closed` notice names both, or an
+  `assigned` notice names the crew that it had. If it moves to another device, a `revised` notice says
+  so. No number is shared or used again, and an assignment changes only its own ticket.
+- **Notices.** A notice is saved before it's handed over for printing, and is kept until it's marked
+  as printed.
 - **Asking.** An `ask` that can be parsed is refused just if it's empty or names someone who isn't a
-  customer. Otherwise those it names, and nobody else, join the back of a queue, once each. They only
-  leave from its front, as a requested check is queued that names them and the ticket that lists
-  them, if any. When a check is due, it's theirs and not a routine one. The worker doesn't finish
-  while anyone is waiting, except at a signal or a failure. Once the tickets are up to date, neither
-  taking the line nor queuing its checks changes a ticket, a report or a round. The order within one
-  line, that printing a requested check or getting no answer leaves the rounds alone, that the worker
-  wakes when one is due, and that the queue survives a restart, are only tested.
+  customer. Otherwise those it names, and nobody else, join the back of a queue, once each.
+  - They only leave it from the front, each with a requested check that names them and the ticket
+    that lists them, if any. No routine check goes ahead of them.
+  - The worker doesn't finish while anyone is in the queue, except at a signal or a failure.
+  - Apart from bringing the tickets up to date, taking the line and queuing its checks changes no
+    ticket, report or round.
+  - Only tested: the order within one line, that the worker wakes when a check is due, and that
+    printing one or getting no answer leaves the rounds alone.
 - **Pace.** A check, routine or requested, is queued only if no other is waiting to be printed, and
-  a whole pace has passed since the last was marked as printed. That the worker reads its clock
-  rightly for that is only tested.
+  a whole pace has passed since the last was marked as printed. Reading the clock for that, and the
+  pace across a restart, aren't proved.
 
 A saved state is checked as it's read, for its digest, its network and its ticket numbers.
 
