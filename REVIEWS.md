@@ -55,7 +55,7 @@ These look deliberate, or README.md or NOTES.md names them. I saw each, and each
 2. **A backlog is lost at a signal, even an `ask`.** With 100,000 callers, I sent 500 pairs of a call
    and an `assign`, then an `ask`, then SIGTERM. It stopped after 10 s with none of them announced,
    and the next run didn't send the check. An `assign` that follows a report took about 0.08 s with
-   many tickets open, and 0.15 s after 11,000 repairs, so replaying a long log would take minutes.
+   many tickets open, so replaying a log with thousands of them would take minutes.
 3. **An `ask` holds up routine checks** (NOTES.md, question 1). With `--pace 300ms --wait 200ms
    --rounds 1`, a silent T4 was `out` 1.5 s after its repair. Behind an `ask` of six names, it was
    still `checking`, and jun hadn't been asked.
