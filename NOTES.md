@@ -1,9 +1,7 @@
 # Notes
 
 ## Open questions about the spec
-1. **Should the checks for an `ask` keep to the pace?** They "don't wait for a round", but rule 6 says
-   that no check goes out faster than the pace, so here they do. At the default pace, 339 names take
-   about 6 minutes, and routine checks wait behind them, which can put off taking a branch for dark.
+None.
 
 ## Rules that must always hold
 Every rule on this page speaks only of reports that aren't withdrawn.

@@ -142,6 +142,12 @@ can merge tickets or bring back a caller who had been let go.
 
 NOTES.md has the finer rules.
 
+### Other limits
+- A check counts as sent once it's printed, even if the gateway has stalled. So a branch can be taken
+  for dark on checks that nobody has received.
+- Withdrawing a repair may leave a crew to be assigned again, as their fault can come back in a new
+  ticket.
+
 ## What's proved
 These rules hold each time the worker has dealt with its input, of all the reports that it has
 accepted and that aren't withdrawn. They're proved of the sorting itself, so for all of them:
