@@ -1155,3 +1155,84 @@ test "whatever fails, everyone in an ask that was taken gets one check" with sce
       or notices.is_empty() and interrupted.exit_code != 0
   })
 }
+
+test "a transformer's repair turns its ticket to checking, though two wires were dark"
+    with scenarios {
+  input = [
+    event("repaired", "ana", time_of_day(7, 0)) + list,
+    event("off", "ana", time_of_day(7, 5)) + list,
+    event("repaired", "ben", time_of_day(8, 0)) + list,
+    event("off", "ben", time_of_day(8, 5)) + list,
+    assign(1, "Alpha"),
+    event("repaired", "T1", time_of_day(9, 0)) + list,
+    event("on", "cora", time_of_day(9, 5)) + list,
+    event("on", "ana", time_of_day(9, 6)) + list,
+    event("off", "ben", time_of_day(9, 7)) + list,
+  ]
+
+  expect_notices(input, [
+    `{"type":"opened","seq":1,"ticket":1,"device":"ana","kind":"customer","status":"checking","callers":0,"customers":1,"unconfirmed_branches":1}`,
+    `{"type":"listed","seq":2,"tickets":[{"ticket":1,"device":"ana","kind":"customer","status":"checking","callers":0,"customers":1,"unconfirmed_branches":1,"caller_ids":[]}]}`,
+    `{"type":"revised","seq":3,"ticket":1,"device":"ana","kind":"customer","status":"out","callers":1,"customers":1,"unconfirmed_branches":1}`,
+    `{"type":"listed","seq":4,"tickets":[{"ticket":1,"device":"ana","kind":"customer","status":"out","callers":1,"customers":1,"unconfirmed_branches":1,"caller_ids":["ana"]}]}`,
+    `{"type":"opened","seq":5,"ticket":2,"device":"ben","kind":"customer","status":"checking","callers":0,"customers":1,"unconfirmed_branches":1}`,
+    `{"type":"listed","seq":6,"tickets":[{"ticket":1,"device":"ana","kind":"customer","status":"out","callers":1,"customers":1,"unconfirmed_branches":1,"caller_ids":["ana"]},{"ticket":2,"device":"ben","kind":"customer","status":"checking","callers":0,"customers":1,"unconfirmed_branches":1,"caller_ids":[]}]}`,
+    `{"type":"revised","seq":7,"ticket":1,"device":"T1","kind":"transformer","status":"out","callers":2,"customers":3,"unconfirmed_branches":2,"previous_device":"ana"}`,
+    `{"type":"closed","seq":8,"ticket":2,"device":"ben","outcome":"merged","see":[1]}`,
+    `{"type":"listed","seq":9,"tickets":[{"ticket":1,"device":"T1","kind":"transformer","status":"out","callers":2,"customers":3,"unconfirmed_branches":2,"caller_ids":["ana","ben"]}]}`,
+    `{"type":"assigned","seq":10,"ticket":1,"device":"T1","kind":"transformer","status":"out","callers":2,"customers":3,"unconfirmed_branches":2,"crew":"Alpha"}`,
+    `{"type":"revised","seq":11,"ticket":1,"device":"T1","kind":"transformer","status":"checking","callers":2,"customers":3,"unconfirmed_branches":3,"crew":"Alpha"}`,
+    `{"type":"listed","seq":12,"tickets":[{"ticket":1,"device":"T1","kind":"transformer","status":"checking","callers":2,"customers":3,"unconfirmed_branches":3,"crew":"Alpha","caller_ids":["ana","ben"]}]}`,
+    `{"type":"revised","seq":13,"ticket":1,"device":"T1","kind":"transformer","status":"checking","callers":2,"customers":2,"unconfirmed_branches":2,"crew":"Alpha"}`,
+    `{"type":"listed","seq":14,"tickets":[{"ticket":1,"device":"T1","kind":"transformer","status":"checking","callers":2,"customers":2,"unconfirmed_branches":2,"crew":"Alpha","caller_ids":["ana","ben"]}]}`,
+    `{"type":"revised","seq":15,"ticket":1,"device":"T1","kind":"transformer","status":"checking","callers":1,"customers":1,"unconfirmed_branches":1,"crew":"Alpha"}`,
+    `{"type":"listed","seq":16,"tickets":[{"ticket":1,"device":"T1","kind":"transformer","status":"checking","callers":1,"customers":1,"unconfirmed_branches":1,"crew":"Alpha","caller_ids":["ben"]}]}`,
+    `{"type":"opened","seq":17,"ticket":3,"device":"ben","kind":"customer","status":"out","callers":1,"customers":1,"unconfirmed_branches":1}`,
+    `{"type":"closed","seq":18,"ticket":1,"device":"T1","crew":"Alpha","outcome":"narrowed","see":[3]}`,
+    `{"type":"listed","seq":19,"tickets":[{"ticket":3,"device":"ben","kind":"customer","status":"out","callers":1,"customers":1,"unconfirmed_branches":1,"caller_ids":["ben"]}]}`,
+  ])
+}
+
+test "a dark wire keeps its ticket if a repair above it doesn't account for the call"
+    with scenarios {
+  input = [
+    event("repaired", "ana", time_of_day(7, 0)) + list,
+    event("off", "ana", time_of_day(7, 5)) + list,
+    event("on", "ben", time_of_day(7, 30)) + list,
+    event("repaired", "T1", time_of_day(9, 0)) + list,
+    event("on", "cora", time_of_day(9, 5)) + list,
+  ]
+
+  expect_notices(input, [
+    `{"type":"opened","seq":1,"ticket":1,"device":"ana","kind":"customer","status":"checking","callers":0,"customers":1,"unconfirmed_branches":1}`,
+    `{"type":"listed","seq":2,"tickets":[{"ticket":1,"device":"ana","kind":"customer","status":"checking","callers":0,"customers":1,"unconfirmed_branches":1,"caller_ids":[]}]}`,
+    `{"type":"revised","seq":3,"ticket":1,"device":"ana","kind":"customer","status":"out","callers":1,"customers":1,"unconfirmed_branches":1}`,
+    `{"type":"listed","seq":4,"tickets":[{"ticket":1,"device":"ana","kind":"customer","status":"out","callers":1,"customers":1,"unconfirmed_branches":1,"caller_ids":["ana"]}]}`,
+    `{"type":"listed","seq":5,"tickets":[{"ticket":1,"device":"ana","kind":"customer","status":"out","callers":1,"customers":1,"unconfirmed_branches":1,"caller_ids":["ana"]}]}`,
+    `{"type":"opened","seq":6,"ticket":2,"device":"T1","kind":"transformer","status":"checking","callers":0,"customers":2,"unconfirmed_branches":1}`,
+    `{"type":"listed","seq":7,"tickets":[{"ticket":1,"device":"ana","kind":"customer","status":"out","callers":1,"customers":1,"unconfirmed_branches":1,"caller_ids":["ana"]},{"ticket":2,"device":"T1","kind":"transformer","status":"checking","callers":0,"customers":2,"unconfirmed_branches":1,"caller_ids":[]}]}`,
+    `{"type":"closed","seq":8,"ticket":2,"device":"T1","outcome":"narrowed","see":[1]}`,
+    `{"type":"listed","seq":9,"tickets":[{"ticket":1,"device":"ana","kind":"customer","status":"out","callers":1,"customers":1,"unconfirmed_branches":1,"caller_ids":["ana"]}]}`,
+  ])
+}
+
+test "a wire with no caller is checked for a later repair above it" with scenarios {
+  input = [
+    event("repaired", "ana", time_of_day(7, 0)) + list,
+    event("repaired", "T1", time_of_day(9, 0)) + list,
+    event("on", "ben", time_of_day(9, 5)) + list,
+    event("on", "ana", time_of_day(9, 6)) + list,
+  ]
+
+  expect_notices(input, [
+    `{"type":"opened","seq":1,"ticket":1,"device":"ana","kind":"customer","status":"checking","callers":0,"customers":1,"unconfirmed_branches":1}`,
+    `{"type":"listed","seq":2,"tickets":[{"ticket":1,"device":"ana","kind":"customer","status":"checking","callers":0,"customers":1,"unconfirmed_branches":1,"caller_ids":[]}]}`,
+    `{"type":"opened","seq":3,"ticket":2,"device":"T1","kind":"transformer","status":"checking","callers":0,"customers":3,"unconfirmed_branches":2}`,
+    `{"type":"closed","seq":4,"ticket":1,"device":"ana","outcome":"merged","see":[2]}`,
+    `{"type":"listed","seq":5,"tickets":[{"ticket":2,"device":"T1","kind":"transformer","status":"checking","callers":0,"customers":3,"unconfirmed_branches":2,"caller_ids":[]}]}`,
+    `{"type":"revised","seq":6,"ticket":2,"device":"T1","kind":"transformer","status":"checking","callers":0,"customers":1,"unconfirmed_branches":1}`,
+    `{"type":"listed","seq":7,"tickets":[{"ticket":2,"device":"T1","kind":"transformer","status":"checking","callers":0,"customers":1,"unconfirmed_branches":1,"caller_ids":[]}]}`,
+    `{"type":"closed","seq":8,"ticket":2,"device":"T1","outcome":"restored","see":[]}`,
+    `{"type":"listed","seq":9,"tickets":[]}`,
+  ])
+}

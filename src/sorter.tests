@@ -682,3 +682,17 @@ test "on any network, checks end, and only those that went unanswered count as s
   expect desk.next_due() is none
   expect not desk.board.tickets.any((cause, _) => cause.is_repair())
 }
+
+test "those whose wires were dark by their own word are asked after a repair above them" {
+  var desk = new_desk(one_question)
+  desk.tell("repaired ana 420, off ana 425, repaired ben 480, off ben 485, repaired T1 540")
+  expect desk.work([1s, 2s, 3s, 4s]) == "cora ana ben" and not desk.blames("T1")
+}
+
+test "those whose wires were dark through silence are asked after a repair above them" {
+  var desk = new_desk(one_question)
+  desk.tell("on cora 355, off ana 360, off ben 361, repaired F1 540, on dan 541")
+  expect desk.work([1s, 2s, 3s, 2m]) == "cora ana ben" and desk.blames("T1")
+  desk.tell("repaired T1 720")
+  expect desk.work([121s, 122s, 123s, 124s]) == "cora ana ben" and not desk.blames("T1")
+}
