@@ -101,6 +101,7 @@ pub spec fn Evidence.has_taken(self, kind: ReportKind, place: Id, at: Moment) ->
 pub spec fn Evidence.is_settled(self) -> Bool {
   @doubts_are_complete()
     and @own_checks_are_complete()
+    and (every branch, doubt in @doubts { @is_up_to_date(branch, doubt.repair) })
     and (every branch, doubt in @doubts { @repairs.has_above(@power.grid, branch, doubt.repair) })
     and every customer, call in @calls {
       calls.is_justified(@power, @repairs, customer, call, call.state)
@@ -113,6 +114,21 @@ spec fn Evidence.own_checks_are_complete(self) -> Bool {
   every customer, call in @calls {
     if calls.must_answer(@power, @repairs, customer, call) {
       call.state is :unexplained or @doubts.has(customer)
+    }
+  }
+}
+
+// If this is a wire, no repair above it is later, except those that leave its caller's latest call
+// unaccounted for.
+spec fn Evidence.is_up_to_date(self, wire: Id, checked_for: Repair) -> Bool {
+  if @power.grid.places.get(wire)?.kind is not some(:customer) { return true }
+  every repair in @repairs.all {
+    if repair.device != wire
+        and @power.grid.feeds(repair.device, wire)
+        and repair.at > checked_for.at {
+      @calls.get(wire) is some(call)
+        and call.state is not :let_go
+        and not repair.accounts_for(@power, wire, call.latest)
     }
   }
 }

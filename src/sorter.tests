@@ -696,3 +696,29 @@ test "those whose wires were dark through silence are asked after a repair above
   desk.tell("repaired T1 720")
   expect desk.work([121s, 122s, 123s, 124s]) == "cora ana ben" and not desk.blames("T1")
 }
+
+// Plays a storm in which nobody answers, so that some branches and wires run out of checks.
+fn draw_silent_storm(edit rng: random.Rng) -> Sorter {
+  policy = Policy { fault_weight: u32(rng.below(9)), sampling: one_question, pace: 1s }
+  var desk = Sorter.new(draw_network(edit rng), policy, Snapshot {})
+  tick = Tick.draw(edit rng)
+  for index in 0..4 + rng.below(20) {
+    expect desk.read_line(draw_line(edit rng, tick), index, minute(storm_end))
+    _ = desk.work([1m * index])
+  }
+
+  desk
+}
+
+test "on any network, a device isn't blamed while its repair is the latest report" (seed: u64) {
+  var rng = random.new(seed)
+  for _ in 0..5 {
+    before = draw_silent_storm(edit rng)
+    for device, place in before.known.power.grid.places {
+      var desk = copy before
+      desk.tell("repaired {place.name} {storm_end - rng.below(16)}")  // Drawn lines end at 144.
+      _ = desk.work([1h, 1h + 30s, 1h + 59s])  // No new round has had its whole wait.
+      expect not desk.board.tickets.has(Cause { device })
+    }
+  }
+}
