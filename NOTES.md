@@ -22,6 +22,8 @@ Every rule on this page speaks only of reports that aren't withdrawn.
 10. A withdrawal never closes a ticket as `restored`, and never loses any other report.
 11. Everyone named in an accepted `ask` gets their check, even across a restart.
 12. Neither asking someone nor their failing to answer changes any ticket.
+13. While a repair is later than every other report, no `out` ticket blames its device, unless checks
+    run out afresh.
 
 ## Other rules
 - A customer's latest call is the one that counts. If they say both at the same instant, they're out.
@@ -70,6 +72,9 @@ Every rule on this page speaks only of reports that aren't withdrawn.
 - A branch with only one customer is dark when that customer says so.
 - A branch is checked for its latest repair only, and is checked even if a ticket is open above it.
   Of two repairs at the same instant, the higher one counts.
+- An unconfirmed wire is checked afresh for a later repair above it, unless its customer is a caller
+  whose latest call that repair doesn't account for. They still answer for themselves. A repair at the
+  same instant isn't later. If they call again, the wire is dated as it was before.
 - A round only counts if someone who was asked stays silent for the whole wait, which begins when
   the round's last check is printed. A requested check belongs to no round, so it neither uses one up
   nor restarts its wait, and that customer may get a routine check too.

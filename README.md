@@ -157,7 +157,6 @@ accepted and that aren't withdrawn. They're proved of the sorting itself, so for
 - That a save holds all the tickets and reports, that it reaches the disk and is read back after a
   restart, and that a notice is really printed, are only tested.
 - Whether a ticket is `out` or `checking`, and who gets a routine check, are only tested.
-  **REVIEWS.md has a bug there:** a repaired device can stay `out`, with its callers not checked.
 - The program isn't proved free of panics.
 
 The rules:
@@ -185,6 +184,8 @@ The rules:
   below that branch, from the time of the repair or later. A ticket closes as `restored` only if no
   caller or branch at or below its device is still in a ticket. Callers who were let go don't count,
   so `restored` doesn't mean that they have power.
+- **Wires.** An unconfirmed wire never waits on an older repair than the latest one above it, leaving
+  out those that don't account for its caller's latest call.
 - **Withdrawals.** A withdrawal takes the report that it names off the record, and no other, and that
   report never gets back on, however often it's sent. A call that no remaining report ends is open
   again. A withdrawal closes no ticket as `restored`, and changes none unless its report was on
@@ -215,6 +216,8 @@ A saved state is checked as it's read, for its digest, its network and its ticke
 ## What's only tested
 - That the order of reports and withdrawals doesn't matter, and when a branch is taken for dark.
   Random storms are compared with a plain model (src/timeline.tests), and shuffled on random networks
+  (src/sorter.tests).
+- That a device isn't blamed while its repair is the latest report, unless checks run out afresh
   (src/sorter.tests).
 - Which branches get their rounds afresh after a withdrawal (src/sorter.tests).
 - That the blamed devices are the likeliest, against a search of every choice on a small network,

@@ -123,9 +123,7 @@ spec fn Evidence.own_checks_are_complete(self) -> Bool {
 spec fn Evidence.is_up_to_date(self, wire: Id, checked_for: Repair) -> Bool {
   if @power.grid.places.get(wire)?.kind is not some(:customer) { return true }
   every repair in @repairs.all {
-    if repair.device != wire
-        and @power.grid.feeds(repair.device, wire)
-        and repair.at > checked_for.at {
+    if repair.is_above(@power.grid, wire) and repair.at > checked_for.at {
       @calls.get(wire) is some(call)
         and call.state is not :let_go
         and not repair.accounts_for(@power, wire, call.latest)
@@ -370,11 +368,35 @@ pub fn Evidence.settle(edit self) -> Map<Id, List<Id>> {
 }
 
 fn Evidence.doubts_about(self, unconfirmed: Map<Id, Repair>) -> Map<Id, Doubt> {
-  claim every branch: Id { result.get(branch)?.repair == unconfirmed.get(branch) }
+  claim every branch, _ in unconfirmed { result.has(branch) }
+  claim every branch, doubt in result {
+    unconfirmed.get(branch) is some(repair) and @is_renewal(branch, repair, doubt.repair)
+  }
 
   var doubts = Map<Id, Doubt>()
-  for branch, repair in unconfirmed { doubts[branch] = @doubt(branch, repair) }
+  for branch, repair in unconfirmed { doubts[branch] = @doubt(branch, @renew(branch, repair)) }
   doubts
+}
+
+spec fn Evidence.is_renewal(self, branch: Id, before: Repair, after: Repair) -> Bool {
+  @is_up_to_date(branch, after)
+    and (after == before or after.at > before.at and @repairs.has_above(@power.grid, branch, after))
+}
+
+// Returns the repair that a branch is checked for. A repair above a wire doesn't put it in doubt,
+// but takes over a doubt that's already there.
+fn Evidence.renew(self, branch: Id, repair: Repair) -> Repair {
+  claim @is_renewal(branch, repair, result)
+
+  if not @power.grid.is_customer(branch) { return repair }
+  called_at = if @calls.get(branch) is some(call) and call.state is not :let_go {
+    call.latest
+  } else {
+    none
+  }
+
+  latest = @repairs.latest_above(@power.grid, branch, called_at) else return repair
+  if latest.at > repair.at { latest } else { repair }
 }
 
 // Silence isn't a report, so it's carried over for as long as it's about the same repair.

@@ -186,7 +186,7 @@ test "a caller who is being checked alone isn't let go by a neighbor after the n
   known.repair("F1", 50)
   known.repair("T1", 70)
   for name in ["ben", "dan"] { known.on(name, 71) }
-  expect known.summary() == "ana:ana"
+  expect known.summary() == "ana:+T1"
   expect known.leads(40)[id("ana")]?.is_caller == true
 }
 

@@ -50,6 +50,11 @@ pub spec fn Repairs.has_rewired(self, customer: Id) -> Bool {
   any repair in @all { repair.device == customer }
 }
 
+// The device feeds the customer, and isn't their own wire.
+pub spec fn Repair.is_above(self, grid: Network, customer: Id) -> Bool {
+  @device != customer and grid.feeds(@device, customer)
+}
+
 // The device feeds the customer, and isn't known to have worked between their call and the last 15
 // minutes before its repair.
 pub spec fn Repair.accounts_for(self, seen: Power, customer: Id, called_at: Moment) -> Bool {
@@ -235,6 +240,43 @@ fn sooner(a: Repair?, b: Repair?) -> Repair? {
   first = a else return b
   second = b else return a
   if (first.at, first.device) <= (second.at, second.device) { first } else { second }
+}
+
+// Returns the latest repair above the customer's wire, of those that account for the call if one is
+// given. Of two at once, it's the higher.
+pub fn Repairs.latest_above(self, grid: Network, customer: Id, called_at: Moment?) -> Repair? {
+  proved require @is_indexed(grid)
+  require grid.is_customer(customer)
+  claim if result is some(repair) { @has_above(grid, customer, repair) }
+  claim every repair in @all {
+    if repair.is_above(grid, customer) and if called_at is some(at) { repair.is_in_outage(at) } {
+      result is some(latest) and latest.at >= repair.at
+    }
+  }
+
+  @above(grid, customer)
+    .filter(repair => if called_at is some(at) { repair.is_in_outage(at) } else { true })
+    .max_by(repair => (repair.at, -repair.device))
+}
+
+fn Repairs.above(self, grid: Network, customer: Id) -> List<Repair> {
+  proved require @is_indexed(grid)
+  require grid.is_customer(customer)
+  claim every repair in result { @all.has(repair) and repair.is_above(grid, customer) }
+  claim every repair in @all {
+    if repair.is_above(grid, customer) { result.has(repair) }
+  }
+
+  branch = grid.branch_of(customer)
+  prove every position, repair in @all {
+    is_listed(@by_branch, branch, position) == repair.is_above(grid, customer)
+  } by {
+    network.reaches_customer(grid, repair.device, customer)
+  }
+
+  positions = @by_branch.get(branch) else return []
+  prove every position in positions { is_listed(@by_branch, branch, position) }
+  positions.map(position => @all[position])
 }
 
 // Returns the latest repair of each branch that hasn't reported power since.

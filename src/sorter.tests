@@ -425,10 +425,17 @@ fn Sorter.blames(self, device: Str) -> Bool { @board.tickets.has(Cause { device:
 
 test "a branch is checked even if all its customers have tickets from before its repair" {
   var desk = new_desk()
-  desk.tell(each("off jun 10, repaired jun 20, off jun 21", "off jun 10, live T4 11"))
-  desk.tell("repaired T4 30")
+  desk.tell("off jun 10, live T4 11, repaired T4 30")
   expect desk.work([1m, 2m, 3m]) == "jun jun jun" and not desk.blames("T4")
   expect desk.work([4m]) == "" and desk.blames("T4")
+}
+
+test "a branch whose only wire was dark is checked once that wire has been checked afresh" {
+  var desk = new_desk()
+  desk.tell("off jun 10, repaired jun 20, off jun 21, repaired T4 30")
+  expect desk.work([1m, 2m, 3m]) == "jun jun jun" and not desk.blames("jun")
+  expect desk.work([4m, 5m, 6m]) == "jun jun jun" and desk.blames("jun") and not desk.blames("T4")
+  expect desk.work([7m]) == "" and desk.blames("T4")
 }
 
 const one_question = Sampling { size: 1, rounds: 1, patience: 1m }

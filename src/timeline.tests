@@ -19,7 +19,8 @@ data Caller {
   is_let_go: Bool = false,
 }
 
-data Branch { repaired: Spot, at: Int, is_dark: Bool = false }
+// `own_at` is the same as `at`, unless a repair above a wire has taken over from its own.
+data Branch { repaired: Spot, at: Int, own_at: Int, is_dark: Bool = false }
 
 type Timeline {
   power: List<Message> = [],
@@ -71,6 +72,9 @@ fn Timeline.call(edit self, house: Spot, at: Int) {
   caller.latest = at
   caller.unrepaired.push(at)
   caller.waits_for = none
+
+  // No repair that has taken over their wire accounts for this call.
+  if edit @in_doubt.get(house) is some(wire) { wire.at = wire.own_at }
 }
 
 // All the power that has been heard of so far is earlier than this repair.
@@ -106,7 +110,17 @@ fn Timeline.repair(edit self, device: Spot, at: Int) {
   }
 
   for branch in branches {
-    if @in_doubt.get(branch)?.at != at { @in_doubt[branch] = Branch { repaired: device, at } }
+    if @in_doubt.get(branch)?.own_at == at { continue }
+    @in_doubt[branch] = Branch { repaired: device, at, own_at: at }
+  }
+
+  for house in houses_on(device) {
+    wire = @in_doubt.get(house) else continue
+    is_left_out = @callers.get(house) is some(caller)
+      and not caller.is_let_go
+      and @failed_after(device, caller.latest, at)
+    if is_left_out or wire.at == at { continue }
+    @in_doubt[house] = Branch { repaired: device, at, own_at: wire.own_at }
   }
 }
 
