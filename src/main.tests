@@ -1236,3 +1236,99 @@ test "a wire with no caller is checked for a later repair above it" with scenari
     `{"type":"listed","seq":9,"tickets":[]}`,
   ])
 }
+
+test "a repair that's reported twice doesn't lose a caller who was still out in between"
+    with scenarios {
+  input = [
+    event("off", "ana", time_of_day(6, 0)) + list,
+    event("off", "ben", time_of_day(6, 1)) + list,
+    event("repaired", "T1", time_of_day(9, 0)) + list,
+    event("off", "ana", time_of_day(9, 5)) + list,
+    event("repaired", "T1", time_of_day(9, 10)) + list,
+    event("on", "ben", time_of_day(9, 25)) + list,
+    event("off", "ana", time_of_day(9, 30)) + list,
+  ]
+
+  expect_notices(input, [
+    `{"type":"opened","seq":1,"ticket":1,"device":"ana","kind":"customer","status":"out","callers":1,"customers":1}`,
+    `{"type":"listed","seq":2,"tickets":[{"ticket":1,"device":"ana","kind":"customer","status":"out","callers":1,"customers":1,"caller_ids":["ana"]}]}`,
+    `{"type":"revised","seq":3,"ticket":1,"device":"T1","kind":"transformer","status":"out","callers":2,"customers":3,"previous_device":"ana"}`,
+    `{"type":"listed","seq":4,"tickets":[{"ticket":1,"device":"T1","kind":"transformer","status":"out","callers":2,"customers":3,"caller_ids":["ana","ben"]}]}`,
+    `{"type":"revised","seq":5,"ticket":1,"device":"T1","kind":"transformer","status":"checking","callers":2,"customers":3,"unconfirmed_branches":1}`,
+    `{"type":"listed","seq":6,"tickets":[{"ticket":1,"device":"T1","kind":"transformer","status":"checking","callers":2,"customers":3,"unconfirmed_branches":1,"caller_ids":["ana","ben"]}]}`,
+    `{"type":"opened","seq":7,"ticket":2,"device":"ana","kind":"customer","status":"out","callers":1,"customers":1}`,
+    `{"type":"revised","seq":8,"ticket":1,"device":"T1","kind":"transformer","status":"checking","callers":1,"customers":2,"unconfirmed_branches":1}`,
+    `{"type":"listed","seq":9,"tickets":[{"ticket":1,"device":"T1","kind":"transformer","status":"checking","callers":1,"customers":2,"unconfirmed_branches":1,"caller_ids":["ben"]},{"ticket":2,"device":"ana","kind":"customer","status":"out","callers":1,"customers":1,"caller_ids":["ana"]}]}`,
+    `{"type":"revised","seq":10,"ticket":1,"device":"T1","kind":"transformer","status":"checking","callers":2,"customers":3,"unconfirmed_branches":2}`,
+    `{"type":"closed","seq":11,"ticket":2,"device":"ana","outcome":"merged","see":[1]}`,
+    `{"type":"listed","seq":12,"tickets":[{"ticket":1,"device":"T1","kind":"transformer","status":"checking","callers":2,"customers":3,"unconfirmed_branches":2,"caller_ids":["ana","ben"]}]}`,
+    `{"type":"revised","seq":13,"ticket":1,"device":"T1","kind":"transformer","status":"checking","callers":1,"customers":1,"unconfirmed_branches":1}`,
+    `{"type":"listed","seq":14,"tickets":[{"ticket":1,"device":"T1","kind":"transformer","status":"checking","callers":1,"customers":1,"unconfirmed_branches":1,"caller_ids":["ana"]}]}`,
+    `{"type":"opened","seq":15,"ticket":3,"device":"ana","kind":"customer","status":"out","callers":1,"customers":1,"unconfirmed_branches":1}`,
+    `{"type":"closed","seq":16,"ticket":1,"device":"T1","outcome":"narrowed","see":[3]}`,
+    `{"type":"listed","seq":17,"tickets":[{"ticket":3,"device":"ana","kind":"customer","status":"out","callers":1,"customers":1,"unconfirmed_branches":1,"caller_ids":["ana"]}]}`,
+  ])
+}
+
+test "two repairs 15 minutes apart single out a caller, and 16 minutes don't" with scenarios {
+  input = [
+    event("repaired", "T1", time_of_day(9, 0)) + list,
+    event("off", "ana", time_of_day(9, 0)) + list,
+    event("repaired", "T1", time_of_day(9, 15)) + list,
+    event("on", "ben", time_of_day(9, 20)) + list,
+    event("repaired", "T2", time_of_day(9, 0)) + list,
+    event("off", "dan", time_of_day(9, 5)) + list,
+    event("repaired", "T2", time_of_day(9, 16)) + list,
+    event("on", "eva", time_of_day(9, 20)) + list,
+  ]
+
+  expect_notices(input, [
+    `{"type":"opened","seq":1,"ticket":1,"device":"T1","kind":"transformer","status":"checking","callers":0,"customers":3,"unconfirmed_branches":1}`,
+    `{"type":"listed","seq":2,"tickets":[{"ticket":1,"device":"T1","kind":"transformer","status":"checking","callers":0,"customers":3,"unconfirmed_branches":1,"caller_ids":[]}]}`,
+    `{"type":"opened","seq":3,"ticket":2,"device":"ana","kind":"customer","status":"out","callers":1,"customers":1}`,
+    `{"type":"revised","seq":4,"ticket":1,"device":"T1","kind":"transformer","status":"checking","callers":0,"customers":2,"unconfirmed_branches":1}`,
+    `{"type":"listed","seq":5,"tickets":[{"ticket":1,"device":"T1","kind":"transformer","status":"checking","callers":0,"customers":2,"unconfirmed_branches":1,"caller_ids":[]},{"ticket":2,"device":"ana","kind":"customer","status":"out","callers":1,"customers":1,"caller_ids":["ana"]}]}`,
+    `{"type":"revised","seq":6,"ticket":1,"device":"T1","kind":"transformer","status":"checking","callers":1,"customers":3,"unconfirmed_branches":2}`,
+    `{"type":"closed","seq":7,"ticket":2,"device":"ana","outcome":"merged","see":[1]}`,
+    `{"type":"listed","seq":8,"tickets":[{"ticket":1,"device":"T1","kind":"transformer","status":"checking","callers":1,"customers":3,"unconfirmed_branches":2,"caller_ids":["ana"]}]}`,
+    `{"type":"revised","seq":9,"ticket":1,"device":"T1","kind":"transformer","status":"checking","callers":1,"customers":1,"unconfirmed_branches":1}`,
+    `{"type":"listed","seq":10,"tickets":[{"ticket":1,"device":"T1","kind":"transformer","status":"checking","callers":1,"customers":1,"unconfirmed_branches":1,"caller_ids":["ana"]}]}`,
+    `{"type":"opened","seq":11,"ticket":3,"device":"T2","kind":"transformer","status":"checking","callers":0,"customers":3,"unconfirmed_branches":1}`,
+    `{"type":"listed","seq":12,"tickets":[{"ticket":1,"device":"T1","kind":"transformer","status":"checking","callers":1,"customers":1,"unconfirmed_branches":1,"caller_ids":["ana"]},{"ticket":3,"device":"T2","kind":"transformer","status":"checking","callers":0,"customers":3,"unconfirmed_branches":1,"caller_ids":[]}]}`,
+    `{"type":"opened","seq":13,"ticket":4,"device":"dan","kind":"customer","status":"out","callers":1,"customers":1}`,
+    `{"type":"revised","seq":14,"ticket":3,"device":"T2","kind":"transformer","status":"checking","callers":0,"customers":2,"unconfirmed_branches":1}`,
+    `{"type":"listed","seq":15,"tickets":[{"ticket":1,"device":"T1","kind":"transformer","status":"checking","callers":1,"customers":1,"unconfirmed_branches":1,"caller_ids":["ana"]},{"ticket":3,"device":"T2","kind":"transformer","status":"checking","callers":0,"customers":2,"unconfirmed_branches":1,"caller_ids":[]},{"ticket":4,"device":"dan","kind":"customer","status":"out","callers":1,"customers":1,"caller_ids":["dan"]}]}`,
+    `{"type":"revised","seq":16,"ticket":3,"device":"T2","kind":"transformer","status":"checking","callers":1,"customers":3,"unconfirmed_branches":1}`,
+    `{"type":"closed","seq":17,"ticket":4,"device":"dan","outcome":"merged","see":[3]}`,
+    `{"type":"listed","seq":18,"tickets":[{"ticket":1,"device":"T1","kind":"transformer","status":"checking","callers":1,"customers":1,"unconfirmed_branches":1,"caller_ids":["ana"]},{"ticket":3,"device":"T2","kind":"transformer","status":"checking","callers":1,"customers":3,"unconfirmed_branches":1,"caller_ids":["dan"]}]}`,
+    `{"type":"unheard","seq":19,"branch":"T2","customers":["dan"]}`,
+    `{"type":"closed","seq":20,"ticket":3,"device":"T2","outcome":"restored","see":[]}`,
+    `{"type":"listed","seq":21,"tickets":[{"ticket":1,"device":"T1","kind":"transformer","status":"checking","callers":1,"customers":1,"unconfirmed_branches":1,"caller_ids":["ana"]}]}`,
+  ])
+}
+
+test "the first of two repairs may arrive late, or be withdrawn" with scenarios {
+  input = [
+    event("off", "ana", time_of_day(9, 5)) + list,
+    event("repaired", "T1", time_of_day(9, 10)) + list,
+    event("on", "ben", time_of_day(9, 25)) + list,
+    event("repaired", "T1", time_of_day(9, 0)) + list,
+    withdraw(event("repaired", "T1", time_of_day(9, 0))) + list,
+  ]
+
+  expect_notices(input, [
+    `{"type":"opened","seq":1,"ticket":1,"device":"ana","kind":"customer","status":"out","callers":1,"customers":1}`,
+    `{"type":"listed","seq":2,"tickets":[{"ticket":1,"device":"ana","kind":"customer","status":"out","callers":1,"customers":1,"caller_ids":["ana"]}]}`,
+    `{"type":"revised","seq":3,"ticket":1,"device":"T1","kind":"transformer","status":"checking","callers":1,"customers":3,"unconfirmed_branches":1,"previous_device":"ana"}`,
+    `{"type":"listed","seq":4,"tickets":[{"ticket":1,"device":"T1","kind":"transformer","status":"checking","callers":1,"customers":3,"unconfirmed_branches":1,"caller_ids":["ana"]}]}`,
+    `{"type":"unheard","seq":5,"branch":"T1","customers":["ana"]}`,
+    `{"type":"closed","seq":6,"ticket":1,"device":"T1","outcome":"restored","see":[]}`,
+    `{"type":"listed","seq":7,"tickets":[]}`,
+    `{"type":"opened","seq":8,"ticket":2,"device":"T1","kind":"transformer","status":"checking","callers":1,"customers":1,"unconfirmed_branches":1}`,
+    `{"type":"listed","seq":9,"tickets":[{"ticket":2,"device":"T1","kind":"transformer","status":"checking","callers":1,"customers":1,"unconfirmed_branches":1,"caller_ids":["ana"]}]}`,
+    `{"type":"withdrawn","seq":10,"report":"repaired","device":"T1","at":"2026-11-01T09:00:00.000Z","status":"done"}`,
+    `{"type":"unheard","seq":11,"branch":"T1","customers":["ana"]}`,
+    `{"type":"closed","seq":12,"ticket":2,"device":"T1","outcome":"withdrawn","see":[]}`,
+    `{"type":"listed","seq":13,"tickets":[]}`,
+  ])
+}
