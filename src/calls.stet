@@ -90,10 +90,10 @@ pub spec fn is_justified(
 ) -> Bool {
   is_accounted_for = any repair in repairs.all { repair.accounts_for(seen, customer, call.latest) }
 
-  // An answer is enough for someone who called once, with no power nearby and their wire untouched.
+  // An answer is enough for someone who called once, isn't singled out and has their wire untouched.
   is_plainly_answered = call.earlier.is_empty()
     and not repairs.has_rewired(customer)
-    and not had_power_nearby(seen, repairs, customer, call.latest)
+    and not is_set_apart(seen, repairs, customer, call.latest)
     and is_answered(seen, repairs, customer, call.latest, none)
   match state {
     :unexplained => not is_accounted_for
@@ -123,8 +123,27 @@ spec fn is_rewired(seen: Power, repairs: Repairs, customer: Id, called_at: Momen
 spec fn suggests_own_fault(seen: Power, repairs: Repairs, customer: Id, call: Call) -> Bool {
   any at: Moment {
     call.has(at)
-      and (had_power_nearby(seen, repairs, customer, at)
+      and (is_set_apart(seen, repairs, customer, at)
         or any first in call.earlier { was_out_already(seen, repairs, customer, first, at) })
+  }
+}
+
+// This one call is enough to single the caller out.
+spec fn is_set_apart(seen: Power, repairs: Repairs, customer: Id, called_at: Moment) -> Bool {
+  had_power_nearby(seen, repairs, customer, called_at)
+    or outlasted_repair(seen, repairs, customer, called_at)
+}
+
+// They called between two reports of what may be one repair. By the second, their branch hadn't
+// confirmed another repair that accounts for the call.
+spec fn outlasted_repair(seen: Power, repairs: Repairs, customer: Id, called_at: Moment) -> Bool {
+  branch = seen.grid.places.get(customer)?.parent else return false
+  any repair in repairs.all {
+    repairs.is_first_for(seen, repair, customer, called_at) and any second in repairs.all {
+      second.is_above(seen.grid, customer)
+        and repairs.is_repeat(second, called_at)
+        and not seen.has_reported_between(branch, repair.at, second.at)
+    }
   }
 }
 
@@ -221,7 +240,7 @@ pub fn standing(seen: Power, repairs: Repairs, customer: Id, call: Call) -> Stan
     }
 
     invariant is_singled_out
-      == any time in earlier[..index] { had_power_nearby(seen, repairs, customer, time) }
+      == any time in earlier[..index] { is_set_apart(seen, repairs, customer, time) }
 
     invariant if index == 0 {
       current.own_check is none and out_since == (earlier.first() else call.latest)
@@ -255,13 +274,13 @@ pub fn standing(seen: Power, repairs: Repairs, customer: Id, call: Call) -> Stan
   }
 
   prove is_singled_out
-    or every time in call.earlier { not had_power_nearby(seen, repairs, customer, time) }
+    or every time in call.earlier { not is_set_apart(seen, repairs, customer, time) }
   current
 }
 
 fn singles_out(seen: Power, repairs: Repairs, customer: Id, called_at: Moment) -> Bool {
   proved require repairs.agrees_with(seen)
-  claim result == had_power_nearby(seen, repairs, customer, called_at)
+  claim result == is_set_apart(seen, repairs, customer, called_at)
 
   repair = repairs.first_for(seen.grid, customer, called_at) else return false
   end = min(called_at + nearby_span + 1us, repair.at)  // The span's last instant is within it.

@@ -63,6 +63,13 @@ pub spec fn Repair.accounts_for(self, seen: Power, customer: Id, called_at: Mome
   }
 }
 
+// The same device was repaired at most 15 minutes before `second`, and the call came between them.
+pub spec fn Repairs.is_repeat(self, second: Repair, called_at: Moment) -> Bool {
+  any first in @all {
+    first.device == second.device and second.at - 15m <= first.at <= called_at < second.at
+  }
+}
+
 // No other repair accounts for the call sooner, or at the same instant and higher up.
 pub spec fn Repairs.is_first_for(
   self,

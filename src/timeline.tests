@@ -14,8 +14,9 @@ data Caller {
   first: Int,
   latest: Int,
   unrepaired: List<Int> = [],  // The calls that no repair has accounted for yet.
-  had_power_nearby: Bool = false,
+  is_singled_out: Bool = false,
   waits_for: Spot? = none,
+  accounted_by: Branch? = none,  // The first repair that accounts for their latest call.
   is_let_go: Bool = false,
 }
 
@@ -24,6 +25,7 @@ data Branch { repaired: Spot, at: Int, own_at: Int, is_dark: Bool = false }
 
 type Timeline {
   power: List<Message> = [],
+  repairs: List<Message> = [],
   callers: Map<Spot, Caller> = Map(),
   in_doubt: Map<Spot, Branch> = Map(),
 }
@@ -56,7 +58,12 @@ fn Timeline.unexplained(self, house: Spot) -> Int? {
 fn Timeline.hear(edit self, message: Message) {
   Message { at, word, place } = message
   match word {
-    :repaired => @repair(place, at)
+    :repaired => {
+      @single_out_since_last_repair(place, at)
+      @repair(place, at)
+      @repairs.push(message)
+      for repair in sent_in(@repairs, at) { @take_over_wires(repair.place, at) }
+    }
     :off => @call(place, at)
     :on => {
       @power.push(message)
@@ -72,9 +79,25 @@ fn Timeline.call(edit self, house: Spot, at: Int) {
   caller.latest = at
   caller.unrepaired.push(at)
   caller.waits_for = none
+  caller.accounted_by = none
 
   // No repair that has taken over their wire accounts for this call.
   if edit @in_doubt.get(house) is some(wire) { wire.at = wire.own_at }
+}
+
+fn Timeline.single_out_since_last_repair(edit self, device: Spot, at: Int) {
+  first = @repairs.first_where(other => other.place == device and at - other.at <= 15) else return
+  for house, caller in copy @callers {
+    if house == device or not device.is_above(house) or caller.latest < first.at { continue }
+
+    // Another repair may have come in between, and their branch may have confirmed it.
+    if caller.accounted_by is some(repair) {
+      if @worked_after(transformer_of(house), repair.at - 1) { continue }
+      if (@in_doubt.get(house)?.own_at else first.at) < repair.at { @in_doubt[house] = repair }
+    }
+
+    @callers[house].is_singled_out = true
+  }
 }
 
 // All the power that has been heard of so far is earlier than this repair.
@@ -85,7 +108,7 @@ fn Timeline.account_for_calls(edit self, house: Spot, device: Spot, at: Int) {
     caller.unrepaired.retain(other => other != called)
     for report in @power {
       if transformer_of(house).is_above(report.place) and (report.at - called).abs() <= 15 {
-        caller.had_power_nearby = true
+        caller.is_singled_out = true
       }
     }
   }
@@ -103,9 +126,10 @@ fn Timeline.repair(edit self, device: Spot, at: Int) {
     called = @unexplained(house) else continue
     if @failed_after(device, called, at) { continue }
     is_alone = device == house
-      or @callers[house].had_power_nearby
+      or @callers[house].is_singled_out
       or @failed_after(device, @callers[house].first, at)
     @callers[house].waits_for = if is_alone { house } else { transformer_of(house) }
+    @callers[house].accounted_by = Branch { repaired: device, at, own_at: at }
     if is_alone { branches.push(house) }
   }
 
@@ -113,7 +137,9 @@ fn Timeline.repair(edit self, device: Spot, at: Int) {
     if @in_doubt.get(branch)?.own_at == at { continue }
     @in_doubt[branch] = Branch { repaired: device, at, own_at: at }
   }
+}
 
+fn Timeline.take_over_wires(edit self, device: Spot, at: Int) {
   for house in houses_on(device) {
     wire = @in_doubt.get(house) else continue
     is_left_out = @callers.get(house) is some(caller)
