@@ -1,7 +1,9 @@
 # Notes
 
 ## Open questions about the spec
-None.
+1. **Should a repair's second report bring back a caller who was let go before it?** That takes a third
+   repair: repaired T1 09:00, off ana 09:05, repaired F1 09:06, on ben 09:07, repaired T1 09:10. Only
+   calls since she was let go count, so here it doesn't.
 
 ## Rules that must always hold
 Every rule on this page speaks only of reports that aren't withdrawn.
@@ -59,8 +61,11 @@ Every rule on this page speaks only of reports that aren't withdrawn.
     call, and again later; or
   - anyone, even they, reported power at or below their branch within 15 minutes of a call of theirs,
     before or after it, and earlier than the first repair that accounts for that call. Exactly 15
-    minutes is within. Any call counts since they last reported power or were let go, so they're
-    checked afresh if they call again and another repair accounts for that.
+    minutes is within; or
+  - they called between two repairs of the same device above their wire, at most 15 minutes apart. The
+    first repair's instant is between, and the second's isn't.
+- For those last two, any call counts since they last reported power or were let go, so they're checked
+  afresh if they call again and another repair accounts for that.
 - A caller waits for the first repair that accounts for their call, so power on their branch lets
   them go even if the branch has been repaired again since.
 - A repair doesn't renew a call. A branch that stays dark is taken to have been out since before

@@ -131,14 +131,18 @@ ring the sender, and withdraw the report:
   last report of power below the device that's more than 15 minutes before it.
 - A neighbor's answer usually speaks for a silent caller. But if their branch reported power within
   **15 minutes** of their call, either side of it and before the repair, they answer for themselves.
+- So do those who called between two repairs of the same device above them, at most **15 minutes**
+  apart, as that may be one repair that was reported twice.
 
-Both spans are fixed, go by the times sent, and include exactly 15 minutes. They're guesses, so:
+All three spans are fixed, go by the times sent, and include exactly 15 minutes. They're guesses, so:
 - A repair dated more than 15 minutes after a report of power accounts for no call before that report.
 - An older fault can be taken for the repaired one.
+- Two reports of one repair that are more than 15 minutes apart count as two repairs, so a neighbor
+  can answer for someone who called in between.
 - A caller who's let go may still be dark.
 
-A state folder from before these two rules still opens. Its reports are sorted again by them, which
-can merge tickets or bring back a caller who had been let go.
+A state folder from before any of these rules still opens. Its reports are sorted again by them, which
+can merge or split tickets, check a branch afresh, or bring back a caller who had been let go.
 
 NOTES.md has the finer rules.
 
@@ -166,11 +170,14 @@ The rules:
   accounts for it, and their branch has reported power from the time of that repair or later. A repair
   accounts for a call unless there was power below its device after the call and more than 15 minutes
   before the repair. Someone who called once is then always let go, unless their own wire was ever
-  repaired or their branch had power near their call. For other callers, that's only tested.
+  repaired, their branch had power near their call, or it came between two close repairs. For other
+  callers, that's only tested.
 - **Answering for themselves.** A neighbor's answer never lets a caller go while one of these is so.
   Once a repair accounts for their latest call, they count as an unconfirmed branch of their own.
   - Their branch reported power within 15 minutes of any open call of theirs, and before the first
     repair that accounts for that call.
+  - Any open call of theirs came between two repairs of one device above them, at most 15 minutes
+    apart, and their branch hadn't confirmed another repair for that call before the second.
   - They called twice with no neighbor answering for them in between, and the first repair that
     accounts for the later call doesn't account for the earlier one.
   - Their own wire was repaired before any neighbor had answered for their latest call, and they

@@ -90,7 +90,8 @@ pub spec fn is_justified(
 ) -> Bool {
   is_accounted_for = any repair in repairs.all { repair.accounts_for(seen, customer, call.latest) }
 
-  // An answer is enough for someone who called once, isn't singled out and has their wire untouched.
+  // An answer is enough for someone who called once, isn't singled out and has their wire
+  // untouched.
   is_plainly_answered = call.earlier.is_empty()
     and not repairs.has_rewired(customer)
     and not is_set_apart(seen, repairs, customer, call.latest)
@@ -198,7 +199,8 @@ spec fn is_answered(
 pub data Standing { state: CallState = :unexplained, own_check: Repair? = none }
 
 // A call, with the one that began its outage and the one that came after it. The caller is singled
-// out if their branch had power near this call or an earlier one.
+// out by this call or an earlier one, if their branch had power near it or it came between two
+// reports of a repair.
 data Step { out_since: Moment, at: Moment, next: Moment?, is_singled_out: Bool }
 
 // Goes through the calls in the order that they were sent.
@@ -283,8 +285,13 @@ fn singles_out(seen: Power, repairs: Repairs, customer: Id, called_at: Moment) -
   claim result == is_set_apart(seen, repairs, customer, called_at)
 
   repair = repairs.first_for(seen.grid, customer, called_at) else return false
+  branch = seen.grid.branch_of(customer)
   end = min(called_at + nearby_span + 1us, repair.at)  // The span's last instant is within it.
-  seen.is_seen_between(seen.grid.branch_of(customer), called_at - nearby_span, end)
+  if seen.is_seen_between(branch, called_at - nearby_span, end) { return true }
+
+  // The call no longer counts if another repair had let them go by then.
+  repeated_at = repairs.repeated_at(seen.grid, customer, called_at) else return false
+  not seen.is_seen_between(branch, repair.at, repeated_at)
 }
 
 // The first repair for the call at `at` reaches back to `since`, unless it comes after `until`.

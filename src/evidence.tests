@@ -280,3 +280,50 @@ test "the calls that a report of power ends are kept, whichever arrives first" {
   expect facts.ended_calls == [1, 2, 3].map(at => Report { place: id("ana"), at: minute(at) })
   expect facts.calls[id("ana")].times() == [minute(5)]
 }
+
+test "a call is between two repairs from the first one's instant, if they're within 15 minutes" {
+  (called, repeated, expected) = each(
+    (0s, 15m, "ana:+F1"),
+    (15m - 1us, 15m, "ana:+F1"),
+    (0s - 1us, 10m, "-ana"),
+    (5m, 15m + 1us, "-ana"),
+    (15m, 15m, "ana:ana"),
+  )
+
+  var known = Evidence.new(village())
+  known.repair("F1", 100)
+  known.report_outage(id("ana"), minute(100) + called)
+  known.report_repair(id("F1"), minute(100) + repeated)
+  for name in ["ben", "dan"] { known.on(name, 120) }
+  expect known.summary() == expected
+}
+
+test "a call between the repairs of two devices, or of one elsewhere, singles nobody out" {
+  var known = Evidence.new(village())
+  for (device, at) in [("F1", 100), ("T2", 100), ("T1", 110), ("T2", 110)] {
+    known.repair(device, at)
+  }
+
+  known.off("ana", 105)
+  for name in ["ben", "dan"] { known.on(name, 120) }
+  expect known.summary() == "-ana"
+}
+
+test "a call between two repairs counts through later calls, until its caller reports power" {
+  var known = Evidence.new(village())
+  for at in [100, 110, 200] { known.repair("T1", at) }
+  for at in [105, 150] { known.off("ana", at) }
+  known.on("ben", 201)
+  expect known.summary() == "ana:+T1"
+  known.on("ana", 120)
+  expect known.summary() == "-ana"
+}
+
+test "a call between two repairs doesn't count if its caller was let go before the second" {
+  (answered, expected) = each((109, "-ana T1:+T1"), (110, "ana:+T1"))
+  var known = Evidence.new(village())
+  for (device, at) in [("T1", 100), ("F1", 106), ("T1", 110)] { known.repair(device, at) }
+  known.off("ana", 105)
+  for name in ["ben", "dan"] { known.on(name, answered) }
+  expect known.summary() == expected
+}

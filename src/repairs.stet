@@ -5,6 +5,9 @@ import ./power { Power, Report }
 // How late a crew may date a repair. Power in that time may come from the repair itself.
 const max_lateness = 15m
 
+// Two repairs of a device that are this close may be one, reported twice.
+const repeat_span = 15m
+
 // The device still worked at `worked_at`, so its failure explains no call before that.
 pub data Repair { device: Id, worked_at: Moment?, at: Moment }
 
@@ -264,6 +267,33 @@ pub fn Repairs.latest_above(self, grid: Network, customer: Id, called_at: Moment
   @above(grid, customer)
     .filter(repair => if called_at is some(at) { repair.is_in_outage(at) } else { true })
     .max_by(repair => (repair.at, -repair.device))
+}
+
+// If the call came between two reports of what may be one repair above the customer, returns the
+// time of the earliest such second report.
+pub fn Repairs.repeated_at(self, grid: Network, customer: Id, called_at: Moment) -> Moment? {
+  proved require @is_indexed(grid)
+  require grid.is_customer(customer)
+  claim if result is some(at) {
+    any second in @all {
+      second.at == at and second.is_above(grid, customer) and @is_repeat(second, called_at)
+    }
+  }
+
+  claim every second in @all {
+    if second.is_above(grid, customer) and @is_repeat(second, called_at) {
+      result is some(at) and at <= second.at
+    }
+  }
+
+  above = @above(grid, customer)
+  above.filter(second => repeats(above, second, called_at)).min_by(second => second.at)?.at
+}
+
+fn repeats(others: [Repair], second: Repair, called_at: Moment) -> Bool {
+  since = second.at - repeat_span
+  since <= called_at < second.at
+    and others.any(first => first.device == second.device and since <= first.at <= called_at)
 }
 
 fn Repairs.above(self, grid: Network, customer: Id) -> List<Repair> {
