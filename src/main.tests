@@ -422,9 +422,9 @@ test "it carries on from a state in the first format, and finds the call that wa
 
 fn time_of_day(hours: Int, minutes: Int) -> Moment { minute(60 * hours + minutes) }
 
-fn expect_notices(input: [Text], notices: [Str]) {
+fn expect_notices(input: [Text], notices: [Str], options: Str = "") {
   with_tool(() => {
-    result = run_command(command, input: input.join(""))
+    result = run_command("{command} {options}", input: input.join(""))
     expect result.exit_code == 0 and result.stderr == ""
     expect result.stdout.lines() == notices
   })
@@ -1331,4 +1331,40 @@ test "the first of two repairs may arrive late, or be withdrawn" with scenarios 
     `{"type":"closed","seq":12,"ticket":2,"device":"T1","outcome":"withdrawn","see":[]}`,
     `{"type":"listed","seq":13,"tickets":[]}`,
   ])
+}
+
+test "only calls since an unconfirmed repair take a branch for dark" with scenarios {
+  input = [
+    event("off", "ana", time_of_day(5, 0)) + list,
+    event("off", "ben", time_of_day(5, 1)) + list,
+    event("on", "dan", time_of_day(5, 30)) + list,
+    event("repaired", "F1", time_of_day(9, 0)) + list,
+    event("off", "ana", time_of_day(9, 5)) + list,
+    event("off", "ben", time_of_day(9, 6)) + list,
+    event("on", "dan", time_of_day(9, 10)) + list,
+    event("repaired", "F1", time_of_day(12, 0)) + list,
+  ]
+
+  expect_notices(
+    input,
+    [
+      `{"type":"opened","seq":1,"ticket":1,"device":"ana","kind":"customer","status":"out","callers":1,"customers":1}`,
+      `{"type":"listed","seq":2,"tickets":[{"ticket":1,"device":"ana","kind":"customer","status":"out","callers":1,"customers":1,"caller_ids":["ana"]}]}`,
+      `{"type":"opened","seq":3,"ticket":2,"device":"ben","kind":"customer","status":"out","callers":1,"customers":1}`,
+      `{"type":"listed","seq":4,"tickets":[{"ticket":1,"device":"ana","kind":"customer","status":"out","callers":1,"customers":1,"caller_ids":["ana"]},{"ticket":2,"device":"ben","kind":"customer","status":"out","callers":1,"customers":1,"caller_ids":["ben"]}]}`,
+      `{"type":"listed","seq":5,"tickets":[{"ticket":1,"device":"ana","kind":"customer","status":"out","callers":1,"customers":1,"caller_ids":["ana"]},{"ticket":2,"device":"ben","kind":"customer","status":"out","callers":1,"customers":1,"caller_ids":["ben"]}]}`,
+      `{"type":"opened","seq":6,"ticket":3,"device":"F1","kind":"fuse","status":"checking","callers":0,"customers":4,"unconfirmed_branches":2}`,
+      `{"type":"listed","seq":7,"tickets":[{"ticket":1,"device":"ana","kind":"customer","status":"out","callers":1,"customers":1,"caller_ids":["ana"]},{"ticket":2,"device":"ben","kind":"customer","status":"out","callers":1,"customers":1,"caller_ids":["ben"]},{"ticket":3,"device":"F1","kind":"fuse","status":"checking","callers":0,"customers":4,"unconfirmed_branches":2,"caller_ids":[]}]}`,
+      `{"type":"listed","seq":8,"tickets":[{"ticket":1,"device":"ana","kind":"customer","status":"out","callers":1,"customers":1,"caller_ids":["ana"]},{"ticket":2,"device":"ben","kind":"customer","status":"out","callers":1,"customers":1,"caller_ids":["ben"]},{"ticket":3,"device":"F1","kind":"fuse","status":"checking","callers":0,"customers":4,"unconfirmed_branches":2,"caller_ids":[]}]}`,
+      `{"type":"revised","seq":9,"ticket":1,"device":"T1","kind":"transformer","status":"out","callers":2,"customers":3,"unconfirmed_branches":1,"previous_device":"ana"}`,
+      `{"type":"revised","seq":10,"ticket":3,"device":"F1","kind":"fuse","status":"checking","callers":0,"customers":3,"unconfirmed_branches":1}`,
+      `{"type":"closed","seq":11,"ticket":2,"device":"ben","outcome":"merged","see":[1]}`,
+      `{"type":"listed","seq":12,"tickets":[{"ticket":1,"device":"T1","kind":"transformer","status":"out","callers":2,"customers":3,"unconfirmed_branches":1,"caller_ids":["ana","ben"]},{"ticket":3,"device":"F1","kind":"fuse","status":"checking","callers":0,"customers":3,"unconfirmed_branches":1,"caller_ids":[]}]}`,
+      `{"type":"closed","seq":13,"ticket":3,"device":"F1","outcome":"narrowed","see":[1]}`,
+      `{"type":"listed","seq":14,"tickets":[{"ticket":1,"device":"T1","kind":"transformer","status":"out","callers":2,"customers":3,"unconfirmed_branches":1,"caller_ids":["ana","ben"]}]}`,
+      `{"type":"opened","seq":15,"ticket":4,"device":"F1","kind":"fuse","status":"checking","callers":0,"customers":3,"unconfirmed_branches":1}`,
+      `{"type":"listed","seq":16,"tickets":[{"ticket":1,"device":"T1","kind":"transformer","status":"out","callers":2,"customers":3,"unconfirmed_branches":1,"caller_ids":["ana","ben"]},{"ticket":4,"device":"F1","kind":"fuse","status":"checking","callers":0,"customers":3,"unconfirmed_branches":1,"caller_ids":[]}]}`,
+    ],
+    "--fault-weight 1",
+  )
 }

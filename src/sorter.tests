@@ -729,3 +729,11 @@ test "on any network, a device isn't blamed while its repair is the latest repor
     }
   }
 }
+
+test "a branch with older calls is asked after a repair, and they keep their tickets" {
+  var desk = new_desk()
+  desk.policy.fault_weight = 1
+  desk.tell("off ana 300, off ben 301, off jun 302, on dan 330, repaired L1 540")
+  expect desk.work([1s, 2s, 3s, 4s]) == "cora dan gil jun"
+  expect ["ana", "ben", "jun"].all(name => desk.blames(name))
+}
