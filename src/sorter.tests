@@ -737,3 +737,18 @@ test "a branch with older calls is asked after a repair, and they keep their tic
   expect desk.work([1s, 2s, 3s, 4s]) == "cora dan gil jun"
   expect ["ana", "ben", "jun"].all(name => desk.blames(name))
 }
+
+test "on any network, a repair alone takes no branch for dark" (seed: u64) {
+  var rng = random.new(seed)
+  for _ in 0..5 {
+    before = draw_silent_storm(edit rng)
+    for place in before.known.power.grid.places {
+      var desk = copy before
+      desk.tell("repaired {place.name} {storm_end}")
+      desk.revise_tickets()
+      for branch, doubt in desk.known.doubts {
+        expect not doubt.is_dark() or before.known.doubts.get(branch)?.is_dark() == true
+      }
+    }
+  }
+}

@@ -159,7 +159,11 @@ fn Timeline.end_minute(edit self) {
 
   for branch in @in_doubt.keys() {
     still_out = houses_on(branch).count(house => {
-      @unexplained(house) is some(at) and not @worked_after(branch, at)
+      @unexplained(house) is some(at) and @repairs.any(repair => {
+        repair.place.is_above(branch)
+          and repair.at <= at
+          and not @worked_after(branch, repair.at - 1)
+      })
     })
 
     if still_out >= min(2, houses_on(branch).size) { @in_doubt[branch].is_dark = true }
