@@ -74,6 +74,9 @@ Every rule on this page speaks only of reports that aren't withdrawn.
   it's taken for dark they have an `out` ticket for their own wire, and they're let go like any other.
 - If a repaired device works and fails again before its branches have answered, they're taken never
   to have had power, so their new calls make smaller tickets.
+- A call only counts toward taking a branch for dark if it was sent at or after some repair that the
+  branch still hasn't confirmed. Older calls count toward ordinary blame, so a branch can be checked
+  while an `out` ticket blames it.
 - A branch with only one customer is dark when that customer says so.
 - A branch is checked for its latest repair only, and is checked even if a ticket is open above it.
   Of two repairs at the same instant, the higher one counts.

@@ -126,7 +126,8 @@ ring the sender, and withdraw the report:
 - After a repair, each branch (a device with customers on it) needs one report of power. Callers are
   asked first, and silence brings another sample.
 - One customer who is still out gets a ticket for their wire. Two, or silence in every round, put
-  the branch in a ticket, which stays open until it reports power.
+  the branch in a ticket, which stays open until it reports power. Only calls since a repair that the
+  branch hasn't confirmed count toward those two.
 - A repair may be dated up to **15 minutes** late. It accounts for the calls before it, back to the
   last report of power below the device that's more than 15 minutes before it.
 - A neighbor's answer usually speaks for a silent caller. But if their branch reported power within

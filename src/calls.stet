@@ -357,7 +357,7 @@ fn follow(seen: Power, repairs: Repairs, customer: Id, step: Step, own_check: Re
   }
 
   branch = seen.grid.branch_of(customer)
-  deadline = sooner(step.next, repairs.rewired_at(seen, customer))
+  deadline = sooner(step.next, repairs.unconfirmed_since(seen, customer))
   is_let_go = own_check is none and seen.is_seen_between(branch, repair.at, deadline)
   Standing { state: if is_let_go { :let_go } else { :waiting(branch) }, own_check }
 }

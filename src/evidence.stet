@@ -409,7 +409,7 @@ fn Evidence.doubt(self, branch: Id, repair: Repair) -> Doubt {
 
 // Whether enough customers have been out together at some time since the repair. Only a later
 // repair, such as of one caller's wire, lowers their number, so they're counted before each of
-// those too.
+// those too. A call only counts if it came after a repair that the branch hasn't confirmed.
 fn Evidence.is_reported_dark(self, branch: Id, repair: Repair) -> Bool {
   customers = @power.grid.customers_on(branch)
   callers = customers.filter(customer => {
@@ -425,8 +425,9 @@ fn Evidence.is_reported_dark(self, branch: Id, repair: Repair) -> Bool {
     }
   }
 
+  start = @repairs.unconfirmed_since(@power, branch) else repair.at
   count_before.any(end => {
-    still_out = callers.count(caller => @is_out_before(caller, branch, end))
+    still_out = callers.count(caller => @is_out_between(caller, start, end))
     still_out >= min(calls_for_dark_branch, customers.size)
   })
 }
@@ -437,10 +438,11 @@ fn Evidence.is_open_after(self, caller: Id, called_at: Moment, time: Moment) -> 
   repair.at > time
 }
 
-// Whether the caller had a call that counts against the branch just before `end`, or else has now.
-fn Evidence.is_out_before(self, caller: Id, branch: Id, end: Moment?) -> Bool {
+// Whether the caller had an unexplained call from `start` or later just before `end`, or else has
+// now.
+fn Evidence.is_out_between(self, caller: Id, start: Moment, end: Moment?) -> Bool {
   called_at = @calls[caller].times().filter(at => is_before(at, end)).max() else return false
-  if @power.is_seen_after(branch, called_at) { return false }
+  if called_at < start { return false }
   repair = @repairs.first_for(@power.grid, caller, called_at) else return true
   not is_before(repair.at, end)
 }

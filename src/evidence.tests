@@ -151,6 +151,8 @@ test "a late report takes back a branch that was taken for dark on two old calls
   for name in ["ana", "ben"] { known.off(name, 1) }
   known.on("dan", 2)
   known.repair("F1", 20)
+  expect known.summary() == "T1:+F1 ana:T1 ben:T1 T2:+F1"
+  known.repair("T1", 1)
   expect known.summary() == "T1:T1 ana:T1 ben:T1 T2:+F1"
   known.on("ana", 3)
   expect known.summary() == "T1:+F1 ben:ben T2:+F1"

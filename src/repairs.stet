@@ -166,25 +166,25 @@ pub fn Repairs.forget_power(edit self, seen: Power, report: Report) {
   }
 }
 
-// Returns when the customer's own wire was first repaired since they last reported power.
-pub fn Repairs.rewired_at(self, seen: Power, customer: Id) -> Moment? {
+// Returns when the branch was first repaired since it last reported power. For a wire, only its own
+// repairs count.
+pub fn Repairs.unconfirmed_since(self, seen: Power, branch: Id) -> Moment? {
   proved require @is_indexed(seen.grid)
-  require seen.grid.is_customer(customer)
-  claim result is none or @has_rewired(customer)
+  claim result is none or any repair in @all { seen.grid.lights(repair.device, branch) }
   claim every repair in @all {
-    if repair.device == customer and not seen.has_reported(customer, repair.at) {
+    if seen.grid.lights(repair.device, branch) and not seen.has_reported(branch, repair.at) {
       result is some(first) and first <= repair.at
     }
   }
 
   prove every position, repair in @all {
-    if repair.device == customer { is_listed(@by_branch, customer, position) }
+    is_listed(@by_branch, branch, position) == seen.grid.lights(repair.device, branch)
   }
 
-  positions = try @by_branch.get(customer)
+  positions = try @by_branch.get(branch)
   positions
     .map(position => @all[position].at)
-    .filter(at => not seen.is_seen_since(customer, at))
+    .filter(at => not seen.is_seen_since(branch, at))
     .min()
 }
 
