@@ -1368,3 +1368,20 @@ test "only calls since an unconfirmed repair take a branch for dark" with scenar
     "--fault-weight 1",
   )
 }
+
+test "checks wait for a repair that's dated ahead, so their answers count" with scenarios {
+  with_tool(() => {
+    process = start_command("{command} --wait 22s --rounds 1")
+    process.type_text(
+      event("off", "ana", time_of_day(6, 0)) + event("off", "ben", time_of_day(6, 1))
+    )
+    process.type_text(event("repaired", "T1", Clock.now() + 20s))
+    wait(19900ms)
+    expect gist(process.stdout()) == ["opened 1 T1 checking"]
+    wait(2s)
+    expect gist(process.stdout())[1..] == ["check 1 ana", "check 1 ben"]
+    process.type_text(event("off", "ana", Clock.now()) + event("on", "ben", Clock.now()))
+    wait(1h)
+    expect gist(process.stdout())[3..] == ["opened 2 ana out", "closed 1 T1 narrowed [2]"]
+  })
+}
