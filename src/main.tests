@@ -1385,3 +1385,35 @@ test "checks wait for a repair that's dated ahead, so their answers count" with 
     expect gist(process.stdout())[3..] == ["opened 2 ana out", "closed 1 T1 narrowed [2]"]
   })
 }
+
+type SecondsAhead = Int where -5 <= it <= 60
+
+test "each branch is checked once the clock reaches its own repair, and no sooner" (
+  ahead: [SecondsAhead; 4],
+  restart_at: SecondsAhead,
+) with scenarios {
+  branches = [("T1", "ana"), ("eva", "eva"), ("T3", "gil"), ("T4", "jun")]
+  with_tool(() => {
+    options = "--sample 1 --pace 10ms"
+    var process = start_command("{command} {options}"), earlier_output = ""
+    start = Clock.now()
+    for index, (device, _) in branches {
+      process.type_text(event("repaired", device, start + 1s * ahead[index]))
+    }
+
+    for second in 0..=60 {
+      wait(start + 1s * second + 900ms - Clock.now())
+      output = earlier_output + process.stdout()
+      expect output.count(`"status":"checking"`) == branches.size
+      for index, (_, customer) in branches {
+        expect output.contains("\"customer\":\"{customer}\"") == (ahead[index] <= second)
+      }
+
+      if second == restart_at {
+        process.signal(:term)
+        expect process.wait_for_exit(1s) == 143
+        (process, earlier_output) = (start_command("{command} {options}"), output)
+      }
+    }
+  })
+}
