@@ -26,6 +26,7 @@ Every rule on this page speaks only of reports that aren't withdrawn.
 12. Neither asking someone nor their failing to answer changes any ticket.
 13. While a repair is later than every other report, no `out` ticket blames its device, unless checks
     run out afresh.
+14. No routine check goes out before its repair's time.
 
 ## Other rules
 - A customer's latest call is the one that counts. If they say both at the same instant, they're out.

@@ -148,6 +148,10 @@ can merge or split tickets, check a branch afresh, or bring back a caller who ha
 NOTES.md has the finer rules.
 
 ### Other limits
+- A report may be dated up to a minute ahead of the worker's clock. Such a repair changes tickets at
+  once, but its routine checks wait until the clock reaches it. Other checks don't wait. **An answer
+  dated before the repair doesn't count as one,** as may happen if the sender's clock is slow: an `on`
+  confirms nothing, and an `off` is a call that the repair accounts for.
 - A check counts as sent once it's printed, even if the gateway has stalled. So a branch can be taken
   for dark on checks that nobody has received.
 - Withdrawing a repair may leave a crew to be assigned again, as their fault can come back in a new
@@ -218,6 +222,8 @@ The rules:
 - **Pace.** A check, routine or requested, is queued only if no other is waiting to be printed, and
   a whole pace has passed since the last was marked as printed. Reading the clock for that, and the
   pace across a restart, aren't proved.
+- **Early checks.** A routine check is queued only for a ticket whose repair's time has come. Reading
+  the clock for that, and waking when the time comes, are only tested.
 
 A saved state is checked as it's read, for its digest, its network and its ticket numbers.
 

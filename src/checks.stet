@@ -1,5 +1,5 @@
-// Decides whom to ask whether their power is back, and when to stop asking. Times here are how long
-// the worker has been running, since nobody's answer can reach it while it's down.
+// Decides whom to ask whether their power is back, and when to stop asking. Waits go by `uptime`,
+// how long the worker has been running, since nobody's answer can reach it while it's down.
 import bytes { Bytes }
 import ./evidence { Evidence }
 import ./network { Id }
@@ -31,7 +31,7 @@ pub data Checks { surveys: Map<Id, Survey> = Map() }
 
 // Keeps a survey for each branch that's being checked, and starts the rounds that are due. Returns
 // the branches that have had all their rounds.
-pub fn Checks.review(edit self, known: Evidence, sampling: Sampling, now: Duration) -> List<Id> {
+pub fn Checks.review(edit self, known: Evidence, sampling: Sampling, uptime: Duration) -> List<Id> {
   @drop_ended(known)
   var silent = List<Id>()
   for branch, doubt in known.doubts {
@@ -43,7 +43,7 @@ pub fn Checks.review(edit self, known: Evidence, sampling: Sampling, now: Durati
 
     // A round only counts if someone who was asked stays silent for the whole wait.
     if survey.asked_this_round.any(customer => not has_answered(known, customer, repaired_at)) {
-      if now < survey.deadline(sampling) { continue }
+      if uptime < survey.deadline(sampling) { continue }
       if survey.round >= sampling.rounds {
         silent.push(branch)
         continue
@@ -103,10 +103,15 @@ fn Survey.choose_sample(self, known: Evidence, branch: Id, size: Count) -> List<
 }
 
 // Picks the next message. The branch that has had the fewest goes first, so every branch gets one
-// before any gets a second.
-pub fn Checks.send_next(edit self, now: Duration) -> Check? {
+// before any gets a second. A repair may be dated ahead of `now`, and no answer counts until then.
+pub fn Checks.send_next(edit self, known: Evidence, uptime: Duration, now: Moment) -> Check? {
+  claim if result is some(check) {
+    known.doubts.get(check.branch) is some(doubt) and doubt.repair.at <= now
+  }
+
   ready = @surveys.filter_map((branch, survey) => {
-    if survey.to_ask.is_empty() { none } else { (survey.asked.size, survey.repaired_at, branch) }
+    if survey.to_ask.is_empty() or known.doubts[branch].repair.at > now { return none }
+    (survey.asked.size, survey.repaired_at, branch)
   })
 
   (_, _, branch) = try ready.min()
@@ -114,19 +119,22 @@ pub fn Checks.send_next(edit self, now: Duration) -> Check? {
   customer = survey.to_ask.remove(0)
   survey.asked.push(customer)
   survey.asked_this_round.push(customer)
-  survey.waiting_since = now
+  survey.waiting_since = uptime
   Check { branch, customer }
 }
 
 // Begins the wait again for each round that has asked this customer.
-pub fn Checks.restart_wait(edit self, customer: Id, now: Duration) {
+pub fn Checks.restart_wait(edit self, customer: Id, uptime: Duration) {
   for _, edit survey in @surveys {
-    if survey.asked_this_round.has(customer) { survey.waiting_since = now }
+    if survey.asked_this_round.has(customer) { survey.waiting_since = uptime }
   }
 }
 
-pub fn Checks.has_message(self) -> Bool {
-  @surveys.any((_, survey) => not survey.to_ask.is_empty())
+// Returns the earliest time at which one of the waiting messages may be sent.
+pub fn Checks.next_message(self) -> Moment? {
+  @surveys
+    .filter_map((_, survey) => if survey.to_ask.is_empty() { none } else { survey.repaired_at })
+    .min()
 }
 
 pub fn Checks.next_deadline(self, sampling: Sampling) -> Duration? {

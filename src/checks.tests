@@ -15,7 +15,7 @@ fn repaired(device: Str) -> Evidence {
 fn Checks.turn(edit self, known: Evidence, now: Duration, sampling: Sampling = pairs) -> Text {
   grid = village()
   var names = @review(known, sampling, now).map(branch => "{grid.name(branch)}?")
-  while @send_next(now) is some(check) { names.push(grid.name(check.customer)) }
+  while @send_next(known, now, minute(60)) is some(check) { names.push(grid.name(check.customer)) }
   names.join(" ")
 }
 

@@ -413,7 +413,7 @@ spec fn is_announced_reassigned(ticket: Ticket, waiting: [Notice]) -> Bool {
 }
 
 // Gives up on the branches that have stayed silent, and sends a check if one is due.
-pub fn Sorter.check_branches(edit self, uptime: Duration) {
+pub fn Sorter.check_branches(edit self, uptime: Duration, now: Moment) {
   claim not @is_stale
 
   @revise_tickets()
@@ -428,22 +428,22 @@ pub fn Sorter.check_branches(edit self, uptime: Duration) {
   }
 
   @revise_tickets()
-  @take_turn(uptime)
+  @take_turn(uptime, now)
 }
 
 // Sends a requested check if one is due, and leaves the rounds as they are.
-pub fn Sorter.check_requests(edit self, uptime: Duration) {
+pub fn Sorter.check_requests(edit self, uptime: Duration, now: Moment) {
   claim not @is_stale
 
   @revise_tickets()
-  if @has_requests() { @take_turn(uptime) }
+  if @has_requests() { @take_turn(uptime, now) }
 }
 
 pub fn Sorter.has_requests(self) -> Bool { not @requests.is_empty() }
 
-fn Sorter.take_turn(edit self, uptime: Duration) {
+fn Sorter.take_turn(edit self, uptime: Duration, now: Moment) {
   // A check is sent only when the last one has been printed, at least a pace ago.
-  claim before Sorter.send_check(desk, _) {
+  claim before Sorter.send_check(desk, _, _) {
     uptime >= desk.last_check + desk.policy.pace
       and not desk.outbox.waiting.any(notice => notice is :check(_))
   }
@@ -460,7 +460,7 @@ fn Sorter.take_turn(edit self, uptime: Duration) {
     identical(self, Sorter { ..old self, requests: @requests, outbox: @outbox })
   }
 
-  if @next_turn() is some(turn) and uptime >= turn { @send_check(uptime) }
+  if @next_turn() is some(turn) and uptime >= turn { @send_check(uptime, now) }
 }
 
 // Nobody can answer a check before it's printed, so that time isn't silence. A requested check
@@ -485,8 +485,8 @@ pub fn Sorter.next_turn(self) -> Duration? {
   if @outbox.waiting.any(notice => notice is :check(_)) { none } else { @last_check + @policy.pace }
 }
 
-fn Sorter.send_check(edit self, uptime: Duration) {
-  if @has_requests() { @send_requested_check() } else { @send_routine_check(uptime) }
+fn Sorter.send_check(edit self, uptime: Duration, now: Moment) {
+  if @has_requests() { @send_requested_check() } else { @send_routine_check(uptime, now) }
 }
 
 fn Sorter.send_requested_check(edit self) {
@@ -498,8 +498,15 @@ fn Sorter.send_requested_check(edit self) {
   }))
 }
 
-fn Sorter.send_routine_check(edit self, uptime: Duration) {
-  check = @surveys.send_next(uptime) else return
+fn Sorter.send_routine_check(edit self, uptime: Duration, now: Moment) {
+  // It names a ticket for a repair whose time has come.
+  claim every notice in @outbox.waiting[(old @outbox.waiting).size..] {
+    notice is :check(question) and any cause, open in @board.tickets {
+      question.ticket == open.number and cause.repaired_at is some(at) and at <= now
+    }
+  }
+
+  check = @surveys.send_next(@known, uptime, now) else return
   repair = @known.doubts[check.branch].repair
   ticket = @board.tickets[Cause { device: repair.device, repaired_at: repair.at }].number
   @outbox.waiting.push(:check(Question {
@@ -509,9 +516,14 @@ fn Sorter.send_routine_check(edit self, uptime: Duration) {
 }
 
 // Returns the uptime at which `check_branches` will next have something to do.
-pub fn Sorter.next_due(self) -> Duration? {
-  turn = if @surveys.has_message() or @has_requests() { @next_turn() } else { none }
+pub fn Sorter.next_due(self, uptime: Duration, now: Moment) -> Duration? {
+  turn = if @has_requests() { @next_turn() } else { @next_routine_turn(uptime, now) }
   [turn, @surveys.next_deadline(@policy.sampling)].filter_map(due => due).min()
+}
+
+fn Sorter.next_routine_turn(self, uptime: Duration, now: Moment) -> Duration? {
+  ready_at = try @surveys.next_message()
+  max(try @next_turn(), uptime + (ready_at - now))
 }
 
 pub fn Sorter.mark_delivered(edit self, count: Size, uptime: Duration) {

@@ -192,6 +192,7 @@ data Saved { snapshot: Snapshot }
 Saved is Bytes
 
 const list = `{"type":"list"}`
+const next_year = minute(365 * 24 * 60)  // By this clock, every repair's time has come.
 
 type SmallWeight = u8 where it <= 8
 
@@ -229,7 +230,7 @@ test "no storm breaks a rule" (
       }
       :wait => for _ in 0..6 {
         uptime += 40s
-        desk.check_branches(uptime)
+        desk.check_branches(uptime, next_year)
         if not watcher.owed.is_empty() { expect desk.read_line(list, index, minute(now)) }
         desk.hand_over(edit watcher, uptime)
       }
@@ -241,7 +242,7 @@ test "no storm breaks a rule" (
     }
 
     expect desk.read_line(line, index, minute(now))
-    desk.check_branches(uptime)
+    desk.check_branches(uptime, next_year)
     expect desk.read_line(list, index, minute(now))
     for _, ticket in copy desk.board.tickets {
       expect desk.read_line(why(ticket.number), index, minute(now))
@@ -253,7 +254,7 @@ test "no storm breaks a rule" (
   // The input ends, and each pace brings one of the checks that are still owed.
   for _ in 0..watcher.owed.size {
     uptime += policy.pace
-    desk.check_requests(uptime)
+    desk.check_requests(uptime, next_year)
     expect desk.read_line(list, 0, minute(0))
     desk.hand_over(edit watcher, uptime)
   }
@@ -294,7 +295,7 @@ fn tickets_after(grid: Network, lines: [Text], edit rng: random.Rng) -> Map<Caus
   var desk = Sorter.new(grid, Policy { fault_weight: 2, sampling, pace: 1s }, Snapshot {})
   for index, line in lines {
     expect desk.read_line(line, index, minute(storm_end))
-    if rng.below(2) == 0 { desk.check_branches(1s * index) }
+    if rng.below(2) == 0 { desk.check_branches(1s * index, next_year) }
     desk.mark_delivered(desk.outbox.waiting.size, 1s * index)
   }
 
@@ -414,7 +415,7 @@ fn Sorter.print(edit self, uptime: Duration) -> List<Text> {
 fn Sorter.work(edit self, uptimes: [Duration]) -> Text {
   var asked = List<Text>()
   for uptime in uptimes {
-    @check_branches(uptime)
+    @check_branches(uptime, next_year)
     asked.append(@print(uptime))
   }
 
@@ -460,7 +461,7 @@ test "a round that was answered isn't a silent one" {
 test "the wait for an answer begins when the check is printed" {
   var desk = new_desk(one_question)
   desk.tell("repaired T1 30")
-  for uptime in [1s, 10m] { desk.check_branches(uptime) }
+  for uptime in [1s, 10m] { desk.check_branches(uptime, next_year) }
   expect desk.print(20m) == ["ana"]
   expect desk.work([20m + 59s]) == "" and not desk.blames("T1")
   expect desk.work([21m]) == "" and desk.blames("T1")
@@ -509,7 +510,7 @@ test "withdrawing a repair stops its checks, and the next repair doesn't inherit
   desk.tell("repaired T1 30, on dan 31")
   expect desk.work([1s, 61s]) == "ana ben"
   desk.tell("-repaired T1 30")
-  expect desk.next_due() is none
+  expect desk.next_due(61s, next_year) is none
   if each(false, true) {
     expect desk.work([121s]) == "" and desk.board.tickets.is_empty()
   }
@@ -534,13 +535,13 @@ test "requested checks go in the order named, at the pace, and ahead of routine 
   expect desk.work([1s]) == "ana"
   desk.request("jun ben jun dan")
   desk.request("jun")
-  expect desk.work([1999ms]) == "" and desk.next_due() == 2s
+  expect desk.work([1999ms]) == "" and desk.next_due(1999ms, next_year) == 2s
   expect desk.work([2s, 2s, 2999ms]) == "jun"
   expect desk.work([3s, 4s, 5s, 6s, 7s]) == "ben dan jun ben"
 }
 
 fn Sorter.question_at(edit self, uptime: Duration) -> Question {
-  @check_branches(uptime)
+  @check_branches(uptime, next_year)
   some(:check(question)) = copy @outbox.waiting.last() else panic("a check is due")
   _ = @print(uptime)
   question
@@ -568,9 +569,9 @@ test "a requested check neither uses up a round nor restarts its wait" {
 
   // Nor does one that a slow reader hasn't taken yet.
   desk.request("ben")
-  for uptime in [100s, 120s] { desk.check_branches(uptime) }
+  for uptime in [100s, 120s] { desk.check_branches(uptime, next_year) }
   expect not desk.blames("T1")
-  desk.check_branches(121s)
+  desk.check_branches(121s, next_year)
   expect desk.blames("T1") and desk.print(122s) == ["ben"]
 }
 
@@ -593,7 +594,7 @@ test "an ask that's refused asks nobody, and revises no ticket" {
 fn Sorter.unrequested_notices(edit self, uptime: Duration) -> List<Notice> {
   var notices = List<Notice>()
   loop {
-    @check_branches(uptime)
+    @check_branches(uptime, next_year)
     if @outbox.waiting.is_empty() { return notices }
     notices.append(@outbox.waiting.filter(notice => {
       notice is not :listed(_) and not (notice is :check(question) and question.requested == true)
@@ -633,7 +634,7 @@ type Phones { received: List<(Id, Duration)> = [], answered: Set<Id> = Set() }
 // Works once, and holds each branch that runs out of checks to what its customers have seen.
 fn Phones.watch(self, edit desk: Sorter, uptime: Duration) {
   before = copy desk.known.doubts
-  desk.check_branches(uptime)
+  desk.check_branches(uptime, next_year)
   sampling = desk.policy.sampling
   for branch, doubt in desk.known.doubts {
     if not doubt.is_given_up or before.get(branch)?.is_given_up == true { continue }
@@ -681,12 +682,15 @@ test "on any network, checks end, and only those that went unanswered count as s
 
   // From here on it's woken only by the printer, or when it asks to be, as in the worker.
   for _ in 0..100 {
-    if desk.outbox.waiting.is_empty() { uptime = max(uptime, desk.next_due() else break) }
+    if desk.outbox.waiting.is_empty() {
+      uptime = max(uptime, desk.next_due(uptime, next_year) else break)
+    }
+
     phones.receive(edit desk, uptime, edit rng)
     phones.watch(edit desk, uptime)
   }
 
-  expect desk.next_due() is none
+  expect desk.next_due(uptime, next_year) is none
   expect not desk.board.tickets.any((cause, _) => cause.is_repair())
 }
 

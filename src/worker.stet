@@ -135,8 +135,8 @@ fn Worker.run_round(edit self) {
   @desk.revise_tickets()
 
   // With the input closed nobody could answer, so the rounds stand still and no silence is counted.
-  if @is_reading { @desk.check_branches(@uptime()) }
-  if @is_finishing_requests() { @desk.check_requests(@uptime()) }
+  if @is_reading { @desk.check_branches(@uptime(), Clock.now()) }
+  if @is_finishing_requests() { @desk.check_requests(@uptime(), Clock.now()) }
 
   // Without this step, the claim above takes a long search.
   prove not @desk.is_stale
@@ -157,7 +157,7 @@ fn Worker.wait_for_work(self) {
 }
 
 fn Worker.next_due(self) -> Duration? {
-  if @is_reading { return @desk.next_due() }
+  if @is_reading { return @desk.next_due(@uptime(), Clock.now()) }
   if @is_finishing_requests() { @desk.next_turn() } else { none }
 }
 
