@@ -1417,3 +1417,23 @@ test "each branch is checked once the clock reaches its own repair, and no soone
     }
   })
 }
+
+test "a report that comes before a round's checks changes who gets them" with scenarios {
+  (report, expected) = each(
+    (event("on", "cora", time_of_day(6, 5)), "check 1 cora"),
+    (event("repaired", "ben", time_of_day(9, 1)), "check 1 ana, check 2 ben, check 1 cora"),
+  )
+
+  with_tool(() => {
+    process = start_command("{command} --wait 1s --rounds 1")
+    process.type_text(
+      event("off", "ana", time_of_day(6, 0)) + event("off", "ben", time_of_day(6, 1))
+    )
+    process.type_text(event("repaired", "T1", time_of_day(9, 0)))
+    wait(300ms)
+    process.type_text(report)
+    wait(1m)
+    expect gist(process.stdout()).filter(notice => notice.starts_with("check")).join(", ")
+      == expected
+  })
+}
