@@ -756,3 +756,39 @@ test "on any network, a repair alone takes no branch for dark" (seed: u64) {
     }
   }
 }
+
+// Whether a ticket has the customer as a branch of their own, or as a caller who waits for no
+// repair.
+fn Sorter.suspects(self, customer: Id) -> Bool {
+  @board.tickets.any((cause, ticket) => {
+    ticket.group.branches.has(customer)
+      or ticket.group.callers.has(customer) and not cause.is_repair()
+  })
+}
+
+test "on any network, each check goes by all the reports that came before it" (seed: u64) {
+  var rng = random.new(seed)
+  sampling = Sampling { size: 1 + rng.below(3), rounds: 3, patience: 3s }
+  var desk =
+    Sorter.new(draw_network(edit rng), Policy { fault_weight: 2, sampling, pace: 1s }, Snapshot {})
+  tick = Tick.draw(edit rng)
+  for index in 0..40 {
+    expect desk.read_line(draw_line(edit rng, tick), index, minute(storm_end))
+    before = copy desk.surveys.surveys
+    name = desk.work([500ms * index])
+    for branch, survey in desk.surveys.surveys {
+      customer = survey.asked.last() else continue
+      if before.get(branch) is some(was)
+          and (was.repaired_at, was.asked) == (survey.repaired_at, survey.asked) {
+        continue
+      }
+
+      expect desk.customer(name) == customer
+      expect Set.of(survey.asked_this_round).size == survey.asked_this_round.size <= sampling.size
+      expect not (desk.known.unexplained_call(customer) is some(at) and at >= survey.repaired_at)
+      expect customer == branch or desk.known.doubts.get(customer)?.is_dark() != false
+      expect not desk.suspects(customer)
+        or desk.known.power.grid.customers_on(branch).all(other => desk.suspects(other))
+    }
+  }
+}
