@@ -4,6 +4,9 @@
 1. **Should a repair's second report bring back a caller who was let go before it?** That takes a third
    repair: repaired T1 09:00, off ana 09:05, repaired F1 09:06, on ben 09:07, repaired T1 09:10. Only
    calls since she was let go count, so here it doesn't.
+2. **Should silence count if a report rules the customer out after their check has gone?** Only reports
+   read before a check decide who gets it, so here it does. With `--rounds 1`, a branch can then go
+   `out` on the silence of customers who have wire tickets.
 
 ## Rules that must always hold
 Every rule on this page speaks only of reports that aren't withdrawn.
@@ -26,7 +29,7 @@ Every rule on this page speaks only of reports that aren't withdrawn.
 12. Neither asking someone nor their failing to answer changes any ticket.
 13. While a repair is later than every other report, no `out` ticket blames its device, unless checks
     run out afresh.
-14. No routine check goes out before its repair's time.
+14. No routine check goes out before its repair's time, or to someone whom the rules then pass over.
 
 ## Other rules
 - A customer's latest call is the one that counts. If they say both at the same instant, they're out.
@@ -89,7 +92,10 @@ Every rule on this page speaks only of reports that aren't withdrawn.
   nor restarts its wait, and that customer may get a routine check too.
 - A customer who may have a fault of their own is asked about their branch only if nobody else can
   be, and never while they're being asked about their own wire.
-- A branch that reports power gets no more routine checks. A later "off" from it is an ordinary call.
+- Who gets a routine check is decided as it's sent, by every report read until then. Someone who's
+  passed over is replaced if anyone else will do, which uses up no round. A round asks nobody twice,
+  and nobody more once its wait has begun. A check that has gone still counts, whatever is reported.
+ routine checks. A later "off" from it is an ordinary call.
 - No routine check goes out, and no silence is counted, while the worker is down or its input is
   closed. After a restart, a round has its whole wait again.
 - Requested checks go out in the order named, ahead of routine ones, even once the input is closed.

@@ -143,7 +143,8 @@ All three spans are fixed, go by the times sent, and include exactly 15 minutes.
 - A caller who's let go may still be dark.
 
 A state folder from before any of these rules still opens. Its reports are sorted again by them, which
-can merge or split tickets, check a branch afresh, or bring back a caller who had been let go.
+can merge or split tickets, check a branch afresh, or bring back a caller who had been let go. Don't
+go back to the older program afterwards, as it may refuse the folder.
 
 NOTES.md has the finer rules.
 
@@ -154,6 +155,8 @@ NOTES.md has the finer rules.
   confirms nothing, and an `off` is a call that the repair accounts for.
 - A check counts as sent once it's printed, even if the gateway has stalled. So a branch can be taken
   for dark on checks that nobody has received.
+- A routine check's customer is chosen when the worker is free to print it, by all the reports read so
+  far. It isn't taken back if that printing then stalls, or is left for the next run.
 - Withdrawing a repair may leave a crew to be assigned again, as their fault can come back in a new
   ticket.
 
@@ -165,7 +168,7 @@ accepted and that aren't withdrawn. They're proved of the sorting itself, so for
   that a good report is accepted is only tested.
 - That a save holds all the tickets and reports, that it reaches the disk and is read back after a
   restart, and that a notice is really printed, are only tested.
-- Whether a ticket is `out` or `checking`, and who gets a routine check, are only tested.
+- Whether a ticket is `out` or `checking` is only tested.
 - The program isn't proved free of panics.
 
 The rules:
@@ -224,6 +227,10 @@ The rules:
   pace across a restart, aren't proved.
 - **Early checks.** A routine check is queued only for a ticket whose repair's time has come. Reading
   the clock for that, and waking when the time comes, are only tested.
+- **Who isn't checked.** On the reports so far, whoever is picked for a routine check has no call since
+  the repair that's still unaccounted for, and isn't picked for their branch while their own wire is
+  being checked. Someone who may have a fault of their own is picked only if everyone on the branch
+  may. Finding a branch's customers, and that anyone is picked at all, are only tested.
 
 A saved state is checked as it's read, for its digest, its network and its ticket numbers.
 
@@ -245,8 +252,8 @@ A saved state is checked as it's read, for its digest, its network and its ticke
   formats.
 - The rules from end to end, on random storms (src/sorter.tests), and kills, power cuts and disk
   failures (src/main.tests).
-- The built program: a typhoon with hidden faults (test/storm.py), and 100,000 calls from 300,000
-  customers (test/run.sh), which took 1.5 s and 100 MB. At that size it sent about 50 checks a
-  second at most, since it saves its whole state before each. A withdrawal that's `done` revises
-  all the tickets, which took about 0.1 s there. An `ask` that named every customer twice had its
-  first check out in 0.3 s.
+- The built program: a typhoon with hidden faults (test/storm.py), a stalled reader (test/stall.sh),
+  and 100,000 calls from 300,000 customers (test/run.sh), which took 1.5 s and 100 MB. At that size it
+  sent about 50 checks a second at most, since it saves its whole state before each. A withdrawal
+  that's `done` revises all the tickets, which took about 0.1 s there. An `ask` that named every
+  customer twice had its first check out in 0.3 s.

@@ -12,18 +12,36 @@ pub data Sampling {
   patience: Duration,  // How long a round waits after its last message.
 }
 
-// The questions for one branch, since its latest repair.
+// The questions for one branch, since its latest repair. It has no list of whom to ask, since any
+// report could put that out of date.
 pub data Survey {
   repaired_at: Moment,
   round: Int = 0,
-  to_ask: List<Id> = [],
+  is_asking: Bool = false,  // The round has more messages to send.
   asked_this_round: List<Id> = [],
   asked: List<Id> = [],
   waiting_since: Duration = 0s,
 }
 
 // After a restart, a round has its whole wait again.
-pub Survey is Bytes { skip waiting_since }
+pub Survey is Bytes {
+  skip waiting_since
+  version = 2
+  fn upgrade(take old: SurveyV1) -> Survey {
+    SurveyV1 { repaired_at, round, to_ask, asked_this_round, asked } = take old
+    Survey { repaired_at, round, is_asking: not to_ask.is_empty(), asked_this_round, asked }
+  }
+}
+
+data SurveyV1 {
+  repaired_at: Moment,
+  round: Int = 0,
+  to_ask: List<Id> = [],
+  asked_this_round: List<Id> = [],
+  asked: List<Id> = [],
+}
+
+pub SurveyV1 is Bytes
 
 pub data Check { branch: Id, customer: Id }
 
@@ -38,8 +56,8 @@ pub fn Checks.review(edit self, known: Evidence, sampling: Sampling, uptime: Dur
     if doubt.is_dark() { continue }
     repaired_at = doubt.repair.at
     edit survey = @surveys.get_or_insert(branch, Survey { repaired_at, round: 1 })
-    survey.to_ask.retain(customer => not has_answered(known, customer, repaired_at))
-    if not survey.to_ask.is_empty() { continue }
+    survey.is_asking = survey.is_asking and survey.can_ask_more(known, branch, sampling.size)
+    if survey.is_asking { continue }
 
     // A round only counts if someone who was asked stays silent for the whole wait.
     if survey.asked_this_round.any(customer => not has_answered(known, customer, repaired_at)) {
@@ -52,8 +70,8 @@ pub fn Checks.review(edit self, known: Evidence, sampling: Sampling, uptime: Dur
       survey.round += 1
     }
 
-    survey.to_ask = survey.choose_sample(known, branch, sampling.size)
     survey.asked_this_round = []
+    survey.is_asking = survey.can_ask_more(known, branch, sampling.size)
   }
 
   for branch in silent { @surveys.swap_remove(branch) }
@@ -75,50 +93,89 @@ fn has_answered(known: Evidence, customer: Id, repaired_at: Moment) -> Bool {
 }
 
 // Whether the round has sent its messages, and has no more to send.
-fn Survey.is_waiting(self) -> Bool { @to_ask.is_empty() and not @asked_this_round.is_empty() }
+fn Survey.is_waiting(self) -> Bool { not @is_asking and not @asked_this_round.is_empty() }
 
 fn Survey.deadline(self, sampling: Sampling) -> Duration { @waiting_since + sampling.patience }
 
-// Prefers those who have been asked least, and then those who called, as their phones work. It
-// leaves out anyone who has said that they're still out, or who is being asked about their own
-// wire.
-fn Survey.choose_sample(self, known: Evidence, branch: Id, size: Count) -> List<Id> {
-  candidates = known.power.grid.customers_on(branch).filter(customer => {
-    is_asked_alone =
-      customer != branch and known.doubts.get(customer) is some(own) and not own.is_dark()
-    not is_asked_alone and not has_answered(known, customer, @repaired_at)
-  })
+fn Survey.can_ask_more(self, known: Evidence, branch: Id, size: Count) -> Bool {
+  if @asked_this_round.size >= size { return false }
+  pool = Pool.new(known, branch)
+  pool.customers.any(customer => @may_ask(known, pool, customer))
+}
 
-  // Those who may have a fault of their own say little about the branch, so they're a last resort.
-  var sample = candidates.filter(customer => {
-    known.unexplained_call(customer) is none and not known.doubts.has(customer)
-  })
+// Prefers those who have been asked least, and then those who called, as their phones work.
+fn Survey.choose(self, known: Evidence, branch: Id) -> Id? {
+  pool = Pool.new(known, branch)
+  pool.customers
+    .filter(customer => @may_ask(known, pool, customer))
+    .min_by(customer => (@asked.count(other => other == customer), not known.calls.has(customer)))
+}
 
-  if sample.is_empty() { sample = candidates }
-  sample.sort_by(
-    customer => (@asked.count(other => other == customer), not known.calls.has(customer))
-  )
-  sample.truncate(size)
-  sample
+// The customers on a branch. Those who may have a fault of their own say little about it, so
+// they're a last resort.
+data Pool { branch: Id, customers: List<Id>, is_last_resort: Bool }
+
+fn Pool.new(known: Evidence, branch: Id) -> Pool {
+  customers = known.power.grid.customers_on(branch)
+  is_last_resort = customers.all(customer => may_have_own_fault(known, customer))
+  Pool { branch, customers, is_last_resort }
+}
+
+fn may_have_own_fault(known: Evidence, customer: Id) -> Bool {
+  known.unexplained_call(customer) is not none or known.doubts.has(customer)
+}
+
+// Even the last resort leaves out anyone who has said that they're still out, or who is being asked
+// about their own wire.
+fn Survey.may_ask(self, known: Evidence, pool: Pool, customer: Id) -> Bool {
+  if @asked_this_round.has(customer) { return false }
+  if not pool.is_last_resort { return not may_have_own_fault(known, customer) }
+  is_asked_alone =
+    customer != pool.branch and known.doubts.get(customer) is some(own) and not own.is_dark()
+  not is_asked_alone and not has_answered(known, customer, known.doubts[pool.branch].repair.at)
+}
+
+// The customer can't be asked about the branch, even as a last resort.
+spec fn is_passed_over(known: Evidence, branch: Id, customer: Id) -> Bool {
+  doubt = known.doubts.get(branch) else return true
+  is_still_out = known.calls.get(customer) is some(call)
+    and call.state is :unexplained
+    and call.latest >= doubt.repair.at
+  is_asked_alone =
+    customer != branch and known.doubts.get(customer) is some(own) and not own.is_dark()
+  is_still_out or is_asked_alone
 }
 
 // Picks the next message. The branch that has had the fewest goes first, so every branch gets one
 // before any gets a second. A repair may be dated ahead of `now`, and no answer counts until then.
-pub fn Checks.send_next(edit self, known: Evidence, uptime: Duration, now: Moment) -> Check? {
+// Call `review` first, whenever the evidence has changed.
+pub fn Checks.send_next(
+  edit self,
+  known: Evidence,
+  sampling: Sampling,
+  uptime: Duration,
+  now: Moment,
+) -> Check? {
   claim if result is some(check) {
     known.doubts.get(check.branch) is some(doubt) and doubt.repair.at <= now
   }
 
+  claim if result is some(check) { not is_passed_over(known, check.branch, check.customer) }
+  claim if result is some(check) and may_have_own_fault(known, check.customer) {
+    every other in known.power.grid.customers_on(check.branch) { may_have_own_fault(known, other) }
+  }
+
   ready = @surveys.filter_map((branch, survey) => {
-    if survey.to_ask.is_empty() or known.doubts[branch].repair.at > now { return none }
+    if not survey.is_asking or known.doubts[branch].repair.at > now { return none }
     (survey.asked.size, survey.repaired_at, branch)
   })
 
   (_, _, branch) = try ready.min()
   edit survey = @surveys[branch]
-  customer = survey.to_ask.remove(0)
+  customer = survey.choose(known, branch) else panic("the surveys have been reviewed")
   survey.asked.push(customer)
   survey.asked_this_round.push(customer)
+  survey.is_asking = survey.can_ask_more(known, branch, sampling.size)
   survey.waiting_since = uptime
   Check { branch, customer }
 }
@@ -132,9 +189,7 @@ pub fn Checks.restart_wait(edit self, customer: Id, uptime: Duration) {
 
 // Returns the earliest time at which one of the waiting messages may be sent.
 pub fn Checks.next_message(self) -> Moment? {
-  @surveys
-    .filter_map((_, survey) => if survey.to_ask.is_empty() { none } else { survey.repaired_at })
-    .min()
+  @surveys.filter_map((_, survey) => if survey.is_asking { survey.repaired_at } else { none }).min()
 }
 
 pub fn Checks.next_deadline(self, sampling: Sampling) -> Duration? {

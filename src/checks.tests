@@ -15,7 +15,10 @@ fn repaired(device: Str) -> Evidence {
 fn Checks.turn(edit self, known: Evidence, now: Duration, sampling: Sampling = pairs) -> Text {
   grid = village()
   var names = @review(known, sampling, now).map(branch => "{grid.name(branch)}?")
-  while @send_next(known, now, minute(60)) is some(check) { names.push(grid.name(check.customer)) }
+  while @send_next(known, sampling, now, minute(60)) is some(check) {
+    names.push(grid.name(check.customer))
+  }
+
   names.join(" ")
 }
 
@@ -66,8 +69,8 @@ test "nobody is asked who has said that they're still out, even while their mess
   _ = checks.review(known, pairs, 0s)
   known.report_outage(id("ben"), minute(3))
   _ = known.settle()
-  expect checks.turn(known, 0s) == "ana"
-  expect checks.turn(known, 10m) == "cora ana"
+  expect checks.turn(known, 0s) == "ana cora"
+  expect checks.turn(known, 10m) == "ana cora"
 }
 
 test "someone who is being asked about their own wire isn't asked for their branch too" {

@@ -390,6 +390,11 @@ test "a report of power leaves the same tickets, wherever it comes in the input"
   })
 }
 
+fn write_state(hex: Str) {
+  _ = run_command(command)
+  write_file("desk/state", codec.from_hex(hex.replace("\n", "")) else panic("it's hex"))
+}
+
 // Saved when a call had only its first and latest times. L1 has been repaired, and gil is being
 // checked on his own. ana and eva have been let go, ana wrongly, as a report of power came late.
 const first_format_state = """
@@ -406,11 +411,7 @@ const first_format_state = """
 test "it carries on from a state in the first format, and finds the call that was lost"
     with scenarios {
   with_tool(() => {
-    _ = run_command(command)
-    write_file(
-      "desk/state",
-      codec.from_hex(first_format_state.replace("\n", "")) else panic("it's hex"),
-    )
+    write_state(first_format_state)
     result = run_command(command, input: list)
     expect result.exit_code == 0
     [opened, listed] = result.stdout.lines() else panic("it prints two notices")
@@ -619,11 +620,7 @@ const state_without_spans = """
 
 test "the reports in an older state are sorted by today's rules" with scenarios {
   with_tool(() => {
-    _ = run_command(command)
-    write_file(
-      "desk/state",
-      codec.from_hex(state_without_spans.replace("\n", "")) else panic("it's hex"),
-    )
+    write_state(state_without_spans)
     result = run_command(command)
     expect result.exit_code == 0
     expect gist(result.stdout) == [
@@ -903,11 +900,7 @@ const state_without_ended_calls = """
 
 test "a call that an older state had dropped comes back only if it's sent again" with scenarios {
   with_tool(() => {
-    _ = run_command(command)
-    write_file(
-      "desk/state",
-      codec.from_hex(state_without_ended_calls.replace("\n", "")) else panic("it's hex"),
-    )
+    write_state(state_without_ended_calls)
     expect gist(run_command(command, input: withdraw(event("on", "ana", minute(5)))).stdout)
       == ["withdrawn done ana"]
     expect gist(run_command(command, input: event("off", "ana", minute(1))).stdout)
@@ -944,11 +937,7 @@ const state_without_requests = """
 
 test "a check that an older state was holding comes out as it would have" with scenarios {
   with_tool(() => {
-    _ = run_command(command)
-    write_file(
-      "desk/state",
-      codec.from_hex(state_without_requests.replace("\n", "")) else panic("it's hex"),
-    )
+    write_state(state_without_requests)
     expect run_command(command).stdout.lines()
       == [`{"type":"check","seq":2,"ticket":1,"customer":"jun"}`]
   })
@@ -1435,5 +1424,27 @@ test "a report that comes before a round's checks changes who gets them" with sc
     wait(1m)
     expect gist(process.stdout()).filter(notice => notice.starts_with("check")).join(", ")
       == expected
+  })
+}
+
+// Saved when a round kept a list of whom to ask. That has ana and ben, who have wire tickets.
+const state_with_sample = """
+  e2f4c94dc47bc8a2e20c64c9550be5348e1719cf8faf969f675d065fc56af51d822ea1ddd485b9117e3c8687ac8c189d
+  826d0f7f106682842a83a61e00041341335f0602848e1a3541766b31e082842a83a61e00041341335f06028306074d84
+  9c9e4102014001e082842a83a6e003848e1a3541766b31e082842a83a6e0038306074d849c9e4001410302e082842a83
+  a6e004848e1a3541766b31e082842a83a6e0048306074d849c9e4001410403e003408186876202855c20842a30ade5b7
+  21c2401e00041341335f060142030440861a3c6d5996618f7cfbd22ceb64038400003603c74aeaa0021e001858bd305f
+  06c0bde240048400003603c74aeaa0021e009febc0305f06c0bde240a103ad4283a6d8ec1e00041341335f06021e00bb
+  39cf305f066060a102ad422afa1e00bb39cf305f0605620283e622b7bd50c983ad4283a6d8ec1e00041341335f06021e
+  00bb39cf305f0600008253e472e80460582075467c2672351fcee947a8f5223487cb5ba5b8bfc159ae6865718aad7258
+  6a21
+  """
+
+test "a round in an older state asks by today's rules" with scenarios {
+  with_tool(() => {
+    write_state(state_with_sample)
+    process = start_command(command)
+    wait(1m)
+    expect gist(process.stdout()) == ["check 1 cora"]
   })
 }

@@ -30,6 +30,8 @@ pub type Sorter {
   pub readonly outbox: Outbox,
   // Whether the evidence may have changed since the tickets were revised.
   pub readonly is_stale: Bool = true,
+  // Whether the printer is busy with some of the outbox.
+  pub readonly is_printing: Bool = false,
   // When the last check was printed. An earlier run may have printed one just before this began.
   last_check: Duration = 0s,
 }
@@ -506,7 +508,9 @@ fn Sorter.send_routine_check(edit self, uptime: Duration, now: Moment) {
     }
   }
 
-  check = @surveys.send_next(@known, uptime, now) else return
+  // It would have to wait for the printer, and a report could rule its customer out in that time.
+  if @is_printing { return }
+  check = @surveys.send_next(@known, @policy.sampling, uptime, now) else return
   repair = @known.doubts[check.branch].repair
   ticket = @board.tickets[Cause { device: repair.device, repaired_at: repair.at }].number
   @outbox.waiting.push(:check(Question {
@@ -522,9 +526,12 @@ pub fn Sorter.next_due(self, uptime: Duration, now: Moment) -> Duration? {
 }
 
 fn Sorter.next_routine_turn(self, uptime: Duration, now: Moment) -> Duration? {
+  if @is_printing { return none }
   ready_at = try @surveys.next_message()
   max(try @next_turn(), uptime + (ready_at - now))
 }
+
+pub fn Sorter.mark_printing(edit self) { @is_printing = true }
 
 pub fn Sorter.mark_delivered(edit self, count: Size, uptime: Duration) {
   claim @outbox.waiting == (old @outbox.waiting)[count..]
@@ -542,4 +549,5 @@ pub fn Sorter.mark_delivered(edit self, count: Size, uptime: Duration) {
   if @outbox.waiting[..count].any(notice => notice is :check(_)) { @last_check = uptime }
   restart_waits(edit @surveys, @known.power.grid, @outbox.waiting[..count], uptime)
   @outbox.mark_delivered(count)
+  @is_printing = false
 }

@@ -792,3 +792,33 @@ test "on any network, each check goes by all the reports that came before it" (s
     }
   }
 }
+
+test "replacing someone uses up no round" {
+  var desk = new_desk(two_questions)
+  desk.tell("off ana 360, repaired T1 540")
+  expect desk.work([0s]) == ""
+  desk.tell("on cora 365")
+  expect desk.work([1s, 60s]) == "ben"
+  expect desk.work([61s, 120s]) == "cora" and not desk.blames("T1")
+  expect desk.work([121s]) == "" and desk.blames("T1")
+}
+
+test "the rest of a round goes to a new caller, or to nobody if the others are all passed over" {
+  (reports, expected) = each(("off cora 20", "cora"), ("off ben 1, off cora 1, live T1 2", ""))
+  var desk = new_desk()
+  desk.tell("repaired T1 30")
+  expect desk.work([1s]) == "ana"
+  desk.tell(reports)
+  expect desk.work([2s, 3s, 60s]) == expected
+}
+
+test "nobody is chosen for a routine check while the printer is busy" {
+  var desk = new_desk()
+  desk.tell("off ana 360, off ben 361, repaired T1 540")
+  desk.check_branches(0s, next_year)
+  desk.mark_printing()
+  desk.check_branches(1s, next_year)
+  expect desk.next_due(1s, next_year) is none
+  desk.tell("on cora 365")
+  expect desk.print(2s).is_empty() and desk.work([2s, 3s]) == "cora"
+}

@@ -39,7 +39,6 @@ type Worker {
   lines_read: Int = 0,
   lines_refused: Int = 0,
   is_reading: Bool = true,
-  is_printing: Bool = false,
   is_canceled: Bool = false,
   input_error: io.Error? = none,
   output_error: io.Error? = none,
@@ -104,7 +103,7 @@ fn Worker.run_rounds(edit self) {
   }
 
   @run_round()
-  while @is_reading or @is_printing or @is_finishing_requests() {
+  while @is_reading or @desk.is_printing or @is_finishing_requests() {
     @wait_for_work()
     @run_round()
   }
@@ -142,7 +141,7 @@ fn Worker.run_round(edit self) {
   prove not @desk.is_stale
 
   has_new_input = @lines_read > lines_before
-  has_new_batch = not @is_printing and not @desk.outbox.waiting.is_empty()
+  has_new_batch = not @desk.is_printing and not @desk.outbox.waiting.is_empty()
   if has_new_input or has_new_batch { @save() }
   if @output_error is some(error) { fail error }
   if has_new_batch { @start_printing() }
@@ -174,10 +173,7 @@ fn Worker.hear(edit self, take news: News) {
       @input_error = error
     }
     :canceled => @is_canceled = true
-    :printed(count) => {
-      @is_printing = false
-      @desk.mark_delivered(count, @uptime())
-    }
+    :printed(count) => @desk.mark_delivered(count, @uptime())
     :output_failed(error) => @output_error = error
   }
 }
@@ -185,5 +181,5 @@ fn Worker.hear(edit self, take news: News) {
 fn Worker.start_printing(edit self) {
   batch = Batch { text: @desk.outbox.text(), count: @desk.outbox.waiting.size }
   if not queue.try_put(outgoing, batch) { panic("only one batch is out at a time") }
-  @is_printing = true
+  @desk.mark_printing()
 }
