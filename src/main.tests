@@ -1448,3 +1448,33 @@ test "a round in an older state asks by today's rules" with scenarios {
     expect gist(process.stdout()) == ["check 1 cora"]
   })
 }
+
+// Saved with T1 `out` after its repair, above two dark wires. dan has been let go after two close
+// repairs of T2, and T4 is dark on a call from before F2's repair.
+const state_with_older_follow_ups = """
+  541dc731cafe87e0e33cfe50a5a671c945399b05a186e36f949695608c03f867822ea1ddd485b9117e3c8687ac8c189d
+  826d0f7f106682842a83a61e00041341335f0602848e1a3541766b31e082842a83a61e00041341335f06028306074d84
+  9c9e4102014001e082842a83a6e002848e1a3541766b31e082842a83a6e0028306074d849c9e4203040242030402e082
+  842a83a6e00f848e1a3541766b31e082842a83a6e00f8306074d849c9e410f01411003e0034081868760861a3c6d5996
+  618f7cfbd22ceb68038400003603c74aeaa0021e005fcda5315f06c172e80240048400003603c74aeaa0021e0003617c
+  325f06c172e80240078400003603c74aeaa0021e00a7f452335f06c0474e40108400003603c74aeaa0021e0074c4e62f
+  5f06c0bde240a603ad4283a6d8ec1e00bceb93315f0603e01e00607f6a325f0604e01e00041341335f0602e01e000413
+  41335f0606e01e004ad664335f0606e01e00041341335f060a1e00460e52305f066060a302ad422afa1e00337b9a335f
+  06081e00460e52305f060c1e00d65cac335f060c680383e622b7bd50c983ad4283a6d8ec1e00bceb93315f0603e00100
+  0483e622b7bd50c983ad4283a6d8ec1e00607f6a325f0604e001000283e622b7bd50c983ad4283a6d8ec1e0004134133
+  5f0602e000000f83e622b7bd50c983ad4283a6d8ec1e00041341335f060a1e00460e52305f0601008253e472e8046058
+  2075467c2672351fcee947a8f5223487cb5ba5b8bfc159ae6865718aad72586a21
+  """
+
+test "the repairs in an older state are followed up by today's rules" with scenarios {
+  with_tool(() => {
+    write_state(state_with_older_follow_ups)
+    expect gist(run_command(command).stdout) == [
+      "opened 4 T2 checking",
+      "opened 5 F2 checking",
+      "revised 1 T1 checking",
+      "revised 3 jun out",
+      "closed 2 T1 merged [1]",
+    ]
+  })
+}

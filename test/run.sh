@@ -88,6 +88,17 @@ sed 's/,customer,.*/,customer,T0/' network.csv > wide.csv
 } | timeout -s KILL 30 "$PROGRAM" wide.csv wide_desk | tail -n 1 > tickets
 grep -q '"status":"checking","callers":1,.*"caller_ids":\["C1"\]' tickets
 
+# If they all called between two reports of a repair, each is checked alone, for the latest repair.
+{
+  cat calls
+  for time in 07:55 08:05 12:00; do
+    echo '{"type":"repaired","device":"T0","at":"2020-11-01T'$time':00+08:00"}'
+  done
+  echo '{"type":"on","customer":"C2","at":"2020-11-01T12:05:00+08:00"}'
+  echo '{"type":"list"}'
+} | timeout -s KILL 30 "$PROGRAM" wide.csv repeat_desk | tail -n 1 > tickets
+grep -q '"checking","callers":100000,"customers":100000,"unconfirmed_branches":100000' tickets
+
 # An ask names every customer twice, last first. A kill leaves the rest of them for the next run.
 awk 'BEGIN {
   printf "{\"type\":\"ask\",\"customers\":[\"C299999\""
