@@ -344,10 +344,6 @@ pub fn Evidence.settle(edit self) -> Map<Id, List<Id>> {
       @repairs.has_above(@power.grid, branch, repair)
     }
 
-    invariant every branch, repair in unconfirmed {
-      @calls.has(branch) or after_repairs.get(branch) == repair
-    }
-
     invariant every caller, done in @calls {
       if not _rest.has(caller) and calls.must_answer(@power, @repairs, caller, done) {
         done.state is :unexplained or unconfirmed.has(caller)

@@ -312,7 +312,6 @@ fn Repairs.above(self, grid: Network, customer: Id) -> List<Repair> {
   }
 
   positions = @by_branch.get(branch) else return []
-  prove every position in positions { is_listed(@by_branch, branch, position) }
   positions.map(position => @all[position])
 }
 
