@@ -95,7 +95,7 @@ Every rule on this page speaks only of reports that aren't withdrawn.
 - Who gets a routine check is decided as it's sent, by every report read until then. Someone who's
   passed over is replaced if anyone else will do, which uses up no round. A round asks nobody twice,
   and nobody more once its wait has begun. A check that has gone still counts, whatever is reported.
- routine checks. A later "off" from it is an ordinary call.
+- A branch that reports power gets no more routine checks. A later "off" from it is an ordinary call.
 - No routine check goes out, and no silence is counted, while the worker is down or its input is
   closed. After a restart, a round has its whole wait again.
 - Requested checks go out in the order named, ahead of routine ones, even once the input is closed.

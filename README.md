@@ -230,7 +230,8 @@ The rules:
 - **Who isn't checked.** On the reports so far, whoever is picked for a routine check has no call since
   the repair that's still unaccounted for, and isn't picked for their branch while their own wire is
   being checked. Someone who may have a fault of their own is picked only if everyone on the branch
-  may. Finding a branch's customers, and that anyone is picked at all, are only tested.
+  may. Finding a branch's customers, telling who may have such a fault, and that anyone is picked at
+  all, are only tested.
 
 A saved state is checked as it's read, for its digest, its network and its ticket numbers.
 

@@ -1,4 +1,6 @@
 # Reviews
+These describe the program as it was. The three bugs below have been fixed, and so have the second
+review's first two points for the owner. The owner has kept the other points as they are.
 
 ## 2027-01-08, at b0ccaed
 One bug. Below, `off ana 07:05` stands for `{"type":"off","customer":"ana","at":"2026-11-01T07:05:00Z"}`,
