@@ -1,13 +1,5 @@
 # Notes
 
-## Open questions about the spec
-1. **Should a repair's second report bring back a caller who was let go before it?** That takes a third
-   repair: repaired T1 09:00, off ana 09:05, repaired F1 09:06, on ben 09:07, repaired T1 09:10. Only
-   calls since she was let go count, so here it doesn't.
-2. **Should silence count if a report rules the customer out after their check has gone?** Only reports
-   read before a check decide who gets it, so here it does. With `--rounds 1`, a branch can then go
-   `out` on the silence of customers who have wire tickets.
-
 ## Rules that must always hold
 Every rule on this page speaks only of reports that aren't withdrawn.
 
@@ -69,7 +61,8 @@ Every rule on this page speaks only of reports that aren't withdrawn.
   - they called between two repairs of the same device above their wire, at most 15 minutes apart. The
     first repair's instant is between, and the second's isn't.
 - For those last two, any call counts since they last reported power or were let go, so they're checked
-  afresh if they call again and another repair accounts for that.
+  afresh if they call again and another repair accounts for that. A repair's second report doesn't
+  bring back a caller whom another repair had let go before it.
 - A caller waits for the first repair that accounts for their call, so power on their branch lets
   them go even if the branch has been repaired again since.
 - A repair doesn't renew a call. A branch that stays dark is taken to have been out since before
@@ -94,7 +87,8 @@ Every rule on this page speaks only of reports that aren't withdrawn.
   be, and never while they're being asked about their own wire.
 - Who gets a routine check is decided as it's sent, by every report read until then. Someone who's
   passed over is replaced if anyone else will do, which uses up no round. A round asks nobody twice,
-  and nobody more once its wait has begun. A check that has gone still counts, whatever is reported.
+  and nobody more once its wait has begun. Silence after a check that has gone still counts, even if a
+  later report rules that customer out.
 - A branch that reports power gets no more routine checks. A later "off" from it is an ordinary call.
 - No routine check goes out, and no silence is counted, while the worker is down or its input is
   closed. After a restart, a round has its whole wait again.
