@@ -632,8 +632,8 @@ test "the reports in an older state are sorted by today's rules" with scenarios 
   })
 }
 
-fn expect_run(input: [Str], notices: [Str], exit_code: Int = 0) {
-  result = run_command(command, input: input.join("\n") + "\n")
+fn expect_run(input: [Str], notices: [Str], exit_code: Int = 0, options: Str = "") {
+  result = run_command("{command} {options}", input: input.join("\n") + "\n")
   expect result.exit_code == exit_code and result.stderr == ""
   expect result.stdout.lines() == notices
 }
@@ -1477,4 +1477,213 @@ test "the repairs in an older state are followed up by today's rules" with scena
       "closed 2 T1 merged [1]",
     ]
   })
+}
+
+test "a repair above takes over the checks of another from the same instant" with scenarios {
+  input = [
+    `{"type":"repaired","device":"T1","at":"2026-11-01T09:00:00+08:00"}`,
+    `{"type":"list"}`,
+    `{"type":"repaired","device":"F1","at":"2026-11-01T09:00:00+08:00"}`,
+    `{"type":"list"}`,
+    `{"type":"off","customer":"ana","at":"2026-11-01T06:00:00+08:00"}`,
+    `{"type":"list"}`,
+    `{"type":"on","customer":"ben","at":"2026-11-01T09:05:00+08:00"}`,
+    `{"type":"list"}`,
+    `{"type":"on","customer":"dan","at":"2026-11-01T09:06:00+08:00"}`,
+    `{"type":"list"}`,
+  ]
+
+  notices = [
+    `{"type":"opened","seq":1,"ticket":1,"device":"T1","kind":"transformer","status":"checking","callers":0,"customers":3,"unconfirmed_branches":1}`,
+    `{"type":"listed","seq":2,"tickets":[{"ticket":1,"device":"T1","kind":"transformer","status":"checking","callers":0,"customers":3,"unconfirmed_branches":1,"caller_ids":[]}]}`,
+    `{"type":"opened","seq":3,"ticket":2,"device":"F1","kind":"fuse","status":"checking","callers":0,"customers":6,"unconfirmed_branches":2}`,
+    `{"type":"closed","seq":4,"ticket":1,"device":"T1","outcome":"merged","see":[2]}`,
+    `{"type":"listed","seq":5,"tickets":[{"ticket":2,"device":"F1","kind":"fuse","status":"checking","callers":0,"customers":6,"unconfirmed_branches":2,"caller_ids":[]}]}`,
+    `{"type":"revised","seq":6,"ticket":2,"device":"F1","kind":"fuse","status":"checking","callers":1,"customers":6,"unconfirmed_branches":2}`,
+    `{"type":"listed","seq":7,"tickets":[{"ticket":2,"device":"F1","kind":"fuse","status":"checking","callers":1,"customers":6,"unconfirmed_branches":2,"caller_ids":["ana"]}]}`,
+    `{"type":"unheard","seq":8,"branch":"T1","customers":["ana"]}`,
+    `{"type":"revised","seq":9,"ticket":2,"device":"F1","kind":"fuse","status":"checking","callers":0,"customers":3,"unconfirmed_branches":1}`,
+    `{"type":"listed","seq":10,"tickets":[{"ticket":2,"device":"F1","kind":"fuse","status":"checking","callers":0,"customers":3,"unconfirmed_branches":1,"caller_ids":[]}]}`,
+    `{"type":"closed","seq":11,"ticket":2,"device":"F1","outcome":"restored","see":[]}`,
+    `{"type":"listed","seq":12,"tickets":[]}`,
+  ]
+
+  with_tool(() => expect_run(input, notices))
+}
+
+test "a repair's second report doesn't bring back a caller who was let go before it"
+    with scenarios {
+  input = [
+    `{"type":"repaired","device":"T1","at":"2026-11-01T09:00:00+08:00"}`,
+    `{"type":"list"}`,
+    `{"type":"off","customer":"ana","at":"2026-11-01T09:05:00+08:00"}`,
+    `{"type":"list"}`,
+    `{"type":"repaired","device":"F1","at":"2026-11-01T09:06:00+08:00"}`,
+    `{"type":"list"}`,
+    `{"type":"on","customer":"ben","at":"2026-11-01T09:07:00+08:00"}`,
+    `{"type":"list"}`,
+    `{"type":"repaired","device":"T1","at":"2026-11-01T09:10:00+08:00"}`,
+    `{"type":"list"}`,
+  ]
+
+  notices = [
+    `{"type":"opened","seq":1,"ticket":1,"device":"T1","kind":"transformer","status":"checking","callers":0,"customers":3,"unconfirmed_branches":1}`,
+    `{"type":"listed","seq":2,"tickets":[{"ticket":1,"device":"T1","kind":"transformer","status":"checking","callers":0,"customers":3,"unconfirmed_branches":1,"caller_ids":[]}]}`,
+    `{"type":"opened","seq":3,"ticket":2,"device":"ana","kind":"customer","status":"out","callers":1,"customers":1}`,
+    `{"type":"revised","seq":4,"ticket":1,"device":"T1","kind":"transformer","status":"checking","callers":0,"customers":2,"unconfirmed_branches":1}`,
+    `{"type":"listed","seq":5,"tickets":[{"ticket":1,"device":"T1","kind":"transformer","status":"checking","callers":0,"customers":2,"unconfirmed_branches":1,"caller_ids":[]},{"ticket":2,"device":"ana","kind":"customer","status":"out","callers":1,"customers":1,"caller_ids":["ana"]}]}`,
+    `{"type":"revised","seq":6,"ticket":2,"device":"F1","kind":"fuse","status":"checking","callers":1,"customers":6,"unconfirmed_branches":2,"previous_device":"ana"}`,
+    `{"type":"closed","seq":7,"ticket":1,"device":"T1","outcome":"merged","see":[2]}`,
+    `{"type":"listed","seq":8,"tickets":[{"ticket":2,"device":"F1","kind":"fuse","status":"checking","callers":1,"customers":6,"unconfirmed_branches":2,"caller_ids":["ana"]}]}`,
+    `{"type":"unheard","seq":9,"branch":"T1","customers":["ana"]}`,
+    `{"type":"revised","seq":10,"ticket":2,"device":"F1","kind":"fuse","status":"checking","callers":0,"customers":3,"unconfirmed_branches":1}`,
+    `{"type":"listed","seq":11,"tickets":[{"ticket":2,"device":"F1","kind":"fuse","status":"checking","callers":0,"customers":3,"unconfirmed_branches":1,"caller_ids":[]}]}`,
+    `{"type":"opened","seq":12,"ticket":3,"device":"T1","kind":"transformer","status":"checking","callers":0,"customers":3,"unconfirmed_branches":1}`,
+    `{"type":"listed","seq":13,"tickets":[{"ticket":2,"device":"F1","kind":"fuse","status":"checking","callers":0,"customers":3,"unconfirmed_branches":1,"caller_ids":[]},{"ticket":3,"device":"T1","kind":"transformer","status":"checking","callers":0,"customers":3,"unconfirmed_branches":1,"caller_ids":[]}]}`,
+  ]
+
+  with_tool(() => expect_run(input, notices))
+}
+
+test "a caller whose wire is unconfirmed counts toward taking their branch for dark"
+    with scenarios {
+  input = [
+    `{"type":"repaired","device":"ana","at":"2026-11-01T07:00:00+08:00"}`,
+    `{"type":"list"}`,
+    `{"type":"on","customer":"ben","at":"2026-11-01T07:30:00+08:00"}`,
+    `{"type":"list"}`,
+    `{"type":"repaired","device":"T1","at":"2026-11-01T09:00:00+08:00"}`,
+    `{"type":"list"}`,
+    `{"type":"off","customer":"ana","at":"2026-11-01T09:05:00+08:00"}`,
+    `{"type":"list"}`,
+    `{"type":"off","customer":"cora","at":"2026-11-01T09:06:00+08:00"}`,
+    `{"type":"list"}`,
+    `{"type":"on","customer":"ben","at":"2026-11-01T09:10:00+08:00"}`,
+    `{"type":"list"}`,
+  ]
+
+  notices = [
+    `{"type":"opened","seq":1,"ticket":1,"device":"ana","kind":"customer","status":"checking","callers":0,"customers":1,"unconfirmed_branches":1}`,
+    `{"type":"listed","seq":2,"tickets":[{"ticket":1,"device":"ana","kind":"customer","status":"checking","callers":0,"customers":1,"unconfirmed_branches":1,"caller_ids":[]}]}`,
+    `{"type":"listed","seq":3,"tickets":[{"ticket":1,"device":"ana","kind":"customer","status":"checking","callers":0,"customers":1,"unconfirmed_branches":1,"caller_ids":[]}]}`,
+    `{"type":"opened","seq":4,"ticket":2,"device":"T1","kind":"transformer","status":"checking","callers":0,"customers":3,"unconfirmed_branches":2}`,
+    `{"type":"closed","seq":5,"ticket":1,"device":"ana","outcome":"merged","see":[2]}`,
+    `{"type":"listed","seq":6,"tickets":[{"ticket":2,"device":"T1","kind":"transformer","status":"checking","callers":0,"customers":3,"unconfirmed_branches":2,"caller_ids":[]}]}`,
+    `{"type":"opened","seq":7,"ticket":3,"device":"ana","kind":"customer","status":"out","callers":1,"customers":1,"unconfirmed_branches":1}`,
+    `{"type":"revised","seq":8,"ticket":2,"device":"T1","kind":"transformer","status":"checking","callers":0,"customers":2,"unconfirmed_branches":1}`,
+    `{"type":"listed","seq":9,"tickets":[{"ticket":2,"device":"T1","kind":"transformer","status":"checking","callers":0,"customers":2,"unconfirmed_branches":1,"caller_ids":[]},{"ticket":3,"device":"ana","kind":"customer","status":"out","callers":1,"customers":1,"unconfirmed_branches":1,"caller_ids":["ana"]}]}`,
+    `{"type":"revised","seq":10,"ticket":2,"device":"T1","kind":"transformer","status":"out","callers":1,"customers":2,"unconfirmed_branches":1}`,
+    `{"type":"listed","seq":11,"tickets":[{"ticket":2,"device":"T1","kind":"transformer","status":"out","callers":1,"customers":2,"unconfirmed_branches":1,"caller_ids":["cora"]},{"ticket":3,"device":"ana","kind":"customer","status":"out","callers":1,"customers":1,"unconfirmed_branches":1,"caller_ids":["ana"]}]}`,
+    `{"type":"revised","seq":12,"ticket":2,"device":"cora","kind":"customer","status":"out","callers":1,"customers":1,"previous_device":"T1"}`,
+    `{"type":"listed","seq":13,"tickets":[{"ticket":2,"device":"cora","kind":"customer","status":"out","callers":1,"customers":1,"caller_ids":["cora"]},{"ticket":3,"device":"ana","kind":"customer","status":"out","callers":1,"customers":1,"unconfirmed_branches":1,"caller_ids":["ana"]}]}`,
+  ]
+
+  with_tool(() => expect_run(input, notices))
+}
+
+test "repairing one of its two callers' wires leaves a branch dark" with scenarios {
+  input = [
+    `{"type":"repaired","device":"F1","at":"2026-11-01T09:00:00+08:00"}`,
+    `{"type":"list"}`,
+    `{"type":"off","customer":"ana","at":"2026-11-01T09:05:00+08:00"}`,
+    `{"type":"list"}`,
+    `{"type":"off","customer":"ben","at":"2026-11-01T09:06:00+08:00"}`,
+    `{"type":"list"}`,
+    `{"type":"repaired","device":"ana","at":"2026-11-01T09:30:00+08:00"}`,
+    `{"type":"list"}`,
+    `{"type":"on","customer":"dan","at":"2026-11-01T09:31:00+08:00"}`,
+    `{"type":"list"}`,
+  ]
+
+  notices = [
+    `{"type":"opened","seq":1,"ticket":1,"device":"F1","kind":"fuse","status":"checking","callers":0,"customers":6,"unconfirmed_branches":2}`,
+    `{"type":"listed","seq":2,"tickets":[{"ticket":1,"device":"F1","kind":"fuse","status":"checking","callers":0,"customers":6,"unconfirmed_branches":2,"caller_ids":[]}]}`,
+    `{"type":"opened","seq":3,"ticket":2,"device":"ana","kind":"customer","status":"out","callers":1,"customers":1}`,
+    `{"type":"revised","seq":4,"ticket":1,"device":"F1","kind":"fuse","status":"checking","callers":0,"customers":5,"unconfirmed_branches":2}`,
+    `{"type":"listed","seq":5,"tickets":[{"ticket":1,"device":"F1","kind":"fuse","status":"checking","callers":0,"customers":5,"unconfirmed_branches":2,"caller_ids":[]},{"ticket":2,"device":"ana","kind":"customer","status":"out","callers":1,"customers":1,"caller_ids":["ana"]}]}`,
+    `{"type":"revised","seq":6,"ticket":1,"device":"F1","kind":"fuse","status":"checking","callers":0,"customers":3,"unconfirmed_branches":1}`,
+    `{"type":"revised","seq":7,"ticket":2,"device":"T1","kind":"transformer","status":"out","callers":2,"customers":3,"unconfirmed_branches":1,"previous_device":"ana"}`,
+    `{"type":"listed","seq":8,"tickets":[{"ticket":1,"device":"F1","kind":"fuse","status":"checking","callers":0,"customers":3,"unconfirmed_branches":1,"caller_ids":[]},{"ticket":2,"device":"T1","kind":"transformer","status":"out","callers":2,"customers":3,"unconfirmed_branches":1,"caller_ids":["ana","ben"]}]}`,
+    `{"type":"opened","seq":9,"ticket":3,"device":"ana","kind":"customer","status":"checking","callers":1,"customers":1,"unconfirmed_branches":1}`,
+    `{"type":"revised","seq":10,"ticket":2,"device":"T1","kind":"transformer","status":"out","callers":1,"customers":2,"unconfirmed_branches":1}`,
+    `{"type":"listed","seq":11,"tickets":[{"ticket":1,"device":"F1","kind":"fuse","status":"checking","callers":0,"customers":3,"unconfirmed_branches":1,"caller_ids":[]},{"ticket":2,"device":"T1","kind":"transformer","status":"out","callers":1,"customers":2,"unconfirmed_branches":1,"caller_ids":["ben"]},{"ticket":3,"device":"ana","kind":"customer","status":"checking","callers":1,"customers":1,"unconfirmed_branches":1,"caller_ids":["ana"]}]}`,
+    `{"type":"closed","seq":12,"ticket":1,"device":"F1","outcome":"narrowed","see":[2,3]}`,
+    `{"type":"listed","seq":13,"tickets":[{"ticket":2,"device":"T1","kind":"transformer","status":"out","callers":1,"customers":2,"unconfirmed_branches":1,"caller_ids":["ben"]},{"ticket":3,"device":"ana","kind":"customer","status":"checking","callers":1,"customers":1,"unconfirmed_branches":1,"caller_ids":["ana"]}]}`,
+  ]
+
+  with_tool(() => expect_run(input, notices))
+}
+
+test "calls that are renewed after a report of power merge into the ticket that has a crew"
+    with scenarios {
+  input = [
+    `{"type":"on","customer":"ben","at":"2026-11-01T06:05:00+08:00"}`,
+    `{"type":"off","customer":"ana","at":"2026-11-01T06:00:00+08:00"}`,
+    `{"type":"list"}`,
+    `{"type":"off","customer":"dan","at":"2026-11-01T06:01:00+08:00"}`,
+    `{"type":"assign","ticket":2,"crew":"Alpha"}`,
+    `{"type":"assign","ticket":2,"crew":"Bravo"}`,
+    `{"type":"off","customer":"ana","at":"2026-11-01T06:30:00+08:00"}`,
+    `{"type":"list"}`,
+    `{"type":"off","customer":"dan","at":"2026-11-01T06:31:00+08:00"}`,
+    `{"type":"list"}`,
+    `{"type":"assign","ticket":1,"crew":"Alpha"}`,
+  ]
+
+  notices = [
+    `{"type":"opened","seq":1,"ticket":1,"device":"ana","kind":"customer","status":"out","callers":1,"customers":1}`,
+    `{"type":"listed","seq":2,"tickets":[{"ticket":1,"device":"ana","kind":"customer","status":"out","callers":1,"customers":1,"caller_ids":["ana"]}]}`,
+    `{"type":"opened","seq":3,"ticket":2,"device":"dan","kind":"customer","status":"out","callers":1,"customers":1}`,
+    `{"type":"assigned","seq":4,"ticket":2,"device":"dan","kind":"customer","status":"out","callers":1,"customers":1,"crew":"Alpha"}`,
+    `{"type":"assigned","seq":5,"ticket":2,"device":"dan","kind":"customer","status":"out","callers":1,"customers":1,"crew":"Bravo","previous_crew":"Alpha"}`,
+    `{"type":"listed","seq":6,"tickets":[{"ticket":1,"device":"ana","kind":"customer","status":"out","callers":1,"customers":1,"caller_ids":["ana"]},{"ticket":2,"device":"dan","kind":"customer","status":"out","callers":1,"customers":1,"crew":"Bravo","caller_ids":["dan"]}]}`,
+    `{"type":"revised","seq":7,"ticket":2,"device":"F1","kind":"fuse","status":"out","callers":2,"customers":6,"crew":"Bravo","previous_device":"dan"}`,
+    `{"type":"closed","seq":8,"ticket":1,"device":"ana","outcome":"merged","see":[2]}`,
+    `{"type":"listed","seq":9,"tickets":[{"ticket":2,"device":"F1","kind":"fuse","status":"out","callers":2,"customers":6,"crew":"Bravo","caller_ids":["ana","dan"]}]}`,
+    `{"type":"refused","seq":10,"line":11,"reason":"ticket 1 isn't open"}`,
+  ]
+
+  with_tool(() => expect_run(input, notices, exit_code: 1))
+}
+
+test "a withdrawal is refused in the same words as its report" with scenarios {
+  input = [
+    `{"type":"on","customer":"T1","at":"2999-11-01T06:00:00+08:00"}`,
+    `{"type":"withdraw","report":"on","customer":"T1","at":"2999-11-01T06:00:00+08:00"}`,
+    `{"type":"live","device":"zed","at":"2999-11-01T06:00:00+08:00"}`,
+    `{"type":"withdraw","report":"live","device":"zed","at":"2999-11-01T06:00:00+08:00"}`,
+    `{"type":"repaired","device":"ana","at":"2999-11-01T06:00:00+08:00"}`,
+    `{"type":"withdraw","report":"repaired","device":"ana","at":"2999-11-01T06:00:00+08:00"}`,
+    `{"type":"list"}`,
+  ]
+
+  notices = [
+    `{"type":"refused","seq":1,"line":1,"reason":"the network has no customer T1"}`,
+    `{"type":"refused","seq":2,"line":2,"reason":"the network has no customer T1"}`,
+    `{"type":"refused","seq":3,"line":3,"reason":"the network has no device zed"}`,
+    `{"type":"refused","seq":4,"line":4,"reason":"the network has no device zed"}`,
+    `{"type":"refused","seq":5,"line":5,"reason":"2999-10-31T22:00:00.000Z is in the future"}`,
+    `{"type":"refused","seq":6,"line":6,"reason":"2999-10-31T22:00:00.000Z is in the future"}`,
+    `{"type":"listed","seq":7,"tickets":[]}`,
+  ]
+
+  with_tool(() => expect_run(input, notices, exit_code: 1))
+}
+
+test "a name gets one check for each ask that it's in" with scenarios {
+  input = [
+    `{"type":"off","customer":"ana","at":"2026-11-01T06:00:00+08:00"}`,
+    `{"type":"ask","customers":["jun","ana","jun"]}`,
+    `{"type":"ask","customers":["ana","gil"]}`,
+  ]
+
+  notices = [
+    `{"type":"opened","seq":1,"ticket":1,"device":"ana","kind":"customer","status":"out","callers":1,"customers":1}`,
+    `{"type":"check","seq":2,"customer":"jun","requested":true}`,
+    `{"type":"check","seq":3,"ticket":1,"customer":"ana","requested":true}`,
+    `{"type":"check","seq":4,"ticket":1,"customer":"ana","requested":true}`,
+    `{"type":"check","seq":5,"customer":"gil","requested":true}`,
+  ]
+
+  with_tool(() => expect_run(input, notices, options: "--pace 50ms"))
 }
