@@ -1,6 +1,5 @@
-// What has been reported, and what each outstanding report is put down to. Reports count by when
-// they were sent, so they may arrive late, out of order or twice.
-import ./blame { FaultWeight }
+// What has been reported. Reports count by when they were sent, so they may arrive late, out of
+// order or twice.
 import ./calls { Call }
 import ./network { Id, Network }
 import ./power { Power, Report }
@@ -9,14 +8,6 @@ import ./repairs { Repair, Repairs }
 // One customer who is still out after a repair may have a broken wire. This many point to their
 // branch.
 const calls_for_dark_branch = 2
-
-// What one ticket is about: a device that's blamed, or one whose repair is being checked.
-pub data Cause { device: Id, repaired_at: Moment? = none }
-
-pub fn Cause.is_repair(self) -> Bool { @repaired_at is not none }
-
-// Why a place is in a ticket.
-pub data Lead { cause: Cause, is_caller: Bool, is_branch: Bool }
 
 // A branch that hasn't reported power since a repair.
 pub data Doubt {
@@ -487,144 +478,4 @@ spec fn Evidence.clears(self, report: Report, device: Id, callers: [Id]) -> Bool
   @power.reports.has(report)
     and @power.grid.feeds(device, report.place)
     and any caller in callers { @calls.get(caller) is some(call) and report.at > call.latest }
-}
-
-// Returns the lead at each place in the network that has one. Call `settle` first.
-pub fn Evidence.leads(self, fault_weight: FaultWeight) -> List<Lead?> {
-  claim result.size == @power.grid.size()
-
-  // Every outstanding call and every doubt has a lead.
-  claim every place, lead in result {
-    is_outstanding = @calls.get(place) is some(call) and call.state is not :let_go
-    (lead is some(found) and found.is_caller) == is_outstanding
-      and (lead is some(found) and found.is_branch) == @doubts.has(place)
-  }
-
-  // A device is never blamed while a fresher report shows power below it.
-  claim every place, lead in result {
-    if lead is some(found) and found.cause.repaired_at is none {
-      @supports(found.cause.device, place) and not @refutes(found.cause.device, place)
-    }
-  }
-
-  blamed = blame.blame(@power, @outage_starts(), fault_weight)
-  List.filled_by(@power.grid.size(), place => {
-    state = @calls.get(place)?.state
-    is_caller = state is some(:unexplained | :waiting(_))
-    is_branch = @doubts.has(place)
-    if not is_caller and not is_branch { return none }
-    Lead { cause: @cause_at(@source_of(place), blamed), is_caller, is_branch }
-  })
-}
-
-// The device has had power since the place's latest call, or since the last moment before the
-// repair that left it dark.
-pub spec fn Evidence.refutes(self, device: Int, place: Id) -> Bool {
-  call = @calls.get(place)
-  doubt = @doubts.get(place)
-  any report in @power.reports {
-    is_after_call = call is some(made) and made.state is not :let_go and report.at > made.latest
-    is_since_repair = doubt is some(left) and left.is_dark() and report.at > left.repair.at - 1us
-    @power.grid.feeds(device, report.place) and (is_after_call or is_since_repair)
-  }
-}
-
-// A caller who waits for word from a branch goes wherever that branch does, unless they're
-// stranded.
-pub spec fn Evidence.supports(self, device: Int, place: Id) -> Bool {
-  if @awaited_by(place) is some(branch) and not @is_stranded(place) {
-    @is_explained_by(device, branch)
-  } else {
-    @is_explained_by(device, place)
-  }
-}
-
-spec fn Evidence.awaited_by(self, caller: Id) -> Id? {
-  if @doubts.has(caller) { return none }
-  if @calls.get(caller)?.state is some(:waiting(branch)) { branch } else { none }
-}
-
-// The caller waits for a branch that's taken for dark, but has reported power since their call.
-spec fn Evidence.is_stranded(self, caller: Id) -> Bool {
-  branch = @awaited_by(caller) else return false
-  call = @calls.get(caller) else return false
-  @doubts.get(branch) is some(doubt) and doubt.is_dark() and any report in @power.reports {
-    @power.grid.feeds(branch, report.place) and report.at > call.latest
-  }
-}
-
-// The place has called or is taken for dark, and no report of power below the device is fresher
-// than that call, or than the repair that the place never confirmed.
-spec fn Evidence.is_explained_by(self, device: Int, place: Id) -> Bool {
-  call = @calls.get(place)
-  doubt = @doubts.get(place)
-  is_ordinary = call?.state is some(:unexplained) or @is_stranded(place)
-  (is_ordinary or doubt is some(dark) and dark.is_dark())
-    and (if call is some(made) and is_ordinary {
-      blame.can_explain(@power, device, place, made.latest)
-    })
-    and (if doubt is some(left) and left.is_dark() {
-      blame.can_explain(@power, device, place, left.repair.at)
-    })
-}
-
-// Returns when the customer called, if they wait for a dark branch that has had power since. The
-// branch can't be blamed for that call, which leaves their own wire.
-fn Evidence.stranded_call(self, customer: Id) -> Moment? {
-  call = try @calls.get(customer)
-  :waiting(branch) = call.state else return none
-  if @doubts.has(customer) or not @power.is_seen_after(branch, call.latest) { return none }
-  if @doubts.get(branch) is some(doubt) and doubt.is_dark() { call.latest } else { none }
-}
-
-// Returns the branch whose ticket a waiting caller shares, or else the place itself.
-fn Evidence.source_of(self, place: Id) -> Id {
-  if @doubts.has(place) or @stranded_call(place) is not none { return place }
-  if @calls.get(place)?.state is some(:waiting(branch)) { branch } else { place }
-}
-
-// Returns since when each place seems to have been without power. A repair doesn't renew a call, so
-// a dark branch has been out for as long as any caller who shares its ticket.
-fn Evidence.outage_starts(self) -> List<Moment?> {
-  claim result.size == @power.grid.size()
-  claim every place, start in result {
-    if @dark_since(place) is some(since) { start is some(at) and at <= since }
-  }
-
-  claim every caller, call in @calls {
-    if call.state is :waiting(_) and result.get(@source_of(caller)) is some(some(start)) {
-      start <= call.latest
-    }
-  }
-
-  var starts = List.filled_by(@power.grid.size(), place => @dark_since(place))
-  for caller, call in @calls {
-    if call.state is not :waiting(_) { continue }
-    source = @source_of(caller)
-    if starts[source] is some(since) { starts[source] = min(since, call.latest) }
-  }
-
-  starts
-}
-
-fn Evidence.dark_since(self, place: Id) -> Moment? {
-  called = @unexplained_call(place) else @stranded_call(place)
-  if @doubts.get(place) is some(doubt) and doubt.is_dark() {
-    // It was out before the repair, so power from the very instant of the repair is fresher.
-    before_repair = doubt.repair.at - 1us
-    return min(before_repair, called else before_repair)
-  }
-
-  called
-}
-
-fn Evidence.cause_at(self, place: Id, blamed: [Id?]) -> Cause {
-  if @dark_since(place) is not none {
-    return Cause {
-      device: blamed[place] else panic("power at a place ends its call and its doubt"),
-    }
-  }
-
-  repair = @doubts[place].repair
-  Cause { device: repair.device, repaired_at: repair.at }
 }

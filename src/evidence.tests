@@ -1,3 +1,4 @@
+import ./leads
 import ./samples { id, minute, village }
 
 fn Evidence.off(edit self, name: Str, at: Int) { @report_outage(id(name), minute(at)) }
@@ -9,7 +10,7 @@ fn Evidence.repair(edit self, name: Str, at: Int) { @report_repair(id(name), min
 fn Evidence.summary(edit self) -> Text {
   grid = village()
   var parts = @settle().values().flat_map(callers => callers.map(caller => "-{grid.name(caller)}"))
-  for place, found in @leads(40) {
+  for place, found in leads.find(self, 40) {
     cause = found?.cause else continue
     mark = if cause.is_repair() { "+" } else { "" }
     parts.push("{grid.name(place)}:{mark}{grid.name(cause.device)}")
@@ -189,7 +190,7 @@ test "a caller who is being checked alone isn't let go by a neighbor after the n
   known.repair("T1", 70)
   for name in ["ben", "dan"] { known.on(name, 71) }
   expect known.summary() == "ana:+T1"
-  expect known.leads(40)[id("ana")]?.is_caller == true
+  expect leads.find(known, 40)[id("ana")]?.is_caller == true
 }
 
 fn Evidence.run_out_of_checks(edit self) {

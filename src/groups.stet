@@ -1,5 +1,5 @@
 // Gathers the leads that share a cause. Each group is what one ticket says.
-import ./evidence { Cause, Lead }
+import ./leads { Cause, Lead }
 import ./network { Id, Network }
 
 pub data Group {

@@ -7,7 +7,7 @@ test "a large fault doesn't count the customers of a small one inside it" {
   known.report_power(id("dan"), minute(2))
   for name in ["dan", "jun"] { known.report_outage(id(name), minute(3)) }
 
-  expect gather(village(), known.leads(40)) == Map.of_pairs([
+  expect gather(village(), leads.find(known, 40)) == Map.of_pairs([
     (Cause { device: id("T1") }, Group { callers: [id("ana"), id("ben")], customers: 3 }),
     (Cause { device: id("L1") }, Group { callers: [id("dan"), id("jun")], customers: 7 }),
   ])
@@ -21,7 +21,7 @@ test "a repair counts the customers of its unconfirmed branches, and leaves the 
   for name in ["gil", "jun", "ben"] { known.report_outage(id(name), minute(4)) }
   _ = known.settle()
 
-  groups = gather(village(), known.leads(40))
+  groups = gather(village(), leads.find(known, 40))
   expect groups[Cause { device: id("F1"), repaired_at: minute(2) }]
     == Group { callers: [id("dan")], branches: [id("T2")], customers: 3 }
   expect groups[Cause { device: id("L1") }].customers == 7
@@ -29,7 +29,7 @@ test "a repair counts the customers of its unconfirmed branches, and leaves the 
   // With ben's call gone, the new fault is below the line, and T1's customers count nowhere.
   known.report_power(id("ben"), minute(5))
   _ = known.settle()
-  expect gather(village(), known.leads(40)).map((_, group) => group.customers) == [3, 4]
+  expect gather(village(), leads.find(known, 40)).map((_, group) => group.customers) == [3, 4]
 }
 
 test "a blamed device counts all its customers, even if none of them called" {

@@ -3,7 +3,8 @@ import ./blame { FaultWeight }
 import ./calls
 import ./checks { Checks, Sampling }
 import ./events { Citation, Event, Refusal }
-import ./evidence { Cause, Evidence, Facts, ReportKey, ReportKind }
+import ./evidence { Evidence, Facts, ReportKey, ReportKind }
+import ./leads { Cause }
 import ./network { Id, Network }
 import ./notices { Notice, Outbox, Question, RefusedLine }
 import ./power { Report }
@@ -97,8 +98,8 @@ spec fn blames_fairly(board: Board, known: Evidence) -> Bool {
     if ticket.cause.repaired_at is none {
       every place: Id {
         if ticket.group.callers.has(place) or ticket.group.branches.has(place) {
-          known.supports(ticket.cause.device, place)
-            and not known.refutes(ticket.cause.device, place)
+          leads.supports(known, ticket.cause.device, place)
+            and not leads.refutes(known, ticket.cause.device, place)
         }
       }
     }
@@ -364,7 +365,7 @@ pub fn Sorter.revise_tickets(edit self, occasion: Occasion = :news) {
   if not @is_stale { return }
   grid = @known.power.grid
   announce_unheard(edit @outbox.waiting, grid, @known.settle())
-  changes = @board.revise(grid, @known.leads(@policy.fault_weight), occasion)
+  changes = @board.revise(grid, leads.find(@known, @policy.fault_weight), occasion)
   @outbox.waiting.append(changes.opened.map(ticket => :opened(notices.summary(grid, ticket))))
   @outbox.waiting.append(changes.revised.map(change => :revised(notices.revision(grid, change))))
   @outbox.waiting.append(changes.closed.map(closure => :closed(notices.ending(grid, closure))))

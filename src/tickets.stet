@@ -1,8 +1,8 @@
 // The open tickets. The causes are worked out afresh whenever the evidence changes, and the board
 // carries each ticket's number and crew over to the cause that takes its place.
 import bytes { Bytes }
-import ./evidence { Cause, Lead }
 import ./groups { Group }
+import ./leads { Cause, Lead }
 import ./network { Id, Network }
 
 pub type Number = Int

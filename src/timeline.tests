@@ -3,7 +3,8 @@
 // model.
 import random
 import ./blame
-import ./evidence { Cause, Evidence, Lead, ReportKey, ReportKind, WithdrawalStatus }
+import ./evidence { Evidence, ReportKey, ReportKind, WithdrawalStatus }
+import ./leads { Cause, Lead }
 import ./power { Power, Report }
 import ./samples { Spot, Tick, minute, village }
 
@@ -281,7 +282,7 @@ test "reports that arrive on time are sorted as the model says" (seed: u64) {
 
       _ = known.settle()
       model.end_minute()
-      expect known.leads(fault_weight) == model.leads()
+      expect leads.find(known, fault_weight) == model.leads()
 
       // Now and then, a branch has stayed silent through all its rounds.
       if rng.below(6) == 0 and rng.choice(model.in_doubt.keys()) is some(branch) {
@@ -306,7 +307,7 @@ test "reports that arrive in any order, or twice, are sorted the same" (seed: u6
     }
 
     _ = known.settle()
-    expect known.leads(fault_weight) == replay(messages).leads()
+    expect leads.find(known, fault_weight) == replay(messages).leads()
   }
 }
 
@@ -348,7 +349,7 @@ test "a withdrawn report might never have been sent, whenever and however often 
       if rng.below(8) == 0 { known = Evidence.restore(grid, known.facts()) }
       if rng.below(2) == 0 { continue }
       _ = known.settle()
-      expect known.leads(fault_weight) == replay(sent.difference(withdrawn).keys()).leads()
+      expect leads.find(known, fault_weight) == replay(sent.difference(withdrawn).keys()).leads()
     }
   }
 }
