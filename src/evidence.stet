@@ -443,39 +443,3 @@ pub fn Evidence.unexplained_call(self, customer: Id) -> Moment? {
   call = try @calls.get(customer)
   if call.state is :unexplained { call.latest } else { none }
 }
-
-// A device that can't be blamed for some calls, and the reports of power that rule it out.
-pub data Clearance { device: Id, reports: Set<Report> }
-
-// Finds the nearest device above `blamed` that has had power since any one caller's latest call.
-pub fn Evidence.clearance(self, blamed: Id, callers: [Id]) -> Clearance? {
-  claim if result is some(found) {
-    found.device != blamed
-      and @power.grid.feeds(found.device, blamed)
-      and not found.reports.is_empty()
-      and every report: Report {
-        found.reports.has(report) == @clears(report, found.device, callers)
-      }
-  }
-
-  // No nearer device is passed over.
-  claim every device: Id {
-    every report in @power.reports {
-      if device != blamed
-          and @power.grid.feeds(device, blamed)
-          and @clears(report, device, callers) {
-        result is some(found) and @power.grid.feeds(device, found.device)
-      }
-    }
-  }
-
-  since = try callers.map(caller => @calls[caller].latest).min()
-  device = try @power.nearest_seen_above(blamed, since)
-  Clearance { device, reports: @power.reports_after(device, since) }
-}
-
-spec fn Evidence.clears(self, report: Report, device: Id, callers: [Id]) -> Bool {
-  @power.reports.has(report)
-    and @power.grid.feeds(device, report.place)
-    and any caller in callers { @calls.get(caller) is some(call) and report.at > call.latest }
-}

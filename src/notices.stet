@@ -1,7 +1,8 @@
 // What the worker says, as one JSON object on each line.
 import format
 import json { Json }
-import ./evidence { Clearance, ReportKey, WithdrawalStatus }
+import ./clearances { Clearance }
+import ./evidence { ReportKey, WithdrawalStatus }
 import ./network { Id, Kind, Network }
 import ./tickets { Closure, Number, Outcome, Revision, Ticket }
 

@@ -2,6 +2,7 @@
 import ./blame { FaultWeight }
 import ./calls
 import ./checks { Checks, Sampling }
+import ./clearances
 import ./events { Citation, Event, Refusal }
 import ./evidence { Evidence, Facts, ReportKey, ReportKind }
 import ./leads { Cause }
@@ -210,7 +211,7 @@ fn Sorter.explain(edit self, number: Number) {
   clearance = if ticket.cause.is_repair() {
     none
   } else {
-    @known.clearance(ticket.cause.device, ticket.group.callers)
+    clearances.find(@known, ticket.cause.device, ticket.group.callers)
   }
 
   @outbox.waiting.push(:explained(notices.explanation(@known.power.grid, number, clearance)))
