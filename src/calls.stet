@@ -357,11 +357,12 @@ fn follow(seen: Power, repairs: Repairs, customer: Id, step: Step, own_check: Re
   }
 
   branch = seen.grid.branch_of(customer)
-  deadline = sooner(step.next, repairs.unconfirmed_since(seen, customer))
+  deadline = first_deadline(step.next, repairs.unconfirmed_since(seen, customer))
   is_let_go = own_check is none and seen.is_seen_between(branch, repair.at, deadline)
   Standing { state: if is_let_go { :let_go } else { :waiting(branch) }, own_check }
 }
 
-fn sooner(a: Moment?, b: Moment?) -> Moment? {
+// A deadline of none never comes.
+pub fn first_deadline(a: Moment?, b: Moment?) -> Moment? {
   if a is some(first) and b is some(second) { min(first, second) } else { a else b }
 }

@@ -1,13 +1,10 @@
 // What has been reported. Reports count by when they were sent, so they may arrive late, out of
 // order or twice.
 import ./calls { Call }
+import ./darkness
 import ./network { Id, Network }
 import ./power { Power, Report }
 import ./repairs { Repair, Repairs }
-
-// One customer who is still out after a repair may have a broken wire. This many point to their
-// branch.
-const calls_for_dark_branch = 2
 
 // A branch that hasn't reported power since a repair.
 pub data Doubt {
@@ -391,51 +388,8 @@ fn Evidence.doubt(self, branch: Id, repair: Repair) -> Doubt {
   claim result.repair == repair
 
   is_given_up = @doubts.get(branch) is some(was) and was.is_given_up and was.repair.at == repair.at
-  Doubt { repair, is_given_up, is_reported_dark: @is_reported_dark(branch, repair) }
-}
-
-// Whether enough customers have been out together at some time since the repair. Only a later
-// repair, such as of one caller's wire, lowers their number, so they're counted before each of
-// those too. A call only counts if it came after a repair that the branch hasn't confirmed.
-fn Evidence.is_reported_dark(self, branch: Id, repair: Repair) -> Bool {
-  customers = @power.grid.customers_on(branch)
-  callers = customers.filter(customer => {
-    @calls.get(customer) is some(call) and @is_open_after(customer, call.latest, repair.at)
-  })
-
-  var count_before: Set<Moment?> = Set.of([none])
-  for caller in callers {
-    for at in @calls[caller].times() {
-      if @repairs.first_for(@power.grid, caller, at) is some(later) and later.at > repair.at {
-        count_before.add(later.at)
-      }
-    }
-  }
-
-  start = @repairs.unconfirmed_since(@power, branch) else repair.at
-  count_before.any(end => {
-    still_out = callers.count(caller => @is_out_between(caller, start, end))
-    still_out >= min(calls_for_dark_branch, customers.size)
-  })
-}
-
-// Whether no repair had accounted for the call by then.
-fn Evidence.is_open_after(self, caller: Id, called_at: Moment, time: Moment) -> Bool {
-  repair = @repairs.first_for(@power.grid, caller, called_at) else return true
-  repair.at > time
-}
-
-// Whether the caller had an unexplained call from `start` or later just before `end`, or else has
-// now.
-fn Evidence.is_out_between(self, caller: Id, start: Moment, end: Moment?) -> Bool {
-  called_at = @calls[caller].times().filter(at => is_before(at, end)).max() else return false
-  if called_at < start { return false }
-  repair = @repairs.first_for(@power.grid, caller, called_at) else return true
-  not is_before(repair.at, end)
-}
-
-fn is_before(time: Moment, end: Moment?) -> Bool {
-  if end is some(limit) { time < limit } else { true }
+  is_reported_dark = darkness.is_reported_dark(@power, @repairs, @calls, branch, repair)
+  Doubt { repair, is_given_up, is_reported_dark }
 }
 
 // Returns when the customer called, if no repair accounts for it.
