@@ -1,7 +1,7 @@
 // The power network: a tree of lines, fuses and transformers, with the customers as its leaves.
 import csv
 
-// A position in `Network.places`.
+// A position in `Network.places`. A device has a smaller one than all that it feeds.
 pub type Id = Size
 
 pub type Kind = line | fuse | transformer | customer
@@ -239,7 +239,7 @@ pub spec fn Network.lights(self, device: Int, branch: Int) -> Bool {
     and any place in @places { place.kind is :customer and place.parent == branch }
 }
 
-// The same by the parent links alone, for claims.
+// Whether `place` is `device` or is below it. Unlike `covers`, this goes by the parent links alone.
 pub spec fn Network.feeds(self, device: Int, place: Int) -> Bool {
   claim if result { device <= place }
   claim if result and 0 <= device and place < @places.size {

@@ -13,9 +13,23 @@ pub data Repair { device: Id, worked_at: Moment?, at: Moment }
 
 pub fn Repair.is_in_outage(self, time: Moment) -> Bool { (@worked_at else time) <= time < @at }
 
-// Of two repairs at the same instant, the higher one counts.
-pub fn Repair.replaces(self, other: Repair) -> Bool {
-  @at > other.at or @at == other.at and @device < other.device
+// Which repair counts, of several that feed the same place.
+pub type Preference = earliest | latest
+
+// Of two at the same instant, the higher device counts. As both feed one place, one is above the
+// other, and that has the smaller id because a network lists each device before all that it feeds.
+fn Repair.outranks(self, other: Repair, preference: Preference) -> Bool {
+  if @at == other.at { return @device < other.device }
+  match preference {
+    :earliest => @at < other.at
+    :latest => @at > other.at
+  }
+}
+
+pub fn pick(preference: Preference, a: Repair?, b: Repair?) -> Repair? {
+  first = a else return b
+  second = b else return a
+  if second.outranks(first, preference) { second } else { first }
 }
 
 // `by_branch` has the positions in `all` of the repairs that should have lit each branch.
@@ -166,6 +180,69 @@ pub fn Repairs.forget_power(edit self, seen: Power, report: Report) {
   }
 }
 
+// Returns the positions in `all` of the repairs that should have lit the branch.
+fn Repairs.positions_on(self, grid: Network, branch: Id) -> [Size] {
+  proved require @is_indexed(grid)
+  claim every position in result { position < @all.size }
+  claim every position, repair in @all {
+    result.has(position) == grid.lights(repair.device, branch)
+  }
+
+  prove every position, repair in @all {
+    is_listed(@by_branch, branch, position) == grid.lights(repair.device, branch)
+  }
+
+  positions = @by_branch.get(branch) else return []
+  prove every position in positions { is_listed(@by_branch, branch, position) }
+  positions
+}
+
+// Picks among the repairs that should have lit the branch. If a call is given, only those that
+// account for it take part.
+fn Repairs.pick_on(
+  self,
+  grid: Network,
+  preference: Preference,
+  branch: Id,
+  called_at: Moment?,
+) -> Repair? {
+  proved require @is_indexed(grid)
+  claim if result is some(repair) {
+    @all.has(repair) and grid.lights(repair.device, branch) and repair.takes_part(called_at)
+  }
+
+  claim every repair in @all {
+    if grid.lights(repair.device, branch) and repair.takes_part(called_at) {
+      is_as_good(result, repair, preference)
+    }
+  }
+
+  positions = @positions_on(grid, branch)
+  var best: Repair? = none
+  for index, position in positions {
+    invariant every done in positions[..index] {
+      if @all[done].takes_part(called_at) { is_as_good(best, @all[done], preference) }
+    }
+
+    if @all[position].takes_part(called_at) { best = pick(preference, best, @all[position]) }
+  }
+
+  best
+}
+
+fn Repair.takes_part(self, called_at: Moment?) -> Bool {
+  at = called_at else return true
+  @is_in_outage(at)
+}
+
+spec fn is_as_good(picked: Repair?, other: Repair, preference: Preference) -> Bool {
+  repair = picked else return false
+  match preference {
+    :earliest => repair.is_no_later_than(other)
+    :latest => repair.at >= other.at
+  }
+}
+
 // Returns when the branch was first repaired since it last reported power. For a wire, only its own
 // repairs count.
 pub fn Repairs.unconfirmed_since(self, seen: Power, branch: Id) -> Moment? {
@@ -177,18 +254,13 @@ pub fn Repairs.unconfirmed_since(self, seen: Power, branch: Id) -> Moment? {
     }
   }
 
-  prove every position, repair in @all {
-    is_listed(@by_branch, branch, position) == seen.grid.lights(repair.device, branch)
-  }
-
-  positions = try @by_branch.get(branch)
-  positions
+  @positions_on(seen.grid, branch)
     .map(position => @all[position].at)
     .filter(at => not seen.is_seen_since(branch, at))
     .min()
 }
 
-// Returns the first repair that accounts for the customer's call. Of two at once, it's the higher.
+// Returns the first repair that accounts for the customer's call.
 pub fn Repairs.first_for(self, grid: Network, customer: Id, called_at: Moment) -> Repair? {
   proved require @is_indexed(grid)
   require grid.is_customer(customer)
@@ -211,49 +283,12 @@ pub fn Repairs.first_for(self, grid: Network, customer: Id, called_at: Moment) -
     network.reaches_customer(grid, repair.device, customer)
   }
 
-  sooner(@first_on(grid, branch, called_at), @first_on(grid, customer, called_at))
-}
-
-fn Repairs.first_on(self, grid: Network, branch: Id, called_at: Moment) -> Repair? {
-  proved require @is_indexed(grid)
-  claim if result is some(repair) {
-    @all.has(repair) and grid.lights(repair.device, branch) and repair.is_in_outage(called_at)
-  }
-
-  claim every repair in @all {
-    if grid.lights(repair.device, branch) and repair.is_in_outage(called_at) {
-      result is some(first) and first.is_no_later_than(repair)
-    }
-  }
-
-  prove every position, repair in @all {
-    is_listed(@by_branch, branch, position) == grid.lights(repair.device, branch)
-  }
-
-  positions = try @by_branch.get(branch)
-  prove every position in positions { is_listed(@by_branch, branch, position) }
-  var first: Repair? = none
-  for index, position in positions {
-    invariant every done in positions[..index] {
-      if @all[done].is_in_outage(called_at) {
-        first is some(repair) and repair.is_no_later_than(@all[done])
-      }
-    }
-
-    if @all[position].is_in_outage(called_at) { first = sooner(first, @all[position]) }
-  }
-
-  first
-}
-
-fn sooner(a: Repair?, b: Repair?) -> Repair? {
-  first = a else return b
-  second = b else return a
-  if (first.at, first.device) <= (second.at, second.device) { first } else { second }
+  above = @pick_on(grid, :earliest, branch, called_at)
+  pick(:earliest, above, @pick_on(grid, :earliest, customer, called_at))
 }
 
 // Returns the latest repair above the customer's wire, of those that account for the call if one is
-// given. Of two at once, it's the higher.
+// given.
 pub fn Repairs.latest_above(self, grid: Network, customer: Id, called_at: Moment?) -> Repair? {
   proved require @is_indexed(grid)
   require grid.is_customer(customer)
@@ -264,9 +299,14 @@ pub fn Repairs.latest_above(self, grid: Network, customer: Id, called_at: Moment
     }
   }
 
-  @above(grid, customer)
-    .filter(repair => if called_at is some(at) { repair.is_in_outage(at) } else { true })
-    .max_by(repair => (repair.at, -repair.device))
+  branch = grid.branch_of(customer)
+  prove every repair in @all {
+    repair.is_above(grid, customer) == grid.lights(repair.device, branch)
+  } by {
+    network.reaches_customer(grid, repair.device, customer)
+  }
+
+  @pick_on(grid, :latest, branch, called_at)
 }
 
 // If the call came between two reports of what may be one repair above the customer, returns the
@@ -305,14 +345,13 @@ fn Repairs.above(self, grid: Network, customer: Id) -> List<Repair> {
   }
 
   branch = grid.branch_of(customer)
-  prove every position, repair in @all {
-    is_listed(@by_branch, branch, position) == repair.is_above(grid, customer)
+  prove every repair in @all {
+    repair.is_above(grid, customer) == grid.lights(repair.device, branch)
   } by {
     network.reaches_customer(grid, repair.device, customer)
   }
 
-  positions = @by_branch.get(branch) else return []
-  positions.map(position => @all[position])
+  @positions_on(grid, branch).map(position => @all[position])
 }
 
 // Returns the latest repair of each branch that hasn't reported power since.
@@ -368,6 +407,6 @@ spec fn Repairs.is_followed_up(
 
 // A branch is checked for its latest repair.
 pub fn keep_latest(edit latest: Map<Id, Repair>, branch: Id, repair: Repair) {
-  if latest.get(branch) is some(other) and not repair.replaces(other) { return }
+  if latest.get(branch) is some(other) and not repair.outranks(other, :latest) { return }
   latest[branch] = repair
 }
