@@ -74,25 +74,22 @@ pub fn Evidence.settle(edit self) -> Map<Id, List<Id>> {
     @calls.has(branch) or not @power.has_reported(branch, doubt.repair.at)
   }
 
-  var unconfirmed = @repairs.unconfirmed(@power), unheard = Map<Id, List<Id>>()
-  spec after_repairs = unconfirmed
+  var own_checks = Map<Id, Repair>(), unheard = Map<Id, List<Id>>()
   for customer, edit call in @calls {
-    invariant every branch, repair in after_repairs {
-      unconfirmed.get(branch) is some(latest) and latest.at >= repair.at
-    }
-
-    invariant every branch, repair in unconfirmed {
-      @repairs.has_above(@power.grid, branch, repair)
+    invariant every caller, repair in own_checks {
+      @calls.has(caller) and @repairs.has_above(@power.grid, caller, repair)
     }
 
     invariant every caller, done in @calls {
       if not _rest.has(caller) and calls.must_answer(@power, @repairs, caller, done) {
-        done.state is :unexplained or unconfirmed.has(caller)
+        done.state is :unexplained
+          or own_checks.has(caller)
+          or @repairs.is_unconfirmed(@power, caller)
       }
     }
 
     now = calls.standing(@power, @repairs, customer, call)
-    if now.own_check is some(repair) { repairs.keep_latest(edit unconfirmed, customer, repair) }
+    if now.own_check is some(repair) { own_checks[customer] = repair }
     if now.state is :let_go and call.state is not :let_go {
       unheard.get_or_insert(@power.grid.branch_of(customer), []).push(customer)
     }
@@ -100,40 +97,53 @@ pub fn Evidence.settle(edit self) -> Map<Id, List<Id>> {
     call.state = now.state
   }
 
-  @doubts = @doubts_about(unconfirmed)
+  @doubts = @find_doubts(own_checks)
   unheard
 }
 
-fn Evidence.doubts_about(self, unconfirmed: Map<Id, Repair>) -> Map<Id, Doubt> {
-  claim every branch, _ in unconfirmed { result.has(branch) }
+fn Evidence.find_doubts(self, own_checks: Map<Id, Repair>) -> Map<Id, Doubt> {
   claim every branch, doubt in result {
-    unconfirmed.get(branch) is some(repair) and @is_renewal(branch, repair, doubt.repair)
+    @is_checked_for(branch, own_checks.get(branch), doubt.repair)
+  }
+
+  claim every branch: Id {
+    if own_checks.has(branch) or @repairs.is_unconfirmed(@power, branch) { result.has(branch) }
   }
 
   var doubts = Map<Id, Doubt>()
-  for branch, repair in unconfirmed { doubts[branch] = @doubt(branch, @renew(branch, repair)) }
+  others = @repairs.branches(@power.grid).filter(branch => not own_checks.has(branch))
+  for branch in others + own_checks.keys() {
+    repair = @repair_to_check(branch, own_checks.get(branch)) else continue
+    doubts[branch] = @doubt(branch, repair)
+  }
+
   doubts
 }
 
-spec fn Evidence.is_renewal(self, branch: Id, before: Repair, after: Repair) -> Bool {
-  @is_up_to_date(branch, after)
-    and (after == before or after.at > before.at and @repairs.has_above(@power.grid, branch, after))
+// Returns the repair that a branch is checked for, or none if it isn't in doubt.
+fn Evidence.repair_to_check(self, branch: Id, own_check: Repair?) -> Repair? {
+  claim (result is not none) == (own_check is not none or @repairs.is_unconfirmed(@power, branch))
+  claim if result is some(repair) { @is_checked_for(branch, own_check, repair) }
+
+  unconfirmed = try repairs.pick(:latest, @repairs.latest_unconfirmed(@power, branch), own_check)
+  if not @power.grid.is_customer(branch) { return unconfirmed }
+
+  // A repair above a wire doesn't put it in doubt, but a later one takes over a doubt that's
+  // already there. It has to account for the customer's call, if they have one.
+  above = @repairs.latest_above(@power.grid, branch, @outstanding_call(branch))
+  if above is some(later) and later.at > unconfirmed.at { later } else { unconfirmed }
 }
 
-// Returns the repair that a branch is checked for. A repair above a wire doesn't put it in doubt,
-// but takes over a doubt that's already there.
-fn Evidence.renew(self, branch: Id, repair: Repair) -> Repair {
-  claim @is_renewal(branch, repair, result)
-
-  if not @power.grid.is_customer(branch) { return repair }
-  called_at = if @calls.get(branch) is some(call) and call.state is not :let_go {
-    call.latest
-  } else {
-    none
-  }
-
-  latest = @repairs.latest_above(@power.grid, branch, called_at) else return repair
-  if latest.at > repair.at { latest } else { repair }
+spec fn Evidence.is_checked_for(self, branch: Id, own_check: Repair?, chosen: Repair) -> Bool {
+  @is_up_to_date(branch, chosen)
+    and (chosen == own_check or @repairs.has_above(@power.grid, branch, chosen))
+    and (own_check is not none or not @power.has_reported(branch, chosen.at))
+    and (if own_check is some(own) { chosen.at >= own.at })
+    and every repair in @repairs.all {
+      if @power.grid.lights(repair.device, branch) and not @power.has_reported(branch, repair.at) {
+        chosen.at >= repair.at
+      }
+    }
 }
 
 // Silence isn't a report, so it's carried over for as long as it's about the same repair.
@@ -149,4 +159,10 @@ fn Evidence.doubt(self, branch: Id, repair: Repair) -> Doubt {
 pub fn Evidence.unexplained_call(self, customer: Id) -> Moment? {
   call = try @calls.get(customer)
   if call.state is :unexplained { call.latest } else { none }
+}
+
+// Returns when the customer called, unless they've been let go.
+fn Evidence.outstanding_call(self, customer: Id) -> Moment? {
+  call = try @calls.get(customer)
+  if call.state is :let_go { none } else { call.latest }
 }

@@ -104,15 +104,10 @@ pub spec fn Repair.is_no_later_than(self, other: Repair) -> Bool {
   @at < other.at or @at == other.at and @device <= other.device
 }
 
-// Each branch that a repair should have lit has reported power since, or else it's in `waiting`,
-// for that repair or a later one.
-pub spec fn Repairs.are_followed_up(self, seen: Power, waiting: Map<Id, Repair>) -> Bool {
-  every repair in @all {
-    every branch: Id {
-      if seen.grid.lights(repair.device, branch) and not seen.has_reported(branch, repair.at) {
-        waiting.get(branch) is some(latest) and latest.at >= repair.at
-      }
-    }
+// The branch hasn't reported power since some repair that should have lit it.
+pub spec fn Repairs.is_unconfirmed(self, seen: Power, branch: Id) -> Bool {
+  any repair in @all {
+    seen.grid.lights(repair.device, branch) and not seen.has_reported(branch, repair.at)
   }
 }
 
@@ -354,59 +349,40 @@ fn Repairs.above(self, grid: Network, customer: Id) -> List<Repair> {
   @positions_on(grid, branch).map(position => @all[position])
 }
 
-// Returns the latest repair of each branch that hasn't reported power since.
-pub fn Repairs.unconfirmed(self, seen: Power) -> Map<Id, Repair> {
-  proved require @is_indexed(seen.grid)
-  claim @are_followed_up(seen, result)
-  claim every branch, repair in result {
-    @all.has(repair)
-      and seen.grid.lights(repair.device, branch)
-      and not seen.has_reported(branch, repair.at)
-  }
-
-  var latest = Map<Id, Repair>()
-  for branch, positions in @by_branch {
-    invariant every other, done in @by_branch {
-      _rest.has(other) or every position in done { @is_followed_up(seen, latest, other, position) }
-    }
-
-    prove every position in positions { is_listed(@by_branch, branch, position) }
-    spec before = latest
-    for index, position in positions {
-      invariant every other, repair in before {
-        latest.get(other) is some(now) and now.at >= repair.at
-      }
-
-      invariant every done in positions[..index] { @is_followed_up(seen, latest, branch, done) }
-
-      repair = @all[position]
-      if not seen.is_seen_since(branch, repair.at) { keep_latest(edit latest, branch, repair) }
+// Returns the branches that some repair should have lit.
+pub fn Repairs.branches(self, grid: Network) -> List<Id> {
+  proved require @is_indexed(grid)
+  claim every repair in @all {
+    every branch: Id {
+      if grid.lights(repair.device, branch) { result.has(branch) }
     }
   }
 
   prove every position, repair in @all {
     every branch: Id {
-      is_listed(@by_branch, branch, position) == seen.grid.lights(repair.device, branch)
+      is_listed(@by_branch, branch, position) == grid.lights(repair.device, branch)
     }
   }
 
-  latest
+  @by_branch.keys()
 }
 
-spec fn Repairs.is_followed_up(
-  self,
-  seen: Power,
-  waiting: Map<Id, Repair>,
-  branch: Id,
-  position: Size,
-) -> Bool {
-  repair = @all.get(position) else return true
-  seen.has_reported(branch, repair.at)
-    or waiting.get(branch) is some(latest) and latest.at >= repair.at
-}
+// Returns the branch's latest repair, unless it has reported power since. For a wire, only its own
+// repairs count.
+pub fn Repairs.latest_unconfirmed(self, seen: Power, branch: Id) -> Repair? {
+  proved require @is_indexed(seen.grid)
+  claim if result is some(repair) {
+    @all.has(repair)
+      and seen.grid.lights(repair.device, branch)
+      and not seen.has_reported(branch, repair.at)
+  }
 
-// A branch is checked for its latest repair.
-pub fn keep_latest(edit latest: Map<Id, Repair>, branch: Id, repair: Repair) {
-  if latest.get(branch) is some(other) and not repair.outranks(other, :latest) { return }
-  latest[branch] = repair
+  claim every repair in @all {
+    if seen.grid.lights(repair.device, branch) and not seen.has_reported(branch, repair.at) {
+      result is some(latest) and latest.at >= repair.at
+    }
+  }
+
+  latest = try @pick_on(seen.grid, :latest, branch, none)
+  if seen.is_seen_since(branch, latest.at) { none } else { latest }
 }
