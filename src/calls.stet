@@ -28,6 +28,7 @@ data CallV1 { first: Moment, latest: Moment, state: CallState = :unexplained }
 pub CallV1 is Bytes
 
 pub fn Call.times(self) -> List<Moment> { @earlier + [@latest] }
+pub fn Call.times_in_order(self) -> List<Moment> { @times().sorted() }
 
 pub fn record(edit open: Map<Id, Call>, customer: Id, at: Moment) {
   proved require every _, call in open { call.is_in_order() }
@@ -90,11 +91,12 @@ pub spec fn is_justified(
 ) -> Bool {
   is_accounted_for = any repair in repairs.all { repair.accounts_for(seen, customer, call.latest) }
 
-  // An answer is enough for someone who called once, isn't singled out and has their wire
-  // untouched.
+  // An answer is enough for someone who called once, if their wire is untouched and they have no
+  // other reason to answer for themselves.
   is_plainly_answered = call.earlier.is_empty()
-    and not repairs.has_rewired(customer)
-    and not is_set_apart(seen, repairs, customer, call.latest)
+    and not repairs.has_any_of(customer)
+    and not had_power_nearby(seen, repairs, customer, call.latest)
+    and not called_between_repairs(seen, repairs, customer, call.latest)
     and is_answered(seen, repairs, customer, call.latest, none)
   match state {
     :unexplained => not is_accounted_for
@@ -106,58 +108,23 @@ pub spec fn is_justified(
   }
 }
 
-// On these reports, nobody else can answer for the caller.
+// On these reports, nobody else can answer for the caller. The four reasons follow, in the order
+// that NOTES.md has them.
 pub spec fn must_answer(seen: Power, repairs: Repairs, customer: Id, call: Call) -> Bool {
-  is_rewired(seen, repairs, customer, call.latest)
-    or suggests_own_fault(seen, repairs, customer, call)
+  had_wire_repaired(seen, repairs, customer, call.latest) or any at: Moment {
+    call.has(at)
+      and ((any first in call.earlier { was_out_already(seen, repairs, customer, first, at) })
+        or had_power_nearby(seen, repairs, customer, at)
+        or called_between_repairs(seen, repairs, customer, at))
+  }
 }
 
 // They haven't confirmed a repair of their own wire, and no neighbor had answered for them by then.
-spec fn is_rewired(seen: Power, repairs: Repairs, customer: Id, called_at: Moment) -> Bool {
+spec fn had_wire_repaired(seen: Power, repairs: Repairs, customer: Id, called_at: Moment) -> Bool {
   any repair in repairs.all {
     repair.device == customer
       and not seen.has_reported(customer, repair.at)
       and not is_answered(seen, repairs, customer, called_at, repair.at)
-  }
-}
-
-spec fn suggests_own_fault(seen: Power, repairs: Repairs, customer: Id, call: Call) -> Bool {
-  any at: Moment {
-    call.has(at)
-      and (is_set_apart(seen, repairs, customer, at)
-        or any first in call.earlier { was_out_already(seen, repairs, customer, first, at) })
-  }
-}
-
-// This one call is enough to single the caller out.
-spec fn is_set_apart(seen: Power, repairs: Repairs, customer: Id, called_at: Moment) -> Bool {
-  had_power_nearby(seen, repairs, customer, called_at)
-    or outlasted_repair(seen, repairs, customer, called_at)
-}
-
-// They called between two reports of what may be one repair. By the second, their branch hadn't
-// confirmed another repair that accounts for the call.
-spec fn outlasted_repair(seen: Power, repairs: Repairs, customer: Id, called_at: Moment) -> Bool {
-  branch = seen.grid.places.get(customer)?.parent else return false
-  any repair in repairs.all {
-    repairs.is_first_for(seen, repair, customer, called_at) and any second in repairs.all {
-      second.is_above(seen.grid, customer)
-        and repairs.is_repeat(second, called_at)
-        and not seen.has_reported_between(branch, repair.at, second.at)
-    }
-  }
-}
-
-// Their branch reported power within 15 minutes of the call, and before the repair that accounts
-// for it.
-spec fn had_power_nearby(seen: Power, repairs: Repairs, customer: Id, called_at: Moment) -> Bool {
-  branch = seen.grid.places.get(customer)?.parent else return false
-  any repair in repairs.all {
-    repairs.is_first_for(seen, repair, customer, called_at) and any report in seen.reports {
-      seen.grid.feeds(branch, report.place)
-        and called_at - 15m <= report.at <= called_at + 15m
-        and report.at < repair.at
-    }
   }
 }
 
@@ -178,6 +145,37 @@ spec fn was_out_already(
     }
 }
 
+// Their branch reported power within 15 minutes of the call, and before the repair that accounts
+// for it.
+spec fn had_power_nearby(seen: Power, repairs: Repairs, customer: Id, called_at: Moment) -> Bool {
+  branch = seen.grid.places.get(customer)?.parent else return false
+  any repair in repairs.all {
+    repairs.is_first_for(seen, repair, customer, called_at) and any report in seen.reports {
+      seen.grid.feeds(branch, report.place)
+        and called_at - 15m <= report.at <= called_at + 15m
+        and report.at < repair.at
+    }
+  }
+}
+
+// They called between two reports of what may be one repair. By the second, their branch hadn't
+// confirmed another repair that accounts for the call.
+spec fn called_between_repairs(
+  seen: Power,
+  repairs: Repairs,
+  customer: Id,
+  called_at: Moment,
+) -> Bool {
+  branch = seen.grid.places.get(customer)?.parent else return false
+  any repair in repairs.all {
+    repairs.is_first_for(seen, repair, customer, called_at) and any second in repairs.all {
+      second.is_above(seen.grid, customer)
+        and repairs.is_repeat(second, called_at)
+        and not seen.has_reported_between(branch, repair.at, second.at)
+    }
+  }
+}
+
 // A repair of something other than the customer's own wire accounts for the call, and their branch
 // has reported power since that repair, and before `end` if there is one.
 spec fn is_answered(
@@ -195,13 +193,18 @@ spec fn is_answered(
   }
 }
 
-// `own_check` is a repair that no neighbor can confirm for this caller.
-pub data Standing { state: CallState = :unexplained, own_check: Repair? = none }
+pub data Standing {
+  state: CallState = :unexplained,
+  must_answer_for: Repair? = none,  // A repair that no neighbor can confirm for this caller.
+}
 
-// A call, with the one that began its outage and the one that came after it. The caller is singled
-// out by this call or an earlier one, if their branch had power near it or it came between two
-// reports of a repair.
-data Step { out_since: Moment, at: Moment, next: Moment?, is_singled_out: Bool }
+// A call, with the one that began its outage and the one that came after it.
+data Step {
+  out_since: Moment,
+  at: Moment,
+  next: Moment?,
+  has_lasting_reason: Bool,  // This call or an earlier one gives one.
+}
 
 // Goes through the calls in the order that they were sent.
 pub fn standing(seen: Power, repairs: Repairs, customer: Id, call: Call) -> Standing {
@@ -209,80 +212,64 @@ pub fn standing(seen: Power, repairs: Repairs, customer: Id, call: Call) -> Stan
   require call.earlier.all(at => at < call.latest)
   proved require repairs.agrees_with(seen)
   claim is_justified(seen, repairs, customer, call, result.state)
-  claim if result.own_check is some(repair) { repairs.has_above(seen.grid, customer, repair) }
-  claim if result.state is not :unexplained and suggests_own_fault(seen, repairs, customer, call) {
-    result.own_check is not none
+  claim if result.must_answer_for is some(repair) { repairs.has_above(seen.grid, customer, repair) }
+
+  // A repair of their wire has a check anyway. Each of the other three reasons brings one.
+  claim if result.state is not :unexplained and result.must_answer_for is none {
+    every at: Moment {
+      if call.has(at) {
+        (every first in call.earlier { not was_out_already(seen, repairs, customer, first, at) })
+          and not had_power_nearby(seen, repairs, customer, at)
+          and not called_between_repairs(seen, repairs, customer, at)
+      }
+    }
   }
 
-  earlier = call.earlier.sorted()
-  var current = Standing {}, out_since = earlier.first() else call.latest, is_singled_out = false
-  for index, at in earlier {
-    invariant every time in earlier {
+  if repairs.all.is_empty() { return Standing {} }  // This saves time in the first flood of calls.
+  times = call.times_in_order()
+  var current = Standing {}, out_since = times[0], has_lasting_reason = false
+  for index, at in times {
+    invariant every time in times {
       time >= out_since or is_answered(seen, repairs, customer, time, out_since)
     }
 
-    invariant every again in earlier {
+    invariant every again in times {
       again >= out_since
-        or every first in earlier { not was_out_already(seen, repairs, customer, first, again) }
+        or every first in times { not was_out_already(seen, repairs, customer, first, again) }
     }
 
-    invariant out_since <= (earlier.get(index) else call.latest)
-    invariant if current.own_check is none {
-      every time in earlier[..index] {
+    invariant out_since <= (times.get(index) else call.latest)
+    invariant if current.must_answer_for is none {
+      every time in times[..index] {
         time < out_since
-          or is_one_outage(
-            seen,
-            repairs,
-            customer,
-            out_since,
-            time,
-            earlier.get(index) else call.latest,
-          )
+          or is_one_outage(seen, repairs, customer, out_since, time, times.get(index))
       }
     }
 
-    invariant is_singled_out
-      == any time in earlier[..index] { is_set_apart(seen, repairs, customer, time) }
-
-    invariant if index == 0 {
-      current.own_check is none and out_since == (earlier.first() else call.latest)
+    invariant has_lasting_reason == any time in times[..index] {
+      had_power_nearby(seen, repairs, customer, time)
+        or called_between_repairs(seen, repairs, customer, time)
     }
 
-    next = earlier.get(index + 1) else call.latest
-    is_singled_out = is_singled_out or singles_out(seen, repairs, customer, at)
-    step = Step { out_since, at, next, is_singled_out }
-    current = follow(seen, repairs, customer, step, current.own_check)
-    if current.state is :let_go { out_since = next }
+    invariant if index == 0 { current.must_answer_for is none and out_since == times[0] }
+
+    next = times.get(index + 1)
+    has_lasting_reason = has_lasting_reason or gives_lasting_reason(seen, repairs, customer, at)
+    step = Step { out_since, at, next, has_lasting_reason }
+    current = follow(seen, repairs, customer, step, current.must_answer_for)
+    if current.state is :let_go and next is some(again) { out_since = again }
   }
 
-  is_singled_out = is_singled_out or singles_out(seen, repairs, customer, call.latest)
-  last = Step { out_since, at: call.latest, next: none, is_singled_out }
-  current = follow(seen, repairs, customer, last, current.own_check)
-  prove if current.own_check is none {
-    every time in earlier {
-      time < out_since or is_one_outage(seen, repairs, customer, out_since, time, none)
-    }
-  }
-
-  prove if current.own_check is none {
-    is_one_outage(seen, repairs, customer, out_since, call.latest, none)
-  }
-
-  prove if current.own_check is none {
-    every first in earlier {
-      not was_out_already(seen, repairs, customer, first, call.latest)
-        and every again in earlier { not was_out_already(seen, repairs, customer, first, again) }
-    }
-  }
-
-  prove is_singled_out
-    or every time in call.earlier { not is_set_apart(seen, repairs, customer, time) }
   current
 }
 
-fn singles_out(seen: Power, repairs: Repairs, customer: Id, called_at: Moment) -> Bool {
+// The last two reasons to answer for oneself each rest on a single call, and last through the
+// caller's later ones.
+fn gives_lasting_reason(seen: Power, repairs: Repairs, customer: Id, called_at: Moment) -> Bool {
   proved require repairs.agrees_with(seen)
-  claim result == is_set_apart(seen, repairs, customer, called_at)
+  claim result
+    == (had_power_nearby(seen, repairs, customer, called_at)
+      or called_between_repairs(seen, repairs, customer, called_at))
 
   repair = repairs.first_for(seen.grid, customer, called_at) else return false
   branch = seen.grid.branch_of(customer)
@@ -311,16 +298,22 @@ spec fn is_one_outage(
 }
 
 // Returns what has become of a call by the time of the next one, or else by now.
-fn follow(seen: Power, repairs: Repairs, customer: Id, step: Step, own_check: Repair?) -> Standing {
+fn follow(
+  seen: Power,
+  repairs: Repairs,
+  customer: Id,
+  step: Step,
+  must_answer_for: Repair?,
+) -> Standing {
   proved require repairs.agrees_with(seen)
   claim if result.state is :let_go {
-    result.own_check is none and every at: Moment {
+    result.must_answer_for is none and every at: Moment {
       if step.out_since <= at <= step.at { is_answered(seen, repairs, customer, at, step.next) }
     }
   }
 
-  claim if result.state is :let_go { not is_rewired(seen, repairs, customer, step.at) }
-  claim if result.own_check is none {
+  claim if result.state is :let_go { not had_wire_repaired(seen, repairs, customer, step.at) }
+  claim if result.must_answer_for is none {
     every at: Moment {
       if step.out_since <= at <= step.at
           and is_one_outage(seen, repairs, customer, step.out_since, at, step.at) {
@@ -331,35 +324,39 @@ fn follow(seen: Power, repairs: Repairs, customer: Id, step: Step, own_check: Re
 
   claim if step.out_since == step.at
       and step.next is none
-      and own_check is none
-      and not step.is_singled_out
-      and not repairs.has_rewired(customer)
+      and must_answer_for is none
+      and not step.has_lasting_reason
+      and not repairs.has_any_of(customer)
       and is_answered(seen, repairs, customer, step.at, none) {
     result.state is :let_go
   }
 
-  claim if step.is_singled_out and result.state is not :unexplained { result.own_check is not none }
-  claim result.own_check == own_check
-    or result.own_check is some(repair) and repairs.has_above(seen.grid, customer, repair)
+  claim if step.has_lasting_reason and result.state is not :unexplained {
+    result.must_answer_for is not none
+  }
+
+  claim result.must_answer_for == must_answer_for
+    or result.must_answer_for is some(repair) and repairs.has_above(seen.grid, customer, repair)
   claim if result.state is :waiting(branch) { seen.grid.feeds(branch, customer) }
   claim if step.next is none {
     (result.state is not :unexplained)
       == any repair in repairs.all { repair.accounts_for(seen, customer, step.at) }
   }
 
-  repair = repairs.first_for(seen.grid, customer, step.at) else return Standing { own_check }
-  if step.next is some(next) and next < repair.at { return Standing { own_check } }
+  repair = repairs.first_for(seen.grid, customer, step.at) else return Standing { must_answer_for }
+  if step.next is some(next) and next < repair.at { return Standing { must_answer_for } }
 
-  // No neighbor can answer for a caller who is singled out, whose own wire was repaired, or who was
-  // out before the device failed.
-  if step.is_singled_out or repair.device == customer or not repair.is_in_outage(step.out_since) {
-    return Standing { state: :waiting(customer), own_check: repair }
+  // These are the four reasons: their wire was repaired, they were out already, or a lasting one.
+  if repair.device == customer
+      or not repair.is_in_outage(step.out_since)
+      or step.has_lasting_reason {
+    return Standing { state: :waiting(customer), must_answer_for: repair }
   }
 
   branch = seen.grid.branch_of(customer)
   deadline = first_deadline(step.next, repairs.unconfirmed_since(seen, customer))
-  is_let_go = own_check is none and seen.is_seen_between(branch, repair.at, deadline)
-  Standing { state: if is_let_go { :let_go } else { :waiting(branch) }, own_check }
+  is_let_go = must_answer_for is none and seen.is_seen_between(branch, repair.at, deadline)
+  Standing { state: if is_let_go { :let_go } else { :waiting(branch) }, must_answer_for }
 }
 
 // A deadline of none never comes.

@@ -111,17 +111,17 @@ fn Survey.choose(self, known: Evidence, branch: Id) -> Id? {
     .min_by(customer => (@asked.count(other => other == customer), not known.calls.has(customer)))
 }
 
-// The customers on a branch. Those who may have a fault of their own say little about it, so
-// they're a last resort.
+// The customers on a branch. Poor witnesses are only asked as a last resort.
 data Pool { branch: Id, customers: List<Id>, is_last_resort: Bool }
 
 fn Pool.new(known: Evidence, branch: Id) -> Pool {
   customers = known.power.grid.customers_on(branch)
-  is_last_resort = customers.all(customer => may_have_own_fault(known, customer))
+  is_last_resort = customers.all(customer => is_poor_witness(known, customer))
   Pool { branch, customers, is_last_resort }
 }
 
-fn may_have_own_fault(known: Evidence, customer: Id) -> Bool {
+// Their own wire may be broken, so their silence would say little about their branch.
+fn is_poor_witness(known: Evidence, customer: Id) -> Bool {
   known.unexplained_call(customer) is not none or known.doubts.has(customer)
 }
 
@@ -129,7 +129,7 @@ fn may_have_own_fault(known: Evidence, customer: Id) -> Bool {
 // about their own wire.
 fn Survey.may_ask(self, known: Evidence, pool: Pool, customer: Id) -> Bool {
   if @asked_this_round.has(customer) { return false }
-  if not pool.is_last_resort { return not may_have_own_fault(known, customer) }
+  if not pool.is_last_resort { return not is_poor_witness(known, customer) }
   is_asked_alone =
     customer != pool.branch and known.doubts.get(customer) is some(own) and not own.is_dark()
   not is_asked_alone and not has_answered(known, customer, known.doubts[pool.branch].repair.at)
@@ -161,8 +161,8 @@ pub fn Checks.send_next(
   }
 
   claim if result is some(check) { not is_passed_over(known, check.branch, check.customer) }
-  claim if result is some(check) and may_have_own_fault(known, check.customer) {
-    every other in known.power.grid.customers_on(check.branch) { may_have_own_fault(known, other) }
+  claim if result is some(check) and is_poor_witness(known, check.customer) {
+    every other in known.power.grid.customers_on(check.branch) { is_poor_witness(known, other) }
   }
 
   ready = @surveys.filter_map((branch, survey) => {

@@ -44,7 +44,7 @@ pub fn is_reported_dark(
 fn spells_of(grid: Network, repairs: Repairs, customer: Id, call: Call) -> List<Spell> {
   proved require repairs.is_indexed(grid)
 
-  times = call.times().sorted()
+  times = call.times_in_order()
   List.filled_by(times.size, index => {
     start = times[index]
     repaired_at = repairs.first_for(grid, customer, start)?.at

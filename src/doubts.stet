@@ -12,7 +12,7 @@ pub fn Doubt.is_dark(self) -> Bool { @is_given_up or @is_reported_dark }
 
 pub spec fn Evidence.is_settled(self) -> Bool {
   @doubts_are_complete()
-    and @own_checks_are_complete()
+    and @checks_all_who_must_answer()
     and (every branch, doubt in @doubts { @is_up_to_date(branch, doubt.repair) })
     and (every branch, doubt in @doubts { @repairs.has_above(@power.grid, branch, doubt.repair) })
     and every customer, call in @calls {
@@ -22,7 +22,7 @@ pub spec fn Evidence.is_settled(self) -> Bool {
 
 // Whoever has to answer for themselves has a check of their own, unless no repair accounts for
 // their latest call.
-spec fn Evidence.own_checks_are_complete(self) -> Bool {
+spec fn Evidence.checks_all_who_must_answer(self) -> Bool {
   every customer, call in @calls {
     if calls.must_answer(@power, @repairs, customer, call) {
       call.state is :unexplained or @doubts.has(customer)
@@ -74,22 +74,22 @@ pub fn Evidence.settle(edit self) -> Map<Id, List<Id>> {
     @calls.has(branch) or not @power.has_reported(branch, doubt.repair.at)
   }
 
-  var own_checks = Map<Id, Repair>(), unheard = Map<Id, List<Id>>()
+  var must_answer = Map<Id, Repair>(), unheard = Map<Id, List<Id>>()
   for customer, edit call in @calls {
-    invariant every caller, repair in own_checks {
+    invariant every caller, repair in must_answer {
       @calls.has(caller) and @repairs.has_above(@power.grid, caller, repair)
     }
 
     invariant every caller, done in @calls {
       if not _rest.has(caller) and calls.must_answer(@power, @repairs, caller, done) {
         done.state is :unexplained
-          or own_checks.has(caller)
+          or must_answer.has(caller)
           or @repairs.is_unconfirmed(@power, caller)
       }
     }
 
     now = calls.standing(@power, @repairs, customer, call)
-    if now.own_check is some(repair) { own_checks[customer] = repair }
+    if now.must_answer_for is some(repair) { must_answer[customer] = repair }
     if now.state is :let_go and call.state is not :let_go {
       unheard.get_or_insert(@power.grid.branch_of(customer), []).push(customer)
     }
@@ -97,23 +97,25 @@ pub fn Evidence.settle(edit self) -> Map<Id, List<Id>> {
     call.state = now.state
   }
 
-  @doubts = @find_doubts(own_checks)
+  @doubts = @find_doubts(must_answer)
   unheard
 }
 
-fn Evidence.find_doubts(self, own_checks: Map<Id, Repair>) -> Map<Id, Doubt> {
+// `must_answer` has the callers who answer for themselves, each with the repair that they answer
+// for.
+fn Evidence.find_doubts(self, must_answer: Map<Id, Repair>) -> Map<Id, Doubt> {
   claim every branch, doubt in result {
-    @is_checked_for(branch, own_checks.get(branch), doubt.repair)
+    @is_checked_for(branch, must_answer.get(branch), doubt.repair)
   }
 
   claim every branch: Id {
-    if own_checks.has(branch) or @repairs.is_unconfirmed(@power, branch) { result.has(branch) }
+    if must_answer.has(branch) or @repairs.is_unconfirmed(@power, branch) { result.has(branch) }
   }
 
   var doubts = Map<Id, Doubt>()
-  others = @repairs.branches(@power.grid).filter(branch => not own_checks.has(branch))
-  for branch in others + own_checks.keys() {
-    repair = @repair_to_check(branch, own_checks.get(branch)) else continue
+  others = @repairs.branches(@power.grid).filter(branch => not must_answer.has(branch))
+  for branch in others + must_answer.keys() {
+    repair = @repair_to_check(branch, must_answer.get(branch)) else continue
     doubts[branch] = @doubt(branch, repair)
   }
 
@@ -121,11 +123,13 @@ fn Evidence.find_doubts(self, own_checks: Map<Id, Repair>) -> Map<Id, Doubt> {
 }
 
 // Returns the repair that a branch is checked for, or none if it isn't in doubt.
-fn Evidence.repair_to_check(self, branch: Id, own_check: Repair?) -> Repair? {
-  claim (result is not none) == (own_check is not none or @repairs.is_unconfirmed(@power, branch))
-  claim if result is some(repair) { @is_checked_for(branch, own_check, repair) }
+fn Evidence.repair_to_check(self, branch: Id, must_answer_for: Repair?) -> Repair? {
+  claim (result is not none)
+    == (must_answer_for is not none or @repairs.is_unconfirmed(@power, branch))
+  claim if result is some(repair) { @is_checked_for(branch, must_answer_for, repair) }
 
-  unconfirmed = try repairs.pick(:latest, @repairs.latest_unconfirmed(@power, branch), own_check)
+  unconfirmed =
+    try repairs.pick(:latest, @repairs.latest_unconfirmed(@power, branch), must_answer_for)
   if not @power.grid.is_customer(branch) { return unconfirmed }
 
   // A repair above a wire doesn't put it in doubt, but a later one takes over a doubt that's
@@ -134,11 +138,16 @@ fn Evidence.repair_to_check(self, branch: Id, own_check: Repair?) -> Repair? {
   if above is some(later) and later.at > unconfirmed.at { later } else { unconfirmed }
 }
 
-spec fn Evidence.is_checked_for(self, branch: Id, own_check: Repair?, chosen: Repair) -> Bool {
+spec fn Evidence.is_checked_for(
+  self,
+  branch: Id,
+  must_answer_for: Repair?,
+  chosen: Repair,
+) -> Bool {
   @is_up_to_date(branch, chosen)
-    and (chosen == own_check or @repairs.has_above(@power.grid, branch, chosen))
-    and (own_check is not none or not @power.has_reported(branch, chosen.at))
-    and (if own_check is some(own) { chosen.at >= own.at })
+    and (chosen == must_answer_for or @repairs.has_above(@power.grid, branch, chosen))
+    and (must_answer_for is not none or not @power.has_reported(branch, chosen.at))
+    and (if must_answer_for is some(own) { chosen.at >= own.at })
     and every repair in @repairs.all {
       if @power.grid.lights(repair.device, branch) and not @power.has_reported(branch, repair.at) {
         chosen.at >= repair.at

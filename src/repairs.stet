@@ -63,8 +63,8 @@ pub spec fn Repairs.has_above(self, grid: Network, place: Id, repair: Repair) ->
   @all.has(repair) and grid.feeds(repair.device, place)
 }
 
-pub spec fn Repairs.has_rewired(self, customer: Id) -> Bool {
-  any repair in @all { repair.device == customer }
+pub spec fn Repairs.has_any_of(self, device: Id) -> Bool {
+  any repair in @all { repair.device == device }
 }
 
 // The device feeds the customer, and isn't their own wire.
@@ -269,7 +269,6 @@ pub fn Repairs.first_for(self, grid: Network, customer: Id, called_at: Moment) -
     }
   }
 
-  if @all.is_empty() { return none }  // This saves time in the first flood of calls.
   branch = grid.branch_of(customer)
   prove every repair in @all {
     grid.feeds(repair.device, customer)

@@ -15,7 +15,7 @@ data Caller {
   first: Int,
   latest: Int,
   unrepaired: List<Int> = [],  // The calls that no repair has accounted for yet.
-  is_singled_out: Bool = false,
+  must_answer: Bool = false,
   waits_for: Spot? = none,
   accounted_by: Branch? = none,  // The first repair that accounts for their latest call.
   is_let_go: Bool = false,
@@ -60,7 +60,7 @@ fn Timeline.hear(edit self, message: Message) {
   Message { at, word, place } = message
   match word {
     :repaired => {
-      @single_out_since_last_repair(place, at)
+      @mark_calls_between_repairs(place, at)
       @repair(place, at)
       @repairs.push(message)
       for repair in sent_in(@repairs, at) { @take_over_wires(repair.place, at) }
@@ -86,7 +86,7 @@ fn Timeline.call(edit self, house: Spot, at: Int) {
   if edit @in_doubt.get(house) is some(wire) { wire.at = wire.own_at }
 }
 
-fn Timeline.single_out_since_last_repair(edit self, device: Spot, at: Int) {
+fn Timeline.mark_calls_between_repairs(edit self, device: Spot, at: Int) {
   first = @repairs.first_where(other => other.place == device and at - other.at <= 15) else return
   for house, caller in copy @callers {
     if house == device or not device.is_above(house) or caller.latest < first.at { continue }
@@ -97,7 +97,7 @@ fn Timeline.single_out_since_last_repair(edit self, device: Spot, at: Int) {
       if (@in_doubt.get(house)?.own_at else first.at) < repair.at { @in_doubt[house] = repair }
     }
 
-    @callers[house].is_singled_out = true
+    @callers[house].must_answer = true
   }
 }
 
@@ -109,7 +109,7 @@ fn Timeline.account_for_calls(edit self, house: Spot, device: Spot, at: Int) {
     caller.unrepaired.retain(other => other != called)
     for report in @power {
       if transformer_of(house).is_above(report.place) and (report.at - called).abs() <= 15 {
-        caller.is_singled_out = true
+        caller.must_answer = true
       }
     }
   }
@@ -127,7 +127,7 @@ fn Timeline.repair(edit self, device: Spot, at: Int) {
     called = @unexplained(house) else continue
     if @failed_after(device, called, at) { continue }
     is_alone = device == house
-      or @callers[house].is_singled_out
+      or @callers[house].must_answer
       or @failed_after(device, @callers[house].first, at)
     @callers[house].waits_for = if is_alone { house } else { transformer_of(house) }
     @callers[house].accounted_by = Branch { repaired: device, at, own_at: at }
