@@ -1,11 +1,11 @@
 import random
-import ./power { Report }
+import ./power { PowerReport }
 import ./samples { Spot, id, minute, spot, village }
 
 // Takes names with the minute of each report, and says what's blamed for each call.
 fn blamed(off: [(Str, Int)], on: [(Str, Int)] = [], fault_weight: FaultWeight = 40) -> Text {
   var seen = Power.new(village())
-  for (name, at) in on { seen.record(Report { place: id(name), at: minute(at) }) }
+  for (name, at) in on { seen.record(PowerReport { place: id(name), at: minute(at) }) }
   var dark_since = List<Moment?>.filled(seen.grid.size(), none)
   for (name, at) in off { dark_since[id(name)] = minute(at) }
   devices = blame(seen, dark_since, fault_weight)
@@ -131,7 +131,7 @@ fn draw_scene(edit rng: random.Rng) -> Scene {
 fn Scene.blamed(self) -> List<Spot> {
   var seen = Power.new(village())
   for (place, at) in @power {
-    seen.record(Report { place: id(place.id()), at: minute(at) })
+    seen.record(PowerReport { place: id(place.id()), at: minute(at) })
   }
 
   dark_since = seen.grid.places.map(place => @dark.get(spot(place.name)).map(at => minute(at)))

@@ -1,10 +1,10 @@
 // The search that answers `why`.
 import ./evidence { Evidence }
 import ./network { Id }
-import ./power { Report }
+import ./power { PowerReport }
 
 // A device that can't be blamed for some calls, and the reports of power that rule it out.
-pub data Clearance { device: Id, reports: Set<Report> }
+pub data Clearance { device: Id, reports: Set<PowerReport> }
 
 // Finds the nearest device above `blamed` that has had power since any one caller's latest call.
 pub fn find(known: Evidence, blamed: Id, callers: [Id]) -> Clearance? {
@@ -12,7 +12,7 @@ pub fn find(known: Evidence, blamed: Id, callers: [Id]) -> Clearance? {
     found.device != blamed
       and known.power.grid.feeds(found.device, blamed)
       and not found.reports.is_empty()
-      and every report: Report {
+      and every report: PowerReport {
         found.reports.has(report) == clears(known, report, found.device, callers)
       }
   }
@@ -33,7 +33,7 @@ pub fn find(known: Evidence, blamed: Id, callers: [Id]) -> Clearance? {
   Clearance { device, reports: known.power.reports_after(device, since) }
 }
 
-spec fn clears(known: Evidence, report: Report, device: Id, callers: [Id]) -> Bool {
+spec fn clears(known: Evidence, report: PowerReport, device: Id, callers: [Id]) -> Bool {
   known.power.reports.has(report)
     and known.power.grid.feeds(device, report.place)
     and any caller in callers {

@@ -2,16 +2,22 @@
 // order or twice.
 part doubts
 
+import bytes { Bytes }
 import ./calls { Call }
 import ./darkness
 import ./network { Id, Network }
-import ./power { Power, Report }
+import ./power { Power, PowerReport }
 import ./repairs { Repair, Repairs }
 
 pub type ReportKind = outage | power | repair
 
-// Two reports with the same key are the same report.
-pub data ReportKey { kind: ReportKind, place: Id, at: Moment }
+// A call, a report of power or a repair. Two that are equal are the same report. Power may be
+// reported by a customer, or by a crew that has found a device live.
+pub data Report { kind: ReportKind, place: Id, at: Moment }
+
+// A call whose sender has reported power since. It counts again if that's withdrawn.
+pub data EndedCall { customer: Id, at: Moment }
+pub EndedCall is Bytes { customer as "place" }
 
 pub type WithdrawalStatus =
   | done
@@ -25,17 +31,16 @@ pub type Evidence {
   pub readonly calls: Map<Id, Call> = Map(),
   pub readonly doubts: Map<Id, Doubt> = Map(),
   pub readonly repairs: Repairs = Repairs.new(),
-  // The calls whose senders have reported power since. They count again if that's withdrawn.
-  ended_calls: Set<Report> = Set(),
+  ended_calls: Set<EndedCall> = Set(),
   // These are kept out of all the other fields, so no rule has to know about them.
-  pub readonly withdrawn: Set<ReportKey> = Set(),
+  pub readonly withdrawn: Set<Report> = Set(),
 }
   claim @repairs.agrees_with(@power)
   claim every _, call in @calls { call.is_in_order() }
 
   // A withdrawn report is never on record, and only a report that's on record ends a call.
-  claim every key in @withdrawn { not @holds(key) }
-  claim every call in @ended_calls { @power.has_reported_after(call.place, call.at) }
+  claim every report in @withdrawn { not @holds(report) }
+  claim every call in @ended_calls { @power.has_reported_after(call.customer, call.at) }
 
   // Only a withdrawal takes a report off the record, and nothing undoes one.
   claim every method except [withdraw] {
@@ -62,33 +67,33 @@ pub type Evidence {
   }
 
 // The report is on record.
-pub spec fn Evidence.holds(self, key: ReportKey) -> Bool {
-  match key.kind {
-    :outage => @has_heard(key.place, key.at)
-    :power => @power.reports.has(Report { place: key.place, at: key.at })
-    :repair => @repairs.has(key.place, key.at)
+pub spec fn Evidence.holds(self, report: Report) -> Bool {
+  match report.kind {
+    :outage => @has_heard(report.place, report.at)
+    :power => @power.reports.has(PowerReport { place: report.place, at: report.at })
+    :repair => @repairs.has(report.place, report.at)
   }
 }
 
 pub spec fn Evidence.has_heard(self, customer: Id, at: Moment) -> Bool {
-  calls.is_open(@calls, customer, at) or @ended_calls.has(Report { place: customer, at })
+  calls.is_open(@calls, customer, at) or @ended_calls.has(EndedCall { customer, at })
 }
 
 pub spec fn Evidence.has_taken(self, kind: ReportKind, place: Id, at: Moment) -> Bool {
-  key = ReportKey { kind, place, at }
-  @holds(key) or @withdrawn.has(key)
+  report = Report { kind, place, at }
+  @holds(report) or @withdrawn.has(report)
 }
 
 pub fn Evidence.new(take grid: Network) -> Evidence { Evidence { power: Power.new(grid) } }
 
 // The evidence without the network, for saving.
 pub data Facts {
-  reports: List<Report> = [],
+  reports: List<PowerReport> = [],
   calls: Map<Id, Call> = Map(),
   doubts: Map<Id, Doubt> = Map(),
   repairs: List<Repair> = [],
-  ended_calls: List<Report> = [],
-  withdrawn: List<ReportKey> = [],
+  ended_calls: List<EndedCall> = [],
+  withdrawn: List<Report> = [],
 }
 
 pub fn Evidence.facts(self) -> Facts {
@@ -111,8 +116,8 @@ pub fn Evidence.restore(take grid: Network, take facts: Facts) -> Evidence {
   for repair in facts.repairs { repaired.add(seen, repair.device, repair.at) }
   var known = Evidence { power: seen, calls: facts.calls, doubts: facts.doubts, repairs: repaired }
 
-  for call in facts.ended_calls { known.report_outage(call.place, call.at) }
-  for key in facts.withdrawn { _ = known.withdraw(key) }
+  for call in facts.ended_calls { known.report_outage(call.customer, call.at) }
+  for report in facts.withdrawn { _ = known.withdraw(report) }
   known
 }
 
@@ -121,14 +126,14 @@ pub fn Evidence.report_outage(edit self, customer: Id, at: Moment) {
 
   // A customer's newest word is never passed over.
   claim if old (not @power.has_reported_after(customer, at)
-      and not @withdrawn.has(ReportKey { kind: :outage, place: customer, at })
+      and not @withdrawn.has(Report { kind: :outage, place: customer, at })
       and (@calls.get(customer) is none or @calls[customer].latest < at)) {
     @calls.get(customer) is some(made) and made.latest == at and made.state is not :let_go
   }
 
-  if @withdrawn.has(ReportKey { kind: :outage, place: customer, at }) { return }
+  if @withdrawn.has(Report { kind: :outage, place: customer, at }) { return }
   if @power.is_seen_after(customer, at) {
-    @ended_calls.add(Report { place: customer, at })
+    @ended_calls.add(EndedCall { customer, at })
   } else {
     calls.record(edit @calls, customer, at)
   }
@@ -138,19 +143,19 @@ pub fn Evidence.report_outage(edit self, customer: Id, at: Moment) {
 pub fn Evidence.report_power(edit self, place: Id, at: Moment) {
   claim @has_taken(:power, place, at)
 
-  if @withdrawn.has(ReportKey { kind: :power, place, at }) { return }
-  @power.record(Report { place, at })
-  @repairs.note_power(@power, Report { place, at })
+  if @withdrawn.has(Report { kind: :power, place, at }) { return }
+  @power.record(PowerReport { place, at })
+  @repairs.note_power(@power, PowerReport { place, at })
   end_calls(edit @calls, edit @ended_calls, place, at)
 }
 
 // Ends the customer's calls from before `time`.
-fn end_calls(edit open: Map<Id, Call>, edit ended: Set<Report>, customer: Id, time: Moment) {
+fn end_calls(edit open: Map<Id, Call>, edit ended: Set<EndedCall>, customer: Id, time: Moment) {
   proved require every _, call in open { call.is_in_order() }
   claim every _, call in open { call.is_in_order() }
-  claim every call: Report {
+  claim every call: EndedCall {
     is_due =
-      call.place == customer and call.at < time and calls.is_open(old open, customer, call.at)
+      call.customer == customer and call.at < time and calls.is_open(old open, customer, call.at)
     ended.has(call) == (is_due or (old ended).has(call))
   }
 
@@ -162,7 +167,7 @@ fn end_calls(edit open: Map<Id, Call>, edit ended: Set<Report>, customer: Id, ti
   }
 
   edit call = open.get(customer) else return
-  ended.extend(call.times().filter(at => at < time).map(at => Report { place: customer, at }))
+  ended.extend(call.times().filter(at => at < time).map(at => EndedCall { customer, at }))
   call.earlier.retain(at => at >= time)
   if call.latest < time { open.swap_remove(customer) }
 }
@@ -170,37 +175,40 @@ fn end_calls(edit open: Map<Id, Call>, edit ended: Set<Report>, customer: Id, ti
 pub fn Evidence.report_repair(edit self, device: Id, at: Moment) {
   claim @has_taken(:repair, device, at)
 
-  if @withdrawn.has(ReportKey { kind: :repair, place: device, at }) { return }
+  if @withdrawn.has(Report { kind: :repair, place: device, at }) { return }
   @repairs.add(@power, device, at)
 }
 
 // Takes a report back for good, whether or not it has arrived.
-pub fn Evidence.withdraw(edit self, key: ReportKey) -> WithdrawalStatus {
-  claim (result is :repeated) == (old @withdrawn).has(key)
-  claim (result is :done) == (old self).holds(key)
+pub fn Evidence.withdraw(edit self, report: Report) -> WithdrawalStatus {
+  claim (result is :repeated) == (old @withdrawn).has(report)
+  claim (result is :done) == (old self).holds(report)
   claim identical(@power.grid, old @power.grid)
   claim result is :done or identical(self, Evidence { ..old self, withdrawn: @withdrawn })
 
   // No other report is lost or made up.
-  claim every other: ReportKey { @holds(other) == (other != key and (old self).holds(other)) }
-  claim every other: ReportKey {
-    @withdrawn.has(other) == (other == key or (old @withdrawn).has(other))
+  claim every other: Report {
+    @holds(other) == (other != report and (old self).holds(other))
   }
 
-  if @withdrawn.has(key) { return :repeated }
-  has_arrived = @has_arrived(key)
-  @withdrawn.add(key)
+  claim every other: Report {
+    @withdrawn.has(other) == (other == report or (old @withdrawn).has(other))
+  }
+
+  if @withdrawn.has(report) { return :repeated }
+  has_arrived = @has_arrived(report)
+  @withdrawn.add(report)
   if not has_arrived { return :pending }
 
-  ReportKey { kind, place, at } = key
+  Report { kind, place, at } = report
   match kind {
     :outage => {
-      @ended_calls.swap_remove(Report { place, at })
+      @ended_calls.swap_remove(EndedCall { customer: place, at })
       calls.forget(edit @calls, place, at)
     }
     :power => {
-      @power.forget(Report { place, at })
-      @repairs.forget_power(@power, Report { place, at })
+      @power.forget(PowerReport { place, at })
+      @repairs.forget_power(@power, PowerReport { place, at })
       bring_back(@power, edit @ended_calls, edit @calls)
     }
     :repair => @repairs.forget(@power.grid, place, at)
@@ -209,43 +217,45 @@ pub fn Evidence.withdraw(edit self, key: ReportKey) -> WithdrawalStatus {
   :done
 }
 
-fn Evidence.has_arrived(self, key: ReportKey) -> Bool {
-  claim result == @holds(key)
+fn Evidence.has_arrived(self, report: Report) -> Bool {
+  claim result == @holds(report)
 
-  ReportKey { kind, place, at } = key
+  Report { kind, place, at } = report
   match kind {
-    :outage => @ended_calls.has(Report { place, at })
+    :outage => @ended_calls.has(EndedCall { customer: place, at })
       or @calls.get(place) is some(call) and call.times().has(at)
-    :power => @power.reports.has(Report { place, at })
+    :power => @power.reports.has(PowerReport { place, at })
     :repair => @repairs.contains(place, at)
   }
 }
 
 // Opens the calls that no report of power ends any more.
-fn bring_back(seen: Power, edit ended: Set<Report>, edit open: Map<Id, Call>) {
+fn bring_back(seen: Power, edit ended: Set<EndedCall>, edit open: Map<Id, Call>) {
   proved require every _, call in open { call.is_in_order() }
   claim every _, call in open { call.is_in_order() }
-  claim every call: Report {
-    ended.has(call) == ((old ended).has(call) and seen.has_reported_after(call.place, call.at))
+  claim every call: EndedCall {
+    ended.has(call) == ((old ended).has(call) and seen.has_reported_after(call.customer, call.at))
   }
 
-  claim every place: Id {
+  claim every customer: Id {
     every at: Moment {
-      is_revived = (old ended).has(Report { place, at }) and not ended.has(Report { place, at })
-      calls.is_open(open, place, at) == (is_revived or calls.is_open(old open, place, at))
+      is_revived =
+        (old ended).has(EndedCall { customer, at }) and not ended.has(EndedCall { customer, at })
+      calls.is_open(open, customer, at) == (is_revived or calls.is_open(old open, customer, at))
     }
   }
 
-  revived = ended.filter(call => not seen.is_seen_after(call.place, call.at))
-  ended.retain(call => seen.is_seen_after(call.place, call.at))
+  revived = ended.filter(call => not seen.is_seen_after(call.customer, call.at))
+  ended.retain(call => seen.is_seen_after(call.customer, call.at))
   for call in revived {
-    invariant every place: Id {
+    invariant every customer: Id {
       every at: Moment {
-        is_done = revived.has(Report { place, at }) and not _rest.has(Report { place, at })
-        calls.is_open(open, place, at) == (is_done or calls.is_open(old open, place, at))
+        is_done =
+          revived.has(EndedCall { customer, at }) and not _rest.has(EndedCall { customer, at })
+        calls.is_open(open, customer, at) == (is_done or calls.is_open(old open, customer, at))
       }
     }
 
-    calls.record(edit open, call.place, call.at)
+    calls.record(edit open, call.customer, call.at)
   }
 }

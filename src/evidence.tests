@@ -280,7 +280,7 @@ test "the calls that a report of power ends are kept, whichever arrives first" {
   known.on("ana", 5)
   for at in [3, 2] { known.off("ana", at) }
   facts = Evidence.restore(village(), known.facts()).facts()
-  expect facts.ended_calls == [1, 2, 3].map(at => Report { place: id("ana"), at: minute(at) })
+  expect facts.ended_calls == [1, 2, 3].map(at => EndedCall { customer: id("ana"), at: minute(at) })
   expect facts.calls[id("ana")].times() == [minute(5)]
 }
 

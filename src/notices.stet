@@ -2,7 +2,7 @@
 import format
 import json { Json }
 import ./clearances { Clearance }
-import ./evidence { ReportKey, WithdrawalStatus }
+import ./evidence { Report, WithdrawalStatus }
 import ./network { Id, Kind, Network }
 import ./tickets { Closure, Number, Outcome, Revision, Ticket }
 
@@ -125,11 +125,11 @@ pub fn explanation(grid: Network, ticket: Number, clearance: Clearance?) -> Expl
   }
 }
 
-pub fn receipt(grid: Network, key: ReportKey, status: WithdrawalStatus) -> ShownReport {
-  shown = match key.kind {
-    :outage => ShownReport { report: :off, customer: grid.name(key.place), at: key.at }
-    :power => show_power(grid, key.place, key.at)
-    :repair => ShownReport { report: :repaired, device: grid.name(key.place), at: key.at }
+pub fn receipt(grid: Network, report: Report, status: WithdrawalStatus) -> ShownReport {
+  shown = match report.kind {
+    :outage => ShownReport { report: :off, customer: grid.name(report.place), at: report.at }
+    :power => show_power(grid, report.place, report.at)
+    :repair => ShownReport { report: :repaired, device: grid.name(report.place), at: report.at }
   }
 
   ShownReport { ..shown, status }

@@ -2,14 +2,14 @@
 // at that moment.
 import ./network { Id, Network }
 
-pub data Report { place: Id, at: Moment }
+pub data PowerReport { place: Id, at: Moment }
 
 // For each place, `freshest` has the latest report from there or from below it. For each device
 // with customers on it, `times` has the times of all those reports, in order.
 pub type Power {
   pub readonly grid: Frozen<Network>,
-  pub readonly reports: Set<Report>,
-  freshest: List<Report?>,
+  pub readonly reports: Set<PowerReport>,
+  freshest: List<PowerReport?>,
   times: Map<Id, List<Moment>>,
 }
   claim @freshest.size == @grid.size()
@@ -30,14 +30,14 @@ pub type Power {
   }
   claim every report in @reports { report.place < @grid.size() }
 
-fn is_as_fresh(known: Report?, report: Report) -> Bool {
+fn is_as_fresh(known: PowerReport?, report: PowerReport) -> Bool {
   known is some(other) and other.at >= report.at
 }
 
 pub fn Power.new(take grid: Network) -> Power {
   claim result.reports.is_empty()
 
-  freshest = List<Report?>.filled(grid.size(), none)
+  freshest = List<PowerReport?>.filled(grid.size(), none)
   var times = Map<Id, List<Moment>>()
   for id, place in grid.places {
     if place.kind is :customer { times[grid.branch_of(id)] = [] }
@@ -46,10 +46,10 @@ pub fn Power.new(take grid: Network) -> Power {
   Power { grid: Frozen.of(grid), reports: Set(), freshest, times }
 }
 
-pub fn Power.record(edit self, report: Report) {
+pub fn Power.record(edit self, report: PowerReport) {
   require report.place < @grid.size()
   claim identical(@grid, old @grid)
-  claim every other: Report {
+  claim every other: PowerReport {
     @reports.has(other) == (other == report or (old @reports).has(other))
   }
 
@@ -57,7 +57,7 @@ pub fn Power.record(edit self, report: Report) {
   pass_up(@grid, edit @freshest, report)
 }
 
-fn list_above(grid: Network, edit times: Map<Id, List<Moment>>, report: Report) {
+fn list_above(grid: Network, edit times: Map<Id, List<Moment>>, report: PowerReport) {
   proved require report.place < grid.size() and every _, listed in times { listed.is_sorted() }
   claim every branch, listed in times {
     (old times).get(branch) is some(before) and listed.is_sorted() and every at: Moment {
@@ -92,7 +92,7 @@ fn add_in_order(edit times: List<Moment>, added: Moment) {
   if times.get(position) != added { times.insert(position, added) }
 }
 
-fn pass_up(grid: Network, edit freshest: [Report?], report: Report) {
+fn pass_up(grid: Network, edit freshest: [PowerReport?], report: PowerReport) {
   proved require report.place < freshest.size == grid.size()
   claim every device, known in freshest {
     is_news = grid.feeds(device, report.place) and not is_as_fresh((old freshest)[device], report)
@@ -113,9 +113,9 @@ fn pass_up(grid: Network, edit freshest: [Report?], report: Report) {
   }
 }
 
-pub fn Power.forget(edit self, report: Report) {
+pub fn Power.forget(edit self, report: PowerReport) {
   claim identical(@grid, old @grid)
-  claim every other: Report {
+  claim every other: PowerReport {
     @reports.has(other) == (other != report and (old @reports).has(other))
   }
 
@@ -131,8 +131,8 @@ pub fn Power.forget(edit self, report: Report) {
 fn unlist_above(
   grid: Network,
   edit times: Map<Id, List<Moment>>,
-  report: Report,
-  others: Set<Report>,
+  report: PowerReport,
+  others: Set<PowerReport>,
 ) {
   proved require report.place < grid.size() and every other in others { other.place < grid.size() }
   proved require every _, listed in times { listed.is_sorted() }
@@ -159,14 +159,14 @@ fn remove_in_order(edit times: List<Moment>, removed: Moment) {
   times.retain(at => at != removed)
 }
 
-fn freshest_below(grid: Network, reports: Set<Report>, device: Id) -> Report? {
+fn freshest_below(grid: Network, reports: Set<PowerReport>, device: Id) -> PowerReport? {
   proved require device < grid.size() and every report in reports { report.place < grid.size() }
   claim if result is some(report) { reports.has(report) and grid.feeds(device, report.place) }
   claim every report in reports {
     if grid.feeds(device, report.place) { is_as_fresh(result, report) }
   }
 
-  var freshest: Report? = none
+  var freshest: PowerReport? = none
   for report in reports {
     if grid.covers(device, report.place) and not is_as_fresh(freshest, report) { freshest = report }
   }
@@ -199,9 +199,9 @@ pub fn Power.is_seen_between(self, branch: Id, start: Moment, end: Moment?) -> B
 }
 
 // Returns the reports from at or below `device` that are later than `time`.
-pub fn Power.reports_after(self, device: Id, time: Moment) -> Set<Report> {
+pub fn Power.reports_after(self, device: Id, time: Moment) -> Set<PowerReport> {
   require device < @grid.size()
-  claim every report: Report {
+  claim every report: PowerReport {
     result.has(report)
       == (@reports.has(report) and @grid.feeds(device, report.place) and report.at > time)
   }

@@ -1,6 +1,6 @@
 // The repairs that crews have reported, and which calls each one accounts for.
 import ./network { Id, Network }
-import ./power { Power, Report }
+import ./power { Power, PowerReport }
 
 // How late a crew may date a repair. Power in that time may come from the repair itself.
 const max_lateness = 15m
@@ -156,7 +156,7 @@ fn list_under(edit by_branch: Map<Id, List<Size>>, branches: [Id], added: Size) 
 
 // A report of power may arrive after a repair, and show that the device failed later than it
 // seemed.
-pub fn Repairs.note_power(edit self, seen: Power, report: Report) {
+pub fn Repairs.note_power(edit self, seen: Power, report: PowerReport) {
   for edit repair in @all {
     if repair.is_in_outage(report.at)
         and report.at < repair.at - max_lateness
@@ -167,7 +167,7 @@ pub fn Repairs.note_power(edit self, seen: Power, report: Report) {
 }
 
 // With a report gone from `seen`, a device may have failed earlier than it seemed.
-pub fn Repairs.forget_power(edit self, seen: Power, report: Report) {
+pub fn Repairs.forget_power(edit self, seen: Power, report: PowerReport) {
   for edit repair in @all {
     if repair.worked_at == report.at and seen.grid.covers(repair.device, report.place) {
       repair.worked_at = seen.last_seen_before(repair.device, repair.at - max_lateness)

@@ -4,11 +4,11 @@ import ./calls
 import ./checks { Checks, Sampling }
 import ./clearances
 import ./events { Citation, Event, Refusal }
-import ./evidence { Evidence, Facts, ReportKey, ReportKind }
+import ./evidence { Evidence, Facts, Report, ReportKind }
 import ./leads { Cause }
 import ./network { Id, Network }
 import ./notices { Notice, Outbox, Question, RefusedLine }
-import ./power { Report }
+import ./power { PowerReport }
 import ./tickets { Board, Number, Occasion, Ticket }
 
 // How far ahead of ours a sender's clock may be. A report from further in the future would outrank
@@ -218,7 +218,7 @@ fn Sorter.explain(edit self, number: Number) {
 }
 
 // The tickets are up to date before and after, so what it causes is kept apart from other news.
-fn Sorter.withdraw(edit self, key: ReportKey) {
+fn Sorter.withdraw(edit self, key: Report) {
   proved require not @is_stale
   claim not @is_stale and @known.withdrawn.has(key)
   claim restores_nothing(@outbox.waiting[(old @outbox.waiting).size..])
@@ -279,7 +279,7 @@ spec fn are_named(grid: Network, names: [Text], customers: [Id]) -> Bool {
 }
 
 // This refuses whatever would be refused as a report.
-fn Sorter.identify(self, cited: Citation, now: Moment) -> ReportKey {
+fn Sorter.identify(self, cited: Citation, now: Moment) -> Report {
   (kind, place, at) = match cited {
     :off(message) => (ReportKind.outage, @customer(message.customer), message.at)
     :on(message) => (ReportKind.power, @customer(message.customer), message.at)
@@ -287,7 +287,7 @@ fn Sorter.identify(self, cited: Citation, now: Moment) -> ReportKey {
     :repaired(report) => (ReportKind.repair, @device(report.device), report.at)
   }
 
-  ReportKey { kind, place, at: not_in_future(at, now) }
+  Report { kind, place, at: not_in_future(at, now) }
 }
 
 spec fn is_recorded(known: Evidence, event: Event) -> Bool {
@@ -308,7 +308,7 @@ spec fn is_recorded(known: Evidence, event: Event) -> Bool {
   }
 }
 
-spec fn cites(grid: Network, cited: Citation, key: ReportKey) -> Bool {
+spec fn cites(grid: Network, cited: Citation, key: Report) -> Bool {
   match cited {
     :off(message) =>
       key.kind is :outage and grid.find(message.customer) == key.place and message.at == key.at

@@ -3,9 +3,9 @@
 // model.
 import random
 import ./blame
-import ./evidence { Evidence, ReportKey, ReportKind, WithdrawalStatus }
+import ./evidence { Evidence, Report, ReportKind, WithdrawalStatus }
 import ./leads { Cause, Lead }
-import ./power { Power, Report }
+import ./power { Power, PowerReport }
 import ./samples { Spot, Tick, minute, village }
 
 pub type Word = repaired | off | on
@@ -189,7 +189,7 @@ fn Timeline.times_out(self, place: Spot) -> List<Moment> {
 fn Timeline.leads(self) -> List<Lead?> {
   var seen = Power.new(grid), dark_since = List<Moment?>.filled(grid.size(), none)
   for report in @power {
-    seen.record(Report { place: report.place.index(), at: minute(report.at) })
+    seen.record(PowerReport { place: report.place.index(), at: minute(report.at) })
   }
 
   for place in Spot.all { dark_since[place.index()] = @times_out(place).min() }
@@ -311,14 +311,14 @@ test "reports that arrive in any order, or twice, are sorted the same" (seed: u6
   }
 }
 
-fn Message.key(self) -> ReportKey {
+fn Message.key(self) -> Report {
   kind: ReportKind = match @word {
     :repaired => :repair
     :off => :outage
     :on => :power
   }
 
-  ReportKey { kind, place: @place.index(), at: minute(@at) }
+  Report { kind, place: @place.index(), at: minute(@at) }
 }
 
 test "a withdrawn report might never have been sent, whenever and however often it comes" (
