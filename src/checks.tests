@@ -1,12 +1,12 @@
-import ./samples { id, minute, village }
+import ./samples { minute, report, village }
 
 const pairs = Sampling { size: 2, rounds: 2, patience: 10m }
 
 // ben and fe called, and then the device was repaired.
 fn repaired(device: Str) -> Evidence {
   var known = Evidence.new(village())
-  for name in ["ben", "fe"] { known.report_outage(id(name), minute(1)) }
-  known.report_repair(id(device), minute(2))
+  for name in ["ben", "fe"] { known.record(report(:outage, name, minute(1))) }
+  known.record(report(:repair, device, minute(2)))
   _ = known.settle()
   known
 }
@@ -35,7 +35,7 @@ test "branches take turns, callers go first, and silence brings a fresh sample" 
 test "a branch that reports power isn't asked again" {
   var known = repaired("F1"), checks = Checks {}
   _ = checks.review(known, pairs, 0s)
-  known.report_power(id("cora"), minute(3))
+  known.record(report(:power, "cora", minute(3)))
   _ = known.settle()
   expect checks.turn(known, 0s) == "fe dan"
 }
@@ -52,14 +52,14 @@ test "when all who were asked are still out, the next round starts at once" {
   singles = Sampling { ..pairs, size: 1 }
   var known = repaired("T1"), checks = Checks {}
   expect checks.turn(known, 0s, singles) == "ben"
-  known.report_outage(id("ben"), minute(3))
+  known.record(report(:outage, "ben", minute(3)))
   expect checks.turn(known, 1m, singles) == "ana"
 }
 
 test "a second repair starts the rounds again" {
   var known = repaired("T4"), checks = Checks {}
   expect checks.turn(known, 0s) == "jun" and checks.turn(known, 10m) == "jun"
-  known.report_repair(id("F2"), minute(15))
+  known.record(report(:repair, "F2", minute(15)))
   _ = known.settle()
   expect checks.turn(known, 20m) == "gil jun hugo"
 }
@@ -67,7 +67,7 @@ test "a second repair starts the rounds again" {
 test "nobody is asked who has said that they're still out, even while their message was waiting" {
   var known = repaired("T1"), checks = Checks {}
   _ = checks.review(known, pairs, 0s)
-  known.report_outage(id("ben"), minute(3))
+  known.record(report(:outage, "ben", minute(3)))
   _ = known.settle()
   expect checks.turn(known, 0s) == "ana cora"
   expect checks.turn(known, 10m) == "ana cora"
@@ -75,7 +75,7 @@ test "nobody is asked who has said that they're still out, even while their mess
 
 test "someone who is being asked about their own wire isn't asked for their branch too" {
   var known = repaired("T1"), checks = Checks {}
-  known.report_repair(id("ben"), minute(2))
+  known.record(report(:repair, "ben", minute(2)))
   _ = known.settle()
   expect checks.turn(known, 0s) == "ana ben cora"
 }

@@ -13,7 +13,7 @@ pub type Event =
   | withdraw(Withdrawal)
   | ask(Request)
 
-// The report that a withdrawal takes back.
+// A report as it's written, on a line of its own or in the withdrawal that takes it back.
 pub type Citation = off(Message) | on(Message) | live(FieldReport) | repaired(FieldReport)
 
 // `at` is when the customer sent it, which after a storm may be hours before it arrives.

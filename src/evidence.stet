@@ -79,8 +79,7 @@ pub spec fn Evidence.has_heard(self, customer: Id, at: Moment) -> Bool {
   calls.is_open(@calls, customer, at) or @ended_calls.has(EndedCall { customer, at })
 }
 
-pub spec fn Evidence.has_taken(self, kind: ReportKind, place: Id, at: Moment) -> Bool {
-  report = Report { kind, place, at }
+pub spec fn Evidence.has_taken(self, report: Report) -> Bool {
   @holds(report) or @withdrawn.has(report)
 }
 
@@ -116,37 +115,43 @@ pub fn Evidence.restore(take grid: Network, take facts: Facts) -> Evidence {
   for repair in facts.repairs { repaired.add(seen, repair.device, repair.at) }
   var known = Evidence { power: seen, calls: facts.calls, doubts: facts.doubts, repairs: repaired }
 
-  for call in facts.ended_calls { known.report_outage(call.customer, call.at) }
+  for call in facts.ended_calls {
+    known.record(Report { kind: :outage, place: call.customer, at: call.at })
+  }
+
   for report in facts.withdrawn { _ = known.withdraw(report) }
   known
 }
 
-pub fn Evidence.report_outage(edit self, customer: Id, at: Moment) {
-  claim @has_taken(:outage, customer, at)
+// A report that has been withdrawn has no effect.
+pub fn Evidence.record(edit self, report: Report) {
+  claim @has_taken(report)
 
   // A customer's newest word is never passed over.
-  claim if old (not @power.has_reported_after(customer, at)
-      and not @withdrawn.has(Report { kind: :outage, place: customer, at })
-      and (@calls.get(customer) is none or @calls[customer].latest < at)) {
-    @calls.get(customer) is some(made) and made.latest == at and made.state is not :let_go
+  claim if report.kind is :outage
+      and old (not @power.has_reported_after(report.place, report.at)
+        and not @withdrawn.has(report)
+        and (@calls.get(report.place) is none or @calls[report.place].latest < report.at)) {
+    @calls.get(report.place) is some(made)
+      and made.latest == report.at
+      and made.state is not :let_go
   }
 
-  if @withdrawn.has(Report { kind: :outage, place: customer, at }) { return }
-  if @power.is_seen_after(customer, at) {
-    @ended_calls.add(EndedCall { customer, at })
-  } else {
-    calls.record(edit @calls, customer, at)
+  if @withdrawn.has(report) { return }
+  Report { kind, place, at } = report
+  match kind {
+    :outage => if @power.is_seen_after(place, at) {
+      @ended_calls.add(EndedCall { customer: place, at })
+    } else {
+      calls.record(edit @calls, place, at)
+    }
+    :power => {
+      @power.record(PowerReport { place, at })
+      @repairs.note_power(@power, PowerReport { place, at })
+      end_calls(edit @calls, edit @ended_calls, place, at)
+    }
+    :repair => @repairs.add(@power, place, at)
   }
-}
-
-// `place` is a customer, or a device that a crew has found live.
-pub fn Evidence.report_power(edit self, place: Id, at: Moment) {
-  claim @has_taken(:power, place, at)
-
-  if @withdrawn.has(Report { kind: :power, place, at }) { return }
-  @power.record(PowerReport { place, at })
-  @repairs.note_power(@power, PowerReport { place, at })
-  end_calls(edit @calls, edit @ended_calls, place, at)
 }
 
 // Ends the customer's calls from before `time`.
@@ -170,13 +175,6 @@ fn end_calls(edit open: Map<Id, Call>, edit ended: Set<EndedCall>, customer: Id,
   ended.extend(call.times().filter(at => at < time).map(at => EndedCall { customer, at }))
   call.earlier.retain(at => at >= time)
   if call.latest < time { open.swap_remove(customer) }
-}
-
-pub fn Evidence.report_repair(edit self, device: Id, at: Moment) {
-  claim @has_taken(:repair, device, at)
-
-  if @withdrawn.has(Report { kind: :repair, place: device, at }) { return }
-  @repairs.add(@power, device, at)
 }
 
 // Takes a report back for good, whether or not it has arrived.

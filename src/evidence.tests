@@ -1,9 +1,9 @@
 import ./leads
-import ./samples { id, minute, village }
+import ./samples { id, minute, report, village }
 
-fn Evidence.off(edit self, name: Str, at: Int) { @report_outage(id(name), minute(at)) }
-fn Evidence.on(edit self, name: Str, at: Int) { @report_power(id(name), minute(at)) }
-fn Evidence.repair(edit self, name: Str, at: Int) { @report_repair(id(name), minute(at)) }
+fn Evidence.off(edit self, name: Str, at: Int) { @record(report(:outage, name, minute(at))) }
+fn Evidence.on(edit self, name: Str, at: Int) { @record(report(:power, name, minute(at))) }
+fn Evidence.repair(edit self, name: Str, at: Int) { @record(report(:repair, name, minute(at))) }
 
 // Lists the callers who have been let go, as in "-ana", and then each place that has a lead with
 // the device that it's put down to. A + marks a device that has been repaired.
@@ -243,7 +243,7 @@ test "power on a caller's branch singles them out up to 15 minutes either side o
   (gap, expected) = each((15m, "ana:+T1"), (15m + 1us, "-ana"))
   var known = Evidence.new(village())
   known.off("ana", 100)
-  known.report_power(id(each("ben", "T1")), each(minute(100) - gap, minute(100) + gap))
+  known.record(report(:power, each("ben", "T1"), each(minute(100) - gap, minute(100) + gap)))
   known.repair("T1", 120)
   known.on("cora", 121)
   expect known.summary() == expected
@@ -295,8 +295,8 @@ test "a call is between two repairs from the first one's instant, if they're wit
 
   var known = Evidence.new(village())
   known.repair("F1", 100)
-  known.report_outage(id("ana"), minute(100) + called)
-  known.report_repair(id("F1"), minute(100) + repeated)
+  known.record(report(:outage, "ana", minute(100) + called))
+  known.record(report(:repair, "F1", minute(100) + repeated))
   for name in ["ben", "dan"] { known.on(name, 120) }
   expect known.summary() == expected
 }

@@ -1,11 +1,11 @@
 import ./evidence { Evidence }
-import ./samples { id, minute, village }
+import ./samples { id, minute, report, village }
 
 test "a large fault doesn't count the customers of a small one inside it" {
   var known = Evidence.new(village())
-  for name in ["ana", "ben"] { known.report_outage(id(name), minute(1)) }
-  known.report_power(id("dan"), minute(2))
-  for name in ["dan", "jun"] { known.report_outage(id(name), minute(3)) }
+  for name in ["ana", "ben"] { known.record(report(:outage, name, minute(1))) }
+  known.record(report(:power, "dan", minute(2)))
+  for name in ["dan", "jun"] { known.record(report(:outage, name, minute(3))) }
 
   expect gather(village(), leads.find(known, 40)) == Map.of_pairs([
     (Cause { device: id("T1") }, Group { callers: [id("ana"), id("ben")], customers: 3 }),
@@ -15,10 +15,10 @@ test "a large fault doesn't count the customers of a small one inside it" {
 
 test "a repair counts the customers of its unconfirmed branches, and leaves the rest to a new fault" {
   var known = Evidence.new(village())
-  known.report_outage(id("dan"), minute(1))
-  known.report_repair(id("F1"), minute(2))
-  known.report_power(id("ana"), minute(3))
-  for name in ["gil", "jun", "ben"] { known.report_outage(id(name), minute(4)) }
+  known.record(report(:outage, "dan", minute(1)))
+  known.record(report(:repair, "F1", minute(2)))
+  known.record(report(:power, "ana", minute(3)))
+  for name in ["gil", "jun", "ben"] { known.record(report(:outage, name, minute(4))) }
   _ = known.settle()
 
   groups = gather(village(), leads.find(known, 40))
@@ -27,7 +27,7 @@ test "a repair counts the customers of its unconfirmed branches, and leaves the 
   expect groups[Cause { device: id("L1") }].customers == 7
 
   // With ben's call gone, the new fault is below the line, and T1's customers count nowhere.
-  known.report_power(id("ben"), minute(5))
+  known.record(report(:power, "ben", minute(5)))
   _ = known.settle()
   expect gather(village(), leads.find(known, 40)).map((_, group) => group.customers) == [3, 4]
 }

@@ -1,6 +1,7 @@
 // A small network and a clock, for the other tests.
 import json
 import random
+import ./evidence { Report, ReportKind }
 import ./network { Id, Network }
 
 //   L1 ┬ F1 ┬ T1: ana ben cora
@@ -33,6 +34,10 @@ pub fn village() -> Network {
 }
 
 pub fn id(name: Str) -> Id { village().find(name) else panic("{name} is in the sample") }
+
+pub fn report(kind: ReportKind, name: Str, at: Moment) -> Report {
+  Report { kind, place: id(name), at }
+}
 
 // The village again, for the models, which mustn't rely on the code that they check.
 pub table Spot | path: Str {

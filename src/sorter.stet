@@ -156,7 +156,6 @@ pub fn Sorter.read_line(edit self, line: [u8], line_number: Int, now: Moment) ->
   true
 }
 
-// A report only adds to the evidence, so that a flood of them costs one revision.
 fn Sorter.apply(edit self, event: Event, now: Moment) {
   claim if succeeds { is_recorded(@known, event) }
   claim if succeeds and event is :ask(request) {
@@ -166,22 +165,10 @@ fn Sorter.apply(edit self, event: Event, now: Moment) {
   }
 
   match event {
-    :off(message) => {
-      @known.report_outage(@customer(message.customer), not_in_future(message.at, now))
-      @is_stale = true
-    }
-    :on(message) => {
-      @known.report_power(@customer(message.customer), not_in_future(message.at, now))
-      @is_stale = true
-    }
-    :live(report) => {
-      @known.report_power(@device(report.device), not_in_future(report.at, now))
-      @is_stale = true
-    }
-    :repaired(report) => {
-      @known.report_repair(@device(report.device), not_in_future(report.at, now))
-      @is_stale = true
-    }
+    :off(message) => @record(@identify(:off(message), now))
+    :on(message) => @record(@identify(:on(message), now))
+    :live(report) => @record(@identify(:live(report), now))
+    :repaired(report) => @record(@identify(:repaired(report), now))
     :assign(assignment) => {
       @revise_tickets()
       change =
@@ -194,12 +181,18 @@ fn Sorter.apply(edit self, event: Event, now: Moment) {
     }
     :why(inquiry) => @explain(inquiry.ticket)
     :withdraw(withdrawal) => {
-      key = @identify(withdrawal.report.value, now)
+      report = @identify(withdrawal.report.value, now)
       @revise_tickets()
-      @withdraw(key)
+      @withdraw(report)
     }
     :ask(request) => @ask(request.customers)
   }
+}
+
+// A report only adds to the evidence, so that a flood of them costs one revision.
+fn Sorter.record(edit self, report: Report) {
+  @known.record(report)
+  @is_stale = true
 }
 
 fn not_open(number: Number) -> Refusal { Refusal { reason: "ticket {number} isn't open" } }
@@ -218,17 +211,17 @@ fn Sorter.explain(edit self, number: Number) {
 }
 
 // The tickets are up to date before and after, so what it causes is kept apart from other news.
-fn Sorter.withdraw(edit self, key: Report) {
+fn Sorter.withdraw(edit self, report: Report) {
   proved require not @is_stale
-  claim not @is_stale and @known.withdrawn.has(key)
+  claim not @is_stale and @known.withdrawn.has(report)
   claim restores_nothing(@outbox.waiting[(old @outbox.waiting).size..])
-  claim (old @known).holds(key) or identical(@board, old @board)
+  claim (old @known).holds(report) or identical(@board, old @board)
 
   // A report in this same batch may have ended a survey. Withdrawing it mustn't resume those
   // rounds.
   @surveys.drop_ended(@known)
-  status = @known.withdraw(key)
-  @outbox.waiting.push(:withdrawn(notices.receipt(@known.power.grid, key, status)))
+  status = @known.withdraw(report)
+  @outbox.waiting.push(:withdrawn(notices.receipt(@known.power.grid, report, status)))
   if status is :done {
     @is_stale = true
     @revise_tickets(:withdrawal)
@@ -278,7 +271,7 @@ spec fn are_named(grid: Network, names: [Text], customers: [Id]) -> Bool {
     }
 }
 
-// This refuses whatever would be refused as a report.
+// A report and its withdrawal both come through here, so they're refused alike.
 fn Sorter.identify(self, cited: Citation, now: Moment) -> Report {
   (kind, place, at) = match cited {
     :off(message) => (ReportKind.outage, @customer(message.customer), message.at)
@@ -287,37 +280,34 @@ fn Sorter.identify(self, cited: Citation, now: Moment) -> Report {
     :repaired(report) => (ReportKind.repair, @device(report.device), report.at)
   }
 
-  Report { kind, place, at: not_in_future(at, now) }
+  if at > now + max_clock_skew { fail Refusal { reason: "{at} is in the future" } }
+  Report { kind, place, at }
 }
 
 spec fn is_recorded(known: Evidence, event: Event) -> Bool {
-  grid = known.power.grid
   match event {
-    :off(message) =>
-      grid.find(message.customer) is some(place) and known.has_taken(:outage, place, message.at)
-    :on(message) =>
-      grid.find(message.customer) is some(place) and known.has_taken(:power, place, message.at)
-    :live(report) =>
-      grid.find(report.device) is some(place) and known.has_taken(:power, place, report.at)
-    :repaired(report) =>
-      grid.find(report.device) is some(place) and known.has_taken(:repair, place, report.at)
-    :withdraw(withdrawal) => any key in known.withdrawn {
-      cites(grid, withdrawal.report.value, key)
+    :off(message) => has_taken(known, :outage, message.customer, message.at)
+    :on(message) => has_taken(known, :power, message.customer, message.at)
+    :live(report) => has_taken(known, :power, report.device, report.at)
+    :repaired(report) => has_taken(known, :repair, report.device, report.at)
+    :withdraw(withdrawal) => any report in known.withdrawn {
+      cites(known.power.grid, withdrawal.report.value, report)
     }
     :assign(_) | :list | :why(_) | :ask(_) => true
   }
 }
 
-spec fn cites(grid: Network, cited: Citation, key: Report) -> Bool {
+spec fn has_taken(known: Evidence, kind: ReportKind, name: Str, at: Moment) -> Bool {
+  known.power.grid.find(name) is some(place) and known.has_taken(Report { kind, place, at })
+}
+
+spec fn cites(grid: Network, cited: Citation, report: Report) -> Bool {
+  Report { kind, place, at } = report
   match cited {
-    :off(message) =>
-      key.kind is :outage and grid.find(message.customer) == key.place and message.at == key.at
-    :on(message) =>
-      key.kind is :power and grid.find(message.customer) == key.place and message.at == key.at
-    :live(report) =>
-      key.kind is :power and grid.find(report.device) == key.place and report.at == key.at
-    :repaired(report) =>
-      key.kind is :repair and grid.find(report.device) == key.place and report.at == key.at
+    :off(sent) => kind is :outage and grid.find(sent.customer) == place and sent.at == at
+    :on(sent) => kind is :power and grid.find(sent.customer) == place and sent.at == at
+    :live(sent) => kind is :power and grid.find(sent.device) == place and sent.at == at
+    :repaired(sent) => kind is :repair and grid.find(sent.device) == place and sent.at == at
   }
 }
 
@@ -330,11 +320,6 @@ fn Sorter.customer(self, name: Str) -> Id {
 // A customer's id will do, for the wire to their house.
 fn Sorter.device(self, name: Str) -> Id {
   @known.power.grid.find(name) else fail Refusal { reason: "the network has no device {name}" }
-}
-
-fn not_in_future(at: Moment, now: Moment) -> Moment {
-  if at > now + max_clock_skew { fail Refusal { reason: "{at} is in the future" } }
-  at
 }
 
 // Brings the tickets up to date with the evidence.

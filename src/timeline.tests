@@ -243,13 +243,14 @@ pub fn outstanding_callers(messages: [Message]) -> Set<Spot> {
     .filter_map((house, caller) => if caller.is_let_go { none } else { house }))
 }
 
-fn tell(edit known: Evidence, message: Message) {
-  (place, at) = (message.place.index(), minute(message.at))
-  match message.word {
-    :repaired => known.report_repair(place, at)
-    :off => known.report_outage(place, at)
-    :on => known.report_power(place, at)
+fn Message.report(self) -> Report {
+  kind: ReportKind = match @word {
+    :repaired => :repair
+    :off => :outage
+    :on => :power
   }
+
+  Report { kind, place: @place.index(), at: minute(@at) }
 }
 
 // The hard cases need several reports about one caller, so most of them are about ana and her
@@ -276,7 +277,7 @@ test "reports that arrive on time are sorted as the model says" (seed: u64) {
     var known = Evidence.new(grid), model = Timeline {}
     for ticks in 0..storm_ticks {
       for message in sent_in(messages, ticks * tick.minutes) {
-        tell(edit known, message)
+        known.record(message.report())
         model.hear(message)
       }
 
@@ -301,7 +302,7 @@ test "reports that arrive in any order, or twice, are sorted the same" (seed: u6
     var known = Evidence.new(grid), arrivals = messages + messages.filter(_ => rng.below(3) == 0)
     rng.shuffle(edit arrivals)
     for message in arrivals {
-      tell(edit known, message)
+      known.record(message.report())
       if rng.below(2) == 0 { _ = known.settle() }
       if rng.below(8) == 0 { known = Evidence.restore(grid, known.facts()) }
     }
@@ -309,16 +310,6 @@ test "reports that arrive in any order, or twice, are sorted the same" (seed: u6
     _ = known.settle()
     expect leads.find(known, fault_weight) == replay(messages).leads()
   }
-}
-
-fn Message.key(self) -> Report {
-  kind: ReportKind = match @word {
-    :repaired => :repair
-    :off => :outage
-    :on => :power
-  }
-
-  Report { kind, place: @place.index(), at: minute(@at) }
 }
 
 test "a withdrawn report might never have been sent, whenever and however often it comes" (
@@ -339,10 +330,10 @@ test "a withdrawn report might never have been sent, whenever and however often 
     for (message, is_withdrawal) in lines {
       if is_withdrawal {
         first_status: WithdrawalStatus = if sent.has(message) { :done } else { :pending }
-        status = known.withdraw(message.key())
+        status = known.withdraw(message.report())
         expect status == if withdrawn.add(message) { first_status } else { :repeated }
       } else {
-        tell(edit known, message)
+        known.record(message.report())
         sent.add(message)
       }
 
