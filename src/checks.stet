@@ -7,9 +7,9 @@ import ./network { Id }
 pub type Count = Int where it >= 1
 
 pub data Sampling {
-  size: Count,         // How many customers on a branch are asked in each round.
-  rounds: Count,       // How many rounds a silent branch gets.
-  patience: Duration,  // How long a round waits after its last message.
+  size: Count,     // How many customers on a branch are asked in each round.
+  rounds: Count,   // How many rounds a silent branch gets.
+  wait: Duration,  // How long a round waits after its last message.
 }
 
 // The questions for one branch, since its latest repair. It has no list of whom to ask, since any
@@ -45,17 +45,23 @@ pub SurveyV1 is Bytes
 
 pub data Check { branch: Id, customer: Id }
 
-pub data Checks { surveys: Map<Id, Survey> = Map() }
+pub data Surveys { by_branch: Map<Id, Survey> = Map() }
+pub Surveys is Bytes { by_branch as "surveys" }
 
 // Keeps a survey for each branch that's being checked, and starts the rounds that are due. Returns
 // the branches that have had all their rounds.
-pub fn Checks.review(edit self, known: Evidence, sampling: Sampling, uptime: Duration) -> List<Id> {
+pub fn Surveys.review(
+  edit self,
+  known: Evidence,
+  sampling: Sampling,
+  uptime: Duration,
+) -> List<Id> {
   @drop_ended(known)
   var silent = List<Id>()
   for branch, doubt in known.doubts {
     if doubt.is_dark() { continue }
     repaired_at = doubt.repair.at
-    edit survey = @surveys.get_or_insert(branch, Survey { repaired_at, round: 1 })
+    edit survey = @by_branch.get_or_insert(branch, Survey { repaired_at, round: 1 })
     survey.is_asking = survey.is_asking and survey.can_ask_more(known, branch, sampling.size)
     if survey.is_asking { continue }
 
@@ -74,13 +80,13 @@ pub fn Checks.review(edit self, known: Evidence, sampling: Sampling, uptime: Dur
     survey.is_asking = survey.can_ask_more(known, branch, sampling.size)
   }
 
-  for branch in silent { @surveys.swap_remove(branch) }
+  for branch in silent { @by_branch.swap_remove(branch) }
   silent
 }
 
 // Forgets the rounds of each branch that's no longer being checked for the same repair.
-pub fn Checks.drop_ended(edit self, known: Evidence) {
-  @surveys.retain((branch, survey) => {
+pub fn Surveys.drop_ended(edit self, known: Evidence) {
+  @by_branch.retain((branch, survey) => {
     known.doubts.get(branch) is some(doubt)
       and not doubt.is_dark()
       and doubt.repair.at == survey.repaired_at
@@ -95,7 +101,7 @@ fn has_answered(known: Evidence, customer: Id, repaired_at: Moment) -> Bool {
 // Whether the round has sent its messages, and has no more to send.
 fn Survey.is_waiting(self) -> Bool { not @is_asking and not @asked_this_round.is_empty() }
 
-fn Survey.deadline(self, sampling: Sampling) -> Duration { @waiting_since + sampling.patience }
+fn Survey.deadline(self, sampling: Sampling) -> Duration { @waiting_since + sampling.wait }
 
 fn Survey.can_ask_more(self, known: Evidence, branch: Id, size: Count) -> Bool {
   if @asked_this_round.size >= size { return false }
@@ -149,7 +155,7 @@ spec fn is_passed_over(known: Evidence, branch: Id, customer: Id) -> Bool {
 // Picks the next message. The branch that has had the fewest goes first, so every branch gets one
 // before any gets a second. A repair may be dated ahead of `now`, and no answer counts until then.
 // Call `review` first, whenever the evidence has changed.
-pub fn Checks.send_next(
+pub fn Surveys.send_next(
   edit self,
   known: Evidence,
   sampling: Sampling,
@@ -165,13 +171,13 @@ pub fn Checks.send_next(
     every other in known.power.grid.customers_on(check.branch) { is_poor_witness(known, other) }
   }
 
-  ready = @surveys.filter_map((branch, survey) => {
+  ready = @by_branch.filter_map((branch, survey) => {
     if not survey.is_asking or known.doubts[branch].repair.at > now { return none }
     (survey.asked.size, survey.repaired_at, branch)
   })
 
   (_, _, branch) = try ready.min()
-  edit survey = @surveys[branch]
+  edit survey = @by_branch[branch]
   customer = survey.choose(known, branch) else panic("the surveys have been reviewed")
   survey.asked.push(customer)
   survey.asked_this_round.push(customer)
@@ -181,19 +187,21 @@ pub fn Checks.send_next(
 }
 
 // Begins the wait again for each round that has asked this customer.
-pub fn Checks.restart_wait(edit self, customer: Id, uptime: Duration) {
-  for _, edit survey in @surveys {
+pub fn Surveys.restart_wait(edit self, customer: Id, uptime: Duration) {
+  for _, edit survey in @by_branch {
     if survey.asked_this_round.has(customer) { survey.waiting_since = uptime }
   }
 }
 
-// Returns the earliest time at which one of the waiting messages may be sent.
-pub fn Checks.next_message(self) -> Moment? {
-  @surveys.filter_map((_, survey) => if survey.is_asking { survey.repaired_at } else { none }).min()
+// Returns the time of the earliest repair that has a message to send. None may go before then.
+pub fn Surveys.ready_at(self) -> Moment? {
+  @by_branch
+    .filter_map((_, survey) => if survey.is_asking { survey.repaired_at } else { none })
+    .min()
 }
 
-pub fn Checks.next_deadline(self, sampling: Sampling) -> Duration? {
-  @surveys
+pub fn Surveys.next_deadline(self, sampling: Sampling) -> Duration? {
+  @by_branch
     .filter_map((_, survey) => if survey.is_waiting() { survey.deadline(sampling) } else { none })
     .min()
 }

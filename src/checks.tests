@@ -1,6 +1,6 @@
 import ./samples { minute, report, village }
 
-const pairs = Sampling { size: 2, rounds: 2, patience: 10m }
+const pairs = Sampling { size: 2, rounds: 2, wait: 10m }
 
 // ben and fe called, and then the device was repaired.
 fn repaired(device: Str) -> Evidence {
@@ -12,7 +12,7 @@ fn repaired(device: Str) -> Evidence {
 }
 
 // Sends all that's due, and lists who was asked. "T1?" is a branch that has had all its rounds.
-fn Checks.turn(edit self, known: Evidence, now: Duration, sampling: Sampling = pairs) -> Text {
+fn Surveys.turn(edit self, known: Evidence, now: Duration, sampling: Sampling = pairs) -> Text {
   grid = village()
   var names = @review(known, sampling, now).map(branch => "{grid.name(branch)}?")
   while @send_next(known, sampling, now, minute(60)) is some(check) {
@@ -24,58 +24,58 @@ fn Checks.turn(edit self, known: Evidence, now: Duration, sampling: Sampling = p
 
 test "branches take turns, callers go first, and silence brings a fresh sample" {
   known = repaired("F1")
-  var checks = Checks {}
-  expect checks.turn(known, 0s) == "ben fe ana dan"
-  expect checks.next_deadline(pairs) == 10m
-  expect checks.turn(known, 9m) == ""
-  expect checks.turn(known, 10m) == "cora eva ben fe"
-  expect checks.turn(known, 20m) == "T1? T2?"
+  var surveys = Surveys {}
+  expect surveys.turn(known, 0s) == "ben fe ana dan"
+  expect surveys.next_deadline(pairs) == 10m
+  expect surveys.turn(known, 9m) == ""
+  expect surveys.turn(known, 10m) == "cora eva ben fe"
+  expect surveys.turn(known, 20m) == "T1? T2?"
 }
 
 test "a branch that reports power isn't asked again" {
-  var known = repaired("F1"), checks = Checks {}
-  _ = checks.review(known, pairs, 0s)
+  var known = repaired("F1"), surveys = Surveys {}
+  _ = surveys.review(known, pairs, 0s)
   known.record(report(:power, "cora", minute(3)))
   _ = known.settle()
-  expect checks.turn(known, 0s) == "fe dan"
+  expect surveys.turn(known, 0s) == "fe dan"
 }
 
 test "a round doesn't time out before its messages have gone" {
   known = repaired("T1")
-  var checks = Checks {}
-  _ = checks.review(known, pairs, 0s)
-  expect checks.turn(known, 5h) == "ben ana"
-  expect checks.next_deadline(pairs) == 5h + 10m
+  var surveys = Surveys {}
+  _ = surveys.review(known, pairs, 0s)
+  expect surveys.turn(known, 5h) == "ben ana"
+  expect surveys.next_deadline(pairs) == 5h + 10m
 }
 
 test "when all who were asked are still out, the next round starts at once" {
   singles = Sampling { ..pairs, size: 1 }
-  var known = repaired("T1"), checks = Checks {}
-  expect checks.turn(known, 0s, singles) == "ben"
+  var known = repaired("T1"), surveys = Surveys {}
+  expect surveys.turn(known, 0s, singles) == "ben"
   known.record(report(:outage, "ben", minute(3)))
-  expect checks.turn(known, 1m, singles) == "ana"
+  expect surveys.turn(known, 1m, singles) == "ana"
 }
 
 test "a second repair starts the rounds again" {
-  var known = repaired("T4"), checks = Checks {}
-  expect checks.turn(known, 0s) == "jun" and checks.turn(known, 10m) == "jun"
+  var known = repaired("T4"), surveys = Surveys {}
+  expect surveys.turn(known, 0s) == "jun" and surveys.turn(known, 10m) == "jun"
   known.record(report(:repair, "F2", minute(15)))
   _ = known.settle()
-  expect checks.turn(known, 20m) == "gil jun hugo"
+  expect surveys.turn(known, 20m) == "gil jun hugo"
 }
 
 test "nobody is asked who has said that they're still out, even while their message was waiting" {
-  var known = repaired("T1"), checks = Checks {}
-  _ = checks.review(known, pairs, 0s)
+  var known = repaired("T1"), surveys = Surveys {}
+  _ = surveys.review(known, pairs, 0s)
   known.record(report(:outage, "ben", minute(3)))
   _ = known.settle()
-  expect checks.turn(known, 0s) == "ana cora"
-  expect checks.turn(known, 10m) == "ana cora"
+  expect surveys.turn(known, 0s) == "ana cora"
+  expect surveys.turn(known, 10m) == "ana cora"
 }
 
 test "someone who is being asked about their own wire isn't asked for their branch too" {
-  var known = repaired("T1"), checks = Checks {}
+  var known = repaired("T1"), surveys = Surveys {}
   known.record(report(:repair, "ben", minute(2)))
   _ = known.settle()
-  expect checks.turn(known, 0s) == "ana ben cora"
+  expect surveys.turn(known, 0s) == "ana ben cora"
 }

@@ -44,7 +44,7 @@ Options is cli.Cli { network as "NETWORK", folder as "FOLDER" }
 fn Options.policy(self) -> Policy {
   Policy {
     fault_weight: @fault_weight,
-    sampling: Sampling { size: @sample, rounds: @rounds, patience: @wait },
+    sampling: Sampling { size: @sample, rounds: @rounds, wait: @wait },
     pace: @pace,
   }
 }

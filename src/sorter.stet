@@ -1,7 +1,7 @@
 // All that the worker knows, and how each event changes it. It uses no ports.
 import ./blame { FaultWeight }
 import ./calls
-import ./checks { Checks, Sampling }
+import ./checks { Surveys, Sampling }
 import ./clearances
 import ./events { Citation, Event, Refusal }
 import ./evidence { Evidence, Facts, Report, ReportKind }
@@ -26,7 +26,7 @@ pub type Sorter {
   policy: Policy,
   known: Evidence,
   board: Board,
-  surveys: Checks,
+  surveys: Surveys,
   // Those whom the dispatcher has named, and whose checks are still to send.
   pub readonly requests: List<Id>,
   pub readonly outbox: Outbox,
@@ -120,7 +120,7 @@ spec fn lists_nobody_twice(board: Board) -> Bool {
 pub data Snapshot {
   facts: Facts = Facts {},
   board: Board = Board.new(),
-  surveys: Checks = Checks {},
+  surveys: Surveys = Surveys {},
   outbox: Outbox = Outbox {},
   requests: List<Id> = [],
 }
@@ -454,7 +454,7 @@ fn Sorter.take_turn(edit self, uptime: Duration, now: Moment) {
 
 // Nobody can answer a check before it's printed, so that time isn't silence. A requested check
 // belongs to no round.
-fn restart_waits(edit surveys: Checks, grid: Network, unprinted: [Notice], uptime: Duration) {
+fn restart_waits(edit surveys: Surveys, grid: Network, unprinted: [Notice], uptime: Duration) {
   claim if every notice in unprinted {
     not (notice is :check(question) and question.requested != true)
   } {
@@ -514,7 +514,7 @@ pub fn Sorter.next_due(self, uptime: Duration, now: Moment) -> Duration? {
 
 fn Sorter.next_routine_turn(self, uptime: Duration, now: Moment) -> Duration? {
   if @is_printing { return none }
-  ready_at = try @surveys.next_message()
+  ready_at = try @surveys.ready_at()
   max(try @next_turn(), uptime + (ready_at - now))
 }
 

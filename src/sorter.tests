@@ -202,7 +202,7 @@ test "no storm breaks a rule" (
   takes_two: Bool,
   tick: Tick,
 ) {
-  sampling = Sampling { size: if takes_two { 2 } else { 1 }, rounds: 2, patience: 1m }
+  sampling = Sampling { size: if takes_two { 2 } else { 1 }, rounds: 2, wait: 1m }
   policy = Policy { fault_weight, sampling, pace: 1s }
   var desk = Sorter.new(village(), policy, Snapshot {}), watcher = Watcher {}, uptime = 0s
   for index, step in steps {
@@ -291,7 +291,7 @@ fn draw_line(edit rng: random.Rng, tick: Tick) -> Text {
 
 // Checks go out along the way, but no branch runs out of rounds.
 fn tickets_after(grid: Network, lines: [Text], edit rng: random.Rng) -> Map<Cause, Group> {
-  sampling = Sampling { size: 1, rounds: 1000, patience: 1s }
+  sampling = Sampling { size: 1, rounds: 1000, wait: 1s }
   var desk = Sorter.new(grid, Policy { fault_weight: 2, sampling, pace: 1s }, Snapshot {})
   for index, line in lines {
     expect desk.read_line(line, index, minute(storm_end))
@@ -336,7 +336,7 @@ test "on any network, withdrawn reports leave the same tickets as if they were n
   }
 }
 
-fn new_desk(sampling: Sampling = Sampling { size: 2, rounds: 3, patience: 1m }) -> Sorter {
+fn new_desk(sampling: Sampling = Sampling { size: 2, rounds: 3, wait: 1m }) -> Sorter {
   Sorter.new(village(), Policy { fault_weight: 40, sampling, pace: 1s }, Snapshot {})
 }
 
@@ -439,7 +439,7 @@ test "a branch whose only wire was dark is checked once that wire has been check
   expect desk.work([7m]) == "" and desk.blames("T4")
 }
 
-const one_question = Sampling { size: 1, rounds: 1, patience: 1m }
+const one_question = Sampling { size: 1, rounds: 1, wait: 1m }
 
 test "a branch waits its turn while its only customer is asked about their own wire" {
   var desk = new_desk(one_question)
@@ -467,7 +467,7 @@ test "the wait for an answer begins when the check is printed" {
   expect desk.work([21m]) == "" and desk.blames("T1")
 }
 
-const two_questions = Sampling { size: 1, rounds: 2, patience: 1m }
+const two_questions = Sampling { size: 1, rounds: 2, wait: 1m }
 
 // The lines arrive together, with no turn at the checks between them.
 test "a branch that's back in doubt, or has a repair of another time, gets all its rounds afresh" {
@@ -609,7 +609,7 @@ test "on any network, asking changes no ticket and no round, any more than a lis
   seed: u64,
 ) {
   var rng = random.new(seed), uptime = 0s
-  sampling = Sampling { size: 1 + rng.below(2), rounds: 1 + rng.below(2), patience: 1m }
+  sampling = Sampling { size: 1 + rng.below(2), rounds: 1 + rng.below(2), wait: 1m }
   policy = Policy { fault_weight: 2, sampling, pace: 0s }
   var asking = Sorter.new(draw_network(edit rng), policy, Snapshot {})
   var listing = copy asking
@@ -640,7 +640,7 @@ fn Phones.watch(self, edit desk: Sorter, uptime: Duration) {
     if not doubt.is_given_up or before.get(branch)?.is_given_up == true { continue }
     overdue = @received.filter(((customer, at)) => {
       (customer == branch or desk.known.power.grid.places[customer].parent == branch)
-        and at + sampling.patience <= uptime
+        and at + sampling.wait <= uptime
     })
 
     expect overdue.size >= sampling.rounds
@@ -665,7 +665,7 @@ test "on any network, checks end, and only those that went unanswered count as s
   seed: u64,
 ) {
   var rng = random.new(seed), phones = Phones {}, uptime = 0s
-  sampling = Sampling { size: 1 + rng.below(2), rounds: 1 + rng.below(2), patience: 1m }
+  sampling = Sampling { size: 1 + rng.below(2), rounds: 1 + rng.below(2), wait: 1m }
   policy = Policy { fault_weight: 2, sampling, pace: 1s }
   var desk = Sorter.new(draw_network(edit rng), policy, Snapshot {})
   tick = Tick.draw(edit rng)
@@ -768,15 +768,15 @@ fn Sorter.suspects(self, customer: Id) -> Bool {
 
 test "on any network, each check goes by all the reports that came before it" (seed: u64) {
   var rng = random.new(seed)
-  sampling = Sampling { size: 1 + rng.below(3), rounds: 3, patience: 3s }
+  sampling = Sampling { size: 1 + rng.below(3), rounds: 3, wait: 3s }
   var desk =
     Sorter.new(draw_network(edit rng), Policy { fault_weight: 2, sampling, pace: 1s }, Snapshot {})
   tick = Tick.draw(edit rng)
   for index in 0..40 {
     expect desk.read_line(draw_line(edit rng, tick), index, minute(storm_end))
-    before = copy desk.surveys.surveys
+    before = copy desk.surveys.by_branch
     name = desk.work([500ms * index])
-    for branch, survey in desk.surveys.surveys {
+    for branch, survey in desk.surveys.by_branch {
       customer = survey.asked.last() else continue
       if before.get(branch) is some(was)
           and (was.repaired_at, was.asked) == (survey.repaired_at, survey.asked) {
