@@ -3,9 +3,14 @@
 import ./blame { FaultWeight }
 import ./evidence { Evidence }
 import ./network { Id }
+import ./repairs { Repair }
 
 // What one ticket is about: a device that's blamed, or one whose repair is being checked.
 pub data Cause { device: Id, repaired_at: Moment? = none }
+
+pub fn Cause.of_repair(repair: Repair) -> Cause {
+  Cause { device: repair.device, repaired_at: repair.at }
+}
 
 pub fn Cause.is_repair(self) -> Bool { @repaired_at is not none }
 
@@ -153,6 +158,5 @@ fn cause_at(known: Evidence, place: Id, blamed: [Id?]) -> Cause {
     }
   }
 
-  repair = known.doubts[place].repair
-  Cause { device: repair.device, repaired_at: repair.at }
+  Cause.of_repair(known.doubts[place].repair)
 }

@@ -1,11 +1,33 @@
 // When the next check may go, and what follows once it's printed.
 part of sorter
 
-// Gives up on the branches that have stayed silent, and sends a check if one is due.
-pub fn Sorter.check_branches(edit self, uptime: Duration, now: Moment) {
+// Which checks the worker can send at present.
+pub type Duty =
+  | all_checks(now: Moment)
+  | requested_checks  // No answer could come in, so the rounds stand still.
+  | no_checks
+
+// Moves the rounds on, if they're running, and sends a check if one is due.
+pub fn Sorter.run_checks(edit self, duty: Duty, uptime: Duration) {
   claim not @is_stale
 
   @revise_tickets()
+  if duty is :all_checks(_) { @review_rounds(uptime) }
+  @take_turn(duty, uptime)
+}
+
+// Returns the uptime at which `run_checks` will next have something to do.
+pub fn Sorter.next_due(self, duty: Duty, uptime: Duration) -> Duration? {
+  deadline = if duty is :all_checks(_) { @surveys.next_deadline(@policy.sampling) } else { none }
+  [@next_turn(duty, uptime), deadline].filter_map(due => due).min()
+}
+
+pub fn Sorter.has_requests(self) -> Bool { not @requests.is_empty() }
+
+// Starts the rounds that are due, and gives up on the branches that have stayed silent.
+fn Sorter.review_rounds(edit self, uptime: Duration) {
+  claim not @is_stale
+
   restart_waits(edit @surveys, @known.power.grid, @outbox.waiting, uptime)
 
   // Giving up on a customer's wire frees them to be asked about their branch.
@@ -17,20 +39,27 @@ pub fn Sorter.check_branches(edit self, uptime: Duration, now: Moment) {
   }
 
   @revise_tickets()
-  @take_turn(uptime, now)
 }
 
-// Sends a requested check if one is due, and leaves the rounds as they are.
-pub fn Sorter.check_requests(edit self, uptime: Duration, now: Moment) {
-  claim not @is_stale
+// Returns the uptime from which the next check may go. It's none if there's no check to send, or if
+// that has to wait for the printer. Sending and waking both go by this alone.
+fn Sorter.next_turn(self, duty: Duty, uptime: Duration) -> Duration? {
+  if duty is :no_checks { return none }
 
-  @revise_tickets()
-  if @has_requests() { @take_turn(uptime, now) }
+  // The pace counts from when a check was printed, so that none pile up behind a slow reader.
+  if @outbox.waiting.any(notice => notice is :check(_)) { return none }
+  paced = @last_check + @policy.pace
+  if @has_requests() { return paced }
+
+  // A routine check waits for its repair's time. It isn't chosen while the printer is busy, since a
+  // report could rule its customer out before it was printed.
+  :all_checks(now) = duty else return none
+  if @is_printing { return none }
+  ready_at = try @surveys.ready_at()
+  max(paced, uptime + (ready_at - now))
 }
 
-pub fn Sorter.has_requests(self) -> Bool { not @requests.is_empty() }
-
-fn Sorter.take_turn(edit self, uptime: Duration, now: Moment) {
+fn Sorter.take_turn(edit self, duty: Duty, uptime: Duration) {
   // A check is sent only when the last one has been printed, at least a pace ago.
   claim before Sorter.send_check(desk, _, _) {
     uptime >= desk.last_check + desk.policy.pace
@@ -38,7 +67,8 @@ fn Sorter.take_turn(edit self, uptime: Duration, now: Moment) {
   }
 
   // When it's time for a check, it goes to whoever has been waiting in the queue the longest.
-  claim if (old self).has_requests()
+  claim if duty is not :no_checks
+      and (old self).has_requests()
       and uptime >= @last_check + @policy.pace
       and not (old @outbox.waiting).any(notice => notice is :check(_)) {
     @requests == (old @requests)[1..]
@@ -49,33 +79,15 @@ fn Sorter.take_turn(edit self, uptime: Duration, now: Moment) {
     identical(self, Sorter { ..old self, requests: @requests, outbox: @outbox })
   }
 
-  if @next_turn() is some(turn) and uptime >= turn { @send_check(uptime, now) }
+  if @next_turn(duty, uptime) is some(turn) and uptime >= turn { @send_check(duty, uptime) }
 }
 
-// Nobody can answer a check before it's printed, so that time isn't silence. A requested check
-// belongs to no round.
-fn restart_waits(edit surveys: Surveys, grid: Network, unprinted: [Notice], uptime: Duration) {
-  claim if every notice in unprinted {
-    not (notice is :check(question) and question.requested != true)
-  } {
-    identical(surveys, old surveys)
+fn Sorter.send_check(edit self, duty: Duty, uptime: Duration) {
+  if @has_requests() {
+    @send_requested_check()
+  } else if duty is :all_checks(now) {
+    @send_routine_check(uptime, now)
   }
-
-  for notice in unprinted {
-    :check(question) = notice else continue
-    if question.requested == true { continue }
-    customer = grid.find(question.customer) else panic("a check names a customer")
-    surveys.restart_wait(customer, uptime)
-  }
-}
-
-// The pace counts from when a check was printed, so that none pile up behind a slow reader.
-pub fn Sorter.next_turn(self) -> Duration? {
-  if @outbox.waiting.any(notice => notice is :check(_)) { none } else { @last_check + @policy.pace }
-}
-
-fn Sorter.send_check(edit self, uptime: Duration, now: Moment) {
-  if @has_requests() { @send_requested_check() } else { @send_routine_check(uptime, now) }
 }
 
 fn Sorter.send_requested_check(edit self) {
@@ -95,27 +107,12 @@ fn Sorter.send_routine_check(edit self, uptime: Duration, now: Moment) {
     }
   }
 
-  // It would have to wait for the printer, and a report could rule its customer out in that time.
-  if @is_printing { return }
   check = @surveys.send_next(@known, @policy.sampling, uptime, now) else return
-  repair = @known.doubts[check.branch].repair
-  ticket = @board.tickets[Cause { device: repair.device, repaired_at: repair.at }].number
+  ticket = @board.tickets[Cause.of_repair(@known.doubts[check.branch].repair)].number
   @outbox.waiting.push(:check(Question {
     ticket,
     customer: @known.power.grid.name(check.customer),
   }))
-}
-
-// Returns the uptime at which `check_branches` will next have something to do.
-pub fn Sorter.next_due(self, uptime: Duration, now: Moment) -> Duration? {
-  turn = if @has_requests() { @next_turn() } else { @next_routine_turn(uptime, now) }
-  [turn, @surveys.next_deadline(@policy.sampling)].filter_map(due => due).min()
-}
-
-fn Sorter.next_routine_turn(self, uptime: Duration, now: Moment) -> Duration? {
-  if @is_printing { return none }
-  ready_at = try @surveys.ready_at()
-  max(try @next_turn(), uptime + (ready_at - now))
 }
 
 pub fn Sorter.mark_printing(edit self) { @is_printing = true }
@@ -137,4 +134,21 @@ pub fn Sorter.mark_delivered(edit self, count: Size, uptime: Duration) {
   restart_waits(edit @surveys, @known.power.grid, @outbox.waiting[..count], uptime)
   @outbox.mark_delivered(count)
   @is_printing = false
+}
+
+// Nobody can answer a check before it's printed, so that time isn't silence. A requested check
+// belongs to no round.
+fn restart_waits(edit surveys: Surveys, grid: Network, unprinted: [Notice], uptime: Duration) {
+  claim if every notice in unprinted {
+    not (notice is :check(question) and question.requested != true)
+  } {
+    identical(surveys, old surveys)
+  }
+
+  for notice in unprinted {
+    :check(question) = notice else continue
+    if question.requested == true { continue }
+    customer = grid.find(question.customer) else panic("a check names a customer")
+    surveys.restart_wait(customer, uptime)
+  }
 }

@@ -192,7 +192,9 @@ data Saved { snapshot: Snapshot }
 Saved is Bytes
 
 const list = `{"type":"list"}`
-const next_year = minute(365 * 24 * 60)  // By this clock, every repair's time has come.
+
+// By this clock, a year on, every repair's time has come.
+const all_checks = Duty.all_checks(minute(365 * 24 * 60))
 
 type SmallWeight = u8 where it <= 8
 
@@ -230,7 +232,7 @@ test "no storm breaks a rule" (
       }
       :wait => for _ in 0..6 {
         uptime += 40s
-        desk.check_branches(uptime, next_year)
+        desk.run_checks(all_checks, uptime)
         if not watcher.owed.is_empty() { expect desk.read_line(list, index, minute(now)) }
         desk.hand_over(edit watcher, uptime)
       }
@@ -242,7 +244,7 @@ test "no storm breaks a rule" (
     }
 
     expect desk.read_line(line, index, minute(now))
-    desk.check_branches(uptime, next_year)
+    desk.run_checks(all_checks, uptime)
     expect desk.read_line(list, index, minute(now))
     for _, ticket in copy desk.board.tickets {
       expect desk.read_line(why(ticket.number), index, minute(now))
@@ -254,7 +256,7 @@ test "no storm breaks a rule" (
   // The input ends, and each pace brings one of the checks that are still owed.
   for _ in 0..watcher.owed.size {
     uptime += policy.pace
-    desk.check_requests(uptime, next_year)
+    desk.run_checks(:requested_checks, uptime)
     expect desk.read_line(list, 0, minute(0))
     desk.hand_over(edit watcher, uptime)
   }
@@ -295,7 +297,7 @@ fn tickets_after(grid: Network, lines: [Text], edit rng: random.Rng) -> Map<Caus
   var desk = Sorter.new(grid, Policy { fault_weight: 2, sampling, pace: 1s }, Snapshot {})
   for index, line in lines {
     expect desk.read_line(line, index, minute(storm_end))
-    if rng.below(2) == 0 { desk.check_branches(1s * index, next_year) }
+    if rng.below(2) == 0 { desk.run_checks(all_checks, 1s * index) }
     desk.mark_delivered(desk.outbox.waiting.size, 1s * index)
   }
 
@@ -415,7 +417,7 @@ fn Sorter.print(edit self, uptime: Duration) -> List<Text> {
 fn Sorter.work(edit self, uptimes: [Duration]) -> Text {
   var asked = List<Text>()
   for uptime in uptimes {
-    @check_branches(uptime, next_year)
+    @run_checks(all_checks, uptime)
     asked.append(@print(uptime))
   }
 
@@ -461,7 +463,7 @@ test "a round that was answered isn't a silent one" {
 test "the wait for an answer begins when the check is printed" {
   var desk = new_desk(one_question)
   desk.tell("repaired T1 30")
-  for uptime in [1s, 10m] { desk.check_branches(uptime, next_year) }
+  for uptime in [1s, 10m] { desk.run_checks(all_checks, uptime) }
   expect desk.print(20m) == ["ana"]
   expect desk.work([20m + 59s]) == "" and not desk.blames("T1")
   expect desk.work([21m]) == "" and desk.blames("T1")
@@ -510,7 +512,7 @@ test "withdrawing a repair stops its checks, and the next repair doesn't inherit
   desk.tell("repaired T1 30, on dan 31")
   expect desk.work([1s, 61s]) == "ana ben"
   desk.tell("-repaired T1 30")
-  expect desk.next_due(61s, next_year) is none
+  expect desk.next_due(all_checks, 61s) is none
   if each(false, true) {
     expect desk.work([121s]) == "" and desk.board.tickets.is_empty()
   }
@@ -535,13 +537,13 @@ test "requested checks go in the order named, at the pace, and ahead of routine 
   expect desk.work([1s]) == "ana"
   desk.request("jun ben jun dan")
   desk.request("jun")
-  expect desk.work([1999ms]) == "" and desk.next_due(1999ms, next_year) == 2s
+  expect desk.work([1999ms]) == "" and desk.next_due(all_checks, 1999ms) == 2s
   expect desk.work([2s, 2s, 2999ms]) == "jun"
   expect desk.work([3s, 4s, 5s, 6s, 7s]) == "ben dan jun ben"
 }
 
 fn Sorter.question_at(edit self, uptime: Duration) -> Question {
-  @check_branches(uptime, next_year)
+  @run_checks(all_checks, uptime)
   some(:check(question)) = copy @outbox.waiting.last() else panic("a check is due")
   _ = @print(uptime)
   question
@@ -569,9 +571,9 @@ test "a requested check neither uses up a round nor restarts its wait" {
 
   // Nor does one that a slow reader hasn't taken yet.
   desk.request("ben")
-  for uptime in [100s, 120s] { desk.check_branches(uptime, next_year) }
+  for uptime in [100s, 120s] { desk.run_checks(all_checks, uptime) }
   expect not desk.blames("T1")
-  desk.check_branches(121s, next_year)
+  desk.run_checks(all_checks, 121s)
   expect desk.blames("T1") and desk.print(122s) == ["ben"]
 }
 
@@ -594,7 +596,7 @@ test "an ask that's refused asks nobody, and revises no ticket" {
 fn Sorter.unrequested_notices(edit self, uptime: Duration) -> List<Notice> {
   var notices = List<Notice>()
   loop {
-    @check_branches(uptime, next_year)
+    @run_checks(all_checks, uptime)
     if @outbox.waiting.is_empty() { return notices }
     notices.append(@outbox.waiting.filter(notice => {
       notice is not :listed(_) and not (notice is :check(question) and question.requested == true)
@@ -634,7 +636,7 @@ type Phones { received: List<(Id, Duration)> = [], answered: Set<Id> = Set() }
 // Works once, and holds each branch that runs out of checks to what its customers have seen.
 fn Phones.watch(self, edit desk: Sorter, uptime: Duration) {
   before = copy desk.known.doubts
-  desk.check_branches(uptime, next_year)
+  desk.run_checks(all_checks, uptime)
   sampling = desk.policy.sampling
   for branch, doubt in desk.known.doubts {
     if not doubt.is_given_up or before.get(branch)?.is_given_up == true { continue }
@@ -683,14 +685,14 @@ test "on any network, checks end, and only those that went unanswered count as s
   // From here on it's woken only by the printer, or when it asks to be, as in the worker.
   for _ in 0..100 {
     if desk.outbox.waiting.is_empty() {
-      uptime = max(uptime, desk.next_due(uptime, next_year) else break)
+      uptime = max(uptime, desk.next_due(all_checks, uptime) else break)
     }
 
     phones.receive(edit desk, uptime, edit rng)
     phones.watch(edit desk, uptime)
   }
 
-  expect desk.next_due(uptime, next_year) is none
+  expect desk.next_due(all_checks, uptime) is none
   expect not desk.board.tickets.any((cause, _) => cause.is_repair())
 }
 
@@ -815,10 +817,10 @@ test "the rest of a round goes to a new caller, or to nobody if the others are a
 test "nobody is chosen for a routine check while the printer is busy" {
   var desk = new_desk()
   desk.tell("off ana 360, off ben 361, repaired T1 540")
-  desk.check_branches(0s, next_year)
+  desk.run_checks(all_checks, 0s)
   desk.mark_printing()
-  desk.check_branches(1s, next_year)
-  expect desk.next_due(1s, next_year) is none
+  desk.run_checks(all_checks, 1s)
+  expect desk.next_due(all_checks, 1s) is none
   desk.tell("on cora 365")
   expect desk.print(2s).is_empty() and desk.work([2s, 3s]) == "cora"
 }

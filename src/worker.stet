@@ -4,7 +4,7 @@ import clock
 import io
 import queue
 import tasks
-import ./sorter { Sorter }
+import ./sorter { Duty, Sorter }
 import ./storage { Storage }
 
 const inbox_capacity = 20_000
@@ -112,10 +112,15 @@ fn Worker.run_rounds(edit self) {
   @save()
 }
 
-// Requested checks outlast the input. But they may take minutes, so a cancel or a failure to read
-// leaves them for the next run.
+// With the input closed nobody could answer a routine check. Requested ones outlast it, but they
+// may take minutes, so a cancel or a failure to read leaves them for the next run.
+fn Worker.duty(self) -> Duty {
+  if @is_reading { return :all_checks(Clock.now()) }
+  if @is_canceled or @input_error is not none { :no_checks } else { :requested_checks }
+}
+
 fn Worker.is_finishing_requests(self) -> Bool {
-  not @is_reading and not @is_canceled and @input_error is none and @desk.has_requests()
+  @duty() is :requested_checks and @desk.has_requests()
 }
 
 fn Worker.run_round(edit self) {
@@ -131,11 +136,7 @@ fn Worker.run_round(edit self) {
 
   lines_before = @lines_read
   for news in take queue.drain(inbox) { @hear(news) }
-  @desk.revise_tickets()
-
-  // With the input closed nobody could answer, so the rounds stand still and no silence is counted.
-  if @is_reading { @desk.check_branches(@uptime(), Clock.now()) }
-  if @is_finishing_requests() { @desk.check_requests(@uptime(), Clock.now()) }
+  @desk.run_checks(@duty(), @uptime())
 
   // Without this step, the claim above takes a long search.
   prove not @desk.is_stale
@@ -151,13 +152,9 @@ fn Worker.run_round(edit self) {
 fn Worker.save(self) { @store.save(@desk.snapshot()) }
 
 fn Worker.wait_for_work(self) {
-  timeout = if @next_due() is some(due) { due - @uptime() } else { forever }
+  next_due = @desk.next_due(@duty(), @uptime())
+  timeout = if next_due is some(due) { due - @uptime() } else { forever }
   _ = tasks.limit_waits(timeout, () => queue.wait_for_item(inbox))
-}
-
-fn Worker.next_due(self) -> Duration? {
-  if @is_reading { return @desk.next_due(@uptime(), Clock.now()) }
-  if @is_finishing_requests() { @desk.next_turn() } else { none }
 }
 
 fn Worker.uptime(self) -> Duration { clock.since(@started) }
