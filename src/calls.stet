@@ -28,7 +28,12 @@ data CallV1 { first: Moment, latest: Moment, state: CallState = :unexplained }
 pub CallV1 is Bytes
 
 pub fn Call.times(self) -> List<Moment> { @earlier + [@latest] }
-pub fn Call.times_in_order(self) -> List<Moment> { @times().sorted() }
+
+pub fn Call.times_in_order(self) -> List<Moment> {
+  var times = @times()
+  times.sort()
+  times
+}
 
 pub fn record(edit open: Map<Id, Call>, customer: Id, at: Moment) {
   proved require every _, call in open { call.is_in_order() }

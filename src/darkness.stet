@@ -1,6 +1,6 @@
 // When calls show that a branch is still dark after its repair.
 import ./calls { Call }
-import ./network { Id, Network }
+import ./network { Id }
 import ./power { Power }
 import ./repairs { Repair, Repairs }
 
@@ -31,25 +31,23 @@ pub fn is_reported_dark(
   // A call only counts if it came after some repair that the branch hasn't confirmed.
   counts_from = repairs.unconfirmed_since(seen, branch) else repair.at
   customers = seen.grid.customers_on(branch)
+  needed = min(calls_for_dark_branch, customers.size)
+  callers =
+    customers.filter(customer => open.get(customer) is some(call) and call.latest >= counts_from)
+  if callers.size < needed { return false }
+
   var spells = List<Spell>()
-  for customer in customers {
-    call = open.get(customer) else continue
-    if call.latest >= counts_from { spells.append(spells_of(seen.grid, repairs, customer, call)) }
+  for caller in callers {
+    times = open[caller].times_in_order()
+    for index, start in times {
+      if start < counts_from { continue }
+      repaired_at = repairs.first_for(seen.grid, caller, start)?.at
+      spell = Spell { start, end: calls.first_deadline(repaired_at, times.get(index + 1)) }
+      if spell.lasts_past(repair.at) { spells.push(spell) }
+    }
   }
 
-  spells.retain(spell => spell.start >= counts_from and spell.lasts_past(repair.at))
-  overlap(spells, min(calls_for_dark_branch, customers.size))
-}
-
-fn spells_of(grid: Network, repairs: Repairs, customer: Id, call: Call) -> List<Spell> {
-  proved require repairs.is_indexed(grid)
-
-  times = call.times_in_order()
-  List.filled_by(times.size, index => {
-    start = times[index]
-    repaired_at = repairs.first_for(grid, customer, start)?.at
-    Spell { start, end: calls.first_deadline(repaired_at, times.get(index + 1)) }
-  })
+  overlap(spells, needed)
 }
 
 // Whether `count` of the spells share an instant.

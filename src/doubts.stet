@@ -113,6 +113,7 @@ fn Evidence.find_doubts(self, must_answer: Map<Id, Repair>) -> Map<Id, Doubt> {
   }
 
   var doubts = Map<Id, Doubt>()
+  doubts.reserve(must_answer.size)
   others = @repairs.branches(@power.grid).filter(branch => not must_answer.has(branch))
   for branch in others + must_answer.keys() {
     repair = @repair_to_check(branch, must_answer.get(branch)) else continue

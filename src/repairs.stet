@@ -249,10 +249,13 @@ pub fn Repairs.unconfirmed_since(self, seen: Power, branch: Id) -> Moment? {
     }
   }
 
-  @positions_on(seen.grid, branch)
-    .map(position => @all[position].at)
-    .filter(at => not seen.is_seen_since(branch, at))
-    .min()
+  var first: Moment? = none
+  for position in @positions_on(seen.grid, branch) {
+    at = @all[position].at
+    if not seen.is_seen_since(branch, at) { first = min(at, first else at) }
+  }
+
+  first
 }
 
 // Returns the first repair that accounts for the customer's call.
@@ -320,24 +323,6 @@ pub fn Repairs.repeated_at(self, grid: Network, customer: Id, called_at: Moment)
     }
   }
 
-  above = @above(grid, customer)
-  above.filter(second => repeats(above, second, called_at)).min_by(second => second.at)?.at
-}
-
-fn repeats(others: [Repair], second: Repair, called_at: Moment) -> Bool {
-  since = second.at - repeat_span
-  since <= called_at < second.at
-    and others.any(first => first.device == second.device and since <= first.at <= called_at)
-}
-
-fn Repairs.above(self, grid: Network, customer: Id) -> List<Repair> {
-  proved require @is_indexed(grid)
-  require grid.is_customer(customer)
-  claim every repair in result { @all.has(repair) and repair.is_above(grid, customer) }
-  claim every repair in @all {
-    if repair.is_above(grid, customer) { result.has(repair) }
-  }
-
   branch = grid.branch_of(customer)
   prove every repair in @all {
     repair.is_above(grid, customer) == grid.lights(repair.device, branch)
@@ -345,7 +330,23 @@ fn Repairs.above(self, grid: Network, customer: Id) -> List<Repair> {
     network.reaches_customer(grid, repair.device, customer)
   }
 
-  @positions_on(grid, branch).map(position => @all[position])
+  positions = @positions_on(grid, branch)
+  var earliest: Moment? = none
+  for position in positions {
+    second = @all[position]
+    if @repeats(positions, second, called_at) { earliest = min(second.at, earliest else second.at) }
+  }
+
+  earliest
+}
+
+// Whether `second` repeats one of the repairs at these positions, with the call between them.
+fn Repairs.repeats(self, positions: [Size], second: Repair, called_at: Moment) -> Bool {
+  since = second.at - repeat_span
+  since <= called_at < second.at and positions.any(position => {
+    first = @all[position]
+    first.device == second.device and since <= first.at <= called_at
+  })
 }
 
 // Returns the branches that some repair should have lit.
