@@ -30,6 +30,9 @@ pub CallV1 is Bytes
 pub fn Call.times(self) -> List<Moment> { @earlier + [@latest] }
 
 pub fn Call.times_in_order(self) -> List<Moment> {
+  claim result.is_sorted() and result.size == @earlier.size + 1
+  claim every at: Moment { result.has(at) == (at == @latest or @earlier.has(at)) }
+
   var times = @times()
   times.sort()
   times
@@ -232,8 +235,10 @@ pub fn standing(seen: Power, repairs: Repairs, customer: Id, call: Call) -> Stan
 
   if repairs.all.is_empty() { return Standing {} }  // This saves time in the first flood of calls.
   times = call.times_in_order()
+  prove times[times.size - 1] == call.latest
   var current = Standing {}, out_since = times[0], has_lasting_reason = false
   for index, at in times {
+    invariant index < times.size and out_since <= times[index]
     invariant every time in times {
       time >= out_since or is_answered(seen, repairs, customer, time, out_since)
     }
@@ -243,11 +248,9 @@ pub fn standing(seen: Power, repairs: Repairs, customer: Id, call: Call) -> Stan
         or every first in times { not was_out_already(seen, repairs, customer, first, again) }
     }
 
-    invariant out_since <= (times.get(index) else call.latest)
     invariant if current.must_answer_for is none {
       every time in times[..index] {
-        time < out_since
-          or is_one_outage(seen, repairs, customer, out_since, time, times.get(index))
+        time < out_since or is_one_outage(seen, repairs, customer, out_since, time, times[index])
       }
     }
 
@@ -258,11 +261,50 @@ pub fn standing(seen: Power, repairs: Repairs, customer: Id, call: Call) -> Stan
 
     invariant if index == 0 { current.must_answer_for is none and out_since == times[0] }
 
+    prove every time in times[..index + 1] { time <= at }
     next = times.get(index + 1)
     has_lasting_reason = has_lasting_reason or gives_lasting_reason(seen, repairs, customer, at)
     step = Step { out_since, at, next, has_lasting_reason }
     current = follow(seen, repairs, customer, step, current.must_answer_for)
-    if current.state is :let_go and next is some(again) { out_since = again }
+    prove if current.must_answer_for is none {
+      every time in times[..index + 1] {
+        time < out_since or is_one_outage(seen, repairs, customer, out_since, time, next)
+      }
+    }
+
+    prove every first in times {
+      every again in times[..index + 1] {
+        if current.state is :let_go and again >= out_since {
+          not was_out_already(seen, repairs, customer, first, again)
+        }
+      }
+    } by {
+      is_no_new_outage(seen, repairs, customer, out_since, first, again, next)
+    }
+
+    called_again = next else break
+    if current.state is :let_go { out_since = called_again }
+  }
+
+  prove if current.must_answer_for is none {
+    every time in times {
+      time < out_since or is_one_outage(seen, repairs, customer, out_since, time, none)
+    }
+  }
+
+  prove every first in times {
+    every again in times {
+      if current.must_answer_for is none {
+        not was_out_already(seen, repairs, customer, first, again)
+      }
+    }
+  } by {
+    is_no_new_outage(seen, repairs, customer, out_since, first, again, none)
+  }
+
+  prove has_lasting_reason or every time in times {
+    not had_power_nearby(seen, repairs, customer, time)
+      and not called_between_repairs(seen, repairs, customer, time)
   }
 
   current
@@ -299,6 +341,23 @@ spec fn is_one_outage(
     if repairs.is_first_for(seen, repair, customer, at) {
       repair.accounts_for(seen, customer, since) or until is some(limit) and limit < repair.at
     }
+  }
+}
+
+proof fn is_no_new_outage(
+  seen: Power,
+  repairs: Repairs,
+  customer: Id,
+  since: Moment,
+  first: Moment,
+  again: Moment,
+  until: Moment?,
+) {
+  claim if since <= again
+      and is_one_outage(seen, repairs, customer, since, again, until)
+      and (first >= since or is_answered(seen, repairs, customer, first, since))
+      and (until is none or is_answered(seen, repairs, customer, again, until)) {
+    not was_out_already(seen, repairs, customer, first, again)
   }
 }
 

@@ -115,7 +115,16 @@ fn Evidence.find_doubts(self, must_answer: Map<Id, Repair>) -> Map<Id, Doubt> {
   var doubts = Map<Id, Doubt>()
   doubts.reserve(must_answer.size)
   others = @repairs.branches(@power.grid).filter(branch => not must_answer.has(branch))
-  for branch in others + must_answer.keys() {
+  branches = others + must_answer.keys()
+  prove every branch: Id {
+    if must_answer.has(branch) or @repairs.is_unconfirmed(@power, branch) { branches.has(branch) }
+  }
+
+  for index, branch in branches {
+    invariant every done in branches[..index] {
+      if must_answer.has(done) or @repairs.is_unconfirmed(@power, done) { doubts.has(done) }
+    }
+
     repair = @repair_to_check(branch, must_answer.get(branch)) else continue
     doubts[branch] = @doubt(branch, repair)
   }
