@@ -286,12 +286,6 @@ pub fn standing(seen: Power, repairs: Repairs, customer: Id, call: Call) -> Stan
     if current.state is :let_go { out_since = called_again }
   }
 
-  prove if current.must_answer_for is none {
-    every time in times {
-      time < out_since or is_one_outage(seen, repairs, customer, out_since, time, none)
-    }
-  }
-
   prove every first in times {
     every again in times {
       if current.must_answer_for is none {
@@ -344,6 +338,8 @@ spec fn is_one_outage(
   }
 }
 
+// A repair that reaches back to `since` accounts for every call from then on, and a neighbor has
+// answered for those before it.
 proof fn is_no_new_outage(
   seen: Power,
   repairs: Repairs,

@@ -183,13 +183,7 @@ fn Repairs.positions_on(self, grid: Network, branch: Id) -> [Size] {
     result.has(position) == grid.lights(repair.device, branch)
   }
 
-  prove every position, repair in @all {
-    is_listed(@by_branch, branch, position) == grid.lights(repair.device, branch)
-  }
-
-  positions = @by_branch.get(branch) else return []
-  prove every position in positions { is_listed(@by_branch, branch, position) }
-  positions
+  @by_branch.get(branch) else []
 }
 
 // Picks among the repairs that should have lit the branch. If a call is given, only those that
@@ -355,12 +349,6 @@ pub fn Repairs.branches(self, grid: Network) -> List<Id> {
   claim every repair in @all {
     every branch: Id {
       if grid.lights(repair.device, branch) { result.has(branch) }
-    }
-  }
-
-  prove every position, repair in @all {
-    every branch: Id {
-      is_listed(@by_branch, branch, position) == grid.lights(repair.device, branch)
     }
   }
 
