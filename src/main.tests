@@ -6,10 +6,10 @@ import server/scenarios {
   CommandResult, HostProcess, becomes_true, read_file_bytes, run_command, set_disk_fault,
   start_command, wait, write_file,
 }
-import ./samples { ask, assign, event, minute, village_csv, why, withdraw }
+import ./samples { ask, assign, clock, event, list, village_csv, why, withdraw }
 
+const far_future = Moment.from_seconds(32498402400)  // 06:00 on 1 November 2999.
 const command = "village.csv desk"
-const list = `{"type":"list"}` + "\n"
 
 fn with_tool(scene: fn()) {
   scenarios.run(main, autostart: false, files: [("village.csv", village_csv)], scene)
@@ -17,16 +17,16 @@ fn with_tool(scene: fn()) {
 
 test "calls become a ticket, which a crew gets and a report of power moves" with scenarios {
   input = [
-    event("off", "ana", minute(1)),
-    event("off", "ben", minute(2)),
-    event("off", "dan", minute(2)),
+    event("off", "ana", clock("00:01")),
+    event("off", "ben", clock("00:02")),
+    event("off", "dan", clock("00:02")),
     assign(1, "Alpha"),
     assign(1, "Bravo"),
-    event("on", "dan", minute(3)),
+    event("on", "dan", clock("00:03")),
     list,
-    event("live", "T1", minute(4)),
-    event("on", "ana", minute(5)),
-    event("on", "ben", minute(5)),
+    event("live", "T1", clock("00:04")),
+    event("on", "ana", clock("00:05")),
+    event("on", "ben", clock("00:05")),
   ]
 
   with_tool(() => {
@@ -45,15 +45,15 @@ test "calls become a ticket, which a crew gets and a report of power moves" with
 
 test "a bad line is refused aloud, and the rest still count" with scenarios {
   input = [
-    event("off", "zed", minute(1)),
-    event("off", "T1", minute(1)),
-    event("live", "T9", minute(1)),
+    event("off", "zed", clock("00:01")),
+    event("off", "T1", clock("00:01")),
+    event("live", "T9", clock("00:01")),
     "\n",
-    event("on", "ana", minute(1_000_000)),
+    event("on", "ana", clock("06:00") + 24h * 365),
     assign(7, "Alpha"),
     assign(7, " "),
     `{"type":"off","customer":"ana"}` + "\n",
-    event("off", "ana", minute(1)),
+    event("off", "ana", clock("00:01")),
   ]
 
   with_tool(() => {
@@ -63,7 +63,7 @@ test "a bad line is refused aloud, and the rest still count" with scenarios {
       `{"type":"refused","seq":1,"line":1,"reason":"the network has no customer zed"}`,
       `{"type":"refused","seq":2,"line":2,"reason":"the network has no customer T1"}`,
       `{"type":"refused","seq":3,"line":3,"reason":"the network has no device T9"}`,
-      `{"type":"refused","seq":4,"line":5,"reason":"2028-09-25T10:40:00.000Z is in the future"}`,
+      `{"type":"refused","seq":4,"line":5,"reason":"2027-10-31T22:00:00.000Z is in the future"}`,
       `{"type":"refused","seq":5,"line":6,"reason":"ticket 7 isn't open"}`,
       `{"type":"refused","seq":6,"line":7,"reason":"\"crew\": can't be blank"}`,
       `{"type":"refused","seq":7,"line":8,"reason":"\"at\": is needed"}`,
@@ -85,9 +85,9 @@ test "it doesn't start without a good network" with scenarios {
 test "tickets are printed as the calls come in, and a signal finishes the work" with scenarios {
   with_tool(() => {
     process = start_command(command)
-    process.type_text(event("off", "ana", minute(1)))
+    process.type_text(event("off", "ana", clock("00:01")))
     expect becomes_true(1s, () => process.stdout().contains(`"device":"ana"`))
-    process.type_text(event("off", "ben", minute(2)))
+    process.type_text(event("off", "ben", clock("00:02")))
     wait(20ms)
     process.signal(:term)
     expect process.wait_for_exit(1s) == 143
@@ -99,7 +99,7 @@ test "it stops when nobody is left to read the notices" with scenarios {
   with_tool(() => {
     process = start_command(command)
     process.close_output()
-    process.type_text(event("off", "ana", minute(1)))
+    process.type_text(event("off", "ana", clock("00:01")))
     expect process.wait_for_exit(1s) == 3
   })
 }
@@ -118,8 +118,8 @@ fn gist(output: Str) -> List<Text> {
 // Starts a worker where Alpha has just repaired F1, which ana and dan called about.
 fn start_repaired(options: Str = "") -> HostProcess {
   process = start_command("{command} {options}")
-  process.type_text(event("off", "ana", minute(1)) + event("off", "dan", minute(1)))
-  process.type_text(assign(1, "Alpha") + event("repaired", "F1", minute(30)))
+  process.type_text(event("off", "ana", clock("00:01")) + event("off", "dan", clock("00:01")))
+  process.type_text(assign(1, "Alpha") + event("repaired", "F1", clock("00:30")))
   process
 }
 
@@ -127,7 +127,7 @@ test "an answer from each branch closes a repaired ticket" with scenarios {
   with_tool(() => {
     process = start_repaired()
     wait(2500ms)
-    process.type_text(event("on", "ana", minute(31)) + event("on", "eva", minute(31)))
+    process.type_text(event("on", "ana", clock("00:31")) + event("on", "eva", clock("00:31")))
     wait(1h)
     expect gist(process.stdout()) == [
       "opened 1 F1 out",
@@ -146,7 +146,7 @@ test "checks uncover a transformer that was hidden behind the fuse" with scenari
     process = start_repaired()
     wait(4500ms)
     for (answer, name) in [("on", "ana"), ("off", "dan"), ("off", "eva")] {
-      process.type_text(event(answer, name, minute(31)))
+      process.type_text(event(answer, name, clock("00:31")))
       wait(1s)
     }
 
@@ -168,13 +168,13 @@ test "silence brings more checks, and then a ticket that only word of power clos
   with_tool(() => {
     process = start_repaired("--sample 1 --wait 1m")
     wait(5s)
-    process.type_text(event("on", "ana", minute(31)))
+    process.type_text(event("on", "ana", clock("00:31")))
     wait(170s)
     expect gist(process.stdout())[3..]
       == ["check 1 ana", "check 1 dan", "revised 1 F1 checking Alpha", "check 1 eva", "check 1 fe"]
     wait(48h)
     expect gist(process.stdout())[8..] == ["opened 2 T2 out", "closed 1 F1 Alpha narrowed [2]"]
-    process.type_text(event("live", "T2", minute(90)))
+    process.type_text(event("live", "T2", clock("01:30")))
     wait(1s)
     expect gist(process.stdout())[10..] == ["unheard T2", "closed 2 T2 restored []"]
   })
@@ -196,7 +196,7 @@ test "if nobody at all answers, the ticket reopens with its crew" with scenarios
 test "two repairs share one pace" with scenarios {
   with_tool(() => {
     process = start_repaired("--pace 10s")
-    process.type_text(event("repaired", "F2", minute(30)))
+    process.type_text(event("repaired", "F2", clock("00:30")))
     wait(5s)
     for sent in 0..=7 {
       expect process.stdout().count(`"type":"check"`) == sent
@@ -206,19 +206,19 @@ test "two repairs share one pace" with scenarios {
 }
 
 fn crewed_ticket(number: Int, name: Str, crew: Str) -> Text {
-  event("off", name, minute(1)) + assign(number, crew)
+  event("off", name, clock("00:01")) + assign(number, crew)
 }
 
 test "the next run carries on, and repeats nothing" with scenarios {
   with_tool(() => {
     _ = run_command(
       command,
-      input: event("on", "jun", minute(5)) + crewed_ticket(1, "ana", "Alpha"),
+      input: event("on", "jun", clock("00:05")) + crewed_ticket(1, "ana", "Alpha"),
     )
     expect run_command(command) == CommandResult {}
     output = run_command(
       command,
-      input: event("off", "gil", minute(2)) + event("off", "ben", minute(2)),
+      input: event("off", "gil", clock("00:02")) + event("off", "ben", clock("00:02")),
     ).stdout
     expect gist(output) == ["opened 2 gil out", "revised 1 T1 out Alpha"]
     expect output.contains(`"seq":3`)
@@ -242,7 +242,7 @@ test "time that the worker was down isn't taken for silence" with scenarios {
 test "a restart forgets no branch that stayed silent, and names no caller twice" with scenarios {
   with_tool(() => {
     first = start_repaired("--rounds 1 --wait 1m")
-    first.type_text(event("on", "ben", minute(31)))
+    first.type_text(event("on", "ben", clock("00:31")))
     wait(5m)
     expect first.stdout().contains(`"branch":"T1","customers":["ana"]`)
     first.signal(:kill)
@@ -250,7 +250,7 @@ test "a restart forgets no branch that stayed silent, and names no caller twice"
     expect run_command(command, input: list).stdout.cut_text(`"tickets":`).1
       == `[{"ticket":2,"device":"T2","kind":"transformer","status":"out","callers":1,"customers":3,"unconfirmed_branches":1,"caller_ids":["dan"]}]}`
         + "\n"
-    expect gist(run_command(command, input: event("on", "fe", minute(40))).stdout)
+    expect gist(run_command(command, input: event("on", "fe", clock("00:40"))).stdout)
       == ["unheard T2", "closed 2 T2 restored []"]
   })
 }
@@ -258,11 +258,11 @@ test "a restart forgets no branch that stayed silent, and names no caller twice"
 test "a report that changes no ticket is still saved before a kill" with scenarios {
   with_tool(() => {
     process = start_command(command)
-    process.type_text(event("on", "cora", minute(5)))
+    process.type_text(event("on", "cora", clock("00:05")))
     wait(1s)
     process.signal(:kill)
     wait(1s)
-    input = event("off", "ana", minute(1)) + event("off", "ben", minute(1))
+    input = event("off", "ana", clock("00:01")) + event("off", "ben", clock("00:01"))
     expect gist(run_command(command, input: input).stdout)
       == ["opened 1 ana out", "opened 2 ben out"]
   })
@@ -282,7 +282,7 @@ test "a notice that couldn't be printed comes out in the next run" with scenario
     _ = run_command(command, input: crewed_ticket(1, "ana", "Alpha"))
     process = start_command(command)
     process.close_output()
-    process.type_text(event("on", "ana", minute(2)))
+    process.type_text(event("on", "ana", clock("00:02")))
     expect process.wait_for_exit(1s) == 3
     expect gist(run_command(command).stdout) == ["closed 1 ana Alpha restored []"]
   })
@@ -291,7 +291,7 @@ test "a notice that couldn't be printed comes out in the next run" with scenario
 test "whatever fails, a crew hears that its ticket has closed" with scenarios {
   with_tool(() => {
     _ = run_command(command, input: crewed_ticket(1, "ana", "Alpha"))
-    input = event("on", "ana", minute(2))
+    input = event("on", "ana", clock("00:02"))
     interrupted = simulate(() => run_command(command, input: input))
     next = run_command(command, input: list)
     expect next.exit_code == 0
@@ -345,7 +345,7 @@ test "when calls, checks and failures overlap, the notices have no gap and never
       process = start_repaired("--pace 100ms")
       _ = tasks.map(["ana", "eva", "gil"], name => {
         wait(200ms)
-        process.type_text(event("off", name, minute(31)))
+        process.type_text(event("off", name, clock("00:31")))
       })
 
       process.close_input()
@@ -374,15 +374,15 @@ test "with a full disk it stops, and announces nothing that it couldn't save" wi
 
 test "a report of power leaves the same tickets, wherever it comes in the input" with scenarios {
   var input = [
-    event("off", "ana", minute(360)),
-    event("off", "dan", minute(420)),
-    event("off", "eva", minute(421)),
-    event("repaired", "F1", minute(540)),
-    event("on", "ben", minute(545)),
-    event("on", "dan", minute(545)),
+    event("off", "ana", clock("06:00")),
+    event("off", "dan", clock("07:00")),
+    event("off", "eva", clock("07:01")),
+    event("repaired", "F1", clock("09:00")),
+    event("on", "ben", clock("09:05")),
+    event("on", "dan", clock("09:05")),
   ].map(line => line + list)
 
-  input.insert(each(0..=6), event("on", "ben", minute(390)) + list)
+  input.insert(each(0..=6), event("on", "ben", clock("06:30")) + list)
   with_tool(() => {
     tickets = run_command(command, input: input.join("")).stdout.cut_last('\n').0.cut_last('\n').1
     expect tickets?.count(`"ticket"`) == 1
@@ -421,27 +421,17 @@ test "it carries on from a state in the first format, and finds the call that wa
   })
 }
 
-fn time_of_day(hours: Int, minutes: Int) -> Moment { minute(60 * hours + minutes) }
-
-fn expect_notices(input: [Text], notices: [Str], options: Str = "") {
-  with_tool(() => {
-    result = run_command("{command} {options}", input: input.join(""))
-    expect result.exit_code == 0 and result.stderr == ""
-    expect result.stdout.lines() == notices
-  })
-}
-
 test "a repair dated a minute after the fuse was found live accounts for its calls" with scenarios {
   input = [
-    event("off", "ana", time_of_day(6, 0)) + assign(1, "Alpha"),
-    event("off", "dan", time_of_day(6, 2)) + list,
-    event("live", "F1", time_of_day(9, 29)) + list,
-    event("repaired", "F1", time_of_day(9, 30)) + list,
-    event("on", "ana", time_of_day(9, 33)) + list,
-    event("on", "eva", time_of_day(9, 34)),
+    event("off", "ana", clock("06:00")) + assign(1, "Alpha"),
+    event("off", "dan", clock("06:02")) + list,
+    event("live", "F1", clock("09:29")) + list,
+    event("repaired", "F1", clock("09:30")) + list,
+    event("on", "ana", clock("09:33")) + list,
+    event("on", "eva", clock("09:34")),
   ]
 
-  expect_notices(input, [
+  notices = [
     `{"type":"opened","seq":1,"ticket":1,"device":"ana","kind":"customer","status":"out","callers":1,"customers":1}`,
     `{"type":"assigned","seq":2,"ticket":1,"device":"ana","kind":"customer","status":"out","callers":1,"customers":1,"crew":"Alpha"}`,
     `{"type":"revised","seq":3,"ticket":1,"device":"F1","kind":"fuse","status":"out","callers":2,"customers":6,"crew":"Alpha","previous_device":"ana"}`,
@@ -456,19 +446,21 @@ test "a repair dated a minute after the fuse was found live accounts for its cal
     `{"type":"listed","seq":12,"tickets":[{"ticket":1,"device":"F1","kind":"fuse","status":"checking","callers":1,"customers":3,"unconfirmed_branches":1,"crew":"Alpha","caller_ids":["dan"]}]}`,
     `{"type":"unheard","seq":13,"branch":"T2","customers":["dan"]}`,
     `{"type":"closed","seq":14,"ticket":1,"device":"F1","crew":"Alpha","outcome":"restored","see":[]}`,
-  ])
+  ]
+
+  with_tool(() => expect_run(input, notices))
 }
 
 test "a repair may be dated 15 minutes after a report of power, and no more" with scenarios {
   input = [
-    event("off", "ana", time_of_day(6, 0)) + assign(1, "Alpha"),
-    event("off", "dan", time_of_day(6, 2)) + list,
-    event("repaired", "F1", time_of_day(9, 30)) + list,
-    event("live", "F1", time_of_day(9, 15)) + list,
-    event("live", "F1", time_of_day(9, 14) + 59s) + list,
+    event("off", "ana", clock("06:00")) + assign(1, "Alpha"),
+    event("off", "dan", clock("06:02")) + list,
+    event("repaired", "F1", clock("09:30")) + list,
+    event("live", "F1", clock("09:15")) + list,
+    event("live", "F1", clock("09:14") + 59s) + list,
   ]
 
-  expect_notices(input, [
+  notices = [
     `{"type":"opened","seq":1,"ticket":1,"device":"ana","kind":"customer","status":"out","callers":1,"customers":1}`,
     `{"type":"assigned","seq":2,"ticket":1,"device":"ana","kind":"customer","status":"out","callers":1,"customers":1,"crew":"Alpha"}`,
     `{"type":"revised","seq":3,"ticket":1,"device":"F1","kind":"fuse","status":"out","callers":2,"customers":6,"crew":"Alpha","previous_device":"ana"}`,
@@ -480,19 +472,21 @@ test "a repair may be dated 15 minutes after a report of power, and no more" wit
     `{"type":"opened","seq":9,"ticket":3,"device":"dan","kind":"customer","status":"out","callers":1,"customers":1}`,
     `{"type":"revised","seq":10,"ticket":1,"device":"F1","kind":"fuse","status":"checking","callers":0,"customers":4,"unconfirmed_branches":2,"crew":"Alpha"}`,
     `{"type":"listed","seq":11,"tickets":[{"ticket":1,"device":"F1","kind":"fuse","status":"checking","callers":0,"customers":4,"unconfirmed_branches":2,"crew":"Alpha","caller_ids":[]},{"ticket":2,"device":"ana","kind":"customer","status":"out","callers":1,"customers":1,"caller_ids":["ana"]},{"ticket":3,"device":"dan","kind":"customer","status":"out","callers":1,"customers":1,"caller_ids":["dan"]}]}`,
-  ])
+  ]
+
+  with_tool(() => expect_run(input, notices))
 }
 
 test "power just before a repair ends its sender's call, and lets nobody else go" with scenarios {
   input = [
-    event("off", "ana", time_of_day(6, 0)) + assign(1, "Alpha"),
-    event("off", "ben", time_of_day(6, 1)) + list,
-    event("repaired", "T1", time_of_day(9, 30)) + list,
-    event("on", "ana", time_of_day(9, 28)) + list,
-    event("on", "cora", time_of_day(9, 35)),
+    event("off", "ana", clock("06:00")) + assign(1, "Alpha"),
+    event("off", "ben", clock("06:01")) + list,
+    event("repaired", "T1", clock("09:30")) + list,
+    event("on", "ana", clock("09:28")) + list,
+    event("on", "cora", clock("09:35")),
   ]
 
-  expect_notices(input, [
+  notices = [
     `{"type":"opened","seq":1,"ticket":1,"device":"ana","kind":"customer","status":"out","callers":1,"customers":1}`,
     `{"type":"assigned","seq":2,"ticket":1,"device":"ana","kind":"customer","status":"out","callers":1,"customers":1,"crew":"Alpha"}`,
     `{"type":"revised","seq":3,"ticket":1,"device":"T1","kind":"transformer","status":"out","callers":2,"customers":3,"crew":"Alpha","previous_device":"ana"}`,
@@ -503,19 +497,21 @@ test "power just before a repair ends its sender's call, and lets nobody else go
     `{"type":"listed","seq":8,"tickets":[{"ticket":1,"device":"T1","kind":"transformer","status":"checking","callers":1,"customers":3,"unconfirmed_branches":1,"crew":"Alpha","caller_ids":["ben"]}]}`,
     `{"type":"unheard","seq":9,"branch":"T1","customers":["ben"]}`,
     `{"type":"closed","seq":10,"ticket":1,"device":"T1","crew":"Alpha","outcome":"restored","see":[]}`,
-  ])
+  ]
+
+  with_tool(() => expect_run(input, notices))
 }
 
 test "a dark branch isn't blamed for a caller if it has had power since their call" with scenarios {
   input = [
-    event("off", "ben", time_of_day(6, 0)) + assign(1, "Alpha"),
-    event("repaired", "T1", time_of_day(9, 30)) + list,
-    event("live", "T1", time_of_day(9, 29)) + list,
-    event("off", "ana", time_of_day(9, 35)) + list,
-    event("off", "cora", time_of_day(9, 36)) + list,
+    event("off", "ben", clock("06:00")) + assign(1, "Alpha"),
+    event("repaired", "T1", clock("09:30")) + list,
+    event("live", "T1", clock("09:29")) + list,
+    event("off", "ana", clock("09:35")) + list,
+    event("off", "cora", clock("09:36")) + list,
   ]
 
-  expect_notices(input, [
+  notices = [
     `{"type":"opened","seq":1,"ticket":1,"device":"ben","kind":"customer","status":"out","callers":1,"customers":1}`,
     `{"type":"assigned","seq":2,"ticket":1,"device":"ben","kind":"customer","status":"out","callers":1,"customers":1,"crew":"Alpha"}`,
     `{"type":"revised","seq":3,"ticket":1,"device":"T1","kind":"transformer","status":"checking","callers":1,"customers":3,"unconfirmed_branches":1,"crew":"Alpha","previous_device":"ben"}`,
@@ -528,19 +524,21 @@ test "a dark branch isn't blamed for a caller if it has had power since their ca
     `{"type":"revised","seq":10,"ticket":1,"device":"T1","kind":"transformer","status":"out","callers":2,"customers":2,"unconfirmed_branches":1,"crew":"Alpha"}`,
     `{"type":"closed","seq":11,"ticket":2,"device":"ana","outcome":"merged","see":[1]}`,
     `{"type":"listed","seq":12,"tickets":[{"ticket":1,"device":"T1","kind":"transformer","status":"out","callers":2,"customers":2,"unconfirmed_branches":1,"crew":"Alpha","caller_ids":["ana","cora"]},{"ticket":3,"device":"ben","kind":"customer","status":"out","callers":1,"customers":1,"caller_ids":["ben"]}]}`,
-  ])
+  ]
+
+  with_tool(() => expect_run(input, notices))
 }
 
 test "a caller whose neighbor just had power stays in a ticket until they answer" with scenarios {
   input = [
-    event("on", "ben", time_of_day(9, 32)) + list,
-    event("off", "ana", time_of_day(9, 33)) + assign(1, "Alpha"),
-    event("repaired", "T1", time_of_day(12, 0)) + list,
-    event("on", "ben", time_of_day(12, 5)) + list,
-    event("on", "ana", time_of_day(12, 10)),
+    event("on", "ben", clock("09:32")) + list,
+    event("off", "ana", clock("09:33")) + assign(1, "Alpha"),
+    event("repaired", "T1", clock("12:00")) + list,
+    event("on", "ben", clock("12:05")) + list,
+    event("on", "ana", clock("12:10")),
   ]
 
-  expect_notices(input, [
+  notices = [
     `{"type":"listed","seq":1,"tickets":[]}`,
     `{"type":"opened","seq":2,"ticket":1,"device":"ana","kind":"customer","status":"out","callers":1,"customers":1}`,
     `{"type":"assigned","seq":3,"ticket":1,"device":"ana","kind":"customer","status":"out","callers":1,"customers":1,"crew":"Alpha"}`,
@@ -549,22 +547,24 @@ test "a caller whose neighbor just had power stays in a ticket until they answer
     `{"type":"revised","seq":6,"ticket":1,"device":"T1","kind":"transformer","status":"checking","callers":1,"customers":1,"unconfirmed_branches":1,"crew":"Alpha"}`,
     `{"type":"listed","seq":7,"tickets":[{"ticket":1,"device":"T1","kind":"transformer","status":"checking","callers":1,"customers":1,"unconfirmed_branches":1,"crew":"Alpha","caller_ids":["ana"]}]}`,
     `{"type":"closed","seq":8,"ticket":1,"device":"T1","crew":"Alpha","outcome":"restored","see":[]}`,
-  ])
+  ]
+
+  with_tool(() => expect_run(input, notices))
 }
 
 test "power 15 minutes from a call singles the caller out, and a second more doesn't"
     with scenarios {
   input = [
-    event("on", "ben", time_of_day(9, 0)),
-    event("on", "eva", time_of_day(9, 0)),
-    event("off", "ana", time_of_day(9, 15)) + assign(1, "Alpha"),
-    event("off", "dan", time_of_day(9, 15) + 1s) + list,
-    event("repaired", "F1", time_of_day(12, 0)) + list,
-    event("on", "ben", time_of_day(12, 5)) + list,
-    event("on", "eva", time_of_day(12, 6)) + list,
+    event("on", "ben", clock("09:00")),
+    event("on", "eva", clock("09:00")),
+    event("off", "ana", clock("09:15")) + assign(1, "Alpha"),
+    event("off", "dan", clock("09:15") + 1s) + list,
+    event("repaired", "F1", clock("12:00")) + list,
+    event("on", "ben", clock("12:05")) + list,
+    event("on", "eva", clock("12:06")) + list,
   ]
 
-  expect_notices(input, [
+  notices = [
     `{"type":"opened","seq":1,"ticket":1,"device":"ana","kind":"customer","status":"out","callers":1,"customers":1}`,
     `{"type":"assigned","seq":2,"ticket":1,"device":"ana","kind":"customer","status":"out","callers":1,"customers":1,"crew":"Alpha"}`,
     `{"type":"revised","seq":3,"ticket":1,"device":"F1","kind":"fuse","status":"out","callers":2,"customers":6,"crew":"Alpha","previous_device":"ana"}`,
@@ -576,20 +576,22 @@ test "power 15 minutes from a call singles the caller out, and a second more doe
     `{"type":"unheard","seq":9,"branch":"T2","customers":["dan"]}`,
     `{"type":"revised","seq":10,"ticket":1,"device":"F1","kind":"fuse","status":"checking","callers":1,"customers":1,"unconfirmed_branches":1,"crew":"Alpha"}`,
     `{"type":"listed","seq":11,"tickets":[{"ticket":1,"device":"F1","kind":"fuse","status":"checking","callers":1,"customers":1,"unconfirmed_branches":1,"crew":"Alpha","caller_ids":["ana"]}]}`,
-  ])
+  ]
+
+  with_tool(() => expect_run(input, notices))
 }
 
 test "a broken wire isn't taken for a repair that came just after a neighbor had power"
     with scenarios {
   input = [
-    event("off", "ana", time_of_day(9, 21)) + assign(1, "Alpha"),
-    event("on", "ben", time_of_day(9, 22)) + list,
-    event("repaired", "T1", time_of_day(9, 30)) + list,
-    event("on", "ben", time_of_day(9, 31)) + list,
-    event("off", "ana", time_of_day(9, 40)) + list,
+    event("off", "ana", clock("09:21")) + assign(1, "Alpha"),
+    event("on", "ben", clock("09:22")) + list,
+    event("repaired", "T1", clock("09:30")) + list,
+    event("on", "ben", clock("09:31")) + list,
+    event("off", "ana", clock("09:40")) + list,
   ]
 
-  expect_notices(input, [
+  notices = [
     `{"type":"opened","seq":1,"ticket":1,"device":"ana","kind":"customer","status":"out","callers":1,"customers":1}`,
     `{"type":"assigned","seq":2,"ticket":1,"device":"ana","kind":"customer","status":"out","callers":1,"customers":1,"crew":"Alpha"}`,
     `{"type":"listed","seq":3,"tickets":[{"ticket":1,"device":"ana","kind":"customer","status":"out","callers":1,"customers":1,"crew":"Alpha","caller_ids":["ana"]}]}`,
@@ -600,7 +602,9 @@ test "a broken wire isn't taken for a repair that came just after a neighbor had
     `{"type":"opened","seq":8,"ticket":2,"device":"ana","kind":"customer","status":"out","callers":1,"customers":1,"unconfirmed_branches":1}`,
     `{"type":"closed","seq":9,"ticket":1,"device":"T1","crew":"Alpha","outcome":"narrowed","see":[2]}`,
     `{"type":"listed","seq":10,"tickets":[{"ticket":2,"device":"ana","kind":"customer","status":"out","callers":1,"customers":1,"unconfirmed_branches":1,"caller_ids":["ana"]}]}`,
-  ])
+  ]
+
+  with_tool(() => expect_run(input, notices))
 }
 
 // Saved before the two 15-minute rules. gil and jun are in `out` tickets, as F2 was found live a
@@ -632,32 +636,32 @@ test "the reports in an older state are sorted by today's rules" with scenarios 
   })
 }
 
-fn expect_run(input: [Str], notices: [Str], exit_code: Int = 0, options: Str = "") {
-  result = run_command("{command} {options}", input: input.join("\n") + "\n")
+fn expect_run(input: [Text], notices: [Str], exit_code: Int = 0, options: Str = "") {
+  result = run_command("{command} {options}", input: input.join(""))
   expect result.exit_code == exit_code and result.stderr == ""
   expect result.stdout.lines() == notices
 }
 
 test "why names the nearest cleared device, and its ten oldest reports" with scenarios {
   input = [
-    `{"type":"off","customer":"ana","at":"2026-11-01T06:00:00+08:00"}`,
-    `{"type":"list"}`,
-    `{"type":"on","customer":"jun","at":"2026-11-01T06:00:00+08:00"}`,
-    `{"type":"on","customer":"jun","at":"2026-11-01T07:00:00+08:00"}`,
-    `{"type":"on","customer":"ines","at":"2026-11-01T06:50:00+08:00"}`,
-    `{"type":"on","customer":"hugo","at":"2026-11-01T06:50:00+08:00"}`,
-    `{"type":"live","device":"T4","at":"2026-11-01T06:50:00+08:00"}`,
-    `{"type":"live","device":"gil","at":"2026-11-01T06:40:00+08:00"}`,
-    `{"type":"live","device":"F2","at":"2026-11-01T06:30:00.250000+08:00"}`,
-    `{"type":"on","customer":"jun","at":"2026-11-01T06:20:00+08:00"}`,
-    `{"type":"on","customer":"jun","at":"2026-11-01T06:20:00+08:00"}`,
-    `{"type":"on","customer":"jun","at":"2026-11-01T07:01:00+08:00"}`,
-    `{"type":"on","customer":"jun","at":"2026-11-01T07:02:00+08:00"}`,
-    `{"type":"on","customer":"jun","at":"2026-11-01T07:03:00+08:00"}`,
-    `{"type":"live","device":"L1","at":"2026-11-01T07:04:00+08:00"}`,
-    `{"type":"why","ticket":1}`,
-    `{"type":"on","customer":"eva","at":"2026-11-01T08:00:00+08:00"}`,
-    `{"type":"why","ticket":1}`,
+    event("off", "ana", clock("06:00")),
+    list,
+    event("on", "jun", clock("06:00")),
+    event("on", "jun", clock("07:00")),
+    event("on", "ines", clock("06:50")),
+    event("on", "hugo", clock("06:50")),
+    event("live", "T4", clock("06:50")),
+    event("live", "gil", clock("06:40")),
+    event("live", "F2", clock("06:30") + 250ms),
+    event("on", "jun", clock("06:20")),
+    event("on", "jun", clock("06:20")),
+    event("on", "jun", clock("07:01")),
+    event("on", "jun", clock("07:02")),
+    event("on", "jun", clock("07:03")),
+    event("live", "L1", clock("07:04")),
+    why(1),
+    event("on", "eva", clock("08:00")),
+    why(1),
   ]
 
   notices = [
@@ -672,18 +676,18 @@ test "why names the nearest cleared device, and its ten oldest reports" with sce
 
 test "withdrawing a mistaken report of power puts a shattered ticket back together" with scenarios {
   input = [
-    `{"type":"off","customer":"ana","at":"2026-11-01T06:00:00+08:00"}`,
-    `{"type":"assign","ticket":1,"crew":"Alpha"}`,
-    `{"type":"off","customer":"ben","at":"2026-11-01T06:01:00+08:00"}`,
-    `{"type":"why","ticket":1}`,
-    `{"type":"off","customer":"dan","at":"2026-11-01T06:02:00+08:00"}`,
-    `{"type":"list"}`,
-    `{"type":"on","customer":"cora","at":"2026-11-01T06:10:00+08:00"}`,
-    `{"type":"why","ticket":1}`,
-    `{"type":"why","ticket":3}`,
-    `{"type":"assign","ticket":3,"crew":"Bravo"}`,
-    `{"type":"withdraw","report":"on","customer":"cora","at":"2026-11-01T06:10:00+08:00"}`,
-    `{"type":"list"}`,
+    event("off", "ana", clock("06:00")),
+    assign(1, "Alpha"),
+    event("off", "ben", clock("06:01")),
+    why(1),
+    event("off", "dan", clock("06:02")),
+    list,
+    event("on", "cora", clock("06:10")),
+    why(1),
+    why(3),
+    assign(3, "Bravo"),
+    withdraw(event("on", "cora", clock("06:10"))),
+    list,
   ]
 
   notices = [
@@ -711,12 +715,12 @@ test "withdrawing a mistaken report of power puts a shattered ticket back togeth
 
 test "ended calls and withdrawals outlast a restart" with scenarios {
   first_input = [
-    `{"type":"off","customer":"ana","at":"2026-11-01T06:00:00+08:00"}`,
-    `{"type":"assign","ticket":1,"crew":"Alpha"}`,
-    `{"type":"on","customer":"ana","at":"2026-11-01T07:00:00+08:00"}`,
-    `{"type":"withdraw","report":"off","customer":"jun","at":"2026-11-01T08:00:00+08:00"}`,
-    `{"type":"off","customer":"ana","at":"2026-11-01T06:30:00+08:00"}`,
-    `{"type":"list"}`,
+    event("off", "ana", clock("06:00")),
+    assign(1, "Alpha"),
+    event("on", "ana", clock("07:00")),
+    withdraw(event("off", "jun", clock("08:00"))),
+    event("off", "ana", clock("06:30")),
+    list,
   ]
 
   first_notices = [
@@ -727,16 +731,19 @@ test "ended calls and withdrawals outlast a restart" with scenarios {
     `{"type":"listed","seq":5,"tickets":[]}`,
   ]
 
+  // This is ana's `on` by its other name, and in another time zone.
+  in_utc =
+    `{"type":"withdraw","report":"live","device":"ana","at":"2026-10-31T23:00:00.000Z"}` + "\n"
   next_input = [
-    `{"type":"off","customer":"jun","at":"2026-11-01T08:00:00+08:00"}`,
-    `{"type":"list"}`,
-    `{"type":"withdraw","report":"live","device":"ana","at":"2026-10-31T23:00:00.000Z"}`,
-    `{"type":"on","customer":"ana","at":"2026-11-01T07:00:00+08:00"}`,
-    `{"type":"withdraw","report":"on","customer":"ana","at":"2026-11-01T07:00:00+08:00"}`,
-    `{"type":"withdraw","report":"off","customer":"ana","at":"2026-11-01T06:00:00+08:00"}`,
-    `{"type":"list"}`,
-    `{"type":"withdraw","report":"off","customer":"ana","at":"2026-11-01T06:30:00+08:00"}`,
-    `{"type":"withdraw","report":"off","customer":"jun","at":"2026-11-01T08:00:00+08:00"}`,
+    event("off", "jun", clock("08:00")),
+    list,
+    in_utc,
+    event("on", "ana", clock("07:00")),
+    withdraw(event("on", "ana", clock("07:00"))),
+    withdraw(event("off", "ana", clock("06:00"))),
+    list,
+    withdraw(event("off", "ana", clock("06:30"))),
+    withdraw(event("off", "jun", clock("08:00"))),
   ]
 
   next_notices = [
@@ -759,18 +766,18 @@ test "ended calls and withdrawals outlast a restart" with scenarios {
 
 test "withdrawing a call leaves the customer's other calls" with scenarios {
   input = [
-    `{"type":"off","customer":"gil","at":"2026-11-01T06:00:00+08:00"}`,
-    `{"type":"assign","ticket":1,"crew":"Bravo"}`,
-    `{"type":"on","customer":"hugo","at":"2026-11-01T06:30:00+08:00"}`,
-    `{"type":"off","customer":"gil","at":"2026-11-01T07:00:00+08:00"}`,
-    `{"type":"why","ticket":1}`,
-    `{"type":"off","customer":"ines","at":"2026-11-01T07:01:00+08:00"}`,
-    `{"type":"list"}`,
-    `{"type":"withdraw","report":"off","customer":"gil","at":"2026-11-01T07:00:01+08:00"}`,
-    `{"type":"withdraw","report":"off","customer":"gil","at":"2026-11-01T07:00:00+08:00"}`,
-    `{"type":"why","ticket":1}`,
-    `{"type":"withdraw","report":"off","customer":"gil","at":"2026-11-01T06:00:00+08:00"}`,
-    `{"type":"list"}`,
+    event("off", "gil", clock("06:00")),
+    assign(1, "Bravo"),
+    event("on", "hugo", clock("06:30")),
+    event("off", "gil", clock("07:00")),
+    why(1),
+    event("off", "ines", clock("07:01")),
+    list,
+    withdraw(event("off", "gil", clock("07:00") + 1s)),
+    withdraw(event("off", "gil", clock("07:00"))),
+    why(1),
+    withdraw(event("off", "gil", clock("06:00"))),
+    list,
   ]
 
   notices = [
@@ -794,20 +801,20 @@ test "withdrawing a call leaves the customer's other calls" with scenarios {
 
 test "withdrawing a repair puts its ticket back, or closes it as withdrawn" with scenarios {
   input = [
-    `{"type":"off","customer":"ana","at":"2026-11-01T06:00:00+08:00"}`,
-    `{"type":"assign","ticket":1,"crew":"Alpha"}`,
-    `{"type":"off","customer":"dan","at":"2026-11-01T06:02:00+08:00"}`,
-    `{"type":"list"}`,
-    `{"type":"repaired","device":"F1","at":"2026-11-01T09:00:00+08:00"}`,
-    `{"type":"list"}`,
-    `{"type":"live","device":"L1","at":"2026-11-01T08:00:00+08:00"}`,
-    `{"type":"why","ticket":1}`,
-    `{"type":"repaired","device":"F2","at":"2026-11-01T09:10:00+08:00"}`,
-    `{"type":"list"}`,
-    `{"type":"withdraw","report":"repaired","device":"F1","at":"2026-11-01T09:00:00+08:00"}`,
-    `{"type":"withdraw","report":"repaired","device":"F2","at":"2026-11-01T09:10:00+08:00"}`,
-    `{"type":"why","ticket":1}`,
-    `{"type":"list"}`,
+    event("off", "ana", clock("06:00")),
+    assign(1, "Alpha"),
+    event("off", "dan", clock("06:02")),
+    list,
+    event("repaired", "F1", clock("09:00")),
+    list,
+    event("live", "L1", clock("08:00")),
+    why(1),
+    event("repaired", "F2", clock("09:10")),
+    list,
+    withdraw(event("repaired", "F1", clock("09:00"))),
+    withdraw(event("repaired", "F2", clock("09:10"))),
+    why(1),
+    list,
   ]
 
   notices = [
@@ -833,19 +840,19 @@ test "withdrawing a repair puts its ticket back, or closes it as withdrawn" with
 
 test "withdrawing an answer brings back whoever it let go, in a new ticket" with scenarios {
   input = [
-    `{"type":"off","customer":"ana","at":"2026-11-01T06:00:00+08:00"}`,
-    `{"type":"assign","ticket":1,"crew":"Alpha"}`,
-    `{"type":"off","customer":"ben","at":"2026-11-01T06:01:00+08:00"}`,
-    `{"type":"list"}`,
-    `{"type":"repaired","device":"T1","at":"2026-11-01T09:00:00+08:00"}`,
-    `{"type":"list"}`,
-    `{"type":"on","customer":"cora","at":"2026-11-01T09:05:00+08:00"}`,
-    `{"type":"list"}`,
-    `{"type":"withdraw","report":"on","customer":"cora","at":"2026-11-01T09:05:00+08:00"}`,
-    `{"type":"on","customer":"cora","at":"2026-11-01T09:05:00+08:00"}`,
-    `{"type":"list"}`,
-    `{"type":"on","customer":"ben","at":"2026-11-01T09:20:00+08:00"}`,
-    `{"type":"list"}`,
+    event("off", "ana", clock("06:00")),
+    assign(1, "Alpha"),
+    event("off", "ben", clock("06:01")),
+    list,
+    event("repaired", "T1", clock("09:00")),
+    list,
+    event("on", "cora", clock("09:05")),
+    list,
+    withdraw(event("on", "cora", clock("09:05"))),
+    event("on", "cora", clock("09:05")),
+    list,
+    event("on", "ben", clock("09:20")),
+    list,
   ]
 
   notices = [
@@ -871,12 +878,12 @@ test "withdrawing an answer brings back whoever it let go, in a new ticket" with
 
 test "why is refused like an assignment, and a withdrawal like its report" with scenarios {
   input = [
-    `{"type":"off","customer":"ana","at":"2026-11-01T06:00:00+08:00"}`,
-    `{"type":"why","ticket":2}`,
-    `{"type":"withdraw","report":"off","customer":"T1","at":"2026-11-01T06:00:00+08:00"}`,
-    `{"type":"withdraw","report":"repaired","device":"F9","at":"2026-11-01T06:00:00+08:00"}`,
-    `{"type":"withdraw","report":"off","customer":"ana","at":"2999-11-01T06:00:00+08:00"}`,
-    `{"type":"list"}`,
+    event("off", "ana", clock("06:00")),
+    why(2),
+    withdraw(event("off", "T1", clock("06:00"))),
+    withdraw(event("repaired", "F9", clock("06:00"))),
+    withdraw(event("off", "ana", far_future)),
+    list,
   ]
 
   notices = [
@@ -891,7 +898,7 @@ test "why is refused like an assignment, and a withdrawal like its report" with 
   with_tool(() => expect_run(input, notices, exit_code: 1))
 }
 
-// Saved before ended calls were kept. ana called at minute 1, and had power at minute 5.
+// Saved before ended calls were kept. ana called at 08:01, and had power at 08:05.
 const state_without_ended_calls = """
   824f63ece0180c6be45362e3431659544b33e6906bc62966cf6a681bff5f5193822ea1ddd484b9118687ac8c189d826d
   0f7f10600081868760841a3c6d59fbd22ceb6060a102ad422afa1e00e3c3c72b5f0603608253e472e80060582075467c
@@ -901,9 +908,9 @@ const state_without_ended_calls = """
 test "a call that an older state had dropped comes back only if it's sent again" with scenarios {
   with_tool(() => {
     write_state(state_without_ended_calls)
-    expect gist(run_command(command, input: withdraw(event("on", "ana", minute(5)))).stdout)
+    expect gist(run_command(command, input: withdraw(event("on", "ana", clock("08:05")))).stdout)
       == ["withdrawn done ana"]
-    expect gist(run_command(command, input: event("off", "ana", minute(1))).stdout)
+    expect gist(run_command(command, input: event("off", "ana", clock("08:01"))).stdout)
       == ["opened 1 ana out"]
   })
 }
@@ -912,8 +919,8 @@ test "whatever fails, a withdrawal is either announced and for good, or didn't h
     with scenarios {
   with_tool(() => {
     _ = run_command(command, input: crewed_ticket(1, "ana", "Alpha"))
-    call = event("off", "ana", minute(1))
-    input = event("on", "ben", minute(2)) + why(1) + withdraw(call)
+    call = event("off", "ana", clock("00:01"))
+    input = event("on", "ben", clock("00:02")) + why(1) + withdraw(call)
     interrupted = simulate(() => run_command(command, input: input))
     next = run_command(command, input: call + list)
     expect next.exit_code == 0
@@ -944,10 +951,7 @@ test "a check that an older state was holding comes out as it would have" with s
 }
 
 test "a caller is asked even if the input ends straight after the line" with scenarios {
-  input = [
-    `{"type":"off","customer":"ana","at":"2026-11-01T06:00:00+08:00"}`,
-    `{"type":"ask","customers":["ana"]}`,
-  ]
+  input = [event("off", "ana", clock("06:00")), ask("ana")]
 
   notices = [
     `{"type":"opened","seq":1,"ticket":1,"device":"ana","kind":"customer","status":"out","callers":1,"customers":1}`,
@@ -959,12 +963,12 @@ test "a caller is asked even if the input ends straight after the line" with sce
 
 test "a caller who was let go can be asked, and their answer is an ordinary call" with scenarios {
   input = [
-    `{"type":"repaired","device":"T1","at":"2026-11-01T09:00:00+08:00"}`,
-    `{"type":"list"}`,
-    `{"type":"off","customer":"ana","at":"2026-11-01T06:00:00+08:00"}`,
-    `{"type":"list"}`,
-    `{"type":"on","customer":"ben","at":"2026-11-01T09:05:00+08:00"}`,
-    `{"type":"ask","customers":["ana"]}`,
+    event("repaired", "T1", clock("09:00")),
+    list,
+    event("off", "ana", clock("06:00")),
+    list,
+    event("on", "ben", clock("09:05")),
+    ask("ana"),
   ]
 
   notices = [
@@ -977,10 +981,7 @@ test "a caller who was let go can be asked, and their answer is an ordinary call
     `{"type":"check","seq":7,"customer":"ana","requested":true}`,
   ]
 
-  next_input = [
-    `{"type":"off","customer":"ana","at":"2026-11-01T09:20:00+08:00"}`,
-    `{"type":"list"}`,
-  ]
+  next_input = [event("off", "ana", clock("09:20")), list]
 
   next_notices = [
     `{"type":"opened","seq":8,"ticket":2,"device":"ana","kind":"customer","status":"out","callers":1,"customers":1}`,
@@ -995,11 +996,11 @@ test "a caller who was let go can be asked, and their answer is an ordinary call
 
 test "someone who never called is asked with no ticket, and once for two mentions" with scenarios {
   input = [
-    `{"type":"off","customer":"ana","at":"2026-11-01T06:00:00+08:00"}`,
-    `{"type":"list"}`,
-    `{"type":"off","customer":"dan","at":"2026-11-01T06:02:00+08:00"}`,
-    `{"type":"assign","ticket":1,"crew":"Alpha"}`,
-    `{"type":"ask","customers":["ben","ben"]}`,
+    event("off", "ana", clock("06:00")),
+    list,
+    event("off", "dan", clock("06:02")),
+    assign(1, "Alpha"),
+    ask("ben ben"),
   ]
 
   notices = [
@@ -1015,10 +1016,10 @@ test "someone who never called is asked with no ticket, and once for two mention
 
 test "asking a caller in a repaired ticket leaves it as it was" with scenarios {
   input = [
-    `{"type":"repaired","device":"T1","at":"2026-11-01T09:00:00+08:00"}`,
-    `{"type":"list"}`,
-    `{"type":"off","customer":"ana","at":"2026-11-01T06:00:00+08:00"}`,
-    `{"type":"ask","customers":["ana"]}`,
+    event("repaired", "T1", clock("09:00")),
+    list,
+    event("off", "ana", clock("06:00")),
+    ask("ana"),
   ]
 
   notices = [
@@ -1028,7 +1029,7 @@ test "asking a caller in a repaired ticket leaves it as it was" with scenarios {
     `{"type":"check","seq":4,"ticket":1,"customer":"ana","requested":true}`,
   ]
 
-  next_input = [`{"type":"list"}`]
+  next_input = [list]
 
   next_notices = [
     `{"type":"listed","seq":5,"tickets":[{"ticket":1,"device":"T1","kind":"transformer","status":"checking","callers":1,"customers":3,"unconfirmed_branches":1,"caller_ids":["ana"]}]}`,
@@ -1042,11 +1043,11 @@ test "asking a caller in a repaired ticket leaves it as it was" with scenarios {
 
 test "a sender whom why names can be asked" with scenarios {
   input = [
-    `{"type":"off","customer":"ana","at":"2026-11-01T06:00:00+08:00"}`,
-    `{"type":"list"}`,
-    `{"type":"on","customer":"cora","at":"2026-11-01T06:10:00+08:00"}`,
-    `{"type":"why","ticket":1}`,
-    `{"type":"ask","customers":["cora"]}`,
+    event("off", "ana", clock("06:00")),
+    list,
+    event("on", "cora", clock("06:10")),
+    why(1),
+    ask("cora"),
   ]
 
   notices = [
@@ -1060,11 +1061,7 @@ test "a sender whom why names can be asked" with scenarios {
 }
 
 test "an ask is refused for its first unknown name, or for having none" with scenarios {
-  input = [
-    `{"type":"ask","customers":["ana","T1","zed"]}`,
-    `{"type":"ask","customers":[]}`,
-    `{"type":"list"}`,
-  ]
+  input = [ask("ana T1 zed"), ask(""), list]
 
   notices = [
     `{"type":"refused","seq":1,"line":1,"reason":"the network has no customer T1"}`,
@@ -1101,7 +1098,7 @@ test "the next run sends the requested checks that a signal left, ahead of newer
     first.signal(each(:term, :kill))
     wait(11s)
     expect first.stdout().contains("jun") and not first.stdout().contains("gil")
-    next = run_command(command, input: event("off", "gil", minute(1)) + ask("ben"))
+    next = run_command(command, input: event("off", "gil", clock("00:01")) + ask("ben"))
     expect next.exit_code == 0
     expect gist(without_repeats(first.stdout(), next.stdout))
         .filter(line => line != "opened 1 gil out")
@@ -1148,18 +1145,18 @@ test "whatever fails, everyone in an ask that was taken gets one check" with sce
 test "a transformer's repair turns its ticket to checking, though two wires were dark"
     with scenarios {
   input = [
-    event("repaired", "ana", time_of_day(7, 0)) + list,
-    event("off", "ana", time_of_day(7, 5)) + list,
-    event("repaired", "ben", time_of_day(8, 0)) + list,
-    event("off", "ben", time_of_day(8, 5)) + list,
+    event("repaired", "ana", clock("07:00")) + list,
+    event("off", "ana", clock("07:05")) + list,
+    event("repaired", "ben", clock("08:00")) + list,
+    event("off", "ben", clock("08:05")) + list,
     assign(1, "Alpha"),
-    event("repaired", "T1", time_of_day(9, 0)) + list,
-    event("on", "cora", time_of_day(9, 5)) + list,
-    event("on", "ana", time_of_day(9, 6)) + list,
-    event("off", "ben", time_of_day(9, 7)) + list,
+    event("repaired", "T1", clock("09:00")) + list,
+    event("on", "cora", clock("09:05")) + list,
+    event("on", "ana", clock("09:06")) + list,
+    event("off", "ben", clock("09:07")) + list,
   ]
 
-  expect_notices(input, [
+  notices = [
     `{"type":"opened","seq":1,"ticket":1,"device":"ana","kind":"customer","status":"checking","callers":0,"customers":1,"unconfirmed_branches":1}`,
     `{"type":"listed","seq":2,"tickets":[{"ticket":1,"device":"ana","kind":"customer","status":"checking","callers":0,"customers":1,"unconfirmed_branches":1,"caller_ids":[]}]}`,
     `{"type":"revised","seq":3,"ticket":1,"device":"ana","kind":"customer","status":"out","callers":1,"customers":1,"unconfirmed_branches":1}`,
@@ -1179,20 +1176,22 @@ test "a transformer's repair turns its ticket to checking, though two wires were
     `{"type":"opened","seq":17,"ticket":3,"device":"ben","kind":"customer","status":"out","callers":1,"customers":1,"unconfirmed_branches":1}`,
     `{"type":"closed","seq":18,"ticket":1,"device":"T1","crew":"Alpha","outcome":"narrowed","see":[3]}`,
     `{"type":"listed","seq":19,"tickets":[{"ticket":3,"device":"ben","kind":"customer","status":"out","callers":1,"customers":1,"unconfirmed_branches":1,"caller_ids":["ben"]}]}`,
-  ])
+  ]
+
+  with_tool(() => expect_run(input, notices))
 }
 
 test "a dark wire keeps its ticket if a repair above it doesn't account for the call"
     with scenarios {
   input = [
-    event("repaired", "ana", time_of_day(7, 0)) + list,
-    event("off", "ana", time_of_day(7, 5)) + list,
-    event("on", "ben", time_of_day(7, 30)) + list,
-    event("repaired", "T1", time_of_day(9, 0)) + list,
-    event("on", "cora", time_of_day(9, 5)) + list,
+    event("repaired", "ana", clock("07:00")) + list,
+    event("off", "ana", clock("07:05")) + list,
+    event("on", "ben", clock("07:30")) + list,
+    event("repaired", "T1", clock("09:00")) + list,
+    event("on", "cora", clock("09:05")) + list,
   ]
 
-  expect_notices(input, [
+  notices = [
     `{"type":"opened","seq":1,"ticket":1,"device":"ana","kind":"customer","status":"checking","callers":0,"customers":1,"unconfirmed_branches":1}`,
     `{"type":"listed","seq":2,"tickets":[{"ticket":1,"device":"ana","kind":"customer","status":"checking","callers":0,"customers":1,"unconfirmed_branches":1,"caller_ids":[]}]}`,
     `{"type":"revised","seq":3,"ticket":1,"device":"ana","kind":"customer","status":"out","callers":1,"customers":1,"unconfirmed_branches":1}`,
@@ -1202,18 +1201,20 @@ test "a dark wire keeps its ticket if a repair above it doesn't account for the 
     `{"type":"listed","seq":7,"tickets":[{"ticket":1,"device":"ana","kind":"customer","status":"out","callers":1,"customers":1,"unconfirmed_branches":1,"caller_ids":["ana"]},{"ticket":2,"device":"T1","kind":"transformer","status":"checking","callers":0,"customers":2,"unconfirmed_branches":1,"caller_ids":[]}]}`,
     `{"type":"closed","seq":8,"ticket":2,"device":"T1","outcome":"narrowed","see":[1]}`,
     `{"type":"listed","seq":9,"tickets":[{"ticket":1,"device":"ana","kind":"customer","status":"out","callers":1,"customers":1,"unconfirmed_branches":1,"caller_ids":["ana"]}]}`,
-  ])
+  ]
+
+  with_tool(() => expect_run(input, notices))
 }
 
 test "a wire with no caller is checked for a later repair above it" with scenarios {
   input = [
-    event("repaired", "ana", time_of_day(7, 0)) + list,
-    event("repaired", "T1", time_of_day(9, 0)) + list,
-    event("on", "ben", time_of_day(9, 5)) + list,
-    event("on", "ana", time_of_day(9, 6)) + list,
+    event("repaired", "ana", clock("07:00")) + list,
+    event("repaired", "T1", clock("09:00")) + list,
+    event("on", "ben", clock("09:05")) + list,
+    event("on", "ana", clock("09:06")) + list,
   ]
 
-  expect_notices(input, [
+  notices = [
     `{"type":"opened","seq":1,"ticket":1,"device":"ana","kind":"customer","status":"checking","callers":0,"customers":1,"unconfirmed_branches":1}`,
     `{"type":"listed","seq":2,"tickets":[{"ticket":1,"device":"ana","kind":"customer","status":"checking","callers":0,"customers":1,"unconfirmed_branches":1,"caller_ids":[]}]}`,
     `{"type":"opened","seq":3,"ticket":2,"device":"T1","kind":"transformer","status":"checking","callers":0,"customers":3,"unconfirmed_branches":2}`,
@@ -1223,22 +1224,24 @@ test "a wire with no caller is checked for a later repair above it" with scenari
     `{"type":"listed","seq":7,"tickets":[{"ticket":2,"device":"T1","kind":"transformer","status":"checking","callers":0,"customers":1,"unconfirmed_branches":1,"caller_ids":[]}]}`,
     `{"type":"closed","seq":8,"ticket":2,"device":"T1","outcome":"restored","see":[]}`,
     `{"type":"listed","seq":9,"tickets":[]}`,
-  ])
+  ]
+
+  with_tool(() => expect_run(input, notices))
 }
 
 test "a repair that's reported twice doesn't lose a caller who was still out in between"
     with scenarios {
   input = [
-    event("off", "ana", time_of_day(6, 0)) + list,
-    event("off", "ben", time_of_day(6, 1)) + list,
-    event("repaired", "T1", time_of_day(9, 0)) + list,
-    event("off", "ana", time_of_day(9, 5)) + list,
-    event("repaired", "T1", time_of_day(9, 10)) + list,
-    event("on", "ben", time_of_day(9, 25)) + list,
-    event("off", "ana", time_of_day(9, 30)) + list,
+    event("off", "ana", clock("06:00")) + list,
+    event("off", "ben", clock("06:01")) + list,
+    event("repaired", "T1", clock("09:00")) + list,
+    event("off", "ana", clock("09:05")) + list,
+    event("repaired", "T1", clock("09:10")) + list,
+    event("on", "ben", clock("09:25")) + list,
+    event("off", "ana", clock("09:30")) + list,
   ]
 
-  expect_notices(input, [
+  notices = [
     `{"type":"opened","seq":1,"ticket":1,"device":"ana","kind":"customer","status":"out","callers":1,"customers":1}`,
     `{"type":"listed","seq":2,"tickets":[{"ticket":1,"device":"ana","kind":"customer","status":"out","callers":1,"customers":1,"caller_ids":["ana"]}]}`,
     `{"type":"revised","seq":3,"ticket":1,"device":"T1","kind":"transformer","status":"out","callers":2,"customers":3,"previous_device":"ana"}`,
@@ -1256,22 +1259,24 @@ test "a repair that's reported twice doesn't lose a caller who was still out in 
     `{"type":"opened","seq":15,"ticket":3,"device":"ana","kind":"customer","status":"out","callers":1,"customers":1,"unconfirmed_branches":1}`,
     `{"type":"closed","seq":16,"ticket":1,"device":"T1","outcome":"narrowed","see":[3]}`,
     `{"type":"listed","seq":17,"tickets":[{"ticket":3,"device":"ana","kind":"customer","status":"out","callers":1,"customers":1,"unconfirmed_branches":1,"caller_ids":["ana"]}]}`,
-  ])
+  ]
+
+  with_tool(() => expect_run(input, notices))
 }
 
 test "two repairs 15 minutes apart single out a caller, and 16 minutes don't" with scenarios {
   input = [
-    event("repaired", "T1", time_of_day(9, 0)) + list,
-    event("off", "ana", time_of_day(9, 0)) + list,
-    event("repaired", "T1", time_of_day(9, 15)) + list,
-    event("on", "ben", time_of_day(9, 20)) + list,
-    event("repaired", "T2", time_of_day(9, 0)) + list,
-    event("off", "dan", time_of_day(9, 5)) + list,
-    event("repaired", "T2", time_of_day(9, 16)) + list,
-    event("on", "eva", time_of_day(9, 20)) + list,
+    event("repaired", "T1", clock("09:00")) + list,
+    event("off", "ana", clock("09:00")) + list,
+    event("repaired", "T1", clock("09:15")) + list,
+    event("on", "ben", clock("09:20")) + list,
+    event("repaired", "T2", clock("09:00")) + list,
+    event("off", "dan", clock("09:05")) + list,
+    event("repaired", "T2", clock("09:16")) + list,
+    event("on", "eva", clock("09:20")) + list,
   ]
 
-  expect_notices(input, [
+  notices = [
     `{"type":"opened","seq":1,"ticket":1,"device":"T1","kind":"transformer","status":"checking","callers":0,"customers":3,"unconfirmed_branches":1}`,
     `{"type":"listed","seq":2,"tickets":[{"ticket":1,"device":"T1","kind":"transformer","status":"checking","callers":0,"customers":3,"unconfirmed_branches":1,"caller_ids":[]}]}`,
     `{"type":"opened","seq":3,"ticket":2,"device":"ana","kind":"customer","status":"out","callers":1,"customers":1}`,
@@ -1293,19 +1298,21 @@ test "two repairs 15 minutes apart single out a caller, and 16 minutes don't" wi
     `{"type":"unheard","seq":19,"branch":"T2","customers":["dan"]}`,
     `{"type":"closed","seq":20,"ticket":3,"device":"T2","outcome":"restored","see":[]}`,
     `{"type":"listed","seq":21,"tickets":[{"ticket":1,"device":"T1","kind":"transformer","status":"checking","callers":1,"customers":1,"unconfirmed_branches":1,"caller_ids":["ana"]}]}`,
-  ])
+  ]
+
+  with_tool(() => expect_run(input, notices))
 }
 
 test "the first of two repairs may arrive late, or be withdrawn" with scenarios {
   input = [
-    event("off", "ana", time_of_day(9, 5)) + list,
-    event("repaired", "T1", time_of_day(9, 10)) + list,
-    event("on", "ben", time_of_day(9, 25)) + list,
-    event("repaired", "T1", time_of_day(9, 0)) + list,
-    withdraw(event("repaired", "T1", time_of_day(9, 0))) + list,
+    event("off", "ana", clock("09:05")) + list,
+    event("repaired", "T1", clock("09:10")) + list,
+    event("on", "ben", clock("09:25")) + list,
+    event("repaired", "T1", clock("09:00")) + list,
+    withdraw(event("repaired", "T1", clock("09:00"))) + list,
   ]
 
-  expect_notices(input, [
+  notices = [
     `{"type":"opened","seq":1,"ticket":1,"device":"ana","kind":"customer","status":"out","callers":1,"customers":1}`,
     `{"type":"listed","seq":2,"tickets":[{"ticket":1,"device":"ana","kind":"customer","status":"out","callers":1,"customers":1,"caller_ids":["ana"]}]}`,
     `{"type":"revised","seq":3,"ticket":1,"device":"T1","kind":"transformer","status":"checking","callers":1,"customers":3,"unconfirmed_branches":1,"previous_device":"ana"}`,
@@ -1315,55 +1322,53 @@ test "the first of two repairs may arrive late, or be withdrawn" with scenarios 
     `{"type":"listed","seq":7,"tickets":[]}`,
     `{"type":"opened","seq":8,"ticket":2,"device":"T1","kind":"transformer","status":"checking","callers":1,"customers":1,"unconfirmed_branches":1}`,
     `{"type":"listed","seq":9,"tickets":[{"ticket":2,"device":"T1","kind":"transformer","status":"checking","callers":1,"customers":1,"unconfirmed_branches":1,"caller_ids":["ana"]}]}`,
-    `{"type":"withdrawn","seq":10,"report":"repaired","device":"T1","at":"2026-11-01T09:00:00.000Z","status":"done"}`,
+    `{"type":"withdrawn","seq":10,"report":"repaired","device":"T1","at":"2026-11-01T01:00:00.000Z","status":"done"}`,
     `{"type":"unheard","seq":11,"branch":"T1","customers":["ana"]}`,
     `{"type":"closed","seq":12,"ticket":2,"device":"T1","outcome":"withdrawn","see":[]}`,
     `{"type":"listed","seq":13,"tickets":[]}`,
-  ])
+  ]
+
+  with_tool(() => expect_run(input, notices))
 }
 
 test "only calls since an unconfirmed repair take a branch for dark" with scenarios {
   input = [
-    event("off", "ana", time_of_day(5, 0)) + list,
-    event("off", "ben", time_of_day(5, 1)) + list,
-    event("on", "dan", time_of_day(5, 30)) + list,
-    event("repaired", "F1", time_of_day(9, 0)) + list,
-    event("off", "ana", time_of_day(9, 5)) + list,
-    event("off", "ben", time_of_day(9, 6)) + list,
-    event("on", "dan", time_of_day(9, 10)) + list,
-    event("repaired", "F1", time_of_day(12, 0)) + list,
+    event("off", "ana", clock("05:00")) + list,
+    event("off", "ben", clock("05:01")) + list,
+    event("on", "dan", clock("05:30")) + list,
+    event("repaired", "F1", clock("09:00")) + list,
+    event("off", "ana", clock("09:05")) + list,
+    event("off", "ben", clock("09:06")) + list,
+    event("on", "dan", clock("09:10")) + list,
+    event("repaired", "F1", clock("12:00")) + list,
   ]
 
-  expect_notices(
-    input,
-    [
-      `{"type":"opened","seq":1,"ticket":1,"device":"ana","kind":"customer","status":"out","callers":1,"customers":1}`,
-      `{"type":"listed","seq":2,"tickets":[{"ticket":1,"device":"ana","kind":"customer","status":"out","callers":1,"customers":1,"caller_ids":["ana"]}]}`,
-      `{"type":"opened","seq":3,"ticket":2,"device":"ben","kind":"customer","status":"out","callers":1,"customers":1}`,
-      `{"type":"listed","seq":4,"tickets":[{"ticket":1,"device":"ana","kind":"customer","status":"out","callers":1,"customers":1,"caller_ids":["ana"]},{"ticket":2,"device":"ben","kind":"customer","status":"out","callers":1,"customers":1,"caller_ids":["ben"]}]}`,
-      `{"type":"listed","seq":5,"tickets":[{"ticket":1,"device":"ana","kind":"customer","status":"out","callers":1,"customers":1,"caller_ids":["ana"]},{"ticket":2,"device":"ben","kind":"customer","status":"out","callers":1,"customers":1,"caller_ids":["ben"]}]}`,
-      `{"type":"opened","seq":6,"ticket":3,"device":"F1","kind":"fuse","status":"checking","callers":0,"customers":4,"unconfirmed_branches":2}`,
-      `{"type":"listed","seq":7,"tickets":[{"ticket":1,"device":"ana","kind":"customer","status":"out","callers":1,"customers":1,"caller_ids":["ana"]},{"ticket":2,"device":"ben","kind":"customer","status":"out","callers":1,"customers":1,"caller_ids":["ben"]},{"ticket":3,"device":"F1","kind":"fuse","status":"checking","callers":0,"customers":4,"unconfirmed_branches":2,"caller_ids":[]}]}`,
-      `{"type":"listed","seq":8,"tickets":[{"ticket":1,"device":"ana","kind":"customer","status":"out","callers":1,"customers":1,"caller_ids":["ana"]},{"ticket":2,"device":"ben","kind":"customer","status":"out","callers":1,"customers":1,"caller_ids":["ben"]},{"ticket":3,"device":"F1","kind":"fuse","status":"checking","callers":0,"customers":4,"unconfirmed_branches":2,"caller_ids":[]}]}`,
-      `{"type":"revised","seq":9,"ticket":1,"device":"T1","kind":"transformer","status":"out","callers":2,"customers":3,"unconfirmed_branches":1,"previous_device":"ana"}`,
-      `{"type":"revised","seq":10,"ticket":3,"device":"F1","kind":"fuse","status":"checking","callers":0,"customers":3,"unconfirmed_branches":1}`,
-      `{"type":"closed","seq":11,"ticket":2,"device":"ben","outcome":"merged","see":[1]}`,
-      `{"type":"listed","seq":12,"tickets":[{"ticket":1,"device":"T1","kind":"transformer","status":"out","callers":2,"customers":3,"unconfirmed_branches":1,"caller_ids":["ana","ben"]},{"ticket":3,"device":"F1","kind":"fuse","status":"checking","callers":0,"customers":3,"unconfirmed_branches":1,"caller_ids":[]}]}`,
-      `{"type":"closed","seq":13,"ticket":3,"device":"F1","outcome":"narrowed","see":[1]}`,
-      `{"type":"listed","seq":14,"tickets":[{"ticket":1,"device":"T1","kind":"transformer","status":"out","callers":2,"customers":3,"unconfirmed_branches":1,"caller_ids":["ana","ben"]}]}`,
-      `{"type":"opened","seq":15,"ticket":4,"device":"F1","kind":"fuse","status":"checking","callers":0,"customers":3,"unconfirmed_branches":1}`,
-      `{"type":"listed","seq":16,"tickets":[{"ticket":1,"device":"T1","kind":"transformer","status":"out","callers":2,"customers":3,"unconfirmed_branches":1,"caller_ids":["ana","ben"]},{"ticket":4,"device":"F1","kind":"fuse","status":"checking","callers":0,"customers":3,"unconfirmed_branches":1,"caller_ids":[]}]}`,
-    ],
-    "--fault-weight 1",
-  )
+  notices = [
+    `{"type":"opened","seq":1,"ticket":1,"device":"ana","kind":"customer","status":"out","callers":1,"customers":1}`,
+    `{"type":"listed","seq":2,"tickets":[{"ticket":1,"device":"ana","kind":"customer","status":"out","callers":1,"customers":1,"caller_ids":["ana"]}]}`,
+    `{"type":"opened","seq":3,"ticket":2,"device":"ben","kind":"customer","status":"out","callers":1,"customers":1}`,
+    `{"type":"listed","seq":4,"tickets":[{"ticket":1,"device":"ana","kind":"customer","status":"out","callers":1,"customers":1,"caller_ids":["ana"]},{"ticket":2,"device":"ben","kind":"customer","status":"out","callers":1,"customers":1,"caller_ids":["ben"]}]}`,
+    `{"type":"listed","seq":5,"tickets":[{"ticket":1,"device":"ana","kind":"customer","status":"out","callers":1,"customers":1,"caller_ids":["ana"]},{"ticket":2,"device":"ben","kind":"customer","status":"out","callers":1,"customers":1,"caller_ids":["ben"]}]}`,
+    `{"type":"opened","seq":6,"ticket":3,"device":"F1","kind":"fuse","status":"checking","callers":0,"customers":4,"unconfirmed_branches":2}`,
+    `{"type":"listed","seq":7,"tickets":[{"ticket":1,"device":"ana","kind":"customer","status":"out","callers":1,"customers":1,"caller_ids":["ana"]},{"ticket":2,"device":"ben","kind":"customer","status":"out","callers":1,"customers":1,"caller_ids":["ben"]},{"ticket":3,"device":"F1","kind":"fuse","status":"checking","callers":0,"customers":4,"unconfirmed_branches":2,"caller_ids":[]}]}`,
+    `{"type":"listed","seq":8,"tickets":[{"ticket":1,"device":"ana","kind":"customer","status":"out","callers":1,"customers":1,"caller_ids":["ana"]},{"ticket":2,"device":"ben","kind":"customer","status":"out","callers":1,"customers":1,"caller_ids":["ben"]},{"ticket":3,"device":"F1","kind":"fuse","status":"checking","callers":0,"customers":4,"unconfirmed_branches":2,"caller_ids":[]}]}`,
+    `{"type":"revised","seq":9,"ticket":1,"device":"T1","kind":"transformer","status":"out","callers":2,"customers":3,"unconfirmed_branches":1,"previous_device":"ana"}`,
+    `{"type":"revised","seq":10,"ticket":3,"device":"F1","kind":"fuse","status":"checking","callers":0,"customers":3,"unconfirmed_branches":1}`,
+    `{"type":"closed","seq":11,"ticket":2,"device":"ben","outcome":"merged","see":[1]}`,
+    `{"type":"listed","seq":12,"tickets":[{"ticket":1,"device":"T1","kind":"transformer","status":"out","callers":2,"customers":3,"unconfirmed_branches":1,"caller_ids":["ana","ben"]},{"ticket":3,"device":"F1","kind":"fuse","status":"checking","callers":0,"customers":3,"unconfirmed_branches":1,"caller_ids":[]}]}`,
+    `{"type":"closed","seq":13,"ticket":3,"device":"F1","outcome":"narrowed","see":[1]}`,
+    `{"type":"listed","seq":14,"tickets":[{"ticket":1,"device":"T1","kind":"transformer","status":"out","callers":2,"customers":3,"unconfirmed_branches":1,"caller_ids":["ana","ben"]}]}`,
+    `{"type":"opened","seq":15,"ticket":4,"device":"F1","kind":"fuse","status":"checking","callers":0,"customers":3,"unconfirmed_branches":1}`,
+    `{"type":"listed","seq":16,"tickets":[{"ticket":1,"device":"T1","kind":"transformer","status":"out","callers":2,"customers":3,"unconfirmed_branches":1,"caller_ids":["ana","ben"]},{"ticket":4,"device":"F1","kind":"fuse","status":"checking","callers":0,"customers":3,"unconfirmed_branches":1,"caller_ids":[]}]}`,
+  ]
+
+  with_tool(() => expect_run(input, notices, options: "--fault-weight 1"))
 }
 
 test "checks wait for a repair that's dated ahead, so their answers count" with scenarios {
   with_tool(() => {
     process = start_command("{command} --wait 22s --rounds 1")
-    process.type_text(
-      event("off", "ana", time_of_day(6, 0)) + event("off", "ben", time_of_day(6, 1))
-    )
+    process.type_text(event("off", "ana", clock("06:00")) + event("off", "ben", clock("06:01")))
     process.type_text(event("repaired", "T1", Clock.now() + 20s))
     wait(19900ms)
     expect gist(process.stdout()) == ["opened 1 T1 checking"]
@@ -1409,16 +1414,14 @@ test "each branch is checked once the clock reaches its own repair, and no soone
 
 test "a report that comes before a round's checks changes who gets them" with scenarios {
   (report, expected) = each(
-    (event("on", "cora", time_of_day(6, 5)), "check 1 cora"),
-    (event("repaired", "ben", time_of_day(9, 1)), "check 1 ana, check 2 ben, check 1 cora"),
+    (event("on", "cora", clock("06:05")), "check 1 cora"),
+    (event("repaired", "ben", clock("09:01")), "check 1 ana, check 2 ben, check 1 cora"),
   )
 
   with_tool(() => {
     process = start_command("{command} --wait 1s --rounds 1")
-    process.type_text(
-      event("off", "ana", time_of_day(6, 0)) + event("off", "ben", time_of_day(6, 1))
-    )
-    process.type_text(event("repaired", "T1", time_of_day(9, 0)))
+    process.type_text(event("off", "ana", clock("06:00")) + event("off", "ben", clock("06:01")))
+    process.type_text(event("repaired", "T1", clock("09:00")))
     wait(300ms)
     process.type_text(report)
     wait(1m)
@@ -1481,16 +1484,16 @@ test "the repairs in an older state are followed up by today's rules" with scena
 
 test "a repair above takes over the checks of another from the same instant" with scenarios {
   input = [
-    `{"type":"repaired","device":"T1","at":"2026-11-01T09:00:00+08:00"}`,
-    `{"type":"list"}`,
-    `{"type":"repaired","device":"F1","at":"2026-11-01T09:00:00+08:00"}`,
-    `{"type":"list"}`,
-    `{"type":"off","customer":"ana","at":"2026-11-01T06:00:00+08:00"}`,
-    `{"type":"list"}`,
-    `{"type":"on","customer":"ben","at":"2026-11-01T09:05:00+08:00"}`,
-    `{"type":"list"}`,
-    `{"type":"on","customer":"dan","at":"2026-11-01T09:06:00+08:00"}`,
-    `{"type":"list"}`,
+    event("repaired", "T1", clock("09:00")),
+    list,
+    event("repaired", "F1", clock("09:00")),
+    list,
+    event("off", "ana", clock("06:00")),
+    list,
+    event("on", "ben", clock("09:05")),
+    list,
+    event("on", "dan", clock("09:06")),
+    list,
   ]
 
   notices = [
@@ -1514,16 +1517,16 @@ test "a repair above takes over the checks of another from the same instant" wit
 test "a repair's second report doesn't bring back a caller who was let go before it"
     with scenarios {
   input = [
-    `{"type":"repaired","device":"T1","at":"2026-11-01T09:00:00+08:00"}`,
-    `{"type":"list"}`,
-    `{"type":"off","customer":"ana","at":"2026-11-01T09:05:00+08:00"}`,
-    `{"type":"list"}`,
-    `{"type":"repaired","device":"F1","at":"2026-11-01T09:06:00+08:00"}`,
-    `{"type":"list"}`,
-    `{"type":"on","customer":"ben","at":"2026-11-01T09:07:00+08:00"}`,
-    `{"type":"list"}`,
-    `{"type":"repaired","device":"T1","at":"2026-11-01T09:10:00+08:00"}`,
-    `{"type":"list"}`,
+    event("repaired", "T1", clock("09:00")),
+    list,
+    event("off", "ana", clock("09:05")),
+    list,
+    event("repaired", "F1", clock("09:06")),
+    list,
+    event("on", "ben", clock("09:07")),
+    list,
+    event("repaired", "T1", clock("09:10")),
+    list,
   ]
 
   notices = [
@@ -1548,18 +1551,18 @@ test "a repair's second report doesn't bring back a caller who was let go before
 test "a caller whose wire is unconfirmed counts toward taking their branch for dark"
     with scenarios {
   input = [
-    `{"type":"repaired","device":"ana","at":"2026-11-01T07:00:00+08:00"}`,
-    `{"type":"list"}`,
-    `{"type":"on","customer":"ben","at":"2026-11-01T07:30:00+08:00"}`,
-    `{"type":"list"}`,
-    `{"type":"repaired","device":"T1","at":"2026-11-01T09:00:00+08:00"}`,
-    `{"type":"list"}`,
-    `{"type":"off","customer":"ana","at":"2026-11-01T09:05:00+08:00"}`,
-    `{"type":"list"}`,
-    `{"type":"off","customer":"cora","at":"2026-11-01T09:06:00+08:00"}`,
-    `{"type":"list"}`,
-    `{"type":"on","customer":"ben","at":"2026-11-01T09:10:00+08:00"}`,
-    `{"type":"list"}`,
+    event("repaired", "ana", clock("07:00")),
+    list,
+    event("on", "ben", clock("07:30")),
+    list,
+    event("repaired", "T1", clock("09:00")),
+    list,
+    event("off", "ana", clock("09:05")),
+    list,
+    event("off", "cora", clock("09:06")),
+    list,
+    event("on", "ben", clock("09:10")),
+    list,
   ]
 
   notices = [
@@ -1583,16 +1586,16 @@ test "a caller whose wire is unconfirmed counts toward taking their branch for d
 
 test "repairing one of its two callers' wires leaves a branch dark" with scenarios {
   input = [
-    `{"type":"repaired","device":"F1","at":"2026-11-01T09:00:00+08:00"}`,
-    `{"type":"list"}`,
-    `{"type":"off","customer":"ana","at":"2026-11-01T09:05:00+08:00"}`,
-    `{"type":"list"}`,
-    `{"type":"off","customer":"ben","at":"2026-11-01T09:06:00+08:00"}`,
-    `{"type":"list"}`,
-    `{"type":"repaired","device":"ana","at":"2026-11-01T09:30:00+08:00"}`,
-    `{"type":"list"}`,
-    `{"type":"on","customer":"dan","at":"2026-11-01T09:31:00+08:00"}`,
-    `{"type":"list"}`,
+    event("repaired", "F1", clock("09:00")),
+    list,
+    event("off", "ana", clock("09:05")),
+    list,
+    event("off", "ben", clock("09:06")),
+    list,
+    event("repaired", "ana", clock("09:30")),
+    list,
+    event("on", "dan", clock("09:31")),
+    list,
   ]
 
   notices = [
@@ -1617,17 +1620,17 @@ test "repairing one of its two callers' wires leaves a branch dark" with scenari
 test "calls that are renewed after a report of power merge into the ticket that has a crew"
     with scenarios {
   input = [
-    `{"type":"on","customer":"ben","at":"2026-11-01T06:05:00+08:00"}`,
-    `{"type":"off","customer":"ana","at":"2026-11-01T06:00:00+08:00"}`,
-    `{"type":"list"}`,
-    `{"type":"off","customer":"dan","at":"2026-11-01T06:01:00+08:00"}`,
-    `{"type":"assign","ticket":2,"crew":"Alpha"}`,
-    `{"type":"assign","ticket":2,"crew":"Bravo"}`,
-    `{"type":"off","customer":"ana","at":"2026-11-01T06:30:00+08:00"}`,
-    `{"type":"list"}`,
-    `{"type":"off","customer":"dan","at":"2026-11-01T06:31:00+08:00"}`,
-    `{"type":"list"}`,
-    `{"type":"assign","ticket":1,"crew":"Alpha"}`,
+    event("on", "ben", clock("06:05")),
+    event("off", "ana", clock("06:00")),
+    list,
+    event("off", "dan", clock("06:01")),
+    assign(2, "Alpha"),
+    assign(2, "Bravo"),
+    event("off", "ana", clock("06:30")),
+    list,
+    event("off", "dan", clock("06:31")),
+    list,
+    assign(1, "Alpha"),
   ]
 
   notices = [
@@ -1648,13 +1651,13 @@ test "calls that are renewed after a report of power merge into the ticket that 
 
 test "a withdrawal is refused in the same words as its report" with scenarios {
   input = [
-    `{"type":"on","customer":"T1","at":"2999-11-01T06:00:00+08:00"}`,
-    `{"type":"withdraw","report":"on","customer":"T1","at":"2999-11-01T06:00:00+08:00"}`,
-    `{"type":"live","device":"zed","at":"2999-11-01T06:00:00+08:00"}`,
-    `{"type":"withdraw","report":"live","device":"zed","at":"2999-11-01T06:00:00+08:00"}`,
-    `{"type":"repaired","device":"ana","at":"2999-11-01T06:00:00+08:00"}`,
-    `{"type":"withdraw","report":"repaired","device":"ana","at":"2999-11-01T06:00:00+08:00"}`,
-    `{"type":"list"}`,
+    event("on", "T1", far_future),
+    withdraw(event("on", "T1", far_future)),
+    event("live", "zed", far_future),
+    withdraw(event("live", "zed", far_future)),
+    event("repaired", "ana", far_future),
+    withdraw(event("repaired", "ana", far_future)),
+    list,
   ]
 
   notices = [
@@ -1671,11 +1674,7 @@ test "a withdrawal is refused in the same words as its report" with scenarios {
 }
 
 test "a name gets one check for each ask that it's in" with scenarios {
-  input = [
-    `{"type":"off","customer":"ana","at":"2026-11-01T06:00:00+08:00"}`,
-    `{"type":"ask","customers":["jun","ana","jun"]}`,
-    `{"type":"ask","customers":["ana","gil"]}`,
-  ]
+  input = [event("off", "ana", clock("06:00")), ask("jun ana jun"), ask("ana gil")]
 
   notices = [
     `{"type":"opened","seq":1,"ticket":1,"device":"ana","kind":"customer","status":"out","callers":1,"customers":1}`,

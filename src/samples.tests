@@ -1,4 +1,4 @@
-// A small network and a clock, for the other tests.
+// A small network, a clock and lines of input, for the other tests.
 import json
 import random
 import ./evidence { Report, ReportKind }
@@ -73,8 +73,15 @@ pub fn spot(name: Str) -> Spot {
 
 pub type House = Spot where it.depth() == 4
 
-// That many minutes after midnight on 1 November 2026.
-pub fn minute(count: Int) -> Moment { Moment.from_seconds(1_793_491_200) + 1m * count }
+// That many minutes into 1 November 2026, in the Philippines. This is for times that are computed.
+pub fn minute(count: Int) -> Moment { Moment.from_seconds(1_793_462_400) + 1m * count }
+
+// A time on that day, such as "06:00". Notices give it in UTC, which is 8 hours behind.
+pub fn clock(time: Str) -> Moment {
+  [some(hours), some(minutes)] =
+    time.split(':').map(part => part.to_int()) else panic("{time} has hours and minutes")
+  minute(60 * hours + minutes)
+}
 
 // How far apart a random storm's reports may be. They have to fall inside the rules' 15 minutes,
 // right on their edge, and outside them.
@@ -91,8 +98,11 @@ pub fn Tick.draw(edit rng: random.Rng) -> Tick { Tick.all[rng.below(Tick.all.siz
 // The input line for a customer's message or a crew's report, such as `event("off", "ana", t)`.
 pub fn event(kind: Str, name: Str, at: Moment) -> Text {
   field = if kind == "off" or kind == "on" { "customer" } else { "device" }
-  json.object().put("type", kind).put(field, name).put("at", at).finish() + "\n"
+  local = json.encode(at + 8h).trim_chars("\"").replace(".000Z", "Z").replace("Z", "+08:00")
+  json.object().put("type", kind).put(field, name).put("at", local).finish() + "\n"
 }
+
+pub const list = `{"type":"list"}` + "\n"
 
 pub fn assign(ticket: Int, crew: Str) -> Text {
   json.object().put("type", "assign").put("ticket", ticket).put("crew", crew).finish() + "\n"

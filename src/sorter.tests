@@ -4,7 +4,9 @@ import bytes { Bytes }
 import random
 import ./groups { Group }
 import ./notices { Explanation, Notice, Summary }
-import ./samples { House, Spot, Tick, ask, assign, event, id, minute, spot, village, why, withdraw }
+import ./samples {
+  House, Spot, Tick, ask, assign, clock, event, id, list, minute, spot, village, why, withdraw,
+}
 import ./timeline { Message }
 
 type Delay = u8 where it <= 6  // How many ticks ago a message was sent.
@@ -191,8 +193,6 @@ fn input_line(message: Message) -> Text {
 data Saved { snapshot: Snapshot }
 Saved is Bytes
 
-const list = `{"type":"list"}`
-
 // By this clock, a year on, every repair's time has come.
 const all_checks = Duty.all_checks(minute(365 * 24 * 60))
 
@@ -345,58 +345,59 @@ fn new_desk(sampling: Sampling = Sampling { size: 2, rounds: 3, wait: 1m }) -> S
 test "any report may be a minute ahead of the clock, and no more" {
   kind = each("off", "on", "live", "repaired")
   var desk = new_desk()
-  expect not desk.read_line(event(kind, "ana", minute(1) + 1ms), 1, minute(0))
+  expect not desk.read_line(event(kind, "ana", clock("00:01") + 1ms), 1, clock("00:00"))
   expect desk.known.facts() == Facts {}
-  expect desk.read_line(event(kind, "ana", minute(1)), 2, minute(0))
+  expect desk.read_line(event(kind, "ana", clock("00:01")), 2, clock("00:00"))
 }
 
 test "a withdrawal that's refused withdraws nothing" {
   line = each(
-    withdraw(event(each("off", "on", "live", "repaired"), "ana", minute(1) + 1ms)),
-    withdraw(event("on", "T1", minute(0))),
-    withdraw(event("on", "ana", minute(0))).replace("customer", "device"),
-    withdraw(event("live", "ana", minute(0))).replace("device", "customer"),
+    withdraw(event(each("off", "on", "live", "repaired"), "ana", clock("00:01") + 1ms)),
+    withdraw(event("on", "T1", clock("00:00"))),
+    withdraw(event("on", "ana", clock("00:00"))).replace("customer", "device"),
+    withdraw(event("live", "ana", clock("00:00"))).replace("device", "customer"),
     withdraw(assign(1, "Alpha")),
     `{"type":"withdraw"}`,
   )
 
   var desk = new_desk()
-  expect not desk.read_line(line, 1, minute(0))
+  expect not desk.read_line(line, 1, clock("00:00"))
   expect desk.known.facts() == Facts {}
 }
 
 test "a report is shown to the microsecond, and only that instant withdraws it" {
   var desk = new_desk()
-  at = minute(2) + 1us
+  at = clock("00:02") + 1us
   lines = [
-    event("off", "ana", minute(1)),
+    event("off", "ana", clock("00:01")),
     event("on", "ben", at),
     why(1),
-    withdraw(event("on", "ben", minute(2))),
+    withdraw(event("on", "ben", clock("00:02"))),
     withdraw(event("on", "ben", at)),
   ]
 
   for line in lines { expect desk.read_line(line, 1, at) }
   output = desk.outbox.text()
-  expect output.contains(`"at":"2026-11-01T00:02:00.000001Z"}]`)
-  expect output.contains(`"at":"2026-11-01T00:02:00.000Z","status":"pending"`)
-  expect output.contains(`"at":"2026-11-01T00:02:00.000001Z","status":"done"`)
+  expect output.contains(`"at":"2026-10-31T16:02:00.000001Z"}]`)
+  expect output.contains(`"at":"2026-10-31T16:02:00.000Z","status":"pending"`)
+  expect output.contains(`"at":"2026-10-31T16:02:00.000001Z","status":"done"`)
 }
 
 test "a damaged line is refused or read, and never a panic" (position: u8, new_byte: u8?) {
   var desk = new_desk()
-  var line = copy event("off", "ana", minute(1)).bytes
+  var line = copy event("off", "ana", clock("00:01")).bytes
   index = Int(position) % line.size
   if new_byte is some(byte) { line[index] = byte } else { line.truncate(index) }
-  is_read = desk.read_line(line, 1, minute(2))
+  is_read = desk.read_line(line, 1, clock("00:02"))
   expect desk.outbox.text().contains("refused") == not is_read
 }
 
-// Takes reports such as "off ana 1, repaired T1 2". One that begins with a minus is withdrawn.
+// Takes reports such as "off ana 06:00, repaired T1 09:00". One that begins with a minus is
+// withdrawn.
 fn Sorter.tell(edit self, reports: Str) {
   for report in reports.split(',') {
     [kind, name, at] = report.words().list() else panic("a report has three words")
-    sent = minute(at.to_int() else panic("it ends with a minute"))
+    sent = clock(at)
     line = event(kind.trim_prefix("-"), name, sent)
     expect @read_line(if kind.starts_with("-") { withdraw(line) } else { line }, 1, sent)
   }
@@ -428,14 +429,14 @@ fn Sorter.blames(self, device: Str) -> Bool { @board.tickets.has(Cause { device:
 
 test "a branch is checked even if all its customers have tickets from before its repair" {
   var desk = new_desk()
-  desk.tell("off jun 10, live T4 11, repaired T4 30")
+  desk.tell("off jun 00:10, live T4 00:11, repaired T4 00:30")
   expect desk.work([1m, 2m, 3m]) == "jun jun jun" and not desk.blames("T4")
   expect desk.work([4m]) == "" and desk.blames("T4")
 }
 
 test "a branch whose only wire was dark is checked once that wire has been checked afresh" {
   var desk = new_desk()
-  desk.tell("off jun 10, repaired jun 20, off jun 21, repaired T4 30")
+  desk.tell("off jun 00:10, repaired jun 00:20, off jun 00:21, repaired T4 00:30")
   expect desk.work([1m, 2m, 3m]) == "jun jun jun" and not desk.blames("jun")
   expect desk.work([4m, 5m, 6m]) == "jun jun jun" and desk.blames("jun") and not desk.blames("T4")
   expect desk.work([7m]) == "" and desk.blames("T4")
@@ -445,7 +446,7 @@ const one_question = Sampling { size: 1, rounds: 1, wait: 1m }
 
 test "a branch waits its turn while its only customer is asked about their own wire" {
   var desk = new_desk(one_question)
-  desk.tell("repaired jun 30, repaired T4 30")
+  desk.tell("repaired jun 00:30, repaired T4 00:30")
   expect desk.work([1s, 2s]) == "jun"
   expect desk.work([61s]) == "jun" and desk.blames("jun")
   expect desk.work([121s]) == "" and desk.blames("T4")
@@ -453,16 +454,16 @@ test "a branch waits its turn while its only customer is asked about their own w
 
 test "a round that was answered isn't a silent one" {
   var desk = new_desk(one_question)
-  desk.tell("repaired T1 30")
+  desk.tell("repaired T1 00:30")
   expect desk.work([1s]) == "ana"
-  desk.tell("off ana {each(30, 31)}")
+  desk.tell(each("off ana 00:30", "off ana 00:31"))
   expect desk.work([2s, 61s]) == "ben" and not desk.blames("T1")
   expect desk.work([62s]) == "" and desk.blames("T1")
 }
 
 test "the wait for an answer begins when the check is printed" {
   var desk = new_desk(one_question)
-  desk.tell("repaired T1 30")
+  desk.tell("repaired T1 00:30")
   for uptime in [1s, 10m] { desk.run_checks(all_checks, uptime) }
   expect desk.print(20m) == ["ana"]
   expect desk.work([20m + 59s]) == "" and not desk.blames("T1")
@@ -474,13 +475,13 @@ const two_questions = Sampling { size: 1, rounds: 2, wait: 1m }
 // The lines arrive together, with no turn at the checks between them.
 test "a branch that's back in doubt, or has a repair of another time, gets all its rounds afresh" {
   var desk = new_desk(two_questions)
-  desk.tell("repaired T1 30")
+  desk.tell("repaired T1 00:30")
   expect desk.work([1s, 61s, each(62s, 121s)]) == "ana ben"
   desk.tell(
     each(
-      "on cora 31, -on cora 31",
-      "repaired T1 40, -repaired T1 40",
-      "repaired T1 20, -repaired T1 30",
+      "on cora 00:31, -on cora 00:31",
+      "repaired T1 00:40, -repaired T1 00:40",
+      "repaired T1 00:20, -repaired T1 00:30",
     )
   )
 
@@ -490,50 +491,50 @@ test "a branch that's back in doubt, or has a repair of another time, gets all i
 
 test "a branch that was dark by a withdrawn call gets all its rounds afresh" {
   var desk = new_desk(two_questions)
-  desk.tell("repaired T4 30")
+  desk.tell("repaired T4 00:30")
   expect desk.work([1s, 61s]) == "jun jun"
-  desk.tell("off jun 31, -off jun 31")
+  desk.tell("off jun 00:31, -off jun 00:31")
   expect desk.work([200s, 260s, 319s]) == "jun jun" and not desk.blames("T4")
 }
 
 test "a withdrawal leaves other branches their rounds, and dark if they'd run out" {
   var desk = new_desk(two_questions)
-  desk.tell("repaired T1 30, repaired F1 30, on cora 5, on dan 31")
+  desk.tell("repaired T1 00:30, repaired F1 00:30, on cora 00:05, on dan 00:31")
   expect desk.work([1s]) == "ana"
-  desk.tell("-repaired F1 30, -on ana 31")
+  desk.tell("-repaired F1 00:30, -on ana 00:31")
   expect desk.work([2s, 61s, 120s]) == "ben" and not desk.blames("T1")
   expect desk.work([121s]) == "" and desk.blames("T1")
-  desk.tell("-on cora 5, -on dan 31, off ana 32, off ben 32, -off ana 32")
+  desk.tell("-on cora 00:05, -on dan 00:31, off ana 00:32, off ben 00:32, -off ana 00:32")
   expect desk.work([200s]) == "" and desk.blames("T1")
 }
 
 test "withdrawing a repair stops its checks, and the next repair doesn't inherit them" {
   var desk = new_desk(two_questions)
-  desk.tell("repaired T1 30, on dan 31")
+  desk.tell("repaired T1 00:30, on dan 00:31")
   expect desk.work([1s, 61s]) == "ana ben"
-  desk.tell("-repaired T1 30")
+  desk.tell("-repaired T1 00:30")
   expect desk.next_due(all_checks, 61s) is none
   if each(false, true) {
     expect desk.work([121s]) == "" and desk.board.tickets.is_empty()
   }
 
-  desk.tell("repaired F1 30")
+  desk.tell("repaired F1 00:30")
   expect desk.work([200s, 260s, 319s]) == "ana ben" and not desk.blames("T1")
 }
 
 test "a withdrawal names a caller whom it lets go, and not one who stays let go" {
   var desk = new_desk()
-  desk.tell("off ana 1, off ana 2, repaired T1 30, on ben 31, -off ana 2")
+  desk.tell("off ana 00:01, off ana 00:02, repaired T1 00:30, on ben 00:31, -off ana 00:02")
   expect desk.outbox.text().count("unheard") == 1
-  desk.tell(each("off ana 40, -off ana 40", "on ana 40, -on ana 40"))
+  desk.tell(each("off ana 00:40, -off ana 00:40", "on ana 00:40, -on ana 00:40"))
   expect desk.outbox.text().count("unheard") == 2 and desk.board.tickets.is_empty()
 }
 
-fn Sorter.request(edit self, names: Str) { expect @read_line(ask(names), 1, minute(0)) }
+fn Sorter.request(edit self, names: Str) { expect @read_line(ask(names), 1, clock("00:00")) }
 
 test "requested checks go in the order named, at the pace, and ahead of routine ones" {
   var desk = new_desk()
-  desk.tell("repaired T1 30")
+  desk.tell("repaired T1 00:30")
   expect desk.work([1s]) == "ana"
   desk.request("jun ben jun dan")
   desk.request("jun")
@@ -551,9 +552,9 @@ fn Sorter.question_at(edit self, uptime: Duration) -> Question {
 
 test "a requested check names the ticket that lists the caller when it goes out" {
   var desk = new_desk()
-  desk.tell("off ana 1")
+  desk.tell("off ana 00:01")
   desk.request("ana jun cora")
-  desk.tell("on ana 2, off jun 2, repaired T1 3")
+  desk.tell("on ana 00:02, off jun 00:02, repaired T1 00:03")
 
   // Ticket 2 is T1's. It counts ana and cora, but neither is its caller.
   expect desk.question_at(1s) == Question { ticket: none, customer: "ana", requested: true }
@@ -563,7 +564,7 @@ test "a requested check names the ticket that lists the caller when it goes out"
 
 test "a requested check neither uses up a round nor restarts its wait" {
   var desk = new_desk(two_questions)
-  desk.tell("repaired T1 30")
+  desk.tell("repaired T1 00:30")
   expect desk.work([1s]) == "ana"
   desk.request("ana ben")
   expect desk.work([30s, 60s]) == "ana ben"
@@ -586,8 +587,8 @@ test "an ask that's refused asks nobody, and revises no ticket" {
   )
 
   var desk = new_desk()
-  desk.tell("off ana 1")
-  expect not desk.read_line(line, 2, minute(1))
+  desk.tell("off ana 00:01")
+  expect not desk.read_line(line, 2, clock("00:01"))
   expect desk.outbox.waiting == [:refused(RefusedLine { line: 2, reason })]
   expect desk.work([1s, 2s]) == ""
 }
@@ -658,7 +659,7 @@ fn Phones.receive(edit self, edit desk: Sorter, uptime: Duration, edit rng: rand
     @received.push((customer, uptime))
     if rng.below(4) == 0 {
       @answered.add(customer)
-      desk.tell("off {name} {storm_end}")
+      expect desk.read_line(event("off", name, minute(storm_end)), 1, minute(storm_end))
     }
   }
 }
@@ -698,15 +699,17 @@ test "on any network, checks end, and only those that went unanswered count as s
 
 test "those whose wires were dark by their own word are asked after a repair above them" {
   var desk = new_desk(one_question)
-  desk.tell("repaired ana 420, off ana 425, repaired ben 480, off ben 485, repaired T1 540")
+  desk.tell(
+    "repaired ana 07:00, off ana 07:05, repaired ben 08:00, off ben 08:05, repaired T1 09:00"
+  )
   expect desk.work([1s, 2s, 3s, 4s]) == "cora ana ben" and not desk.blames("T1")
 }
 
 test "those whose wires were dark through silence are asked after a repair above them" {
   var desk = new_desk(one_question)
-  desk.tell("on cora 355, off ana 360, off ben 361, repaired F1 540, on dan 541")
+  desk.tell("on cora 05:55, off ana 06:00, off ben 06:01, repaired F1 09:00, on dan 09:01")
   expect desk.work([1s, 2s, 3s, 2m]) == "cora ana ben" and desk.blames("T1")
-  desk.tell("repaired T1 720")
+  desk.tell("repaired T1 12:00")
   expect desk.work([121s, 122s, 123s, 124s]) == "cora ana ben" and not desk.blames("T1")
 }
 
@@ -729,7 +732,8 @@ test "on any network, a device isn't blamed while its repair is the latest repor
     before = draw_silent_storm(edit rng)
     for device, place in before.known.power.grid.places {
       var desk = copy before
-      desk.tell("repaired {place.name} {storm_end - rng.below(16)}")  // Drawn lines end at 144.
+      at = minute(storm_end - rng.below(16))  // Drawn lines end at 144.
+      expect desk.read_line(event("repaired", place.name, at), 1, at)
       _ = desk.work([1h, 1h + 30s, 1h + 59s])  // No new round has had its whole wait.
       expect not desk.board.tickets.has(Cause { device })
     }
@@ -739,7 +743,7 @@ test "on any network, a device isn't blamed while its repair is the latest repor
 test "a branch with older calls is asked after a repair, and they keep their tickets" {
   var desk = new_desk()
   desk.policy.fault_weight = 1
-  desk.tell("off ana 300, off ben 301, off jun 302, on dan 330, repaired L1 540")
+  desk.tell("off ana 05:00, off ben 05:01, off jun 05:02, on dan 05:30, repaired L1 09:00")
   expect desk.work([1s, 2s, 3s, 4s]) == "cora dan gil jun"
   expect ["ana", "ben", "jun"].all(name => desk.blames(name))
 }
@@ -750,7 +754,7 @@ test "on any network, a repair alone takes no branch for dark" (seed: u64) {
     before = draw_silent_storm(edit rng)
     for place in before.known.power.grid.places {
       var desk = copy before
-      desk.tell("repaired {place.name} {storm_end}")
+      expect desk.read_line(event("repaired", place.name, minute(storm_end)), 1, minute(storm_end))
       desk.revise_tickets()
       for branch, doubt in desk.known.doubts {
         expect not doubt.is_dark() or before.known.doubts.get(branch)?.is_dark() == true
@@ -797,18 +801,19 @@ test "on any network, each check goes by all the reports that came before it" (s
 
 test "replacing someone uses up no round" {
   var desk = new_desk(two_questions)
-  desk.tell("off ana 360, repaired T1 540")
+  desk.tell("off ana 06:00, repaired T1 09:00")
   expect desk.work([0s]) == ""
-  desk.tell("on cora 365")
+  desk.tell("on cora 06:05")
   expect desk.work([1s, 60s]) == "ben"
   expect desk.work([61s, 120s]) == "cora" and not desk.blames("T1")
   expect desk.work([121s]) == "" and desk.blames("T1")
 }
 
 test "the rest of a round goes to a new caller, or to nobody if the others are all passed over" {
-  (reports, expected) = each(("off cora 20", "cora"), ("off ben 1, off cora 1, live T1 2", ""))
+  (reports, expected) =
+    each(("off cora 00:20", "cora"), ("off ben 00:01, off cora 00:01, live T1 00:02", ""))
   var desk = new_desk()
-  desk.tell("repaired T1 30")
+  desk.tell("repaired T1 00:30")
   expect desk.work([1s]) == "ana"
   desk.tell(reports)
   expect desk.work([2s, 3s, 60s]) == expected
@@ -816,11 +821,11 @@ test "the rest of a round goes to a new caller, or to nobody if the others are a
 
 test "nobody is chosen for a routine check while the printer is busy" {
   var desk = new_desk()
-  desk.tell("off ana 360, off ben 361, repaired T1 540")
+  desk.tell("off ana 06:00, off ben 06:01, repaired T1 09:00")
   desk.run_checks(all_checks, 0s)
   desk.mark_printing()
   desk.run_checks(all_checks, 1s)
   expect desk.next_due(all_checks, 1s) is none
-  desk.tell("on cora 365")
+  desk.tell("on cora 06:05")
   expect desk.print(2s).is_empty() and desk.work([2s, 3s]) == "cora"
 }
