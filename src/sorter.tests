@@ -2,12 +2,103 @@
 // went in and what came out, and has its own picture of the village.
 import bytes { Bytes }
 import random
+import ./checks { Survey }
 import ./groups { Group }
 import ./notices { Explanation, Notice, Summary }
 import ./samples {
-  House, Spot, Tick, ask, assign, clock, event, id, list, minute, spot, village, why, withdraw,
+  House, Spot, Tick, ask, assign, clock, event, list, minute, spot, village, why, withdraw,
 }
 import ./timeline { Message }
+
+pub const one_question = Sampling { size: 1, rounds: 1, wait: 1m }
+pub const two_questions = Sampling { size: 1, rounds: 2, wait: 1m }
+
+// By this clock, a year on, every repair's time has come.
+const all_checks = Duty.all_checks(minute(365 * 24 * 60))
+
+data Saved { snapshot: Snapshot }
+Saved is Bytes
+
+// A sorter, driven as the worker would drive it.
+pub type Desk { sorter: Sorter, lines_read: Int = 0 }
+
+pub fn Desk.new(
+  sampling: Sampling = Sampling { size: 2, rounds: 3, wait: 1m },
+  fault_weight: FaultWeight = 40,
+  take grid: Network = village(),
+  pace: Duration = 1s,
+) -> Desk {
+  Desk { sorter: Sorter.new(grid, Policy { fault_weight, sampling, pace }, Snapshot {}) }
+}
+
+pub fn Desk.restart(edit self) {
+  saved = bytes.try_decode<Saved>(bytes.encode(Saved { snapshot: @sorter.snapshot() }))
+    else panic("it reads back")
+  @sorter = Sorter.new(@sorter.known.power.grid, @sorter.policy, saved.snapshot)
+}
+
+// Returns false if the line is refused.
+pub fn Desk.read(edit self, line: [u8], now: Moment) -> Bool {
+  @lines_read += 1
+  @sorter.read_line(line, @lines_read, now)
+}
+
+// Takes reports such as "off ana 06:00, repaired T1 09:00". One that begins with a minus is
+// withdrawn.
+pub fn Desk.tell(edit self, reports: Str) {
+  for report in reports.split(',') {
+    [kind, name, time] = report.words().list() else panic("a report has three words")
+    line = event(kind.trim_prefix("-"), name, clock(time))
+    expect @read(if kind.starts_with("-") { withdraw(line) } else { line }, clock(time))
+  }
+}
+
+pub fn Desk.request(edit self, names: Str) { expect @read(ask(names), clock("00:00")) }
+
+pub fn Desk.revise_tickets(edit self) { @sorter.revise_tickets() }
+pub fn Desk.check(edit self, uptime: Duration) { @sorter.run_checks(all_checks, uptime) }
+
+pub fn Desk.check_with_input_closed(edit self, uptime: Duration) {
+  @sorter.run_checks(:requested_checks, uptime)
+}
+
+pub fn Desk.mark_printing(edit self) { @sorter.mark_printing() }
+
+// Prints the notices, and returns who was asked.
+pub fn Desk.print(edit self, uptime: Duration) -> List<Text> {
+  var asked = List<Text>()
+  for notice in @sorter.outbox.waiting {
+    if notice is :check(question) { asked.push(question.customer) }
+  }
+
+  @sorter.mark_delivered(@sorter.outbox.waiting.size, uptime)
+  asked
+}
+
+// Checks and prints at each of these times, and lists who was asked.
+pub fn Desk.work(edit self, uptimes: [Duration]) -> Text {
+  var asked = List<Text>()
+  for uptime in uptimes {
+    @check(uptime)
+    asked.append(@print(uptime))
+  }
+
+  asked.join(" ")
+}
+
+pub fn Desk.next_due(self, uptime: Duration) -> Duration? { @sorter.next_due(all_checks, uptime) }
+pub fn Desk.has_requests(self) -> Bool { @sorter.has_requests() }
+pub fn Desk.blames(self, device: Str) -> Bool { @tickets().has(Cause { device: @place(device) }) }
+
+pub fn Desk.place(self, name: Str) -> Id {
+  @sorter.known.power.grid.find(name) else panic("{name} is in the network")
+}
+
+pub fn Desk.sampling(self) -> Sampling { @sorter.policy.sampling }
+pub fn Desk.known(self) -> read Evidence { @sorter.known }
+pub fn Desk.tickets(self) -> read Map<Cause, Ticket> { @sorter.board.tickets }
+pub fn Desk.surveys(self) -> read Map<Id, Survey> { @sorter.surveys.by_branch }
+pub fn Desk.outbox(self) -> read Outbox { @sorter.outbox }
 
 type Delay = u8 where it <= 6  // How many ticks ago a message was sent.
 
@@ -190,12 +281,6 @@ fn input_line(message: Message) -> Text {
   event(kind, message.place.id(), minute(message.at))
 }
 
-data Saved { snapshot: Snapshot }
-Saved is Bytes
-
-// By this clock, a year on, every repair's time has come.
-const all_checks = Duty.all_checks(minute(365 * 24 * 60))
-
 type SmallWeight = u8 where it <= 8
 
 test "no storm breaks a rule" (
@@ -205,8 +290,7 @@ test "no storm breaks a rule" (
   tick: Tick,
 ) {
   sampling = Sampling { size: if takes_two { 2 } else { 1 }, rounds: 2, wait: 1m }
-  policy = Policy { fault_weight, sampling, pace: 1s }
-  var desk = Sorter.new(village(), policy, Snapshot {}), watcher = Watcher {}, uptime = 0s
+  var desk = Desk.new(sampling, fault_weight), watcher = Watcher {}, uptime = 0s
   for index, step in steps {
     now = index * tick.minutes
     var line = ""
@@ -232,41 +316,38 @@ test "no storm breaks a rule" (
       }
       :wait => for _ in 0..6 {
         uptime += 40s
-        desk.run_checks(all_checks, uptime)
-        if not watcher.owed.is_empty() { expect desk.read_line(list, index, minute(now)) }
+        desk.check(uptime)
+        if not watcher.owed.is_empty() { expect desk.read(list, minute(now)) }
         desk.hand_over(edit watcher, uptime)
       }
       :restart => {
-        saved = bytes.try_decode<Saved>(bytes.encode(Saved { snapshot: desk.snapshot() }))
-          else panic("it reads back")
-        (desk, uptime) = (Sorter.new(village(), policy, saved.snapshot), 0s)
+        desk.restart()
+        uptime = 0s
       }
     }
 
-    expect desk.read_line(line, index, minute(now))
-    desk.run_checks(all_checks, uptime)
-    expect desk.read_line(list, index, minute(now))
-    for _, ticket in copy desk.board.tickets {
-      expect desk.read_line(why(ticket.number), index, minute(now))
-    }
+    expect desk.read(line, minute(now))
+    desk.check(uptime)
+    expect desk.read(list, minute(now))
+    for _, ticket in copy desk.tickets() { expect desk.read(why(ticket.number), minute(now)) }
 
     desk.hand_over(edit watcher, uptime)
   }
 
   // The input ends, and each pace brings one of the checks that are still owed.
   for _ in 0..watcher.owed.size {
-    uptime += policy.pace
-    desk.run_checks(:requested_checks, uptime)
-    expect desk.read_line(list, 0, minute(0))
+    uptime += 1s
+    desk.check_with_input_closed(uptime)
+    expect desk.read(list, minute(0))
     desk.hand_over(edit watcher, uptime)
   }
 
   expect watcher.owed.is_empty() and not desk.has_requests()
 }
 
-fn Sorter.hand_over(edit self, edit watcher: Watcher, uptime: Duration) {
-  for notice in @outbox.waiting { watcher.read(notice) }
-  @mark_delivered(@outbox.waiting.size, uptime)
+fn Desk.hand_over(edit self, edit watcher: Watcher, uptime: Duration) {
+  for notice in @outbox().waiting { watcher.read(notice) }
+  _ = @print(uptime)
 }
 
 // Unlike the village, this may have several feeders, and devices that feed both customers and
@@ -294,15 +375,15 @@ fn draw_line(edit rng: random.Rng, tick: Tick) -> Text {
 // Checks go out along the way, but no branch runs out of rounds.
 fn tickets_after(grid: Network, lines: [Text], edit rng: random.Rng) -> Map<Cause, Group> {
   sampling = Sampling { size: 1, rounds: 1000, wait: 1s }
-  var desk = Sorter.new(grid, Policy { fault_weight: 2, sampling, pace: 1s }, Snapshot {})
+  var desk = Desk.new(sampling, 2, grid)
   for index, line in lines {
-    expect desk.read_line(line, index, minute(storm_end))
-    if rng.below(2) == 0 { desk.run_checks(all_checks, 1s * index) }
-    desk.mark_delivered(desk.outbox.waiting.size, 1s * index)
+    expect desk.read(line, minute(storm_end))
+    if rng.below(2) == 0 { desk.check(1s * index) }
+    _ = desk.print(1s * index)
   }
 
   desk.revise_tickets()
-  Map.of(desk.board.tickets.values(), ticket => (ticket.cause, ticket.group))
+  Map.of(desk.tickets().values(), ticket => (ticket.cause, ticket.group))
 }
 
 test "on any network, the same reports in another order leave the same tickets" (seed: u64) {
@@ -338,16 +419,12 @@ test "on any network, withdrawn reports leave the same tickets as if they were n
   }
 }
 
-fn new_desk(sampling: Sampling = Sampling { size: 2, rounds: 3, wait: 1m }) -> Sorter {
-  Sorter.new(village(), Policy { fault_weight: 40, sampling, pace: 1s }, Snapshot {})
-}
-
 test "any report may be a minute ahead of the clock, and no more" {
   kind = each("off", "on", "live", "repaired")
-  var desk = new_desk()
-  expect not desk.read_line(event(kind, "ana", clock("00:01") + 1ms), 1, clock("00:00"))
-  expect desk.known.facts() == Facts {}
-  expect desk.read_line(event(kind, "ana", clock("00:01")), 2, clock("00:00"))
+  var desk = Desk.new()
+  expect not desk.read(event(kind, "ana", clock("00:01") + 1ms), clock("00:00"))
+  expect desk.known().facts() == Facts {}
+  expect desk.read(event(kind, "ana", clock("00:01")), clock("00:00"))
 }
 
 test "a withdrawal that's refused withdraws nothing" {
@@ -360,13 +437,13 @@ test "a withdrawal that's refused withdraws nothing" {
     `{"type":"withdraw"}`,
   )
 
-  var desk = new_desk()
-  expect not desk.read_line(line, 1, clock("00:00"))
-  expect desk.known.facts() == Facts {}
+  var desk = Desk.new()
+  expect not desk.read(line, clock("00:00"))
+  expect desk.known().facts() == Facts {}
 }
 
 test "a report is shown to the microsecond, and only that instant withdraws it" {
-  var desk = new_desk()
+  var desk = Desk.new()
   at = clock("00:02") + 1us
   lines = [
     event("off", "ana", clock("00:01")),
@@ -376,76 +453,39 @@ test "a report is shown to the microsecond, and only that instant withdraws it" 
     withdraw(event("on", "ben", at)),
   ]
 
-  for line in lines { expect desk.read_line(line, 1, at) }
-  output = desk.outbox.text()
+  for line in lines { expect desk.read(line, at) }
+  output = desk.outbox().text()
   expect output.contains(`"at":"2026-10-31T16:02:00.000001Z"}]`)
   expect output.contains(`"at":"2026-10-31T16:02:00.000Z","status":"pending"`)
   expect output.contains(`"at":"2026-10-31T16:02:00.000001Z","status":"done"`)
 }
 
 test "a damaged line is refused or read, and never a panic" (position: u8, new_byte: u8?) {
-  var desk = new_desk()
+  var desk = Desk.new()
   var line = copy event("off", "ana", clock("00:01")).bytes
   index = Int(position) % line.size
   if new_byte is some(byte) { line[index] = byte } else { line.truncate(index) }
-  is_read = desk.read_line(line, 1, clock("00:02"))
-  expect desk.outbox.text().contains("refused") == not is_read
+  is_read = desk.read(line, clock("00:02"))
+  expect desk.outbox().text().contains("refused") == not is_read
 }
-
-// Takes reports such as "off ana 06:00, repaired T1 09:00". One that begins with a minus is
-// withdrawn.
-fn Sorter.tell(edit self, reports: Str) {
-  for report in reports.split(',') {
-    [kind, name, at] = report.words().list() else panic("a report has three words")
-    sent = clock(at)
-    line = event(kind.trim_prefix("-"), name, sent)
-    expect @read_line(if kind.starts_with("-") { withdraw(line) } else { line }, 1, sent)
-  }
-}
-
-// Prints the notices, and returns who was asked.
-fn Sorter.print(edit self, uptime: Duration) -> List<Text> {
-  var asked = List<Text>()
-  for notice in @outbox.waiting {
-    if notice is :check(question) { asked.push(question.customer) }
-  }
-
-  @mark_delivered(@outbox.waiting.size, uptime)
-  asked
-}
-
-// Works and prints at each of these times, and lists who was asked.
-fn Sorter.work(edit self, uptimes: [Duration]) -> Text {
-  var asked = List<Text>()
-  for uptime in uptimes {
-    @run_checks(all_checks, uptime)
-    asked.append(@print(uptime))
-  }
-
-  asked.join(" ")
-}
-
-fn Sorter.blames(self, device: Str) -> Bool { @board.tickets.has(Cause { device: id(device) }) }
 
 test "a branch is checked even if all its customers have tickets from before its repair" {
-  var desk = new_desk()
+  var desk = Desk.new()
   desk.tell("off jun 00:10, live T4 00:11, repaired T4 00:30")
   expect desk.work([1m, 2m, 3m]) == "jun jun jun" and not desk.blames("T4")
   expect desk.work([4m]) == "" and desk.blames("T4")
 }
 
 test "a branch whose only wire was dark is checked once that wire has been checked afresh" {
-  var desk = new_desk()
+  var desk = Desk.new()
   desk.tell("off jun 00:10, repaired jun 00:20, off jun 00:21, repaired T4 00:30")
   expect desk.work([1m, 2m, 3m]) == "jun jun jun" and not desk.blames("jun")
   expect desk.work([4m, 5m, 6m]) == "jun jun jun" and desk.blames("jun") and not desk.blames("T4")
   expect desk.work([7m]) == "" and desk.blames("T4")
 }
 
-const one_question = Sampling { size: 1, rounds: 1, wait: 1m }
-
 test "a branch waits its turn while its only customer is asked about their own wire" {
-  var desk = new_desk(one_question)
+  var desk = Desk.new(one_question)
   desk.tell("repaired jun 00:30, repaired T4 00:30")
   expect desk.work([1s, 2s]) == "jun"
   expect desk.work([61s]) == "jun" and desk.blames("jun")
@@ -453,7 +493,7 @@ test "a branch waits its turn while its only customer is asked about their own w
 }
 
 test "a round that was answered isn't a silent one" {
-  var desk = new_desk(one_question)
+  var desk = Desk.new(one_question)
   desk.tell("repaired T1 00:30")
   expect desk.work([1s]) == "ana"
   desk.tell(each("off ana 00:30", "off ana 00:31"))
@@ -462,19 +502,17 @@ test "a round that was answered isn't a silent one" {
 }
 
 test "the wait for an answer begins when the check is printed" {
-  var desk = new_desk(one_question)
+  var desk = Desk.new(one_question)
   desk.tell("repaired T1 00:30")
-  for uptime in [1s, 10m] { desk.run_checks(all_checks, uptime) }
+  for uptime in [1s, 10m] { desk.check(uptime) }
   expect desk.print(20m) == ["ana"]
   expect desk.work([20m + 59s]) == "" and not desk.blames("T1")
   expect desk.work([21m]) == "" and desk.blames("T1")
 }
 
-const two_questions = Sampling { size: 1, rounds: 2, wait: 1m }
-
 // The lines arrive together, with no turn at the checks between them.
 test "a branch that's back in doubt, or has a repair of another time, gets all its rounds afresh" {
-  var desk = new_desk(two_questions)
+  var desk = Desk.new(two_questions)
   desk.tell("repaired T1 00:30")
   expect desk.work([1s, 61s, each(62s, 121s)]) == "ana ben"
   desk.tell(
@@ -490,7 +528,7 @@ test "a branch that's back in doubt, or has a repair of another time, gets all i
 }
 
 test "a branch that was dark by a withdrawn call gets all its rounds afresh" {
-  var desk = new_desk(two_questions)
+  var desk = Desk.new(two_questions)
   desk.tell("repaired T4 00:30")
   expect desk.work([1s, 61s]) == "jun jun"
   desk.tell("off jun 00:31, -off jun 00:31")
@@ -498,7 +536,7 @@ test "a branch that was dark by a withdrawn call gets all its rounds afresh" {
 }
 
 test "a withdrawal leaves other branches their rounds, and dark if they'd run out" {
-  var desk = new_desk(two_questions)
+  var desk = Desk.new(two_questions)
   desk.tell("repaired T1 00:30, repaired F1 00:30, on cora 00:05, on dan 00:31")
   expect desk.work([1s]) == "ana"
   desk.tell("-repaired F1 00:30, -on ana 00:31")
@@ -509,49 +547,45 @@ test "a withdrawal leaves other branches their rounds, and dark if they'd run ou
 }
 
 test "withdrawing a repair stops its checks, and the next repair doesn't inherit them" {
-  var desk = new_desk(two_questions)
+  var desk = Desk.new(two_questions)
   desk.tell("repaired T1 00:30, on dan 00:31")
   expect desk.work([1s, 61s]) == "ana ben"
   desk.tell("-repaired T1 00:30")
-  expect desk.next_due(all_checks, 61s) is none
-  if each(false, true) {
-    expect desk.work([121s]) == "" and desk.board.tickets.is_empty()
-  }
+  expect desk.next_due(61s) is none
+  if each(false, true) { expect desk.work([121s]) == "" and desk.tickets().is_empty() }
 
   desk.tell("repaired F1 00:30")
   expect desk.work([200s, 260s, 319s]) == "ana ben" and not desk.blames("T1")
 }
 
 test "a withdrawal names a caller whom it lets go, and not one who stays let go" {
-  var desk = new_desk()
+  var desk = Desk.new()
   desk.tell("off ana 00:01, off ana 00:02, repaired T1 00:30, on ben 00:31, -off ana 00:02")
-  expect desk.outbox.text().count("unheard") == 1
+  expect desk.outbox().text().count("unheard") == 1
   desk.tell(each("off ana 00:40, -off ana 00:40", "on ana 00:40, -on ana 00:40"))
-  expect desk.outbox.text().count("unheard") == 2 and desk.board.tickets.is_empty()
+  expect desk.outbox().text().count("unheard") == 2 and desk.tickets().is_empty()
 }
 
-fn Sorter.request(edit self, names: Str) { expect @read_line(ask(names), 1, clock("00:00")) }
-
 test "requested checks go in the order named, at the pace, and ahead of routine ones" {
-  var desk = new_desk()
+  var desk = Desk.new()
   desk.tell("repaired T1 00:30")
   expect desk.work([1s]) == "ana"
   desk.request("jun ben jun dan")
   desk.request("jun")
-  expect desk.work([1999ms]) == "" and desk.next_due(all_checks, 1999ms) == 2s
+  expect desk.work([1999ms]) == "" and desk.next_due(1999ms) == 2s
   expect desk.work([2s, 2s, 2999ms]) == "jun"
   expect desk.work([3s, 4s, 5s, 6s, 7s]) == "ben dan jun ben"
 }
 
-fn Sorter.question_at(edit self, uptime: Duration) -> Question {
-  @run_checks(all_checks, uptime)
-  some(:check(question)) = copy @outbox.waiting.last() else panic("a check is due")
+fn Desk.question_at(edit self, uptime: Duration) -> Question {
+  @check(uptime)
+  some(:check(question)) = copy @outbox().waiting.last() else panic("a check is due")
   _ = @print(uptime)
   question
 }
 
 test "a requested check names the ticket that lists the caller when it goes out" {
-  var desk = new_desk()
+  var desk = Desk.new()
   desk.tell("off ana 00:01")
   desk.request("ana jun cora")
   desk.tell("on ana 00:02, off jun 00:02, repaired T1 00:03")
@@ -563,7 +597,7 @@ test "a requested check names the ticket that lists the caller when it goes out"
 }
 
 test "a requested check neither uses up a round nor restarts its wait" {
-  var desk = new_desk(two_questions)
+  var desk = Desk.new(two_questions)
   desk.tell("repaired T1 00:30")
   expect desk.work([1s]) == "ana"
   desk.request("ana ben")
@@ -572,9 +606,9 @@ test "a requested check neither uses up a round nor restarts its wait" {
 
   // Nor does one that a slow reader hasn't taken yet.
   desk.request("ben")
-  for uptime in [100s, 120s] { desk.run_checks(all_checks, uptime) }
+  for uptime in [100s, 120s] { desk.check(uptime) }
   expect not desk.blames("T1")
-  desk.run_checks(all_checks, 121s)
+  desk.check(121s)
   expect desk.blames("T1") and desk.print(122s) == ["ben"]
 }
 
@@ -586,20 +620,20 @@ test "an ask that's refused asks nobody, and revises no ticket" {
     (`{"type":"ask"}` + "\n", `"customers": is needed`),
   )
 
-  var desk = new_desk()
+  var desk = Desk.new()
   desk.tell("off ana 00:01")
-  expect not desk.read_line(line, 2, clock("00:01"))
-  expect desk.outbox.waiting == [:refused(RefusedLine { line: 2, reason })]
+  expect not desk.read(line, clock("00:01"))
+  expect desk.outbox().waiting == [:refused(RefusedLine { line: 2, reason })]
   expect desk.work([1s, 2s]) == ""
 }
 
 // Sends all the checks that are due, and returns the notices that no `ask` or `list` called for.
-fn Sorter.unrequested_notices(edit self, uptime: Duration) -> List<Notice> {
+fn Desk.unrequested_notices(edit self, uptime: Duration) -> List<Notice> {
   var notices = List<Notice>()
   loop {
-    @run_checks(all_checks, uptime)
-    if @outbox.waiting.is_empty() { return notices }
-    notices.append(@outbox.waiting.filter(notice => {
+    @check(uptime)
+    if @outbox().waiting.is_empty() { return notices }
+    notices.append(@outbox().waiting.filter(notice => {
       notice is not :listed(_) and not (notice is :check(question) and question.requested == true)
     }))
 
@@ -613,17 +647,16 @@ test "on any network, asking changes no ticket and no round, any more than a lis
 ) {
   var rng = random.new(seed), uptime = 0s
   sampling = Sampling { size: 1 + rng.below(2), rounds: 1 + rng.below(2), wait: 1m }
-  policy = Policy { fault_weight: 2, sampling, pace: 0s }
-  var asking = Sorter.new(draw_network(edit rng), policy, Snapshot {})
+  var asking = Desk.new(sampling, 2, draw_network(edit rng), pace: 0s)
   var listing = copy asking
   tick = Tick.draw(edit rng)
   for index in 0..40 {
     line = if rng.below(3) == 0 { draw_line(edit rng, tick) } else { "" }
-    expect asking.read_line(line, index, minute(storm_end))
-    expect listing.read_line(line, index, minute(storm_end))
+    expect asking.read(line, minute(storm_end))
+    expect listing.read(line, minute(storm_end))
     if rng.below(2) == 0 {
       asking.request("c{rng.below(5)} c{rng.below(5)}")
-      expect listing.read_line(list, index, minute(storm_end))
+      expect listing.read(list, minute(storm_end))
     }
 
     uptime += 20s * rng.below(3)
@@ -635,14 +668,14 @@ test "on any network, asking changes no ticket and no round, any more than a lis
 type Phones { received: List<(Id, Duration)> = [], answered: Set<Id> = Set() }
 
 // Works once, and holds each branch that runs out of checks to what its customers have seen.
-fn Phones.watch(self, edit desk: Sorter, uptime: Duration) {
-  before = copy desk.known.doubts
-  desk.run_checks(all_checks, uptime)
-  sampling = desk.policy.sampling
-  for branch, doubt in desk.known.doubts {
+fn Phones.watch(self, edit desk: Desk, uptime: Duration) {
+  before = copy desk.known().doubts
+  desk.check(uptime)
+  sampling = desk.sampling()
+  for branch, doubt in desk.known().doubts {
     if not doubt.is_given_up or before.get(branch)?.is_given_up == true { continue }
     overdue = @received.filter(((customer, at)) => {
-      (customer == branch or desk.known.power.grid.places[customer].parent == branch)
+      (customer == branch or desk.known().power.grid.places[customer].parent == branch)
         and at + sampling.wait <= uptime
     })
 
@@ -652,14 +685,14 @@ fn Phones.watch(self, edit desk: Sorter, uptime: Duration) {
 }
 
 // Some of those who are asked say that they're still out.
-fn Phones.receive(edit self, edit desk: Sorter, uptime: Duration, edit rng: random.Rng) {
+fn Phones.receive(edit self, edit desk: Desk, uptime: Duration, edit rng: random.Rng) {
   for name in desk.print(uptime) {
-    customer = desk.customer(name)
+    customer = desk.place(name)
     expect not @answered.has(customer)
     @received.push((customer, uptime))
     if rng.below(4) == 0 {
       @answered.add(customer)
-      expect desk.read_line(event("off", name, minute(storm_end)), 1, minute(storm_end))
+      expect desk.read(event("off", name, minute(storm_end)), minute(storm_end))
     }
   }
 }
@@ -669,12 +702,11 @@ test "on any network, checks end, and only those that went unanswered count as s
 ) {
   var rng = random.new(seed), phones = Phones {}, uptime = 0s
   sampling = Sampling { size: 1 + rng.below(2), rounds: 1 + rng.below(2), wait: 1m }
-  policy = Policy { fault_weight: 2, sampling, pace: 1s }
-  var desk = Sorter.new(draw_network(edit rng), policy, Snapshot {})
+  var desk = Desk.new(sampling, 2, draw_network(edit rng))
   tick = Tick.draw(edit rng)
   for index in 0..30 {
     if rng.below(3) == 0 {
-      expect desk.read_line(draw_line(edit rng, tick), index, minute(storm_end))
+      expect desk.read(draw_line(edit rng, tick), minute(storm_end))
     }
 
     uptime += 20s * rng.below(5)
@@ -685,20 +717,18 @@ test "on any network, checks end, and only those that went unanswered count as s
 
   // From here on it's woken only by the printer, or when it asks to be, as in the worker.
   for _ in 0..100 {
-    if desk.outbox.waiting.is_empty() {
-      uptime = max(uptime, desk.next_due(all_checks, uptime) else break)
-    }
+    if desk.outbox().waiting.is_empty() { uptime = max(uptime, desk.next_due(uptime) else break) }
 
     phones.receive(edit desk, uptime, edit rng)
     phones.watch(edit desk, uptime)
   }
 
-  expect desk.next_due(all_checks, uptime) is none
-  expect not desk.board.tickets.any((cause, _) => cause.is_repair())
+  expect desk.next_due(uptime) is none
+  expect not desk.tickets().any((cause, _) => cause.is_repair())
 }
 
 test "those whose wires were dark by their own word are asked after a repair above them" {
-  var desk = new_desk(one_question)
+  var desk = Desk.new(one_question)
   desk.tell(
     "repaired ana 07:00, off ana 07:05, repaired ben 08:00, off ben 08:05, repaired T1 09:00"
   )
@@ -706,7 +736,7 @@ test "those whose wires were dark by their own word are asked after a repair abo
 }
 
 test "those whose wires were dark through silence are asked after a repair above them" {
-  var desk = new_desk(one_question)
+  var desk = Desk.new(one_question)
   desk.tell("on cora 05:55, off ana 06:00, off ben 06:01, repaired F1 09:00, on dan 09:01")
   expect desk.work([1s, 2s, 3s, 2m]) == "cora ana ben" and desk.blames("T1")
   desk.tell("repaired T1 12:00")
@@ -714,12 +744,11 @@ test "those whose wires were dark through silence are asked after a repair above
 }
 
 // Plays a storm in which nobody answers, so that some branches and wires run out of checks.
-fn draw_silent_storm(edit rng: random.Rng) -> Sorter {
-  policy = Policy { fault_weight: u32(rng.below(9)), sampling: one_question, pace: 1s }
-  var desk = Sorter.new(draw_network(edit rng), policy, Snapshot {})
+fn draw_silent_storm(edit rng: random.Rng) -> Desk {
+  var desk = Desk.new(one_question, u32(rng.below(9)), draw_network(edit rng))
   tick = Tick.draw(edit rng)
   for index in 0..4 + rng.below(20) {
-    expect desk.read_line(draw_line(edit rng, tick), index, minute(storm_end))
+    expect desk.read(draw_line(edit rng, tick), minute(storm_end))
     _ = desk.work([1m * index])
   }
 
@@ -730,19 +759,18 @@ test "on any network, a device isn't blamed while its repair is the latest repor
   var rng = random.new(seed)
   for _ in 0..5 {
     before = draw_silent_storm(edit rng)
-    for device, place in before.known.power.grid.places {
+    for device, place in before.known().power.grid.places {
       var desk = copy before
       at = minute(storm_end - rng.below(16))  // Drawn lines end at 144.
-      expect desk.read_line(event("repaired", place.name, at), 1, at)
+      expect desk.read(event("repaired", place.name, at), at)
       _ = desk.work([1h, 1h + 30s, 1h + 59s])  // No new round has had its whole wait.
-      expect not desk.board.tickets.has(Cause { device })
+      expect not desk.tickets().has(Cause { device })
     }
   }
 }
 
 test "a branch with older calls is asked after a repair, and they keep their tickets" {
-  var desk = new_desk()
-  desk.policy.fault_weight = 1
+  var desk = Desk.new(fault_weight: 1)
   desk.tell("off ana 05:00, off ben 05:01, off jun 05:02, on dan 05:30, repaired L1 09:00")
   expect desk.work([1s, 2s, 3s, 4s]) == "cora dan gil jun"
   expect ["ana", "ben", "jun"].all(name => desk.blames(name))
@@ -752,12 +780,12 @@ test "on any network, a repair alone takes no branch for dark" (seed: u64) {
   var rng = random.new(seed)
   for _ in 0..5 {
     before = draw_silent_storm(edit rng)
-    for place in before.known.power.grid.places {
+    for place in before.known().power.grid.places {
       var desk = copy before
-      expect desk.read_line(event("repaired", place.name, minute(storm_end)), 1, minute(storm_end))
+      expect desk.read(event("repaired", place.name, minute(storm_end)), minute(storm_end))
       desk.revise_tickets()
-      for branch, doubt in desk.known.doubts {
-        expect not doubt.is_dark() or before.known.doubts.get(branch)?.is_dark() == true
+      for branch, doubt in desk.known().doubts {
+        expect not doubt.is_dark() or before.known().doubts.get(branch)?.is_dark() == true
       }
     }
   }
@@ -765,8 +793,8 @@ test "on any network, a repair alone takes no branch for dark" (seed: u64) {
 
 // Whether a ticket has the customer as a branch of their own, or as a caller who waits for no
 // repair.
-fn Sorter.suspects(self, customer: Id) -> Bool {
-  @board.tickets.any((cause, ticket) => {
+fn Desk.suspects(self, customer: Id) -> Bool {
+  @tickets().any((cause, ticket) => {
     ticket.group.branches.has(customer)
       or ticket.group.callers.has(customer) and not cause.is_repair()
   })
@@ -775,32 +803,31 @@ fn Sorter.suspects(self, customer: Id) -> Bool {
 test "on any network, each check goes by all the reports that came before it" (seed: u64) {
   var rng = random.new(seed)
   sampling = Sampling { size: 1 + rng.below(3), rounds: 3, wait: 3s }
-  var desk =
-    Sorter.new(draw_network(edit rng), Policy { fault_weight: 2, sampling, pace: 1s }, Snapshot {})
+  var desk = Desk.new(sampling, 2, draw_network(edit rng))
   tick = Tick.draw(edit rng)
   for index in 0..40 {
-    expect desk.read_line(draw_line(edit rng, tick), index, minute(storm_end))
-    before = copy desk.surveys.by_branch
+    expect desk.read(draw_line(edit rng, tick), minute(storm_end))
+    before = copy desk.surveys()
     name = desk.work([500ms * index])
-    for branch, survey in desk.surveys.by_branch {
+    for branch, survey in desk.surveys() {
       customer = survey.asked.last() else continue
       if before.get(branch) is some(was)
           and (was.repaired_at, was.asked) == (survey.repaired_at, survey.asked) {
         continue
       }
 
-      expect desk.customer(name) == customer
+      expect desk.place(name) == customer
       expect Set.of(survey.asked_this_round).size == survey.asked_this_round.size <= sampling.size
-      expect not (desk.known.unexplained_call(customer) is some(at) and at >= survey.repaired_at)
-      expect customer == branch or desk.known.doubts.get(customer)?.is_dark() != false
+      expect not (desk.known().unexplained_call(customer) is some(at) and at >= survey.repaired_at)
+      expect customer == branch or desk.known().doubts.get(customer)?.is_dark() != false
       expect not desk.suspects(customer)
-        or desk.known.power.grid.customers_on(branch).all(other => desk.suspects(other))
+        or desk.known().power.grid.customers_on(branch).all(other => desk.suspects(other))
     }
   }
 }
 
 test "replacing someone uses up no round" {
-  var desk = new_desk(two_questions)
+  var desk = Desk.new(two_questions)
   desk.tell("off ana 06:00, repaired T1 09:00")
   expect desk.work([0s]) == ""
   desk.tell("on cora 06:05")
@@ -812,7 +839,7 @@ test "replacing someone uses up no round" {
 test "the rest of a round goes to a new caller, or to nobody if the others are all passed over" {
   (reports, expected) =
     each(("off cora 00:20", "cora"), ("off ben 00:01, off cora 00:01, live T1 00:02", ""))
-  var desk = new_desk()
+  var desk = Desk.new()
   desk.tell("repaired T1 00:30")
   expect desk.work([1s]) == "ana"
   desk.tell(reports)
@@ -820,12 +847,12 @@ test "the rest of a round goes to a new caller, or to nobody if the others are a
 }
 
 test "nobody is chosen for a routine check while the printer is busy" {
-  var desk = new_desk()
+  var desk = Desk.new()
   desk.tell("off ana 06:00, off ben 06:01, repaired T1 09:00")
-  desk.run_checks(all_checks, 0s)
+  desk.check(0s)
   desk.mark_printing()
-  desk.run_checks(all_checks, 1s)
-  expect desk.next_due(all_checks, 1s) is none
+  desk.check(1s)
+  expect desk.next_due(1s) is none
   desk.tell("on cora 06:05")
   expect desk.print(2s).is_empty() and desk.work([2s, 3s]) == "cora"
 }
