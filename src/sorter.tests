@@ -1,13 +1,12 @@
 // Plays random storms, and holds the notices to the rules in NOTES.md. The watcher knows only what
 // went in and what came out, and has its own picture of the village.
 import bytes { Bytes }
-import random
 import ./checks { Survey }
-import ./groups { Group }
 import ./notices { Explanation, Notice, Summary }
 import ./samples {
   House, Spot, Tick, ask, assign, clock, event, list, minute, spot, village, why, withdraw,
 }
+import ./storms { Storm, five_storms, storm_end }
 import ./timeline { Message }
 
 pub const one_question = Sampling { size: 1, rounds: 1, wait: 1m }
@@ -350,72 +349,31 @@ fn Desk.hand_over(edit self, edit watcher: Watcher, uptime: Duration) {
   _ = @print(uptime)
 }
 
-// Unlike the village, this may have several feeders, and devices that feed both customers and
-// devices.
-fn draw_network(edit rng: random.Rng) -> Network {
-  var text = "id,kind,parent\n"
-  for device in 0..4 {
-    parent = rng.below(device + 1)
-    text.add(if parent == device { "d{device},line,\n" } else { "d{device},line,d{parent}\n" })
-  }
-
-  for customer in 0..5 { text.add("c{customer},customer,d{rng.below(4)}\n") }
-  Network.parse(text) catch e { panic("{e.reason}") }
-}
-
-const storm_end = 160  // Every drawn line is sent before this minute.
-
-fn draw_line(edit rng: random.Rng, tick: Tick) -> Text {
-  kind = ["off", "off", "on", "live", "repaired", "repaired"][rng.below(6)]
-  is_customer = kind == "off" or kind == "on" or rng.below(5) == 0
-  name = if is_customer { "c{rng.below(5)}" } else { "d{rng.below(4)}" }
-  event(kind, name, minute(rng.below(10) * tick.minutes))
-}
-
-// Checks go out along the way, but no branch runs out of rounds.
-fn tickets_after(grid: Network, lines: [Text], edit rng: random.Rng) -> Map<Cause, Group> {
-  sampling = Sampling { size: 1, rounds: 1000, wait: 1s }
-  var desk = Desk.new(sampling, 2, grid)
-  for index, line in lines {
-    expect desk.read(line, minute(storm_end))
-    if rng.below(2) == 0 { desk.check(1s * index) }
-    _ = desk.print(1s * index)
-  }
-
-  desk.revise_tickets()
-  Map.of(desk.tickets().values(), ticket => (ticket.cause, ticket.group))
-}
-
 test "on any network, the same reports in another order leave the same tickets" (seed: u64) {
-  var rng = random.new(seed)
-  for _ in 0..5 {
-    grid = draw_network(edit rng)
-    tick = Tick.draw(edit rng)
-    lines = List.filled_by(4 + rng.below(14), _ => draw_line(edit rng, tick))
-    var shuffled = lines + lines.filter(_ => rng.below(3) == 0)
-    rng.shuffle(edit shuffled)
-    expect tickets_after(grid, shuffled, edit rng) == tickets_after(grid, lines, edit rng)
+  var storms = five_storms(seed)
+  for edit storm in storms {
+    lines = List.filled_by(4 + storm.below(14), _ => storm.line())
+    var shuffled = lines + lines.filter(_ => storm.below(3) == 0)
+    storm.shuffle(edit shuffled)
+    expect storm.tickets_after(shuffled) == storm.tickets_after(lines)
   }
 }
 
 test "on any network, withdrawn reports leave the same tickets as if they were never sent" (
   seed: u64,
 ) {
-  var rng = random.new(seed)
-  for _ in 0..5 {
-    grid = draw_network(edit rng)
-    tick = Tick.draw(edit rng)
-
+  var storms = five_storms(seed)
+  for edit storm in storms {
     // `live` for a customer is written as `on`, so that one report has one line.
-    lines = List.filled_by(6 + rng.below(16), _ => {
-      draw_line(edit rng, tick).replace(`"live","device":"c`, `"on","customer":"c`)
+    lines = List.filled_by(6 + storm.below(16), _ => {
+      storm.line().replace(`"live","device":"c`, `"on","customer":"c`)
     })
 
-    mistakes = lines.filter(_ => rng.below(3) == 0)
+    mistakes = lines.filter(_ => storm.below(3) == 0)
     var shuffled = lines + mistakes + mistakes.map(line => withdraw(line))
-    rng.shuffle(edit shuffled)
-    expect tickets_after(grid, shuffled, edit rng)
-      == tickets_after(grid, lines.filter(line => not mistakes.has(line)), edit rng)
+    storm.shuffle(edit shuffled)
+    expect storm.tickets_after(shuffled)
+      == storm.tickets_after(lines.filter(line => not mistakes.has(line)))
   }
 }
 
@@ -645,21 +603,19 @@ fn Desk.unrequested_notices(edit self, uptime: Duration) -> List<Notice> {
 test "on any network, asking changes no ticket and no round, any more than a list does" (
   seed: u64,
 ) {
-  var rng = random.new(seed), uptime = 0s
-  sampling = Sampling { size: 1 + rng.below(2), rounds: 1 + rng.below(2), wait: 1m }
-  var asking = Desk.new(sampling, 2, draw_network(edit rng), pace: 0s)
+  var storm = Storm.new(seed), uptime = 0s
+  var asking = storm.desk(storm.short_rounds(), pace: 0s)
   var listing = copy asking
-  tick = Tick.draw(edit rng)
   for index in 0..40 {
-    line = if rng.below(3) == 0 { draw_line(edit rng, tick) } else { "" }
-    expect asking.read(line, minute(storm_end))
-    expect listing.read(line, minute(storm_end))
-    if rng.below(2) == 0 {
-      asking.request("c{rng.below(5)} c{rng.below(5)}")
-      expect listing.read(list, minute(storm_end))
+    line = if storm.below(3) == 0 { storm.line() } else { "" }
+    expect asking.read(line, storm_end)
+    expect listing.read(line, storm_end)
+    if storm.below(2) == 0 {
+      asking.request("c{storm.below(5)} c{storm.below(5)}")
+      expect listing.read(list, storm_end)
     }
 
-    uptime += 20s * rng.below(3)
+    uptime += 20s * storm.below(3)
     expect asking.unrequested_notices(uptime) == listing.unrequested_notices(uptime)
   }
 }
@@ -685,14 +641,14 @@ fn Phones.watch(self, edit desk: Desk, uptime: Duration) {
 }
 
 // Some of those who are asked say that they're still out.
-fn Phones.receive(edit self, edit desk: Desk, uptime: Duration, edit rng: random.Rng) {
+fn Phones.receive(edit self, edit desk: Desk, uptime: Duration, edit storm: Storm) {
   for name in desk.print(uptime) {
     customer = desk.place(name)
     expect not @answered.has(customer)
     @received.push((customer, uptime))
-    if rng.below(4) == 0 {
+    if storm.below(4) == 0 {
       @answered.add(customer)
-      expect desk.read(event("off", name, minute(storm_end)), minute(storm_end))
+      expect desk.read(event("off", name, storm_end), storm_end)
     }
   }
 }
@@ -700,26 +656,22 @@ fn Phones.receive(edit self, edit desk: Desk, uptime: Duration, edit rng: random
 test "on any network, checks end, and only those that went unanswered count as silence" (
   seed: u64,
 ) {
-  var rng = random.new(seed), phones = Phones {}, uptime = 0s
-  sampling = Sampling { size: 1 + rng.below(2), rounds: 1 + rng.below(2), wait: 1m }
-  var desk = Desk.new(sampling, 2, draw_network(edit rng))
-  tick = Tick.draw(edit rng)
+  var storm = Storm.new(seed), phones = Phones {}, uptime = 0s
+  var desk = storm.desk(storm.short_rounds())
   for index in 0..30 {
-    if rng.below(3) == 0 {
-      expect desk.read(draw_line(edit rng, tick), minute(storm_end))
-    }
+    if storm.below(3) == 0 { expect desk.read(storm.line(), storm_end) }
 
-    uptime += 20s * rng.below(5)
+    uptime += 20s * storm.below(5)
     phones.watch(edit desk, uptime)
-    uptime += 20s * rng.below(3)
-    if rng.below(3) > 0 { phones.receive(edit desk, uptime, edit rng) }
+    uptime += 20s * storm.below(3)
+    if storm.below(3) > 0 { phones.receive(edit desk, uptime, edit storm) }
   }
 
   // From here on it's woken only by the printer, or when it asks to be, as in the worker.
   for _ in 0..100 {
     if desk.outbox().waiting.is_empty() { uptime = max(uptime, desk.next_due(uptime) else break) }
 
-    phones.receive(edit desk, uptime, edit rng)
+    phones.receive(edit desk, uptime, edit storm)
     phones.watch(edit desk, uptime)
   }
 
@@ -743,25 +695,13 @@ test "those whose wires were dark through silence are asked after a repair above
   expect desk.work([121s, 122s, 123s, 124s]) == "cora ana ben" and not desk.blames("T1")
 }
 
-// Plays a storm in which nobody answers, so that some branches and wires run out of checks.
-fn draw_silent_storm(edit rng: random.Rng) -> Desk {
-  var desk = Desk.new(one_question, u32(rng.below(9)), draw_network(edit rng))
-  tick = Tick.draw(edit rng)
-  for index in 0..4 + rng.below(20) {
-    expect desk.read(draw_line(edit rng, tick), minute(storm_end))
-    _ = desk.work([1m * index])
-  }
-
-  desk
-}
-
 test "on any network, a device isn't blamed while its repair is the latest report" (seed: u64) {
-  var rng = random.new(seed)
-  for _ in 0..5 {
-    before = draw_silent_storm(edit rng)
+  var storms = five_storms(seed)
+  for edit storm in storms {
+    before = storm.play_in_silence()
     for device, place in before.known().power.grid.places {
       var desk = copy before
-      at = minute(storm_end - rng.below(16))  // Drawn lines end at 144.
+      at = storm_end - 1m * storm.below(16)
       expect desk.read(event("repaired", place.name, at), at)
       _ = desk.work([1h, 1h + 30s, 1h + 59s])  // No new round has had its whole wait.
       expect not desk.tickets().has(Cause { device })
@@ -777,12 +717,12 @@ test "a branch with older calls is asked after a repair, and they keep their tic
 }
 
 test "on any network, a repair alone takes no branch for dark" (seed: u64) {
-  var rng = random.new(seed)
-  for _ in 0..5 {
-    before = draw_silent_storm(edit rng)
+  var storms = five_storms(seed)
+  for edit storm in storms {
+    before = storm.play_in_silence()
     for place in before.known().power.grid.places {
       var desk = copy before
-      expect desk.read(event("repaired", place.name, minute(storm_end)), minute(storm_end))
+      expect desk.read(event("repaired", place.name, storm_end), storm_end)
       desk.revise_tickets()
       for branch, doubt in desk.known().doubts {
         expect not doubt.is_dark() or before.known().doubts.get(branch)?.is_dark() == true
@@ -801,12 +741,11 @@ fn Desk.suspects(self, customer: Id) -> Bool {
 }
 
 test "on any network, each check goes by all the reports that came before it" (seed: u64) {
-  var rng = random.new(seed)
-  sampling = Sampling { size: 1 + rng.below(3), rounds: 3, wait: 3s }
-  var desk = Desk.new(sampling, 2, draw_network(edit rng))
-  tick = Tick.draw(edit rng)
+  var storm = Storm.new(seed)
+  sampling = Sampling { size: 1 + storm.below(3), rounds: 3, wait: 3s }
+  var desk = storm.desk(sampling)
   for index in 0..40 {
-    expect desk.read(draw_line(edit rng, tick), minute(storm_end))
+    expect desk.read(storm.line(), storm_end)
     before = copy desk.surveys()
     name = desk.work([500ms * index])
     for branch, survey in desk.surveys() {
