@@ -1,4 +1,5 @@
-// These tests run the real main on a simulated machine.
+// Runs the real main on a simulated machine. The tests here are of starting and stopping, and those
+// of each rule are in rules/.
 import codec
 import json
 import tasks
@@ -8,12 +9,49 @@ import server/scenarios {
 }
 import ./samples { ask, assign, clock, event, list, village_csv, why, withdraw }
 
-const far_future = Moment.from_seconds(32498402400)  // 06:00 on 1 November 2999.
-const command = "village.csv desk"
+pub const command = "village.csv desk"
 
-fn with_tool(scene: fn()) {
+pub fn with_tool(scene: fn()) {
   scenarios.run(main, autostart: false, files: [("village.csv", village_csv)], scene)
 }
+
+pub fn expect_run(input: [Text], notices: [Str], exit_code: Int = 0, options: Str = "") {
+  result = run_command("{command} {options}", input: input.join(""))
+  expect result.exit_code == exit_code and result.stderr == ""
+  expect result.stdout.lines() == notices
+}
+
+// The notices so far, each cut down to the values of its main fields.
+pub fn gist(output: Str) -> List<Text> {
+  output.lines().map(line => {
+    notice = json.parse(line) catch e { panic("a notice isn't JSON: {e}") }
+    ["type", "ticket", "device", "branch", "status", "customer", "crew", "outcome", "see"]
+      .filter(field => line.contains("\"{field}\":"))
+      .map(field => "{notice.at(field).json()}".replace("\"", ""))
+      .join(" ")
+  })
+}
+
+// The notices of two runs, as a reader takes them: none twice, and none that a kill cut short.
+pub fn without_repeats(interrupted: Str, next: Str) -> Text {
+  whole_lines = interrupted.cut_last('\n')
+  earlier = if whole_lines.1 is not none { whole_lines.0 } else { "" }
+  Set.of(earlier.lines() + next.lines()).keys().join("\n")
+}
+
+pub fn crewed_ticket(number: Int, name: Str, crew: Str) -> Text {
+  event("off", name, clock("00:01")) + assign(number, crew)
+}
+
+// Starts a worker where Alpha has just repaired F1, which ana and dan called about.
+pub fn start_repaired(options: Str = "") -> HostProcess {
+  process = start_command("{command} {options}")
+  process.type_text(event("off", "ana", clock("00:01")) + event("off", "dan", clock("00:01")))
+  process.type_text(assign(1, "Alpha") + event("repaired", "F1", clock("00:30")))
+  process
+}
+
+const far_future = Moment.from_seconds(32498402400)  // 06:00 on 1 November 2999.
 
 test "calls become a ticket, which a crew gets and a report of power moves" with scenarios {
   input = [
@@ -104,25 +142,6 @@ test "it stops when nobody is left to read the notices" with scenarios {
   })
 }
 
-// The notices so far, each cut down to the values of its main fields.
-fn gist(output: Str) -> List<Text> {
-  output.lines().map(line => {
-    notice = json.parse(line) catch e { panic("a notice isn't JSON: {e}") }
-    ["type", "ticket", "device", "branch", "status", "customer", "crew", "outcome", "see"]
-      .filter(field => line.contains("\"{field}\":"))
-      .map(field => "{notice.at(field).json()}".replace("\"", ""))
-      .join(" ")
-  })
-}
-
-// Starts a worker where Alpha has just repaired F1, which ana and dan called about.
-fn start_repaired(options: Str = "") -> HostProcess {
-  process = start_command("{command} {options}")
-  process.type_text(event("off", "ana", clock("00:01")) + event("off", "dan", clock("00:01")))
-  process.type_text(assign(1, "Alpha") + event("repaired", "F1", clock("00:30")))
-  process
-}
-
 test "an answer from each branch closes a repaired ticket" with scenarios {
   with_tool(() => {
     process = start_repaired()
@@ -203,10 +222,6 @@ test "two repairs share one pace" with scenarios {
       wait(10s)
     }
   })
-}
-
-fn crewed_ticket(number: Int, name: Str, crew: Str) -> Text {
-  event("off", name, clock("00:01")) + assign(number, crew)
 }
 
 test "the next run carries on, and repeats nothing" with scenarios {
@@ -329,13 +344,6 @@ test "a folder that's in use, damaged or for another network is left alone" with
     expect run_command(command)
       == CommandResult { exit_code: 2, stderr: "outages: desk: its state is damaged\n" }
   })
-}
-
-// The notices of two runs, as a reader takes them: none twice, and none that a kill cut short.
-fn without_repeats(interrupted: Str, next: Str) -> Text {
-  whole_lines = interrupted.cut_last('\n')
-  earlier = if whole_lines.1 is not none { whole_lines.0 } else { "" }
-  Set.of(earlier.lines() + next.lines()).keys().join("\n")
 }
 
 test "when calls, checks and failures overlap, the notices have no gap and never differ"
@@ -634,12 +642,6 @@ test "the reports in an older state are sorted by today's rules" with scenarios 
       "closed 3 T4 merged [1]",
     ]
   })
-}
-
-fn expect_run(input: [Text], notices: [Str], exit_code: Int = 0, options: Str = "") {
-  result = run_command("{command} {options}", input: input.join(""))
-  expect result.exit_code == exit_code and result.stderr == ""
-  expect result.stdout.lines() == notices
 }
 
 test "why names the nearest cleared device, and its ten oldest reports" with scenarios {
