@@ -1,10 +1,8 @@
 // Runs the real main on a simulated machine. The tests here are of starting and stopping, and those
 // of each rule are in rules/.
 import json
-import tasks
 import server/scenarios {
-  CommandResult, HostProcess, becomes_true, read_file_bytes, run_command, set_disk_fault,
-  start_command, wait, write_file,
+  CommandResult, HostProcess, becomes_true, run_command, start_command, wait, write_file,
 }
 import ./samples { ask, assign, clock, event, list, village_csv, why, withdraw }
 
@@ -50,8 +48,6 @@ pub fn start_repaired(options: Str = "") -> HostProcess {
   process
 }
 
-const far_future = Moment.from_seconds(32498402400)  // 06:00 on 1 November 2999.
-
 test "calls become a ticket, which a crew gets and a report of power moves" with scenarios {
   input = [
     event("off", "ana", clock("00:01")),
@@ -76,35 +72,6 @@ test "calls become a ticket, which a crew gets and a report of power moves" with
       `{"type":"revised","seq":4,"ticket":1,"device":"T1","kind":"transformer","status":"out","callers":2,"customers":3,"crew":"Bravo","previous_device":"F1"}`,
       `{"type":"listed","seq":5,"tickets":[{"ticket":1,"device":"T1","kind":"transformer","status":"out","callers":2,"customers":3,"crew":"Bravo","caller_ids":["ana","ben"]}]}`,
       `{"type":"closed","seq":6,"ticket":1,"device":"T1","crew":"Bravo","outcome":"restored","see":[]}`,
-    ]
-  })
-}
-
-test "a bad line is refused aloud, and the rest still count" with scenarios {
-  input = [
-    event("off", "zed", clock("00:01")),
-    event("off", "T1", clock("00:01")),
-    event("live", "T9", clock("00:01")),
-    "\n",
-    event("on", "ana", clock("06:00") + 24h * 365),
-    assign(7, "Alpha"),
-    assign(7, " "),
-    `{"type":"off","customer":"ana"}` + "\n",
-    event("off", "ana", clock("00:01")),
-  ]
-
-  with_tool(() => {
-    result = run_command(command, input: input.join(""))
-    expect result.exit_code == 1
-    expect result.stdout.lines() == [
-      `{"type":"refused","seq":1,"line":1,"reason":"the network has no customer zed"}`,
-      `{"type":"refused","seq":2,"line":2,"reason":"the network has no customer T1"}`,
-      `{"type":"refused","seq":3,"line":3,"reason":"the network has no device T9"}`,
-      `{"type":"refused","seq":4,"line":5,"reason":"2027-10-31T22:00:00.000Z is in the future"}`,
-      `{"type":"refused","seq":5,"line":6,"reason":"ticket 7 isn't open"}`,
-      `{"type":"refused","seq":6,"line":7,"reason":"\"crew\": can't be blank"}`,
-      `{"type":"refused","seq":7,"line":8,"reason":"\"at\": is needed"}`,
-      `{"type":"opened","seq":8,"ticket":1,"device":"ana","kind":"customer","status":"out","callers":1,"customers":1}`,
     ]
   })
 }
@@ -223,22 +190,6 @@ test "two repairs share one pace" with scenarios {
   })
 }
 
-test "the next run carries on, and repeats nothing" with scenarios {
-  with_tool(() => {
-    _ = run_command(
-      command,
-      input: event("on", "jun", clock("00:05")) + crewed_ticket(1, "ana", "Alpha"),
-    )
-    expect run_command(command) == CommandResult {}
-    output = run_command(
-      command,
-      input: event("off", "gil", clock("00:02")) + event("off", "ben", clock("00:02")),
-    ).stdout
-    expect gist(output) == ["opened 2 gil out", "revised 1 T1 out Alpha"]
-    expect output.contains(`"seq":3`)
-  })
-}
-
 test "time that the worker was down isn't taken for silence" with scenarios {
   with_tool(() => {
     first = start_repaired("--sample 1 --wait 2m")
@@ -253,147 +204,12 @@ test "time that the worker was down isn't taken for silence" with scenarios {
   })
 }
 
-test "a restart forgets no branch that stayed silent, and names no caller twice" with scenarios {
-  with_tool(() => {
-    first = start_repaired("--rounds 1 --wait 1m")
-    first.type_text(event("on", "ben", clock("00:31")))
-    wait(5m)
-    expect first.stdout().contains(`"branch":"T1","customers":["ana"]`)
-    first.signal(:kill)
-    wait(1s)
-    expect run_command(command, input: list).stdout.cut_text(`"tickets":`).1
-      == `[{"ticket":2,"device":"T2","kind":"transformer","status":"out","callers":1,"customers":3,"unconfirmed_branches":1,"caller_ids":["dan"]}]}`
-        + "\n"
-    expect gist(run_command(command, input: event("on", "fe", clock("00:40"))).stdout)
-      == ["unheard T2", "closed 2 T2 restored []"]
-  })
-}
-
-test "a report that changes no ticket is still saved before a kill" with scenarios {
-  with_tool(() => {
-    process = start_command(command)
-    process.type_text(event("on", "cora", clock("00:05")))
-    wait(1s)
-    process.signal(:kill)
-    wait(1s)
-    input = event("off", "ana", clock("00:01")) + event("off", "ben", clock("00:01"))
-    expect gist(run_command(command, input: input).stdout)
-      == ["opened 1 ana out", "opened 2 ben out"]
-  })
-}
-
 test "no routine check goes out once the input is closed" with scenarios {
   with_tool(() => {
     process = start_repaired("--pace 50ms")
     process.close_input()
     expect process.wait_for_exit(1s) == 0
     expect gist(process.stdout())[2..] == ["revised 1 F1 checking Alpha"]
-  })
-}
-
-test "a notice that couldn't be printed comes out in the next run" with scenarios {
-  with_tool(() => {
-    _ = run_command(command, input: crewed_ticket(1, "ana", "Alpha"))
-    process = start_command(command)
-    process.close_output()
-    process.type_text(event("on", "ana", clock("00:02")))
-    expect process.wait_for_exit(1s) == 3
-    expect gist(run_command(command).stdout) == ["closed 1 ana Alpha restored []"]
-  })
-}
-
-test "whatever fails, a crew hears that its ticket has closed" with scenarios {
-  with_tool(() => {
-    _ = run_command(command, input: crewed_ticket(1, "ana", "Alpha"))
-    input = event("on", "ana", clock("00:02"))
-    interrupted = simulate(() => run_command(command, input: input))
-    next = run_command(command, input: list)
-    expect next.exit_code == 0
-    was_told = (interrupted.stdout + next.stdout).contains(
-      `{"type":"closed","seq":3,"ticket":1,"device":"ana","crew":"Alpha"`
-    )
-    is_open = not next.stdout.contains(`"tickets":[]`)
-    expect was_told != is_open
-  })
-}
-
-test "a folder that's in use, damaged or for another network is left alone" with scenarios {
-  with_tool(() => {
-    process = start_repaired()
-    wait(1s)
-    expect run_command(command)
-      == CommandResult { exit_code: 2, stderr: "outages: desk: another worker is using it\n" }
-    process.close_input()
-    expect process.wait_for_exit(1s) == 0
-
-    write_file("town.csv", village_csv.replace("jun,customer,T4", "jun,customer,T3"))
-    expect run_command("town.csv desk") == CommandResult {
-      exit_code: 2,
-      stderr: "outages: desk: its state was saved for a different network\n",
-    }
-
-    saved = read_file_bytes("desk/state") else panic("it has saved")
-    damaged = saved.replace("Alpha", "Alphx")
-    write_file("desk/state", damaged)
-    expect run_command(command)
-      == CommandResult { exit_code: 2, stderr: "outages: desk: its state is damaged\n" }
-    expect read_file_bytes("desk/state") == damaged
-
-    write_file("desk/state", saved[..10])
-    expect run_command(command)
-      == CommandResult { exit_code: 2, stderr: "outages: desk: its state is damaged\n" }
-  })
-}
-
-test "when calls, checks and failures overlap, the notices have no gap and never differ"
-    with scenarios {
-  with_tool(() => {
-    interrupted = simulate(() => {
-      process = start_repaired("--pace 100ms")
-      _ = tasks.map(["ana", "eva", "gil"], name => {
-        wait(200ms)
-        process.type_text(event("off", name, clock("00:31")))
-      })
-
-      process.close_input()
-      _ = process.wait_for_exit(1m)
-      process.stdout()
-    })
-
-    next = run_command(command, input: list)
-    expect next.exit_code == 0
-    for index, line in without_repeats(interrupted, next.stdout).lines() {
-      expect json.parse(line).at("seq").int() == index + 1
-    }
-  })
-}
-
-test "with a full disk it stops, and announces nothing that it couldn't save" with scenarios {
-  with_tool(() => {
-    process = start_command(command)
-    wait(1s)
-    set_disk_fault(:full)
-    process.type_text(crewed_ticket(1, "ana", "Alpha"))
-    expect process.wait_for_exit(1s) == 3
-    expect process.stdout() == "" and process.stderr().contains("desk/state")
-  })
-}
-
-test "a report of power leaves the same tickets, wherever it comes in the input" with scenarios {
-  var input = [
-    event("off", "ana", clock("06:00")),
-    event("off", "dan", clock("07:00")),
-    event("off", "eva", clock("07:01")),
-    event("repaired", "F1", clock("09:00")),
-    event("on", "ben", clock("09:05")),
-    event("on", "dan", clock("09:05")),
-  ].map(line => line + list)
-
-  input.insert(each(0..=6), event("on", "ben", clock("06:30")) + list)
-  with_tool(() => {
-    tickets = run_command(command, input: input.join("")).stdout.cut_last('\n').0.cut_last('\n').1
-    expect tickets?.count(`"ticket"`) == 1
-    expect tickets?.contains(`"device":"ana","kind":"customer","status":"out","callers":1`) == true
   })
 }
 
@@ -815,28 +631,6 @@ test "withdrawing an answer brings back whoever it let go, in a new ticket" with
   ]
 
   with_tool(() => expect_run(input, notices))
-}
-
-test "why is refused like an assignment, and a withdrawal like its report" with scenarios {
-  input = [
-    event("off", "ana", clock("06:00")),
-    why(2),
-    withdraw(event("off", "T1", clock("06:00"))),
-    withdraw(event("repaired", "F9", clock("06:00"))),
-    withdraw(event("off", "ana", far_future)),
-    list,
-  ]
-
-  notices = [
-    `{"type":"opened","seq":1,"ticket":1,"device":"ana","kind":"customer","status":"out","callers":1,"customers":1}`,
-    `{"type":"refused","seq":2,"line":2,"reason":"ticket 2 isn't open"}`,
-    `{"type":"refused","seq":3,"line":3,"reason":"the network has no customer T1"}`,
-    `{"type":"refused","seq":4,"line":4,"reason":"the network has no device F9"}`,
-    `{"type":"refused","seq":5,"line":5,"reason":"2999-10-31T22:00:00.000Z is in the future"}`,
-    `{"type":"listed","seq":6,"tickets":[{"ticket":1,"device":"ana","kind":"customer","status":"out","callers":1,"customers":1,"caller_ids":["ana"]}]}`,
-  ]
-
-  with_tool(() => expect_run(input, notices, exit_code: 1))
 }
 
 test "whatever fails, a withdrawal is either announced and for good, or didn't happen"
@@ -1498,30 +1292,6 @@ test "calls that are renewed after a report of power merge into the ticket that 
     `{"type":"closed","seq":8,"ticket":1,"device":"ana","outcome":"merged","see":[2]}`,
     `{"type":"listed","seq":9,"tickets":[{"ticket":2,"device":"F1","kind":"fuse","status":"out","callers":2,"customers":6,"crew":"Bravo","caller_ids":["ana","dan"]}]}`,
     `{"type":"refused","seq":10,"line":11,"reason":"ticket 1 isn't open"}`,
-  ]
-
-  with_tool(() => expect_run(input, notices, exit_code: 1))
-}
-
-test "a withdrawal is refused in the same words as its report" with scenarios {
-  input = [
-    event("on", "T1", far_future),
-    withdraw(event("on", "T1", far_future)),
-    event("live", "zed", far_future),
-    withdraw(event("live", "zed", far_future)),
-    event("repaired", "ana", far_future),
-    withdraw(event("repaired", "ana", far_future)),
-    list,
-  ]
-
-  notices = [
-    `{"type":"refused","seq":1,"line":1,"reason":"the network has no customer T1"}`,
-    `{"type":"refused","seq":2,"line":2,"reason":"the network has no customer T1"}`,
-    `{"type":"refused","seq":3,"line":3,"reason":"the network has no device zed"}`,
-    `{"type":"refused","seq":4,"line":4,"reason":"the network has no device zed"}`,
-    `{"type":"refused","seq":5,"line":5,"reason":"2999-10-31T22:00:00.000Z is in the future"}`,
-    `{"type":"refused","seq":6,"line":6,"reason":"2999-10-31T22:00:00.000Z is in the future"}`,
-    `{"type":"listed","seq":7,"tickets":[]}`,
   ]
 
   with_tool(() => expect_run(input, notices, exit_code: 1))

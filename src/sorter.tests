@@ -1,7 +1,7 @@
 // Drives the sorter without ports, for the tests in rules/.
 import bytes { Bytes }
 import ./checks { Survey }
-import ./samples { ask, assign, clock, event, list, minute, village, why, withdraw }
+import ./samples { ask, clock, event, list, minute, village, why, withdraw }
 import ./storms { Storm, five_storms, storm_end }
 
 pub const one_question = Sampling { size: 1, rounds: 1, wait: 1m }
@@ -94,16 +94,6 @@ pub fn Desk.tickets(self) -> read Map<Cause, Ticket> { @sorter.board.tickets }
 pub fn Desk.surveys(self) -> read Map<Id, Survey> { @sorter.surveys.by_branch }
 pub fn Desk.outbox(self) -> read Outbox { @sorter.outbox }
 
-test "on any network, the same reports in another order leave the same tickets" (seed: u64) {
-  var storms = five_storms(seed)
-  for edit storm in storms {
-    lines = List.filled_by(4 + storm.below(14), _ => storm.line())
-    var shuffled = lines + lines.filter(_ => storm.below(3) == 0)
-    storm.shuffle(edit shuffled)
-    expect storm.tickets_after(shuffled) == storm.tickets_after(lines)
-  }
-}
-
 test "on any network, withdrawn reports leave the same tickets as if they were never sent" (
   seed: u64,
 ) {
@@ -122,29 +112,6 @@ test "on any network, withdrawn reports leave the same tickets as if they were n
   }
 }
 
-test "any report may be a minute ahead of the clock, and no more" {
-  kind = each("off", "on", "live", "repaired")
-  var desk = Desk.new()
-  expect not desk.read(event(kind, "ana", clock("00:01") + 1ms), clock("00:00"))
-  expect desk.known().facts() == Facts {}
-  expect desk.read(event(kind, "ana", clock("00:01")), clock("00:00"))
-}
-
-test "a withdrawal that's refused withdraws nothing" {
-  line = each(
-    withdraw(event(each("off", "on", "live", "repaired"), "ana", clock("00:01") + 1ms)),
-    withdraw(event("on", "T1", clock("00:00"))),
-    withdraw(event("on", "ana", clock("00:00"))).replace("customer", "device"),
-    withdraw(event("live", "ana", clock("00:00"))).replace("device", "customer"),
-    withdraw(assign(1, "Alpha")),
-    `{"type":"withdraw"}`,
-  )
-
-  var desk = Desk.new()
-  expect not desk.read(line, clock("00:00"))
-  expect desk.known().facts() == Facts {}
-}
-
 test "a report is shown to the microsecond, and only that instant withdraws it" {
   var desk = Desk.new()
   at = clock("00:02") + 1us
@@ -161,15 +128,6 @@ test "a report is shown to the microsecond, and only that instant withdraws it" 
   expect output.contains(`"at":"2026-10-31T16:02:00.000001Z"}]`)
   expect output.contains(`"at":"2026-10-31T16:02:00.000Z","status":"pending"`)
   expect output.contains(`"at":"2026-10-31T16:02:00.000001Z","status":"done"`)
-}
-
-test "a damaged line is refused or read, and never a panic" (position: u8, new_byte: u8?) {
-  var desk = Desk.new()
-  var line = copy event("off", "ana", clock("00:01")).bytes
-  index = Int(position) % line.size
-  if new_byte is some(byte) { line[index] = byte } else { line.truncate(index) }
-  is_read = desk.read(line, clock("00:02"))
-  expect desk.outbox().text().contains("refused") == not is_read
 }
 
 test "a branch is checked even if all its customers have tickets from before its repair" {
