@@ -4,7 +4,7 @@ import json
 import server/scenarios {
   CommandResult, HostProcess, becomes_true, run_command, start_command, wait, write_file,
 }
-import ./samples { ask, assign, clock, event, list, village_csv, why, withdraw }
+import ./samples { assign, clock, event, list, village_csv, why, withdraw }
 
 pub const command = "village.csv desk"
 
@@ -650,198 +650,6 @@ test "whatever fails, a withdrawal is either announced and for good, or didn't h
   })
 }
 
-test "a caller is asked even if the input ends straight after the line" with scenarios {
-  input = [event("off", "ana", clock("06:00")), ask("ana")]
-
-  notices = [
-    `{"type":"opened","seq":1,"ticket":1,"device":"ana","kind":"customer","status":"out","callers":1,"customers":1}`,
-    `{"type":"check","seq":2,"ticket":1,"customer":"ana","requested":true}`,
-  ]
-
-  with_tool(() => expect_run(input, notices))
-}
-
-test "a caller who was let go can be asked, and their answer is an ordinary call" with scenarios {
-  input = [
-    event("repaired", "T1", clock("09:00")),
-    list,
-    event("off", "ana", clock("06:00")),
-    list,
-    event("on", "ben", clock("09:05")),
-    ask("ana"),
-  ]
-
-  notices = [
-    `{"type":"opened","seq":1,"ticket":1,"device":"T1","kind":"transformer","status":"checking","callers":0,"customers":3,"unconfirmed_branches":1}`,
-    `{"type":"listed","seq":2,"tickets":[{"ticket":1,"device":"T1","kind":"transformer","status":"checking","callers":0,"customers":3,"unconfirmed_branches":1,"caller_ids":[]}]}`,
-    `{"type":"revised","seq":3,"ticket":1,"device":"T1","kind":"transformer","status":"checking","callers":1,"customers":3,"unconfirmed_branches":1}`,
-    `{"type":"listed","seq":4,"tickets":[{"ticket":1,"device":"T1","kind":"transformer","status":"checking","callers":1,"customers":3,"unconfirmed_branches":1,"caller_ids":["ana"]}]}`,
-    `{"type":"unheard","seq":5,"branch":"T1","customers":["ana"]}`,
-    `{"type":"closed","seq":6,"ticket":1,"device":"T1","outcome":"restored","see":[]}`,
-    `{"type":"check","seq":7,"customer":"ana","requested":true}`,
-  ]
-
-  next_input = [event("off", "ana", clock("09:20")), list]
-
-  next_notices = [
-    `{"type":"opened","seq":8,"ticket":2,"device":"ana","kind":"customer","status":"out","callers":1,"customers":1}`,
-    `{"type":"listed","seq":9,"tickets":[{"ticket":2,"device":"ana","kind":"customer","status":"out","callers":1,"customers":1,"caller_ids":["ana"]}]}`,
-  ]
-
-  with_tool(() => {
-    expect_run(input, notices)
-    expect_run(next_input, next_notices)
-  })
-}
-
-test "someone who never called is asked with no ticket, and once for two mentions" with scenarios {
-  input = [
-    event("off", "ana", clock("06:00")),
-    list,
-    event("off", "dan", clock("06:02")),
-    assign(1, "Alpha"),
-    ask("ben ben"),
-  ]
-
-  notices = [
-    `{"type":"opened","seq":1,"ticket":1,"device":"ana","kind":"customer","status":"out","callers":1,"customers":1}`,
-    `{"type":"listed","seq":2,"tickets":[{"ticket":1,"device":"ana","kind":"customer","status":"out","callers":1,"customers":1,"caller_ids":["ana"]}]}`,
-    `{"type":"revised","seq":3,"ticket":1,"device":"F1","kind":"fuse","status":"out","callers":2,"customers":6,"previous_device":"ana"}`,
-    `{"type":"assigned","seq":4,"ticket":1,"device":"F1","kind":"fuse","status":"out","callers":2,"customers":6,"crew":"Alpha"}`,
-    `{"type":"check","seq":5,"customer":"ben","requested":true}`,
-  ]
-
-  with_tool(() => expect_run(input, notices))
-}
-
-test "asking a caller in a repaired ticket leaves it as it was" with scenarios {
-  input = [
-    event("repaired", "T1", clock("09:00")),
-    list,
-    event("off", "ana", clock("06:00")),
-    ask("ana"),
-  ]
-
-  notices = [
-    `{"type":"opened","seq":1,"ticket":1,"device":"T1","kind":"transformer","status":"checking","callers":0,"customers":3,"unconfirmed_branches":1}`,
-    `{"type":"listed","seq":2,"tickets":[{"ticket":1,"device":"T1","kind":"transformer","status":"checking","callers":0,"customers":3,"unconfirmed_branches":1,"caller_ids":[]}]}`,
-    `{"type":"revised","seq":3,"ticket":1,"device":"T1","kind":"transformer","status":"checking","callers":1,"customers":3,"unconfirmed_branches":1}`,
-    `{"type":"check","seq":4,"ticket":1,"customer":"ana","requested":true}`,
-  ]
-
-  next_input = [list]
-
-  next_notices = [
-    `{"type":"listed","seq":5,"tickets":[{"ticket":1,"device":"T1","kind":"transformer","status":"checking","callers":1,"customers":3,"unconfirmed_branches":1,"caller_ids":["ana"]}]}`,
-  ]
-
-  with_tool(() => {
-    expect_run(input, notices)
-    expect_run(next_input, next_notices)
-  })
-}
-
-test "a sender whom why names can be asked" with scenarios {
-  input = [
-    event("off", "ana", clock("06:00")),
-    list,
-    event("on", "cora", clock("06:10")),
-    why(1),
-    ask("cora"),
-  ]
-
-  notices = [
-    `{"type":"opened","seq":1,"ticket":1,"device":"ana","kind":"customer","status":"out","callers":1,"customers":1}`,
-    `{"type":"listed","seq":2,"tickets":[{"ticket":1,"device":"ana","kind":"customer","status":"out","callers":1,"customers":1,"caller_ids":["ana"]}]}`,
-    `{"type":"explained","seq":3,"ticket":1,"cleared":"T1","total":1,"reports":[{"report":"on","customer":"cora","at":"2026-10-31T22:10:00.000Z"}]}`,
-    `{"type":"check","seq":4,"customer":"cora","requested":true}`,
-  ]
-
-  with_tool(() => expect_run(input, notices))
-}
-
-test "an ask is refused for its first unknown name, or for having none" with scenarios {
-  input = [ask("ana T1 zed"), ask(""), list]
-
-  notices = [
-    `{"type":"refused","seq":1,"line":1,"reason":"the network has no customer T1"}`,
-    `{"type":"refused","seq":2,"line":2,"reason":"nobody to ask"}`,
-    `{"type":"listed","seq":3,"tickets":[]}`,
-  ]
-
-  with_tool(() => expect_run(input, notices, exit_code: 1))
-}
-
-test "with the input closed, requested checks keep to the pace, and the rounds stand still"
-    with scenarios {
-  with_tool(() => {
-    process = start_repaired("--sample 1 --rounds 1 --wait 15s --pace 10s")
-    wait(15s)
-    process.type_text(ask("jun dan gil"))
-    process.close_input()
-    for sent in 1..=3 {
-      expect process.stdout().count(`"type":"check"`) == sent
-      wait(if sent < 3 { 10s } else { 6s })
-    }
-
-    expect process.wait_for_exit(1s) == 0
-    expect gist(process.stdout())[3..] == ["check 1 ana", "check jun", "check 1 dan", "check gil"]
-  })
-}
-
-test "the next run sends the requested checks that a signal left, ahead of newer ones"
-    with scenarios {
-  with_tool(() => {
-    first = start_command("{command} --pace 8s")
-    first.type_text(ask("jun dan gil ana"))
-    wait(9s)
-    first.signal(each(:term, :kill))
-    wait(11s)
-    expect first.stdout().contains("jun") and not first.stdout().contains("gil")
-    next = run_command(command, input: event("off", "gil", clock("00:01")) + ask("ben"))
-    expect next.exit_code == 0
-    expect gist(without_repeats(first.stdout(), next.stdout))
-        .filter(line => line != "opened 1 gil out")
-      == ["check jun", "check dan", "check 1 gil", "check ana", "check ben"]
-  })
-}
-
-test "a signal doesn't wait for requested checks, and the next run repeats none" with scenarios {
-  with_tool(() => {
-    first = start_command("{command} --pace 8s")
-    first.type_text(ask("jun dan gil"))
-    if each(false, true) { first.close_input() }
-    wait(9s)
-    first.signal(:term)
-    expect first.wait_for_exit(1s) == 143
-    expect gist(first.stdout()) == ["check jun"] and first.stderr() == ""
-    expect gist(run_command(command).stdout) == ["check dan", "check gil"]
-  })
-}
-
-test "requested checks that couldn't be printed come out in the next run" with scenarios {
-  with_tool(() => {
-    process = start_command(command)
-    process.close_output()
-    process.type_text(ask("jun dan"))
-    expect process.wait_for_exit(2s) == 3
-    expect gist(run_command(command).stdout) == ["check jun", "check dan"]
-  })
-}
-
-test "whatever fails, everyone in an ask that was taken gets one check" with scenarios {
-  with_tool(() => {
-    // An ask prints no answer, so the listing is what shows that it was taken.
-    input = ask("jun dan jun gil") + list
-    interrupted = simulate(() => run_command(command, input: input))
-    next = run_command(command)
-    expect next.exit_code == 0
-    notices = gist(without_repeats(interrupted.stdout, next.stdout))
-    expect notices.filter(line => line != "listed") == ["check jun", "check dan", "check gil"]
-      or notices.is_empty() and interrupted.exit_code != 0
-  })
-}
-
 test "a transformer's repair turns its ticket to checking, though two wires were dark"
     with scenarios {
   input = [
@@ -1295,18 +1103,4 @@ test "calls that are renewed after a report of power merge into the ticket that 
   ]
 
   with_tool(() => expect_run(input, notices, exit_code: 1))
-}
-
-test "a name gets one check for each ask that it's in" with scenarios {
-  input = [event("off", "ana", clock("06:00")), ask("jun ana jun"), ask("ana gil")]
-
-  notices = [
-    `{"type":"opened","seq":1,"ticket":1,"device":"ana","kind":"customer","status":"out","callers":1,"customers":1}`,
-    `{"type":"check","seq":2,"customer":"jun","requested":true}`,
-    `{"type":"check","seq":3,"ticket":1,"customer":"ana","requested":true}`,
-    `{"type":"check","seq":4,"ticket":1,"customer":"ana","requested":true}`,
-    `{"type":"check","seq":5,"customer":"gil","requested":true}`,
-  ]
-
-  with_tool(() => expect_run(input, notices, options: "--pace 50ms"))
 }

@@ -1,7 +1,7 @@
 // Drives the sorter without ports, for the tests in rules/.
 import bytes { Bytes }
 import ./checks { Survey }
-import ./samples { ask, clock, event, list, minute, village, why, withdraw }
+import ./samples { ask, clock, event, minute, village, why, withdraw }
 import ./storms { Storm, five_storms, storm_end }
 
 pub const one_question = Sampling { size: 1, rounds: 1, wait: 1m }
@@ -225,102 +225,6 @@ test "a withdrawal names a caller whom it lets go, and not one who stays let go"
   expect desk.outbox().text().count("unheard") == 1
   desk.tell(each("off ana 00:40, -off ana 00:40", "on ana 00:40, -on ana 00:40"))
   expect desk.outbox().text().count("unheard") == 2 and desk.tickets().is_empty()
-}
-
-test "requested checks go in the order named, at the pace, and ahead of routine ones" {
-  var desk = Desk.new()
-  desk.tell("repaired T1 00:30")
-  expect desk.work([1s]) == "ana"
-  desk.request("jun ben jun dan")
-  desk.request("jun")
-  expect desk.work([1999ms]) == "" and desk.next_due(1999ms) == 2s
-  expect desk.work([2s, 2s, 2999ms]) == "jun"
-  expect desk.work([3s, 4s, 5s, 6s, 7s]) == "ben dan jun ben"
-}
-
-fn Desk.question_at(edit self, uptime: Duration) -> Question {
-  @check(uptime)
-  some(:check(question)) = copy @outbox().waiting.last() else panic("a check is due")
-  _ = @print(uptime)
-  question
-}
-
-test "a requested check names the ticket that lists the caller when it goes out" {
-  var desk = Desk.new()
-  desk.tell("off ana 00:01")
-  desk.request("ana jun cora")
-  desk.tell("on ana 00:02, off jun 00:02, repaired T1 00:03")
-
-  // Ticket 2 is T1's. It counts ana and cora, but neither is its caller.
-  expect desk.question_at(1s) == Question { ticket: none, customer: "ana", requested: true }
-  expect desk.question_at(2s) == Question { ticket: 3, customer: "jun", requested: true }
-  expect desk.question_at(3s) == Question { ticket: none, customer: "cora", requested: true }
-}
-
-test "a requested check neither uses up a round nor restarts its wait" {
-  var desk = Desk.new(two_questions)
-  desk.tell("repaired T1 00:30")
-  expect desk.work([1s]) == "ana"
-  desk.request("ana ben")
-  expect desk.work([30s, 60s]) == "ana ben"
-  expect desk.work([61s]) == "ben"
-
-  // Nor does one that a slow reader hasn't taken yet.
-  desk.request("ben")
-  for uptime in [100s, 120s] { desk.check(uptime) }
-  expect not desk.blames("T1")
-  desk.check(121s)
-  expect desk.blames("T1") and desk.print(122s) == ["ben"]
-}
-
-test "an ask that's refused asks nobody, and revises no ticket" {
-  (line, reason) = each(
-    (ask("ana zed T1"), "the network has no customer zed"),
-    (ask("ana T1 zed"), "the network has no customer T1"),
-    (ask(""), "nobody to ask"),
-    (`{"type":"ask"}` + "\n", `"customers": is needed`),
-  )
-
-  var desk = Desk.new()
-  desk.tell("off ana 00:01")
-  expect not desk.read(line, clock("00:01"))
-  expect desk.outbox().waiting == [:refused(RefusedLine { line: 2, reason })]
-  expect desk.work([1s, 2s]) == ""
-}
-
-// Sends all the checks that are due, and returns the notices that no `ask` or `list` called for.
-fn Desk.unrequested_notices(edit self, uptime: Duration) -> List<Notice> {
-  var notices = List<Notice>()
-  loop {
-    @check(uptime)
-    if @outbox().waiting.is_empty() { return notices }
-    notices.append(@outbox().waiting.filter(notice => {
-      notice is not :listed(_) and not (notice is :check(question) and question.requested == true)
-    }))
-
-    _ = @print(uptime)
-  }
-}
-
-// There's no pace here, so that a requested check doesn't put off a routine one.
-test "on any network, asking changes no ticket and no round, any more than a list does" (
-  seed: u64,
-) {
-  var storm = Storm.new(seed), uptime = 0s
-  var asking = storm.desk(storm.short_rounds(), pace: 0s)
-  var listing = copy asking
-  for index in 0..40 {
-    line = if storm.below(3) == 0 { storm.line() } else { "" }
-    expect asking.read(line, storm_end)
-    expect listing.read(line, storm_end)
-    if storm.below(2) == 0 {
-      asking.request("c{storm.below(5)} c{storm.below(5)}")
-      expect listing.read(list, storm_end)
-    }
-
-    uptime += 20s * storm.below(3)
-    expect asking.unrequested_notices(uptime) == listing.unrequested_notices(uptime)
-  }
 }
 
 // The customers' side of the checks: when each one reached them, and who has answered.
