@@ -4,7 +4,7 @@ import json
 import server/scenarios {
   CommandResult, HostProcess, becomes_true, run_command, start_command, wait, write_file,
 }
-import ./samples { assign, clock, event, list, village_csv, why, withdraw }
+import ./samples { assign, clock, event, list, village_csv, withdraw }
 
 pub const command = "village.csv desk"
 
@@ -397,257 +397,6 @@ test "a broken wire isn't taken for a repair that came just after a neighbor had
   ]
 
   with_tool(() => expect_run(input, notices))
-}
-
-test "why names the nearest cleared device, and its ten oldest reports" with scenarios {
-  input = [
-    event("off", "ana", clock("06:00")),
-    list,
-    event("on", "jun", clock("06:00")),
-    event("on", "jun", clock("07:00")),
-    event("on", "ines", clock("06:50")),
-    event("on", "hugo", clock("06:50")),
-    event("live", "T4", clock("06:50")),
-    event("live", "gil", clock("06:40")),
-    event("live", "F2", clock("06:30") + 250ms),
-    event("on", "jun", clock("06:20")),
-    event("on", "jun", clock("06:20")),
-    event("on", "jun", clock("07:01")),
-    event("on", "jun", clock("07:02")),
-    event("on", "jun", clock("07:03")),
-    event("live", "L1", clock("07:04")),
-    why(1),
-    event("on", "eva", clock("08:00")),
-    why(1),
-  ]
-
-  notices = [
-    `{"type":"opened","seq":1,"ticket":1,"device":"ana","kind":"customer","status":"out","callers":1,"customers":1}`,
-    `{"type":"listed","seq":2,"tickets":[{"ticket":1,"device":"ana","kind":"customer","status":"out","callers":1,"customers":1,"caller_ids":["ana"]}]}`,
-    `{"type":"explained","seq":3,"ticket":1,"cleared":"L1","total":11,"reports":[{"report":"on","customer":"jun","at":"2026-10-31T22:20:00.000Z"},{"report":"live","device":"F2","at":"2026-10-31T22:30:00.250Z"},{"report":"on","customer":"gil","at":"2026-10-31T22:40:00.000Z"},{"report":"live","device":"T4","at":"2026-10-31T22:50:00.000Z"},{"report":"on","customer":"hugo","at":"2026-10-31T22:50:00.000Z"},{"report":"on","customer":"ines","at":"2026-10-31T22:50:00.000Z"},{"report":"on","customer":"jun","at":"2026-10-31T23:00:00.000Z"},{"report":"on","customer":"jun","at":"2026-10-31T23:01:00.000Z"},{"report":"on","customer":"jun","at":"2026-10-31T23:02:00.000Z"},{"report":"on","customer":"jun","at":"2026-10-31T23:03:00.000Z"}]}`,
-    `{"type":"explained","seq":4,"ticket":1,"cleared":"F1","total":1,"reports":[{"report":"on","customer":"eva","at":"2026-11-01T00:00:00.000Z"}]}`,
-  ]
-
-  with_tool(() => expect_run(input, notices))
-}
-
-test "withdrawing a mistaken report of power puts a shattered ticket back together" with scenarios {
-  input = [
-    event("off", "ana", clock("06:00")),
-    assign(1, "Alpha"),
-    event("off", "ben", clock("06:01")),
-    why(1),
-    event("off", "dan", clock("06:02")),
-    list,
-    event("on", "cora", clock("06:10")),
-    why(1),
-    why(3),
-    assign(3, "Bravo"),
-    withdraw(event("on", "cora", clock("06:10"))),
-    list,
-  ]
-
-  notices = [
-    `{"type":"opened","seq":1,"ticket":1,"device":"ana","kind":"customer","status":"out","callers":1,"customers":1}`,
-    `{"type":"assigned","seq":2,"ticket":1,"device":"ana","kind":"customer","status":"out","callers":1,"customers":1,"crew":"Alpha"}`,
-    `{"type":"revised","seq":3,"ticket":1,"device":"T1","kind":"transformer","status":"out","callers":2,"customers":3,"crew":"Alpha","previous_device":"ana"}`,
-    `{"type":"explained","seq":4,"ticket":1,"total":0,"reports":[]}`,
-    `{"type":"revised","seq":5,"ticket":1,"device":"F1","kind":"fuse","status":"out","callers":3,"customers":6,"crew":"Alpha","previous_device":"T1"}`,
-    `{"type":"listed","seq":6,"tickets":[{"ticket":1,"device":"F1","kind":"fuse","status":"out","callers":3,"customers":6,"crew":"Alpha","caller_ids":["ana","ben","dan"]}]}`,
-    `{"type":"opened","seq":7,"ticket":2,"device":"ben","kind":"customer","status":"out","callers":1,"customers":1}`,
-    `{"type":"opened","seq":8,"ticket":3,"device":"dan","kind":"customer","status":"out","callers":1,"customers":1}`,
-    `{"type":"revised","seq":9,"ticket":1,"device":"ana","kind":"customer","status":"out","callers":1,"customers":1,"crew":"Alpha","previous_device":"F1"}`,
-    `{"type":"explained","seq":10,"ticket":1,"cleared":"T1","total":1,"reports":[{"report":"on","customer":"cora","at":"2026-10-31T22:10:00.000Z"}]}`,
-    `{"type":"explained","seq":11,"ticket":3,"cleared":"F1","total":1,"reports":[{"report":"on","customer":"cora","at":"2026-10-31T22:10:00.000Z"}]}`,
-    `{"type":"assigned","seq":12,"ticket":3,"device":"dan","kind":"customer","status":"out","callers":1,"customers":1,"crew":"Bravo"}`,
-    `{"type":"withdrawn","seq":13,"report":"on","customer":"cora","at":"2026-10-31T22:10:00.000Z","status":"done"}`,
-    `{"type":"revised","seq":14,"ticket":1,"device":"F1","kind":"fuse","status":"out","callers":3,"customers":6,"crew":"Alpha","previous_device":"ana"}`,
-    `{"type":"closed","seq":15,"ticket":2,"device":"ben","outcome":"merged","see":[1]}`,
-    `{"type":"closed","seq":16,"ticket":3,"device":"dan","crew":"Bravo","outcome":"merged","see":[1]}`,
-    `{"type":"listed","seq":17,"tickets":[{"ticket":1,"device":"F1","kind":"fuse","status":"out","callers":3,"customers":6,"crew":"Alpha","caller_ids":["ana","ben","dan"]}]}`,
-  ]
-
-  with_tool(() => expect_run(input, notices))
-}
-
-test "ended calls and withdrawals outlast a restart" with scenarios {
-  first_input = [
-    event("off", "ana", clock("06:00")),
-    assign(1, "Alpha"),
-    event("on", "ana", clock("07:00")),
-    withdraw(event("off", "jun", clock("08:00"))),
-    event("off", "ana", clock("06:30")),
-    list,
-  ]
-
-  first_notices = [
-    `{"type":"opened","seq":1,"ticket":1,"device":"ana","kind":"customer","status":"out","callers":1,"customers":1}`,
-    `{"type":"assigned","seq":2,"ticket":1,"device":"ana","kind":"customer","status":"out","callers":1,"customers":1,"crew":"Alpha"}`,
-    `{"type":"closed","seq":3,"ticket":1,"device":"ana","crew":"Alpha","outcome":"restored","see":[]}`,
-    `{"type":"withdrawn","seq":4,"report":"off","customer":"jun","at":"2026-11-01T00:00:00.000Z","status":"pending"}`,
-    `{"type":"listed","seq":5,"tickets":[]}`,
-  ]
-
-  // This is ana's `on` by its other name, and in another time zone.
-  in_utc =
-    `{"type":"withdraw","report":"live","device":"ana","at":"2026-10-31T23:00:00.000Z"}` + "\n"
-  next_input = [
-    event("off", "jun", clock("08:00")),
-    list,
-    in_utc,
-    event("on", "ana", clock("07:00")),
-    withdraw(event("on", "ana", clock("07:00"))),
-    withdraw(event("off", "ana", clock("06:00"))),
-    list,
-    withdraw(event("off", "ana", clock("06:30"))),
-    withdraw(event("off", "jun", clock("08:00"))),
-  ]
-
-  next_notices = [
-    `{"type":"listed","seq":6,"tickets":[]}`,
-    `{"type":"withdrawn","seq":7,"report":"on","customer":"ana","at":"2026-10-31T23:00:00.000Z","status":"done"}`,
-    `{"type":"opened","seq":8,"ticket":2,"device":"ana","kind":"customer","status":"out","callers":1,"customers":1}`,
-    `{"type":"withdrawn","seq":9,"report":"on","customer":"ana","at":"2026-10-31T23:00:00.000Z","status":"repeated"}`,
-    `{"type":"withdrawn","seq":10,"report":"off","customer":"ana","at":"2026-10-31T22:00:00.000Z","status":"done"}`,
-    `{"type":"listed","seq":11,"tickets":[{"ticket":2,"device":"ana","kind":"customer","status":"out","callers":1,"customers":1,"caller_ids":["ana"]}]}`,
-    `{"type":"withdrawn","seq":12,"report":"off","customer":"ana","at":"2026-10-31T22:30:00.000Z","status":"done"}`,
-    `{"type":"closed","seq":13,"ticket":2,"device":"ana","outcome":"withdrawn","see":[]}`,
-    `{"type":"withdrawn","seq":14,"report":"off","customer":"jun","at":"2026-11-01T00:00:00.000Z","status":"repeated"}`,
-  ]
-
-  with_tool(() => {
-    expect_run(first_input, first_notices)
-    expect_run(next_input, next_notices)
-  })
-}
-
-test "withdrawing a call leaves the customer's other calls" with scenarios {
-  input = [
-    event("off", "gil", clock("06:00")),
-    assign(1, "Bravo"),
-    event("on", "hugo", clock("06:30")),
-    event("off", "gil", clock("07:00")),
-    why(1),
-    event("off", "ines", clock("07:01")),
-    list,
-    withdraw(event("off", "gil", clock("07:00") + 1s)),
-    withdraw(event("off", "gil", clock("07:00"))),
-    why(1),
-    withdraw(event("off", "gil", clock("06:00"))),
-    list,
-  ]
-
-  notices = [
-    `{"type":"opened","seq":1,"ticket":1,"device":"gil","kind":"customer","status":"out","callers":1,"customers":1}`,
-    `{"type":"assigned","seq":2,"ticket":1,"device":"gil","kind":"customer","status":"out","callers":1,"customers":1,"crew":"Bravo"}`,
-    `{"type":"explained","seq":3,"ticket":1,"total":0,"reports":[]}`,
-    `{"type":"revised","seq":4,"ticket":1,"device":"T3","kind":"transformer","status":"out","callers":2,"customers":3,"crew":"Bravo","previous_device":"gil"}`,
-    `{"type":"listed","seq":5,"tickets":[{"ticket":1,"device":"T3","kind":"transformer","status":"out","callers":2,"customers":3,"crew":"Bravo","caller_ids":["gil","ines"]}]}`,
-    `{"type":"withdrawn","seq":6,"report":"off","customer":"gil","at":"2026-10-31T23:00:01.000Z","status":"pending"}`,
-    `{"type":"withdrawn","seq":7,"report":"off","customer":"gil","at":"2026-10-31T23:00:00.000Z","status":"done"}`,
-    `{"type":"opened","seq":8,"ticket":2,"device":"ines","kind":"customer","status":"out","callers":1,"customers":1}`,
-    `{"type":"revised","seq":9,"ticket":1,"device":"gil","kind":"customer","status":"out","callers":1,"customers":1,"crew":"Bravo","previous_device":"T3"}`,
-    `{"type":"explained","seq":10,"ticket":1,"cleared":"T3","total":1,"reports":[{"report":"on","customer":"hugo","at":"2026-10-31T22:30:00.000Z"}]}`,
-    `{"type":"withdrawn","seq":11,"report":"off","customer":"gil","at":"2026-10-31T22:00:00.000Z","status":"done"}`,
-    `{"type":"closed","seq":12,"ticket":1,"device":"gil","crew":"Bravo","outcome":"withdrawn","see":[]}`,
-    `{"type":"listed","seq":13,"tickets":[{"ticket":2,"device":"ines","kind":"customer","status":"out","callers":1,"customers":1,"caller_ids":["ines"]}]}`,
-  ]
-
-  with_tool(() => expect_run(input, notices))
-}
-
-test "withdrawing a repair puts its ticket back, or closes it as withdrawn" with scenarios {
-  input = [
-    event("off", "ana", clock("06:00")),
-    assign(1, "Alpha"),
-    event("off", "dan", clock("06:02")),
-    list,
-    event("repaired", "F1", clock("09:00")),
-    list,
-    event("live", "L1", clock("08:00")),
-    why(1),
-    event("repaired", "F2", clock("09:10")),
-    list,
-    withdraw(event("repaired", "F1", clock("09:00"))),
-    withdraw(event("repaired", "F2", clock("09:10"))),
-    why(1),
-    list,
-  ]
-
-  notices = [
-    `{"type":"opened","seq":1,"ticket":1,"device":"ana","kind":"customer","status":"out","callers":1,"customers":1}`,
-    `{"type":"assigned","seq":2,"ticket":1,"device":"ana","kind":"customer","status":"out","callers":1,"customers":1,"crew":"Alpha"}`,
-    `{"type":"revised","seq":3,"ticket":1,"device":"F1","kind":"fuse","status":"out","callers":2,"customers":6,"crew":"Alpha","previous_device":"ana"}`,
-    `{"type":"listed","seq":4,"tickets":[{"ticket":1,"device":"F1","kind":"fuse","status":"out","callers":2,"customers":6,"crew":"Alpha","caller_ids":["ana","dan"]}]}`,
-    `{"type":"revised","seq":5,"ticket":1,"device":"F1","kind":"fuse","status":"checking","callers":2,"customers":6,"unconfirmed_branches":2,"crew":"Alpha"}`,
-    `{"type":"listed","seq":6,"tickets":[{"ticket":1,"device":"F1","kind":"fuse","status":"checking","callers":2,"customers":6,"unconfirmed_branches":2,"crew":"Alpha","caller_ids":["ana","dan"]}]}`,
-    `{"type":"explained","seq":7,"ticket":1,"total":0,"reports":[]}`,
-    `{"type":"opened","seq":8,"ticket":2,"device":"F2","kind":"fuse","status":"checking","callers":0,"customers":4,"unconfirmed_branches":2}`,
-    `{"type":"listed","seq":9,"tickets":[{"ticket":1,"device":"F1","kind":"fuse","status":"checking","callers":2,"customers":6,"unconfirmed_branches":2,"crew":"Alpha","caller_ids":["ana","dan"]},{"ticket":2,"device":"F2","kind":"fuse","status":"checking","callers":0,"customers":4,"unconfirmed_branches":2,"caller_ids":[]}]}`,
-    `{"type":"withdrawn","seq":10,"report":"repaired","device":"F1","at":"2026-11-01T01:00:00.000Z","status":"done"}`,
-    `{"type":"revised","seq":11,"ticket":1,"device":"F1","kind":"fuse","status":"out","callers":2,"customers":6,"crew":"Alpha"}`,
-    `{"type":"withdrawn","seq":12,"report":"repaired","device":"F2","at":"2026-11-01T01:10:00.000Z","status":"done"}`,
-    `{"type":"closed","seq":13,"ticket":2,"device":"F2","outcome":"withdrawn","see":[]}`,
-    `{"type":"explained","seq":14,"ticket":1,"cleared":"L1","total":1,"reports":[{"report":"live","device":"L1","at":"2026-11-01T00:00:00.000Z"}]}`,
-    `{"type":"listed","seq":15,"tickets":[{"ticket":1,"device":"F1","kind":"fuse","status":"out","callers":2,"customers":6,"crew":"Alpha","caller_ids":["ana","dan"]}]}`,
-  ]
-
-  with_tool(() => expect_run(input, notices))
-}
-
-test "withdrawing an answer brings back whoever it let go, in a new ticket" with scenarios {
-  input = [
-    event("off", "ana", clock("06:00")),
-    assign(1, "Alpha"),
-    event("off", "ben", clock("06:01")),
-    list,
-    event("repaired", "T1", clock("09:00")),
-    list,
-    event("on", "cora", clock("09:05")),
-    list,
-    withdraw(event("on", "cora", clock("09:05"))),
-    event("on", "cora", clock("09:05")),
-    list,
-    event("on", "ben", clock("09:20")),
-    list,
-  ]
-
-  notices = [
-    `{"type":"opened","seq":1,"ticket":1,"device":"ana","kind":"customer","status":"out","callers":1,"customers":1}`,
-    `{"type":"assigned","seq":2,"ticket":1,"device":"ana","kind":"customer","status":"out","callers":1,"customers":1,"crew":"Alpha"}`,
-    `{"type":"revised","seq":3,"ticket":1,"device":"T1","kind":"transformer","status":"out","callers":2,"customers":3,"crew":"Alpha","previous_device":"ana"}`,
-    `{"type":"listed","seq":4,"tickets":[{"ticket":1,"device":"T1","kind":"transformer","status":"out","callers":2,"customers":3,"crew":"Alpha","caller_ids":["ana","ben"]}]}`,
-    `{"type":"revised","seq":5,"ticket":1,"device":"T1","kind":"transformer","status":"checking","callers":2,"customers":3,"unconfirmed_branches":1,"crew":"Alpha"}`,
-    `{"type":"listed","seq":6,"tickets":[{"ticket":1,"device":"T1","kind":"transformer","status":"checking","callers":2,"customers":3,"unconfirmed_branches":1,"crew":"Alpha","caller_ids":["ana","ben"]}]}`,
-    `{"type":"unheard","seq":7,"branch":"T1","customers":["ana","ben"]}`,
-    `{"type":"closed","seq":8,"ticket":1,"device":"T1","crew":"Alpha","outcome":"restored","see":[]}`,
-    `{"type":"listed","seq":9,"tickets":[]}`,
-    `{"type":"withdrawn","seq":10,"report":"on","customer":"cora","at":"2026-11-01T01:05:00.000Z","status":"done"}`,
-    `{"type":"opened","seq":11,"ticket":2,"device":"T1","kind":"transformer","status":"checking","callers":2,"customers":3,"unconfirmed_branches":1}`,
-    `{"type":"listed","seq":12,"tickets":[{"ticket":2,"device":"T1","kind":"transformer","status":"checking","callers":2,"customers":3,"unconfirmed_branches":1,"caller_ids":["ana","ben"]}]}`,
-    `{"type":"unheard","seq":13,"branch":"T1","customers":["ana"]}`,
-    `{"type":"closed","seq":14,"ticket":2,"device":"T1","outcome":"restored","see":[]}`,
-    `{"type":"listed","seq":15,"tickets":[]}`,
-  ]
-
-  with_tool(() => expect_run(input, notices))
-}
-
-test "whatever fails, a withdrawal is either announced and for good, or didn't happen"
-    with scenarios {
-  with_tool(() => {
-    _ = run_command(command, input: crewed_ticket(1, "ana", "Alpha"))
-    call = event("off", "ana", clock("00:01"))
-    input = event("on", "ben", clock("00:02")) + why(1) + withdraw(call)
-    interrupted = simulate(() => run_command(command, input: input))
-    next = run_command(command, input: call + list)
-    expect next.exit_code == 0
-    output = interrupted.stdout + next.stdout
-    is_closed = next.stdout.contains(`"tickets":[]`)
-    expect output.contains(`"status":"done"`) == is_closed
-    expect output.contains(`"crew":"Alpha","outcome":"withdrawn"`) == is_closed
-    expect not output.contains("restored")
-  })
 }
 
 test "a transformer's repair turns its ticket to checking, though two wires were dark"

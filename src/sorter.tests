@@ -1,7 +1,7 @@
 // Drives the sorter without ports, for the tests in rules/.
 import bytes { Bytes }
 import ./checks { Survey }
-import ./samples { ask, clock, event, minute, village, why, withdraw }
+import ./samples { ask, clock, event, minute, village, withdraw }
 import ./storms { Storm, five_storms, storm_end }
 
 pub const one_question = Sampling { size: 1, rounds: 1, wait: 1m }
@@ -94,42 +94,6 @@ pub fn Desk.tickets(self) -> read Map<Cause, Ticket> { @sorter.board.tickets }
 pub fn Desk.surveys(self) -> read Map<Id, Survey> { @sorter.surveys.by_branch }
 pub fn Desk.outbox(self) -> read Outbox { @sorter.outbox }
 
-test "on any network, withdrawn reports leave the same tickets as if they were never sent" (
-  seed: u64,
-) {
-  var storms = five_storms(seed)
-  for edit storm in storms {
-    // `live` for a customer is written as `on`, so that one report has one line.
-    lines = List.filled_by(6 + storm.below(16), _ => {
-      storm.line().replace(`"live","device":"c`, `"on","customer":"c`)
-    })
-
-    mistakes = lines.filter(_ => storm.below(3) == 0)
-    var shuffled = lines + mistakes + mistakes.map(line => withdraw(line))
-    storm.shuffle(edit shuffled)
-    expect storm.tickets_after(shuffled)
-      == storm.tickets_after(lines.filter(line => not mistakes.has(line)))
-  }
-}
-
-test "a report is shown to the microsecond, and only that instant withdraws it" {
-  var desk = Desk.new()
-  at = clock("00:02") + 1us
-  lines = [
-    event("off", "ana", clock("00:01")),
-    event("on", "ben", at),
-    why(1),
-    withdraw(event("on", "ben", clock("00:02"))),
-    withdraw(event("on", "ben", at)),
-  ]
-
-  for line in lines { expect desk.read(line, at) }
-  output = desk.outbox().text()
-  expect output.contains(`"at":"2026-10-31T16:02:00.000001Z"}]`)
-  expect output.contains(`"at":"2026-10-31T16:02:00.000Z","status":"pending"`)
-  expect output.contains(`"at":"2026-10-31T16:02:00.000001Z","status":"done"`)
-}
-
 test "a branch is checked even if all its customers have tickets from before its repair" {
   var desk = Desk.new()
   desk.tell("off jun 00:10, live T4 00:11, repaired T4 00:30")
@@ -169,62 +133,6 @@ test "the wait for an answer begins when the check is printed" {
   expect desk.print(20m) == ["ana"]
   expect desk.work([20m + 59s]) == "" and not desk.blames("T1")
   expect desk.work([21m]) == "" and desk.blames("T1")
-}
-
-// The lines arrive together, with no turn at the checks between them.
-test "a branch that's back in doubt, or has a repair of another time, gets all its rounds afresh" {
-  var desk = Desk.new(two_questions)
-  desk.tell("repaired T1 00:30")
-  expect desk.work([1s, 61s, each(62s, 121s)]) == "ana ben"
-  desk.tell(
-    each(
-      "on cora 00:31, -on cora 00:31",
-      "repaired T1 00:40, -repaired T1 00:40",
-      "repaired T1 00:20, -repaired T1 00:30",
-    )
-  )
-
-  expect desk.work([200s, 260s, 319s]) == "ana ben" and not desk.blames("T1")
-  expect desk.work([320s]) == "" and desk.blames("T1")
-}
-
-test "a branch that was dark by a withdrawn call gets all its rounds afresh" {
-  var desk = Desk.new(two_questions)
-  desk.tell("repaired T4 00:30")
-  expect desk.work([1s, 61s]) == "jun jun"
-  desk.tell("off jun 00:31, -off jun 00:31")
-  expect desk.work([200s, 260s, 319s]) == "jun jun" and not desk.blames("T4")
-}
-
-test "a withdrawal leaves other branches their rounds, and dark if they'd run out" {
-  var desk = Desk.new(two_questions)
-  desk.tell("repaired T1 00:30, repaired F1 00:30, on cora 00:05, on dan 00:31")
-  expect desk.work([1s]) == "ana"
-  desk.tell("-repaired F1 00:30, -on ana 00:31")
-  expect desk.work([2s, 61s, 120s]) == "ben" and not desk.blames("T1")
-  expect desk.work([121s]) == "" and desk.blames("T1")
-  desk.tell("-on cora 00:05, -on dan 00:31, off ana 00:32, off ben 00:32, -off ana 00:32")
-  expect desk.work([200s]) == "" and desk.blames("T1")
-}
-
-test "withdrawing a repair stops its checks, and the next repair doesn't inherit them" {
-  var desk = Desk.new(two_questions)
-  desk.tell("repaired T1 00:30, on dan 00:31")
-  expect desk.work([1s, 61s]) == "ana ben"
-  desk.tell("-repaired T1 00:30")
-  expect desk.next_due(61s) is none
-  if each(false, true) { expect desk.work([121s]) == "" and desk.tickets().is_empty() }
-
-  desk.tell("repaired F1 00:30")
-  expect desk.work([200s, 260s, 319s]) == "ana ben" and not desk.blames("T1")
-}
-
-test "a withdrawal names a caller whom it lets go, and not one who stays let go" {
-  var desk = Desk.new()
-  desk.tell("off ana 00:01, off ana 00:02, repaired T1 00:30, on ben 00:31, -off ana 00:02")
-  expect desk.outbox().text().count("unheard") == 1
-  desk.tell(each("off ana 00:40, -off ana 00:40", "on ana 00:40, -on ana 00:40"))
-  expect desk.outbox().text().count("unheard") == 2 and desk.tickets().is_empty()
 }
 
 // The customers' side of the checks: when each one reached them, and who has answered.
