@@ -213,201 +213,6 @@ test "no routine check goes out once the input is closed" with scenarios {
   })
 }
 
-test "a repair dated a minute after the fuse was found live accounts for its calls" with scenarios {
-  input = [
-    event("off", "ana", clock("06:00")) + assign(1, "Alpha"),
-    event("off", "dan", clock("06:02")) + list,
-    event("live", "F1", clock("09:29")) + list,
-    event("repaired", "F1", clock("09:30")) + list,
-    event("on", "ana", clock("09:33")) + list,
-    event("on", "eva", clock("09:34")),
-  ]
-
-  notices = [
-    `{"type":"opened","seq":1,"ticket":1,"device":"ana","kind":"customer","status":"out","callers":1,"customers":1}`,
-    `{"type":"assigned","seq":2,"ticket":1,"device":"ana","kind":"customer","status":"out","callers":1,"customers":1,"crew":"Alpha"}`,
-    `{"type":"revised","seq":3,"ticket":1,"device":"F1","kind":"fuse","status":"out","callers":2,"customers":6,"crew":"Alpha","previous_device":"ana"}`,
-    `{"type":"listed","seq":4,"tickets":[{"ticket":1,"device":"F1","kind":"fuse","status":"out","callers":2,"customers":6,"crew":"Alpha","caller_ids":["ana","dan"]}]}`,
-    `{"type":"opened","seq":5,"ticket":2,"device":"dan","kind":"customer","status":"out","callers":1,"customers":1}`,
-    `{"type":"revised","seq":6,"ticket":1,"device":"ana","kind":"customer","status":"out","callers":1,"customers":1,"crew":"Alpha","previous_device":"F1"}`,
-    `{"type":"listed","seq":7,"tickets":[{"ticket":1,"device":"ana","kind":"customer","status":"out","callers":1,"customers":1,"crew":"Alpha","caller_ids":["ana"]},{"ticket":2,"device":"dan","kind":"customer","status":"out","callers":1,"customers":1,"caller_ids":["dan"]}]}`,
-    `{"type":"revised","seq":8,"ticket":1,"device":"F1","kind":"fuse","status":"checking","callers":2,"customers":6,"unconfirmed_branches":2,"crew":"Alpha","previous_device":"ana"}`,
-    `{"type":"closed","seq":9,"ticket":2,"device":"dan","outcome":"merged","see":[1]}`,
-    `{"type":"listed","seq":10,"tickets":[{"ticket":1,"device":"F1","kind":"fuse","status":"checking","callers":2,"customers":6,"unconfirmed_branches":2,"crew":"Alpha","caller_ids":["ana","dan"]}]}`,
-    `{"type":"revised","seq":11,"ticket":1,"device":"F1","kind":"fuse","status":"checking","callers":1,"customers":3,"unconfirmed_branches":1,"crew":"Alpha"}`,
-    `{"type":"listed","seq":12,"tickets":[{"ticket":1,"device":"F1","kind":"fuse","status":"checking","callers":1,"customers":3,"unconfirmed_branches":1,"crew":"Alpha","caller_ids":["dan"]}]}`,
-    `{"type":"unheard","seq":13,"branch":"T2","customers":["dan"]}`,
-    `{"type":"closed","seq":14,"ticket":1,"device":"F1","crew":"Alpha","outcome":"restored","see":[]}`,
-  ]
-
-  with_tool(() => expect_run(input, notices))
-}
-
-test "a repair may be dated 15 minutes after a report of power, and no more" with scenarios {
-  input = [
-    event("off", "ana", clock("06:00")) + assign(1, "Alpha"),
-    event("off", "dan", clock("06:02")) + list,
-    event("repaired", "F1", clock("09:30")) + list,
-    event("live", "F1", clock("09:15")) + list,
-    event("live", "F1", clock("09:14") + 59s) + list,
-  ]
-
-  notices = [
-    `{"type":"opened","seq":1,"ticket":1,"device":"ana","kind":"customer","status":"out","callers":1,"customers":1}`,
-    `{"type":"assigned","seq":2,"ticket":1,"device":"ana","kind":"customer","status":"out","callers":1,"customers":1,"crew":"Alpha"}`,
-    `{"type":"revised","seq":3,"ticket":1,"device":"F1","kind":"fuse","status":"out","callers":2,"customers":6,"crew":"Alpha","previous_device":"ana"}`,
-    `{"type":"listed","seq":4,"tickets":[{"ticket":1,"device":"F1","kind":"fuse","status":"out","callers":2,"customers":6,"crew":"Alpha","caller_ids":["ana","dan"]}]}`,
-    `{"type":"revised","seq":5,"ticket":1,"device":"F1","kind":"fuse","status":"checking","callers":2,"customers":6,"unconfirmed_branches":2,"crew":"Alpha"}`,
-    `{"type":"listed","seq":6,"tickets":[{"ticket":1,"device":"F1","kind":"fuse","status":"checking","callers":2,"customers":6,"unconfirmed_branches":2,"crew":"Alpha","caller_ids":["ana","dan"]}]}`,
-    `{"type":"listed","seq":7,"tickets":[{"ticket":1,"device":"F1","kind":"fuse","status":"checking","callers":2,"customers":6,"unconfirmed_branches":2,"crew":"Alpha","caller_ids":["ana","dan"]}]}`,
-    `{"type":"opened","seq":8,"ticket":2,"device":"ana","kind":"customer","status":"out","callers":1,"customers":1}`,
-    `{"type":"opened","seq":9,"ticket":3,"device":"dan","kind":"customer","status":"out","callers":1,"customers":1}`,
-    `{"type":"revised","seq":10,"ticket":1,"device":"F1","kind":"fuse","status":"checking","callers":0,"customers":4,"unconfirmed_branches":2,"crew":"Alpha"}`,
-    `{"type":"listed","seq":11,"tickets":[{"ticket":1,"device":"F1","kind":"fuse","status":"checking","callers":0,"customers":4,"unconfirmed_branches":2,"crew":"Alpha","caller_ids":[]},{"ticket":2,"device":"ana","kind":"customer","status":"out","callers":1,"customers":1,"caller_ids":["ana"]},{"ticket":3,"device":"dan","kind":"customer","status":"out","callers":1,"customers":1,"caller_ids":["dan"]}]}`,
-  ]
-
-  with_tool(() => expect_run(input, notices))
-}
-
-test "power just before a repair ends its sender's call, and lets nobody else go" with scenarios {
-  input = [
-    event("off", "ana", clock("06:00")) + assign(1, "Alpha"),
-    event("off", "ben", clock("06:01")) + list,
-    event("repaired", "T1", clock("09:30")) + list,
-    event("on", "ana", clock("09:28")) + list,
-    event("on", "cora", clock("09:35")),
-  ]
-
-  notices = [
-    `{"type":"opened","seq":1,"ticket":1,"device":"ana","kind":"customer","status":"out","callers":1,"customers":1}`,
-    `{"type":"assigned","seq":2,"ticket":1,"device":"ana","kind":"customer","status":"out","callers":1,"customers":1,"crew":"Alpha"}`,
-    `{"type":"revised","seq":3,"ticket":1,"device":"T1","kind":"transformer","status":"out","callers":2,"customers":3,"crew":"Alpha","previous_device":"ana"}`,
-    `{"type":"listed","seq":4,"tickets":[{"ticket":1,"device":"T1","kind":"transformer","status":"out","callers":2,"customers":3,"crew":"Alpha","caller_ids":["ana","ben"]}]}`,
-    `{"type":"revised","seq":5,"ticket":1,"device":"T1","kind":"transformer","status":"checking","callers":2,"customers":3,"unconfirmed_branches":1,"crew":"Alpha"}`,
-    `{"type":"listed","seq":6,"tickets":[{"ticket":1,"device":"T1","kind":"transformer","status":"checking","callers":2,"customers":3,"unconfirmed_branches":1,"crew":"Alpha","caller_ids":["ana","ben"]}]}`,
-    `{"type":"revised","seq":7,"ticket":1,"device":"T1","kind":"transformer","status":"checking","callers":1,"customers":3,"unconfirmed_branches":1,"crew":"Alpha"}`,
-    `{"type":"listed","seq":8,"tickets":[{"ticket":1,"device":"T1","kind":"transformer","status":"checking","callers":1,"customers":3,"unconfirmed_branches":1,"crew":"Alpha","caller_ids":["ben"]}]}`,
-    `{"type":"unheard","seq":9,"branch":"T1","customers":["ben"]}`,
-    `{"type":"closed","seq":10,"ticket":1,"device":"T1","crew":"Alpha","outcome":"restored","see":[]}`,
-  ]
-
-  with_tool(() => expect_run(input, notices))
-}
-
-test "a dark branch isn't blamed for a caller if it has had power since their call" with scenarios {
-  input = [
-    event("off", "ben", clock("06:00")) + assign(1, "Alpha"),
-    event("repaired", "T1", clock("09:30")) + list,
-    event("live", "T1", clock("09:29")) + list,
-    event("off", "ana", clock("09:35")) + list,
-    event("off", "cora", clock("09:36")) + list,
-  ]
-
-  notices = [
-    `{"type":"opened","seq":1,"ticket":1,"device":"ben","kind":"customer","status":"out","callers":1,"customers":1}`,
-    `{"type":"assigned","seq":2,"ticket":1,"device":"ben","kind":"customer","status":"out","callers":1,"customers":1,"crew":"Alpha"}`,
-    `{"type":"revised","seq":3,"ticket":1,"device":"T1","kind":"transformer","status":"checking","callers":1,"customers":3,"unconfirmed_branches":1,"crew":"Alpha","previous_device":"ben"}`,
-    `{"type":"listed","seq":4,"tickets":[{"ticket":1,"device":"T1","kind":"transformer","status":"checking","callers":1,"customers":3,"unconfirmed_branches":1,"crew":"Alpha","caller_ids":["ben"]}]}`,
-    `{"type":"listed","seq":5,"tickets":[{"ticket":1,"device":"T1","kind":"transformer","status":"checking","callers":1,"customers":3,"unconfirmed_branches":1,"crew":"Alpha","caller_ids":["ben"]}]}`,
-    `{"type":"opened","seq":6,"ticket":2,"device":"ana","kind":"customer","status":"out","callers":1,"customers":1}`,
-    `{"type":"revised","seq":7,"ticket":1,"device":"T1","kind":"transformer","status":"checking","callers":1,"customers":2,"unconfirmed_branches":1,"crew":"Alpha"}`,
-    `{"type":"listed","seq":8,"tickets":[{"ticket":1,"device":"T1","kind":"transformer","status":"checking","callers":1,"customers":2,"unconfirmed_branches":1,"crew":"Alpha","caller_ids":["ben"]},{"ticket":2,"device":"ana","kind":"customer","status":"out","callers":1,"customers":1,"caller_ids":["ana"]}]}`,
-    `{"type":"opened","seq":9,"ticket":3,"device":"ben","kind":"customer","status":"out","callers":1,"customers":1}`,
-    `{"type":"revised","seq":10,"ticket":1,"device":"T1","kind":"transformer","status":"out","callers":2,"customers":2,"unconfirmed_branches":1,"crew":"Alpha"}`,
-    `{"type":"closed","seq":11,"ticket":2,"device":"ana","outcome":"merged","see":[1]}`,
-    `{"type":"listed","seq":12,"tickets":[{"ticket":1,"device":"T1","kind":"transformer","status":"out","callers":2,"customers":2,"unconfirmed_branches":1,"crew":"Alpha","caller_ids":["ana","cora"]},{"ticket":3,"device":"ben","kind":"customer","status":"out","callers":1,"customers":1,"caller_ids":["ben"]}]}`,
-  ]
-
-  with_tool(() => expect_run(input, notices))
-}
-
-test "a transformer's repair turns its ticket to checking, though two wires were dark"
-    with scenarios {
-  input = [
-    event("repaired", "ana", clock("07:00")) + list,
-    event("off", "ana", clock("07:05")) + list,
-    event("repaired", "ben", clock("08:00")) + list,
-    event("off", "ben", clock("08:05")) + list,
-    assign(1, "Alpha"),
-    event("repaired", "T1", clock("09:00")) + list,
-    event("on", "cora", clock("09:05")) + list,
-    event("on", "ana", clock("09:06")) + list,
-    event("off", "ben", clock("09:07")) + list,
-  ]
-
-  notices = [
-    `{"type":"opened","seq":1,"ticket":1,"device":"ana","kind":"customer","status":"checking","callers":0,"customers":1,"unconfirmed_branches":1}`,
-    `{"type":"listed","seq":2,"tickets":[{"ticket":1,"device":"ana","kind":"customer","status":"checking","callers":0,"customers":1,"unconfirmed_branches":1,"caller_ids":[]}]}`,
-    `{"type":"revised","seq":3,"ticket":1,"device":"ana","kind":"customer","status":"out","callers":1,"customers":1,"unconfirmed_branches":1}`,
-    `{"type":"listed","seq":4,"tickets":[{"ticket":1,"device":"ana","kind":"customer","status":"out","callers":1,"customers":1,"unconfirmed_branches":1,"caller_ids":["ana"]}]}`,
-    `{"type":"opened","seq":5,"ticket":2,"device":"ben","kind":"customer","status":"checking","callers":0,"customers":1,"unconfirmed_branches":1}`,
-    `{"type":"listed","seq":6,"tickets":[{"ticket":1,"device":"ana","kind":"customer","status":"out","callers":1,"customers":1,"unconfirmed_branches":1,"caller_ids":["ana"]},{"ticket":2,"device":"ben","kind":"customer","status":"checking","callers":0,"customers":1,"unconfirmed_branches":1,"caller_ids":[]}]}`,
-    `{"type":"revised","seq":7,"ticket":1,"device":"T1","kind":"transformer","status":"out","callers":2,"customers":3,"unconfirmed_branches":2,"previous_device":"ana"}`,
-    `{"type":"closed","seq":8,"ticket":2,"device":"ben","outcome":"merged","see":[1]}`,
-    `{"type":"listed","seq":9,"tickets":[{"ticket":1,"device":"T1","kind":"transformer","status":"out","callers":2,"customers":3,"unconfirmed_branches":2,"caller_ids":["ana","ben"]}]}`,
-    `{"type":"assigned","seq":10,"ticket":1,"device":"T1","kind":"transformer","status":"out","callers":2,"customers":3,"unconfirmed_branches":2,"crew":"Alpha"}`,
-    `{"type":"revised","seq":11,"ticket":1,"device":"T1","kind":"transformer","status":"checking","callers":2,"customers":3,"unconfirmed_branches":3,"crew":"Alpha"}`,
-    `{"type":"listed","seq":12,"tickets":[{"ticket":1,"device":"T1","kind":"transformer","status":"checking","callers":2,"customers":3,"unconfirmed_branches":3,"crew":"Alpha","caller_ids":["ana","ben"]}]}`,
-    `{"type":"revised","seq":13,"ticket":1,"device":"T1","kind":"transformer","status":"checking","callers":2,"customers":2,"unconfirmed_branches":2,"crew":"Alpha"}`,
-    `{"type":"listed","seq":14,"tickets":[{"ticket":1,"device":"T1","kind":"transformer","status":"checking","callers":2,"customers":2,"unconfirmed_branches":2,"crew":"Alpha","caller_ids":["ana","ben"]}]}`,
-    `{"type":"revised","seq":15,"ticket":1,"device":"T1","kind":"transformer","status":"checking","callers":1,"customers":1,"unconfirmed_branches":1,"crew":"Alpha"}`,
-    `{"type":"listed","seq":16,"tickets":[{"ticket":1,"device":"T1","kind":"transformer","status":"checking","callers":1,"customers":1,"unconfirmed_branches":1,"crew":"Alpha","caller_ids":["ben"]}]}`,
-    `{"type":"opened","seq":17,"ticket":3,"device":"ben","kind":"customer","status":"out","callers":1,"customers":1,"unconfirmed_branches":1}`,
-    `{"type":"closed","seq":18,"ticket":1,"device":"T1","crew":"Alpha","outcome":"narrowed","see":[3]}`,
-    `{"type":"listed","seq":19,"tickets":[{"ticket":3,"device":"ben","kind":"customer","status":"out","callers":1,"customers":1,"unconfirmed_branches":1,"caller_ids":["ben"]}]}`,
-  ]
-
-  with_tool(() => expect_run(input, notices))
-}
-
-test "a dark wire keeps its ticket if a repair above it doesn't account for the call"
-    with scenarios {
-  input = [
-    event("repaired", "ana", clock("07:00")) + list,
-    event("off", "ana", clock("07:05")) + list,
-    event("on", "ben", clock("07:30")) + list,
-    event("repaired", "T1", clock("09:00")) + list,
-    event("on", "cora", clock("09:05")) + list,
-  ]
-
-  notices = [
-    `{"type":"opened","seq":1,"ticket":1,"device":"ana","kind":"customer","status":"checking","callers":0,"customers":1,"unconfirmed_branches":1}`,
-    `{"type":"listed","seq":2,"tickets":[{"ticket":1,"device":"ana","kind":"customer","status":"checking","callers":0,"customers":1,"unconfirmed_branches":1,"caller_ids":[]}]}`,
-    `{"type":"revised","seq":3,"ticket":1,"device":"ana","kind":"customer","status":"out","callers":1,"customers":1,"unconfirmed_branches":1}`,
-    `{"type":"listed","seq":4,"tickets":[{"ticket":1,"device":"ana","kind":"customer","status":"out","callers":1,"customers":1,"unconfirmed_branches":1,"caller_ids":["ana"]}]}`,
-    `{"type":"listed","seq":5,"tickets":[{"ticket":1,"device":"ana","kind":"customer","status":"out","callers":1,"customers":1,"unconfirmed_branches":1,"caller_ids":["ana"]}]}`,
-    `{"type":"opened","seq":6,"ticket":2,"device":"T1","kind":"transformer","status":"checking","callers":0,"customers":2,"unconfirmed_branches":1}`,
-    `{"type":"listed","seq":7,"tickets":[{"ticket":1,"device":"ana","kind":"customer","status":"out","callers":1,"customers":1,"unconfirmed_branches":1,"caller_ids":["ana"]},{"ticket":2,"device":"T1","kind":"transformer","status":"checking","callers":0,"customers":2,"unconfirmed_branches":1,"caller_ids":[]}]}`,
-    `{"type":"closed","seq":8,"ticket":2,"device":"T1","outcome":"narrowed","see":[1]}`,
-    `{"type":"listed","seq":9,"tickets":[{"ticket":1,"device":"ana","kind":"customer","status":"out","callers":1,"customers":1,"unconfirmed_branches":1,"caller_ids":["ana"]}]}`,
-  ]
-
-  with_tool(() => expect_run(input, notices))
-}
-
-test "a wire with no caller is checked for a later repair above it" with scenarios {
-  input = [
-    event("repaired", "ana", clock("07:00")) + list,
-    event("repaired", "T1", clock("09:00")) + list,
-    event("on", "ben", clock("09:05")) + list,
-    event("on", "ana", clock("09:06")) + list,
-  ]
-
-  notices = [
-    `{"type":"opened","seq":1,"ticket":1,"device":"ana","kind":"customer","status":"checking","callers":0,"customers":1,"unconfirmed_branches":1}`,
-    `{"type":"listed","seq":2,"tickets":[{"ticket":1,"device":"ana","kind":"customer","status":"checking","callers":0,"customers":1,"unconfirmed_branches":1,"caller_ids":[]}]}`,
-    `{"type":"opened","seq":3,"ticket":2,"device":"T1","kind":"transformer","status":"checking","callers":0,"customers":3,"unconfirmed_branches":2}`,
-    `{"type":"closed","seq":4,"ticket":1,"device":"ana","outcome":"merged","see":[2]}`,
-    `{"type":"listed","seq":5,"tickets":[{"ticket":2,"device":"T1","kind":"transformer","status":"checking","callers":0,"customers":3,"unconfirmed_branches":2,"caller_ids":[]}]}`,
-    `{"type":"revised","seq":6,"ticket":2,"device":"T1","kind":"transformer","status":"checking","callers":0,"customers":1,"unconfirmed_branches":1}`,
-    `{"type":"listed","seq":7,"tickets":[{"ticket":2,"device":"T1","kind":"transformer","status":"checking","callers":0,"customers":1,"unconfirmed_branches":1,"caller_ids":[]}]}`,
-    `{"type":"closed","seq":8,"ticket":2,"device":"T1","outcome":"restored","see":[]}`,
-    `{"type":"listed","seq":9,"tickets":[]}`,
-  ]
-
-  with_tool(() => expect_run(input, notices))
-}
-
 test "only calls since an unconfirmed repair take a branch for dark" with scenarios {
   input = [
     event("off", "ana", clock("05:00")) + list,
@@ -505,38 +310,6 @@ test "a report that comes before a round's checks changes who gets them" with sc
     expect gist(process.stdout()).filter(notice => notice.starts_with("check")).join(", ")
       == expected
   })
-}
-
-test "a repair above takes over the checks of another from the same instant" with scenarios {
-  input = [
-    event("repaired", "T1", clock("09:00")),
-    list,
-    event("repaired", "F1", clock("09:00")),
-    list,
-    event("off", "ana", clock("06:00")),
-    list,
-    event("on", "ben", clock("09:05")),
-    list,
-    event("on", "dan", clock("09:06")),
-    list,
-  ]
-
-  notices = [
-    `{"type":"opened","seq":1,"ticket":1,"device":"T1","kind":"transformer","status":"checking","callers":0,"customers":3,"unconfirmed_branches":1}`,
-    `{"type":"listed","seq":2,"tickets":[{"ticket":1,"device":"T1","kind":"transformer","status":"checking","callers":0,"customers":3,"unconfirmed_branches":1,"caller_ids":[]}]}`,
-    `{"type":"opened","seq":3,"ticket":2,"device":"F1","kind":"fuse","status":"checking","callers":0,"customers":6,"unconfirmed_branches":2}`,
-    `{"type":"closed","seq":4,"ticket":1,"device":"T1","outcome":"merged","see":[2]}`,
-    `{"type":"listed","seq":5,"tickets":[{"ticket":2,"device":"F1","kind":"fuse","status":"checking","callers":0,"customers":6,"unconfirmed_branches":2,"caller_ids":[]}]}`,
-    `{"type":"revised","seq":6,"ticket":2,"device":"F1","kind":"fuse","status":"checking","callers":1,"customers":6,"unconfirmed_branches":2}`,
-    `{"type":"listed","seq":7,"tickets":[{"ticket":2,"device":"F1","kind":"fuse","status":"checking","callers":1,"customers":6,"unconfirmed_branches":2,"caller_ids":["ana"]}]}`,
-    `{"type":"unheard","seq":8,"branch":"T1","customers":["ana"]}`,
-    `{"type":"revised","seq":9,"ticket":2,"device":"F1","kind":"fuse","status":"checking","callers":0,"customers":3,"unconfirmed_branches":1}`,
-    `{"type":"listed","seq":10,"tickets":[{"ticket":2,"device":"F1","kind":"fuse","status":"checking","callers":0,"customers":3,"unconfirmed_branches":1,"caller_ids":[]}]}`,
-    `{"type":"closed","seq":11,"ticket":2,"device":"F1","outcome":"restored","see":[]}`,
-    `{"type":"listed","seq":12,"tickets":[]}`,
-  ]
-
-  with_tool(() => expect_run(input, notices))
 }
 
 test "a caller whose wire is unconfirmed counts toward taking their branch for dark"

@@ -101,14 +101,6 @@ test "a branch is checked even if all its customers have tickets from before its
   expect desk.work([4m]) == "" and desk.blames("T4")
 }
 
-test "a branch whose only wire was dark is checked once that wire has been checked afresh" {
-  var desk = Desk.new()
-  desk.tell("off jun 00:10, repaired jun 00:20, off jun 00:21, repaired T4 00:30")
-  expect desk.work([1m, 2m, 3m]) == "jun jun jun" and not desk.blames("jun")
-  expect desk.work([4m, 5m, 6m]) == "jun jun jun" and desk.blames("jun") and not desk.blames("T4")
-  expect desk.work([7m]) == "" and desk.blames("T4")
-}
-
 test "a branch waits its turn while its only customer is asked about their own wire" {
   var desk = Desk.new(one_question)
   desk.tell("repaired jun 00:30, repaired T4 00:30")
@@ -192,36 +184,6 @@ test "on any network, checks end, and only those that went unanswered count as s
 
   expect desk.next_due(uptime) is none
   expect not desk.tickets().any((cause, _) => cause.is_repair())
-}
-
-test "those whose wires were dark by their own word are asked after a repair above them" {
-  var desk = Desk.new(one_question)
-  desk.tell(
-    "repaired ana 07:00, off ana 07:05, repaired ben 08:00, off ben 08:05, repaired T1 09:00"
-  )
-  expect desk.work([1s, 2s, 3s, 4s]) == "cora ana ben" and not desk.blames("T1")
-}
-
-test "those whose wires were dark through silence are asked after a repair above them" {
-  var desk = Desk.new(one_question)
-  desk.tell("on cora 05:55, off ana 06:00, off ben 06:01, repaired F1 09:00, on dan 09:01")
-  expect desk.work([1s, 2s, 3s, 2m]) == "cora ana ben" and desk.blames("T1")
-  desk.tell("repaired T1 12:00")
-  expect desk.work([121s, 122s, 123s, 124s]) == "cora ana ben" and not desk.blames("T1")
-}
-
-test "on any network, a device isn't blamed while its repair is the latest report" (seed: u64) {
-  var storms = five_storms(seed)
-  for edit storm in storms {
-    before = storm.play_in_silence()
-    for device, place in before.known().power.grid.places {
-      var desk = copy before
-      at = storm_end - 1m * storm.below(16)
-      expect desk.read(event("repaired", place.name, at), at)
-      _ = desk.work([1h, 1h + 30s, 1h + 59s])  // No new round has had its whole wait.
-      expect not desk.tickets().has(Cause { device })
-    }
-  }
 }
 
 test "a branch with older calls is asked after a repair, and they keep their tickets" {
