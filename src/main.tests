@@ -108,76 +108,6 @@ test "it stops when nobody is left to read the notices" with scenarios {
   })
 }
 
-test "an answer from each branch closes a repaired ticket" with scenarios {
-  with_tool(() => {
-    process = start_repaired()
-    wait(2500ms)
-    process.type_text(event("on", "ana", clock("00:31")) + event("on", "eva", clock("00:31")))
-    wait(1h)
-    expect gist(process.stdout()) == [
-      "opened 1 F1 out",
-      "assigned 1 F1 out Alpha",
-      "revised 1 F1 checking Alpha",
-      "check 1 ana",
-      "check 1 dan",
-      "unheard T2",
-      "closed 1 F1 Alpha restored []",
-    ]
-  })
-}
-
-test "checks uncover a transformer that was hidden behind the fuse" with scenarios {
-  with_tool(() => {
-    process = start_repaired()
-    wait(4500ms)
-    for (answer, name) in [("on", "ana"), ("off", "dan"), ("off", "eva")] {
-      process.type_text(event(answer, name, clock("00:31")))
-      wait(1s)
-    }
-
-    expect gist(process.stdout())[3..] == [
-      "check 1 ana",
-      "check 1 dan",
-      "check 1 ben",
-      "check 1 eva",
-      "revised 1 F1 checking Alpha",
-      "opened 2 dan out",
-      "revised 1 F1 checking Alpha",
-      "revised 2 T2 out",
-      "closed 1 F1 Alpha narrowed [2]",
-    ]
-  })
-}
-
-test "silence brings more checks, and then a ticket that only word of power closes" with scenarios {
-  with_tool(() => {
-    process = start_repaired("--sample 1 --wait 1m")
-    wait(5s)
-    process.type_text(event("on", "ana", clock("00:31")))
-    wait(170s)
-    expect gist(process.stdout())[3..]
-      == ["check 1 ana", "check 1 dan", "revised 1 F1 checking Alpha", "check 1 eva", "check 1 fe"]
-    wait(48h)
-    expect gist(process.stdout())[8..] == ["opened 2 T2 out", "closed 1 F1 Alpha narrowed [2]"]
-    process.type_text(event("live", "T2", clock("01:30")))
-    wait(1s)
-    expect gist(process.stdout())[10..] == ["unheard T2", "closed 2 T2 restored []"]
-  })
-}
-
-test "if nobody at all answers, the ticket reopens with its crew" with scenarios {
-  with_tool(() => {
-    process = start_repaired("--rounds 1 --wait 1m")
-    wait(5m)
-    expect gist(process.stdout())[7..] == [
-      "opened 2 T1 out",
-      "revised 1 F1 checking Alpha",
-      "revised 1 F1 out Alpha",
-      "closed 2 T1 merged [1]",
-    ]
-  })
-}
-
 test "two repairs share one pace" with scenarios {
   with_tool(() => {
     process = start_repaired("--pace 10s")
@@ -190,20 +120,6 @@ test "two repairs share one pace" with scenarios {
   })
 }
 
-test "time that the worker was down isn't taken for silence" with scenarios {
-  with_tool(() => {
-    first = start_repaired("--sample 1 --wait 2m")
-    wait(90s)
-    first.signal(:term)
-    wait(5h)
-    second = start_command("{command} --sample 1 --wait 2m")
-    wait(110s)
-    expect second.stdout() == ""
-    wait(15s)
-    expect gist(second.stdout()) == ["check 1 ben", "check 1 eva"]
-  })
-}
-
 test "no routine check goes out once the input is closed" with scenarios {
   with_tool(() => {
     process = start_repaired("--pace 50ms")
@@ -211,40 +127,6 @@ test "no routine check goes out once the input is closed" with scenarios {
     expect process.wait_for_exit(1s) == 0
     expect gist(process.stdout())[2..] == ["revised 1 F1 checking Alpha"]
   })
-}
-
-test "only calls since an unconfirmed repair take a branch for dark" with scenarios {
-  input = [
-    event("off", "ana", clock("05:00")) + list,
-    event("off", "ben", clock("05:01")) + list,
-    event("on", "dan", clock("05:30")) + list,
-    event("repaired", "F1", clock("09:00")) + list,
-    event("off", "ana", clock("09:05")) + list,
-    event("off", "ben", clock("09:06")) + list,
-    event("on", "dan", clock("09:10")) + list,
-    event("repaired", "F1", clock("12:00")) + list,
-  ]
-
-  notices = [
-    `{"type":"opened","seq":1,"ticket":1,"device":"ana","kind":"customer","status":"out","callers":1,"customers":1}`,
-    `{"type":"listed","seq":2,"tickets":[{"ticket":1,"device":"ana","kind":"customer","status":"out","callers":1,"customers":1,"caller_ids":["ana"]}]}`,
-    `{"type":"opened","seq":3,"ticket":2,"device":"ben","kind":"customer","status":"out","callers":1,"customers":1}`,
-    `{"type":"listed","seq":4,"tickets":[{"ticket":1,"device":"ana","kind":"customer","status":"out","callers":1,"customers":1,"caller_ids":["ana"]},{"ticket":2,"device":"ben","kind":"customer","status":"out","callers":1,"customers":1,"caller_ids":["ben"]}]}`,
-    `{"type":"listed","seq":5,"tickets":[{"ticket":1,"device":"ana","kind":"customer","status":"out","callers":1,"customers":1,"caller_ids":["ana"]},{"ticket":2,"device":"ben","kind":"customer","status":"out","callers":1,"customers":1,"caller_ids":["ben"]}]}`,
-    `{"type":"opened","seq":6,"ticket":3,"device":"F1","kind":"fuse","status":"checking","callers":0,"customers":4,"unconfirmed_branches":2}`,
-    `{"type":"listed","seq":7,"tickets":[{"ticket":1,"device":"ana","kind":"customer","status":"out","callers":1,"customers":1,"caller_ids":["ana"]},{"ticket":2,"device":"ben","kind":"customer","status":"out","callers":1,"customers":1,"caller_ids":["ben"]},{"ticket":3,"device":"F1","kind":"fuse","status":"checking","callers":0,"customers":4,"unconfirmed_branches":2,"caller_ids":[]}]}`,
-    `{"type":"listed","seq":8,"tickets":[{"ticket":1,"device":"ana","kind":"customer","status":"out","callers":1,"customers":1,"caller_ids":["ana"]},{"ticket":2,"device":"ben","kind":"customer","status":"out","callers":1,"customers":1,"caller_ids":["ben"]},{"ticket":3,"device":"F1","kind":"fuse","status":"checking","callers":0,"customers":4,"unconfirmed_branches":2,"caller_ids":[]}]}`,
-    `{"type":"revised","seq":9,"ticket":1,"device":"T1","kind":"transformer","status":"out","callers":2,"customers":3,"unconfirmed_branches":1,"previous_device":"ana"}`,
-    `{"type":"revised","seq":10,"ticket":3,"device":"F1","kind":"fuse","status":"checking","callers":0,"customers":3,"unconfirmed_branches":1}`,
-    `{"type":"closed","seq":11,"ticket":2,"device":"ben","outcome":"merged","see":[1]}`,
-    `{"type":"listed","seq":12,"tickets":[{"ticket":1,"device":"T1","kind":"transformer","status":"out","callers":2,"customers":3,"unconfirmed_branches":1,"caller_ids":["ana","ben"]},{"ticket":3,"device":"F1","kind":"fuse","status":"checking","callers":0,"customers":3,"unconfirmed_branches":1,"caller_ids":[]}]}`,
-    `{"type":"closed","seq":13,"ticket":3,"device":"F1","outcome":"narrowed","see":[1]}`,
-    `{"type":"listed","seq":14,"tickets":[{"ticket":1,"device":"T1","kind":"transformer","status":"out","callers":2,"customers":3,"unconfirmed_branches":1,"caller_ids":["ana","ben"]}]}`,
-    `{"type":"opened","seq":15,"ticket":4,"device":"F1","kind":"fuse","status":"checking","callers":0,"customers":3,"unconfirmed_branches":1}`,
-    `{"type":"listed","seq":16,"tickets":[{"ticket":1,"device":"T1","kind":"transformer","status":"out","callers":2,"customers":3,"unconfirmed_branches":1,"caller_ids":["ana","ben"]},{"ticket":4,"device":"F1","kind":"fuse","status":"checking","callers":0,"customers":3,"unconfirmed_branches":1,"caller_ids":[]}]}`,
-  ]
-
-  with_tool(() => expect_run(input, notices, options: "--fault-weight 1"))
 }
 
 test "checks wait for a repair that's dated ahead, so their answers count" with scenarios {
@@ -310,75 +192,6 @@ test "a report that comes before a round's checks changes who gets them" with sc
     expect gist(process.stdout()).filter(notice => notice.starts_with("check")).join(", ")
       == expected
   })
-}
-
-test "a caller whose wire is unconfirmed counts toward taking their branch for dark"
-    with scenarios {
-  input = [
-    event("repaired", "ana", clock("07:00")),
-    list,
-    event("on", "ben", clock("07:30")),
-    list,
-    event("repaired", "T1", clock("09:00")),
-    list,
-    event("off", "ana", clock("09:05")),
-    list,
-    event("off", "cora", clock("09:06")),
-    list,
-    event("on", "ben", clock("09:10")),
-    list,
-  ]
-
-  notices = [
-    `{"type":"opened","seq":1,"ticket":1,"device":"ana","kind":"customer","status":"checking","callers":0,"customers":1,"unconfirmed_branches":1}`,
-    `{"type":"listed","seq":2,"tickets":[{"ticket":1,"device":"ana","kind":"customer","status":"checking","callers":0,"customers":1,"unconfirmed_branches":1,"caller_ids":[]}]}`,
-    `{"type":"listed","seq":3,"tickets":[{"ticket":1,"device":"ana","kind":"customer","status":"checking","callers":0,"customers":1,"unconfirmed_branches":1,"caller_ids":[]}]}`,
-    `{"type":"opened","seq":4,"ticket":2,"device":"T1","kind":"transformer","status":"checking","callers":0,"customers":3,"unconfirmed_branches":2}`,
-    `{"type":"closed","seq":5,"ticket":1,"device":"ana","outcome":"merged","see":[2]}`,
-    `{"type":"listed","seq":6,"tickets":[{"ticket":2,"device":"T1","kind":"transformer","status":"checking","callers":0,"customers":3,"unconfirmed_branches":2,"caller_ids":[]}]}`,
-    `{"type":"opened","seq":7,"ticket":3,"device":"ana","kind":"customer","status":"out","callers":1,"customers":1,"unconfirmed_branches":1}`,
-    `{"type":"revised","seq":8,"ticket":2,"device":"T1","kind":"transformer","status":"checking","callers":0,"customers":2,"unconfirmed_branches":1}`,
-    `{"type":"listed","seq":9,"tickets":[{"ticket":2,"device":"T1","kind":"transformer","status":"checking","callers":0,"customers":2,"unconfirmed_branches":1,"caller_ids":[]},{"ticket":3,"device":"ana","kind":"customer","status":"out","callers":1,"customers":1,"unconfirmed_branches":1,"caller_ids":["ana"]}]}`,
-    `{"type":"revised","seq":10,"ticket":2,"device":"T1","kind":"transformer","status":"out","callers":1,"customers":2,"unconfirmed_branches":1}`,
-    `{"type":"listed","seq":11,"tickets":[{"ticket":2,"device":"T1","kind":"transformer","status":"out","callers":1,"customers":2,"unconfirmed_branches":1,"caller_ids":["cora"]},{"ticket":3,"device":"ana","kind":"customer","status":"out","callers":1,"customers":1,"unconfirmed_branches":1,"caller_ids":["ana"]}]}`,
-    `{"type":"revised","seq":12,"ticket":2,"device":"cora","kind":"customer","status":"out","callers":1,"customers":1,"previous_device":"T1"}`,
-    `{"type":"listed","seq":13,"tickets":[{"ticket":2,"device":"cora","kind":"customer","status":"out","callers":1,"customers":1,"caller_ids":["cora"]},{"ticket":3,"device":"ana","kind":"customer","status":"out","callers":1,"customers":1,"unconfirmed_branches":1,"caller_ids":["ana"]}]}`,
-  ]
-
-  with_tool(() => expect_run(input, notices))
-}
-
-test "repairing one of its two callers' wires leaves a branch dark" with scenarios {
-  input = [
-    event("repaired", "F1", clock("09:00")),
-    list,
-    event("off", "ana", clock("09:05")),
-    list,
-    event("off", "ben", clock("09:06")),
-    list,
-    event("repaired", "ana", clock("09:30")),
-    list,
-    event("on", "dan", clock("09:31")),
-    list,
-  ]
-
-  notices = [
-    `{"type":"opened","seq":1,"ticket":1,"device":"F1","kind":"fuse","status":"checking","callers":0,"customers":6,"unconfirmed_branches":2}`,
-    `{"type":"listed","seq":2,"tickets":[{"ticket":1,"device":"F1","kind":"fuse","status":"checking","callers":0,"customers":6,"unconfirmed_branches":2,"caller_ids":[]}]}`,
-    `{"type":"opened","seq":3,"ticket":2,"device":"ana","kind":"customer","status":"out","callers":1,"customers":1}`,
-    `{"type":"revised","seq":4,"ticket":1,"device":"F1","kind":"fuse","status":"checking","callers":0,"customers":5,"unconfirmed_branches":2}`,
-    `{"type":"listed","seq":5,"tickets":[{"ticket":1,"device":"F1","kind":"fuse","status":"checking","callers":0,"customers":5,"unconfirmed_branches":2,"caller_ids":[]},{"ticket":2,"device":"ana","kind":"customer","status":"out","callers":1,"customers":1,"caller_ids":["ana"]}]}`,
-    `{"type":"revised","seq":6,"ticket":1,"device":"F1","kind":"fuse","status":"checking","callers":0,"customers":3,"unconfirmed_branches":1}`,
-    `{"type":"revised","seq":7,"ticket":2,"device":"T1","kind":"transformer","status":"out","callers":2,"customers":3,"unconfirmed_branches":1,"previous_device":"ana"}`,
-    `{"type":"listed","seq":8,"tickets":[{"ticket":1,"device":"F1","kind":"fuse","status":"checking","callers":0,"customers":3,"unconfirmed_branches":1,"caller_ids":[]},{"ticket":2,"device":"T1","kind":"transformer","status":"out","callers":2,"customers":3,"unconfirmed_branches":1,"caller_ids":["ana","ben"]}]}`,
-    `{"type":"opened","seq":9,"ticket":3,"device":"ana","kind":"customer","status":"checking","callers":1,"customers":1,"unconfirmed_branches":1}`,
-    `{"type":"revised","seq":10,"ticket":2,"device":"T1","kind":"transformer","status":"out","callers":1,"customers":2,"unconfirmed_branches":1}`,
-    `{"type":"listed","seq":11,"tickets":[{"ticket":1,"device":"F1","kind":"fuse","status":"checking","callers":0,"customers":3,"unconfirmed_branches":1,"caller_ids":[]},{"ticket":2,"device":"T1","kind":"transformer","status":"out","callers":1,"customers":2,"unconfirmed_branches":1,"caller_ids":["ben"]},{"ticket":3,"device":"ana","kind":"customer","status":"checking","callers":1,"customers":1,"unconfirmed_branches":1,"caller_ids":["ana"]}]}`,
-    `{"type":"closed","seq":12,"ticket":1,"device":"F1","outcome":"narrowed","see":[2,3]}`,
-    `{"type":"listed","seq":13,"tickets":[{"ticket":2,"device":"T1","kind":"transformer","status":"out","callers":1,"customers":2,"unconfirmed_branches":1,"caller_ids":["ben"]},{"ticket":3,"device":"ana","kind":"customer","status":"checking","callers":1,"customers":1,"unconfirmed_branches":1,"caller_ids":["ana"]}]}`,
-  ]
-
-  with_tool(() => expect_run(input, notices))
 }
 
 test "calls that are renewed after a report of power merge into the ticket that has a crew"

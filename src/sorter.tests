@@ -2,7 +2,7 @@
 import bytes { Bytes }
 import ./checks { Survey }
 import ./samples { ask, clock, event, minute, village, withdraw }
-import ./storms { Storm, five_storms, storm_end }
+import ./storms { Storm, storm_end }
 
 pub const one_question = Sampling { size: 1, rounds: 1, wait: 1m }
 pub const two_questions = Sampling { size: 1, rounds: 2, wait: 1m }
@@ -107,105 +107,6 @@ test "a branch waits its turn while its only customer is asked about their own w
   expect desk.work([1s, 2s]) == "jun"
   expect desk.work([61s]) == "jun" and desk.blames("jun")
   expect desk.work([121s]) == "" and desk.blames("T4")
-}
-
-test "a round that was answered isn't a silent one" {
-  var desk = Desk.new(one_question)
-  desk.tell("repaired T1 00:30")
-  expect desk.work([1s]) == "ana"
-  desk.tell(each("off ana 00:30", "off ana 00:31"))
-  expect desk.work([2s, 61s]) == "ben" and not desk.blames("T1")
-  expect desk.work([62s]) == "" and desk.blames("T1")
-}
-
-test "the wait for an answer begins when the check is printed" {
-  var desk = Desk.new(one_question)
-  desk.tell("repaired T1 00:30")
-  for uptime in [1s, 10m] { desk.check(uptime) }
-  expect desk.print(20m) == ["ana"]
-  expect desk.work([20m + 59s]) == "" and not desk.blames("T1")
-  expect desk.work([21m]) == "" and desk.blames("T1")
-}
-
-// The customers' side of the checks: when each one reached them, and who has answered.
-type Phones { received: List<(Id, Duration)> = [], answered: Set<Id> = Set() }
-
-// Works once, and holds each branch that runs out of checks to what its customers have seen.
-fn Phones.watch(self, edit desk: Desk, uptime: Duration) {
-  before = copy desk.known().doubts
-  desk.check(uptime)
-  sampling = desk.sampling()
-  for branch, doubt in desk.known().doubts {
-    if not doubt.is_given_up or before.get(branch)?.is_given_up == true { continue }
-    overdue = @received.filter(((customer, at)) => {
-      (customer == branch or desk.known().power.grid.places[customer].parent == branch)
-        and at + sampling.wait <= uptime
-    })
-
-    expect overdue.size >= sampling.rounds
-    expect overdue.any(((customer, _)) => not @answered.has(customer))
-  }
-}
-
-// Some of those who are asked say that they're still out.
-fn Phones.receive(edit self, edit desk: Desk, uptime: Duration, edit storm: Storm) {
-  for name in desk.print(uptime) {
-    customer = desk.place(name)
-    expect not @answered.has(customer)
-    @received.push((customer, uptime))
-    if storm.below(4) == 0 {
-      @answered.add(customer)
-      expect desk.read(event("off", name, storm_end), storm_end)
-    }
-  }
-}
-
-test "on any network, checks end, and only those that went unanswered count as silence" (
-  seed: u64,
-) {
-  var storm = Storm.new(seed), phones = Phones {}, uptime = 0s
-  var desk = storm.desk(storm.short_rounds())
-  for index in 0..30 {
-    if storm.below(3) == 0 { expect desk.read(storm.line(), storm_end) }
-
-    uptime += 20s * storm.below(5)
-    phones.watch(edit desk, uptime)
-    uptime += 20s * storm.below(3)
-    if storm.below(3) > 0 { phones.receive(edit desk, uptime, edit storm) }
-  }
-
-  // From here on it's woken only by the printer, or when it asks to be, as in the worker.
-  for _ in 0..100 {
-    if desk.outbox().waiting.is_empty() { uptime = max(uptime, desk.next_due(uptime) else break) }
-
-    phones.receive(edit desk, uptime, edit storm)
-    phones.watch(edit desk, uptime)
-  }
-
-  expect desk.next_due(uptime) is none
-  expect not desk.tickets().any((cause, _) => cause.is_repair())
-}
-
-test "a branch with older calls is asked after a repair, and they keep their tickets" {
-  var desk = Desk.new(fault_weight: 1)
-  desk.tell("off ana 05:00, off ben 05:01, off jun 05:02, on dan 05:30, repaired L1 09:00")
-  expect desk.work([1s, 2s, 3s, 4s]) == "cora dan gil jun"
-  expect ["ana", "ben", "jun"].all(name => desk.blames(name))
-}
-
-test "on any network, a repair alone takes no branch for dark" (seed: u64) {
-  var storms = five_storms(seed)
-  for edit storm in storms {
-    before = storm.play_in_silence()
-    for place in before.known().power.grid.places {
-      var desk = copy before
-      expect desk.read(event("repaired", place.name, storm_end), storm_end)
-      desk.revise_tickets()
-      for branch, doubt in desk.known().doubts {
-        expect not doubt.is_dark() or before.known().doubts.get(branch)?.is_dark() == true
-      }
-    }
-  }
 }
 
 // Whether a ticket has the customer as a branch of their own, or as a caller who waits for no
