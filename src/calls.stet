@@ -211,6 +211,7 @@ data Step {
   out_since: Moment,
   at: Moment,
   next: Moment?,
+  repair: Repair?,           // The first one that accounts for the call.
   has_lasting_reason: Bool,  // This call or an earlier one gives one.
 }
 
@@ -263,8 +264,10 @@ pub fn standing(seen: Power, repairs: Repairs, customer: Id, call: Call) -> Stan
 
     prove every time in times[..index + 1] { time <= at }
     next = times.get(index + 1)
-    has_lasting_reason = has_lasting_reason or gives_lasting_reason(seen, repairs, customer, at)
-    step = Step { out_since, at, next, has_lasting_reason }
+    repair = repairs.first_for(seen.grid, customer, at)
+    has_lasting_reason =
+      has_lasting_reason or gives_lasting_reason(seen, repairs, customer, at, repair)
+    step = Step { out_since, at, next, repair, has_lasting_reason }
     current = follow(seen, repairs, customer, step, current.must_answer_for)
     prove if current.must_answer_for is none {
       every time in times[..index + 1] {
@@ -306,13 +309,20 @@ pub fn standing(seen: Power, repairs: Repairs, customer: Id, call: Call) -> Stan
 
 // The last two reasons to answer for oneself each rest on a single call, and last through the
 // caller's later ones.
-fn gives_lasting_reason(seen: Power, repairs: Repairs, customer: Id, called_at: Moment) -> Bool {
-  proved require repairs.agrees_with(seen)
+fn gives_lasting_reason(
+  seen: Power,
+  repairs: Repairs,
+  customer: Id,
+  called_at: Moment,
+  first_repair: Repair?,
+) -> Bool {
+  proved require repairs.agrees_with(seen) and seen.grid.is_customer(customer)
+  proved require repairs.is_first_or_none(seen, first_repair, customer, called_at)
   claim result
     == (had_power_nearby(seen, repairs, customer, called_at)
       or called_between_repairs(seen, repairs, customer, called_at))
 
-  repair = repairs.first_for(seen.grid, customer, called_at) else return false
+  repair = first_repair else return false
   branch = seen.grid.branch_of(customer)
   end = min(called_at + nearby_span + 1us, repair.at)  // The span's last instant is within it.
   if seen.is_seen_between(branch, called_at - nearby_span, end) { return true }
@@ -365,7 +375,8 @@ fn follow(
   step: Step,
   must_answer_for: Repair?,
 ) -> Standing {
-  proved require repairs.agrees_with(seen)
+  proved require repairs.agrees_with(seen) and seen.grid.is_customer(customer)
+  proved require repairs.is_first_or_none(seen, step.repair, customer, step.at)
   claim if result.state is :let_go {
     result.must_answer_for is none and every at: Moment {
       if step.out_since <= at <= step.at { is_answered(seen, repairs, customer, at, step.next) }
@@ -403,7 +414,7 @@ fn follow(
       == any repair in repairs.all { repair.accounts_for(seen, customer, step.at) }
   }
 
-  repair = repairs.first_for(seen.grid, customer, step.at) else return Standing { must_answer_for }
+  repair = step.repair else return Standing { must_answer_for }
   if step.next is some(next) and next < repair.at { return Standing { must_answer_for } }
 
   // These are the four reasons: their wire was repaired, they were out already, or a lasting one.

@@ -100,6 +100,21 @@ pub spec fn Repairs.is_first_for(
   }
 }
 
+// `found` is the first repair that accounts for the call, or none if no repair does.
+pub spec fn Repairs.is_first_or_none(
+  self,
+  seen: Power,
+  found: Repair?,
+  customer: Id,
+  called_at: Moment,
+) -> Bool {
+  if found is some(repair) {
+    @all.has(repair) and @is_first_for(seen, repair, customer, called_at)
+  } else {
+    every repair in @all { not repair.accounts_for(seen, customer, called_at) }
+  }
+}
+
 pub spec fn Repair.is_no_later_than(self, other: Repair) -> Bool {
   @at < other.at or @at == other.at and @device <= other.device
 }
