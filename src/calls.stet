@@ -304,6 +304,12 @@ pub fn standing(seen: Power, repairs: Repairs, customer: Id, call: Call) -> Stan
       and not called_between_repairs(seen, repairs, customer, time)
   }
 
+  // Whoever is let go has no reason to answer for themselves, and has had every call answered.
+  prove if current.state is :let_go {
+    not must_answer(seen, repairs, customer, call)
+      and every time in times { is_answered(seen, repairs, customer, time, none) }
+  }
+
   current
 }
 
