@@ -289,6 +289,7 @@ pub fn standing(seen: Power, repairs: Repairs, customer: Id, call: Call) -> Stan
     if current.state is :let_go { out_since = called_again }
   }
 
+  // The calls since they were last let go are one outage too, unless they must answer for a repair.
   prove every first in times {
     every again in times {
       if current.must_answer_for is none {
